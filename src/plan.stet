@@ -1,0 +1,73 @@
+// Works out which hops the destinations' chains have in common.
+//
+// A hop is a host together with the way to it. So chains share their hops for as long as they begin
+// alike, and one host that's reached in two ways is two hops.
+import ./config { Config, Endpoint, Host, Timing }
+
+// A hop's position in its Plan.
+pub type HopId = Size
+
+pub data Hop {
+  path: List<Text>,  // The names of the hosts on the way, ending with its own.
+  parent: HopId?,    // The hop that it's reached through. A first hop has none.
+  host: Host,
+}
+
+pub fn Hop.label(self) -> Text { @path.join(" > ") }
+
+// The hops of one chain, starting with the nearest.
+pub type Chain = List<HopId>
+
+pub data Destination {
+  name: Text,
+  local_port: config.PortNumber,
+  target: Endpoint,
+  chains: List<Chain>,
+}
+
+pub type Plan {
+  pub readonly hops: List<Hop>,
+  pub readonly destinations: List<Destination>,
+  pub readonly timing: Timing,
+}
+
+pub fn Plan.new(settings: Config) -> Plan {
+  var hops = List<Hop>(), destinations = List<Destination>()
+  for name, destination in settings.destinations {
+    var chains = List<Chain>()
+    for names in destination.chains { chains.push(add_chain(edit hops, names, settings.hosts)) }
+    destinations.push(Destination {
+      name,
+      local_port: destination.local_port,
+      target: destination.endpoint(),
+      chains,
+    })
+  }
+
+  Plan { hops, destinations, timing: settings.timing }
+}
+
+// Returns a chain's hops, and adds those that no earlier chain had.
+fn add_chain(edit hops: List<Hop>, names: [config.Name], hosts: Map<config.Name, Host>) -> Chain {
+  var chain: Chain = [], path = List<Text>()
+  for name in names {
+    path.push(name)
+    host = hosts.get(name) else panic("config.parse refuses a chain through an unknown host")
+    chain.push(add_hop(edit hops, Hop { path, parent: chain.last(), host }))
+  }
+
+  chain
+}
+
+fn add_hop(edit hops: List<Hop>, take hop: Hop) -> HopId {
+  if hops.find_where(known => known.path == hop.path) is some(id) { return id }
+  hops.push(hop)
+  hops.size - 1
+}
+
+// Such as "east > inner > db.internal:5432".
+pub fn Plan.chain_label(self, destination: Size, chain: Size) -> Text {
+  chosen = @destinations[destination]
+  last = chosen.chains[chain].last() else panic("a chain has at least one hop")
+  "{@hops[last].label()} > {chosen.target.label()}"
+}
