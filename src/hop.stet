@@ -1,0 +1,75 @@
+// The life of one hop's helper process. This only decides, and the runner carries out its orders.
+import ./config { Timing }
+import ./delays { next_delay }
+
+pub table Phase | has_process: Bool | is_live: Bool {
+  stopped       | false             | false
+  starting      | true              | true  // It's been launched, and hasn't answered a probe yet.
+  up            | true              | true
+  broken        | true              | false  // It didn't answer a probe, and has to be stopped.
+  stopping      | true              | false  // It's been told to stop, and hasn't exited yet.
+}
+
+pub type Order = launch | stop
+
+pub type HopState {
+  pub readonly phase: Phase = :stopped,
+  // Counts the launches, so that a late probe of one process isn't held against the next.
+  pub readonly run: Int = 0,
+  pub readonly delay: Duration = 0s,
+  pub readonly retry_at: MonotonicTime = MonotonicTime.distant_past(),
+  up_since: MonotonicTime = MonotonicTime.distant_past(),
+}
+
+// Decides whether to launch or stop the helper. `is_wanted` says that a destination needs this hop,
+// and that the hop before it is up.
+pub fn HopState.step(edit self, is_wanted: Bool, now: MonotonicTime, timing: Timing) -> Order? {
+  if @phase is :stopped and is_wanted and now >= @retry_at {
+    @phase = :starting
+    @run += 1
+    return :launch
+  }
+
+  if @phase is :broken or (@phase.is_live and not is_wanted) {
+    @forgive_if_steady(now, timing)
+    @phase = :stopping
+    return :stop
+  }
+
+  none
+}
+
+// Notes that the helper of this run answered its first probe. Returns false if that's old news.
+pub fn HopState.answered(edit self, run: Int, now: MonotonicTime) -> Bool {
+  if @phase is not :starting or run != @run { return false }
+  @phase = :up
+  @up_since = now
+  true
+}
+
+// Notes that the helper of this run didn't answer a probe. Returns false if that's old news.
+pub fn HopState.went_silent(edit self, run: Int, now: MonotonicTime, timing: Timing) -> Bool {
+  if not @phase.is_live or run != @run { return false }
+  @back_off(now, timing)
+  @phase = :broken
+  true
+}
+
+// Notes that the helper has exited, or couldn't be started. Returns true if that's a new failure.
+pub fn HopState.exited(edit self, now: MonotonicTime, timing: Timing) -> Bool {
+  is_failure = @phase.is_live
+  if is_failure { @back_off(now, timing) }
+  @phase = :stopped
+  is_failure
+}
+
+fn HopState.back_off(edit self, now: MonotonicTime, timing: Timing) {
+  @forgive_if_steady(now, timing)
+  @delay = next_delay(@delay, timing)
+  @retry_at = now + @delay
+}
+
+// Coming up isn't enough to reset the delay, or a hop that drops at once would be hammered.
+fn HopState.forgive_if_steady(edit self, now: MonotonicTime, timing: Timing) {
+  if @phase is :up and now - @up_since >= timing.max_delay { @delay = 0s }
+}
