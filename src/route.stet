@@ -1,0 +1,110 @@
+// Which of one destination's chains are open, which is in use, and when each is tested.
+//
+// A destination needs the hops of its open chains. While it has a route, only that chain is open.
+// While it has none, it opens one more chain from time to time, and closes none until one passes a
+// test. Closing a chain as it moved on would restart that chain's working hops on every round.
+import ./config { Timing }
+import ./delays { next_delay }
+import ./plan { Chain, HopId }
+
+pub type Outcome =
+  | passed
+  | unreachable  // Every hop answered, but the destination didn't.
+  | undecided    // The test didn't get as far as the destination.
+
+type Schedule {
+  is_testing: Bool = false,
+  test_at: MonotonicTime = MonotonicTime.distant_past(),
+  delay: Duration = 0s,
+  tested_run: Int? = none,  // The run of the last hop, when the whole chain was last tested.
+}
+
+pub type Route {
+  pub readonly chains: List<Chain>,
+  pub readonly open: Set<Size>,
+  pub readonly in_use: Size?,
+  move_at: MonotonicTime,  // When to open another chain, if none is in use by then.
+  schedules: List<Schedule>,
+}
+
+pub fn Route.new(take chains: List<Chain>) -> Route {
+  schedules = List.filled(chains.size, Schedule {})
+  Route { chains, open: Set(), in_use: none, move_at: MonotonicTime.distant_past(), schedules }
+}
+
+pub fn Route.needs(self, hop: HopId) -> Bool {
+  any at in 0..@chains.size { @open.has(at) and @chains[at].has(hop) }
+}
+
+// Opens the first chain that's closed, if the open ones have had their time. Returns that chain.
+pub fn Route.widen(edit self, now: MonotonicTime, timing: Timing) -> Size? {
+  if @in_use is not none or now < @move_at { return none }
+  for at in 0..@chains.size {
+    if @open.add(at) {
+      @move_at = now + timing.move_after
+      @schedules[at] = Schedule { is_testing: @schedules[at].is_testing }
+      return at
+    }
+  }
+
+  none
+}
+
+// Stops using the chain. It stays open, and gets some time to be repaired before another is opened.
+pub fn Route.lose(edit self, now: MonotonicTime, timing: Timing) {
+  if @in_use is none { return }
+  @in_use = none
+  @move_at = now + timing.move_after
+}
+
+// Returns whether to test the chain now. `run` is that of its last hop, if all its hops are up, and
+// a chain that has just been repaired doesn't wait for its turn.
+pub fn Route.start_test(edit self, chain: Size, run: Int?, now: MonotonicTime) -> Bool {
+  edit schedule = @schedules[chain]
+  if not @open.has(chain) or schedule.is_testing { return false }
+  if now < schedule.test_at and (run is none or run == schedule.tested_run) { return false }
+  schedule.is_testing = true
+  schedule.tested_run = run
+  true
+}
+
+pub fn Route.finish_test(
+  edit self,
+  chain: Size,
+  outcome: Outcome,
+  now: MonotonicTime,
+  timing: Timing,
+) {
+  @schedules[chain].finish(outcome, now, timing)
+  if not @open.has(chain) { return }
+  match outcome {
+    :passed => {
+      @in_use = chain
+      @open.clear()
+      @open.add(chain)
+    }
+    :unreachable => @lose(now, timing)
+    :undecided => {}
+  }
+}
+
+fn Schedule.finish(edit self, outcome: Outcome, now: MonotonicTime, timing: Timing) {
+  @is_testing = false
+  match outcome {
+    :passed => @delay = 0s
+    :unreachable => @delay = next_delay(@delay, timing)
+    :undecided => {}
+  }
+
+  @test_at = now + if outcome is :unreachable { @delay } else { timing.test_every }
+}
+
+// How long the chain waits to be tested again after it was unreachable.
+pub fn Route.delay(self, chain: Size) -> Duration { @schedules[chain].delay }
+
+// The times at which something may fall due.
+pub fn Route.timers(self) -> List<MonotonicTime> {
+  var timers = @open.map(chain => @schedules[chain].test_at)
+  timers.push(@move_at)
+  timers
+}
