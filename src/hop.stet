@@ -21,6 +21,8 @@ pub type HopState {
   up_since: MonotonicTime = MonotonicTime.distant_past(),
 }
 
+pub fn HopState.new() -> HopState { HopState {} }
+
 // Decides whether to launch or stop the helper. `is_wanted` says that a destination needs this hop,
 // and that the hop before it is up.
 pub fn HopState.step(edit self, is_wanted: Bool, now: MonotonicTime, timing: Timing) -> Order? {

@@ -1,0 +1,190 @@
+// These tests put the keeper in a small model of the world, and check the rules at every order.
+import ./samples { sample_plan }
+
+type Place = east | west | inner | deep | db | web | cache
+
+// What a host or a service is doing. A frozen host's helpers keep running, and say nothing.
+type Health = fine | down | frozen
+
+type Helper { run: Run, is_exiting: Bool = false }
+
+type World {
+  keeper: Keeper,
+  now: MonotonicTime = MonotonicTime.distant_past(),
+  health: Map<Text, Health> = Map(),
+  helpers: Map<HopId, Helper> = Map(),
+  // The verdicts that are on their way. Each arrives a second after it was true.
+  verdicts: List<(Test, Verdict)> = [],
+}
+
+fn World.new() -> World {
+  World {
+    keeper: Keeper.new(sample_plan([
+      "db: east inner | west inner",
+      "web: east",
+      "cache: east inner deep | west",
+    ])),
+  }
+}
+
+fn World.health_of(self, name: Str) -> Health { @health.get(name) else :fine }
+
+fn World.carries(self, id: HopId) -> Bool {
+  described = @keeper.plan.hops[id]
+  @helpers.has(id)
+    and @health_of(described.host.address) is :fine
+    and (if described.parent is some(parent) { @carries(parent) } else { true })
+}
+
+fn World.judge(self, begun: Test) -> Verdict {
+  for run in begun.runs {
+    if not @carries(run.hop) { return :broken(run) }
+  }
+
+  if not begun.is_whole { return :undecided }
+  if @health_of(@keeper.plan.destinations[begun.destination].name) is :fine {
+    :passed
+  } else {
+    :unreachable
+  }
+}
+
+fn World.deliver_events(edit self) {
+  for id, helper in copy @helpers {
+    if helper.is_exiting or @health_of(@keeper.plan.hops[id].host.address) is :down {
+      @helpers.swap_remove(id)
+      _ = @keeper.exited(id, @now)
+    } else if @keeper.hops[id].phase is :starting {
+      _ = if @carries(id) {
+        @keeper.answered(helper.run, @now)
+      } else {
+        @keeper.went_silent(helper.run, @now)
+      }
+    }
+  }
+
+  for (begun, verdict) in replace(edit @verdicts, []) { _ = @keeper.tested(begun, verdict, @now) }
+}
+
+fn World.tick(edit self) {
+  @now += 1s
+  @deliver_events()
+  work = @keeper.advance(@now)
+  for id, order in work.orders {
+    match order else continue {
+      :launch => {
+        expect not @helpers.has(id)  // A hop never has two processes.
+        @helpers[id] = Helper { run: Run { hop: id, number: @keeper.hops[id].run } }
+      }
+      :stop => @helpers[id].is_exiting = true
+    }
+  }
+
+  for begun in work.tests { @verdicts.push((begun, @judge(begun))) }
+
+  // Nothing is due before the timer, so the runner may sleep until then.
+  var asleep = copy @keeper
+  early = asleep.advance((@keeper.next_timer(@now) else (@now + 1h)) - 1us)
+  expect early.opened == [] and early.tests == [] and early.orders.all(order => order is none)
+}
+
+fn World.pass(edit self, time: Duration) {
+  for _ in 0..time.seconds() { @tick() }
+}
+
+fn World.routes(self) -> List<Size?> { @keeper.routes.map(way => way.in_use) }
+
+// The running hops, each with the number of times that it has been launched.
+fn World.running(self) -> List<Text> {
+  @helpers.keys().sorted().map(id => "{@keeper.plan.hops[id].label()} #{@keeper.hops[id].run}")
+}
+
+fn settled() -> World {
+  var world = World.new()
+  world.pass(1m)
+  world
+}
+
+test "shared hops are launched once, and the chains that stand by aren't launched" {
+  world = settled()
+  expect world.routes() == [0, 0, 0]
+  expect world.running() == ["east #1", "east > inner #1", "east > inner > deep #1"]
+}
+
+test "a break restarts that hop and those beyond it, and no other" {
+  var world = settled()
+  world.health["inner"] = each(Health.down, Health.frozen)
+  while world.routes() != [none, 0, none] { world.tick() }
+  world.health["inner"] = :fine
+  world.pass(1m)
+  expect world.routes() == [0, 0, 0]
+  expect world.running() == ["east #1", "east > inner #2", "east > inner > deep #2"]
+}
+
+test "a destination moves when its chain stays broken, and doesn't move back" {
+  var world = settled()
+  world.health["east"] = each(Health.down, Health.frozen)
+  world.pass(1m)
+  expect world.routes() == [1, none, 1]
+  world.health["east"] = :fine
+  world.pass(1m)
+  expect world.routes() == [1, 0, 1]
+  expect world.running()[1..] == ["west #1", "west > inner #1"]
+}
+
+test "a hop closes once its last destination has moved away" {
+  var world = settled()
+  world.health["deep"] = :down
+  world.pass(1m)
+  expect world.routes() == [0, 0, 1]
+  expect world.running() == ["east #1", "east > inner #1", "west #1"]
+}
+
+test "a service that's down for long restarts no hop" {
+  var world = settled()
+  world.health["db"] = :down
+  world.pass(10m)
+  expect world.routes() == [none, 0, 0]
+  expect world.running()
+    == ["east #1", "east > inner #1", "west #1", "west > inner #1", "east > inner > deep #1"]
+}
+
+test "a pass from before a restart doesn't count" {
+  var world = settled()
+  while world.verdicts.is_empty() { world.tick() }
+  (begun, _) = copy world.verdicts[0]
+  _ = world.keeper.exited(0, world.now)
+  expect world.keeper.tested(begun, :passed, world.now) == :undecided
+}
+
+type Seconds = Int where 0 <= it <= 40
+type Story = List<(Place, Health, Seconds)> where it.size <= 12
+
+test "whatever fails beyond it, a working hop is never restarted" (story: Story) {
+  var world = settled()
+  for (place, health, seconds) in story {
+    // web needs east throughout, and east is kept healthy.
+    if place is not :east { world.health[place.name] = health }
+    world.pass(seconds * 1s)
+    expect world.running()[0] == "east #1"
+  }
+}
+
+test "once all is well, every destination has a route, and only the hops on those run" (
+  story: Story,
+) {
+  var world = World.new()
+  for (place, health, seconds) in story {
+    world.health[place.name] = health
+    world.pass(seconds * 1s)
+  }
+
+  world.health.clear()
+  world.pass(2m)
+  var on_routes = Set<HopId>()
+  for way in world.keeper.routes {
+    on_routes.extend(way.chains[way.in_use else panic("no route")])
+  }
+
+  expect Set.of(world.helpers.keys()) == on_routes
+}
