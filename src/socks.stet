@@ -1,0 +1,84 @@
+// Connects to an address through a hop's helper, which speaks SOCKS5 (RFC 1928) on a local port.
+import net
+import tasks
+import ./config { Endpoint }
+
+pub type DialError =
+  | refused      // The hop works, and says that it can't reach the address.
+  | no_answer    // The helper isn't there, is silent, or says that it has failed itself.
+  | local_fault  // This machine couldn't make the call, which says nothing about the hop.
+
+const version: u8 = 5
+const no_authentication: u8 = 0
+const connect_command: u8 = 1
+const succeeded: u8 = 0
+const server_failure: u8 = 1
+const ipv4_address: u8 = 1
+const named_address: u8 = 3
+const ipv6_address: u8 = 4
+
+// Returns a connection to `to`, none of whose bytes have been read.
+pub fn dial(helper: net.Port, to: Endpoint, timeout: Duration) -> net.Conn {
+  tasks.limit_waits(timeout, () => {
+    connection = match Net.connect("127.0.0.1", helper) {
+      :ok(opened) => opened
+      :refused(_) | :timed_out | :canceled | :malformed => fail DialError.no_answer
+      :denied | :too_many => fail DialError.local_fault
+    }
+
+    send(connection, [version, 1, no_authentication])
+    if receive(connection, 2) != [version, no_authentication] { fail DialError.no_answer }
+    send(connection, request(to))
+    receive_reply(connection)
+    connection
+  })
+}
+
+// The address goes as a name, so that it's looked up at the far end.
+fn request(to: Endpoint) -> List<u8> {
+  var bytes: List<u8> = [version, connect_command, 0, named_address, u8(to.address.size)]
+  bytes.extend(to.address)
+  bytes.put_be16(u16(to.port))
+  bytes
+}
+
+fn receive_reply(connection: net.Conn) {
+  // When its host can't connect, ssh hangs up without a reply. That's still an answer from the
+  // host.
+  var first = List<u8>()
+  match Net.read(connection, edit first, 1) {
+    :ok(_) => {}
+    :closed | :malformed => fail DialError.refused
+    :timed_out | :canceled => fail DialError.no_answer
+  }
+
+  header = receive(connection, 3)
+  if first != [version] or header[0] == server_failure { fail DialError.no_answer }
+  if header[0] != succeeded { fail DialError.refused }
+
+  // The reply ends with an address and a port, which are of no use here.
+  address_bytes: Int = match header[2] {
+    socks.ipv4_address => 4
+    socks.ipv6_address => 16
+    socks.named_address => receive(connection, 1)[0]
+    else => fail DialError.no_answer
+  }
+
+  _ = receive(connection, address_bytes + 2)
+}
+
+fn send(connection: net.Conn, bytes: [u8]) {
+  if Net.write(connection, bytes) is not :sent { fail DialError.no_answer }
+}
+
+// Reads just `count` bytes, since those after the reply are the service's.
+fn receive(connection: net.Conn, count: Size) -> List<u8> {
+  var bytes = List<u8>()
+  while bytes.size < count {
+    if Net.read(connection, edit bytes, count - bytes.size) is not :ok(_) {
+      fail DialError.no_answer
+    }
+  }
+
+  bytes
+}
