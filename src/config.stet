@@ -45,7 +45,7 @@ pub data Host {
   probe: Endpoint? = none,  // What the host is asked to connect to, to show that it's alive.
 }
 
-const ssh_port = 22
+pub const ssh_port = 22
 
 // Where the hop before this host connects to it.
 pub fn Host.endpoint(self) -> Endpoint { Endpoint { address: @address, port: @port else ssh_port } }
