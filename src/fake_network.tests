@@ -1,0 +1,75 @@
+// Hosts and services for the scenario tests, and a stand-in for ssh that reaches them.
+//
+// Every address greets its caller with the way that the call took, as in "east > inner > db", and
+// then echoes what it's sent.
+import net
+import tasks
+
+// What's frozen takes calls and never answers them.
+pub type Health = fine | down | frozen
+
+const changed = tasks.Notify.new()
+
+pub shared port Network = FakeNetwork { set, health_of, note_launch, launches }
+
+pub type FakeNetwork { health: Map<Text, Health>, launched: List<Text> }
+
+pub fn FakeNetwork.new() -> FakeNetwork { FakeNetwork { health: Map(), launched: [] } }
+
+fn FakeNetwork.set(edit self, address: Str, health: Health) {
+  @health[address] = health
+  changed.wake_all()
+}
+
+fn FakeNetwork.health_of(self, address: Str) -> Health { @health.get(address) else :fine }
+
+fn FakeNetwork.note_launch(edit self, path: Str) { @launched.push(path) }
+
+// The hops that have connected so far, in order.
+fn FakeNetwork.launches(self) -> List<Text> { @launched }
+
+fn wait_while_frozen(path: Str) -> Bool {
+  changed.wait_until(
+    () => path.split_text(" > ").all(address => Network.health_of(address) is not :frozen)
+  )
+}
+
+pub fn read_line(connection: net.Conn) -> Text? {
+  var line = List<u8>()
+  while line.last() != '\n' {
+    if Net.read(connection, edit line, 1) is not :ok(_) { return none }
+  }
+
+  line.utf8_lossy().trim()
+}
+
+fn read_exactly(connection: net.Conn, count: Int) -> List<u8>? {
+  var bytes = List<u8>()
+  while bytes.size < count {
+    if Net.read(connection, edit bytes, count - bytes.size) is not :ok(_) { return none }
+  }
+
+  bytes
+}
+
+// Offers SOCKS5 as the hop at the end of `path` would, until the task is canceled.
+pub fn serve_socks(listener: net.Conn, path: Str) {
+  tasks.workers(
+    () => listener.next_client(),
+    client => {
+      _ = read_exactly(client, 3) else return
+      _ = Net.write(client, [5, 0])
+      header = read_exactly(client, 5) else return
+      rest = read_exactly(client, Int(header[4]) + 2) else return
+      address = rest[..rest.size - 2].utf8_lossy()
+      way = "{path} > {address}"
+      if not wait_while_frozen(way) or Network.health_of(address) is :down { return }
+      _ = Net.write(client, concat([[5, 0, 0, 1, 0, 0, 0, 0, 0, 0], "{way}\n"]))
+      tasks.idle_write_timeout(1h, () => echo(client)) catch _ {}
+    },
+  )
+}
+
+fn echo(client: net.Conn) {
+  while client.next() is some(bytes) { client.add(bytes) }
+}

@@ -1,0 +1,56 @@
+// What the runner shares with the tasks that probe and relay: where each helper listens, and which
+// helper each destination's connections go to.
+import net
+import tasks
+import ./keeper { Run }
+import ./plan { HopId }
+
+pub const route_found = tasks.Notify.new()
+
+pub shared port Switchboard = Lines {
+  plug,
+  unplug,
+  is_taken,
+  port_of_hop,
+  port_of_run,
+  set_route,
+  port_of_route,
+}
+
+type Helper { run: Run, listens_at: net.Port }
+
+pub type Lines { helpers: Map<HopId, Helper>, routes: Map<Size, Run> }
+
+pub fn Lines.new() -> Lines { Lines { helpers: Map(), routes: Map() } }
+
+fn Lines.plug(edit self, run: Run, listens_at: net.Port) {
+  @helpers[run.hop] = Helper { run, listens_at }
+}
+
+fn Lines.unplug(edit self, hop: HopId) { @helpers.swap_remove(hop) }
+
+fn Lines.is_taken(self, number: net.Port) -> Bool {
+  @helpers.any((_, helper) => helper.listens_at == number)
+}
+
+fn Lines.port_of_hop(self, hop: HopId) -> net.Port? { @helpers.get(hop)?.listens_at }
+
+// Returns none once that run's helper has exited, even if the hop has a new one.
+fn Lines.port_of_run(self, run: Run) -> net.Port? {
+  helper = try @helpers.get(run.hop)
+  if helper.run == run { helper.listens_at } else { none }
+}
+
+// `last` is the last hop of the chain that the destination uses.
+fn Lines.set_route(edit self, destination: Size, last: Run?) {
+  if last is some(run) {
+    @routes[destination] = run
+    route_found.wake_all()
+  } else {
+    @routes.swap_remove(destination)
+  }
+}
+
+fn Lines.port_of_route(self, destination: Size) -> net.Port? {
+  @port_of_run(try @routes.get(destination))
+}
