@@ -5,3 +5,5 @@ limits src/main.stet
   may read args
   may connect to 127.0.0.1
   may listen on 127.0.0.1:anything
+  may run anything
+  only src/helpers may use programs, exec.any_program

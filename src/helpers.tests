@@ -1,0 +1,52 @@
+import exec { Script }
+import server/scenarios
+import ./switchboard { Lines }
+
+with scenarios, Switchboard = Lines.new()
+
+const east = Host { address: "east" }
+
+fn Helpers.wait_for_exit(edit self) -> Exit {
+  loop {
+    if @next_exit() is some(exit) { return exit }
+    @wait()
+  }
+}
+
+fn in_scene(scene: fn()) { scenarios.run(() => 0, autostart: false, scene) }
+
+test "an exit comes with the helper's last line, made safe to print" {
+  in_scene(() => {
+    Exec.register("ssh", Script {
+      code: 255,
+      steps: [:stderr("Welcome\r\nPermission \u{1b}denied\r\n")],
+    })
+
+    var all = Helpers.new()
+    all.launch(Run { hop: 3, number: 1 }, east, none)
+    expect Switchboard.port_of_hop(3) is not none
+    expect all.wait_for_exit()
+      == Exit { hop: 3, reason: "exited with code 255 (Permission \u{fffd}denied)" }
+    expect Switchboard.port_of_hop(3) is none
+  })
+}
+
+test "a helper that's missing is reported as an exit" {
+  in_scene(() => {
+    Exec.only_scripts = true
+    var all = Helpers.new()
+    all.launch(Run { hop: 0, number: 1 }, east, none)
+    expect all.wait_for_exit().reason == "couldn't start (no such file or folder)"
+  })
+}
+
+test "helpers get different ports, and one that ignores SIGTERM is killed alone" {
+  in_scene(() => {
+    Exec.register("ssh", Script { steps: [:sleep(24h)], ignores_signals: true })
+    var all = Helpers.new()
+    for hop in 0..2 { all.launch(Run { hop, number: 1 }, east, none) }
+    expect Switchboard.port_of_hop(0) != Switchboard.port_of_hop(1)
+    all.stop(1)
+    expect all.wait_for_exit().hop == 1 and all.running.has(0)
+  })
+}
