@@ -2,6 +2,7 @@
 //
 // Every address greets its caller with the way that the call took, as in "east > inner > db", and
 // then echoes what it's sent.
+import io
 import net
 import tasks
 
@@ -72,4 +73,38 @@ pub fn serve_socks(listener: net.Conn, path: Str) {
 
 fn echo(client: net.Conn) {
   while client.next() is some(bytes) { client.add(bytes) }
+}
+
+// The main of a stand-in for ssh. A later hop really connects through its door, learns the way that
+// it came from the greeting, and exits when that connection ends or its host goes down.
+pub fn ssh() -> u8 {
+  words = Env.args().map(word => "{word}")
+  host = words[words.size - 1]
+  var path = copy host, uplink: net.Conn? = none
+  if words.has("HostName=127.0.0.1") {
+    door = net.connect("127.0.0.1", port_after("-p", words)) catch _ { return 255 }
+    path = read_line(door) else return io.report(255, "Connection closed")
+    uplink = door
+  }
+
+  _ = wait_while_frozen(path)
+  if Network.health_of(host) is :down { return io.report(255, "Connection refused") }
+  Network.note_launch(path)
+  listener = net.listen("127.0.0.1", port_after("-D", words)) catch _ { return 255 }
+  _ = tasks.race(
+    () => serve_socks(listener, path),
+    () => changed.wait_until(() => Network.health_of(host) is :down),
+    () => if uplink is some(door) {
+      _ = Net.wait_for_close(door)
+    } else {
+      _ = tasks.sleep(forever)
+    },
+  )
+
+  io.report(255, "Connection closed")
+}
+
+fn port_after(option: Str, words: [Text]) -> net.Port {
+  value = words[(words.find_where(word => word == option) else panic("no {option}")) + 1]
+  net.Port(value.trim_prefix("127.0.0.1:").to_int() else panic("not a port"))
 }

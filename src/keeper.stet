@@ -35,6 +35,8 @@ pub fn Keeper.new(take wanted: Plan) -> Keeper {
   Keeper { plan: wanted, hops, routes }
 }
 
+pub fn Keeper.run_of(self, id: HopId) -> Run { Run { hop: id, number: @hops[id].run } }
+
 // Returns all that's due. Call it after each event, and at `next_timer`.
 pub fn Keeper.advance(edit self, now: MonotonicTime) -> Work {
   opened = @update_routes(now)

@@ -1,8 +1,15 @@
 // tunnel-keeper run CONFIG
 import cli
 import io
+import net
+import sockets
 import system
+import time
 import ./config
+import ./helpers
+import ./messages
+import ./plan { Plan }
+import ./runner
 
 // Keeps forwarded ports alive through chains of intermediate hosts.
 type Command =
@@ -17,12 +24,39 @@ fn report_error(exit_code: u8, message: Str) -> u8 {
   io.report(exit_code, "tunnel-keeper: {system.unquoted_line(message)}")
 }
 
-fn main() -> u8 {
-  :run(file) = cli.read<Command>("tunnel-keeper") catch e { return cli.report(e) }
-  source = io.read(file.path()) catch e { return report_error(exit_cannot_start, "{e}") }
-  _ = config.parse(source) catch e {
-    return report_error(exit_cannot_start, "{file.text()}: {e.message}")
+fn keep_alive(layout: Plan) -> u8 {
+  // Each port is taken once, before any helper starts, and held until the program ends.
+  var listeners = List<net.Conn>()
+  for destination in layout.destinations {
+    listener = net.listen("127.0.0.1", net.Port(destination.local_port)) catch e {
+      return report_error(exit_cannot_start, "{destination.name}: {e}")
+    }
+
+    listeners.push(listener)
+  }
+
+  runner.run(layout, listeners, notice => {
+    Console.print("{time.format_ms(Clock.now())} {messages.describe(notice, layout)}")
+    true
+  }) catch e {
+    return report_error(exit_cannot_start, "{e}")
   }
 
   0
+}
+
+fn main() -> u8 {
+  :run(file) = cli.read<Command>("tunnel-keeper") catch e { return cli.report(e) }
+  source = io.read(file.path()) catch e { return report_error(exit_cannot_start, "{e}") }
+  settings = config.parse(source) catch e {
+    return report_error(exit_cannot_start, "{file.text()}: {e.message}")
+  }
+
+  // A signal cancels the work, which then needs long enough to stop its helpers.
+  (exit_code, received) = sockets.until_signal([:int, :term, :hup], helpers.grace * 3, () => {
+    keep_alive(Plan.new(settings))
+  })
+
+  if received is some(signal) { Signals.exit_with_signal(signal) }
+  exit_code
 }

@@ -1,0 +1,25 @@
+// The words for what happens.
+import ./plan { Plan }
+import ./runner { Notice }
+
+pub fn describe(notice: Notice, layout: Plan) -> Text {
+  match notice {
+    :hop_up(hop) => "hop {layout.hops[hop].label()}: up"
+    :hop_failed(hop, reason, retry_in) =>
+      "hop {layout.hops[hop].label()}: {reason}, retry in {retry_in}"
+    :hop_closed(hop) => "hop {layout.hops[hop].label()}: closed"
+    :trying(destination, chain) =>
+      "{subject(destination, layout)}: trying {layout.chain_label(destination, chain)}"
+    :unreachable(destination, chain, retry_in) => {
+      "{subject(destination, layout)}: can't reach {layout.chain_label(destination, chain)}, retry in {retry_in}"
+    }
+    :routed(destination, chain) =>
+      "{subject(destination, layout)}: using {layout.chain_label(destination, chain)}"
+    :route_lost(destination) => "{subject(destination, layout)}: no route"
+  }
+}
+
+fn subject(destination: Size, layout: Plan) -> Text {
+  chosen = layout.destinations[destination]
+  "{chosen.name} on port {chosen.local_port}"
+}

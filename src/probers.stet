@@ -1,0 +1,66 @@
+// The tasks that probe hops and test chains, so that the runner never waits for the network.
+import queue
+import tasks
+import ./config { Endpoint }
+import ./keeper { Run, Test, Verdict }
+import ./plan { Plan }
+import ./probe
+import ./socks { DialError }
+import ./switchboard { Switchboard }
+
+pub type Job = await_start(Run) | examine(Test)
+pub type Finding = answered(Run) | never_answered(Run) | tested(Test, Verdict)
+
+pub shared port Jobs = queue.Queue<Job> { handle }
+pub shared port Findings = queue.Queue<Finding> { handle }
+
+fn jobs(take request: queue.Request<Job>) -> queue.Response<Job> { Jobs.handle(request) }
+
+fn findings(take request: queue.Request<Finding>) -> queue.Response<Finding> {
+  Findings.handle(request)
+}
+
+// How often a new helper is asked whether it's listening yet.
+const start_poll = 100ms
+
+pub fn submit(take job: Job) { _ = queue.put(jobs, job) }
+
+// Waits until there's a finding to take, or the task is canceled.
+pub fn wait() { _ = queue.wait_for_item(findings) }
+
+pub fn take_findings() -> List<Finding> { queue.drain(findings) }
+
+// Does the jobs that are submitted, until the task is canceled.
+pub fn serve(layout: Plan) {
+  tasks.workers(() => queue.pop(jobs), job => { _ = queue.put(findings, carry_out(job, layout)) })
+}
+
+fn carry_out(job: Job, layout: Plan) -> Finding {
+  match job {
+    :await_start(run) => if comes_up(run, layout) { :answered(run) } else { :never_answered(run) }
+    :examine(chain) => {
+      :tested(
+        chain,
+        probe.examine(chain, layout, (run, to) => try_dial(run, to, layout.timing.probe_timeout)),
+      )
+    }
+  }
+}
+
+fn comes_up(run: Run, layout: Plan) -> Bool {
+  itself = layout.hops[run.hop].host.probe_endpoint()
+  deadline = Clock.monotonic() + layout.timing.start_timeout
+  while Switchboard.port_of_run(run) is not none and Clock.monotonic() < deadline {
+    if try_dial(run, itself, deadline - Clock.monotonic()) is none | some(:refused) { return true }
+    if tasks.sleep(start_poll) is not :woke { break }
+  }
+
+  false
+}
+
+// Returns none if it connected.
+fn try_dial(run: Run, to: Endpoint, timeout: Duration) -> DialError? {
+  helper = Switchboard.port_of_run(run) else return :no_answer
+  _ = socks.dial(helper, to, timeout) catch e { return e }
+  none
+}

@@ -1,0 +1,163 @@
+// The event loop. It tells the keeper what the helpers and the probes did, and carries out its
+// decisions.
+import net
+import queue
+import system
+import tasks
+import ./helpers { Helpers }
+import ./keeper { Keeper, Run }
+import ./plan { HopId, Plan }
+import ./probers { Finding, Findings, Job, Jobs }
+import ./relay
+import ./switchboard { Lines, Switchboard }
+
+// What the user may want to know. A chain is a position in its destination's list.
+pub type Notice =
+  | hop_up(hop: HopId)
+  | hop_failed(hop: HopId, reason: Text, retry_in: Duration)
+  | hop_closed(hop: HopId)
+  | trying(destination: Size, chain: Size)
+  | unreachable(destination: Size, chain: Size, retry_in: Duration)
+  | routed(destination: Size, chain: Size)
+  | route_lost(destination: Size)
+
+type Runner {
+  keeper: Keeper,
+  helpers: Helpers,
+  door_ports: Map<HopId, Int>,
+  announced: List<Size?>,  // The chain that each destination was last said to use.
+  notices: List<Notice> = [],
+}
+
+type Door { hop: HopId, parent: HopId, listener: net.Conn }
+
+// Keeps the plan's routes alive until the task is canceled or `notify` returns false, and then
+// stops every helper. `listeners` has a local port for each destination, or is empty to serve none.
+pub fn run(layout: Plan, listeners: [net.Conn], notify: fn(Notice) -> Bool) {
+  var doors = List<Door>()
+  for hop, described in layout.hops {
+    if described.parent is some(parent) {
+      doors.push(Door { hop, parent, listener: net.listen("127.0.0.1", 0) })
+    }
+  }
+
+  var runner = Runner {
+    keeper: Keeper.new(layout),
+    helpers: Helpers.new(),
+    door_ports: Map.of(doors, door => (door.hop, helpers.port_of(door.listener).number())),
+    announced: layout.destinations.map(_ => none),
+  }
+
+  // The keeper asks for one job for each chain and launch, so the queues need no limit.
+  with Switchboard = Lines.new(),
+      Jobs = queue.Queue<Job>.new(system.no_limit),
+      Findings = queue.Queue<Finding>.new(system.no_limit) {
+    tasks.cancel_when(() => runner.keep(notify), () => serve(layout, listeners, doors))
+  }
+}
+
+fn serve(layout: Plan, listeners: [net.Conn], doors: [Door]) {
+  _ = tasks.all(
+    () => probers.serve(layout),
+    () => tasks.each_index(listeners.size, at => {
+      relay.serve_destination(listeners[at], at, layout.destinations[at].target, layout.timing)
+    }),
+    () => tasks.each_index(doors.size, at => {
+      door = doors[at]
+      relay.serve_door(
+        door.listener,
+        door.parent,
+        layout.hops[door.hop].host.endpoint(),
+        layout.timing,
+      )
+    }),
+  )
+}
+
+fn Runner.keep(edit self, notify: fn(Notice) -> Bool) {
+  while not tasks.is_canceled() {
+    now = Clock.monotonic()
+    @take_events(now)
+    @advance(now)
+    if not replace(edit @notices, []).all(notice => notify(notice)) { break }
+
+    // The timer is as of `now`, so one that fell due during the launches isn't missed.
+    pause = if @keeper.next_timer(now) is some(timer) { timer - Clock.monotonic() } else { forever }
+    _ = tasks.race(() => @helpers.wait(), () => probers.wait(), () => tasks.sleep(pause))
+  }
+
+  @helpers.stop_all()
+}
+
+fn Runner.take_events(edit self, now: MonotonicTime) {
+  while @helpers.next_exit() is some(exit) { @note_exit(exit.hop, exit.reason, now) }
+  for finding in probers.take_findings() {
+    match finding {
+      :answered(run) => if @keeper.answered(run, now) { @notices.push(:hop_up(run.hop)) }
+      :never_answered(run) => {
+        if @keeper.went_silent(run, now) { @note_failure(run.hop, "didn't come up in time") }
+      }
+      :tested(done, verdict) => match @keeper.tested(done, verdict, now) {
+        :broken(run) => @note_failure(run.hop, "stopped answering")
+        :unreachable => {
+          delay = @keeper.routes[done.destination].delay(done.chain)
+          @notices.push(:unreachable(done.destination, done.chain, delay))
+        }
+        :passed | :undecided => {}
+      }
+    }
+  }
+}
+
+fn Runner.note_exit(edit self, hop: HopId, reason: Str, now: MonotonicTime) {
+  if @keeper.exited(hop, now) { @note_failure(hop, reason) }
+}
+
+fn Runner.note_failure(edit self, hop: HopId, reason: Str) {
+  @notices.push(:hop_failed(hop, reason, @keeper.hops[hop].delay))
+}
+
+fn Runner.advance(edit self, now: MonotonicTime) {
+  was_live = @keeper.hops.map(state => state.phase.is_live)
+  work = @keeper.advance(now)
+
+  // Connections go to a new route before the old one's helpers are stopped.
+  @publish_routes()
+  for (destination, chain) in work.opened { @notices.push(:trying(destination, chain)) }
+  for hop, order in work.orders {
+    match order else continue {
+      :launch => @launch(hop, now)
+      :stop => {
+        @helpers.stop(hop)
+        if was_live[hop] { @notices.push(:hop_closed(hop)) }
+      }
+    }
+  }
+
+  for begun in work.tests { probers.submit(:examine(begun)) }
+}
+
+fn Runner.launch(edit self, hop: HopId, now: MonotonicTime) {
+  run = @keeper.run_of(hop)
+  @helpers.launch(run, @keeper.plan.hops[hop].host, @door_ports.get(hop)) catch e {
+    return @note_exit(hop, "couldn't get a local port ({e})", now)
+  }
+
+  probers.submit(:await_start(run))
+}
+
+// A route is switched and announced in one step, so what's printed is what's used.
+fn Runner.publish_routes(edit self) {
+  for destination, way in @keeper.routes {
+    if way.in_use == @announced[destination] { continue }
+    @announced[destination] = way.in_use
+    if way.in_use is some(chain) {
+      last = way.chains[chain].last() else panic("a chain has at least one hop")
+      Switchboard.set_route(destination, @keeper.run_of(last))
+      @notices.push(:routed(destination, chain))
+    } else {
+      Switchboard.set_route(destination, none)
+      @notices.push(:route_lost(destination))
+    }
+  }
+}
