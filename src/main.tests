@@ -1,5 +1,7 @@
 // These tests run the real main on a simulated machine, whose ssh reaches a fake network.
+import exec
 import json
+import tasks
 import server/scenarios {
   CommandResult, HostProcess, becomes_true, run_command, start_command, wait, write_file,
 }
@@ -71,5 +73,102 @@ test "a second keeper can't have the ports, and launches nothing" {
     second = run_command("run tunnels.json")
     expect second.exit_code == 2 and second.stderr.starts_with("tunnel-keeper: db: ")
     expect Network.launches().size == 2
+  })
+}
+
+test "only the hop that broke is restarted, and the destination comes back on the same port" {
+  with_keeper(keeper => {
+    bystander = net.connect("127.0.0.1", web)
+    expect read_line(bystander) == "east > web.internal"
+
+    Network.set("inner", each(Health.down, Health.frozen))
+    expect becomes_true(20s, () => said(keeper, "db on port 7000").last() == "no route")
+    Network.set("inner", :fine)
+    expect way(db) == "east > inner > db.internal"
+    expect Network.launches() == ["east", "east > inner", "east > inner"]
+
+    bystander.add("never cut\n")
+    expect read_line(bystander) == "never cut"
+    expect said(keeper, "hop east") == ["up"]
+  })
+}
+
+test "a silent first hop is blamed, and the hop beyond it isn't" {
+  with_keeper(keeper => {
+    Network.set("east", :frozen)
+    wait(16s)
+    expect said(keeper, "hop east") == ["up", "stopped answering, retry in 1s"]
+    expect said(keeper, "hop east > inner") == ["up", "closed"]
+  })
+}
+
+test "a destination moves to its other chain, and the shared hop is still retried for the rest" {
+  with_keeper(keeper => {
+    Network.set("east", :down)
+    wait(40s)
+    expect way(db) == "west > inner > db.internal"
+    expect said(keeper, "db on port 7000")[2..]
+      == ["no route", "trying west > inner > db.internal:80", "using west > inner > db.internal:80"]
+    expect said(keeper, "hop east")[2..] == [2, 4, 8, 16, 30].map(
+      delay => "exited with code 255 (Connection refused), retry in {delay}s"
+    )
+
+    Network.set("east", :fine)
+    expect way(web) == "east > web.internal" and way(db) == "west > inner > db.internal"
+    expect Network.launches() == ["east", "east > inner", "west", "west > inner", "east"]
+  })
+}
+
+test "a service that's down or silent restarts no hop, and the spare hops close when it's back" {
+  with_keeper(keeper => {
+    Network.set("db.internal", each(Health.down, Health.frozen))
+    wait(3m)
+    expect said(keeper, "db on port 7000")[2..4]
+      == ["can't reach east > inner > db.internal:80, retry in 1s", "no route"]
+
+    Network.set("db.internal", :fine)
+    wait(40s)
+    taken = way(db) else panic("db has a route")
+    expect said(keeper, "db on port 7000").last() == "using {taken}:80"
+    expect Network.launches() == ["east", "east > inner", "west", "west > inner"]
+    spare = if taken.starts_with("east") { "west > inner" } else { "east > inner" }
+    expect said(keeper, "hop {spare}") == ["up", "closed"] and said(keeper, "hop east") == ["up"]
+  })
+}
+
+test "a helper that never comes up is replaced" {
+  with_config(() => {
+    Network.set("east", :frozen)
+    keeper = start_command("run tunnels.json")
+    wait(22s)
+    expect said(keeper, "hop east") == ["didn't come up in time, retry in 1s"]
+    Network.set("east", :fine)
+    expect way(web) == "east > web.internal"
+  })
+}
+
+test "a signal stops every helper, and frees the ports" {
+  with_keeper(keeper => {
+    _open_client = net.connect("127.0.0.1", db)
+    keeper.signal(:term)
+    expect keeper.wait_for_exit(1s) == 143
+    expect Exec.signals.count(signal => signal is :term) == 2  // One for each helper.
+    expect net.connect("127.0.0.1", db) fails _
+  })
+}
+
+test "clients that call while two hops fail at once all get through, in any order of tasks" {
+  with_keeper(_ => {
+    ways = simulate(only: [], () => {
+      for host in ["east", "inner"] { Network.set(host, :down) }
+      _ = tasks.sleep(2s)
+      for host in ["east", "inner"] { Network.set(host, :fine) }
+      tasks.map([db, web, db, web], local_port => way(local_port))
+    })
+
+    for at, taken in ways {
+      expect taken is some(line)
+        and line.ends_with(if at % 2 == 0 { "inner > db.internal" } else { "east > web.internal" })
+    }
   })
 }
