@@ -4,10 +4,12 @@ import io
 import net
 import sockets
 import system
+import tasks
 import time
 import ./config
 import ./helpers
 import ./messages
+import ./output { Backlog, Output }
 import ./plan { Plan }
 import ./runner
 
@@ -18,6 +20,7 @@ type Command =
 Command is cli.Cli
 
 const exit_cannot_start: u8 = 2
+const exit_output_lost: u8 = 3
 
 // Prints the message on standard error, with any control characters escaped, and returns the code.
 fn report_error(exit_code: u8, message: Str) -> u8 {
@@ -35,8 +38,15 @@ fn keep_alive(layout: Plan) -> u8 {
     listeners.push(listener)
   }
 
+  with Output = Backlog.new() {
+    (exit_code, lost) = tasks.race(() => run_and_log(layout, listeners), () => output.print_lines())
+    if lost is some(e) { report_error(exit_output_lost, "output was lost: {e}") } else { exit_code }
+  }
+}
+
+fn run_and_log(layout: Plan, listeners: [net.Conn]) -> u8 {
   runner.run(layout, listeners, notice => {
-    Console.print("{time.format_ms(Clock.now())} {messages.describe(notice, layout)}")
+    Output.add("{time.format_ms(Clock.now())} {messages.describe(notice, layout)}")
     true
   }) catch e {
     return report_error(exit_cannot_start, "{e}")

@@ -172,3 +172,12 @@ test "clients that call while two hops fail at once all get through, in any orde
     }
   })
 }
+
+test "a reader that goes away ends the keeper at its next line" {
+  with_keeper(keeper => {
+    keeper.close_output()
+    Network.set("inner", :down)
+    expect keeper.wait_for_exit(5s) == 3
+    expect keeper.stderr().starts_with("tunnel-keeper: output was lost")
+  })
+}
