@@ -1,4 +1,5 @@
 // tunnel-keeper run CONFIG
+// tunnel-keeper check CONFIG
 import cli
 import io
 import net
@@ -12,13 +13,16 @@ import ./messages
 import ./output { Backlog, Output }
 import ./plan { Plan }
 import ./runner
+import ./survey
 
 // Keeps forwarded ports alive through chains of intermediate hosts.
 type Command =
-  | run(config: cli.File)  // keep every destination's port alive until interrupted
+  | run(config: cli.File)    // keep every destination's port alive until interrupted
+  | check(config: cli.File)  // test every chain once, and say where each is broken
 
 Command is cli.Cli
 
+const exit_chain_failed: u8 = 1
 const exit_cannot_start: u8 = 2
 const exit_output_lost: u8 = 3
 
@@ -55,8 +59,23 @@ fn run_and_log(layout: Plan, listeners: [net.Conn]) -> u8 {
   0
 }
 
+fn check_chains(layout: Plan) -> u8 {
+  found = survey.run(layout) catch e { return report_error(exit_cannot_start, "{e}") }
+
+  // After Ctrl-C, the results so far are still worth having.
+  as_cleanup(() => io.write_stdout(found.report())) catch e {
+    return report_error(exit_output_lost, "output was lost: {e}")
+  }
+
+  if found.all_work() { 0 } else { exit_chain_failed }
+}
+
 fn main() -> u8 {
-  :run(file) = cli.read<Command>("tunnel-keeper") catch e { return cli.report(e) }
+  command = cli.read<Command>("tunnel-keeper") catch e { return cli.report(e) }
+  file = match command {
+    :run(named) | :check(named) => named
+  }
+
   source = io.read(file.path()) catch e { return report_error(exit_cannot_start, "{e}") }
   settings = config.parse(source) catch e {
     return report_error(exit_cannot_start, "{file.text()}: {e.message}")
@@ -64,7 +83,10 @@ fn main() -> u8 {
 
   // A signal cancels the work, which then needs long enough to stop its helpers.
   (exit_code, received) = sockets.until_signal([:int, :term, :hup], helpers.grace * 3, () => {
-    keep_alive(Plan.new(settings))
+    match command {
+      :run(_) => keep_alive(Plan.new(settings))
+      :check(_) => check_chains(Plan.new(settings))
+    }
   })
 
   if received is some(signal) { Signals.exit_with_signal(signal) }

@@ -181,3 +181,46 @@ test "a reader that goes away ends the keeper at its next line" {
     expect keeper.stderr().starts_with("tunnel-keeper: output was lost")
   })
 }
+
+test "check tests the chains that stand by too, and can run beside a keeper" {
+  with_keeper(_ => {
+    expect run_command("check tunnels.json") == CommandResult {
+      stdout: """
+        db: east > inner > db.internal:80: works
+        db: west > inner > db.internal:80: works
+        web: east > web.internal:80: works
+
+        """,
+    }
+
+    expect Network.launches()[2..].sorted() == ["east", "east > inner", "west", "west > inner"]
+  })
+}
+
+test "check says where each chain is broken" {
+  with_config(() => {
+    for address in ["west", "web.internal"] { Network.set(address, :down) }
+    Network.set("inner", :frozen)
+    expect run_command("check tunnels.json") == CommandResult {
+      exit_code: 1,
+      stdout: """
+        db: east > inner > db.internal:80: hop east > inner didn't come up in time
+        db: west > inner > db.internal:80: hop west exited with code 255 (Connection refused)
+        web: east > web.internal:80: every hop works, but the destination can't be reached
+
+        """,
+    }
+  })
+}
+
+test "an interrupted check prints what it has" {
+  with_config(() => {
+    Network.set("west", :frozen)
+    checking = start_command("check tunnels.json")
+    wait(2s)
+    checking.signal(:int)
+    expect checking.wait_for_exit(5s) == 130
+    expect checking.stdout().lines().map(line => "{line.cut_last(':').1 else ""}")
+      == [" works", " not tested", " works"]
+  })
+}

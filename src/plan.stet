@@ -65,6 +65,18 @@ fn add_hop(edit hops: List<Hop>, take hop: Hop) -> HopId {
   hops.size - 1
 }
 
+// The same hops, with a destination for each chain.
+pub fn Plan.with_each_chain_alone(self) -> Plan {
+  var destinations = List<Destination>()
+  for destination in @destinations {
+    for chain in destination.chains {
+      destinations.push(Destination { ..destination, chains: [chain] })
+    }
+  }
+
+  Plan { ..self, destinations }
+}
+
 // Such as "east > inner > db.internal:5432".
 pub fn Plan.chain_label(self, destination: Size, chain: Size) -> Text {
   chosen = @destinations[destination]

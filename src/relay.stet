@@ -16,8 +16,10 @@ pub fn serve_destination(listener: net.Conn, destination: Size, target: Endpoint
 
 // Serves a hop's door, by which its helper reaches its host through the hop before it.
 pub fn serve_door(listener: net.Conn, parent: HopId, host: Endpoint, timing: Timing) {
+  // This outlasts the helper's time to start, so that a silent host is reported as one.
+  timeout = timing.start_timeout + timing.probe_timeout
   serve(listener, () => {
-    socks.dial(try Switchboard.port_of_hop(parent), host, timing.start_timeout) catch _ { none }
+    socks.dial(try Switchboard.port_of_hop(parent), host, timeout) catch _ { none }
   })
 }
 

@@ -1,0 +1,55 @@
+// The `check` command, which tests every chain once, including those that stand by.
+import ./plan { Plan }
+import ./runner { Notice }
+
+pub type Result = works | broken(hop: plan.HopId, reason: Text) | unreachable
+
+// Each chain is a destination of its own here, so that all of them are opened at once.
+pub type Survey { layout: Plan, results: List<Result?> }
+
+// Returns when every chain has a result, or the task is canceled.
+pub fn run(layout: Plan) -> Survey {
+  chains = layout.with_each_chain_alone()
+  var survey = Survey { layout: chains, results: chains.destinations.map(_ => none) }
+  runner.run(chains, [], notice => {
+    survey.note(notice)
+    survey.results.any(outcome => outcome is none)
+  })
+
+  survey
+}
+
+// A chain keeps its first result, though the runner goes on retrying it while others are tested.
+fn Survey.note(edit self, notice: Notice) {
+  match notice {
+    :routed(at, _) => @settle(at, :works)
+    :unreachable(at, _, _) => @settle(at, :unreachable)
+    :hop_failed(hop, reason, _) => for at in 0..@results.size {
+      if @layout.destinations[at].chains[0].has(hop) { @settle(at, :broken(hop, reason)) }
+    }
+    :hop_up(_) | :hop_closed(_) | :trying(_, _) | :route_lost(_) => {}
+  }
+}
+
+fn Survey.settle(edit self, at: Size, take outcome: Result) {
+  if @results[at] is none { @results[at] = outcome }
+}
+
+pub fn Survey.all_work(self) -> Bool { @results.all(outcome => outcome is some(:works)) }
+
+// A line for each chain, in the config's order.
+pub fn Survey.report(self) -> Text {
+  var text = ""
+  for at, outcome in @results {
+    verdict: Text = match outcome {
+      some(:works) => "works"
+      some(:unreachable) => "every hop works, but the destination can't be reached"
+      some(:broken(hop, reason)) => "hop {@layout.hops[hop].label()} {reason}"
+      none => "not tested"
+    }
+
+    text.add("{@layout.destinations[at].name}: {@layout.chain_label(at, 0)}: {verdict}\n")
+  }
+
+  text
+}
