@@ -1,0 +1,96 @@
+"""Hosts and services on the loopback address, and a keeper that's run against them."""
+import asyncio
+import contextlib
+import json
+import os
+import socket
+import subprocess
+import sys
+import threading
+import time
+
+from helper import carry, handler, join
+
+HELPER = os.path.join(os.path.dirname(os.path.abspath(__file__)), "helper.py")
+
+loop = asyncio.new_event_loop()
+threading.Thread(target=loop.run_forever, daemon=True).start()
+
+
+def listen(serve):
+    starting = asyncio.start_server(handler(serve), "127.0.0.1", 0, backlog=4096)
+    server = asyncio.run_coroutine_threadsafe(starting, loop).result()
+    return server.sockets[0].getsockname()[1]
+
+
+async def serve_host(reader, writer):
+    words = (await reader.readline()).decode().split()
+    if words == ["session"]:
+        writer.write(b"+")
+        await reader.read()
+    elif words:
+        far = await asyncio.open_connection(*words)
+        writer.write(b"+")
+        await join((reader, writer), far)
+
+
+def host(name):
+    """Starts a host, and returns its entry for the config."""
+    command = [sys.executable, "-B", HELPER, name, "{listen}", "{host}", "{port}"]
+    return {"address": "127.0.0.1", "port": listen(serve_host), "command": command}
+
+
+def echo_service():
+    return listen(carry)
+
+
+def destination(local_port, service_port, *chains):
+    return {"local_port": local_port, "address": "127.0.0.1", "port": service_port, "chains": chains}
+
+
+def eventually(what, holds, seconds=30):
+    deadline = time.monotonic() + seconds
+    while not holds():
+        assert time.monotonic() < deadline, f"timed out waiting until {what}"
+        time.sleep(0.02)
+
+
+def launches(name=None):
+    """The process ids of the helpers so far, or of those with this name."""
+    with open("launches") as file:
+        return [int(pid) for each, pid in map(str.split, file) if name in (None, each)]
+
+
+def running(name=None):
+    return [pid for pid in launches(name) if os.path.exists(f"/proc/{pid}")]
+
+
+def printed():
+    with open("log") as file:
+        return file.read()
+
+
+def connect(port):
+    return socket.create_connection(("127.0.0.1", port), timeout=60)
+
+
+def echoes(connection):
+    connection.sendall(b"!")
+    return connection.recv(1) == b"!"
+
+
+@contextlib.contextmanager
+def keeper(config):
+    with open("tunnels.json", "w") as file:
+        json.dump(config, file)
+    open("launches", "w").close()
+    with open("log", "w") as log:
+        process = subprocess.Popen([os.environ["PROGRAM"], "run", "tunnels.json"], stdout=log)
+    try:
+        yield process
+    except BaseException:
+        print(printed()[-4000:])
+        raise
+    finally:
+        process.kill()
+        process.wait()
