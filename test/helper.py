@@ -22,13 +22,19 @@ async def join(near, far):
         far[1].close()
 
 
+# asyncio would collect a task that's waiting on a half-closed connection.
+handling = set()
+
+
 def handler(serve):
     async def handle(reader, writer):
+        handling.add(asyncio.current_task())
         try:
             await serve(reader, writer)
         except (OSError, EOFError):
             pass
         writer.close()
+        handling.remove(asyncio.current_task())
     return handle
 
 
