@@ -26,6 +26,13 @@ pub fn HopState.new() -> HopState { HopState {} }
 // Decides whether to launch or stop the helper. `is_wanted` says that a destination needs this hop,
 // and that the hop before it is up.
 pub fn HopState.step(edit self, is_wanted: Bool, now: MonotonicTime, timing: Timing) -> Order? {
+  // A wanted hop is launched once its delay is over, but never while it has a process.
+  claim (result == :launch) == (is_wanted and not (old @phase).has_process and now >= old @retry_at)
+  claim @phase.has_process == ((old @phase).has_process or result == :launch)
+
+  claim (result == :stop) == (old @phase is :broken or ((old @phase).is_live and not is_wanted))
+  claim if result is none { self == old self } else { @phase is not :up }
+
   if @phase is :stopped and is_wanted and now >= @retry_at {
     @phase = :starting
     @run += 1
@@ -51,6 +58,8 @@ pub fn HopState.answered(edit self, run: Int, now: MonotonicTime) -> Bool {
 
 // Notes that the helper of this run didn't answer a probe. Returns false if that's old news.
 pub fn HopState.went_silent(edit self, run: Int, now: MonotonicTime, timing: Timing) -> Bool {
+  claim if result { backed_off(old self, self, now, timing) } else { self == old self }
+
   if not @phase.is_live or run != @run { return false }
   @back_off(now, timing)
   @phase = :broken
@@ -59,10 +68,22 @@ pub fn HopState.went_silent(edit self, run: Int, now: MonotonicTime, timing: Tim
 
 // Notes that the helper has exited, or couldn't be started. Returns true if that's a new failure.
 pub fn HopState.exited(edit self, now: MonotonicTime, timing: Timing) -> Bool {
+  claim result == (old @phase).is_live
+  claim if result { backed_off(old self, self, now, timing) }
+
   is_failure = @phase.is_live
   if is_failure { @back_off(now, timing) }
   @phase = :stopped
   is_failure
+}
+
+// After a failure the hop waits twice as long as before, within the limits, unless it had stayed
+// up.
+spec fn backed_off(before: HopState, after: HopState, now: MonotonicTime, timing: Timing) -> Bool {
+  had_stayed_up = before.phase is :up and now - before.up_since >= timing.max_delay
+  after.retry_at == now + after.delay
+    and timing.first_delay <= after.delay <= timing.max_delay
+    and (had_stayed_up or after.delay >= before.delay * 2 or after.delay == timing.max_delay)
 }
 
 fn HopState.back_off(edit self, now: MonotonicTime, timing: Timing) {

@@ -30,6 +30,14 @@ pub type Plan {
   pub readonly destinations: List<Destination>,
   pub readonly timing: Timing,
 }
+  claim are_distinct(@hops)
+
+// No two hops lead through the same hosts.
+spec fn are_distinct(hops: [Hop]) -> Bool {
+  every later in 0..hops.size {
+    every earlier in 0..later { hops[earlier].path != hops[later].path }
+  }
+}
 
 pub fn Plan.new(settings: Config) -> Plan {
   var hops = List<Hop>(), destinations = List<Destination>()

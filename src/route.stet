@@ -26,6 +26,14 @@ pub type Route {
   move_at: MonotonicTime,  // When to open another chain, if none is in use by then.
   schedules: List<Schedule>,
 }
+  claim if @in_use is some(chain) { @open.has(chain) }
+
+  // Only the end of a test can close a chain, or put one to use.
+  claim every method except [finish_test] {
+    (every chain: Size {
+      if (old @open).has(chain) { @open.has(chain) }
+    }) and (@in_use is none or @in_use == old @in_use)
+  }
 
 pub fn Route.new(take chains: List<Chain>) -> Route {
   schedules = List.filled(chains.size, Schedule {})
@@ -75,6 +83,13 @@ pub fn Route.finish_test(
   now: MonotonicTime,
   timing: Timing,
 ) {
+  // No failure closes a chain, so none can take a working hop with it.
+  claim if outcome is not :passed {
+    identical(@open, old @open) and (@in_use is none or @in_use == old @in_use)
+  }
+
+  claim if outcome is :passed and (old @open).has(chain) { @in_use == chain }
+
   @schedules[chain].finish(outcome, now, timing)
   if not @open.has(chain) { return }
   match outcome {
