@@ -28,6 +28,20 @@ pub type Keeper {
   pub readonly hops: List<HopState>,
   pub readonly routes: List<Route>,
 }
+  claim @hops.size == @plan.hops.size
+
+  // The keeper never forgets a helper's process, until it's told that it has exited.
+  claim every method except [exited] {
+    @hops.size == old @hops.size and every id in 0..@hops.size {
+      if (old @hops)[id].phase.has_process { @hops[id].phase.has_process }
+    }
+  }
+
+spec fn is_needed(routes: [Route], id: HopId) -> Bool { routes.any(way => way.needs(id)) }
+
+spec fn is_cut_off(layout: Plan, hops: [HopState], id: HopId) -> Bool {
+  layout.hops[id].parent is some(parent) and parent < hops.size and hops[parent].phase is not :up
+}
 
 pub fn Keeper.new(take wanted: Plan) -> Keeper {
   hops = List.filled(wanted.hops.size, HopState.new())
@@ -39,6 +53,27 @@ pub fn Keeper.run_of(self, id: HopId) -> Run { Run { hop: id, number: @hops[id].
 
 // Returns all that's due. Call it after each event, and at `next_timer`.
 pub fn Keeper.advance(edit self, now: MonotonicTime) -> Work {
+  claim result.orders.size == @hops.size == old @hops.size
+
+  // A hop that has a process isn't given another.
+  claim every id in 0..@hops.size {
+    if result.orders[id] == :launch {
+      not (old @hops)[id].phase.has_process and @hops[id].phase.has_process
+    }
+  }
+
+  // A hop is only stopped if it broke, if the hop before it is down, or if nobody needs it.
+  claim every id in 0..@hops.size {
+    if result.orders[id] == :stop {
+      (old @hops)[id].phase is :broken or is_cut_off(@plan, @hops, id) or not is_needed(@routes, id)
+    }
+  }
+
+  // One that nobody needs isn't left running.
+  claim every id in 0..@hops.size {
+    if @hops[id].phase.is_live { is_needed(@routes, id) }
+  }
+
   opened = @update_routes(now)
   orders = @step_hops(now)
   Work { opened, orders, tests: @start_tests(now) }
@@ -62,6 +97,17 @@ fn is_up(chain: Chain, hops: [HopState]) -> Bool { chain.all(id => hops[id].phas
 
 // A hop comes after its parent in the plan, so one pass stops all the hops beyond a break.
 fn Keeper.step_hops(edit self, now: MonotonicTime) -> List<Order?> {
+  claim result.size == @hops.size == old @hops.size
+  claim every id in 0..@hops.size {
+    if result[id] == :stop {
+      (old @hops)[id].phase is :broken or is_cut_off(@plan, @hops, id) or not is_needed(@routes, id)
+    }
+  }
+
+  claim every id in 0..@hops.size {
+    if @hops[id].phase.is_live { is_needed(@routes, id) }
+  }
+
   needed = needed_hops(@routes)
   var orders = List<Order?>()
   for id in 0..@hops.size {
@@ -78,15 +124,37 @@ fn Keeper.step_hops(edit self, now: MonotonicTime) -> List<Order?> {
 }
 
 fn needed_hops(routes: [Route]) -> Set<HopId> {
+  claim every id: HopId { result.has(id) == is_needed(routes, id) }
+
   var needed = Set<HopId>()
-  for way in routes {
-    for chain in way.open { needed.extend(way.chains[chain]) }
+  for at, way in routes {
+    invariant every id: HopId { needed.has(id) == is_needed(routes[..at], id) }
+
+    for chain, ids in way.chains {
+      invariant every id: HopId {
+        needed.has(id)
+          == (is_needed(routes[..at], id)
+            or any earlier in 0..chain { way.open.has(earlier) and way.chains[earlier].has(id) })
+      }
+
+      if way.open.has(chain) { needed.extend(ids) }
+    }
   }
 
   needed
 }
 
+spec fn same_chains_open(before: [Route], after: [Route]) -> Bool {
+  after.size == before.size and every at in 0..after.size {
+    after[at].chains == before[at].chains
+      and identical(after[at].open, before[at].open)
+      and after[at].in_use == before[at].in_use
+  }
+}
+
 fn Keeper.start_tests(edit self, now: MonotonicTime) -> List<Test> {
+  claim same_chains_open(old @routes, @routes)
+
   var tests = List<Test>()
   for destination in 0..@routes.size {
     edit way = @routes[destination]
@@ -125,19 +193,36 @@ pub fn Keeper.answered(edit self, run: Run, now: MonotonicTime) -> Bool {
   @hops[run.hop].answered(run.number, now)
 }
 
+// A failure is held against the hop that failed, and no other.
+spec fn only_changed(before: [HopState], after: [HopState], failed: HopId) -> Bool {
+  after.size == before.size
+    and every id in 0..after.size { id == failed or after[id] == before[id] }
+}
+
 // Notes that a helper didn't answer. Returns false if that's old news.
 pub fn Keeper.went_silent(edit self, run: Run, now: MonotonicTime) -> Bool {
+  claim only_changed(old @hops, @hops, run.hop) and identical(@routes, old @routes)
+
   @hops[run.hop].went_silent(run.number, now, @plan.timing)
 }
 
 // Notes that a helper has exited, or couldn't be started. Returns true if that's a new failure.
 pub fn Keeper.exited(edit self, id: HopId, now: MonotonicTime) -> Bool {
+  claim only_changed(old @hops, @hops, id) and identical(@routes, old @routes)
+
   @hops[id].exited(now, @plan.timing)
 }
 
 // Notes how a test ended. Returns the verdict that was acted on, which is :undecided if one of the
 // chain's hops has gone down since the test began.
 pub fn Keeper.tested(edit self, done: Test, verdict: Verdict, now: MonotonicTime) -> Verdict {
+  // A destination that can't be reached is held against no hop.
+  claim if verdict is :broken(run) {
+    only_changed(old @hops, @hops, run.hop)
+  } else {
+    @hops == old @hops
+  }
+
   is_current =
     done.runs.all(run => @hops[run.hop].phase is :up and @hops[run.hop].run == run.number)
   accepted: Verdict = match verdict {

@@ -26,6 +26,9 @@ pub type Route {
   move_at: MonotonicTime,  // When to open another chain, if none is in use by then.
   schedules: List<Schedule>,
 }
+  claim every chain: Size {
+    if @open.has(chain) { chain < @chains.size }
+  }
   claim if @in_use is some(chain) { @open.has(chain) }
 
   // Only the end of a test can close a chain, or put one to use.
@@ -40,6 +43,7 @@ pub fn Route.new(take chains: List<Chain>) -> Route {
   Route { chains, open: Set(), in_use: none, move_at: MonotonicTime.distant_past(), schedules }
 }
 
+// The claims and the tests say what's needed by this. The keeper works it out for all hops at once.
 pub fn Route.needs(self, hop: HopId) -> Bool {
   any at in 0..@chains.size { @open.has(at) and @chains[at].has(hop) }
 }
