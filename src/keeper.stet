@@ -29,6 +29,7 @@ pub type Keeper {
   pub readonly routes: List<Route>,
 }
   claim @hops.size == @plan.hops.size
+  claim every way in @routes { plan.all_linked(way.chains, @plan.hops) }
 
   // The keeper never forgets a helper's process, until it's told that it has exited.
   claim every method except [exited] {
@@ -41,6 +42,35 @@ spec fn is_needed(routes: [Route], id: HopId) -> Bool { routes.any(way => way.ne
 
 spec fn is_cut_off(layout: Plan, hops: [HopState], id: HopId) -> Bool {
   layout.hops[id].parent is some(parent) and parent < hops.size and hops[parent].phase is not :up
+}
+
+spec fn works_as_far_as(chain: [HopId], depth: Int, hops: [HopState]) -> Bool {
+  every at in 0..chain.size {
+    if at <= depth { chain[at] < hops.size and hops[chain[at]].phase is :up }
+  }
+}
+
+spec fn spares_working_hops(
+  routes: [Route],
+  before: [HopState],
+  after: [HopState],
+  orders: [Order?],
+) -> Bool {
+  before.size == after.size == orders.size and every way in routes {
+    every chain in 0..way.chains.size {
+      every depth in 0..way.chains[chain].size {
+        if way.open.has(chain) and works_as_far_as(way.chains[chain], depth, before) {
+          orders[way.chains[chain][depth]] is none and after[way.chains[chain][depth]].phase is :up
+        }
+      }
+    }
+  }
+}
+
+spec fn uses_only_working_hops(way: Route, hops: [HopState]) -> Bool {
+  if way.in_use is some(chain) {
+    works_as_far_as(way.chains[chain], way.chains[chain].size - 1, hops)
+  }
 }
 
 pub fn Keeper.new(take wanted: Plan) -> Keeper {
@@ -74,12 +104,27 @@ pub fn Keeper.advance(edit self, now: MonotonicTime) -> Work {
     if @hops[id].phase.is_live { is_needed(@routes, id) }
   }
 
+  // While an open chain works as far as some hop, that hop is left alone, whatever is beyond it.
+  claim spares_working_hops(old @routes, old @hops, @hops, result.orders)
+
+  // No destination is left using a chain with a hop that's down.
+  claim every way in @routes { uses_only_working_hops(way, @hops) }
+
   opened = @update_routes(now)
   orders = @step_hops(now)
   Work { opened, orders, tests: @start_tests(now) }
 }
 
 fn Keeper.update_routes(edit self, now: MonotonicTime) -> List<(Size, Size)> {
+  claim @routes.size == old @routes.size
+  claim every at in 0..@routes.size {
+    @routes[at].chains == (old @routes)[at].chains and every chain: Size {
+      if (old @routes)[at].open.has(chain) { @routes[at].open.has(chain) }
+    }
+  }
+
+  claim every way in @routes { uses_only_working_hops(way, @hops) }
+
   var opened = List<(Size, Size)>()
   for destination in 0..@routes.size {
     edit way = @routes[destination]
@@ -108,6 +153,8 @@ fn Keeper.step_hops(edit self, now: MonotonicTime) -> List<Order?> {
     if @hops[id].phase.is_live { is_needed(@routes, id) }
   }
 
+  claim spares_working_hops(@routes, old @hops, @hops, result)
+
   needed = needed_hops(@routes)
   var orders = List<Order?>()
   for id in 0..@hops.size {
@@ -120,7 +167,55 @@ fn Keeper.step_hops(edit self, now: MonotonicTime) -> List<Order?> {
     orders.push(@hops[id].step(needed.has(id) and has_way_in, now, @plan.timing))
   }
 
+  prove keeps_wanted_hops(@plan, @routes, old @hops, @hops, orders)
+  prove every way in @routes {
+    every chain in 0..way.chains.size {
+      every depth in 0..way.chains[chain].size {
+        if way.open.has(chain) and works_as_far_as(way.chains[chain], depth, old @hops) {
+          orders[way.chains[chain][depth]] is none and @hops[way.chains[chain][depth]].phase is :up
+        }
+      }
+    }
+  } by {
+    keeps_working_part(way.chains[chain], depth, @plan, @routes, old @hops, @hops, orders)
+  }
+
   orders
+}
+
+spec fn keeps_wanted_hops(
+  layout: Plan,
+  routes: [Route],
+  before: [HopState],
+  after: [HopState],
+  orders: [Order?],
+) -> Bool {
+  before.size == after.size == orders.size == layout.hops.size and every id in 0..before.size {
+    if before[id].phase is :up and is_needed(routes, id) and not is_cut_off(layout, after, id) {
+      orders[id] is none and after[id].phase is :up
+    }
+  }
+}
+
+// Each hop that's kept gives the next its way in.
+proof fn keeps_working_part(
+  chain: [HopId],
+  depth: Int,
+  layout: Plan,
+  routes: [Route],
+  before: [HopState],
+  after: [HopState],
+  orders: [Order?],
+) {
+  require 0 <= depth < chain.size and plan.is_linked(chain, layout.hops)
+  require keeps_wanted_hops(layout, routes, before, after, orders)
+  claim if works_as_far_as(chain, depth, before) and every id in chain { is_needed(routes, id) } {
+    orders[chain[depth]] is none and after[chain[depth]].phase is :up
+  }
+
+  if depth > 0 {
+    keeps_working_part(chain, depth - 1, layout, routes, before, after, orders)
+  }
 }
 
 fn needed_hops(routes: [Route]) -> Set<HopId> {
@@ -221,6 +316,15 @@ pub fn Keeper.tested(edit self, done: Test, verdict: Verdict, now: MonotonicTime
     only_changed(old @hops, @hops, run.hop)
   } else {
     @hops == old @hops
+  }
+
+  // Only a pass gives a destination a route or closes its other chains.
+  claim if result is :passed { verdict is :passed and done.is_whole }
+  claim @routes.size == old @routes.size and every at in 0..@routes.size {
+    if result is not :passed or at != done.destination {
+      identical(@routes[at].open, (old @routes)[at].open)
+        and (@routes[at].in_use is none or @routes[at].in_use == (old @routes)[at].in_use)
+    }
   }
 
   is_current =

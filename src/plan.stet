@@ -31,6 +31,7 @@ pub type Plan {
   pub readonly timing: Timing,
 }
   claim are_distinct(@hops)
+  claim every destination in @destinations { all_linked(destination.chains, @hops) }
 
 // No two hops lead through the same hosts.
 spec fn are_distinct(hops: [Hop]) -> Bool {
@@ -39,11 +40,53 @@ spec fn are_distinct(hops: [Hop]) -> Bool {
   }
 }
 
+// A hop's path is its parent's, and then one more name.
+spec fn extends_parent(hop: Hop, hops: [Hop]) -> Bool {
+  match hop.parent {
+    none => hop.path.size == 1
+    some(parent) => parent < hops.size
+      and hop.path.size > 1
+      and hops[parent].path == hop.path[..hop.path.size - 1]
+  }
+}
+
+spec fn is_tree(hops: [Hop]) -> Bool {
+  are_distinct(hops) and every hop in hops { extends_parent(hop, hops) }
+}
+
+// Each hop of the chain is reached through the one before it.
+pub spec fn is_linked(chain: [HopId], hops: [Hop]) -> Bool {
+  every at in 0..chain.size {
+    chain[at] < hops.size
+      and if at == 0 {
+        hops[chain[at]].parent is none
+      } else {
+        hops[chain[at]].parent == chain[at - 1]
+      }
+  }
+}
+
+pub spec fn all_linked(chains: [Chain], hops: [Hop]) -> Bool {
+  every chain in chains { is_linked(chain, hops) }
+}
+
+spec fn only_grew(before: [Hop], after: [Hop]) -> Bool {
+  before.size <= after.size and every id in 0..before.size { after[id] == before[id] }
+}
+
 pub fn Plan.new(settings: Config) -> Plan {
   var hops = List<Hop>(), destinations = List<Destination>()
   for name, destination in settings.destinations {
+    invariant is_tree(hops) and every added in destinations { all_linked(added.chains, hops) }
+
     var chains = List<Chain>()
-    for names in destination.chains { chains.push(add_chain(edit hops, names, settings.hosts)) }
+    for names in destination.chains {
+      invariant is_tree(hops) and every added in destinations { all_linked(added.chains, hops) }
+      invariant all_linked(chains, hops)
+
+      chains.push(add_chain(edit hops, names, settings.hosts))
+    }
+
     destinations.push(Destination {
       name,
       local_port: destination.local_port,
@@ -57,8 +100,14 @@ pub fn Plan.new(settings: Config) -> Plan {
 
 // Returns a chain's hops, and adds those that no earlier chain had.
 fn add_chain(edit hops: List<Hop>, names: [config.Name], hosts: Map<config.Name, Host>) -> Chain {
+  proved require is_tree(hops)
+  claim is_tree(hops) and only_grew(old hops, hops) and is_linked(result, hops)
+
   var chain: Chain = [], path = List<Text>()
   for name in names {
+    invariant is_tree(hops) and only_grew(old hops, hops) and is_linked(chain, hops)
+    invariant path.size == chain.size and if chain.last() is some(last) { hops[last].path == path }
+
     path.push(name)
     host = hosts.get(name) else panic("config.parse refuses a chain through an unknown host")
     chain.push(add_hop(edit hops, Hop { path, parent: chain.last(), host }))
@@ -68,6 +117,12 @@ fn add_chain(edit hops: List<Hop>, names: [config.Name], hosts: Map<config.Name,
 }
 
 fn add_hop(edit hops: List<Hop>, take hop: Hop) -> HopId {
+  proved require is_tree(hops) and extends_parent(hop, hops)
+  claim is_tree(hops) and only_grew(old hops, hops)
+  claim result < hops.size
+    and hops[result].path == (old hop).path
+    and hops[result].parent == (old hop).parent
+
   if hops.find_where(known => known.path == hop.path) is some(id) { return id }
   hops.push(hop)
   hops.size - 1
