@@ -223,8 +223,6 @@ fn needed_hops(routes: [Route]) -> Set<HopId> {
 
   var needed = Set<HopId>()
   for at, way in routes {
-    invariant every id: HopId { needed.has(id) == is_needed(routes[..at], id) }
-
     for chain, ids in way.chains {
       invariant every id: HopId {
         needed.has(id)

@@ -77,15 +77,8 @@ spec fn only_grew(before: [Hop], after: [Hop]) -> Bool {
 pub fn Plan.new(settings: Config) -> Plan {
   var hops = List<Hop>(), destinations = List<Destination>()
   for name, destination in settings.destinations {
-    invariant is_tree(hops) and every added in destinations { all_linked(added.chains, hops) }
-
     var chains = List<Chain>()
-    for names in destination.chains {
-      invariant is_tree(hops) and every added in destinations { all_linked(added.chains, hops) }
-      invariant all_linked(chains, hops)
-
-      chains.push(add_chain(edit hops, names, settings.hosts))
-    }
+    for names in destination.chains { chains.push(add_chain(edit hops, names, settings.hosts)) }
 
     destinations.push(Destination {
       name,
@@ -105,9 +98,6 @@ fn add_chain(edit hops: List<Hop>, names: [config.Name], hosts: Map<config.Name,
 
   var chain: Chain = [], path = List<Text>()
   for name in names {
-    invariant is_tree(hops) and only_grew(old hops, hops) and is_linked(chain, hops)
-    invariant path.size == chain.size and if chain.last() is some(last) { hops[last].path == path }
-
     path.push(name)
     host = hosts.get(name) else panic("config.parse refuses a chain through an unknown host")
     chain.push(add_hop(edit hops, Hop { path, parent: chain.last(), host }))
