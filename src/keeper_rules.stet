@@ -1,0 +1,86 @@
+// The terms that the keeper's claims use, and a lemma. None of this is built into the program.
+part of keeper
+
+spec fn is_needed(routes: [Route], id: HopId) -> Bool { routes.any(way => way.needs(id)) }
+
+spec fn is_cut_off(layout: Plan, hops: [HopState], id: HopId) -> Bool {
+  layout.hops[id].parent is some(parent) and parent < hops.size and hops[parent].phase is not :up
+}
+
+spec fn works_as_far_as(chain: [HopId], depth: Int, hops: [HopState]) -> Bool {
+  every at in 0..chain.size {
+    if at <= depth { chain[at] < hops.size and hops[chain[at]].phase is :up }
+  }
+}
+
+spec fn spares_working_hops(
+  routes: [Route],
+  before: [HopState],
+  after: [HopState],
+  orders: [Order?],
+) -> Bool {
+  before.size == after.size == orders.size and every way in routes {
+    every chain in 0..way.chains.size {
+      every depth in 0..way.chains[chain].size {
+        if way.open.has(chain) and works_as_far_as(way.chains[chain], depth, before) {
+          orders[way.chains[chain][depth]] is none and after[way.chains[chain][depth]].phase is :up
+        }
+      }
+    }
+  }
+}
+
+spec fn uses_only_working_hops(way: Route, hops: [HopState]) -> Bool {
+  if way.in_use is some(chain) {
+    works_as_far_as(way.chains[chain], way.chains[chain].size - 1, hops)
+  }
+}
+
+spec fn keeps_wanted_hops(
+  layout: Plan,
+  routes: [Route],
+  before: [HopState],
+  after: [HopState],
+  orders: [Order?],
+) -> Bool {
+  before.size == after.size == orders.size == layout.hops.size and every id in 0..before.size {
+    if before[id].phase is :up and is_needed(routes, id) and not is_cut_off(layout, after, id) {
+      orders[id] is none and after[id].phase is :up
+    }
+  }
+}
+
+// Each hop that's kept gives the next its way in.
+proof fn keeps_working_part(
+  chain: [HopId],
+  depth: Int,
+  layout: Plan,
+  routes: [Route],
+  before: [HopState],
+  after: [HopState],
+  orders: [Order?],
+) {
+  require 0 <= depth < chain.size and plan.is_linked(chain, layout.hops)
+  require keeps_wanted_hops(layout, routes, before, after, orders)
+  claim if works_as_far_as(chain, depth, before) and every id in chain { is_needed(routes, id) } {
+    orders[chain[depth]] is none and after[chain[depth]].phase is :up
+  }
+
+  if depth > 0 {
+    keeps_working_part(chain, depth - 1, layout, routes, before, after, orders)
+  }
+}
+
+spec fn same_chains_open(before: [Route], after: [Route]) -> Bool {
+  after.size == before.size and every at in 0..after.size {
+    after[at].chains == before[at].chains
+      and identical(after[at].open, before[at].open)
+      and after[at].in_use == before[at].in_use
+  }
+}
+
+// A failure is held against the hop that failed, and no other.
+spec fn only_changed(before: [HopState], after: [HopState], failed: HopId) -> Bool {
+  after.size == before.size
+    and every id in 0..after.size { id == failed or after[id] == before[id] }
+}
