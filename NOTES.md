@@ -18,3 +18,19 @@
 5. The route that's printed is the one that my connections take, and it passed a test from end to
    end.
 6. A hop that keeps failing is tried again after longer and longer delays, and never given up on.
+
+## Other rules
+- A hop is a host together with the way to it. One host that's reached in two ways is two hops.
+- A destination needs the hops of the chain that it uses. While it has no route, it needs those of
+  every chain that it has tried since, and takes the first that passes.
+- Further chains are tried in the config's order, starting from the top.
+- The hops beyond a broken one are restarted with it, since their connections went through it.
+- A test passes if the destination accepts a TCP connection. Nothing is sent on it.
+- A connection that's open is cut when one of its hops breaks or closes, and isn't resumed.
+- Local ports are on 127.0.0.1 only. If one is taken, nothing is launched.
+- A helper that's being stopped gets SIGTERM, and SIGKILL two seconds later. No helper outlives the
+  keeper.
+- Running out of open files isn't held against a hop that's up.
+- If nobody reads the output, the tunnels carry on, and the newest 100,000 lines are kept.
+- The config is read once, at the start. Unknown names in it are refused, and so is a chain that
+  names a host twice or repeats another of the same destination.

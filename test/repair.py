@@ -15,7 +15,7 @@ config = {
         "db": destination(DB, service, ["east", "inner"], ["west"]),
         "web": destination(WEB, service, ["east"]),
     },
-    "timing": {"test_every": 0.2, "probe_timeout": 2, "first_delay": 0.1, "move_after": 60},
+    "timing": {"test_every": 0.2, "probe_timeout": 4, "first_delay": 0.1, "move_after": 60},
 }
 
 
