@@ -31,7 +31,13 @@ pub fn HopState.step(edit self, is_wanted: Bool, now: MonotonicTime, timing: Tim
   claim @phase.has_process == ((old @phase).has_process or result == :launch)
 
   claim (result == :stop) == (old @phase is :broken or ((old @phase).is_live and not is_wanted))
-  claim if result is none { self == old self } else { @phase is not :up }
+  claim match result {
+    none => self == old self
+    some(:launch) => @phase is :starting
+    some(:stop) => @phase is :stopping
+  }
+
+  claim same_delay(old self, self) or had_stayed_up(old self, now, timing)
 
   if @phase is :stopped and is_wanted and now >= @retry_at {
     @phase = :starting
@@ -50,6 +56,13 @@ pub fn HopState.step(edit self, is_wanted: Bool, now: MonotonicTime, timing: Tim
 
 // Notes that the helper of this run answered its first probe. Returns false if that's old news.
 pub fn HopState.answered(edit self, run: Int, now: MonotonicTime) -> Bool {
+  claim result == (old @phase is :starting and run == old @run)
+  claim if result {
+    @phase is :up and @up_since == now and same_delay(old self, self)
+  } else {
+    self == old self
+  }
+
   if @phase is not :starting or run != @run { return false }
   @phase = :up
   @up_since = now
@@ -58,6 +71,7 @@ pub fn HopState.answered(edit self, run: Int, now: MonotonicTime) -> Bool {
 
 // Notes that the helper of this run didn't answer a probe. Returns false if that's old news.
 pub fn HopState.went_silent(edit self, run: Int, now: MonotonicTime, timing: Timing) -> Bool {
+  claim result == ((old @phase).is_live and run == old @run)
   claim if result { backed_off(old self, self, now, timing) } else { self == old self }
 
   if not @phase.is_live or run != @run { return false }
@@ -68,8 +82,8 @@ pub fn HopState.went_silent(edit self, run: Int, now: MonotonicTime, timing: Tim
 
 // Notes that the helper has exited, or couldn't be started. Returns true if that's a new failure.
 pub fn HopState.exited(edit self, now: MonotonicTime, timing: Timing) -> Bool {
-  claim result == (old @phase).is_live
-  claim if result { backed_off(old self, self, now, timing) }
+  claim result == (old @phase).is_live and @phase is :stopped
+  claim if result { backed_off(old self, self, now, timing) } else { same_delay(old self, self) }
 
   is_failure = @phase.is_live
   if is_failure { @back_off(now, timing) }
@@ -80,10 +94,19 @@ pub fn HopState.exited(edit self, now: MonotonicTime, timing: Timing) -> Bool {
 // After a failure the hop waits twice as long as before, within the limits, unless it had stayed
 // up.
 spec fn backed_off(before: HopState, after: HopState, now: MonotonicTime, timing: Timing) -> Bool {
-  had_stayed_up = before.phase is :up and now - before.up_since >= timing.max_delay
   after.retry_at == now + after.delay
     and timing.first_delay <= after.delay <= timing.max_delay
-    and (had_stayed_up or after.delay >= before.delay * 2 or after.delay == timing.max_delay)
+    and (had_stayed_up(before, now, timing)
+      or after.delay >= before.delay * 2
+      or after.delay == timing.max_delay)
+}
+
+spec fn had_stayed_up(state: HopState, now: MonotonicTime, timing: Timing) -> Bool {
+  state.phase is :up and now - state.up_since >= timing.max_delay
+}
+
+spec fn same_delay(before: HopState, after: HopState) -> Bool {
+  after.delay == before.delay and after.retry_at == before.retry_at
 }
 
 fn HopState.back_off(edit self, now: MonotonicTime, timing: Timing) {

@@ -40,6 +40,12 @@ pub type Keeper {
     }
   }
 
+  // Only the end of a test can give a destination a route or close one of its chains.
+  claim every method except [tested] {
+    @routes.size == old @routes.size
+      and every at in 0..@routes.size { keeps_its_chains((old @routes)[at], @routes[at]) }
+  }
+
 pub fn Keeper.new(take wanted: Plan) -> Keeper {
   hops = List.filled(wanted.hops.size, HopState.new())
   routes = wanted.destinations.map(destination => Route.new(destination.chains))
@@ -66,10 +72,8 @@ pub fn Keeper.advance(edit self, now: MonotonicTime) -> Work {
     }
   }
 
-  // One that nobody needs isn't left running.
-  claim every id in 0..@hops.size {
-    if @hops[id].phase.is_live { is_needed(@routes, id) }
-  }
+  // The hops that are needed are launched when they're due, and the others are stopped.
+  claim follows_need(@plan, @routes, old @hops, @hops, result.orders, now)
 
   // While an open chain works as far as some hop, that hop is left alone, whatever is beyond it.
   claim spares_working_hops(old @routes, old @hops, @hops, result.orders)
@@ -84,11 +88,7 @@ pub fn Keeper.advance(edit self, now: MonotonicTime) -> Work {
 
 fn Keeper.update_routes(edit self, now: MonotonicTime) -> List<(Size, Size)> {
   claim @routes.size == old @routes.size
-  claim every at in 0..@routes.size {
-    @routes[at].chains == (old @routes)[at].chains and every chain: Size {
-      if (old @routes)[at].open.has(chain) { @routes[at].open.has(chain) }
-    }
-  }
+  claim every at in 0..@routes.size { keeps_its_chains((old @routes)[at], @routes[at]) }
 
   claim every way in @routes { uses_only_working_hops(way, @hops) }
 
@@ -116,9 +116,7 @@ fn Keeper.step_hops(edit self, now: MonotonicTime) -> List<Order?> {
     }
   }
 
-  claim every id in 0..@hops.size {
-    if @hops[id].phase.is_live { is_needed(@routes, id) }
-  }
+  claim follows_need(@plan, @routes, old @hops, @hops, result, now)
 
   claim spares_working_hops(@routes, old @hops, @hops, result)
 
@@ -207,6 +205,8 @@ pub fn Keeper.next_timer(self, now: MonotonicTime) -> MonotonicTime? {
 
 // Notes that a new helper answered. Returns false if that's old news.
 pub fn Keeper.answered(edit self, run: Run, now: MonotonicTime) -> Bool {
+  claim only_changed(old @hops, @hops, run.hop)
+
   @hops[run.hop].answered(run.number, now)
 }
 

@@ -36,6 +36,34 @@ spec fn uses_only_working_hops(way: Route, hops: [HopState]) -> Bool {
   }
 }
 
+spec fn follows_need(
+  layout: Plan,
+  routes: [Route],
+  before: [HopState],
+  after: [HopState],
+  orders: [Order?],
+  now: MonotonicTime,
+) -> Bool {
+  before.size == after.size == orders.size == layout.hops.size and every id in 0..before.size {
+    is_due = not before[id].phase.has_process and now >= before[id].retry_at
+    if is_needed(routes, id) {
+      (if orders[id] == :launch { is_due })
+        and (if is_due and not is_cut_off(layout, after, id) { orders[id] == :launch })
+    } else {
+      orders[id] != :launch and if before[id].phase.is_live { orders[id] == :stop }
+    }
+  }
+}
+
+// The destination's open chains stay open, and it takes no new route.
+spec fn keeps_its_chains(before: Route, after: Route) -> Bool {
+  after.chains == before.chains
+    and (after.in_use is none or after.in_use == before.in_use)
+    and every chain: Size {
+      if before.open.has(chain) { after.open.has(chain) }
+    }
+}
+
 spec fn keeps_wanted_hops(
   layout: Plan,
   routes: [Route],
@@ -79,8 +107,8 @@ spec fn same_chains_open(before: [Route], after: [Route]) -> Bool {
   }
 }
 
-// A failure is held against the hop that failed, and no other.
-spec fn only_changed(before: [HopState], after: [HopState], failed: HopId) -> Bool {
+// News of one hop, such as its failure, changes no other.
+spec fn only_changed(before: [HopState], after: [HopState], changed: HopId) -> Bool {
   after.size == before.size
-    and every id in 0..after.size { id == failed or after[id] == before[id] }
+    and every id in 0..after.size { id == changed or after[id] == before[id] }
 }

@@ -95,6 +95,8 @@ pub fn Plan.new(settings: Config) -> Plan {
 fn add_chain(edit hops: List<Hop>, names: [config.Name], hosts: Map<config.Name, Host>) -> Chain {
   proved require is_tree(hops)
   claim is_tree(hops) and only_grew(old hops, hops) and is_linked(result, hops)
+  claim result.size == names.size
+    and every at in 0..names.size { hops[result[at]].path.last() == names[at] }
 
   var chain: Chain = [], path = List<Text>()
   for name in names {
