@@ -20,6 +20,13 @@ pub type HopState {
   pub readonly retry_at: MonotonicTime = MonotonicTime.distant_past(),
   up_since: MonotonicTime = MonotonicTime.distant_past(),
 }
+  claim every method { revives_no_run(old self, self) }
+
+// A hop that's down only comes back under a number that it has never had.
+pub spec fn revives_no_run(before: HopState, after: HopState) -> Bool {
+  after.run >= before.run
+    and if after.phase.is_live and not before.phase.is_live { after.run > before.run }
+}
 
 pub fn HopState.new() -> HopState { HopState {} }
 

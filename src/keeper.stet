@@ -11,7 +11,12 @@ pub data Run { hop: HopId, number: Int }
 
 // A test of one chain. `runs` has its hops as far as they're up, starting with the nearest. Even a
 // part of a chain is probed, since a hop that has gone silent may be why the next can't start.
-pub data Test { destination: Size, chain: Size, runs: List<Run>, is_whole: Bool }
+pub data Test { destination: Size, chain: Size, runs: List<Run> }
+
+// Whether the test reaches its chain's last hop, and so can try the destination.
+pub fn Test.is_whole(self, layout: Plan) -> Bool {
+  @runs.size == layout.destinations[@destination].chains[@chain].size
+}
 
 pub type Verdict =
   | passed
@@ -32,12 +37,22 @@ pub type Keeper {
 }
   claim @hops.size == @plan.hops.size
   claim every way in @routes { plan.all_linked(way.chains, @plan.hops) }
+  claim @routes.size == @plan.destinations.size
+    and every at in 0..@routes.size { @routes[at].chains == @plan.destinations[at].chains }
+
+  claim every method { @plan == old @plan }
 
   // The keeper never forgets a helper's process, until it's told that it has exited.
   claim every method except [exited] {
     @hops.size == old @hops.size and every id in 0..@hops.size {
       if (old @hops)[id].phase.has_process { @hops[id].phase.has_process }
     }
+  }
+
+  // A run that has gone down is never up again, so a pass from before a restart never counts.
+  claim every method {
+    @hops.size == old @hops.size
+      and every id in 0..@hops.size { hop.revives_no_run((old @hops)[id], @hops[id]) }
   }
 
   // Only the end of a test can give a destination a route or close one of its chains.
@@ -80,6 +95,9 @@ pub fn Keeper.advance(edit self, now: MonotonicTime) -> Work {
 
   // No destination is left using a chain with a hop that's down.
   claim every way in @routes { uses_only_working_hops(way, @hops) }
+
+  // A test goes through the hops of its own chain, as far as they're up.
+  claim every begun in result.tests { follows_its_chain(begun, @routes, @hops) }
 
   opened = @update_routes(now)
   orders = @step_hops(now)
@@ -169,6 +187,7 @@ fn needed_hops(routes: [Route]) -> Set<HopId> {
 
 fn Keeper.start_tests(edit self, now: MonotonicTime) -> List<Test> {
   claim same_chains_open(old @routes, @routes)
+  claim every begun in result { follows_its_chain(begun, @routes, @hops) }
 
   var tests = List<Test>()
   for destination in 0..@routes.size {
@@ -178,7 +197,7 @@ fn Keeper.start_tests(edit self, now: MonotonicTime) -> List<Test> {
       last = runs.last() else continue
       is_whole = runs.size == way.chains[chain].size
       if way.start_test(chain, if is_whole { last.number } else { none }, now) {
-        tests.push(Test { destination, chain, runs, is_whole })
+        tests.push(Test { destination, chain, runs })
       }
     }
   }
@@ -187,6 +206,8 @@ fn Keeper.start_tests(edit self, now: MonotonicTime) -> List<Test> {
 }
 
 fn runs_while_up(chain: Chain, hops: [HopState]) -> List<Run> {
+  claim are_working_part(result, chain, hops)
+
   var runs = List<Run>()
   for id in chain {
     if hops[id].phase is not :up { break }
@@ -234,8 +255,24 @@ pub fn Keeper.tested(edit self, done: Test, verdict: Verdict, now: MonotonicTime
     @hops == old @hops
   }
 
+  // A pass counts just if it went through every hop of the chain, and those same helpers are up.
+  spec way = (old @routes)[done.destination]
+  spec is_valid = are_whole_chain(done.runs, way.chains[done.chain], old @hops)
+  claim (result is :passed) == (verdict is :passed and is_valid)
+  claim (result is :unreachable) == (verdict is :unreachable and is_valid)
+
+  // The route that's taken is the chain that passed, and it's lost only if that same chain fails.
+  claim @routes[done.destination].in_use == match result {
+    :passed if way.open.has(done.chain) => done.chain
+    :unreachable if way.in_use == done.chain => none
+    else => way.in_use
+  }
+
+  claim every at in 0..@routes.size {
+    at == done.destination or identical(@routes[at], (old @routes)[at])
+  }
+
   // Only a pass gives a destination a route or closes its other chains.
-  claim if result is :passed { verdict is :passed and done.is_whole }
   claim @routes.size == old @routes.size and every at in 0..@routes.size {
     if result is not :passed or at != done.destination {
       identical(@routes[at].open, (old @routes)[at].open)
@@ -243,10 +280,9 @@ pub fn Keeper.tested(edit self, done: Test, verdict: Verdict, now: MonotonicTime
     }
   }
 
-  is_current =
-    done.runs.all(run => @hops[run.hop].phase is :up and @hops[run.hop].run == run.number)
+  is_current = done.runs == runs_while_up(@routes[done.destination].chains[done.chain], @hops)
   accepted: Verdict = match verdict {
-    :passed | :unreachable if is_current and done.is_whole => verdict
+    :passed | :unreachable if is_current and done.is_whole(@plan) => verdict
     :broken(run) => if @went_silent(run, now) { verdict } else { :undecided }
     else => :undecided
   }

@@ -41,7 +41,7 @@ fn World.judge(self, begun: Test) -> Verdict {
     if not @carries(run.hop) { return :broken(run) }
   }
 
-  if not begun.is_whole { return :undecided }
+  if not begun.is_whole(@keeper.plan) { return :undecided }
   if @health_of(@keeper.plan.destinations[begun.destination].name) is :fine {
     :passed
   } else {
@@ -155,6 +155,33 @@ test "a pass from before a restart doesn't count" {
   (begun, _) = copy world.verdicts[0]
   _ = world.keeper.exited(0, world.now)
   expect world.keeper.tested(begun, :passed, world.now) == :undecided
+}
+
+test "a pass from before a restart doesn't count once the chain is up again" {
+  var world = settled()
+  begun = Test { destination: 0, chain: 0, runs: [world.keeper.run_of(0), world.keeper.run_of(1)] }
+  world.health["db"] = :down
+  world.health["inner"] = :down
+  world.tick()
+  world.health["inner"] = :fine
+  world.pass(1m)
+  expect world.running()[1] == "east > inner #2" and world.routes()[0] is none
+  expect world.keeper.tested(begun, :passed, world.now) == :undecided
+  expect world.routes()[0] is none
+}
+
+test "a pass through part of a chain, or through another chain's hops, gives no route" {
+  var world = settled()
+  world.health["db"] = :down
+  world.pass(1m)
+  (east, inner) = (world.keeper.run_of(0), world.keeper.run_of(1))
+  done = each(
+    Test { destination: 0, chain: 0, runs: [east] },
+    Test { destination: 0, chain: 1, runs: [east, inner] },
+  )
+
+  expect world.keeper.tested(done, :passed, world.now) == :undecided
+  expect world.routes()[0] is none
 }
 
 type Seconds = Int where 0 <= it <= 40

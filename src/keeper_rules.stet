@@ -36,6 +36,28 @@ spec fn uses_only_working_hops(way: Route, hops: [HopState]) -> Bool {
   }
 }
 
+spec fn is_up_now(run: Run, hops: [HopState]) -> Bool {
+  run.hop < hops.size and hops[run.hop].phase is :up and hops[run.hop].run == run.number
+}
+
+// The runs are the helpers of the chain's hops, from the nearest to the first that isn't up.
+spec fn are_working_part(runs: [Run], chain: [HopId], hops: [HopState]) -> Bool {
+  runs.size <= chain.size
+    and (every at in 0..runs.size { runs[at].hop == chain[at] and is_up_now(runs[at], hops) })
+    and (runs.size == chain.size or not works_as_far_as(chain, runs.size, hops))
+}
+
+spec fn are_whole_chain(runs: [Run], chain: [HopId], hops: [HopState]) -> Bool {
+  runs.size == chain.size and are_working_part(runs, chain, hops)
+}
+
+spec fn follows_its_chain(begun: Test, routes: [Route], hops: [HopState]) -> Bool {
+  begun.destination < routes.size
+    and begun.chain < routes[begun.destination].chains.size
+    and begun.runs.size > 0
+    and are_working_part(begun.runs, routes[begun.destination].chains[begun.chain], hops)
+}
+
 spec fn follows_need(
   layout: Plan,
   routes: [Route],

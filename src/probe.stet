@@ -6,7 +6,7 @@ import ./socks { DialError }
 
 // `dial` tries an address through a hop, and returns none if it connected.
 pub fn examine(chain: Test, layout: Plan, dial: fn(Run, Endpoint) -> DialError?) -> Verdict {
-  if chain.is_whole {
+  if chain.is_whole(layout) {
     last = chain.runs.last() else panic("a chain has at least one hop")
     failure = dial(last, layout.destinations[chain.destination].target) else return :passed
     if failure is :local_fault { return :undecided }
@@ -21,5 +21,5 @@ pub fn examine(chain: Test, layout: Plan, dial: fn(Run, Endpoint) -> DialError?)
     }
   }
 
-  if chain.is_whole { :unreachable } else { :undecided }
+  if chain.is_whole(layout) { :unreachable } else { :undecided }
 }

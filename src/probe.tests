@@ -4,7 +4,7 @@ import ./samples { sample_plan }
 // the hops give the others. Also returns who was asked, in order.
 fn examine_with(end: DialError?, hops: [DialError?], up: Size = 3) -> (Verdict, Text) {
   runs = List.filled_by(up, hop => Run { hop, number: 1 })
-  chain = Test { destination: 0, chain: 0, runs, is_whole: up == 3 }
+  chain = Test { destination: 0, chain: 0, runs }
   var asked = List<Text>()
   verdict = examine(chain, sample_plan(["db: a b c"]), (run, to) => {
     is_end = to.label() == "db.internal:80"

@@ -29,7 +29,9 @@ pub type Route {
   claim every chain: Size {
     if @open.has(chain) { chain < @chains.size }
   }
-  claim if @in_use is some(chain) { @open.has(chain) }
+  claim if @in_use is some(chain) {
+    every other: Size { @open.has(other) == (other == chain) }
+  }
 
   // Only the end of a test can close a chain, or put one to use.
   claim every method except [finish_test] {
