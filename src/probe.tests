@@ -1,4 +1,4 @@
-import ./samples { sample_plan }
+import ./samples { sample_config, sample_plan }
 
 // Examines a chain of three hops, of which `up` are up. The destination gives the first answer, and
 // the hops give the others. Also returns who was asked, in order.
@@ -35,4 +35,18 @@ test "no hop is blamed for a fault of this machine's" {
 test "the part of a chain that's up is probed too" {
   expect examine_with(none, [none, none], up: 2) == (:undecided, "0, 1")
   expect examine_with(none, [:no_answer], up: 1).0 == :broken(Run { hop: 0, number: 1 })
+}
+
+test "a hop is asked for its own port, or for the address that its host names" {
+  var settings = sample_config(["db: a b c"])
+  settings.hosts["b"].port = 2222
+  settings.hosts["c"].probe = Endpoint { address: "10.0.0.1", port: 53 }
+  runs = List.filled_by(3, hop => Run { hop, number: 1 })
+  var asked = List<Text>()
+  _ = examine(Test { destination: 0, chain: 0, runs }, Plan.new(settings), (_, to) => {
+    asked.push(to.label())
+    :refused
+  })
+
+  expect asked == ["db.internal:80", "127.0.0.1:22", "127.0.0.1:2222", "10.0.0.1:53"]
 }

@@ -36,6 +36,11 @@ pub fn serve(layout: Plan) {
 }
 
 fn carry_out(job: Job, layout: Plan) -> Finding {
+  // A verdict is reported with the test that it's about.
+  claim if result is :tested(done, verdict) {
+    job == :examine(done) and probe.examine(done) returned verdict
+  }
+
   match job {
     :await_start(run) => if comes_up(run, layout) { :answered(run) } else { :never_answered(run) }
     :examine(chain) => {
@@ -60,6 +65,14 @@ fn comes_up(run: Run, layout: Plan) -> Bool {
 
 // Returns none if it connected.
 fn try_dial(run: Run, to: Endpoint, timeout: Duration) -> DialError? {
+  // The call goes through that run's own helper, and its answer is passed on as it is.
+  claim before socks.dial(helper, address) {
+    address == to and Switchboard.port_of_run(run) returned some(helper)
+  }
+
+  claim (result is none) == (socks.dial returned _)
+  claim every socks.dial failed reason { result == reason }
+
   helper = Switchboard.port_of_run(run) else return :no_answer
   _ = socks.dial(helper, to, timeout) catch e { return e }
   none

@@ -19,6 +19,9 @@ const ipv6_address: u8 = 4
 
 // Returns a connection to `to`, none of whose bytes have been read.
 pub fn dial(helper: net.Port, to: Endpoint, timeout: Duration) -> net.Conn {
+  // A shortage of open files is never mistaken for a silent hop.
+  claim if Net.connect returned :too_many { fails DialError.local_fault }
+
   tasks.limit_waits(timeout, () => {
     connection = match Net.connect("127.0.0.1", helper) {
       :ok(opened) => opened
