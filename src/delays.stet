@@ -6,6 +6,7 @@ pub fn next_delay(last: Duration, timing: Timing) -> Duration {
   claim timing.first_delay <= result <= timing.max_delay
   claim result >= last * 2 or result == timing.max_delay
   claim if last == 0s { result == timing.first_delay }
+  claim result <= last * 2 or result == timing.first_delay
 
   (last * 2).clamp(timing.first_delay, timing.max_delay)
 }

@@ -44,7 +44,7 @@ pub fn HopState.step(edit self, is_wanted: Bool, now: MonotonicTime, timing: Tim
     some(:stop) => @phase is :stopping
   }
 
-  claim same_delay(old self, self) or had_stayed_up(old self, now, timing)
+  claim keeps_delay(old self, self, now, timing)
 
   if @phase is :stopped and is_wanted and now >= @retry_at {
     @phase = :starting
@@ -64,11 +64,7 @@ pub fn HopState.step(edit self, is_wanted: Bool, now: MonotonicTime, timing: Tim
 // Notes that the helper of this run answered its first probe. Returns false if that's old news.
 pub fn HopState.answered(edit self, run: Int, now: MonotonicTime) -> Bool {
   claim result == (old @phase is :starting and run == old @run)
-  claim if result {
-    @phase is :up and @up_since == now and same_delay(old self, self)
-  } else {
-    self == old self
-  }
+  claim if result { came_up(old self, self, now) } else { self == old self }
 
   if @phase is not :starting or run != @run { return false }
   @phase = :up
@@ -100,19 +96,43 @@ pub fn HopState.exited(edit self, now: MonotonicTime, timing: Timing) -> Bool {
 
 // After a failure the hop waits twice as long as before, within the limits, unless it had stayed
 // up.
-spec fn backed_off(before: HopState, after: HopState, now: MonotonicTime, timing: Timing) -> Bool {
+pub spec fn backed_off(
+  before: HopState,
+  after: HopState,
+  now: MonotonicTime,
+  timing: Timing,
+) -> Bool {
   after.retry_at == now + after.delay
     and timing.first_delay <= after.delay <= timing.max_delay
-    and (had_stayed_up(before, now, timing)
-      or after.delay >= before.delay * 2
-      or after.delay == timing.max_delay)
+    and if had_stayed_up(before, now, timing) {
+      after.delay == timing.first_delay
+    } else {
+      after.delay == min(max(before.delay * 2, timing.first_delay), timing.max_delay)
+    }
+}
+
+// The time of the next attempt stands, and the delay is forgotten only if the hop had stayed up.
+pub spec fn keeps_delay(
+  before: HopState,
+  after: HopState,
+  now: MonotonicTime,
+  timing: Timing,
+) -> Bool {
+  after.retry_at == before.retry_at
+    and (after.delay == before.delay or had_stayed_up(before, now, timing))
+    and after.up_since == before.up_since
+}
+
+// The hop's time up is counted from now, and coming up leaves its delay as it was.
+pub spec fn came_up(before: HopState, after: HopState, now: MonotonicTime) -> Bool {
+  after.phase is :up and after.up_since == now and same_delay(before, after)
 }
 
 spec fn had_stayed_up(state: HopState, now: MonotonicTime, timing: Timing) -> Bool {
   state.phase is :up and now - state.up_since >= timing.max_delay
 }
 
-spec fn same_delay(before: HopState, after: HopState) -> Bool {
+pub spec fn same_delay(before: HopState, after: HopState) -> Bool {
   after.delay == before.delay and after.retry_at == before.retry_at
 }
 

@@ -2,6 +2,7 @@
 // do. It knows nothing about processes or sockets.
 part keeper_rules
 
+import ./config { Timing }
 import ./hop { HopState, Order }
 import ./plan { Chain, HopId, Plan }
 import ./route { Outcome, Route }
@@ -87,8 +88,14 @@ pub fn Keeper.advance(edit self, now: MonotonicTime) -> Work {
     }
   }
 
+  // A hop that broke is always stopped, so that it can be launched again.
+  claim stops_broken_hops(old @hops, result.orders)
+
   // The hops that are needed are launched when they're due, and the others are stopped.
   claim follows_need(@plan, @routes, old @hops, @hops, result.orders, now)
+
+  // No delay is cut short, and none is forgotten unless its hop had stayed up.
+  claim keeps_delays(old @hops, @hops, now, @plan.timing)
 
   // While an open chain works as far as some hop, that hop is left alone, whatever is beyond it.
   claim spares_working_hops(old @routes, old @hops, @hops, result.orders)
@@ -135,6 +142,8 @@ fn Keeper.step_hops(edit self, now: MonotonicTime) -> List<Order?> {
   }
 
   claim follows_need(@plan, @routes, old @hops, @hops, result, now)
+  claim keeps_delays(old @hops, @hops, now, @plan.timing)
+  claim stops_broken_hops(old @hops, result)
 
   claim spares_working_hops(@routes, old @hops, @hops, result)
 
@@ -226,7 +235,11 @@ pub fn Keeper.next_timer(self, now: MonotonicTime) -> MonotonicTime? {
 
 // Notes that a new helper answered. Returns false if that's old news.
 pub fn Keeper.answered(edit self, run: Run, now: MonotonicTime) -> Bool {
-  claim only_changed(old @hops, @hops, run.hop)
+  claim only_changed(old @hops, @hops, run.hop) and identical(@routes, old @routes)
+
+  spec before = (old @hops)[run.hop]
+  claim result == (before.phase is :starting and before.run == run.number)
+  claim if result { hop.came_up(before, @hops[run.hop], now) } else { @hops == old @hops }
 
   @hops[run.hop].answered(run.number, now)
 }
@@ -234,6 +247,12 @@ pub fn Keeper.answered(edit self, run: Run, now: MonotonicTime) -> Bool {
 // Notes that a helper didn't answer. Returns false if that's old news.
 pub fn Keeper.went_silent(edit self, run: Run, now: MonotonicTime) -> Bool {
   claim only_changed(old @hops, @hops, run.hop) and identical(@routes, old @routes)
+  claim result == is_live_now(run, old @hops)
+  claim if result {
+    found_broken(old @hops, @hops, run.hop, now, @plan.timing)
+  } else {
+    @hops == old @hops
+  }
 
   @hops[run.hop].went_silent(run.number, now, @plan.timing)
 }
@@ -242,17 +261,33 @@ pub fn Keeper.went_silent(edit self, run: Run, now: MonotonicTime) -> Bool {
 pub fn Keeper.exited(edit self, id: HopId, now: MonotonicTime) -> Bool {
   claim only_changed(old @hops, @hops, id) and identical(@routes, old @routes)
 
+  // An exit that wasn't asked for sets a longer delay. Any exit leaves the hop free to be launched.
+  spec before = (old @hops)[id]
+  claim result == before.phase.is_live and @hops[id].phase is :stopped
+  claim if result {
+    hop.backed_off(before, @hops[id], now, @plan.timing)
+  } else {
+    hop.same_delay(before, @hops[id])
+  }
+
   @hops[id].exited(now, @plan.timing)
 }
 
-// Notes how a test ended. Returns the verdict that was acted on, which is :undecided if one of the
-// chain's hops has gone down since the test began.
+// Notes how a test ended. Returns the verdict that was acted on, which is :undecided if a helper
+// that it's about has gone down since the test began.
 pub fn Keeper.tested(edit self, done: Test, verdict: Verdict, now: MonotonicTime) -> Verdict {
   // A destination that can't be reached is held against no hop.
   claim if verdict is :broken(run) {
     only_changed(old @hops, @hops, run.hop)
   } else {
     @hops == old @hops
+  }
+
+  // A break is held against the helper that was named, unless that one has gone already.
+  claim if verdict is :broken(run) and is_live_now(run, old @hops) {
+    result == verdict and found_broken(old @hops, @hops, run.hop, now, @plan.timing)
+  } else {
+    result is not :broken(_) and @hops == old @hops
   }
 
   // A pass counts just if it went through every hop of the chain, and those same helpers are up.

@@ -40,6 +40,10 @@ spec fn is_up_now(run: Run, hops: [HopState]) -> Bool {
   run.hop < hops.size and hops[run.hop].phase is :up and hops[run.hop].run == run.number
 }
 
+spec fn is_live_now(run: Run, hops: [HopState]) -> Bool {
+  run.hop < hops.size and hops[run.hop].phase.is_live and hops[run.hop].run == run.number
+}
+
 // The runs are the helpers of the chain's hops, from the nearest to the first that isn't up.
 spec fn are_working_part(runs: [Run], chain: [HopId], hops: [HopState]) -> Bool {
   runs.size <= chain.size
@@ -133,4 +137,32 @@ spec fn same_chains_open(before: [Route], after: [Route]) -> Bool {
 spec fn only_changed(before: [HopState], after: [HopState], changed: HopId) -> Bool {
   after.size == before.size
     and every id in 0..after.size { id == changed or after[id] == before[id] }
+}
+
+spec fn found_broken(
+  before: [HopState],
+  after: [HopState],
+  id: HopId,
+  now: MonotonicTime,
+  timing: Timing,
+) -> Bool {
+  id < before.size == after.size
+    and after[id].phase is :broken
+    and hop.backed_off(before[id], after[id], now, timing)
+}
+
+spec fn stops_broken_hops(before: [HopState], orders: [Order?]) -> Bool {
+  orders.size == before.size and every id in 0..before.size {
+    if before[id].phase is :broken { orders[id] == :stop }
+  }
+}
+
+spec fn keeps_delays(
+  before: [HopState],
+  after: [HopState],
+  now: MonotonicTime,
+  timing: Timing,
+) -> Bool {
+  after.size == before.size
+    and every id in 0..after.size { hop.keeps_delay(before[id], after[id], now, timing) }
 }
