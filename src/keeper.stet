@@ -103,6 +103,9 @@ pub fn Keeper.advance(edit self, now: MonotonicTime) -> Work {
   // No destination is left using a chain with a hop that's down.
   claim every way in @routes { uses_only_working_hops(way, @hops) }
 
+  // A route that works is kept. Without one, another chain is opened after each `move_after`.
+  claim move_when_due(old @routes, @routes, old @hops, now, @plan.timing)
+
   // A test goes through the hops of its own chain, as far as they're up.
   claim every begun in result.tests { follows_its_chain(begun, @routes, @hops) }
 
@@ -116,15 +119,22 @@ fn Keeper.update_routes(edit self, now: MonotonicTime) -> List<(Size, Size)> {
   claim every at in 0..@routes.size { keeps_its_chains((old @routes)[at], @routes[at]) }
 
   claim every way in @routes { uses_only_working_hops(way, @hops) }
+  claim move_when_due(old @routes, @routes, @hops, now, @plan.timing)
 
   var opened = List<(Size, Size)>()
   for destination in 0..@routes.size {
+    invariant @routes.size == old @routes.size
+    invariant every at in destination..@routes.size { identical(@routes[at], (old @routes)[at]) }
+    invariant every at in 0..destination {
+      moves_when_due((old @routes)[at], @routes[at], @hops, now, @plan.timing)
+    }
+
     edit way = @routes[destination]
     if way.in_use is some(chain) and not is_up(way.chains[chain], @hops) {
       way.lose(now, @plan.timing)
+    } else if way.widen(now, @plan.timing) is some(chain) {
+      opened.push((destination, chain))
     }
-
-    if way.widen(now, @plan.timing) is some(chain) { opened.push((destination, chain)) }
   }
 
   opened
@@ -302,6 +312,14 @@ pub fn Keeper.tested(edit self, done: Test, verdict: Verdict, now: MonotonicTime
     :unreachable if way.in_use == done.chain => none
     else => way.in_use
   }
+
+  // A test that fails again doesn't put off the move to another chain.
+  claim @routes[done.destination].move_at
+    == if result is :unreachable and way.in_use == done.chain {
+      now + @plan.timing.move_after
+    } else {
+      way.move_at
+    }
 
   claim every at in 0..@routes.size {
     at == done.destination or identical(@routes[at], (old @routes)[at])

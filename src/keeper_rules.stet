@@ -130,6 +130,7 @@ spec fn same_chains_open(before: [Route], after: [Route]) -> Bool {
     after[at].chains == before[at].chains
       and identical(after[at].open, before[at].open)
       and after[at].in_use == before[at].in_use
+      and after[at].move_at == before[at].move_at
   }
 }
 
@@ -165,4 +166,36 @@ spec fn keeps_delays(
 ) -> Bool {
   after.size == before.size
     and every id in 0..after.size { hop.keeps_delay(before[id], after[id], now, timing) }
+}
+
+spec fn moves_when_due(
+  before: Route,
+  after: Route,
+  hops: [HopState],
+  now: MonotonicTime,
+  timing: Timing,
+) -> Bool {
+  if not uses_only_working_hops(before, hops) {
+    after.in_use is none
+      and identical(after.open, before.open)
+      and after.move_at == now + timing.move_after
+  } else if before.is_due_to_move(now) {
+    after.move_at == now + timing.move_after
+      and any chain in 0..before.chains.size { route.opened_next(before, after, chain) }
+  } else {
+    after.in_use == before.in_use
+      and identical(after.open, before.open)
+      and after.move_at == before.move_at
+  }
+}
+
+spec fn move_when_due(
+  before: [Route],
+  after: [Route],
+  hops: [HopState],
+  now: MonotonicTime,
+  timing: Timing,
+) -> Bool {
+  after.size == before.size
+    and every at in 0..after.size { moves_when_due(before[at], after[at], hops, now, timing) }
 }

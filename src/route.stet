@@ -23,7 +23,7 @@ pub type Route {
   pub readonly chains: List<Chain>,
   pub readonly open: Set<Size>,
   pub readonly in_use: Size?,
-  move_at: MonotonicTime,  // When to open another chain, if none is in use by then.
+  pub readonly move_at: MonotonicTime,  // When to open another chain, if none is in use by then.
   schedules: List<Schedule>,
 }
   claim every chain: Size {
@@ -50,8 +50,30 @@ pub fn Route.needs(self, hop: HopId) -> Bool {
   any at in 0..@chains.size { @open.has(at) and @chains[at].has(hop) }
 }
 
+// The destination has gone without a route for long enough, and has a chain left to try.
+pub spec fn Route.is_due_to_move(self, now: MonotonicTime) -> Bool {
+  @in_use is none and now >= @move_at and any at in 0..@chains.size { not @open.has(at) }
+}
+
+// The first chain that was closed is now open, and no other has changed.
+pub spec fn opened_next(before: Route, after: Route, chain: Size) -> Bool {
+  not before.open.has(chain)
+    and (every earlier in 0..chain { before.open.has(earlier) })
+    and every other: Size {
+      after.open.has(other) == (before.open.has(other) or other == chain)
+    }
+}
+
 // Opens the first chain that's closed, if the open ones have had their time. Returns that chain.
 pub fn Route.widen(edit self, now: MonotonicTime, timing: Timing) -> Size? {
+  claim (result is not none) == (old self).is_due_to_move(now)
+  claim @in_use == old @in_use
+    and if result is some(chain) {
+      opened_next(old self, self, chain) and @move_at == now + timing.move_after
+    } else {
+      identical(@open, old @open) and @move_at == old @move_at
+    }
+
   if @in_use is not none or now < @move_at { return none }
   for at in 0..@chains.size {
     if @open.add(at) {
