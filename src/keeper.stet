@@ -56,6 +56,12 @@ pub type Keeper {
       and every id in 0..@hops.size { hop.revives_no_run((old @hops)[id], @hops[id]) }
   }
 
+  // Only the end of a test sets a later time for the next.
+  claim every method except [tested] {
+    @routes.size == old @routes.size
+      and every at in 0..@routes.size { route.keeps_test_times((old @routes)[at], @routes[at]) }
+  }
+
   // Only the end of a test can give a destination a route or close one of its chains.
   claim every method except [tested] {
     @routes.size == old @routes.size
@@ -109,6 +115,10 @@ pub fn Keeper.advance(edit self, now: MonotonicTime) -> Work {
   // A test goes through the hops of its own chain, as far as they're up.
   claim every begun in result.tests { follows_its_chain(begun, @routes, @hops) }
 
+  // Every test that's due is begun, and no chain waits for a test that wasn't handed out.
+  claim every way in @routes { has_no_test_due(way, @hops, now) }
+  claim hands_out_tests(old @routes, @routes, result.tests)
+
   opened = @update_routes(now)
   orders = @step_hops(now)
   Work { opened, orders, tests: @start_tests(now) }
@@ -120,6 +130,7 @@ fn Keeper.update_routes(edit self, now: MonotonicTime) -> List<(Size, Size)> {
 
   claim every way in @routes { uses_only_working_hops(way, @hops) }
   claim move_when_due(old @routes, @routes, @hops, now, @plan.timing)
+  claim hands_out_tests(old @routes, @routes, [])
 
   var opened = List<(Size, Size)>()
   for destination in 0..@routes.size {
@@ -207,17 +218,50 @@ fn needed_hops(routes: [Route]) -> Set<HopId> {
 fn Keeper.start_tests(edit self, now: MonotonicTime) -> List<Test> {
   claim same_chains_open(old @routes, @routes)
   claim every begun in result { follows_its_chain(begun, @routes, @hops) }
+  claim every way in @routes { has_no_test_due(way, @hops, now) }
+  claim hands_out_tests(old @routes, @routes, result)
 
   var tests = List<Test>()
   for destination in 0..@routes.size {
-    edit way = @routes[destination]
-    for chain in 0..way.chains.size {
-      runs = runs_while_up(way.chains[chain], @hops)
-      last = runs.last() else continue
-      is_whole = runs.size == way.chains[chain].size
-      if way.start_test(chain, if is_whole { last.number } else { none }, now) {
-        tests.push(Test { destination, chain, runs })
-      }
+    invariant same_chains_open(old @routes, @routes)
+    invariant every at in 0..destination { has_no_test_due(@routes[at], @hops, now) }
+    invariant hands_out_tests(old @routes, @routes, tests)
+
+    tests += start_tests_of(edit @routes[destination], destination, @hops, now)
+  }
+
+  tests
+}
+
+fn start_tests_of(
+  edit way: Route,
+  destination: Size,
+  hops: [HopState],
+  now: MonotonicTime,
+) -> List<Test> {
+  claim same_choice(old way, way) and route.keeps_test_times(old way, way)
+  claim every begun in result {
+    begun.destination == destination and is_test_of(begun, way, hops)
+  }
+
+  claim has_no_test_due(way, hops, now)
+  claim every chain: Size {
+    way.is_testing(chain) == ((old way).is_testing(chain) or has_test(result, destination, chain))
+  }
+
+  var tests = List<Test>()
+  for chain in 0..way.chains.size {
+    invariant same_choice(old way, way) and route.keeps_test_times(old way, way)
+    invariant every earlier in 0..chain { not is_due_for_test(way, earlier, hops, now) }
+    invariant every other: Size {
+      way.is_testing(other) == ((old way).is_testing(other) or has_test(tests, destination, other))
+    }
+
+    runs = runs_while_up(way.chains[chain], hops)
+    last = runs.last() else continue
+    is_whole = runs.size == way.chains[chain].size
+    if way.start_test(chain, if is_whole { last.number } else { none }, now) {
+      tests.push(Test { destination, chain, runs })
     }
   }
 
@@ -312,6 +356,13 @@ pub fn Keeper.tested(edit self, done: Test, verdict: Verdict, now: MonotonicTime
     :unreachable if way.in_use == done.chain => none
     else => way.in_use
   }
+
+  // However a test ends, the chain will have another.
+  claim not @routes[done.destination].is_testing(done.chain)
+  claim @routes[done.destination].tests_by(
+    done.chain,
+    now + if result is :unreachable { @plan.timing.max_delay } else { @plan.timing.test_every },
+  )
 
   // A test that fails again doesn't put off the move to another chain.
   claim @routes[done.destination].move_at

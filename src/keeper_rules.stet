@@ -56,10 +56,13 @@ spec fn are_whole_chain(runs: [Run], chain: [HopId], hops: [HopState]) -> Bool {
 }
 
 spec fn follows_its_chain(begun: Test, routes: [Route], hops: [HopState]) -> Bool {
-  begun.destination < routes.size
-    and begun.chain < routes[begun.destination].chains.size
+  begun.destination < routes.size and is_test_of(begun, routes[begun.destination], hops)
+}
+
+spec fn is_test_of(begun: Test, way: Route, hops: [HopState]) -> Bool {
+  begun.chain < way.chains.size
     and begun.runs.size > 0
-    and are_working_part(begun.runs, routes[begun.destination].chains[begun.chain], hops)
+    and are_working_part(begun.runs, way.chains[begun.chain], hops)
 }
 
 spec fn follows_need(
@@ -126,12 +129,14 @@ proof fn keeps_working_part(
 }
 
 spec fn same_chains_open(before: [Route], after: [Route]) -> Bool {
-  after.size == before.size and every at in 0..after.size {
-    after[at].chains == before[at].chains
-      and identical(after[at].open, before[at].open)
-      and after[at].in_use == before[at].in_use
-      and after[at].move_at == before[at].move_at
-  }
+  after.size == before.size and every at in 0..after.size { same_choice(before[at], after[at]) }
+}
+
+spec fn same_choice(before: Route, after: Route) -> Bool {
+  after.chains == before.chains
+    and identical(after.open, before.open)
+    and after.in_use == before.in_use
+    and after.move_at == before.move_at
 }
 
 // News of one hop, such as its failure, changes no other.
@@ -198,4 +203,31 @@ spec fn move_when_due(
 ) -> Bool {
   after.size == before.size
     and every at in 0..after.size { moves_when_due(before[at], after[at], hops, now, timing) }
+}
+
+// A chain can be tested once its first hop is up.
+spec fn is_due_for_test(way: Route, chain: Size, hops: [HopState], now: MonotonicTime) -> Bool {
+  ids = way.chains.get(chain) else return false
+  last = ids.last() else return false
+  if works_as_far_as(ids, ids.size - 1, hops) {
+    way.is_due_for_test(chain, hops[last].run, now)
+  } else {
+    works_as_far_as(ids, 0, hops) and way.is_due_for_test(chain, none, now)
+  }
+}
+
+spec fn has_no_test_due(way: Route, hops: [HopState], now: MonotonicTime) -> Bool {
+  every chain in 0..way.chains.size { not is_due_for_test(way, chain, hops, now) }
+}
+
+spec fn hands_out_tests(before: [Route], after: [Route], tests: [Test]) -> Bool {
+  after.size == before.size and every at in 0..after.size {
+    every chain: Size {
+      after[at].is_testing(chain) == (before[at].is_testing(chain) or has_test(tests, at, chain))
+    }
+  }
+}
+
+spec fn has_test(tests: [Test], destination: Int, chain: Size) -> Bool {
+  any begun in tests { begun.destination == destination and begun.chain == chain }
 }

@@ -29,6 +29,7 @@ pub type Route {
   claim every chain: Size {
     if @open.has(chain) { chain < @chains.size }
   }
+  claim @schedules.size == @chains.size
   claim if @in_use is some(chain) {
     every other: Size { @open.has(other) == (other == chain) }
   }
@@ -93,9 +94,34 @@ pub fn Route.lose(edit self, now: MonotonicTime, timing: Timing) {
   @move_at = now + timing.move_after
 }
 
+pub spec fn Route.is_testing(self, chain: Size) -> Bool {
+  chain < @schedules.size and @schedules[chain].is_testing
+}
+
+// The chain's next test isn't set for later than this.
+pub spec fn Route.tests_by(self, chain: Size, time: MonotonicTime) -> Bool {
+  chain < @schedules.size and @schedules[chain].test_at <= time
+}
+
+pub spec fn Route.is_due_for_test(self, chain: Size, run: Int?, now: MonotonicTime) -> Bool {
+  chain < @schedules.size
+    and @open.has(chain)
+    and not @is_testing(chain)
+    and (@tests_by(chain, now) or (run is not none and run != @schedules[chain].tested_run))
+}
+
+// None of the destination's tests has been put off.
+pub spec fn keeps_test_times(before: Route, after: Route) -> Bool {
+  after.schedules.size == before.schedules.size and every chain in 0..after.schedules.size {
+    after.schedules[chain].test_at <= before.schedules[chain].test_at
+  }
+}
+
 // Returns whether to test the chain now. `run` is that of its last hop, if all its hops are up, and
 // a chain that has just been repaired doesn't wait for its turn.
 pub fn Route.start_test(edit self, chain: Size, run: Int?, now: MonotonicTime) -> Bool {
+  claim result == (old self).is_due_for_test(chain, run, now)
+
   edit schedule = @schedules[chain]
   if not @open.has(chain) or schedule.is_testing { return false }
   if now < schedule.test_at and (run is none or run == schedule.tested_run) { return false }
@@ -114,6 +140,10 @@ pub fn Route.finish_test(
   // No failure closes a chain, so none can take a working hop with it.
   claim if outcome is not :passed {
     identical(@open, old @open) and (@in_use is none or @in_use == old @in_use)
+  }
+
+  claim every other in 0..@schedules.size {
+    other == chain or @schedules[other] == (old @schedules)[other]
   }
 
   claim if outcome is :passed and (old @open).has(chain) { @in_use == chain }
