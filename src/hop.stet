@@ -45,6 +45,7 @@ pub fn HopState.step(edit self, is_wanted: Bool, now: MonotonicTime, timing: Tim
   }
 
   claim keeps_delay(old self, self, now, timing)
+  claim stepped(old self, self, is_wanted, result, now, timing)
 
   if @phase is :stopped and is_wanted and now >= @retry_at {
     @phase = :starting
@@ -92,6 +93,24 @@ pub fn HopState.exited(edit self, now: MonotonicTime, timing: Timing) -> Bool {
   if is_failure { @back_off(now, timing) }
   @phase = :stopped
   is_failure
+}
+
+pub spec fn stepped(
+  before: HopState,
+  after: HopState,
+  is_wanted: Bool,
+  order: Order?,
+  now: MonotonicTime,
+  timing: Timing,
+) -> Bool {
+  keeps_delay(before, after, now, timing)
+    and if is_wanted and not before.phase.has_process and now >= before.retry_at {
+      order == :launch and after.phase is :starting and after.run > before.run
+    } else if before.phase is :broken or (before.phase.is_live and not is_wanted) {
+      order == :stop and after.phase is :stopping and after.run == before.run
+    } else {
+      order is none and after == before
+    }
 }
 
 // After a failure the hop waits twice as long as before, within the limits, unless it had stayed

@@ -165,12 +165,31 @@ fn Keeper.step_hops(edit self, now: MonotonicTime) -> List<Order?> {
   claim follows_need(@plan, @routes, old @hops, @hops, result, now)
   claim keeps_delays(old @hops, @hops, now, @plan.timing)
   claim stops_broken_hops(old @hops, result)
+  claim every id in 0..@hops.size { is_at_rest(@plan, @routes, @hops, id, now) }
+  claim every id in 0..@hops.size {
+    if result[id] == :launch {
+      not (old @hops)[id].phase.has_process and @hops[id].phase.has_process
+    }
+  }
 
   claim spares_working_hops(@routes, old @hops, @hops, result)
 
   needed = needed_hops(@routes)
   var orders = List<Order?>()
   for id in 0..@hops.size {
+    invariant orders.size == id and @hops.size == old @hops.size
+    invariant every later in id..@hops.size { @hops[later] == (old @hops)[later] }
+    invariant every done in 0..id {
+      hop.stepped(
+        (old @hops)[done],
+        @hops[done],
+        needed.has(done) and not is_cut_off(@plan, @hops, done),
+        orders[done],
+        now,
+        @plan.timing,
+      )
+    }
+
     has_way_in = if @plan.hops[id].parent is some(parent) {
       @hops[parent].phase is :up
     } else {

@@ -231,3 +231,21 @@ spec fn hands_out_tests(before: [Route], after: [Route], tests: [Test]) -> Bool 
 spec fn has_test(tests: [Test], destination: Int, chain: Size) -> Bool {
   any begun in tests { begun.destination == destination and begun.chain == chain }
 }
+
+// The hop is neither due to be launched nor due to be stopped.
+spec fn is_at_rest(
+  layout: Plan,
+  routes: [Route],
+  hops: [HopState],
+  id: HopId,
+  now: MonotonicTime,
+) -> Bool {
+  state = hops.get(id) else return true
+  is_wanted = is_needed(routes, id) and not is_cut_off(layout, hops, id)
+  match state.phase {
+    :stopped => not is_wanted or now < state.retry_at
+    :starting | :up => is_wanted
+    :broken => false
+    :stopping => true
+  }
+}

@@ -30,13 +30,19 @@ pub type Plan {
   pub readonly destinations: List<Destination>,
   pub readonly timing: Timing,
 }
-  claim are_distinct(@hops)
+  claim are_distinct(@hops) and come_after_parents(@hops)
   claim every destination in @destinations { all_linked(destination.chains, @hops) }
 
 // No two hops lead through the same hosts.
 spec fn are_distinct(hops: [Hop]) -> Bool {
   every later in 0..hops.size {
     every earlier in 0..later { hops[earlier].path != hops[later].path }
+  }
+}
+
+spec fn come_after_parents(hops: [Hop]) -> Bool {
+  every id in 0..hops.size {
+    if hops[id].parent is some(parent) { parent < id }
   }
 }
 
@@ -51,7 +57,9 @@ spec fn extends_parent(hop: Hop, hops: [Hop]) -> Bool {
 }
 
 spec fn is_tree(hops: [Hop]) -> Bool {
-  are_distinct(hops) and every hop in hops { extends_parent(hop, hops) }
+  are_distinct(hops)
+    and come_after_parents(hops)
+    and every hop in hops { extends_parent(hop, hops) }
 }
 
 // Each hop of the chain is reached through the one before it.
