@@ -119,6 +119,10 @@ pub fn Keeper.advance(edit self, now: MonotonicTime) -> Work {
   claim every way in @routes { has_no_test_due(way, @hops, now) }
   claim hands_out_tests(old @routes, @routes, result.tests)
 
+  // It leaves nothing that's due undone, and has nothing to do while nothing is due.
+  claim if now < MonotonicTime.distant_future() { is_idle(self, now) }
+  claim if is_idle(old self, now) { result.is_empty() }
+
   opened = @update_routes(now)
   orders = @step_hops(now)
   Work { opened, orders, tests: @start_tests(now) }
@@ -131,6 +135,9 @@ fn Keeper.update_routes(edit self, now: MonotonicTime) -> List<(Size, Size)> {
   claim every way in @routes { uses_only_working_hops(way, @hops) }
   claim move_when_due(old @routes, @routes, @hops, now, @plan.timing)
   claim hands_out_tests(old @routes, @routes, [])
+  claim if (every way in old @routes { is_settled(way, @hops, now) }) {
+    result.is_empty() and identical(@routes, old @routes)
+  }
 
   var opened = List<(Size, Size)>()
   for destination in 0..@routes.size {
@@ -165,7 +172,11 @@ fn Keeper.step_hops(edit self, now: MonotonicTime) -> List<Order?> {
   claim follows_need(@plan, @routes, old @hops, @hops, result, now)
   claim keeps_delays(old @hops, @hops, now, @plan.timing)
   claim stops_broken_hops(old @hops, result)
-  claim every id in 0..@hops.size { is_at_rest(@plan, @routes, @hops, id, now) }
+  claim are_at_rest(@plan, @routes, @hops, now)
+  claim if are_at_rest(@plan, @routes, old @hops, now) {
+    @hops == old @hops and every order in result { order is none }
+  }
+
   claim every id in 0..@hops.size {
     if result[id] == :launch {
       not (old @hops)[id].phase.has_process and @hops[id].phase.has_process
@@ -239,6 +250,7 @@ fn Keeper.start_tests(edit self, now: MonotonicTime) -> List<Test> {
   claim every begun in result { follows_its_chain(begun, @routes, @hops) }
   claim every way in @routes { has_no_test_due(way, @hops, now) }
   claim hands_out_tests(old @routes, @routes, result)
+  claim if (every way in old @routes { has_no_test_due(way, @hops, now) }) { result.is_empty() }
 
   var tests = List<Test>()
   for destination in 0..@routes.size {
@@ -264,6 +276,7 @@ fn start_tests_of(
   }
 
   claim has_no_test_due(way, hops, now)
+  claim if has_no_test_due(old way, hops, now) { result.is_empty() }
   claim every chain: Size {
     way.is_testing(chain) == ((old way).is_testing(chain) or has_test(result, destination, chain))
   }
@@ -302,8 +315,23 @@ fn runs_while_up(chain: Chain, hops: [HopState]) -> List<Run> {
 // The next time at which `advance` may have work, unless an event comes first. A timer that has
 // already passed is waiting for an event.
 pub fn Keeper.next_timer(self, now: MonotonicTime) -> MonotonicTime? {
+  // No retry, test or move falls due while the runner sleeps.
+  claim every later: MonotonicTime {
+    if is_idle(self, now) and now <= later and (if result is some(timer) { later < timer }) {
+      is_idle(self, later)
+    }
+  }
+
+  // The runner does get to sleep.
+  claim if result is some(timer) { timer > now }
+
   timers = @hops.map(state => state.retry_at) + @routes.flat_map(way => way.timers())
-  timers.filter(timer => timer > now).min()
+  next = timers.filter(timer => timer > now).min()
+  prove every timer in timers { is_covered(timer, now, next) }
+  prove every state in @hops { timers.has(state.retry_at) }
+  prove every way in @routes { timers.has(way.move_at) }
+  prove every way in @routes { way.has_test_times_in(timers) }
+  next
 }
 
 // Notes that a new helper answered. Returns false if that's old news.

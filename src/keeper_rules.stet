@@ -249,3 +249,27 @@ spec fn is_at_rest(
     :stopping => true
   }
 }
+
+spec fn are_at_rest(layout: Plan, routes: [Route], hops: [HopState], now: MonotonicTime) -> Bool {
+  every id in 0..hops.size { is_at_rest(layout, routes, hops, id, now) }
+}
+
+// The destination is neither due to lose its route nor due to open another chain.
+spec fn is_settled(way: Route, hops: [HopState], now: MonotonicTime) -> Bool {
+  uses_only_working_hops(way, hops) and not way.is_due_to_move(now)
+}
+
+// No launch, stop, test or move is due.
+spec fn is_idle(state: Keeper, now: MonotonicTime) -> Bool {
+  are_at_rest(state.plan, state.routes, state.hops, now) and every way in state.routes {
+    is_settled(way, state.hops, now) and has_no_test_due(way, state.hops, now)
+  }
+}
+
+spec fn Work.is_empty(self) -> Bool {
+  @opened.is_empty() and @tests.is_empty() and every order in @orders { order is none }
+}
+
+spec fn is_covered(timer: MonotonicTime, now: MonotonicTime, next: MonotonicTime?) -> Bool {
+  timer <= now or (next is some(wake) and wake <= timer)
+}

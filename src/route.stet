@@ -177,7 +177,16 @@ pub fn Route.delay(self, chain: Size) -> Duration { @schedules[chain].delay }
 
 // The times at which something may fall due.
 pub fn Route.timers(self) -> List<MonotonicTime> {
+  claim result.has(@move_at)
+  claim @has_test_times_in(result)
+
   var timers = @open.map(chain => @schedules[chain].test_at)
   timers.push(@move_at)
   timers
+}
+
+pub spec fn Route.has_test_times_in(self, timers: [MonotonicTime]) -> Bool {
+  every chain in 0..@schedules.size {
+    if @open.has(chain) { timers.has(@schedules[chain].test_at) }
+  }
 }
