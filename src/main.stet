@@ -22,6 +22,11 @@ type Command =
 
 Command is cli.Cli
 
+// Until the program ends, the keeper's orders are the only way to launch or stop a helper.
+claim never uses helpers.Helpers.launch except [runner.Runner.carry_out]
+claim never uses helpers.Helpers.stop except [runner.Runner.carry_out]
+claim never uses runner.Runner.carry_out except [runner.Runner.advance]
+
 const exit_chain_failed: u8 = 1
 const exit_cannot_start: u8 = 2
 const exit_output_lost: u8 = 3

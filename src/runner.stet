@@ -5,7 +5,8 @@ import queue
 import system
 import tasks
 import ./helpers { Helpers }
-import ./keeper { Keeper, Run }
+import ./hop { Order }
+import ./keeper { Keeper, Run, Test, Work }
 import ./plan { HopId, Plan }
 import ./probers { Finding, Findings, Job, Jobs }
 import ./relay
@@ -75,6 +76,10 @@ fn serve(layout: Plan, listeners: [net.Conn], doors: [Door]) {
 }
 
 fn Runner.keep(edit self, notify: fn(Notice) -> Bool) {
+  // It sleeps only until the keeper's next timer, as of the time that the keeper last acted on.
+  claim before Runner.wait(_, timer) { last Keeper.next_timer returned timer }
+  claim before Keeper.next_timer(_, now) { last Keeper.advance(_, now) returned _ }
+
   while not tasks.is_canceled() {
     now = Clock.monotonic()
     @take_events(now)
@@ -82,14 +87,28 @@ fn Runner.keep(edit self, notify: fn(Notice) -> Bool) {
     if not replace(edit @notices, []).all(notice => notify(notice)) { break }
 
     // The timer is as of `now`, so one that fell due during the launches isn't missed.
-    pause = if @keeper.next_timer(now) is some(timer) { timer - Clock.monotonic() } else { forever }
-    _ = tasks.race(() => @helpers.wait(), () => probers.wait(), () => tasks.sleep(pause))
+    @wait(@keeper.next_timer(now))
   }
 
   @helpers.stop_all()
 }
 
+// Waits for a helper, a probe or the timer, whichever is first.
+fn Runner.wait(edit self, timer: MonotonicTime?) {
+  pause = if timer is some(time) { time - Clock.monotonic() } else { forever }
+  _ = tasks.race(() => @helpers.wait(), () => probers.wait(), () => tasks.sleep(pause))
+}
+
 fn Runner.take_events(edit self, now: MonotonicTime) {
+  // The keeper hears of a test or an exit just as it was reported.
+  claim before Keeper.tested(_, done, verdict) {
+    any probers.take_findings returned findings { findings.has(:tested(done, verdict)) }
+  }
+
+  claim before Keeper.exited(_, hop) {
+    last Helpers.next_exit returned some(exit) and exit.hop == hop
+  }
+
   while @helpers.next_exit() is some(exit) { @note_exit(exit.hop, exit.reason, now) }
   for finding in probers.take_findings() {
     match finding {
@@ -118,13 +137,27 @@ fn Runner.note_failure(edit self, hop: HopId, reason: Str) {
 }
 
 fn Runner.advance(edit self, now: MonotonicTime) {
+  claim before Runner.carry_out(_, work) { last Keeper.advance returned work }
+  claim Keeper.advance.calls.size == 1 and Runner.carry_out.calls.size == 1
+
   was_live = @keeper.hops.map(state => state.phase.is_live)
   work = @keeper.advance(now)
 
   // Connections go to a new route before the old one's helpers are stopped.
   @publish_routes()
   for (destination, chain) in work.opened { @notices.push(:trying(destination, chain)) }
+  @carry_out(work, was_live, now)
+}
+
+fn Runner.carry_out(edit self, work: Work, was_live: [Bool], now: MonotonicTime) {
+  // A helper is launched or stopped only on the keeper's order, and no order or test is left out.
+  claim before Helpers.launch(_, run) { work.orders.get(run.hop) is some(some(:launch)) }
+  claim before Helpers.stop(_, hop) { work.orders.get(hop) is some(some(:stop)) }
+  claim were_carried_out(work.orders) and were_submitted(work.tests)
+
   for hop, order in work.orders {
+    invariant were_carried_out(work.orders[..hop])
+
     match order else continue {
       :launch => @launch(hop, now)
       :stop => {
@@ -134,7 +167,22 @@ fn Runner.advance(edit self, now: MonotonicTime) {
     }
   }
 
-  for begun in work.tests { probers.submit(:examine(begun)) }
+  for at, begun in work.tests {
+    invariant were_submitted(work.tests[..at])
+
+    probers.submit(:examine(begun))
+  }
+}
+
+spec fn were_carried_out(orders: [Order?]) -> Bool {
+  every hop in 0..orders.size {
+    (if orders[hop] == :launch { Runner.launch(_, hop) called })
+      and if orders[hop] == :stop { Helpers.stop(_, hop) called }
+  }
+}
+
+spec fn were_submitted(tests: [Test]) -> Bool {
+  every begun in tests { probers.submit(:examine(begun)) called }
 }
 
 fn Runner.launch(edit self, hop: HopId, now: MonotonicTime) {
@@ -148,6 +196,13 @@ fn Runner.launch(edit self, hop: HopId, now: MonotonicTime) {
 
 // A route is switched and announced in one step, so what's printed is what's used.
 fn Runner.publish_routes(edit self) {
+  // Connections are sent to the last hop of the chain that's in use, and nowhere without one.
+  claim before Switchboard.set_route(destination, through) {
+    destination < (old @keeper).routes.size and is_exit_of(through, old @keeper, destination)
+  }
+
+  claim every at in 0..@keeper.routes.size { @announced[at] == @keeper.routes[at].in_use }
+
   for destination, way in @keeper.routes {
     if way.in_use == @announced[destination] { continue }
     @announced[destination] = way.in_use
@@ -160,4 +215,12 @@ fn Runner.publish_routes(edit self) {
       @notices.push(:route_lost(destination))
     }
   }
+}
+
+spec fn is_exit_of(through: Run?, state: Keeper, destination: Size) -> Bool {
+  way = state.routes[destination]
+  chain = way.in_use else return through is none
+  through is some(run)
+    and run.hop == way.chains[chain].last()
+    and run.number == state.hops[run.hop].run
 }
