@@ -30,7 +30,8 @@
 - Local ports are on 127.0.0.1 only. If one is taken, nothing is launched.
 - A helper that's being stopped gets SIGTERM, and SIGKILL two seconds later. No helper outlives the
   keeper.
-- Running out of open files isn't held against a hop that's up.
+- Running out of open files isn't held against a hop that's up, or against a route. Until there
+  are files to spare, tests decide nothing, so a hop that goes silent then is found later.
 - If nobody reads the output, the tunnels carry on, and the newest 100,000 lines are kept.
 - The config is read once, at the start. Unknown names in it are refused, and so is a chain that
   names a host twice or repeats another of the same destination.

@@ -1,4 +1,5 @@
 // The tasks that probe hops and test chains, so that the runner never waits for the network.
+import net
 import queue
 import tasks
 import ./config { Endpoint }
@@ -23,6 +24,9 @@ fn findings(take request: queue.Request<Finding>) -> queue.Response<Finding> {
 // How often a new helper is asked whether it's listening yet.
 const start_poll = 100ms
 
+// How many times a probe that gets no answer looks for a shortage of open files.
+const looks_per_probe = 8
+
 pub fn submit(take job: Job) { _ = queue.put(jobs, job) }
 
 // Waits until there's a finding to take, or the task is canceled.
@@ -43,13 +47,33 @@ fn carry_out(job: Job, layout: Plan) -> Finding {
 
   match job {
     :await_start(run) => if comes_up(run, layout) { :answered(run) } else { :never_answered(run) }
-    :examine(chain) => {
-      :tested(
-        chain,
-        probe.examine(chain, layout, (run, to) => try_dial(run, to, layout.timing.probe_timeout)),
-      )
-    }
+    :examine(chain) =>
+      :tested(chain, probe.examine(chain, layout, (run, to) => probe_through(run, to, layout)))
   }
+}
+
+// A helper behind another hop may call its host anew for each request. That call comes through the
+// keeper's door, where it waits if the keeper is out of open files, and the hop then seems silent.
+fn probe_through(run: Run, to: Endpoint, layout: Plan) -> DialError? {
+  // The answer is passed on as it is, unless it's a failure during a shortage.
+  claim before try_dial(through, address) { through == run and address == to }
+  claim try_dial returned result or (result == :local_fault and wait_for_shortage returned true)
+  claim if result is some(:no_answer | :refused) { wait_for_shortage never returned true }
+
+  timeout = layout.timing.probe_timeout
+  if layout.hops[run.hop].parent is none { return try_dial(run, to, timeout) }
+  (failure, was_short) =
+    tasks.race(() => try_dial(run, to, timeout), () => wait_for_shortage(timeout / looks_per_probe))
+  if failure is not none and was_short { :local_fault } else { failure }
+}
+
+// Returns true once there's no file to spare, or false if the task is canceled first.
+fn wait_for_shortage(interval: Duration) -> Bool {
+  while tasks.sleep(interval) is :woke {
+    _ = net.listen("127.0.0.1", 0) catch _ { return true }
+  }
+
+  false
 }
 
 fn comes_up(run: Run, layout: Plan) -> Bool {

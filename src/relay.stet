@@ -9,6 +9,9 @@ import ./switchboard { Switchboard, route_found }
 
 const chunk_bytes = 64 << 10
 
+// How often a door that's out of open files tries again.
+const file_poll = 20ms
+
 // Serves a destination's local port until the task is canceled.
 pub fn serve_destination(listener: net.Conn, destination: Size, target: Endpoint, timing: Timing) {
   serve(listener, () => dial_by_route(destination, target, timing))
@@ -18,9 +21,17 @@ pub fn serve_destination(listener: net.Conn, destination: Size, target: Endpoint
 pub fn serve_door(listener: net.Conn, parent: HopId, host: Endpoint, timing: Timing) {
   // This outlasts the helper's time to start, so that a silent host is reported as one.
   timeout = timing.start_timeout + timing.probe_timeout
-  serve(listener, () => {
-    socks.dial(try Switchboard.port_of_hop(parent), host, timeout) catch _ { none }
-  })
+  serve(listener, () => tasks.limit_waits(timeout, () => dial_by_hop(parent, host, timeout)))
+}
+
+// Waits out a shortage of open files, since the helper would take a reset for its host's failure.
+fn dial_by_hop(parent: HopId, host: Endpoint, timeout: Duration) -> net.Conn? {
+  loop {
+    return socks.dial(try Switchboard.port_of_hop(parent), host, timeout) catch e {
+      if e is not :local_fault or tasks.sleep(file_poll) is not :woke { return none }
+      continue
+    }
+  }
 }
 
 fn serve(listener: net.Conn, dial: concurrent fn() -> net.Conn?) {

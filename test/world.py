@@ -48,6 +48,12 @@ def destination(local_port, service_port, *chains):
     return {"local_port": local_port, "address": "127.0.0.1", "port": service_port, "chains": chains}
 
 
+def skip(reason):
+    with open(os.environ["SKIP_FILE"], "w") as file:
+        file.write(reason)
+    sys.exit(0)
+
+
 def eventually(what, holds, seconds=30):
     deadline = time.monotonic() + seconds
     while not holds():
