@@ -11,11 +11,11 @@ pub type Health = fine | down | frozen
 
 const changed = tasks.Notify.new()
 
-pub shared port Network = FakeNetwork { set, health_of, note_launch, launches }
+pub shared port Network = FakeNetwork { set, health_of, note_launch, launches, note_rival, rivals }
 
-pub type FakeNetwork { health: Map<Text, Health>, launched: List<Text> }
+pub type FakeNetwork { health: Map<Text, Health>, launched: List<Text>, doubled: List<Text> }
 
-pub fn FakeNetwork.new() -> FakeNetwork { FakeNetwork { health: Map(), launched: [] } }
+pub fn FakeNetwork.new() -> FakeNetwork { FakeNetwork { health: Map(), launched: [], doubled: [] } }
 
 fn FakeNetwork.set(edit self, address: Str, health: Health) {
   @health[address] = health
@@ -28,6 +28,27 @@ fn FakeNetwork.note_launch(edit self, path: Str) { @launched.push(path) }
 
 // The hops that have connected so far, in order.
 fn FakeNetwork.launches(self) -> List<Text> { @launched }
+
+fn FakeNetwork.note_rival(edit self, path: Str) { @doubled.push(path) }
+
+// The hops that got a helper while they still had one. Two keepers at once also count.
+fn FakeNetwork.rivals(self) -> List<Text> { @doubled }
+
+// A hop's helper holds this port for as long as it lives, which shows its end even if it's killed.
+fn lock_port(path: Str) -> net.Port {
+  first = Network.launches().find_where(known => known == path) else panic("it has been launched")
+  net.Port(9000 + first)
+}
+
+pub fn is_held(number: net.Port) -> Bool {
+  _ = net.listen("127.0.0.1", number) catch _ { return true }
+  false
+}
+
+// The hops that have a connected helper now.
+pub fn running() -> Set<Text> {
+  Set.of(Network.launches().filter(path => is_held(lock_port(path))))
+}
 
 fn wait_while_frozen(path: Str) -> Bool {
   changed.wait_until(
@@ -90,6 +111,8 @@ pub fn ssh() -> u8 {
   _ = wait_while_frozen(path)
   if Network.health_of(host) is :down { return io.report(255, "Connection refused") }
   Network.note_launch(path)
+  lock: net.Conn? = net.listen("127.0.0.1", lock_port(path)) catch _ { none }
+  if lock is none { Network.note_rival(path) }
   listener = net.listen("127.0.0.1", port_after("-D", words)) catch _ { return 255 }
   _ = tasks.race(
     () => serve_socks(listener, path),

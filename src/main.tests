@@ -173,6 +173,72 @@ test "clients that call while two hops fail at once all get through, in any orde
   })
 }
 
+type Place = east | west | inner | db | web
+
+fn Place.address(self) -> Text {
+  if self is :db | :web { "{@name}.internal" } else { @name }
+}
+
+type Seconds = Int where 0 <= it <= 20
+type Step = change(Place, Health, Seconds) | call
+type Story = List<Step> where it.size <= 10
+
+const subjects: List<(net.Port, Text)> = [(db, "db on port 7000"), (web, "web on port 7001")]
+const every_hop: List<Text> = ["east", "east > inner", "west", "west > inner"]
+
+fn printed_route(keeper: HostProcess, subject: Str) -> Text? {
+  said(keeper, subject).filter_map(line => "{try line.strip_prefix("using ")}").last()
+}
+
+// Checks the rules that hold at every moment. `spoiled` has the addresses that have ever failed.
+fn check_rules(keeper: HostProcess, spoiled: Set<Text>) {
+  expect fake_network.is_held(db) and fake_network.is_held(web)
+  expect Network.rivals() == []
+  for path in every_hop {
+    if path.split_text(" > ").all(address => not spoiled.has(address)) {
+      expect said(keeper, "hop {path}").all(line => line == "up" or line == "closed")
+    }
+  }
+
+  // web needs east throughout.
+  if not spoiled.has("east") { expect Network.launches().count(path => path == "east") == 1 }
+}
+
+test "the rules hold through any story of failures, and all is repaired afterward" (story: Story) {
+  set_time_limit(120s)
+  with_keeper(keeper => {
+    var spoiled = Set<Text>()
+    for step in story {
+      match step {
+        :change(place, health, seconds) => {
+          Network.set(place.address(), health)
+          if health is not :fine { spoiled.add(place.address()) }
+          wait(seconds * 1s)
+        }
+        :call => for (local_port, subject) in subjects {
+          taken = way(local_port) else continue
+          wait(10ms)  // Each write of the output takes a simulated millisecond or so.
+          expect printed_route(keeper, subject) == "{taken}:80"
+        }
+      }
+
+      check_rules(keeper, spoiled)
+    }
+
+    for place in Place.all { Network.set(place.address(), :fine) }
+    wait(1m)
+    check_rules(keeper, spoiled)
+    var needed = Set<Text>()
+    for (local_port, subject) in subjects {
+      taken = way(local_port) else panic("{subject} has no route")
+      expect said(keeper, subject).last() == "using {taken}:80"
+      needed.extend(every_hop.filter(path => taken.starts_with(path)))
+    }
+
+    expect fake_network.running() == needed
+  })
+}
+
 test "a reader that goes away ends the keeper at its next line" {
   with_keeper(keeper => {
     keeper.close_output()
