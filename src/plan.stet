@@ -82,7 +82,29 @@ spec fn only_grew(before: [Hop], after: [Hop]) -> Bool {
   before.size <= after.size and every id in 0..before.size { after[id] == before[id] }
 }
 
+// Each hop of the chain leads through just the hosts that are listed up to it.
+spec fn leads_through(chain: [HopId], names: [config.Name], hops: [Hop]) -> Bool {
+  chain.size == names.size and every at in 0..chain.size {
+    chain[at] < hops.size and hops[chain[at]].path == names[..at + 1]
+  }
+}
+
+spec fn is_as_listed(planned: Destination, settings: Config, hops: [Hop]) -> Bool {
+  listed = settings.destinations.get(planned.name) else return false
+  planned.local_port == listed.local_port
+    and planned.target.address == listed.address
+    and planned.target.port == listed.port
+    and planned.chains.size == listed.chains.size
+    and every at in 0..listed.chains.size {
+      leads_through(planned.chains[at], listed.chains[at], hops)
+    }
+}
+
 pub fn Plan.new(settings: Config) -> Plan {
+  // With distinct hops, this is what makes chains that begin alike share them.
+  claim every planned in result.destinations { is_as_listed(planned, settings, result.hops) }
+  claim result.destinations.size == settings.destinations.size
+
   var hops = List<Hop>(), destinations = List<Destination>()
   for name, destination in settings.destinations {
     var chains = List<Chain>()
@@ -103,8 +125,7 @@ pub fn Plan.new(settings: Config) -> Plan {
 fn add_chain(edit hops: List<Hop>, names: [config.Name], hosts: Map<config.Name, Host>) -> Chain {
   proved require is_tree(hops)
   claim is_tree(hops) and only_grew(old hops, hops) and is_linked(result, hops)
-  claim result.size == names.size
-    and every at in 0..names.size { hops[result[at]].path.last() == names[at] }
+  claim leads_through(result, names, hops)
 
   var chain: Chain = [], path = List<Text>()
   for name in names {
