@@ -95,6 +95,7 @@ pub fn HopState.exited(edit self, now: MonotonicTime, timing: Timing) -> Bool {
   is_failure
 }
 
+// All that `step` does, in one term for the keeper's loop over the hops.
 pub spec fn stepped(
   before: HopState,
   after: HopState,

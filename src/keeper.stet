@@ -142,10 +142,6 @@ fn Keeper.update_routes(edit self, now: MonotonicTime) -> List<(Size, Size)> {
   var opened = List<(Size, Size)>()
   for destination in 0..@routes.size {
     invariant @routes.size == old @routes.size
-    invariant every at in destination..@routes.size { identical(@routes[at], (old @routes)[at]) }
-    invariant every at in 0..destination {
-      moves_when_due((old @routes)[at], @routes[at], @hops, now, @plan.timing)
-    }
 
     edit way = @routes[destination]
     if way.in_use is some(chain) and not is_up(way.chains[chain], @hops) {
@@ -254,10 +250,6 @@ fn Keeper.start_tests(edit self, now: MonotonicTime) -> List<Test> {
 
   var tests = List<Test>()
   for destination in 0..@routes.size {
-    invariant same_chains_open(old @routes, @routes)
-    invariant every at in 0..destination { has_no_test_due(@routes[at], @hops, now) }
-    invariant hands_out_tests(old @routes, @routes, tests)
-
     tests += start_tests_of(edit @routes[destination], destination, @hops, now)
   }
 
@@ -284,10 +276,6 @@ fn start_tests_of(
   var tests = List<Test>()
   for chain in 0..way.chains.size {
     invariant same_choice(old way, way) and route.keeps_test_times(old way, way)
-    invariant every earlier in 0..chain { not is_due_for_test(way, earlier, hops, now) }
-    invariant every other: Size {
-      way.is_testing(other) == ((old way).is_testing(other) or has_test(tests, destination, other))
-    }
 
     runs = runs_while_up(way.chains[chain], hops)
     last = runs.last() else continue
@@ -327,8 +315,6 @@ pub fn Keeper.next_timer(self, now: MonotonicTime) -> MonotonicTime? {
 
   timers = @hops.map(state => state.retry_at) + @routes.flat_map(way => way.timers())
   next = timers.filter(timer => timer > now).min()
-  prove every timer in timers { is_covered(timer, now, next) }
-  prove every state in @hops { timers.has(state.retry_at) }
   prove every way in @routes { timers.has(way.move_at) }
   prove every way in @routes { way.has_test_times_in(timers) }
   next

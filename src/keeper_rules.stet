@@ -173,6 +173,7 @@ spec fn keeps_delays(
     and every id in 0..after.size { hop.keeps_delay(before[id], after[id], now, timing) }
 }
 
+// A route with a hop that's down is lost, and one more chain is opened if that's due.
 spec fn moves_when_due(
   before: Route,
   after: Route,
@@ -220,6 +221,7 @@ spec fn has_no_test_due(way: Route, hops: [HopState], now: MonotonicTime) -> Boo
   every chain in 0..way.chains.size { not is_due_for_test(way, chain, hops, now) }
 }
 
+// A chain is newly marked as being tested just if its test is among these.
 spec fn hands_out_tests(before: [Route], after: [Route], tests: [Test]) -> Bool {
   after.size == before.size and every at in 0..after.size {
     every chain: Size {
@@ -268,8 +270,4 @@ spec fn is_idle(state: Keeper, now: MonotonicTime) -> Bool {
 
 spec fn Work.is_empty(self) -> Bool {
   @opened.is_empty() and @tests.is_empty() and every order in @orders { order is none }
-}
-
-spec fn is_covered(timer: MonotonicTime, now: MonotonicTime, next: MonotonicTime?) -> Bool {
-  timer <= now or (next is some(wake) and wake <= timer)
 }

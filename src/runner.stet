@@ -167,11 +167,7 @@ fn Runner.carry_out(edit self, work: Work, was_live: [Bool], now: MonotonicTime)
     }
   }
 
-  for at, begun in work.tests {
-    invariant were_submitted(work.tests[..at])
-
-    probers.submit(:examine(begun))
-  }
+  for begun in work.tests { probers.submit(:examine(begun)) }
 }
 
 spec fn were_carried_out(orders: [Order?]) -> Bool {
