@@ -69,6 +69,18 @@ pub type Keeper {
   }
 
 pub fn Keeper.new(take wanted: Plan) -> Keeper {
+  // It starts with no helper and no route, and with nothing to wait for.
+  claim result.plan == old wanted
+  claim every state in result.hops {
+    state.phase is :stopped and state.retry_at == MonotonicTime.distant_past()
+  }
+
+  claim every way in result.routes {
+    way.in_use is none
+      and way.move_at == MonotonicTime.distant_past()
+      and every chain: Size { not way.is_testing(chain) }
+  }
+
   hops = List.filled(wanted.hops.size, HopState.new())
   routes = wanted.destinations.map(destination => Route.new(destination.chains))
   Keeper { plan: wanted, hops, routes }

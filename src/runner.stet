@@ -182,6 +182,11 @@ spec fn were_submitted(tests: [Test]) -> Bool {
 }
 
 fn Runner.launch(edit self, hop: HopId, now: MonotonicTime) {
+  // The hop isn't left starting for good: its helper is waited for, or its failure is noted.
+  spec current = (old @keeper).run_of(hop)
+  claim Helpers.launch(_, current) called
+  claim probers.submit(:await_start(current)) called or Keeper.exited(_, hop) called
+
   run = @keeper.run_of(hop)
   @helpers.launch(run, @keeper.plan.hops[hop].host, @door_ports.get(hop)) catch e {
     return @note_exit(hop, "couldn't get a local port ({e})", now)
