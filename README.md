@@ -41,7 +41,8 @@ that's taken, and 3 if the output couldn't be written.
 
 Each hop is one `ssh -N -D` process. It can't ask questions, so it needs a key or an agent, and the
 host's key in known_hosts. Your ssh config applies, under the host's `address`. A host behind
-another takes its port from tunnels.json alone.
+another takes its port from tunnels.json alone. ssh has to stay in the foreground, so don't set
+`ForkAfterAuthentication` for these hosts.
 
 To use another helper, give the host a `command`, such as
 `["my-helper", "--socks", "127.0.0.1:{listen}", "{host}", "{port}"]`. It has to stay in the
@@ -73,23 +74,67 @@ The config may have a `"timing"` object, with any of these, in seconds:
 
 These are proved of the keeper's decisions, for any config and any order of events:
 
-- Chains that begin with the same hosts never get separate hops for them. A hop isn't launched again
-  until its last process has been reported gone.
+- Each destination's chains lead through the hosts that its config lists. Chains that begin with the
+  same hosts never get separate hops for them. A hop isn't launched again until its last process has
+  been reported gone.
 - While a chain that a destination needs is up as far as some hop, that hop isn't stopped. A failure
   is held only against the hop that was reported, an unreachable destination against none, and
   neither makes a destination give up a chain.
 - A hop is stopped only if it was found broken, the hop before it is down, or no destination needs
-  it. One that no destination needs is told to stop.
-- A destination gets a route only from a passed test of a whole chain, and loses it when one of that
-  chain's hops is down.
-- A hop that has failed waits at least twice as long as last time, up to `max_delay`, unless it had
-  stayed up. Then it's launched again, if it's needed and the hop before it is up.
+  it. In each of those cases it's told to stop.
+- A destination starts with no route, and only gets the chain whose test has just passed. A pass
+  counts only if it went through every hop of that chain, and none of them has gone down since. The
+  route is lost when one of those hops is down or its test finds the destination unreachable, and
+  not otherwise.
+- A hop that has failed waits twice as long as last time, up to `max_delay`, or `first_delay` if it
+  had stayed up. Nothing cuts that wait short. Then it's launched again, if it's needed and the hop
+  before it is up.
+- A destination without a route opens one more chain after each `move_after`, until all are open.
+  Each open chain whose first hop is up is tested when it's due, and the end of a test sets a time
+  for the next.
+- No launch, test or move falls due before the time at which the keeper asks to be woken.
 
-The rest is only tested. That includes finding which hop broke, carrying out the decisions on real
-processes, keeping the local ports, relaying, moving to another chain, reading the config and what's
-printed. src/main.tests runs the whole program on a simulated network, and the scripts in test/,
-which need Python 3, run it with real processes and up to 1,000 destinations. Both use a stand-in for
-ssh. That a hop never gets a second process is also checked at each launch.
+These are proved of a chain's test, given what each connection through a helper reported:
+
+- It passes just if the destination took a connection through the chain's last hop.
+- The hop that it blames didn't answer its probe, and every nearer hop did. A probe that gets no
+  answer always leads to blame, and the destination is only called unreachable if every hop answered.
+- If a connection couldn't be made for lack of open files, the test decides nothing.
+
+These are proved of the event loop:
+
+- Until the program ends, a helper is launched or stopped only on the keeper's order. Every order is
+  passed on, and so is every test.
+- A verdict that reaches the keeper is the one that the probers' queue held for that test.
+- Whenever a destination's connections are switched, it's to the last hop of the chain in use, or to
+  nowhere if it has none.
+
+### Where the proofs stop
+
+The proofs are about calls that return, so they don't rule out a crash, or a probe that never ends.
+The rest is only tested:
+
+- Reading a helper's reply as an answer, a refusal or silence, and choosing the address to probe.
+- Noticing that a hop only seems silent because the keeper is out of open files. That's looked for
+  a few times during each probe, so a shortage that comes and goes could be missed.
+- Telling when a new helper is up, passing probes and their results between tasks, and really waking
+  at the time that the keeper asked for.
+- Starting and ending real processes, each with its own host's command line. That a hop never gets a
+  second process is also checked at each launch.
+- Keeping the local ports, relaying, and that the route that's printed is the one connections take.
+- Reading the config, the `check` command, and all else that's printed.
+
+| Test | What it runs |
+|-|-|
+| src/main.tests | The whole program on a simulated network, through set and generated failures |
+| test/repair.py | The built program, while its helpers are killed and frozen |
+| test/load.py | 1,000 destinations, and a large transfer to a slow reader |
+| test/files.py | The built program with no open files to spare. It's skipped except on Linux |
+| test/real_ssh.py | The real ssh client through two hops, with keys, host keys and an ssh config |
+
+The scripts need Python 3. test/real_ssh.py is skipped without `ssh` or Python's cryptography
+package. It has a small SSH server of its own, so nothing is tested against a real sshd. The other
+tests use a stand-in for ssh.
 
 ## The source
 
@@ -97,6 +142,7 @@ ssh. That a hop never gets a second process is also checked at each launch.
 |-|-|
 | config, plan | The config file, and which hops are shared |
 | keeper, hop, route, delays | The decisions, with no processes or sockets |
+| keeper_rules | The terms that the keeper's claims use |
 | probe, probers, socks | Testing a chain and locating a break |
 | helpers, command | The helper processes |
 | relay, switchboard | Carrying connections into the helpers |
