@@ -106,8 +106,8 @@ pub fn Keeper.advance(edit self, now: MonotonicTime) -> Work {
     }
   }
 
-  // A hop that broke is always stopped, so that it can be launched again.
-  claim stops_broken_hops(old @hops, result.orders)
+  // A hop that broke or was cut off is always stopped, so that it can be launched again.
+  claim stops_broken_hops(@plan, old @hops, @hops, result.orders)
 
   // The hops that are needed are launched when they're due, and the others are stopped.
   claim follows_need(@plan, @routes, old @hops, @hops, result.orders, now)
@@ -179,7 +179,7 @@ fn Keeper.step_hops(edit self, now: MonotonicTime) -> List<Order?> {
 
   claim follows_need(@plan, @routes, old @hops, @hops, result, now)
   claim keeps_delays(old @hops, @hops, now, @plan.timing)
-  claim stops_broken_hops(old @hops, result)
+  claim stops_broken_hops(@plan, old @hops, @hops, result)
   claim are_at_rest(@plan, @routes, @hops, now)
   claim if are_at_rest(@plan, @routes, old @hops, now) {
     @hops == old @hops and every order in result { order is none }

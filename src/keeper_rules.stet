@@ -157,9 +157,16 @@ spec fn found_broken(
     and hop.backed_off(before[id], after[id], now, timing)
 }
 
-spec fn stops_broken_hops(before: [HopState], orders: [Order?]) -> Bool {
-  orders.size == before.size and every id in 0..before.size {
-    if before[id].phase is :broken { orders[id] == :stop }
+spec fn stops_broken_hops(
+  layout: Plan,
+  before: [HopState],
+  after: [HopState],
+  orders: [Order?],
+) -> Bool {
+  before.size == orders.size == layout.hops.size and every id in 0..before.size {
+    if before[id].phase is :broken or (before[id].phase.is_live and is_cut_off(layout, after, id)) {
+      orders[id] == :stop
+    }
   }
 }
 
