@@ -1,25 +1,14 @@
 #!/usr/bin/env python3
 """Runs the built keeper with the real ssh client, against the hosts of ssh_server.py."""
-import base64
 import os
-import shutil
 import signal
-import subprocess
 
-from world import *
-
-SSH = shutil.which("ssh") or skip("there's no ssh client")
-try:
-    from cryptography.hazmat.primitives.serialization import Encoding, NoEncryption, PrivateFormat
-    from ssh_server import Ed25519PrivateKey, Host, key_blob
-except ImportError:
-    skip("Python has no cryptography package")
+from ssh_world import *
 
 DB = int(os.environ["PORT"])
 WEB = DB + 1
 
 # Only east knows inner's name, and only inner knows db's, so a wrong way in can't work.
-user_key = Ed25519PrivateKey.generate()
 east = Host("ann", user_key, ["127.0.0.1", "inner.test", "web.test"])
 inner = Host("bob", user_key, ["db.test"])  # It refuses its probes, which shows that it's alive too.
 east_port, inner_port, service = listen(east.serve), listen(inner.serve), echo_service()
@@ -35,31 +24,9 @@ config = {
     "timing": {"test_every": 0.2, "probe_timeout": 3, "first_delay": 0.1, "max_delay": 0.5},
 }
 
-
-def write(name, text, mode=0o600):
-    with open(name, "w") as file:
-        file.write(text)
-    os.chmod(name, mode)
-
-
-def trust(keys):
-    lines = [f"{name} ssh-ed25519 {base64.b64encode(key_blob(key)).decode()}\n" for name, key in keys]
-    write("known_hosts", "".join(lines))
-
-
-# The keeper finds this ssh first. It notes the launch, and keeps the real one out of ~/.ssh.
-os.mkdir("path")
-os.environ["PATH"] = os.path.abspath("path") + os.pathsep + os.environ["PATH"]
-write("path/ssh", f"""#!/bin/sh
-for host; do :; done
-echo "$host $$" >> launches
-exec "{SSH}" -F ssh_config "$@"
-""", 0o700)
-write("key", user_key.private_bytes(Encoding.PEM, PrivateFormat.OpenSSH, NoEncryption()).decode())
-
 # East's address, port and user come from here. Each line for inner, and the sharing of connections,
 # would take a hop out of the keeper's hands if it applied.
-write("ssh_config", f"""
+write_ssh_config(f"""
 Host east.test
   HostName 127.0.0.1
   Port {east_port}
@@ -72,10 +39,6 @@ Host *
   ControlMaster auto
   ControlPath control-%n
   ControlPersist 5
-  IdentityFile key
-  IdentityAgent none
-  UserKnownHostsFile known_hosts
-  GlobalKnownHostsFile /dev/null
 """)
 east_entry = (f"[127.0.0.1]:{east_port}", east.key)
 inner_name = f"[inner.test]:{inner_port}"
@@ -119,8 +82,8 @@ with keeper(config) as process:
 # Inner is reached through a local port, but it's still refused if its key is unknown or has changed.
 for inner_entries in [[], [(inner_name, east.key)]]:
     trust([east_entry] + inner_entries)
-    checked = subprocess.run([os.environ["PROGRAM"], "check", "tunnels.json"], capture_output=True, timeout=60)
-    assert checked.returncode == 1 and checked.stdout.decode().splitlines() == [
+    checked = check(config)
+    assert checked == (1, [
         f"db: east > inner > db.test:{service}: hop east > inner exited with code 255 (Host key verification failed.)",
         f"web: east > web.test:{service}: works",
-    ], checked
+    ]), checked

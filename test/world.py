@@ -85,11 +85,22 @@ def echoes(connection):
     return connection.recv(1) == b"!"
 
 
-@contextlib.contextmanager
-def keeper(config):
+def prepare(config):
     with open("tunnels.json", "w") as file:
         json.dump(config, file)
     open("launches", "w").close()
+
+
+def check(config):
+    """Runs the check command, and returns its exit code and its lines."""
+    prepare(config)
+    checked = subprocess.run([os.environ["PROGRAM"], "check", "tunnels.json"], stdout=subprocess.PIPE, timeout=60)
+    return checked.returncode, checked.stdout.decode().splitlines()
+
+
+@contextlib.contextmanager
+def keeper(config):
+    prepare(config)
     with open("log", "w") as log:
         process = subprocess.Popen([os.environ["PROGRAM"], "run", "tunnels.json"], stdout=log)
     try:

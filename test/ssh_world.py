@@ -1,0 +1,47 @@
+"""Adds the real ssh client to world.py, with a key and files of its own. Skips the test without it."""
+import base64
+import os
+import shutil
+
+from world import *
+
+SSH = shutil.which("ssh") or skip("there's no ssh client")
+try:
+    from cryptography.hazmat.primitives.serialization import Encoding, NoEncryption, PrivateFormat
+    from ssh_server import Ed25519PrivateKey, Host, key_blob
+except ImportError:
+    skip("Python has no cryptography package")
+
+
+def write(name, text, mode=0o600):
+    with open(name, "w") as file:
+        file.write(text)
+    os.chmod(name, mode)
+
+
+def trust(keys):
+    lines = [f"{name} ssh-ed25519 {base64.b64encode(key_blob(key)).decode()}\n" for name, key in keys]
+    write("known_hosts", "".join(lines))
+
+
+def write_ssh_config(text):
+    write("ssh_config", text + """
+Host *
+  IdentityFile key
+  IdentityAgent none
+  UserKnownHostsFile known_hosts
+  GlobalKnownHostsFile /dev/null
+""")
+
+
+user_key = Ed25519PrivateKey.generate()
+write("key", user_key.private_bytes(Encoding.PEM, PrivateFormat.OpenSSH, NoEncryption()).decode())
+
+# The keeper finds this ssh first. It notes the launch, and keeps the real one out of ~/.ssh.
+os.mkdir("path")
+os.environ["PATH"] = os.path.abspath("path") + os.pathsep + os.environ["PATH"]
+write("path/ssh", f"""#!/bin/sh
+for host; do :; done
+echo "$host $$" >> launches
+exec "{SSH}" -F ssh_config "$@"
+""", 0o700)
