@@ -1,5 +1,6 @@
 #!/usr/bin/env python3
 """Runs the built keeper with the real ssh client, whose config has forwardings of the user's own."""
+import itertools
 import os
 import socket
 
@@ -56,3 +57,31 @@ assert checked == (1, [
     f"db: {first} > inner > db.test:{service}: hop {first} > inner exited with code 255 (Host key verification failed.)"
     for first in ["east", "west"]
 ]), checked
+
+# A healthy hop works, whatever its entry says of forwardings. Each case is a host of its own.
+FORWARDINGS = [
+    *(f"LocalForward {at} db.test:{service}" for at in [FREE, BUSY, f"127.0.0.1:{BUSY}", "/no/such/socket"]),
+    *(f"DynamicForward {at}" for at in [FREE, f"127.0.0.1:{BUSY}"]),
+    *(f"RemoteForward {at}" for at in [f"{GRANTED_PORT} 127.0.0.1:1", "9000 127.0.0.1:1", 9000]),
+]
+SETTINGS = list(itertools.product(
+    ["", "ExitOnForwardFailure yes", "ExitOnForwardFailure no"],
+    ["", "LogLevel QUIET", "LogLevel DEBUG3"],
+))
+cases = list(itertools.product([[], ["east"]], SETTINGS))  # First in its chain, or behind east.
+names = [f"case{n}" for n in range(len(cases))]
+chains = [before + [name] for name, (before, _) in zip(names, cases)]
+hosts["east"].names += names
+trust(keys + [(f"[{name}]:{ports['inner']}", hosts["inner"].key) for name in names + ["127.0.0.1"]])
+failures = []
+for forwarding in FORWARDINGS + ["\n".join(FORWARDINGS), "ClearAllForwardings yes"]:
+    entries = ["\n".join([f"Host {name}", forwarding, *lines, ""]) for name, (_, lines) in zip(names, cases)]
+    write_ssh_config("".join(entries) + "Host *\nHostName 127.0.0.1")
+    code, lines = check({
+        "hosts": config["hosts"] | {name: config["hosts"]["inner"] | {"address": name} for name in names},
+        "destinations": {"db": config["destinations"]["db"] | {"chains": chains}},
+    })
+    failed = [(case, line) for case, line in zip(cases, lines, strict=True) if not line.endswith(": works")]
+    if failed or code != 0:
+        failures.append(f"{forwarding!r}: {len(failed)} of {len(cases)} failed, such as {failed[:1]}")
+assert not failures, "\n".join(failures)

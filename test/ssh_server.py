@@ -18,10 +18,11 @@ ALGORITHMS = [b"curve25519-sha256", b"ssh-ed25519"] + [
 ]
 SERVICE_REQUEST, SERVICE_ACCEPT, KEXINIT, NEWKEYS, KEX_REPLY = 5, 6, 20, 21, 31
 AUTH_REQUEST, AUTH_FAILURE, AUTH_SUCCESS, AUTH_KEY_OK = 50, 51, 52, 60
-GLOBAL_REQUEST, REQUEST_FAILURE = 80, 82
+GLOBAL_REQUEST, REQUEST_SUCCESS, REQUEST_FAILURE = 80, 81, 82
 OPEN, OPENED, OPEN_FAILED, DATA, EOF, CLOSE = 90, 91, 92, 94, 96, 97
 CONNECT_FAILED = 2
 MAX_DATA = 1 << 15
+GRANTED_PORT = 9001  # A RemoteForward is refused on any other, and on this one nothing listens.
 
 
 def pack(*fields):
@@ -144,8 +145,10 @@ class Host:
             while True:
                 kind, body = await link.receive()
                 await self.wait_while_frozen()
-                if kind == GLOBAL_REQUEST:  # Such as one for a RemoteForward.
-                    link.send(REQUEST_FAILURE)
+                if kind == GLOBAL_REQUEST:
+                    name, _, _, port = unpack(body, "sbsn")
+                    is_granted = name == b"tcpip-forward" and port == GRANTED_PORT
+                    link.send(REQUEST_SUCCESS if is_granted else REQUEST_FAILURE)
                 elif kind == OPEN:
                     _, channel, _, _, address, port = unpack(body, "snnnsn")
                     try:

@@ -8,7 +8,7 @@ from world import *
 SSH = shutil.which("ssh") or skip("there's no ssh client")
 try:
     from cryptography.hazmat.primitives.serialization import Encoding, NoEncryption, PrivateFormat
-    from ssh_server import Ed25519PrivateKey, Host, key_blob
+    from ssh_server import GRANTED_PORT, Ed25519PrivateKey, Host, key_blob
 except ImportError:
     skip("Python has no cryptography package")
 
