@@ -18,6 +18,7 @@
 5. The route that's printed is the one that my connections take, and it passed a test from end to
    end.
 6. A hop that keeps failing is tried again after longer and longer delays, and never given up on.
+7. A healthy hop comes up, whatever forwardings my ssh config lists.
 
 ## Other rules
 - A hop is a host together with the way to it. One host that's reached in two ways is two hops.
@@ -28,6 +29,7 @@
 - A test passes if the destination accepts a TCP connection. Nothing is sent on it.
 - A connection that's open is cut when one of its hops breaks or closes, and isn't resumed.
 - Local ports are on 127.0.0.1 only. If one is taken, nothing is launched.
+- A helper that can't open its own port is a failed hop, and is retried with a newly picked port.
 - A helper that's being stopped gets SIGTERM, and SIGKILL two seconds later. No helper outlives the
   keeper.
 - Running out of open files isn't held against a hop that's up, or against a route. Until there

@@ -39,10 +39,15 @@ that's taken, and 3 if the output couldn't be written.
 
 ## Helpers
 
-Each hop is one `ssh -N -D` process. It can't ask questions, so it needs a key or an agent, and the
-host's key in known_hosts. Your ssh config applies, under the host's `address`. A host behind
-another takes its port from tunnels.json alone. ssh has to stay in the foreground, so don't set
-`ForkAfterAuthentication` for these hosts.
+Each hop is one `ssh -N` process, which offers SOCKS5 on a local port. It can't ask questions, so it
+needs a key or an agent, and the host's key in known_hosts. Your ssh config applies, under the host's
+`address`. A host behind another takes its port from tunnels.json alone. ssh has to stay in the
+foreground, so don't set `ForkAfterAuthentication` for these hosts.
+
+A hop opens none of the forwardings in your ssh config: no `LocalForward`, `DynamicForward` or
+`RemoteForward`, and no `Tunnel` device, which ssh counts as one. They're left to your own sessions.
+So ssh starts with no port at all, and once it has connected, a brief `ssh -O forward -D` asks it for
+its own. That goes through a socket in a private folder in /tmp, which is then removed.
 
 To use another helper, give the host a `command`, such as
 `["my-helper", "--socks", "127.0.0.1:{listen}", "{host}", "{port}"]`. It has to stay in the
@@ -131,10 +136,11 @@ The rest is only tested:
 | test/load.py | 1,000 destinations, and a large transfer to a slow reader |
 | test/files.py | The built program with no open files to spare. It's skipped except on Linux |
 | test/real_ssh.py | The real ssh client through two hops, with keys, host keys and an ssh config |
+| test/forwardings.py | The real ssh client, with every kind of forwarding in its config |
 
-The scripts need Python 3. test/real_ssh.py is skipped without `ssh` or Python's cryptography
-package. It has a small SSH server of its own, so nothing is tested against a real sshd. The other
-tests use a stand-in for ssh.
+The scripts need Python 3. Those with the real client are skipped without `ssh` or Python's
+cryptography package. They have a small SSH server of their own, so nothing is tested against a real
+sshd. The other tests use a stand-in for ssh.
 
 ## The source
 

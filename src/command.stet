@@ -1,14 +1,12 @@
 // The command line of a hop's helper.
+//
+// `listen` is the local port for the helper to offer SOCKS5 on. A hop that isn't first has a
+// `door`, a local port that leads to its host through the hop before it. `control` is the socket at
+// which ssh takes requests once it has connected.
 import ./config { Host }
 
-// `listen` is the local port for the helper to offer SOCKS5 on. A hop that isn't first has a
-// `door`, a local port that leads to its host through the hop before it.
-pub fn helper_words(host: Host, listen: Int, door: Int?) -> List<Text> {
-  if host.command is some(words) {
-    words.map(word => fill_in(word, host, listen, door))
-  } else {
-    ssh_words(host, listen, door)
-  }
+pub fn own_words(words: [Text], host: Host, listen: Int, door: Int?) -> List<Text> {
+  words.map(word => fill_in(word, host, listen, door))
 }
 
 fn fill_in(word: Str, host: Host, listen: Int, door: Int?) -> Text {
@@ -18,12 +16,15 @@ fn fill_in(word: Str, host: Host, listen: Int, door: Int?) -> Text {
     .replace(`{port}`, "{door else host.endpoint().port}")
 }
 
-fn ssh_words(host: Host, listen: Int, door: Int?) -> List<Text> {
-  var words: List<Text> = ["ssh", "-N", "-D", "127.0.0.1:{listen}"]
+// ssh can only leave out the forwardings of the user's config by leaving out all, even a `-D` here.
+// So it starts with none, and `open_port_words` then asks it for the helper's own.
+pub fn ssh_words(host: Host, control: Str, door: Int?) -> List<Text> {
+  var words: List<Text> = ["ssh", "-N", "-S", control]
   var options: List<Text> = [
     "BatchMode=yes",
-    "ExitOnForwardFailure=yes",
-    "ControlPath=none",  // Otherwise the hop could live in a process that isn't ours.
+    "ClearAllForwardings=yes",
+    "ControlMaster=yes",
+    "ControlPersist=no",  // Otherwise the hop could live in a process that isn't ours.
   ]
 
   if door is not none {
@@ -35,6 +36,13 @@ fn ssh_words(host: Host, listen: Int, door: Int?) -> List<Text> {
   if (door else host.port) is some(port) { words += ["-p", "{port}"] }
   if host.user is some(user) { words += ["-l", user] }
   words + ["--", host.address]
+}
+
+// This exits with 0 once the running ssh has the port. It reads no config, or it would ask for the
+// forwardings there too.
+pub fn open_port_words(host: Host, control: Str, listen: Int) -> List<Text> {
+  request: List<Text> = ["ssh", "-F", "/dev/null", "-S", control, "-O", "forward"]
+  request + ["-D", "127.0.0.1:{listen}", "--", host.address]
 }
 
 fn known_hosts_name(host: Host) -> Text {

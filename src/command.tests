@@ -1,7 +1,7 @@
-const common =
-  "ssh -N -D 127.0.0.1:4000 -o BatchMode=yes -o ExitOnForwardFailure=yes -o ControlPath=none"
+const common = "ssh -N -S control -o BatchMode=yes -o ClearAllForwardings=yes"
+  + " -o ControlMaster=yes -o ControlPersist=no"
 
-fn line(host: Host, door: Int?) -> Text { helper_words(host, 4000, door).join(" ") }
+fn line(host: Host, door: Int?) -> Text { ssh_words(host, "control", door).join(" ") }
 
 test "a first hop is reached by its own address" {
   expect line(Host { address: "east" }, none) == "{common} -- east"
@@ -16,7 +16,8 @@ test "a later hop is reached by its door, and its key is checked under its own n
 }
 
 test "a host's own command has its ports filled in" {
-  host = Host { address: "inner", command: ["helper", `--socks={listen}`, `{host}:{port}`, `{x}`] }
-  expect line(host, none) == `helper --socks=4000 inner:22 {x}`
-  expect line(host, 5000) == `helper --socks=4000 127.0.0.1:5000 {x}`
+  words: List<Text> = ["helper", `--socks={listen}`, `{host}:{port}`, `{x}`]
+  host = Host { address: "inner" }
+  expect own_words(words, host, 4000, none).join(" ") == `helper --socks=4000 inner:22 {x}`
+  expect own_words(words, host, 4000, 5000).join(" ") == `helper --socks=4000 127.0.0.1:5000 {x}`
 }

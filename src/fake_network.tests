@@ -4,6 +4,7 @@
 // then echoes what it's sent.
 import io
 import net
+import system
 import tasks
 
 // What's frozen takes calls and never answers them.
@@ -100,10 +101,15 @@ fn echo(client: net.Conn) {
 // it came from the greeting, and exits when that connection ends or its host goes down.
 pub fn ssh() -> u8 {
   words = Env.args().map(word => "{word}")
+  control = system.any_path(word_after("-S", words))
+  if words.has("-O") {
+    return ask_for_port(control, word_after("-D", words)) catch _ { 255 }
+  }
+
   host = words[words.size - 1]
   var path = copy host, uplink: net.Conn? = none
   if words.has("HostName=127.0.0.1") {
-    door = net.connect("127.0.0.1", port_after("-p", words)) catch _ { return 255 }
+    door = net.connect("127.0.0.1", port_in(word_after("-p", words))) catch _ { return 255 }
     path = read_line(door) else return io.report(255, "Connection closed")
     uplink = door
   }
@@ -113,9 +119,8 @@ pub fn ssh() -> u8 {
   Network.note_launch(path)
   lock: net.Conn? = net.listen("127.0.0.1", lock_port(path)) catch _ { none }
   if lock is none { Network.note_rival(path) }
-  listener = net.listen("127.0.0.1", port_after("-D", words)) catch _ { return 255 }
   _ = tasks.race(
-    () => serve_socks(listener, path),
+    () => serve_when_asked(control, path) catch _ {},
     () => changed.wait_until(() => Network.health_of(host) is :down),
     () => if uplink is some(door) {
       _ = Net.wait_for_close(door)
@@ -127,7 +132,31 @@ pub fn ssh() -> u8 {
   io.report(255, "Connection closed")
 }
 
-fn port_after(option: Str, words: [Text]) -> net.Port {
-  value = words[(words.find_where(word => word == option) else panic("no {option}")) + 1]
-  net.Port(value.trim_prefix("127.0.0.1:").to_int() else panic("not a port"))
+// While this is down, no helper can open its port.
+pub const local_ports = "local ports"
+
+// Like ssh, it stays connected if it can't open the port that it's asked for.
+fn serve_when_asked(control: Path, path: Str) {
+  requests = net.listen_at(control)
+  while Net.accept(requests) is :ok(asker) {
+    address = read_line(asker) else continue
+    if Network.health_of(local_ports) is :down { continue }
+    listener = net.listen("127.0.0.1", port_in(address)) catch _ { continue }
+    asker.add("open\n")
+    serve_socks(listener, path)
+  }
+}
+
+fn ask_for_port(control: Path, address: Str) -> u8 {
+  running_ssh = net.connect_at(control)
+  running_ssh.add("{address}\n")
+  if read_line(running_ssh) == "open" { 0 } else { 255 }
+}
+
+fn word_after(option: Str, words: [Text]) -> Text {
+  words[(words.find_where(word => word == option) else panic("no {option}")) + 1]
+}
+
+fn port_in(word: Str) -> net.Port {
+  net.Port(word.trim_prefix("127.0.0.1:").to_int() else panic("not a port"))
 }

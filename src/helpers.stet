@@ -1,6 +1,9 @@
 // Starts and stops the helper processes.
 import children
+import codec
 import exec
+import file_details
+import io
 import net
 import printf
 import streams
@@ -18,18 +21,35 @@ const kept_bytes = 1000
 
 pub data Exit { hop: HopId, reason: Text }
 
-pub type Helpers { running: children.Children<HopId>, printed: Map<HopId, streams.Tail> }
+pub type Helpers {
+  running: children.Children<HopId>,
+  printed: Map<HopId, streams.Tail>,
+  controls: Map<HopId, Control>,
+}
+
+// A private folder for the socket at which one ssh takes requests.
+pub type Control { folder: Path }
+
+pub type PortState = pending | open | unavailable
 
 // The helpers aren't sent any input, so they need no room to queue it.
 pub fn Helpers.new() -> Helpers {
-  Helpers { running: children.Children<HopId>.new(0), printed: Map() }
+  Helpers { running: children.Children<HopId>.new(0), printed: Map(), controls: Map() }
 }
 
-// A program that can't be started is reported by `next_exit`, like one that exits.
-pub fn Helpers.launch(edit self, run: Run, host: Host, door: Int?) {
+// A program that can't be started is reported by `next_exit`, like one that exits. If the helper is
+// ssh, it has no port until the result has been passed to `open_port`.
+pub fn Helpers.launch(edit self, run: Run, host: Host, door: Int?) -> Control? {
   listen = free_port()
+  words = if host.command is some(own) {
+    command.own_words(own, host, listen.number(), door)
+  } else {
+    control = Control.new()
+    @controls[run.hop] = control
+    command.ssh_words(host, control.socket().display(), door)
+  }
+
   Switchboard.plug(run, listen)
-  words = command.helper_words(host, listen.number(), door)
 
   // As a tree, a helper that's a script takes its own children with it, however the keeper ends.
   options = exec.Start { output: :pipe, error: :same_as_output, group: :tree(0s) }
@@ -37,6 +57,37 @@ pub fn Helpers.launch(edit self, run: Run, host: Host, door: Int?) {
   if not @running.add(run.hop, started, stop: exec.StopOptions { grace }) {
     panic("a hop isn't launched until its last helper has exited")
   }
+
+  @controls.get(run.hop)
+}
+
+// It isn't in $TMPDIR, since a socket's path has to be short, and ssh would expand a % in it.
+// Nobody else can make it first: its name can't be guessed, and one that exists is refused.
+fn Control.new() -> Control {
+  folder: Path = "/tmp/tunnel-keeper-{codec.hex(Random.bytes(16))}"
+  file_details.make_folder(folder, 0o700, durable: false)
+  Control { folder }
+}
+
+fn Control.socket(self) -> Path { "{@folder}/ssh" }
+
+// A folder that's left behind does no harm, since its name is never used again.
+fn Control.remove(self) {
+  as_cleanup(() => io.remove_tree(@folder, durable: false)) catch _ {}
+}
+
+// Asks ssh to listen on its port. It's pending if ssh hasn't connected yet, or couldn't be asked.
+pub fn Control.open_port(self, host: Host, listen: net.Port, timeout: Duration) -> PortState {
+  if not (io.exists(@socket()) catch _ { false }) { return :pending }
+  words = command.open_port_words(host, @socket().display(), listen.number())
+  options = exec.Start { output: :discard, error: :discard }
+  asked = exec.run(exec.any_program(words[0], words[1..]), options, timeout) catch _ {
+    return :pending
+  }
+
+  // The socket would let any of the user's programs open a session on the host.
+  @remove()
+  if asked.status is :exited(0) { :open } else { :unavailable }
 }
 
 // The system may offer a port that a new helper hasn't bound yet. Two helpers with one port would
@@ -57,7 +108,10 @@ pub fn port_of(listener: net.Conn) -> net.Port {
 
 pub fn Helpers.stop(edit self, hop: HopId) { @running.stop(hop) }
 
-pub fn Helpers.stop_all(edit self) { @running.stop_all() }
+pub fn Helpers.stop_all(edit self) {
+  @running.stop_all()
+  for _, control in @controls { control.remove() }
+}
 
 // Waits until `next_exit` may have something, or the task is canceled.
 pub fn Helpers.wait(edit self) { @running.wait() }
@@ -71,6 +125,7 @@ pub fn Helpers.next_exit(edit self) -> Exit? {
       :writable(_) => {}
       :exited(hop, ending) => {
         Switchboard.unplug(hop)
+        if @controls.swap_remove(hop) is some(control) { control.remove() }
         var reason = describe(ending.status)
         if @printed.swap_remove(hop) is some(tail) and last_line(tail.bytes()) is some(line) {
           reason.add(" ({line})")

@@ -23,7 +23,7 @@ test "an exit comes with the helper's last line, made safe to print" {
     })
 
     var all = Helpers.new()
-    all.launch(Run { hop: 3, number: 1 }, east, none)
+    _ = all.launch(Run { hop: 3, number: 1 }, east, none)
     expect Switchboard.port_of_hop(3) is not none
     expect all.wait_for_exit()
       == Exit { hop: 3, reason: "exited with code 255 (Permission \u{fffd}denied)" }
@@ -35,8 +35,25 @@ test "a helper that's missing is reported as an exit" {
   in_scene(() => {
     Exec.only_scripts = true
     var all = Helpers.new()
-    all.launch(Run { hop: 0, number: 1 }, east, none)
+    _ = all.launch(Run { hop: 0, number: 1 }, east, none)
     expect all.wait_for_exit().reason == "couldn't start (no such file or folder)"
+  })
+}
+
+test "ssh's folder is private, and is removed however ssh ends" {
+  in_scene(() => {
+    Exec.register("ssh", Script { steps: [:sleep(24h)] })
+    var all = Helpers.new()
+    folders = [0, 1].map(hop => {
+      (all.launch(Run { hop, number: 1 }, east, none) else panic("ssh has a socket")).folder
+    })
+
+    expect (file_details.metadata(folders[0], follow: false)?.mode else 0) & 0o777 == 0o700
+    all.stop(0)
+    _ = all.wait_for_exit()
+    expect not io.exists(folders[0]) and io.exists(folders[1])
+    all.stop_all()
+    expect not io.exists(folders[1])
   })
 }
 
@@ -44,7 +61,7 @@ test "helpers get different ports, and one that ignores SIGTERM is killed alone"
   in_scene(() => {
     Exec.register("ssh", Script { steps: [:sleep(24h)], ignores_signals: true })
     var all = Helpers.new()
-    for hop in 0..2 { all.launch(Run { hop, number: 1 }, east, none) }
+    for hop in 0..2 { _ = all.launch(Run { hop, number: 1 }, east, none) }
     expect Switchboard.port_of_hop(0) != Switchboard.port_of_hop(1)
     all.stop(1)
     expect all.wait_for_exit().hop == 1 and all.running.has(0)

@@ -147,6 +147,19 @@ test "a helper that never comes up is replaced" {
   })
 }
 
+test "a helper that can't open its port is a failed hop, and is retried" {
+  with_config(() => {
+    Network.set(fake_network.local_ports, :down)
+    keeper = start_command("run tunnels.json")
+    wait(5s)
+    expect said(keeper, "hop east")
+      == [1, 2, 4].map(delay => "couldn't open its local port, retry in {delay}s")
+    expect fake_network.running().is_empty()
+    Network.set(fake_network.local_ports, :fine)
+    expect way(db) == "east > inner > db.internal" and Network.rivals() == []
+  })
+}
+
 test "a signal stops every helper, and frees the ports" {
   with_keeper(keeper => {
     _open_client = net.connect("127.0.0.1", db)

@@ -3,14 +3,15 @@ import net
 import queue
 import tasks
 import ./config { Endpoint }
+import ./helpers { Control }
 import ./keeper { Run, Test, Verdict }
 import ./plan { Plan }
 import ./probe
 import ./socks { DialError }
 import ./switchboard { Switchboard }
 
-pub type Job = await_start(Run) | examine(Test)
-pub type Finding = answered(Run) | never_answered(Run) | tested(Test, Verdict)
+pub type Job = await_start(Run, Control?) | examine(Test)
+pub type Finding = answered(Run) | never_answered(Run) | has_no_port(Run) | tested(Test, Verdict)
 
 pub shared port Jobs = queue.Queue<Job> { handle }
 pub shared port Findings = queue.Queue<Finding> { handle }
@@ -46,7 +47,7 @@ fn carry_out(job: Job, layout: Plan) -> Finding {
   }
 
   match job {
-    :await_start(run) => if comes_up(run, layout) { :answered(run) } else { :never_answered(run) }
+    :await_start(run, control) => await_start(run, control, layout)
     :examine(chain) =>
       :tested(chain, probe.examine(chain, layout, (run, to) => probe_through(run, to, layout)))
   }
@@ -76,15 +77,28 @@ fn wait_for_shortage(interval: Duration) -> Bool {
   false
 }
 
-fn comes_up(run: Run, layout: Plan) -> Bool {
-  itself = layout.hops[run.hop].host.probe_endpoint()
+fn await_start(run: Run, control: Control?, layout: Plan) -> Finding {
+  claim result is not :tested(_, _)
+
+  host = layout.hops[run.hop].host
+  itself = host.probe_endpoint()
   deadline = Clock.monotonic() + layout.timing.start_timeout
-  while Switchboard.port_of_run(run) is not none and Clock.monotonic() < deadline {
-    if try_dial(run, itself, deadline - Clock.monotonic()) is none | some(:refused) { return true }
+  var state: helpers.PortState = if control is none { :open } else { :pending }
+  while Switchboard.port_of_run(run) is some(listen) and Clock.monotonic() < deadline {
+    if state is :pending and control is some(ssh) {
+      state = ssh.open_port(host, listen, deadline - Clock.monotonic())
+    }
+
+    if state is :unavailable { return :has_no_port(run) }
+    if state is :open
+        and try_dial(run, itself, deadline - Clock.monotonic()) is none | some(:refused) {
+      return :answered(run)
+    }
+
     if tasks.sleep(start_poll) is not :woke { break }
   }
 
-  false
+  :never_answered(run)
 }
 
 // Returns none if it connected.

@@ -1,5 +1,6 @@
 // The event loop. It tells the keeper what the helpers and the probes did, and carries out its
 // decisions.
+import io
 import net
 import queue
 import system
@@ -116,6 +117,9 @@ fn Runner.take_events(edit self, now: MonotonicTime) {
       :never_answered(run) => {
         if @keeper.went_silent(run, now) { @note_failure(run.hop, "didn't come up in time") }
       }
+      :has_no_port(run) => {
+        if @keeper.went_silent(run, now) { @note_failure(run.hop, "couldn't open its local port") }
+      }
       :tested(done, verdict) => match @keeper.tested(done, verdict, now) {
         :broken(run) => @note_failure(run.hop, "stopped answering")
         :unreachable => {
@@ -185,14 +189,16 @@ fn Runner.launch(edit self, hop: HopId, now: MonotonicTime) {
   // The hop isn't left starting for good: its helper is waited for, or its failure is noted.
   spec current = (old @keeper).run_of(hop)
   claim Helpers.launch(_, current) called
-  claim probers.submit(:await_start(current)) called or Keeper.exited(_, hop) called
+  claim Keeper.exited(_, hop) called
+    or any Helpers.launch returned control { probers.submit(:await_start(current, control)) called }
 
   run = @keeper.run_of(hop)
-  @helpers.launch(run, @keeper.plan.hops[hop].host, @door_ports.get(hop)) catch e {
-    return @note_exit(hop, "couldn't get a local port ({e})", now)
+  control = @helpers.launch(run, @keeper.plan.hops[hop].host, @door_ports.get(hop)) catch e {
+    needed = if e is io.Error(_) { "a folder for ssh's socket" } else { "a local port" }
+    return @note_exit(hop, "couldn't get {needed} ({e})", now)
   }
 
-  probers.submit(:await_start(run))
+  probers.submit(:await_start(run, control))
 }
 
 // A route is switched and announced in one step, so what's printed is what's used.

@@ -49,6 +49,16 @@ for case in [
     checked = check(config)
     assert checked == WORKS, (case, checked)
 
+# A hop leaves the forwardings' ports to the user's own sessions, and keeps no way in to its own.
+configure("inner", f"LocalForward 127.0.0.1:{FREE} db.test:{service}")
+with keeper(config):
+    eventually("db has a route", lambda: ": using " in printed())
+    socket.create_server(("127.0.0.1", FREE)).close()
+    for pid in launches():
+        with open(f"/proc/{pid}/cmdline") as file:
+            words = file.read().split("\0")
+        assert not os.path.exists(os.path.dirname(words[words.index("-S") + 1]))
+
 # A hop that fails for another reason still says why.
 configure("inner", by_hand)
 trust(keys)

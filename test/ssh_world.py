@@ -37,11 +37,11 @@ Host *
 user_key = Ed25519PrivateKey.generate()
 write("key", user_key.private_bytes(Encoding.PEM, PrivateFormat.OpenSSH, NoEncryption()).decode())
 
-# The keeper finds this ssh first. It notes the launch, and keeps the real one out of ~/.ssh.
+# The keeper finds this ssh first. It notes each hop's launch, and keeps the real one out of ~/.ssh.
 os.mkdir("path")
 os.environ["PATH"] = os.path.abspath("path") + os.pathsep + os.environ["PATH"]
 write("path/ssh", f"""#!/bin/sh
 for host; do :; done
-echo "$host $$" >> launches
+case " $* " in *" -N "*) echo "$host $$" >> launches; esac
 exec "{SSH}" -F ssh_config "$@"
 """, 0o700)
