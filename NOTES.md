@@ -1,14 +1,7 @@
 # Notes
 
 ## Open questions
-- **Does "tests every chain" include the chains that stand by?** Testing one needs its hops to run,
-  and then no hop would ever close. So `run` tests each chain before it's used and for as long as
-  it's used, and `check` tests every chain once, including those that stand by.
-- **Should a destination go back to its first chain once that's mended?** The spec moves "when
-  necessary", and a move cuts open connections. So it stays on a chain that works.
-- **What kind of helper is a hop?** The spec doesn't say. One process has to serve several
-  destinations, and a test has to tell a silent service from a dead hop. So a helper offers SOCKS5
-  on its local port, as `ssh -D` does. A helper that forwards to just one address won't do.
+None.
 
 ## Rules that must always hold
 1. My destination keeps the same local port through every reconnection.
@@ -22,6 +15,11 @@
 
 ## Other rules
 - A hop is a host together with the way to it. One host that's reached in two ways is two hops.
+- A helper offers SOCKS5 on its local port, as `ssh -D` does. One that forwards to just one address
+  won't do.
+- `run` tests each chain before it's used and for as long as it's used, and doesn't test chains that
+  stand by. `check` tests every chain once, including those.
+- A destination stays on a chain that works, even once an earlier chain of its own is mended.
 - A destination needs the hops of the chain that it uses. While it has no route, it needs those of
   every chain that it has tried since, and takes the first that passes.
 - Further chains are tried in the config's order, starting from the top.
