@@ -1,6 +1,7 @@
 #!/usr/bin/env python3
 """Has another program take the port that a helper was given, and sees that no client reaches it."""
 import asyncio
+import itertools
 import os
 import socket
 
@@ -13,19 +14,41 @@ DB = int(os.environ["PORT"])
 service = echo_service()
 TIMING = {"first_delay": 0.1, "move_after": 60}
 
-# `tell NAME PORT` gives away the port of NAME's helper once, if it's wanted. It then holds the helper
-# up for a second, as a slow host would.
+# `tell NAME PORT SECONDS` gives away the port of NAME's helper once, if it's wanted. It then holds
+# the helper up, as a slow host would.
 write("tell", """#!/bin/sh
 rm "wanted-$1" 2>/dev/null || exit 0
 echo "$2" > told.new && mv told.new told
 while [ -e told ]; do sleep 0.02; done
-sleep 1
+sleep "$3"
+""", 0o700)
+os.rename("path/ssh", "path/untold_ssh")
+write("path/ssh", """#!/bin/sh
+for host; do :; done
+for word; do
+  case $word in 127.0.0.1:*) ./tell "$host" "${word#*:}" 1; esac
+done
+exec untold_ssh "$@"
 """, 0o700)
 
 
-def own_helper(name, script='exec "$@"'):
+def own_helper(name, script):
     entry = host(name)
-    return entry | {"command": ["sh", "-c", f"./tell {name} {{listen}}; {script}", "sh", *entry["command"]]}
+    return entry | {"command": ["sh", "-c", f"./tell {name} {{listen}} 60; {script}", "sh", *entry["command"]]}
+
+
+def ssh_helpers():
+    servers = {"east": Host("ann", user_key, ["inner"]), "inner": Host("ann", user_key, ["127.0.0.1"])}
+    ports = {name: listen(server.serve) for name, server in servers.items()}
+    write_ssh_config("HostName 127.0.0.1")
+    trust([(f"[127.0.0.1]:{ports['east']}", servers["east"].key), (f"[inner]:{ports['inner']}", servers["inner"].key)])
+    return {name: {"address": name, "port": port, "user": "ann"} for name, port in ports.items()}
+
+
+def take_port(address, port):
+    if ":" not in address:
+        return socket.create_server((address, port))
+    return socket.create_server((address, port), family=socket.AF_INET6, dualstack_ipv6=True)
 
 
 async def serve_as_stranger(reader, writer):
@@ -34,16 +57,17 @@ async def serve_as_stranger(reader, writer):
     writer.write(b"\5\0")
     await reader.readexactly((await reader.readexactly(5))[4] + 2)
     writer.write(b"\5\0\0\1" + bytes(6) + b"?")
-    await reader.read()
+    while await reader.read(1 << 16):
+        writer.write(b"?")
 
 
-def outlasts_stranger(hosts, victim):
+def outlasts_stranger(hosts, victim, address):
     write(f"wanted-{victim}", "")
     destinations = {"db": destination(DB, service, ["east", "inner"])}
     with keeper({"hosts": hosts, "destinations": destinations, "timing": TIMING}) as process:
         eventually("the port is known", lambda: os.path.exists("told"))
         with open("told") as file:
-            listener = socket.create_server(("127.0.0.1", int(file.read())))
+            listener = take_port(address, int(file.read()))
         starting = asyncio.start_server(handler(serve_as_stranger), sock=listener)
         stranger = asyncio.run_coroutine_threadsafe(starting, loop).result()
         os.remove("told")
@@ -58,4 +82,16 @@ def outlasts_stranger(hosts, victim):
         process.wait(10)
 
 
-outlasts_stranger({name: own_helper(name) for name in ["east", "inner"]}, "inner")
+# The helper that replaces the victim has to come up, whichever of its processes has the port.
+kinds = {
+    script: {name: own_helper(name, script) for name in ["east", "inner"]}
+    for script in ['exec "$@"', '"$@"; exit', 'setsid "$@"; exit', 'setsid -f "$@"; sleep 60']
+} | {"ssh": ssh_helpers()}
+addresses = ["127.0.0.1"] + ["::ffff:127.0.0.1"] * socket.has_dualstack_ipv6()
+failures = []
+for kind, victim, address in itertools.product(kinds, ["east", "inner"], addresses):
+    try:
+        outlasts_stranger(kinds[kind], victim, address)
+    except AssertionError as error:
+        failures.append(f"{kind}, {victim}, {address}: {error!r}")
+assert not failures, "\n".join(failures)
