@@ -1,7 +1,10 @@
 # Notes
 
 ## Open questions
-None.
+- **May another program hold the port for a host's own `command`?** Rule 5 says no, but a helper
+  that's run by Docker or sudo has worked that way, and "is run as before". So the hop fails if the
+  keeper can see that the port is another program's, and the port is trusted where it can't see.
+  README.md lists those cases. ssh's port is never taken on trust.
 
 ## Rules that must always hold
 1. My destination keeps the same local port through every reconnection.
@@ -9,7 +12,7 @@ None.
 3. A shared hop runs as exactly one process.
 4. A hop closes only when no destination needs it, unless it broke or a hop before it did.
 5. The route that's printed is the one that my connections take, and it passed a test from end to
-   end.
+   end. That holds even if another program holds the port that a helper was given.
 6. A hop that keeps failing is tried again after longer and longer delays, and never given up on.
 7. A healthy hop comes up, whatever forwardings my ssh config lists.
 

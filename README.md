@@ -52,7 +52,13 @@ its own. That goes through a socket in a private folder in /tmp, which is then r
 To use another helper, give the host a `command`, such as
 `["my-helper", "--socks", "127.0.0.1:{listen}", "{host}", "{port}"]`. It has to stay in the
 foreground, reach its host at `{host}` and `{port}`, and offer SOCKS5 without a password on
-`{listen}`.
+`{listen}`. It, or a process that it starts, has to open that port itself.
+
+Another program could take a helper's port first. So a hop isn't up until ssh has said that it has
+the port, or /proc shows that your own helper has. If it hasn't, the hop fails with `couldn't open
+its local port`, and is retried. Your own helper's port is taken on trust where the keeper can't see
+who holds it: without Linux 5.14 or later, if the helper's open files are hidden, as under sudo, or
+if the port is root's and the keeper isn't, as with Docker.
 
 A hop is probed by asking its host to connect to its own port on 127.0.0.1. Even a refusal shows that
 the hop is alive, but silence and SOCKS5's "general failure" don't. To ask for another address, give
@@ -110,7 +116,10 @@ These are proved of the event loop:
 
 - Until the program ends, a helper is launched or stopped only on the keeper's order. Every order is
   passed on, and so is every test.
-- A verdict that reaches the keeper is the one that the probers' queue held for that test.
+- A verdict that reaches the keeper is the one that the probers' queue held for that test, and so is
+  the news that a helper is up.
+- A new helper is only reported up after a check of its port has passed, or found that the system
+  doesn't show who holds it.
 - Whenever a destination's connections are switched, it's to the last hop of the chain in use, or to
   nowhere if it has none.
 
@@ -122,6 +131,9 @@ The rest is only tested:
 - Reading a helper's reply as an answer, a refusal or silence, and choosing the address to probe.
 - Noticing that a hop only seems silent because the keeper is out of open files. That's looked for
   a few times during each probe, so a shortage that comes and goes could be missed.
+- That check of a helper's port, by asking ssh or reading /proc. It's made once for each launch, so
+  it misses a helper that later gives up its port and keeps running.
+- That the forwardings in your ssh config are left out.
 - Telling when a new helper is up, passing probes and their results between tasks, and really waking
   at the time that the keeper asked for.
 - Starting and ending real processes, each with its own host's command line. That a hop never gets a
@@ -137,6 +149,7 @@ The rest is only tested:
 | test/files.py | The built program with no open files to spare. It's skipped except on Linux |
 | test/real_ssh.py | The real ssh client through two hops, with keys, host keys and an ssh config |
 | test/forwardings.py | The real ssh client, with every kind of forwarding in its config |
+| test/strangers.py | The real ssh client and other helpers, while another program takes their ports. It needs Linux 5.14 |
 
 The scripts need Python 3. Those with the real client are skipped without `ssh` or Python's
 cryptography package. They have a small SSH server of their own, so nothing is tested against a real
@@ -150,7 +163,7 @@ sshd. The other tests use a stand-in for ssh.
 | keeper, hop, route, delays | The decisions, with no processes or sockets |
 | keeper_rules | The terms that the keeper's claims use |
 | probe, probers, socks | Testing a chain and locating a break |
-| helpers, command | The helper processes |
+| helpers, command, holders | The helper processes, and who holds their ports |
 | relay, switchboard | Carrying connections into the helpers |
 | runner | The event loop |
 | main, survey, messages, output | The two commands, and what they print |

@@ -30,6 +30,9 @@ pub type Helpers {
 // A private folder for the socket at which one ssh takes requests.
 pub type Control { folder: Path }
 
+// What's needed to be sure of a new helper's port.
+pub type Launched = ssh(Control) | own(process: Int) | gone
+
 pub type PortState = pending | open | unavailable
 
 // The helpers aren't sent any input, so they need no room to queue it.
@@ -37,9 +40,8 @@ pub fn Helpers.new() -> Helpers {
   Helpers { running: children.Children<HopId>.new(0), printed: Map(), controls: Map() }
 }
 
-// A program that can't be started is reported by `next_exit`, like one that exits. If the helper is
-// ssh, it has no port until the result has been passed to `open_port`.
-pub fn Helpers.launch(edit self, run: Run, host: Host, door: Int?) -> Control? {
+// A program that can't be started is reported by `next_exit`, like one that exits.
+pub fn Helpers.launch(edit self, run: Run, host: Host, door: Int?) -> Launched {
   listen = free_port()
   words = if host.command is some(own) {
     command.own_words(own, host, listen.number(), door)
@@ -58,7 +60,9 @@ pub fn Helpers.launch(edit self, run: Run, host: Host, door: Int?) -> Control? {
     panic("a hop isn't launched until its last helper has exited")
   }
 
-  @controls.get(run.hop)
+  if @controls.get(run.hop) is some(control) { return :ssh(control) }
+  process = Exec.pid(@running.child(run.hop) else return :gone)
+  if process == 0 { :gone } else { :own(process) }
 }
 
 // It isn't in $TMPDIR, since a socket's path has to be short, and ssh would expand a % in it.

@@ -45,7 +45,8 @@ test "ssh's folder is private, and is removed however ssh ends" {
     Exec.register("ssh", Script { steps: [:sleep(24h)] })
     var all = Helpers.new()
     folders = [0, 1].map(hop => {
-      (all.launch(Run { hop, number: 1 }, east, none) else panic("ssh has a socket")).folder
+      :ssh(control) = all.launch(Run { hop, number: 1 }, east, none) else panic("it's ssh")
+      control.folder
     })
 
     expect (file_details.metadata(folders[0], follow: false)?.mode else 0) & 0o777 == 0o700

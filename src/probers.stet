@@ -2,15 +2,16 @@
 import net
 import queue
 import tasks
-import ./config { Endpoint }
-import ./helpers { Control }
+import ./config { Endpoint, Host }
+import ./helpers { Launched, PortState }
+import ./holders
 import ./keeper { Run, Test, Verdict }
 import ./plan { Plan }
 import ./probe
 import ./socks { DialError }
 import ./switchboard { Switchboard }
 
-pub type Job = await_start(Run, Control?) | examine(Test)
+pub type Job = await_start(Run, Launched) | examine(Test)
 pub type Finding = answered(Run) | never_answered(Run) | has_no_port(Run) | tested(Test, Verdict)
 
 pub shared port Jobs = queue.Queue<Job> { handle }
@@ -46,8 +47,10 @@ fn carry_out(job: Job, layout: Plan) -> Finding {
     job == :examine(done) and probe.examine(done) returned verdict
   }
 
+  claim if result is :answered(_) { await_start returned result }
+
   match job {
-    :await_start(run, control) => await_start(run, control, layout)
+    :await_start(run, helper) => await_start(run, helper, layout)
     :examine(chain) =>
       :tested(chain, probe.examine(chain, layout, (run, to) => probe_through(run, to, layout)))
   }
@@ -77,28 +80,54 @@ fn wait_for_shortage(interval: Duration) -> Bool {
   false
 }
 
-fn await_start(run: Run, control: Control?, layout: Plan) -> Finding {
+fn await_start(run: Run, helper: Launched, layout: Plan) -> Finding {
+  // Whatever answers on a helper's port is only taken for the hop once the port is found to be its.
+  claim if result is :answered(up) { up == run and secure_port(run, helper) returned :open }
   claim result is not :tested(_, _)
 
   host = layout.hops[run.hop].host
-  itself = host.probe_endpoint()
   deadline = Clock.monotonic() + layout.timing.start_timeout
-  var state: helpers.PortState = if control is none { :open } else { :pending }
+  var state = PortState.pending
   while Switchboard.port_of_run(run) is some(listen) and Clock.monotonic() < deadline {
-    if state is :pending and control is some(ssh) {
-      state = ssh.open_port(host, listen, deadline - Clock.monotonic())
-    }
-
+    if state is :pending { state = secure_port(run, helper, host, listen, deadline) }
     if state is :unavailable { return :has_no_port(run) }
-    if state is :open
-        and try_dial(run, itself, deadline - Clock.monotonic()) is none | some(:refused) {
-      return :answered(run)
-    }
-
+    if state is :open and answers(run, host, deadline) { return :answered(run) }
     if tasks.sleep(start_poll) is not :woke { break }
   }
 
   :never_answered(run)
+}
+
+// Any program can take a port between the keeper's picking it and the helper's opening it.
+fn secure_port(
+  run: Run,
+  helper: Launched,
+  host: Host,
+  listen: net.Port,
+  deadline: MonotonicTime,
+) -> PortState {
+  claim if result is :open {
+    helpers.Control.open_port(_, _, listen) returned :open
+      or holders.holder_of(listen) returned :helper | :hidden
+  }
+
+  match helper {
+    :ssh(control) => control.open_port(host, listen, deadline - Clock.monotonic())
+    :own(process) => {
+      // Looking costs more than a call, so it waits until something is there.
+      if not answers(run, host, deadline) { return :pending }
+      match holders.holder_of(listen, process) catch _ { return :pending } {
+        :helper | :hidden => :open
+        :stranger => :unavailable
+        :nobody => :pending
+      }
+    }
+    :gone => :pending
+  }
+}
+
+fn answers(run: Run, host: Host, deadline: MonotonicTime) -> Bool {
+  try_dial(run, host.probe_endpoint(), deadline - Clock.monotonic()) is none | some(:refused)
 }
 
 // Returns none if it connected.

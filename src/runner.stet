@@ -101,9 +101,13 @@ fn Runner.wait(edit self, timer: MonotonicTime?) {
 }
 
 fn Runner.take_events(edit self, now: MonotonicTime) {
-  // The keeper hears of a test or an exit just as it was reported.
+  // The keeper hears of a test, a start or an exit just as it was reported.
   claim before Keeper.tested(_, done, verdict) {
     any probers.take_findings returned findings { findings.has(:tested(done, verdict)) }
+  }
+
+  claim before Keeper.answered(_, run) {
+    any probers.take_findings returned findings { findings.has(:answered(run)) }
   }
 
   claim before Keeper.exited(_, hop) {
@@ -190,15 +194,15 @@ fn Runner.launch(edit self, hop: HopId, now: MonotonicTime) {
   spec current = (old @keeper).run_of(hop)
   claim Helpers.launch(_, current) called
   claim Keeper.exited(_, hop) called
-    or any Helpers.launch returned control { probers.submit(:await_start(current, control)) called }
+    or any Helpers.launch returned helper { probers.submit(:await_start(current, helper)) called }
 
   run = @keeper.run_of(hop)
-  control = @helpers.launch(run, @keeper.plan.hops[hop].host, @door_ports.get(hop)) catch e {
+  helper = @helpers.launch(run, @keeper.plan.hops[hop].host, @door_ports.get(hop)) catch e {
     needed = if e is io.Error(_) { "a folder for ssh's socket" } else { "a local port" }
     return @note_exit(hop, "couldn't get {needed} ({e})", now)
   }
 
-  probers.submit(:await_start(run, control))
+  probers.submit(:await_start(run, helper))
 }
 
 // A route is switched and announced in one step, so what's printed is what's used.

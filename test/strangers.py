@@ -7,7 +7,7 @@ import socket
 
 from ssh_world import *
 
-if not os.path.exists("/proc/net/tcp"):
+if not os.path.exists("/proc/net/tcp") or "ino:" not in open("/proc/self/fdinfo/1").read():
     skip("this system doesn't show who holds a port")
 
 DB = int(os.environ["PORT"])
