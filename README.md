@@ -147,6 +147,7 @@ The rest is only tested:
 | test/repair.py | The built program, while its helpers are killed and frozen |
 | test/load.py | 1,000 destinations, and a large transfer to a slow reader |
 | test/files.py | The built program with no open files to spare. It's skipped except on Linux |
+| test/own_commands.py | The `check` command, with hosts that have a `command` of their own |
 | test/real_ssh.py | The real ssh client through two hops, with keys, host keys and an ssh config |
 | test/forwardings.py | The real ssh client, with every kind of forwarding in its config |
 | test/strangers.py | The real ssh client and other helpers, while another program takes their ports. It needs Linux 5.14 |
