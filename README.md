@@ -47,7 +47,8 @@ foreground, so don't set `ForkAfterAuthentication` for these hosts.
 A hop opens none of the forwardings in your ssh config: no `LocalForward`, `DynamicForward` or
 `RemoteForward`, and no `Tunnel` device, which ssh counts as one. They're left to your own sessions.
 So ssh starts with no port at all, and once it has connected, a brief `ssh -O forward -D` asks it for
-its own. That goes through a socket in a private folder in /tmp, which is then removed.
+its own. That goes through a socket in a private folder in /tmp. The socket is then removed, and
+the empty folder goes when the hop ends, unless the keeper is killed.
 
 To use another helper, give the host a `command`, such as
 `["my-helper", "--socks", "127.0.0.1:{listen}", "{host}", "{port}"]`. It has to stay in the

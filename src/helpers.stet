@@ -89,8 +89,9 @@ pub fn Control.open_port(self, host: Host, listen: net.Port, timeout: Duration) 
     return :pending
   }
 
-  // The socket would let any of the user's programs open a session on the host.
-  @remove()
+  // The socket would let any of the user's programs open a session on the host. Its folder has to
+  // stay ours, since ssh removes whatever is at this path when it exits.
+  io.remove(@socket(), durable: false) catch _ {}
   if asked.status is :exited(0) { :open } else { :unavailable }
 }
 

@@ -35,10 +35,12 @@ def configure(name, *lines):
 # The tunnel that the user used to open by hand wants db's own port.
 by_hand = f"LocalForward 127.0.0.1:{DB} db.test:{service}"
 configure("inner", by_hand)
-with keeper(config):
+with keeper(config) as process:
     eventually("there's news of db", lambda: ": using " in printed() or "retry" in printed())
     assert f"using east > inner > db.test:{service}" in printed() and "retry" not in printed()
     assert echoes(connect(DB))
+    process.terminate()
+    process.wait(10)
 
 for case in [
     ["inner", f"LocalForward {FREE} db.test:{service}"],
@@ -51,13 +53,18 @@ for case in [
 
 # A hop leaves the forwardings' ports to the user's own sessions, and keeps no way in to its own.
 configure("inner", f"LocalForward 127.0.0.1:{FREE} db.test:{service}")
-with keeper(config):
+with keeper(config) as process:
     eventually("db has a route", lambda: ": using " in printed())
     socket.create_server(("127.0.0.1", FREE)).close()
+    folders = []
     for pid in launches():
         with open(f"/proc/{pid}/cmdline") as file:
             words = file.read().split("\0")
-        assert not os.path.exists(os.path.dirname(words[words.index("-S") + 1]))
+        folders.append(os.path.dirname(words[words.index("-S") + 1]))
+    assert [os.listdir(folder) for folder in folders] == [[], []]
+    process.terminate()
+    process.wait(10)
+    assert not any(map(os.path.exists, folders))
 
 # A hop that fails for another reason still says why.
 configure("inner", by_hand)
