@@ -87,3 +87,18 @@ for inner_entries in [[], [(inner_name, east.key)]]:
         f"db: east > inner > db.test:{service}: hop east > inner exited with code 255 (Host key verification failed.)",
         f"web: east > web.test:{service}: works",
     ]), checked
+
+# A later hop doesn't get the settings of this machine's own address. Fedora's ssh config has the
+# `Match final`, which has ssh read the entries again under the name that it connects to.
+write_ssh_config(f"""
+Match final all
+Host east.test
+  HostName 127.0.0.1
+  Port {east_port}
+  User ann
+Host 127.0.0.1 localhost
+  StrictHostKeyChecking no
+""")
+trust([east_entry])
+_, lines = check(config)
+assert lines[0].endswith("hop east > inner exited with code 255 (Host key verification failed.)"), lines
