@@ -15,6 +15,7 @@
    end. That holds even if another program holds the port that a helper was given.
 6. A hop that keeps failing is tried again after longer and longer delays, and never given up on.
 7. A healthy hop comes up, whatever forwardings my ssh config lists.
+8. A hop's key is checked as strictly as my ssh config asks for that host, wherever it is in a chain.
 
 ## Other rules
 - A hop is a host together with the way to it. One host that's reached in two ways is two hops.

@@ -41,8 +41,11 @@ that's taken, and 3 if the output couldn't be written.
 
 Each hop is one `ssh -N` process, which offers SOCKS5 on a local port. It can't ask questions, so it
 needs a key or an agent, and the host's key in known_hosts. Your ssh config applies, under the host's
-`address`. A host behind another takes its port from tunnels.json alone. ssh has to stay in the
-foreground, so don't set `ForkAfterAuthentication` for these hosts.
+`address`. ssh has to stay in the foreground, so don't set `ForkAfterAuthentication` for these hosts.
+
+A host behind another is reached at the address and port in tunnels.json, and its key is looked up
+under those. So its `HostName`, `Port`, `HostKeyAlias`, `AddressFamily` and any proxy in your ssh
+config don't decide that, and its `LocalCommand` isn't run.
 
 A hop opens none of the forwardings in your ssh config: no `LocalForward`, `DynamicForward` or
 `RemoteForward`, and no `Tunnel` device, which ssh counts as one. They're left to your own sessions.
@@ -134,7 +137,7 @@ The rest is only tested:
   a few times during each probe, so a shortage that comes and goes could be missed.
 - That check of a helper's port, by asking ssh or reading /proc. It's made once for each launch, so
   it misses a helper that later gives up its port and keeps running.
-- That the forwardings in your ssh config are left out.
+- That your ssh config applies to each hop, and that its forwardings are left out.
 - Telling when a new helper is up, passing probes and their results between tasks, and really waking
   at the time that the keeper asked for.
 - Starting and ending real processes, each with its own host's command line. That a hop never gets a
@@ -150,6 +153,7 @@ The rest is only tested:
 | test/files.py | The built program with no open files to spare. It's skipped except on Linux |
 | test/own_commands.py | The `check` command, with hosts that have a `command` of their own |
 | test/real_ssh.py | The real ssh client through two hops, with keys, host keys and an ssh config |
+| test/ssh_settings.py | The real ssh client, to see that each hop gets its own host's settings |
 | test/forwardings.py | The real ssh client, with every kind of forwarding in its config |
 | test/strangers.py | The real ssh client and other helpers, while another program takes their ports. It needs Linux 5.14 |
 

@@ -7,4 +7,4 @@ limits src/main.stet
   may connect to 127.0.0.1
   may listen on 127.0.0.1:anything
   may run anything
-  only src/helpers may use programs, exec.any_program
+  only src/helpers may use programs, exec.any_program, exec.any_input

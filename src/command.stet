@@ -18,7 +18,10 @@ fn fill_in(word: Str, host: Host, listen: Int, door: Int?) -> Text {
 
 // ssh can only leave out the forwardings of the user's config by leaving out all, even a `-D` here.
 // So it starts with none, and `open_port_words` then asks it for the helper's own.
-pub fn ssh_words(host: Host, control: Str, door: Int?) -> List<Text> {
+//
+// An ssh that `is_behind` another hop has to get a call to its door as its input and output. If it
+// were given the door's address, it would choose the entries of the user's config by that.
+pub fn ssh_words(host: Host, control: Str, is_behind: Bool) -> List<Text> {
   var words: List<Text> = ["ssh", "-N", "-S", control]
   var options: List<Text> = [
     "BatchMode=yes",
@@ -27,13 +30,18 @@ pub fn ssh_words(host: Host, control: Str, door: Int?) -> List<Text> {
     "ControlPersist=no",  // Otherwise the hop could live in a process that isn't ours.
   ]
 
-  if door is not none {
-    // The host keeps its name, so that its entries in ssh's config and known_hosts still apply.
-    options += ["HostName=127.0.0.1", "HostKeyAlias={known_hosts_name(host)}", "ProxyCommand=none"]
+  if is_behind {
+    options += [
+      "ProxyCommand=-",
+      "ProxyUseFdpass=no",
+      "HostKeyAlias={known_hosts_name(host)}",  // This is where the door leads.
+      "PermitLocalCommand=no",                  // What it printed would be sent to the host.
+      "AddressFamily=any",                      // This only affects the helper's own port here.
+    ]
   }
 
   for option in options { words += ["-o", option] }
-  if (door else host.port) is some(port) { words += ["-p", "{port}"] }
+  if host.port is some(port) { words += ["-p", "{port}"] }
   if host.user is some(user) { words += ["-l", user] }
   words + ["--", host.address]
 }

@@ -1,18 +1,19 @@
 const common = "ssh -N -S control -o BatchMode=yes -o ClearAllForwardings=yes"
   + " -o ControlMaster=yes -o ControlPersist=no"
 
-fn line(host: Host, door: Int?) -> Text { ssh_words(host, "control", door).join(" ") }
+fn line(host: Host, is_behind: Bool) -> Text { ssh_words(host, "control", is_behind).join(" ") }
 
 test "a first hop is reached by its own address" {
-  expect line(Host { address: "east" }, none) == "{common} -- east"
-  expect line(Host { address: "east", port: 2222, user: "ann" }, none)
+  expect line(Host { address: "east" }, false) == "{common} -- east"
+  expect line(Host { address: "east", port: 2222, user: "ann" }, false)
     == "{common} -p 2222 -l ann -- east"
 }
 
-test "a later hop is reached by its door, and its key is checked under its own name" {
-  expect line(Host { address: "inner" }, 5000)
-    == "{common} -o HostName=127.0.0.1 -o HostKeyAlias=inner -o ProxyCommand=none -p 5000 -- inner"
-  expect line(Host { address: "inner", port: 2222 }, 5000).contains("HostKeyAlias=[inner]:2222 ")
+test "a later hop is reached by its input and output, and its key is checked under its own name" {
+  expect line(Host { address: "inner" }, true)
+    == "{common} -o ProxyCommand=- -o ProxyUseFdpass=no -o HostKeyAlias=inner"
+      + " -o PermitLocalCommand=no -o AddressFamily=any -- inner"
+  expect line(Host { address: "inner", port: 2222 }, true).contains("HostKeyAlias=[inner]:2222 ")
 }
 
 test "a host's own command has its ports filled in" {

@@ -2,8 +2,10 @@
 //
 // Every address greets its caller with the way that the call took, as in "east > inner > db", and
 // then echoes what it's sent.
+import exec
 import io
 import net
+import sockets
 import system
 import tasks
 
@@ -97,6 +99,33 @@ fn echo(client: net.Conn) {
   while client.next() is some(bytes) { client.add(bytes) }
 }
 
+// A simulated program can't get a connection as its input, so this hands it over as descriptor 3.
+pub data InputAsExtraFd {}
+
+pub InputAsExtraFd is Exec {
+  fn spawn(self, run: exec.Command, options: exec.Start) -> Exec.spawn {
+    moved = if options.input is :conn(uplink) {
+      exec.Start { ..options, input: :discard, output: :discard, extra_fds: [uplink] }
+    } else {
+      options
+    }
+
+    :started(child) = exec.start(run, moved) else return :not_runnable
+    :started(child)
+  }
+
+  // These can't be forwarded, and the keeper doesn't use them.
+  fn find(self, _run: exec.Command, _options: exec.Start) -> Exec.find { panic("unused") }
+  fn replace(self, _run: exec.Command, _options: exec.Start) -> Exec.replace { panic("unused") }
+
+  forward report_invalid, stream, wait, wait_without_reaping, defer_reaping
+  forward killed_leftovers, wait_for_any, has_ended, resource_usage, signal, attach_to_task, pid
+  forward standard_stream, inherited, open_stream, adopt_orphans, adopted, unreaped, take_adopted
+  forward signal_adopted, reap, modes, set_modes, resize, window_size, control_line, line_status
+  forward foreground, set_foreground, reclaim_foreground, pipe, open_terminal, terminal_name
+  forward from_file, from_file_at_end, sandbox_replacement
+}
+
 // The main of a stand-in for ssh. A later hop really connects through its door, learns the way that
 // it came from the greeting, and exits when that connection ends or its host goes down.
 pub fn ssh() -> u8 {
@@ -108,8 +137,8 @@ pub fn ssh() -> u8 {
 
   host = words[words.size - 1]
   var path = copy host, uplink: net.Conn? = none
-  if words.has("HostName=127.0.0.1") {
-    door = net.connect("127.0.0.1", port_in(word_after("-p", words))) catch _ { return 255 }
+  if words.has("ProxyCommand=-") {
+    :stream(door) = Sockets.inherited(0) else panic("a later hop is given its way in")
     path = read_line(door) else return io.report(255, "Connection closed")
     uplink = door
   }

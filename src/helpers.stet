@@ -43,19 +43,16 @@ pub fn Helpers.new() -> Helpers {
 // A program that can't be started is reported by `next_exit`, like one that exits.
 pub fn Helpers.launch(edit self, run: Run, host: Host, door: Int?) -> Launched {
   listen = free_port()
-  words = if host.command is some(own) {
-    command.own_words(own, host, listen.number(), door)
+  started = if host.command is some(own) {
+    start(command.own_words(own, host, listen.number(), door), none)
   } else {
+    uplink = door.map(number => net.connect("127.0.0.1", net.Port(number)))
     control = Control.new()
     @controls[run.hop] = control
-    command.ssh_words(host, control.socket().display(), door)
+    start(command.ssh_words(host, control.socket().display(), uplink is not none), uplink)
   }
 
   Switchboard.plug(run, listen)
-
-  // As a tree, a helper that's a script takes its own children with it, however the keeper ends.
-  options = exec.Start { output: :pipe, error: :same_as_output, group: :tree(0s) }
-  started = exec.start(exec.any_program(words[0], words[1..]), options)
   if not @running.add(run.hop, started, stop: exec.StopOptions { grace }) {
     panic("a hop isn't launched until its last helper has exited")
   }
@@ -63,6 +60,20 @@ pub fn Helpers.launch(edit self, run: Run, host: Host, door: Int?) -> Launched {
   if @controls.get(run.hop) is some(control) { return :ssh(control) }
   process = Exec.pid(@running.child(run.hop) else return :gone)
   if process == 0 { :gone } else { :own(process) }
+}
+
+// An `uplink` becomes the helper's input and output.
+fn start(words: [Text], take uplink: net.Conn?) -> exec.StartResult {
+  // As a tree, a helper that's a script takes its own children with it, however the keeper ends.
+  var options = exec.Start { output: :pipe, error: :same_as_output, group: :tree(0s) }
+  if uplink is some(call) {
+    options.input = :conn(call.id())
+    options.output = :conn(call.id())
+    options.error = :pipe
+    options.input_permit = exec.any_input()  // ssh reads it as it would read its host.
+  }
+
+  exec.start(exec.any_program(words[0], words[1..]), options)
 }
 
 // It isn't in $TMPDIR, since a socket's path has to be short, and ssh would expand a % in it.

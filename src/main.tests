@@ -16,7 +16,7 @@ const web: net.Port = 7001
 fn with_config(scene: fn()) {
   source = json.encode(sample_config(["db: east inner | west inner", "web: east"]))
   scenarios.run(
-    main,
+    () => with Exec = fake_network.InputAsExtraFd {} { main() },
     autostart: false,
     files: [("tunnels.json", source)],
     other_programs: _ => fake_network.ssh(),
