@@ -19,9 +19,10 @@ ALGORITHMS = [b"curve25519-sha256", b"ssh-ed25519"] + [
 SERVICE_REQUEST, SERVICE_ACCEPT, KEXINIT, NEWKEYS, KEX_REPLY = 5, 6, 20, 21, 31
 AUTH_REQUEST, AUTH_FAILURE, AUTH_SUCCESS, AUTH_KEY_OK = 50, 51, 52, 60
 GLOBAL_REQUEST, REQUEST_SUCCESS, REQUEST_FAILURE = 80, 81, 82
-OPEN, OPENED, OPEN_FAILED, DATA, EOF, CLOSE = 90, 91, 92, 94, 96, 97
+OPEN, OPENED, OPEN_FAILED, WINDOW_ADJUST, DATA, EOF, CLOSE = 90, 91, 92, 93, 94, 96, 97
 CONNECT_FAILED = 2
 MAX_DATA = 1 << 15
+WINDOW = 64 * MAX_DATA  # As in sshd.
 GRANTED_PORT = 9001  # A RemoteForward is refused on any other, and on this one nothing listens.
 
 
@@ -131,13 +132,16 @@ class Host:
                     return link.send(AUTH_SUCCESS)
 
     async def serve_channels(self, link):
-        """A channel has the same number at both ends. The tests send too little to fill a window."""
-        channels = {}
+        """A channel has the same number at both ends."""
+        channels, may_send, received = {}, {}, {}
 
         async def carry_back(channel, reader):
             with contextlib.suppress(OSError):
                 while data := await reader.read(MAX_DATA):
                     await self.wait_while_frozen()
+                    while may_send[channel] < len(data):
+                        await asyncio.sleep(0.01)
+                    may_send[channel] -= len(data)
                     link.send(DATA, pack(channel, data))
             link.send(EOF, pack(channel))
 
@@ -150,7 +154,8 @@ class Host:
                     is_granted = name == b"tcpip-forward" and port == GRANTED_PORT
                     link.send(REQUEST_SUCCESS if is_granted else REQUEST_FAILURE)
                 elif kind == OPEN:
-                    _, channel, _, _, address, port = unpack(body, "snnnsn")
+                    _, channel, window, _, address, port = unpack(body, "snnnsn")
+                    may_send[channel], received[channel] = window, 0
                     try:
                         if address.decode() not in self.names:
                             raise OSError("no such name")
@@ -158,8 +163,11 @@ class Host:
                     except OSError:
                         link.send(OPEN_FAILED, pack(channel, CONNECT_FAILED, b"Connection refused", b""))
                         continue
-                    link.send(OPENED, pack(channel, channel, 1 << 30, MAX_DATA))
+                    link.send(OPENED, pack(channel, channel, WINDOW, MAX_DATA))
                     channels[channel] = (writer, asyncio.create_task(carry_back(channel, reader)))
+                elif kind == WINDOW_ADJUST:
+                    channel, more = unpack(body, "nn")
+                    may_send[channel] += more
                 elif kind in (DATA, EOF, CLOSE):
                     channel, data = unpack(body, "ns")
                     writer, task = channels[channel]
@@ -168,6 +176,10 @@ class Host:
                             writer.write(data)
                         elif kind == EOF:
                             writer.write_eof()
+                    received[channel] += len(data)
+                    if kind == DATA and received[channel] > 3 * MAX_DATA:
+                        link.send(WINDOW_ADJUST, pack(channel, received[channel]))
+                        received[channel] = 0
                     if kind == CLOSE:
                         task.cancel()
                         writer.close()
