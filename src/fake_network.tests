@@ -14,11 +14,25 @@ pub type Health = fine | down | frozen
 
 const changed = tasks.Notify.new()
 
-pub shared port Network = FakeNetwork { set, health_of, note_launch, launches, note_rival, rivals }
+pub shared port Network = FakeNetwork {
+  set,
+  health_of,
+  set_lag,
+  lag_of,
+  note_launch,
+  launches,
+  note_rival,
+  rivals,
+}
 
-pub type FakeNetwork { health: Map<Text, Health>, launched: List<Text>, doubled: List<Text> }
+pub type FakeNetwork {
+  health: Map<Text, Health> = Map(),
+  lags: Map<Text, Duration> = Map(),
+  launched: List<Text> = [],
+  doubled: List<Text> = [],
+}
 
-pub fn FakeNetwork.new() -> FakeNetwork { FakeNetwork { health: Map(), launched: [], doubled: [] } }
+pub fn FakeNetwork.new() -> FakeNetwork { FakeNetwork {} }
 
 fn FakeNetwork.set(edit self, address: Str, health: Health) {
   @health[address] = health
@@ -26,6 +40,11 @@ fn FakeNetwork.set(edit self, address: Str, health: Health) {
 }
 
 fn FakeNetwork.health_of(self, address: Str) -> Health { @health.get(address) else :fine }
+
+// New calls through this host wait this long, as they do behind a transfer on a slow link.
+fn FakeNetwork.set_lag(edit self, host: Str, lag: Duration) { @lags[host] = lag }
+
+fn FakeNetwork.lag_of(self, host: Str) -> Duration { @lags.get(host) else 0s }
 
 fn FakeNetwork.note_launch(edit self, path: Str) { @launched.push(path) }
 
@@ -88,6 +107,7 @@ pub fn serve_socks(listener: net.Conn, path: Str) {
       rest = read_exactly(client, Int(header[4]) + 2) else return
       address = rest[..rest.size - 2].utf8_lossy()
       way = "{path} > {address}"
+      for host in path.split_text(" > ") { _ = tasks.sleep(Network.lag_of(host)) }
       if not wait_while_frozen(way) or Network.health_of(address) is :down { return }
       _ = Net.write(client, concat([[5, 0, 0, 1, 0, 0, 0, 0, 0, 0], "{way}\n"]))
       tasks.idle_write_timeout(1h, () => echo(client)) catch _ {}

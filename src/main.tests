@@ -252,6 +252,56 @@ test "the rules hold through any story of failures, and all is repaired afterwar
   })
 }
 
+// Runs the scene while a connection to this port carries a line each second. It mustn't be cut.
+fn while_in_use(local_port: net.Port, scene: fn()) {
+  client = net.connect("127.0.0.1", local_port)
+  expect read_line(client) is not none
+  tasks.cancel_when(scene, () => {
+    while tasks.sleep(1s) is :woke {
+      _ = Net.write(client, "more\n")
+      expect read_line(client) == "more" or tasks.is_canceled()
+    }
+  })
+}
+
+type Lag = Int where 0 <= it <= 50
+
+test "hops that carry data keep their routes and take clients, however calls lag" (
+  east_lag: Lag,
+  inner_lag: Lag?,
+) {
+  set_time_limit(120s)
+  with_keeper(keeper => {
+    settled = copy keeper.stdout()
+
+    // Only db's connections go through inner. Without them, it's an idle hop behind a busy one.
+    while_in_use(if inner_lag is none { web } else { db }, () => {
+      Network.set_lag("east", east_lag * 1s)
+      Network.set_lag("inner", (inner_lag else 0) * 1s)
+      expect way(db) == "east > inner > db.internal" and way(web) == "east > web.internal"
+      wait(1m)
+      expect keeper.stdout() == settled
+    })
+  })
+}
+
+test "what's silent beyond a busy hop is found, after no more than the lag" (east_lag: Lag) {
+  set_time_limit(120s)
+  (silent, news) = each(
+    ("inner", "hop east > inner: stopped answering"),
+    ("db.internal", "can't reach east > inner > db.internal"),
+  )
+
+  with_keeper(keeper => while_in_use(web, () => {
+    Network.set_lag("east", east_lag * 1s)
+    Network.set(silent, :frozen)
+
+    // The test waits for its turn, and then makes three calls, of which two time out.
+    wait(5s + 3 * east_lag * 1s + 2 * 5s)
+    expect keeper.stdout().contains(news) and said(keeper, "hop east") == ["up"]
+  }))
+}
+
 test "a reader that goes away ends the keeper at its next line" {
   with_keeper(keeper => {
     keeper.close_output()
