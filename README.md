@@ -68,6 +68,10 @@ A hop is probed by asking its host to connect to its own port on 127.0.0.1. Even
 the hop is alive, but silence and SOCKS5's "general failure" don't. To ask for another address, give
 the host `"probe": {"address": "10.0.0.1", "port": 53}`.
 
+On a slow link, probes and new connections wait behind a transfer. That isn't held against a hop while
+data keeps coming back through it. The keeper can't see an upload move through a chain of just one
+hop, so if that delays a probe by more than `probe_timeout`, the hop is restarted.
+
 As with any `ssh -D`, other users of this machine can connect to a helper's port, and so reach
 whatever its host can.
 
@@ -79,6 +83,7 @@ The config may have a `"timing"` object, with any of these, in seconds:
 |-|-|-|
 | `test_every` | 5 | The time between tests of a chain that works |
 | `probe_timeout` | 5 | How long a hop or a destination has to answer |
+| `busy_timeout` | 120 | How much longer it may have, while a hop on the way is carrying data |
 | `start_timeout` | 20 | How long a new helper has to come up |
 | `first_delay` | 1 | The delay after a first failure. It doubles with each further one |
 | `max_delay` | 30 | The longest delay. A hop that stays up this long starts again from `first_delay` |
@@ -133,6 +138,7 @@ The proofs are about calls that return, so they don't rule out a crash, or a pro
 The rest is only tested:
 
 - Reading a helper's reply as an answer, a refusal or silence, and choosing the address to probe.
+- How long a probe waits, and that a hop which is busy isn't taken for a silent one.
 - Noticing that a hop only seems silent because the keeper is out of open files. That's looked for
   a few times during each probe, so a shortage that comes and goes could be missed.
 - That check of a helper's port, by asking ssh or reading /proc. It's made once for each launch, so
@@ -169,7 +175,7 @@ sshd. The other tests use a stand-in for ssh.
 | config, plan | The config file, and which hops are shared |
 | keeper, hop, route, delays | The decisions, with no processes or sockets |
 | keeper_rules | The terms that the keeper's claims use |
-| probe, probers, socks | Testing a chain and locating a break |
+| probe, probers, socks, lag | Testing a chain and locating a break |
 | helpers, command, holders | The helper processes, and who holds their ports |
 | relay, switchboard | Carrying connections into the helpers |
 | runner | The event loop |

@@ -62,6 +62,7 @@ pub fn Destination.endpoint(self) -> Endpoint { Endpoint { address: @address, po
 pub data Timing {
   test_every: Wait = 5s,
   probe_timeout: Wait = 5s,
+  busy_timeout: Wait = 2m,
   start_timeout: Wait = 20s,
   first_delay: Wait = 1s,
   max_delay: Wait = 30s,

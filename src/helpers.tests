@@ -24,10 +24,10 @@ test "an exit comes with the helper's last line, made safe to print" {
 
     var all = Helpers.new()
     _ = all.launch(Run { hop: 3, number: 1 }, east, none)
-    expect Switchboard.port_of_hop(3) is not none
+    expect Switchboard.helper_of_hop(3) is not none
     expect all.wait_for_exit()
       == Exit { hop: 3, reason: "exited with code 255 (Permission \u{fffd}denied)" }
-    expect Switchboard.port_of_hop(3) is none
+    expect Switchboard.helper_of_hop(3) is none
   })
 }
 
@@ -63,7 +63,7 @@ test "helpers get different ports, and one that ignores SIGTERM is killed alone"
     Exec.register("ssh", Script { steps: [:sleep(24h)], ignores_signals: true })
     var all = Helpers.new()
     for hop in 0..2 { _ = all.launch(Run { hop, number: 1 }, east, none) }
-    expect Switchboard.port_of_hop(0) != Switchboard.port_of_hop(1)
+    expect Switchboard.helper_of_hop(0)?.listens_at != Switchboard.helper_of_hop(1)?.listens_at
     all.stop(1)
     expect all.wait_for_exit().hop == 1 and all.running.has(0)
   })

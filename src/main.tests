@@ -302,6 +302,18 @@ test "what's silent beyond a busy hop is found, after no more than the lag" (eas
   }))
 }
 
+test "a hop that carries data but takes no new calls is restarted in the end" {
+  with_keeper(keeper => {
+    while_in_use(web, () => {
+      Network.set_lag("east", 1h)
+      wait(2 * (5s + 2m))  // A test makes two calls, and each gets `busy_timeout` more.
+    })
+
+    wait(4s)
+    expect said(keeper, "hop east")[..2] == ["up", "stopped answering, retry in 1s"]
+  })
+}
+
 test "a reader that goes away ends the keeper at its next line" {
   with_keeper(keeper => {
     keeper.close_output()

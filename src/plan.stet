@@ -161,6 +161,13 @@ pub fn Plan.with_each_chain_alone(self) -> Plan {
   Plan { ..self, destinations }
 }
 
+// The hops that lead to this one, starting with the nearest and ending with itself.
+pub fn Plan.way_to(self, last: HopId) -> Chain {
+  var way: Chain = [last]
+  while @hops[way[0]].parent is some(parent) { way.insert(0, parent) }
+  way
+}
+
 // Such as "east > inner > db.internal:5432".
 pub fn Plan.chain_label(self, destination: Size, chain: Size) -> Text {
   chosen = @destinations[destination]

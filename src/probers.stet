@@ -6,6 +6,7 @@ import ./config { Endpoint, Host }
 import ./helpers { Launched, PortState }
 import ./holders
 import ./keeper { Run, Test, Verdict }
+import ./lag
 import ./plan { Plan }
 import ./probe
 import ./socks { DialError }
@@ -65,9 +66,13 @@ fn probe_through(run: Run, to: Endpoint, layout: Plan) -> DialError? {
   claim if result is some(:no_answer | :refused) { wait_for_shortage never returned true }
 
   timeout = layout.timing.probe_timeout
-  if layout.hops[run.hop].parent is none { return try_dial(run, to, timeout) }
-  (failure, was_short) =
-    tasks.race(() => try_dial(run, to, timeout), () => wait_for_shortage(timeout / looks_per_probe))
+  has_door = layout.hops[run.hop].parent is not none
+  (failure, was_short, _) = tasks.race(
+    () => try_dial(run, to, timeout, extra: layout.timing.busy_timeout),
+    () => wait_for_shortage(if has_door { timeout / looks_per_probe } else { forever }),
+    () => lag.wait_out(run.hop, layout),
+  )
+
   if failure is not none and was_short { :local_fault } else { failure }
 }
 
@@ -131,7 +136,7 @@ fn answers(run: Run, host: Host, deadline: MonotonicTime) -> Bool {
 }
 
 // Returns none if it connected.
-fn try_dial(run: Run, to: Endpoint, timeout: Duration) -> DialError? {
+fn try_dial(run: Run, to: Endpoint, timeout: Duration, extra: Duration = 0s) -> DialError? {
   // The call goes through that run's own helper, and its answer is passed on as it is.
   claim before socks.dial(helper, address) {
     address == to and Switchboard.port_of_run(run) returned some(helper)
@@ -141,6 +146,6 @@ fn try_dial(run: Run, to: Endpoint, timeout: Duration) -> DialError? {
   claim every socks.dial failed reason { result == reason }
 
   helper = Switchboard.port_of_run(run) else return :no_answer
-  _ = socks.dial(helper, to, timeout) catch e { return e }
+  _ = socks.dial(helper, to, timeout, extra) catch e { return e }
   none
 }

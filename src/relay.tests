@@ -1,6 +1,7 @@
 import server/scenarios
 import ./fake_network { FakeNetwork, Network, read_line, serve_socks }
 import ./keeper { Run }
+import ./samples { sample_plan }
 import ./switchboard { Lines }
 
 with scenarios, Network = FakeNetwork.new(), Switchboard = Lines.new()
@@ -16,7 +17,7 @@ fn with_relay(scene: fn()) {
     Switchboard.plug(west, 1081)
     tasks.cancel_when(scene, () => {
       _ = tasks.all(
-        () => serve_destination(listeners[0], 0, Endpoint { address: "db", port: 80 }, Timing {}),
+        () => serve_destination(listeners[0], 0, sample_plan(["db: east | west"])),
         () => serve_socks(listeners[1], "east"),
         () => serve_socks(listeners[2], "west"),
       )
@@ -30,9 +31,9 @@ test "new connections follow the route, and open ones are left alone" {
   with_relay(() => {
     Switchboard.set_route(0, east)
     first = call()
-    expect read_line(first) == "east > db"
+    expect read_line(first) == "east > db.internal"
     Switchboard.set_route(0, west)
-    expect read_line(call()) == "west > db"
+    expect read_line(call()) == "west > db.internal"
     first.add("still here\n")
     expect read_line(first) == "still here"
   })
@@ -45,7 +46,7 @@ test "clients at the same time each get their own answer, after they have finish
       client = call()
       client.add("client {number}\n")
       Net.shutdown(client)
-      expect read_line(client) == "east > db" and read_line(client) == "client {number}"
+      expect read_line(client) == "east > db.internal" and read_line(client) == "client {number}"
       expect client.next() is none
     })
   })
@@ -59,13 +60,13 @@ test "a client is held until there's a route that works" {
     Switchboard.set_route(0, east)
     _ = tasks.sleep(10s)
     Switchboard.set_route(0, west)
-    expect read_line(client) == "west > db"
+    expect read_line(client) == "west > db.internal"
   })
 }
 
 test "a client that has been held too long is reset" {
   with_relay(() => {
-    Network.set("db", :down)
+    Network.set("db.internal", :down)
     Switchboard.set_route(0, each(east, none))
     began = Clock.monotonic()
     expect call().next() fails _
@@ -77,14 +78,14 @@ test "a route doesn't lead to a new helper that it hasn't tested" {
   Switchboard.plug(east, 1080)
   Switchboard.set_route(0, east)
   Switchboard.plug(Run { ..east, number: 2 }, 1082)
-  expect Switchboard.port_of_route(0) is none
+  expect Switchboard.helper_of_route(0) is none
 }
 
 test "a client that stops reading for a while loses nothing" {
   with_relay(() => {
     Switchboard.set_route(0, east)
     client = call()
-    expect read_line(client) == "east > db"
+    expect read_line(client) == "east > db.internal"
     _ = tasks.all(
       () => {
         _ = tasks.sleep(5m)

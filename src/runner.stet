@@ -31,15 +31,15 @@ type Runner {
   notices: List<Notice> = [],
 }
 
-type Door { hop: HopId, parent: HopId, listener: net.Conn }
+type Door { hop: HopId, listener: net.Conn }
 
 // Keeps the plan's routes alive until the task is canceled or `notify` returns false, and then
 // stops every helper. `listeners` has a local port for each destination, or is empty to serve none.
 pub fn run(layout: Plan, listeners: [net.Conn], notify: fn(Notice) -> Bool) {
   var doors = List<Door>()
   for hop, described in layout.hops {
-    if described.parent is some(parent) {
-      doors.push(Door { hop, parent, listener: net.listen("127.0.0.1", 0) })
+    if described.parent is not none {
+      doors.push(Door { hop, listener: net.listen("127.0.0.1", 0) })
     }
   }
 
@@ -61,17 +61,12 @@ pub fn run(layout: Plan, listeners: [net.Conn], notify: fn(Notice) -> Bool) {
 fn serve(layout: Plan, listeners: [net.Conn], doors: [Door]) {
   _ = tasks.all(
     () => probers.serve(layout),
-    () => tasks.each_index(listeners.size, at => {
-      relay.serve_destination(listeners[at], at, layout.destinations[at].target, layout.timing)
-    }),
+    () => tasks.each_index(
+      listeners.size,
+      at => relay.serve_destination(listeners[at], at, layout),
+    ),
     () => tasks.each_index(doors.size, at => {
-      door = doors[at]
-      relay.serve_door(
-        door.listener,
-        door.parent,
-        layout.hops[door.hop].host.endpoint(),
-        layout.timing,
-      )
+      relay.serve_door(doors[at].listener, doors[at].hop, layout)
     }),
   )
 }

@@ -17,9 +17,21 @@ const ipv4_address: u8 = 1
 const named_address: u8 = 3
 const ipv6_address: u8 = 4
 
-// Returns a connection to `to`, none of whose bytes have been read.
-pub fn dial(helper: net.Port, to: Endpoint, timeout: Duration) -> net.Conn {
+// Returns a connection to `to`, none of whose bytes have been read. Only the host's reply may take
+// the `extra` time, since the helper's own greeting doesn't wait for the network.
+pub fn dial(helper: net.Port, to: Endpoint, timeout: Duration, extra: Duration = 0s) -> net.Conn {
   // A shortage of open files is never mistaken for a silent hop.
+  claim if Net.connect returned :too_many { fails DialError.local_fault }
+
+  tasks.limit_waits(timeout + extra, () => {
+    connection = greet(helper, timeout)
+    send(connection, request(to))
+    receive_reply(connection)
+    connection
+  })
+}
+
+fn greet(helper: net.Port, timeout: Duration) -> net.Conn {
   claim if Net.connect returned :too_many { fails DialError.local_fault }
 
   tasks.limit_waits(timeout, () => {
@@ -31,8 +43,6 @@ pub fn dial(helper: net.Port, to: Endpoint, timeout: Duration) -> net.Conn {
 
     send(connection, [version, 1, no_authentication])
     if receive(connection, 2) != [version, no_authentication] { fail DialError.no_answer }
-    send(connection, request(to))
-    receive_reply(connection)
     connection
   })
 }

@@ -1,5 +1,5 @@
-// What the runner shares with the tasks that probe and relay: where each helper listens, and which
-// helper each destination's connections go to.
+// What the runner shares with the tasks that probe and relay: where each helper listens, which
+// helper each destination's connections go to, and when each hop last carried data.
 import net
 import tasks
 import ./keeper { Run }
@@ -11,17 +11,23 @@ pub shared port Switchboard = Lines {
   plug,
   unplug,
   is_taken,
-  port_of_hop,
+  helper_of_hop,
   port_of_run,
   set_route,
-  port_of_route,
+  helper_of_route,
+  note_data,
+  last_data,
 }
 
-type Helper { run: Run, listens_at: net.Port }
+pub data Helper { run: Run, listens_at: net.Port }
 
-pub type Lines { helpers: Map<HopId, Helper>, routes: Map<Size, Run> }
+pub type Lines {
+  helpers: Map<HopId, Helper>,
+  routes: Map<Size, Run>,
+  data_times: Map<HopId, MonotonicTime>,
+}
 
-pub fn Lines.new() -> Lines { Lines { helpers: Map(), routes: Map() } }
+pub fn Lines.new() -> Lines { Lines { helpers: Map(), routes: Map(), data_times: Map() } }
 
 fn Lines.plug(edit self, run: Run, listens_at: net.Port) {
   @helpers[run.hop] = Helper { run, listens_at }
@@ -33,7 +39,7 @@ fn Lines.is_taken(self, number: net.Port) -> Bool {
   @helpers.any((_, helper) => helper.listens_at == number)
 }
 
-fn Lines.port_of_hop(self, hop: HopId) -> net.Port? { @helpers.get(hop)?.listens_at }
+fn Lines.helper_of_hop(self, hop: HopId) -> Helper? { @helpers.get(hop) }
 
 // Returns none once that run's helper has exited, even if the hop has a new one.
 fn Lines.port_of_run(self, run: Run) -> net.Port? {
@@ -51,6 +57,14 @@ fn Lines.set_route(edit self, destination: Size, last: Run?) {
   }
 }
 
-fn Lines.port_of_route(self, destination: Size) -> net.Port? {
-  @port_of_run(try @routes.get(destination))
+fn Lines.helper_of_route(self, destination: Size) -> Helper? {
+  run = try @routes.get(destination)
+  Helper { run, listens_at: try @port_of_run(run) }
 }
+
+// Notes that data has come back through these hops.
+fn Lines.note_data(edit self, way: [HopId], now: MonotonicTime) {
+  for hop in way { @data_times[hop] = now }
+}
+
+fn Lines.last_data(self, hop: HopId) -> MonotonicTime? { @data_times.get(hop) }
