@@ -159,6 +159,7 @@ The rest is only tested:
 | test/files.py | The built program with no open files to spare. It's skipped except on Linux |
 | test/own_commands.py | The `check` command, with hosts that have a `command` of their own |
 | test/real_ssh.py | The real ssh client through two hops, with keys, host keys and an ssh config |
+| test/cuts.py | The real ssh client, with a hop that breaks under a download |
 | test/slow_link.py | The real ssh client, with transfers that fill a slow link |
 | test/ssh_settings.py | The real ssh client, to see that each hop gets its own host's settings |
 | test/forwardings.py | The real ssh client, with every kind of forwarding in its config |

@@ -1,0 +1,49 @@
+#!/usr/bin/env python3
+"""Breaks a hop under a download through the real ssh client, and sees that the client can tell."""
+import asyncio
+import os
+import signal
+
+from ssh_world import *
+
+DB = int(os.environ["PORT"])
+servers = {"east": Host("ann", user_key, ["127.0.0.1", "inner"]), "inner": Host("ann", user_key, ["127.0.0.1"])}
+ports = {name: listen(server.serve) for name, server in servers.items()}
+write_ssh_config("HostName 127.0.0.1")
+trust([(f"[127.0.0.1]:{ports['east']}", servers["east"].key), (f"[inner]:{ports['inner']}", servers["inner"].key)])
+hosts = {name: {"address": name, "port": port, "user": "ann"} for name, port in ports.items()}
+
+
+async def send_dump(reader, writer):
+    """Only the end of the connection marks the end of the dump. It's sent once it's asked for."""
+    writer.write(b"<")
+    await reader.readexactly(1)
+    writer.write(b">")
+
+
+service = listen(send_dump)
+
+
+def download(chain, interrupt):
+    """Returns all that the client got, or None if its connection was reset."""
+    config = {
+        "hosts": hosts,
+        "destinations": {"db": destination(DB, service, chain)},
+        "timing": {"test_every": 0.1, "probe_timeout": 1},
+    }
+    with keeper(config) as process:
+        eventually("db has a route", lambda: ": using " in printed())
+        client = connect(DB)
+        first = client.recv(1)
+        interrupt(client)
+        try:
+            return first + client.makefile("rb").read()
+        except ConnectionResetError:
+            return None
+        finally:
+            process.terminate()
+            process.wait(10)
+
+
+assert download(["east"], lambda client: client.sendall(b"!")) == b"<>"
+assert download(["east"], lambda _: os.kill(launches("east")[-1], signal.SIGKILL)) is None
