@@ -29,7 +29,7 @@ def download(chain, interrupt):
     config = {
         "hosts": hosts,
         "destinations": {"db": destination(DB, service, chain)},
-        "timing": {"test_every": 0.1, "probe_timeout": 1},
+        "timing": {"test_every": 0.1, "probe_timeout": 2},
     }
     with keeper(config) as process:
         eventually("db has a route", lambda: ": using " in printed())
@@ -45,5 +45,33 @@ def download(chain, interrupt):
             process.wait(10)
 
 
-assert download(["east"], lambda client: client.sendall(b"!")) == b"<>"
-assert download(["east"], lambda _: os.kill(launches("east")[-1], signal.SIGKILL)) is None
+def finish(client, _name):
+    client.sendall(b"!")
+
+
+def kill(_client, name):
+    os.kill(launches(name)[-1], signal.SIGKILL)
+
+
+def terminate(_client, name):
+    os.kill(launches(name)[-1], signal.SIGTERM)
+
+
+def hang_up(_client, name):
+    for writer in servers[name].writers:
+        loop.call_soon_threadsafe(writer.close)
+
+
+def freeze(_client, name):
+    servers[name].is_frozen = True
+
+
+# A client sees a clean end just if the service sent one, whichever hop breaks, and however.
+failures = []
+for chain, victim in [(["east"], "east"), (["east", "inner"], "east"), (["east", "inner"], "inner")]:
+    for event in [finish, kill, terminate, hang_up, freeze]:
+        got = download(chain, lambda client: event(client, victim))
+        servers[victim].is_frozen = False
+        if got != (b"<>" if event is finish else None):
+            failures.append(f"{event.__name__} {victim} in {chain}: {got}")
+assert not failures, "\n".join(failures)

@@ -104,6 +104,7 @@ class Host:
         self.key = Ed25519PrivateKey.generate()
         self.user, self.user_key, self.names = user, user_key, names
         self.is_frozen = False
+        self.writers = []
 
     async def wait_while_frozen(self):
         while self.is_frozen:
@@ -111,6 +112,7 @@ class Host:
 
     async def serve(self, reader, writer):
         await self.wait_while_frozen()
+        self.writers.append(writer)
         link = Transport(reader, writer)
         await self.authenticate(link, await link.exchange_keys(self.key))
         await self.serve_channels(link)
