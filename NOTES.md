@@ -29,7 +29,8 @@
 - Further chains are tried in the config's order, starting from the top.
 - The hops beyond a broken one are restarted with it, since their connections went through it.
 - A test passes if the destination accepts a TCP connection. Nothing is sent on it.
-- A connection that's open is cut when one of its hops breaks or closes, and isn't resumed.
+- A connection that's open is reset when one of its hops breaks or closes, so that a part of an
+  answer can't pass for the whole. It isn't resumed.
 - Local ports are on 127.0.0.1 only. If one is taken, nothing is launched.
 - A helper that can't open its own port is a failed hop, and is retried with a newly picked port.
 - A helper that's being stopped gets SIGTERM, and SIGKILL two seconds later. No helper outlives the

@@ -56,7 +56,8 @@ the empty folder goes when the hop ends, unless the keeper is killed.
 To use another helper, give the host a `command`, such as
 `["my-helper", "--socks", "127.0.0.1:{listen}", "{host}", "{port}"]`. It has to stay in the
 foreground, reach its host at `{host}` and `{port}`, and offer SOCKS5 without a password on
-`{listen}`. It, or a process that it starts, has to open that port itself.
+`{listen}`. It, or a process that it starts, has to open that port itself. Whenever it ends a
+connection, the keeper greets it and hangs up, to see that the end wasn't its own exit.
 
 Another program could take a helper's port first. So a hop isn't up until ssh has said that it has
 the port, or /proc shows that your own helper has. If it hasn't, the hop fails with `couldn't open
@@ -148,7 +149,8 @@ The rest is only tested:
   at the time that the keeper asked for.
 - Starting and ending real processes, each with its own host's command line. That a hop never gets a
   second process is also checked at each launch.
-- Keeping the local ports, relaying, and that the route that's printed is the one connections take.
+- Keeping the local ports, relaying, resetting a connection whose hop has gone, and that the route
+  that's printed is the one connections take.
 - Reading the config, the `check` command, and all else that's printed.
 
 | Test | What it runs |

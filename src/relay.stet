@@ -2,6 +2,8 @@
 // these ports, they stay the same while helpers come and go.
 import net
 import tasks
+import ./config { Timing }
+import ./keeper { Run }
 import ./lag
 import ./plan { Chain, HopId, Plan }
 import ./socks
@@ -9,22 +11,29 @@ import ./switchboard { Switchboard, route_found }
 
 const chunk_bytes = 64 << 10
 
-// How often a door that's out of open files tries again.
-const file_poll = 20ms
+// How soon a helper is called again, if there was no file for the call or it may be exiting.
+const call_again = 20ms
+
+// How long it may take the runner to hear that a helper has exited.
+const exit_news = 500ms
 
 // A connection through a helper, and the hops that are known to work while data comes back on it.
-type Far { connection: net.Conn, way: Chain }
+type Far { connection: net.Conn, run: Run, way: Chain }
 
 // Serves a destination's local port until the task is canceled.
 pub fn serve_destination(listener: net.Conn, destination: Size, layout: Plan) {
-  serve(listener, () => dial_by_route(destination, layout))
+  serve(listener, layout.timing, () => dial_by_route(destination, layout))
 }
 
 // Serves a hop's door, by which its helper reaches its host through the hop before it.
 pub fn serve_door(listener: net.Conn, hop: HopId, layout: Plan) {
   // This outlasts the helper's time to start, so that a silent host is reported as one.
   timeout = layout.timing.start_timeout + layout.timing.probe_timeout
-  serve(listener, () => tasks.limit_waits(timeout, () => dial_host(hop, layout, timeout)))
+  serve(
+    listener,
+    layout.timing,
+    () => tasks.limit_waits(timeout, () => dial_host(hop, layout, timeout)),
+  )
 }
 
 // Waits out a shortage of open files, since the helper would take a reset for its host's failure.
@@ -33,15 +42,15 @@ fn dial_host(hop: HopId, layout: Plan, timeout: Duration) -> Far? {
   loop {
     helper = try Switchboard.helper_of_hop(parent)
     connection = socks.dial(helper.listens_at, layout.hops[hop].host.endpoint(), timeout) catch e {
-      if e is not :local_fault or tasks.sleep(file_poll) is not :woke { return none }
+      if e is not :local_fault or tasks.sleep(call_again) is not :woke { return none }
       continue
     }
 
-    return Far { connection, way: layout.way_to(hop) }
+    return Far { connection, run: helper.run, way: layout.way_to(hop) }
   }
 }
 
-fn serve(listener: net.Conn, dial: concurrent fn() -> Far?) {
+fn serve(listener: net.Conn, timing: Timing, dial: concurrent fn() -> Far?) {
   tasks.workers(
     () => listener.next_client(),
     client => {
@@ -49,7 +58,7 @@ fn serve(listener: net.Conn, dial: concurrent fn() -> Far?) {
       Net.reset_on_close(client)
       far = dial() else return
       Net.reset_on_close(far.connection)
-      carry_both_ways(client, far)
+      carry_both_ways(client, far, timing)
     },
   )
 }
@@ -75,32 +84,63 @@ fn dial_by_route(destination: Size, layout: Plan) -> Far? {
       continue
     }
 
-    return Far { connection, way: layout.way_to(helper.run.hop) }
+    return Far { connection, run: helper.run, way: layout.way_to(helper.run.hop) }
   }
 }
 
 type BrokenOff {}
 
 // Each direction ends by itself, so a client that has finished sending still gets its answer.
-fn carry_both_ways(client: net.Conn, far: Far) {
+fn carry_both_ways(client: net.Conn, far: Far, timing: Timing) {
   // An end that stops reading for a while, as a pager does, keeps its connection.
   tasks.idle_write_timeout(forever, () => {
-    _ = tasks.all(
-      () => carry(client, far.connection, () => {}),
-      () => carry(far.connection, client, () => Switchboard.note_data(far.way, Clock.monotonic())),
-    ) catch _ {
+    _ = tasks.all(() => carry_out(client, far), () => carry_back(far, client, timing)) catch _ {
       return
     }
   })
 }
 
+fn carry_out(client: net.Conn, far: Far) {
+  carry(client, far.connection, () => {})
+  Net.shutdown(far.connection)
+}
+
+fn carry_back(far: Far, client: net.Conn, timing: Timing) {
+  carry(far.connection, client, () => Switchboard.note_data(far.way, Clock.monotonic()))
+
+  // A helper that exits ends its connections just as cleanly as a service that has finished.
+  if not is_still_running(far.run, timing) { fail BrokenOff {} }
+  Net.shutdown(client)
+}
+
+// A helper's sockets close before its exit is reported, but by then it greets nobody. One that
+// hangs is waited for, until it greets again or the keeper stops it.
+fn is_still_running(run: Run, timing: Timing) -> Bool {
+  while Switchboard.port_of_run(run) is some(helper) {
+    _ = socks.greet(helper, timing.probe_timeout) catch e {
+      // This can't wait for an open file, since it may be holding the ones that are needed.
+      if e is :local_fault {
+        return tasks.sleep(exit_news) is :woke and Switchboard.port_of_run(run) is not none
+      }
+
+      if tasks.sleep(call_again) is :woke { continue }
+      return false
+    }
+
+    return true
+  }
+
+  false
+}
+
+// Returns at the end of the data.
 fn carry(from: net.Conn, to: net.Conn, on_data: fn()) {
   var chunk = List<u8>()
   loop {
     chunk.clear()
     match Net.read(from, edit chunk, chunk_bytes) {
       :ok(_) => on_data()
-      :closed => return Net.shutdown(to)
+      :closed => return
       :timed_out | :canceled | :malformed => fail BrokenOff {}
     }
 

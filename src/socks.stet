@@ -31,7 +31,8 @@ pub fn dial(helper: net.Port, to: Endpoint, timeout: Duration, extra: Duration =
   })
 }
 
-fn greet(helper: net.Port, timeout: Duration) -> net.Conn {
+// Returns a connection on which the helper has said that it's ready for a request.
+pub fn greet(helper: net.Port, timeout: Duration) -> net.Conn {
   claim if Net.connect returned :too_many { fails DialError.local_fault }
 
   tasks.limit_waits(timeout, () => {

@@ -3,6 +3,7 @@
 import os
 import resource
 import signal
+import socket
 import time
 
 from world import *
@@ -53,6 +54,14 @@ with keeper(config) as process:
     for spare in range(3):
         outlasts_shortage(spare)
     outlasts_shortage(20, clients=40)
+
+    # A connection still ends cleanly, though there's no file for making sure of its helper.
+    leaving = connect(DB)
+    assert echoes(leaving)
+    resource.prlimit(process.pid, resource.RLIMIT_NOFILE, (unused[0], limits[1]))
+    leaving.shutdown(socket.SHUT_WR)
+    assert leaving.recv(1) == b""
+    resource.prlimit(process.pid, resource.RLIMIT_NOFILE, limits)
     assert len(launches()) == 2
 
     # With the shortage over, a hop that really hangs is found as usual.
