@@ -159,6 +159,7 @@ The rest is only tested:
 | test/repair.py | The built program, while its helpers are killed and frozen |
 | test/load.py | 1,000 destinations, and a large transfer to a slow reader |
 | test/files.py | The built program with no open files to spare. It's skipped except on Linux |
+| test/crowds.py | The real ssh client, with more clients than the limit on open files allows |
 | test/own_commands.py | The `check` command, with hosts that have a `command` of their own |
 | test/real_ssh.py | The real ssh client through two hops, with keys, host keys and an ssh config |
 | test/cuts.py | The real ssh client, with a hop that breaks under a download |

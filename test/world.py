@@ -99,10 +99,10 @@ def check(config):
 
 
 @contextlib.contextmanager
-def keeper(config):
+def keeper(config, wrapper=()):
     prepare(config)
     with open("log", "w") as log:
-        process = subprocess.Popen([os.environ["PROGRAM"], "run", "tunnels.json"], stdout=log)
+        process = subprocess.Popen([*wrapper, os.environ["PROGRAM"], "run", "tunnels.json"], stdout=log)
     try:
         yield process
     except BaseException:

@@ -1,0 +1,41 @@
+#!/usr/bin/env python3
+"""Has more clients call than the limit on open files allows, and sees that no hop is blamed."""
+import os
+import time
+
+from ssh_world import *
+
+DB = int(os.environ["PORT"])
+CLIENTS = 100
+PROBE_TIMEOUT = 2
+
+servers = {"east": Host("ann", user_key, ["127.0.0.1", "inner"]), "inner": Host("ann", user_key, ["127.0.0.1"])}
+ports = {name: listen(server.serve) for name, server in servers.items()}
+write_ssh_config("HostName 127.0.0.1")
+trust([(f"[127.0.0.1]:{ports['east']}", servers["east"].key), (f"[inner]:{ports['inner']}", servers["inner"].key)])
+ssh_hosts = {name: {"address": name, "port": port, "user": "ann"} for name, port in ports.items()}
+service = echo_service()
+
+
+def outlasts_crowd(hosts, chain, soft, hard):
+    config = {
+        "hosts": hosts,
+        "destinations": {"db": destination(DB, service, chain)},
+        "timing": {"test_every": 0.1, "probe_timeout": PROBE_TIMEOUT},
+    }
+    limited = ["sh", "-c", f'ulimit -Sn {soft} && ulimit -Hn {hard} && exec "$@"', "sh"]
+    with keeper(config, limited) as process:
+        eventually("db has a route", lambda: ": using " in printed())
+        settled = printed()
+        bystander = connect(DB)
+        assert echoes(bystander)
+        crowd = [connect(DB) for _ in range(CLIENTS)]
+        time.sleep(2 * PROBE_TIMEOUT + 1)
+        assert printed() == settled and echoes(bystander)
+        if hard > 5 * CLIENTS:
+            assert all(echoes(client) for client in crowd)
+        process.terminate()
+        process.wait(10)
+
+
+outlasts_crowd(ssh_hosts, ["east"], soft=64, hard=1000)
