@@ -1,5 +1,6 @@
 #!/usr/bin/env python3
 """Has more clients call than the limit on open files allows, and sees that no hop is blamed."""
+import itertools
 import os
 import time
 
@@ -38,4 +39,12 @@ def outlasts_crowd(hosts, chain, soft, hard):
         process.wait(10)
 
 
-outlasts_crowd(ssh_hosts, ["east"], soft=64, hard=1000)
+# Whichever limit is reached, the keeper has to reach it first, since it knows not to blame a hop.
+kinds = {"ssh": ssh_hosts, "own": {name: host(name) for name in servers}}
+failures = []
+for kind, chain, hard in itertools.product(kinds, [["east"], ["east", "inner"]], [64, 1000]):
+    try:
+        outlasts_crowd(kinds[kind], chain, soft=64, hard=hard)
+    except (AssertionError, OSError) as error:
+        failures.append(f"{kind}, {chain}, {hard}: {error!r}")
+assert not failures, "\n".join(failures)
