@@ -35,6 +35,7 @@
 - A helper that can't open its own port is a failed hop, and is retried with a newly picked port.
 - A helper that's being stopped gets SIGTERM, and SIGKILL two seconds later. No helper outlives the
   keeper.
+- A helper may have as many open files as the keeper, which takes the hard limit, up to 131,072.
 - Running out of open files isn't held against a hop that's up, or against a route. Until there
   are files to spare, tests decide nothing, so a hop that goes silent then is found later.
 - If nobody reads the output, the tunnels carry on, and the newest 100,000 lines are kept.

@@ -7,6 +7,7 @@ import io
 import net
 import printf
 import streams
+import unix
 import ./command
 import ./config { Host }
 import ./keeper { Run }
@@ -18,6 +19,9 @@ pub const grace = 2s
 
 // How much to keep of what a helper prints, to explain its exit.
 const kept_bytes = 1000
+
+// This is two for each connection that one port can have. Some programs crawl under a huge limit.
+const most_files = 1 << 17
 
 pub data Exit { hop: HopId, reason: Text }
 
@@ -66,6 +70,7 @@ pub fn Helpers.launch(edit self, run: Run, host: Host, door: Int?) -> Launched {
 fn start(words: [Text], take uplink: net.Conn?) -> exec.StartResult {
   // As a tree, a helper that's a script takes its own children with it, however the keeper ends.
   var options = exec.Start { output: :pipe, error: :same_as_output, group: :tree(0s) }
+  options.limits = file_limits()
   if uplink is some(call) {
     options.input = :conn(call.id())
     options.output = :conn(call.id())
@@ -74,6 +79,13 @@ fn start(words: [Text], take uplink: net.Conn?) -> exec.StartResult {
   }
 
   exec.start(exec.any_program(words[0], words[1..]), options)
+}
+
+// A helper that ran out of open files before the keeper would seem silent. Left alone, it gets the
+// limit that the keeper started with, and not the higher one that the keeper runs under.
+fn file_limits() -> List<exec.ResourceLimit> {
+  :ok(soft, hard) = Process.resource_limit(:files) else return []
+  [exec.ResourceLimit { resource: :files, soft: min(soft, most_files), hard }]
 }
 
 // It isn't in $TMPDIR, since a socket's path has to be short, and ssh would expand a % in it.
