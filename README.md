@@ -158,6 +158,7 @@ The rest is only tested:
 | src/main.tests | The whole program on a simulated network, through set and generated failures |
 | test/repair.py | The built program, while its helpers are killed and frozen |
 | test/load.py | 1,000 destinations, and a large transfer to a slow reader |
+| slow/destinations.py | 3,000 destinations behind the real ssh client. It's run by hand |
 | test/files.py | The built program with no open files to spare. It's skipped except on Linux |
 | test/crowds.py | The real ssh client, with more clients than the limit on open files allows |
 | test/own_commands.py | The `check` command, with hosts that have a `command` of their own |
