@@ -19,6 +19,8 @@ pub shared port Network = FakeNetwork {
   health_of,
   set_lag,
   lag_of,
+  note_call,
+  call_times,
   note_launch,
   launches,
   note_rival,
@@ -28,6 +30,7 @@ pub shared port Network = FakeNetwork {
 pub type FakeNetwork {
   health: Map<Text, Health> = Map(),
   lags: Map<Text, Duration> = Map(),
+  calls: Map<Text, List<MonotonicTime>> = Map(),
   launched: List<Text> = [],
   doubled: List<Text> = [],
 }
@@ -45,6 +48,13 @@ fn FakeNetwork.health_of(self, address: Str) -> Health { @health.get(address) el
 fn FakeNetwork.set_lag(edit self, host: Str, lag: Duration) { @lags[host] = lag }
 
 fn FakeNetwork.lag_of(self, host: Str) -> Duration { @lags.get(host) else 0s }
+
+fn FakeNetwork.note_call(edit self, path: Str, now: MonotonicTime) {
+  @calls.get_or_insert(path, []).push(now)
+}
+
+// When each call came to this hop's helper.
+fn FakeNetwork.call_times(self, path: Str) -> List<MonotonicTime> { @calls.get(path) else [] }
 
 fn FakeNetwork.note_launch(edit self, path: Str) { @launched.push(path) }
 
@@ -101,6 +111,7 @@ pub fn serve_socks(listener: net.Conn, path: Str) {
   tasks.workers(
     () => listener.next_client(),
     client => {
+      Network.note_call(path, Clock.monotonic())
       _ = read_exactly(client, 3) else return
       _ = Net.write(client, [5, 0])
       header = read_exactly(client, 5) else return

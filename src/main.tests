@@ -314,6 +314,21 @@ test "a hop that carries data but takes no new calls is restarted in the end" {
   })
 }
 
+test "a helper never gets more calls at once than ssh lets wait, whatever the tests find" {
+  set_time_limit(120s)
+  destinations = List.filled_by(200, at => "d{at}: east")
+  health = each(Health.all)
+  with_config(() => {
+    write_file("many.json", json.encode(sample_config(destinations.map(line => line[..]))))
+    for at in 0..destinations.size { Network.set("d{at}.internal", health) }
+    _keeper = start_command("run many.json")
+    wait(7s)
+    times = Network.call_times("east")
+    expect times.size >= 2 * destinations.size
+    for at in 128..times.size { expect times[at] - times[at - 128] >= 50ms }
+  })
+}
+
 test "a reader that goes away ends the keeper at its next line" {
   with_keeper(keeper => {
     keeper.close_output()
