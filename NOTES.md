@@ -23,6 +23,7 @@
   won't do.
 - `run` tests each chain before it's used and for as long as it's used, and doesn't test chains that
   stand by. `check` tests every chain once, including those.
+- Tests begin at least a millisecond apart, so with thousands of destinations they can run late.
 - A destination stays on a chain that works, even once an earlier chain of its own is mended.
 - A destination needs the hops of the chain that it uses. While it has no route, it needs those of
   every chain that it has tried since, and takes the first that passes.

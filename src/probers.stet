@@ -27,6 +27,9 @@ fn findings(take request: queue.Request<Finding>) -> queue.Response<Finding> {
 // How often a new helper is asked whether it's listening yet.
 const start_poll = 100ms
 
+// ssh lets only 128 callers wait, and seems silent to the rest, so tests mustn't all begin at once.
+const job_spacing = 1ms
+
 // How many times a probe that gets no answer looks for a shortage of open files.
 const looks_per_probe = 8
 
@@ -39,7 +42,12 @@ pub fn take_findings() -> List<Finding> { queue.drain(findings) }
 
 // Does the jobs that are submitted, until the task is canceled.
 pub fn serve(layout: Plan) {
-  tasks.workers(() => queue.pop(jobs), job => { _ = queue.put(findings, carry_out(job, layout)) })
+  tasks.workers(next_job, job => { _ = queue.put(findings, carry_out(job, layout)) })
+}
+
+fn next_job() -> tasks.Next<Job> {
+  _ = tasks.sleep(job_spacing)
+  queue.pop(jobs)
 }
 
 fn carry_out(job: Job, layout: Plan) -> Finding {
