@@ -136,6 +136,22 @@ test "a service that's down or silent restarts no hop, and the spare hops close 
   })
 }
 
+test "a chain that has been given up isn't said to be retried" {
+  with_config(() => {
+    write_file("two.json", json.encode(sample_config(["db: east | west", "web: east"])))
+    Network.set("db.internal", :down)
+    Network.set_lag("east", 4s)
+    Network.set("west", :frozen)
+    keeper = start_command("run two.json")
+
+    // db's third test by east has been refused, and is still probing east when west passes.
+    wait(29s)
+    for address in ["db.internal", "west"] { Network.set(address, :fine) }
+    wait(1m)
+    expect said(keeper, "db on port 7000").last() == "using west > db.internal:80"
+  })
+}
+
 test "a helper that never comes up is replaced" {
   with_config(() => {
     Network.set("east", :frozen)
