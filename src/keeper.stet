@@ -395,6 +395,11 @@ pub fn Keeper.tested(edit self, done: Test, verdict: Verdict, now: MonotonicTime
   claim (result is :passed) == (verdict is :passed and is_valid)
   claim (result is :unreachable) == (verdict is :unreachable and is_valid)
 
+  // A destination is only called unreachable if it has no route, and by a chain that's still tried.
+  claim if result is :unreachable {
+    @routes[done.destination].in_use is none and @routes[done.destination].open.has(done.chain)
+  }
+
   // The route that's taken is the chain that passed, and it's lost only if that same chain fails.
   claim @routes[done.destination].in_use == match result {
     :passed if way.open.has(done.chain) => done.chain
