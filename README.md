@@ -106,7 +106,7 @@ These are proved of the keeper's decisions, for any config and any order of even
 - A destination starts with no route, and only gets the chain whose test has just passed. A pass
   counts only if it went through every hop of that chain, and none of them has gone down since. The
   route is lost when one of those hops is down or its test finds the destination unreachable, and
-  not otherwise.
+  not otherwise. A destination that has a route is never called unreachable.
 - A hop that has failed waits twice as long as last time, up to `max_delay`, or `first_delay` if it
   had stayed up. Nothing cuts that wait short. Then it's launched again, if it's needed and the hop
   before it is up.

@@ -373,7 +373,7 @@ pub fn Keeper.exited(edit self, id: HopId, now: MonotonicTime) -> Bool {
 }
 
 // Notes how a test ended. Returns the verdict that was acted on, which is :undecided if a helper
-// that it's about has gone down since the test began.
+// that it's about has gone down since the test began, or its chain has been closed.
 pub fn Keeper.tested(edit self, done: Test, verdict: Verdict, now: MonotonicTime) -> Verdict {
   // A destination that can't be reached is held against no hop.
   claim if verdict is :broken(run) {
@@ -389,9 +389,10 @@ pub fn Keeper.tested(edit self, done: Test, verdict: Verdict, now: MonotonicTime
     result is not :broken(_) and @hops == old @hops
   }
 
-  // A pass counts just if it went through every hop of the chain, and those same helpers are up.
+  // A pass counts just if it went through every hop of an open chain, and those helpers are up.
   spec way = (old @routes)[done.destination]
-  spec is_valid = are_whole_chain(done.runs, way.chains[done.chain], old @hops)
+  spec is_valid =
+    way.open.has(done.chain) and are_whole_chain(done.runs, way.chains[done.chain], old @hops)
   claim (result is :passed) == (verdict is :passed and is_valid)
   claim (result is :unreachable) == (verdict is :unreachable and is_valid)
 
@@ -402,7 +403,7 @@ pub fn Keeper.tested(edit self, done: Test, verdict: Verdict, now: MonotonicTime
 
   // The route that's taken is the chain that passed, and it's lost only if that same chain fails.
   claim @routes[done.destination].in_use == match result {
-    :passed if way.open.has(done.chain) => done.chain
+    :passed => done.chain
     :unreachable if way.in_use == done.chain => none
     else => way.in_use
   }
@@ -434,7 +435,8 @@ pub fn Keeper.tested(edit self, done: Test, verdict: Verdict, now: MonotonicTime
     }
   }
 
-  is_current = done.runs == runs_while_up(@routes[done.destination].chains[done.chain], @hops)
+  is_current = @routes[done.destination].open.has(done.chain)
+    and done.runs == runs_while_up(@routes[done.destination].chains[done.chain], @hops)
   accepted: Verdict = match verdict {
     :passed | :unreachable if is_current and done.is_whole(@plan) => verdict
     :broken(run) => if @went_silent(run, now) { verdict } else { :undecided }
