@@ -89,6 +89,11 @@ spec fn leads_through(chain: [HopId], names: [config.Name], hops: [Hop]) -> Bool
   }
 }
 
+// The hop has the address, user and command that the config gives for the last name in its path.
+spec fn has_own_host(hop: Hop, hosts: Map<config.Name, Host>) -> Bool {
+  hop.path.last() is some(name) and hosts.get(name) == hop.host
+}
+
 spec fn is_as_listed(planned: Destination, settings: Config, hops: [Hop]) -> Bool {
   listed = settings.destinations.get(planned.name) else return false
   planned.local_port == listed.local_port
@@ -104,6 +109,7 @@ pub fn Plan.new(settings: Config) -> Plan {
   // With distinct hops, this is what makes chains that begin alike share them.
   claim every planned in result.destinations { is_as_listed(planned, settings, result.hops) }
   claim result.destinations.size == settings.destinations.size
+  claim every hop in result.hops { has_own_host(hop, settings.hosts) }
 
   var hops = List<Hop>(), destinations = List<Destination>()
   for name, destination in settings.destinations {
@@ -126,6 +132,7 @@ fn add_chain(edit hops: List<Hop>, names: [config.Name], hosts: Map<config.Name,
   proved require is_tree(hops)
   claim is_tree(hops) and only_grew(old hops, hops) and is_linked(result, hops)
   claim leads_through(result, names, hops)
+  claim every id in (old hops).size..hops.size { has_own_host(hops[id], hosts) }
 
   var chain: Chain = [], path = List<Text>()
   for name in names {
@@ -140,6 +147,7 @@ fn add_chain(edit hops: List<Hop>, names: [config.Name], hosts: Map<config.Name,
 fn add_hop(edit hops: List<Hop>, take hop: Hop) -> HopId {
   proved require is_tree(hops) and extends_parent(hop, hops)
   claim is_tree(hops) and only_grew(old hops, hops)
+  claim every id in (old hops).size..hops.size { hops[id] == old hop }
   claim result < hops.size
     and hops[result].path == (old hop).path
     and hops[result].parent == (old hop).parent

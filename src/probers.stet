@@ -96,6 +96,10 @@ fn wait_for_shortage(interval: Duration) -> Bool {
 fn await_start(run: Run, helper: Launched, layout: Plan) -> Finding {
   // Whatever answers on a helper's port is only taken for the hop once the port is found to be its.
   claim if result is :answered(up) { up == run and secure_port(run, helper) returned :open }
+  claim before secure_port(_, _, _, listen) {
+    last Switchboard.port_of_run(run) returned some(listen)
+  }
+
   claim result is not :tested(_, _)
 
   host = layout.hops[run.hop].host
@@ -120,8 +124,8 @@ fn secure_port(
   deadline: MonotonicTime,
 ) -> PortState {
   claim if result is :open {
-    helpers.Control.open_port(_, _, listen) returned :open
-      or holders.holder_of(listen) returned :helper | :hidden
+    (helper is :ssh(control) and helpers.Control.open_port(control, _, listen) returned :open)
+      or (helper is :own(process) and holders.holder_of(listen, process) returned :helper | :hidden)
   }
 
   match helper {
