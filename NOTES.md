@@ -5,6 +5,23 @@
   that's run by Docker or sudo has worked that way, and "is run as before". So the hop fails if the
   keeper can see that the port is another program's, and the port is trusted where it can't see.
   README.md lists those cases. ssh's port is never taken on trust.
+- **Should that port be checked again while the hop runs?** A `command` that gives up its port and
+  keeps running, as a retry loop does, lets another program take over the route, against rule 5.
+  Checking at each test would end that within `test_every`, but may read all of /proc each time.
+- **Should a hop get `busy_timeout` just because much was sent into it?** An upload through a chain
+  of one hop brings nothing back, so on a slow link it looks like a dead host, and is cut, against
+  rule 4. The extra time would save it, but a host that dies under an upload would be found minutes late.
+- **Should a hop be restarted if it refuses even its probe?** A refusal counts as an answer, since
+  many hosts forbid that address. So a `command` that loses its host, keeps running and refuses
+  everything is never restarted, and the destination is blamed.
+- **Should a later host's `HostName`, `Port` and `HostKeyAlias` come from my ssh config?** They come
+  from tunnels.json, so an alias that works as a first hop fails behind another. Asking `ssh -G` would
+  mend that, but would change where some existing configs connect.
+- **Should `ForkAfterAuthentication` and a first hop's `AddressFamily inet6` be overridden?** With
+  either, a healthy hop never comes up. But ssh before 8.7 refuses the first as an option, and
+  overriding the second would let ssh use IPv4.
+- **Is the machine shared?** Its other users can reach anything that my hosts can, through a helper's
+  port. Closing that takes helpers that don't listen on TCP, which `ssh -D` has to.
 
 ## Rules that must always hold
 1. My destination keeps the same local port through every reconnection.

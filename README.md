@@ -42,6 +42,7 @@ that's taken, and 3 if the output couldn't be written.
 Each hop is one `ssh -N` process, which offers SOCKS5 on a local port. It can't ask questions, so it
 needs a key or an agent, and the host's key in known_hosts. Your ssh config applies, under the host's
 `address`. ssh has to stay in the foreground, so don't set `ForkAfterAuthentication` for these hosts.
+A first hop can't have `AddressFamily inet6` either, since its port is on 127.0.0.1.
 
 A host behind another is reached at the address and port in tunnels.json, and its key is looked up
 under those. So its `HostName`, `Port`, `HostKeyAlias`, `AddressFamily` and any proxy in your ssh
@@ -93,11 +94,12 @@ The config may have a `"timing"` object, with any of these, in seconds:
 
 ## What's proved
 
-These are proved of the keeper's decisions, for any config and any order of events:
+These are proved of the keeper's decisions, for any config and any order of events. A hop is "up" or
+"broken" here as the keeper was last told:
 
-- Each destination's chains lead through the hosts that its config lists. Chains that begin with the
-  same hosts never get separate hops for them. A hop isn't launched again until its last process has
-  been reported gone.
+- Each destination's chains lead through the hosts that its config lists, each with its own settings.
+  Chains that begin with the same hosts never get separate hops for them. A hop isn't launched again
+  until its last process has been reported gone.
 - While a chain that a destination needs is up as far as some hop, that hop isn't stopped. A failure
   is held only against the hop that was reported, an unreachable destination against none, and
   neither makes a destination give up a chain.
