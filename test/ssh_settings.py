@@ -8,7 +8,7 @@ from ssh_world import *
 
 DB = int(os.environ["PORT"])
 service = echo_service()
-OWN_SSH = ["real_ssh", "-G", "-N", "-o", "BatchMode=yes", "inner.test"]
+OWN_ARGUMENTS = ["-N", "-o", "BatchMode=yes", "inner.test"]
 
 # Everything else that a hop may change.
 ANY_HOP = {"clearallforwardings", "controlmaster", "controlpath", "controlpersist"}
@@ -16,11 +16,25 @@ LATER_HOP = ANY_HOP | {
     "addressfamily", "hostkeyalias", "permitlocalcommand", "proxycommand", "proxyjump", "proxyusefdpass",
 }
 
-# With -G, ssh prints its settings and doesn't connect.
-os.rename("path/ssh", "path/real_ssh")
-write("path/ssh", '#!/bin/sh\nexec real_ssh -G "$@" > settings\n', 0o700)
 hosts = {"east": host("east"), "inner": {"address": "inner.test"}}
+os.rename("path/ssh", "path/real_ssh")
+write("path/ssh", """#!/bin/sh\nprintf '%s\\n' "$@" > arguments\n""", 0o700)
 
+
+def arguments_for(chain):
+    check({"hosts": hosts, "destinations": {"db": destination(DB, service, chain)}})
+    with open("arguments") as file:
+        arguments = file.read().splitlines()
+    os.remove("arguments")
+    return arguments
+
+
+def settings(arguments):
+    """With -G, ssh prints its settings and doesn't connect."""
+    return set(subprocess.check_output(["real_ssh", "-G", *arguments], text=True).splitlines())
+
+
+places = [("first", arguments_for(["inner"]), ANY_HOP), ("later", arguments_for(["east", "inner"]), LATER_HOP)]
 SECOND_READINGS = ["", "Match final all", "CanonicalizeHostname yes"]
 ALIASES = ["", "Host inner.test\nHostName 10.0.0.5\nPort 2222"]
 SELECTORS = [
@@ -31,16 +45,12 @@ SELECTORS = [
 ENTRY = "User bob\nStrictHostKeyChecking no\nIdentityFile other_key"
 
 failures = []
-for *lines, chain in itertools.product(SECOND_READINGS, ALIASES, SELECTORS, [["inner"], ["east", "inner"]]):
+for lines in itertools.product(SECOND_READINGS, ALIASES, SELECTORS):
     write_ssh_config("\n".join([*lines, ENTRY]))
-    check({"hosts": hosts, "destinations": {"db": destination(DB, service, chain)}})
-    with open("settings") as file:
-        hops = set(file.read().splitlines())
-    os.remove("settings")
-    own = set(subprocess.check_output(OWN_SSH, text=True).splitlines())
-    allowed = ANY_HOP if len(chain) == 1 else LATER_HOP
-    if changed := {line.split()[0] for line in hops ^ own} - allowed:
-        failures.append(f"{lines}, by {chain}: {sorted(changed)}")
+    own = settings(OWN_ARGUMENTS)
+    for place, arguments, allowed in places:
+        if changed := {line.split()[0] for line in settings(arguments) ^ own} - allowed:
+            failures.append(f"{lines}, as a {place} hop: {sorted(changed)}")
 assert not failures, f"{len(failures)} failed:\n" + "\n".join(failures)
 
 # What a later hop does change is only what would keep it from going through the hop before it.
