@@ -385,6 +385,20 @@ test "check says where each chain is broken" {
   })
 }
 
+test "check blames a hop for its local port only if the next ports fail too" {
+  (shortage, verdict) =
+    each((500ms, "works"), (2s, "works"), (1h, "hop east couldn't open its local port"))
+
+  with_config(() => {
+    Network.set(fake_network.local_ports, :down)
+    checking = start_command("check tunnels.json")
+    wait(shortage)
+    Network.set(fake_network.local_ports, :fine)
+    expect checking.wait_for_exit(5s) == if verdict == "works" { 0 } else { 1 }
+    expect checking.stdout().lines().last() == "web: east > web.internal:80: {verdict}"
+  })
+}
+
 test "an interrupted check prints what it has" {
   with_config(() => {
     Network.set("west", :frozen)
