@@ -51,6 +51,7 @@
   answer can't pass for the whole. It isn't resumed.
 - Local ports are on 127.0.0.1 only. If one is taken, nothing is launched.
 - A helper that can't open its own port is a failed hop, and is retried with a newly picked port.
+  `check` only reports that after the third port.
 - A helper that's being stopped gets SIGTERM, and SIGKILL two seconds later. No helper outlives the
   keeper.
 - A helper may have as many open files as the keeper, which takes the hard limit, up to 131,072.

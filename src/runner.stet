@@ -23,6 +23,9 @@ pub type Notice =
   | routed(destination: Size, chain: Size)
   | route_lost(destination: Size)
 
+// The reason that's given for a hop whose helper didn't get its port.
+pub const no_port = "couldn't open its local port"
+
 type Runner {
   keeper: Keeper,
   helpers: Helpers,
@@ -117,7 +120,7 @@ fn Runner.take_events(edit self, now: MonotonicTime) {
         if @keeper.went_silent(run, now) { @note_failure(run.hop, "didn't come up in time") }
       }
       :has_no_port(run) => {
-        if @keeper.went_silent(run, now) { @note_failure(run.hop, "couldn't open its local port") }
+        if @keeper.went_silent(run, now) { @note_failure(run.hop, no_port) }
       }
       :tested(done, verdict) => match @keeper.tested(done, verdict, now) {
         :broken(run) => @note_failure(run.hop, "stopped answering")

@@ -5,7 +5,10 @@ import ./runner { Notice }
 pub type Result = works | broken(hop: plan.HopId, reason: Text) | unreachable
 
 // Each chain is a destination of its own here, so that all of them are opened at once.
-pub type Survey { layout: Plan, results: List<Result?> }
+pub type Survey { layout: Plan, results: List<Result?>, lost_ports: Map<plan.HopId, Int> = Map() }
+
+// Another program can get a helper's port by chance, which says nothing about the hop.
+const ports_to_try = 3
 
 // Returns when every chain has a result, or the task is canceled.
 pub fn run(layout: Plan) -> Survey {
@@ -24,8 +27,15 @@ fn Survey.note(edit self, notice: Notice) {
   match notice {
     :routed(at, _) => @settle(at, :works)
     :unreachable(at, _, _) => @settle(at, :unreachable)
-    :hop_failed(hop, reason, _) => for at in 0..@results.size {
-      if @layout.destinations[at].chains[0].has(hop) { @settle(at, :broken(hop, reason)) }
+    :hop_failed(hop, reason, _) => {
+      if reason == runner.no_port {
+        @lost_ports.increment(hop)
+        if @lost_ports[hop] < ports_to_try { return }
+      }
+
+      for at in 0..@results.size {
+        if @layout.destinations[at].chains[0].has(hop) { @settle(at, :broken(hop, reason)) }
+      }
     }
     :hop_up(_) | :hop_closed(_) | :trying(_, _) | :route_lost(_) => {}
   }
