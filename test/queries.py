@@ -1,0 +1,33 @@
+#!/usr/bin/env python3
+"""Has a host go silent under a trickle of queries, and sees that they don't put off finding that."""
+import os
+import time
+
+from ssh_world import *
+
+DB = int(os.environ["PORT"])
+TEST_EVERY = PROBE_TIMEOUT = 5  # These are the defaults.
+
+east = Host("ann", user_key, ["127.0.0.1"])
+east_port = listen(east.serve)
+write_ssh_config("")
+trust([(f"[127.0.0.1]:{east_port}", east.key)])
+config = {
+    "hosts": {"east": {"address": "127.0.0.1", "port": east_port, "user": "ann"}},
+    "destinations": {"db": destination(DB, echo_service(), ["east"])},
+}
+
+with keeper(config) as process:
+    eventually("db has a route", lambda: ": using " in printed())
+    client = connect(DB)
+    assert echoes(client)
+    time.sleep(2)  # This leaves some of `test_every` to spare, for a slow machine.
+    east.is_frozen = True
+    deadline = time.monotonic() + TEST_EVERY + 2 * PROBE_TIMEOUT
+    while "hop east: stopped answering" not in printed():
+        assert time.monotonic() < deadline, "the silence was found late"
+        with contextlib.suppress(ConnectionError):
+            client.sendall(bytes(200))
+        time.sleep(0.5)
+    process.terminate()
+    process.wait(10)
