@@ -1,7 +1,7 @@
 // Hosts and services for the scenario tests, and a stand-in for ssh that reaches them.
 //
 // Every address greets its caller with the way that the call took, as in "east > inner > db", and
-// then echoes what it's sent.
+// then echoes what it's sent, except that `archive` takes an upload and answers with its size.
 import exec
 import io
 import net
@@ -19,6 +19,8 @@ pub shared port Network = FakeNetwork {
   health_of,
   set_lag,
   lag_of,
+  set_speed,
+  cross,
   note_call,
   call_times,
   note_launch,
@@ -30,10 +32,14 @@ pub shared port Network = FakeNetwork {
 pub type FakeNetwork {
   health: Map<Text, Health> = Map(),
   lags: Map<Text, Duration> = Map(),
+  links: Map<Text, Link> = Map(),
   calls: Map<Text, List<MonotonicTime>> = Map(),
   launched: List<Text> = [],
   doubled: List<Text> = [],
 }
+
+// The way out to a host, which carries one thing at a time.
+type Link { bytes_per_second: Int, free_at: MonotonicTime = MonotonicTime.distant_past() }
 
 pub fn FakeNetwork.new() -> FakeNetwork { FakeNetwork {} }
 
@@ -44,10 +50,21 @@ fn FakeNetwork.set(edit self, address: Str, health: Health) {
 
 fn FakeNetwork.health_of(self, address: Str) -> Health { @health.get(address) else :fine }
 
-// New calls through this host wait this long, as they do behind a transfer on a slow link.
+// New calls to or through this address wait this long, as they do behind a transfer on a slow link.
 fn FakeNetwork.set_lag(edit self, host: Str, lag: Duration) { @lags[host] = lag }
 
 fn FakeNetwork.lag_of(self, host: Str) -> Duration { @lags.get(host) else 0s }
+
+fn FakeNetwork.set_speed(edit self, host: Str, bytes_per_second: Int) {
+  @links[host] = Link { bytes_per_second }
+}
+
+// Queues this many bytes for the host, and returns how soon they'll be there.
+fn FakeNetwork.cross(edit self, host: Str, bytes: Int, now: MonotonicTime) -> Duration {
+  edit link = @links.get(host) else return 0s
+  link.free_at = max(link.free_at, now) + 1s * bytes / link.bytes_per_second
+  link.free_at - now
+}
 
 fn FakeNetwork.note_call(edit self, path: Str, now: MonotonicTime) {
   @calls.get_or_insert(path, []).push(now)
@@ -119,11 +136,34 @@ pub fn serve_socks(listener: net.Conn, path: Str) {
       address = rest[..rest.size - 2].utf8_lossy()
       way = "{path} > {address}"
       for host in path.split_text(" > ") { _ = tasks.sleep(Network.lag_of(host)) }
+      send_along(path, bytes: 0)
+      _ = tasks.sleep(Network.lag_of(address))
       if not wait_while_frozen(way) or Network.health_of(address) is :down { return }
       _ = Net.write(client, concat([[5, 0, 0, 1, 0, 0, 0, 0, 0, 0], "{way}\n"]))
-      tasks.idle_write_timeout(1h, () => echo(client)) catch _ {}
+      tasks.idle_write_timeout(1h, () => {
+        if address == archive { take_upload(client, path) } else { echo(client) }
+      }) catch _ {}
     },
   )
+}
+
+fn send_along(path: Str, bytes: Int) {
+  for host in path.split_text(" > ") {
+    _ = tasks.sleep(Network.cross(host, bytes, Clock.monotonic()))
+  }
+}
+
+pub const archive = "archive.internal"
+
+// How much of one connection's data ssh lets be on the way.
+const window = 2 << 20
+
+// The helper's buffers swallow it all at once, so the keeper never sees it move.
+fn take_upload(client: net.Conn, path: Str) {
+  var size = 0
+  while client.next() is some(bytes) { size += bytes.size }
+  for sent in 0..size by window { send_along(path, min(window, size - sent)) }
+  if wait_while_frozen(path) { client.add("{size}\n") }
 }
 
 fn echo(client: net.Conn) {

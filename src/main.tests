@@ -330,6 +330,122 @@ test "a hop that carries data but takes no new calls is restarted in the end" {
   })
 }
 
+const archive: net.Port = 7002
+
+// Adds a destination that takes uploads, behind the hosts in `chain`.
+fn with_archive(chain: Str, scene: fn(HostProcess)) {
+  with_config(() => {
+    settings = sample_config(["db: east inner", "web: east", "archive: {chain}"])
+    write_file("archive.json", json.encode(settings))
+    keeper = start_command("run archive.json")
+    wait(2s)
+    scene(keeper)
+  })
+}
+
+// Returns whether all of it arrived.
+fn upload(size: Int) -> Bool {
+  client = net.connect("127.0.0.1", archive)
+  _ = read_line(client)
+  _ = Net.write(client, List.filled(size, u8(7)))
+  Net.shutdown(client)
+  read_line(client) == "{size}"
+}
+
+type Megabits = Int where 1 <= it <= 4
+type Upload { after: Seconds, tenths_of_megabytes: Tenths }
+type Tenths = Int where 1 <= it <= 100
+type Uploads = List<Upload> where 1 <= it.size <= 3
+type TimeToAccept = Int where 0 <= it <= 4
+
+fn check_uploads(chain: Str, speed: Megabits, uploads: Uploads, seconds_to_accept: TimeToAccept) {
+  with_archive(chain, keeper => {
+    settled = copy keeper.stdout()
+    Network.set_speed(chain.words().last() else panic("a chain has a hop"), speed * 125_000)
+    Network.set_lag("db.internal", seconds_to_accept * 1s)
+    tasks.each_index(uploads.size, at => {
+      _ = tasks.sleep(uploads[at].after * 1s)
+      expect upload(uploads[at].tenths_of_megabytes * 100_000)
+    })
+
+    wait(20s)
+    expect keeper.stdout() == settled
+  })
+}
+
+test "uploads arrive whole on a slow link, and every destination keeps its route" (
+  is_two_hops: Bool,
+  speed: Megabits,
+  uploads: Uploads,
+  seconds_to_accept: TimeToAccept,
+) {
+  set_time_limit(120s)
+  check_uploads(if is_two_hops { "east inner" } else { "east" }, speed, uploads, seconds_to_accept)
+}
+
+test "uploads arrive even if the helper's buffers hold more than `busy_timeout` of them" {
+  check_uploads("east", 1, List.filled(3, Upload { after: 0, tenths_of_megabytes: 100 }), 0)
+}
+
+// The time between tests, and then two calls that get no answer.
+const time_to_find = 5s + 2 * 5s + 100ms
+
+test "a host that dies under an upload is found at most `busy_timeout` later" {
+  set_time_limit(120s)
+  (chain, victim) = each(("east", "east"), ("east inner", "east"), ("east inner", "inner"))
+  with_archive(chain, keeper => {
+    client = net.connect("127.0.0.1", archive)
+    expect read_line(client) is not none
+
+    // The helper goes on taking data, for as long as it lives.
+    dies_after = each(10s, 13s)
+    tasks.cancel_when(
+      () => {
+        wait(dies_after)
+        Network.set(victim, :frozen)
+        wait(time_to_find + 2m)
+      },
+      () => while tasks.sleep(5s) is :woke { _ = Net.write(client, List.filled(1_000_000, u8(7))) },
+    )
+
+    blamed = keeper.stdout().lines().filter(line => line.contains("stopped answering"))
+    expect blamed.size == 1 and blamed[0].contains("{victim}: stopped answering")
+  })
+}
+
+test "a silent hop behind a slow upload is found while that goes on, and doesn't cut it" {
+  with_archive("east", keeper => {
+    Network.set_speed("east", 125_000)
+    Network.set("inner", :frozen)
+    expect upload(10_000_000)
+    expect said(keeper, "hop east > inner")[1..].first() == "stopped answering, retry in 1s"
+    expect said(keeper, "hop east") == ["up"]
+  })
+}
+
+test "an upload doesn't put off finding a silent hop that it doesn't go through" {
+  (chain, victim, label) = each(("east", "inner", "east > inner"), ("west", "east", "east"))
+  with_archive(chain, keeper => {
+    expect upload(10_000_000)
+    wait(3s)
+    Network.set(victim, :frozen)
+    wait(time_to_find + 1s)
+    expect said(keeper, "hop {label}")[1..].first() == "stopped answering, retry in 1s"
+  })
+}
+
+test "a hop is found silent as soon as ever after a small upload, or long after a large one" {
+  (size, pause) = each((100_000, 0s), (10_000_000, 2m))
+  with_archive("east", keeper => {
+    wait(each(0s, 3s))
+    expect upload(size)
+    wait(pause)
+    Network.set("east", :frozen)
+    wait(time_to_find)
+    expect said(keeper, "hop east")[1..].first() == "stopped answering, retry in 1s"
+  })
+}
+
 test "a helper never gets more calls at once than ssh lets wait, whatever the tests find" {
   set_time_limit(120s)
   destinations = List.filled_by(200, at => "d{at}: east")

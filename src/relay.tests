@@ -100,3 +100,33 @@ test "a client that stops reading for a while loses nothing" {
     )
   })
 }
+
+test "a later hop's call to its host waits behind an upload through the hop before it" {
+  with_relay(() => {
+    door = net.listen("127.0.0.1", 7001)
+    Switchboard.set_route(0, east)
+    uploader = call()
+    expect read_line(uploader) == "east > db.internal"
+    _ = tasks.all(
+      () => uploader.add(List.filled(5_000_000, u8(7))),
+      () => {
+        var echoed = 0
+        while echoed < 5_000_000 and uploader.next() is some(bytes) { echoed += bytes.size }
+      },
+    )
+
+    Network.set_lag("east", each(10s, 40s))
+    tasks.cancel_when(
+      () => {
+        expect read_line(net.connect("127.0.0.1", 7001)) == "east > inner"
+      },
+      () => serve_door(door, 1, plan_with_own_inner()),
+    )
+  })
+}
+
+fn plan_with_own_inner() -> Plan {
+  var settings = samples.sample_config(["db: east inner"])
+  settings.hosts["inner"].command = ["helper"]
+  Plan.new(settings)
+}

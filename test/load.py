@@ -18,20 +18,7 @@ BLOCKS = 200
 _, most_files = resource.getrlimit(resource.RLIMIT_NOFILE)
 resource.setrlimit(resource.RLIMIT_NOFILE, (most_files, most_files))
 
-
-def is_free(port):
-    with socket.socket() as probe:
-        probe.setsockopt(socket.SOL_SOCKET, socket.SO_REUSEADDR, 1)
-        try:
-            probe.bind(("127.0.0.1", port))
-        except OSError:
-            return False
-    return True
-
-
-# These are below the ports that the system hands out, and away from the other scripts'.
-ports = [p for p in range(10000, 14000) if abs(p - int(os.environ["PORT"])) > 200 and is_free(p)]
-ports = ports[:DESTINATIONS]
+ports = free_ports(10000, DESTINATIONS)
 service = echo_service()
 config = {
     "hosts": {name: host(name) for name in ["east"] + [f"inner{n}" for n in range(INNER_HOSTS)]},

@@ -1,6 +1,7 @@
 """Hosts and services on the loopback address, and a keeper that's run against them."""
 import asyncio
 import contextlib
+import itertools
 import json
 import os
 import socket
@@ -46,6 +47,22 @@ def echo_service():
 
 def destination(local_port, service_port, *chains):
     return {"local_port": local_port, "address": "127.0.0.1", "port": service_port, "chains": chains}
+
+
+def is_free(port):
+    with socket.socket() as probe:
+        probe.setsockopt(socket.SOL_SOCKET, socket.SO_REUSEADDR, 1)
+        try:
+            probe.bind(("127.0.0.1", port))
+        except OSError:
+            return False
+    return True
+
+
+def free_ports(first, count):
+    """For a script that needs many. Each has its own `first`, below the ports that the system hands out."""
+    ports = (p for p in itertools.count(first) if abs(p - int(os.environ["PORT"])) > 200 and is_free(p))
+    return list(itertools.islice(ports, count))
 
 
 def skip(reason):
