@@ -8,9 +8,9 @@
 - **Should that port be checked again while the hop runs?** A `command` that gives up its port and
   keeps running, as a retry loop does, lets another program take over the route, against rule 5.
   Checking at each test would end that within `test_every`, but may read all of /proc each time.
-- **Should a hop get `busy_timeout` just because much was sent into it?** An upload through a chain
-  of one hop brings nothing back, so on a slow link it looks like a dead host, and is cut, against
-  rule 4. The extra time would save it, but a host that dies under an upload would be found minutes late.
+- **Should a hop that's starting get extra time behind a transfer?** Each of ssh's nine or so round
+  trips waits behind the data, so on a full link it fails with `didn't come up in time` until the
+  transfer ends. The transfer isn't harmed. More time would also hide a host that's really silent.
 - **Should a hop be restarted if it refuses even its probe?** A refusal counts as an answer, since
   many hosts forbid that address. So a `command` that loses its host, keeps running and refuses
   everything is never restarted, and the destination is blamed.
@@ -33,6 +33,8 @@
 6. A hop that keeps failing is tried again after longer and longer delays, and never given up on.
 7. A healthy hop comes up, whatever forwardings my ssh config lists.
 8. A hop's key is checked as strictly as my ssh config asks for that host, wherever it is in a chain.
+9. A transfer that keeps moving, in either direction, never gets a working hop restarted. README.md
+   gives the limit, which is `busy_timeout`.
 
 ## Other rules
 - A hop is a host together with the way to it. One host that's reached in two ways is two hops.
@@ -41,6 +43,8 @@
 - `run` tests each chain before it's used and for as long as it's used, and doesn't test chains that
   stand by. `check` tests every chain once, including those.
 - Tests begin at least a millisecond apart, so with thousands of destinations they can run late.
+- A call to a host's own `command` may wait four turns at each busy hop before it, since such a helper
+  may call its host anew for each request.
 - A destination stays on a chain that works, even once an earlier chain of its own is mended.
 - A destination needs the hops of the chain that it uses. While it has no route, it needs those of
   every chain that it has tried since, and takes the first that passes.

@@ -70,10 +70,6 @@ A hop is probed by asking its host to connect to its own port on 127.0.0.1. Even
 the hop is alive, but silence and SOCKS5's "general failure" don't. To ask for another address, give
 the host `"probe": {"address": "10.0.0.1", "port": 53}`.
 
-On a slow link, probes and new connections wait behind a transfer. That isn't held against a hop while
-data keeps coming back through it. The keeper can't see an upload move through a chain of just one
-hop, so if that delays a probe by more than `probe_timeout`, the hop is restarted.
-
 As with any `ssh -D`, other users of this machine can connect to a helper's port, and so reach
 whatever its host can.
 
@@ -91,6 +87,19 @@ The config may have a `"timing"` object, with any of these, in seconds:
 | `max_delay` | 30 | The longest delay. A hop that stays up this long starts again from `first_delay` |
 | `move_after` | 10 | How long a destination without a route waits before it also tries its next chain |
 | `hold_clients` | 30 | How long a new connection waits for a route before it's reset |
+
+On a slow link, probes and new connections wait behind a transfer. That isn't held against a hop while
+data keeps coming back through it. The keeper can't see an upload move, so it has a rule for those:
+**a hop has the time to answer that what it was sent would take at 0.5 Mbit/s,** up to `busy_timeout`
+more than usual.
+
+- A host that dies under a large upload is found up to `busy_timeout` later. So is one that dies soon
+  after, until the hop has gone `test_every` and `busy_timeout` without being sent more or keeping a
+  probe waiting.
+- What would take under half of `probe_timeout`, or 156 KB by default, earns no extra time.
+- The limit is `busy_timeout`: a hop is restarted if one probe waits longer. By default that takes
+  15 MB queued ahead of it at 1 Mbit/s, and ssh queues about 2 MB for each connection.
+- A helper that's starting behind a full link still has only `start_timeout`, and is then retried.
 
 ## What's proved
 
@@ -166,7 +175,9 @@ The rest is only tested:
 | test/own_commands.py | The `check` command, with hosts that have a `command` of their own |
 | test/real_ssh.py | The real ssh client through two hops, with keys, host keys and an ssh config |
 | test/cuts.py | The real ssh client, with a hop that breaks under a download |
-| test/slow_link.py | The real ssh client, with transfers that fill a slow link |
+| test/slow_link.py | The real ssh client, with transfers that fill a slow link, through each kind of chain |
+| test/dump.py | The real ssh client, with a 10 MB upload at 2 Mbit/s and the default timing |
+| test/queries.py | The real ssh client, with a host that goes silent under a few queries |
 | test/ssh_settings.py | The real ssh client, to see that each hop gets its own host's settings |
 | test/forwardings.py | The real ssh client, with every kind of forwarding in its config |
 | test/strangers.py | The real ssh client and other helpers, while another program takes their ports. It needs Linux 5.14 |

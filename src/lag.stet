@@ -1,21 +1,75 @@
 // Decides how long a call through a hop has to be answered.
 //
 // A hop is one connection, so on a slow link a call waits behind the data that's on its way. That
-// time isn't held against the hop or the destination, for as long as the data keeps coming.
+// time isn't held against the hop or the destination. Data that comes back can be seen to move. An
+// upload can't, since the helper's buffers swallow megabytes of it, so its time is reckoned.
 import tasks
+import ./config { Timing }
 import ./plan { HopId, Plan }
 import ./socks
 import ./switchboard { Switchboard }
 
-// Returns once a call through this hop that begins now has had its time. Run it beside the call.
-pub fn wait_out(last: HopId, layout: Plan) {
-  _ = tasks.sleep(layout.timing.probe_timeout)
-  for hop in layout.way_to(last) {
-    if until_quiet(hop, layout) <= 0s { continue }
+// This is 0.5 Mbit/s, which leaves a link of 1 Mbit/s room for ssh's own bytes and other traffic.
+const time_per_byte = 16us
 
-    // Calls keep their order, so if a later one is answered first, this hop isn't holding it up.
-    tasks.cancel_when(() => wait_for_quiet(hop, layout), () => wait_for_answer(hop, layout))
+// A host's own helper may call its host anew for each request, and so cross the link this often.
+const own_helper_crossings = 4
+
+// How long each hop has been waited for under an upload, without answering.
+pub type Silences = Map<HopId, Duration>
+
+// Notes that bytes have been handed to this hop's helper.
+pub fn note_sent(hop: HopId, bytes: Size, timing: Timing) {
+  start = max(Switchboard.sent_by(hop), Clock.monotonic())
+  Switchboard.set_sent_by(hop, min(start + time_per_byte * bytes, horizon(timing)))
+}
+
+// An upload is reckoned to last no longer than it takes the next test to begin and be waited out.
+// So one that went quickly is soon forgotten.
+fn horizon(timing: Timing) -> MonotonicTime {
+  Clock.monotonic() + timing.test_every + timing.busy_timeout
+}
+
+// A call's own time covers a wait this short.
+fn short_wait(timing: Timing) -> Duration { timing.probe_timeout / 2 }
+
+// Returns once a call through this hop that begins now has had its time. Run it beside the call.
+// The calls of one test share each hop's `busy_timeout` for an upload, so if this one gets no
+// answer, pass the result to the next as `earlier`.
+pub fn wait_out(last: HopId, layout: Plan, earlier: Silences = Map()) -> Silences {
+  // Most calls are answered by now. The rest of the time comes after any upload, since a call only
+  // reaches its host once the bytes ahead of it have.
+  head_start = layout.timing.probe_timeout / 10
+  if tasks.sleep(head_start) is not :woke { return Map() }
+
+  way = layout.way_to(last)
+  silences =
+    tasks.map(way, hop => (hop, wait_for_upload(hop, way, earlier.get(hop) else 0s, layout)))
+  _ = tasks.sleep(layout.timing.probe_timeout - head_start)
+  for hop in way {
+    _ = wait_behind(hop, way, layout, () => until_quiet(hop, layout))
   }
+
+  Map.of_pairs(silences)
+}
+
+// Returns how long the hop had been silent by the end.
+fn wait_for_upload(hop: HopId, way: [HopId], silent_before: Duration, layout: Plan) -> Duration {
+  timing = layout.timing
+  began = Clock.monotonic()
+  deadline = began + timing.busy_timeout - silent_before
+  answered = wait_behind(hop, way, layout, () => until_sent(hop, deadline, timing))
+
+  // A call got through after a long wait, so the link is still full, and the buffers may be too.
+  if Clock.monotonic() - began > short_wait(timing) and until_sent(hop, deadline, timing) > 0s {
+    Switchboard.set_sent_by(hop, horizon(timing))
+  }
+
+  Clock.monotonic() - (answered else began)
+}
+
+fn until_sent(hop: HopId, deadline: MonotonicTime, timing: Timing) -> Duration {
+  min(Switchboard.sent_by(hop) - short_wait(timing), deadline) - Clock.monotonic()
 }
 
 // How soon the hop will have gone a probe's time without data.
@@ -24,15 +78,44 @@ fn until_quiet(hop: HopId, layout: Plan) -> Duration {
   last_data + layout.timing.probe_timeout - Clock.monotonic()
 }
 
-fn wait_for_quiet(hop: HopId, layout: Plan) {
-  while until_quiet(hop, layout) > 0s and tasks.sleep(until_quiet(hop, layout)) is :woke {}
+// Waits while a busy hop may be holding up a call along this way. Returns when it last answered.
+fn wait_behind(
+  hop: HopId,
+  way: [HopId],
+  layout: Plan,
+  busy_for: fn() -> Duration,
+) -> MonotonicTime? {
+  var answered: MonotonicTime? = none
+  for _ in 0..crossings(hop, way, layout) {
+    if busy_for() <= 0s or tasks.is_canceled() { break }
+
+    // Calls keep their order, so if a later one is answered first, this hop isn't holding it up.
+    (_, got_answer) = tasks.race(
+      () => while busy_for() > 0s and tasks.sleep(busy_for()) is :woke {},
+      () => wait_for_answer(hop, layout),
+    )
+
+    if got_answer { answered = Clock.monotonic() }
+  }
+
+  answered
 }
 
-// A probe that fails says nothing about the call, so then this waits to be canceled.
-fn wait_for_answer(hop: HopId, layout: Plan) {
-  helper = Switchboard.helper_of_hop(hop) else return
+// How many times a call along this way may have to wait its turn at this hop. The hops beyond it
+// come later in the plan.
+fn crossings(hop: HopId, way: [HopId], layout: Plan) -> Int {
+  has_own_helper = way.any(other => other > hop and layout.hops[other].host.command is not none)
+  if has_own_helper { own_helper_crossings } else { 1 }
+}
+
+// Returns whether it got one. A probe that fails says nothing about the call, so then this waits to
+// be canceled.
+fn wait_for_answer(hop: HopId, layout: Plan) -> Bool {
+  helper = Switchboard.helper_of_hop(hop) else return false
   _ = socks.dial(helper.listens_at, layout.hops[hop].host.probe_endpoint(), forever) catch e {
     if e is not :refused { _ = tasks.sleep(forever) }
-    return
+    return e is :refused
   }
+
+  true
 }

@@ -6,7 +6,7 @@ import ./config { Endpoint, Host }
 import ./helpers { Launched, PortState }
 import ./holders
 import ./keeper { Run, Test, Verdict }
-import ./lag
+import ./lag { Silences }
 import ./plan { Plan }
 import ./probe
 import ./socks { DialError }
@@ -60,14 +60,18 @@ fn carry_out(job: Job, layout: Plan) -> Finding {
 
   match job {
     :await_start(run, helper) => await_start(run, helper, layout)
-    :examine(chain) =>
-      :tested(chain, probe.examine(chain, layout, (run, to) => probe_through(run, to, layout)))
+    :examine(chain) => {
+      var silences: Silences = Map()
+      verdict =
+        probe.examine(chain, layout, (run, to) => probe_through(run, to, layout, edit silences))
+      :tested(chain, verdict)
+    }
   }
 }
 
 // A helper behind another hop may call its host anew for each request. That call comes through the
 // keeper's door, where it waits if the keeper is out of open files, and the hop then seems silent.
-fn probe_through(run: Run, to: Endpoint, layout: Plan) -> DialError? {
+fn probe_through(run: Run, to: Endpoint, layout: Plan, edit silences: Silences) -> DialError? {
   // The answer is passed on as it is, unless it's a failure during a shortage.
   claim before try_dial(through, address) { through == run and address == to }
   claim try_dial returned result or (result == :local_fault and wait_for_shortage returned true)
@@ -75,11 +79,15 @@ fn probe_through(run: Run, to: Endpoint, layout: Plan) -> DialError? {
 
   timeout = layout.timing.probe_timeout
   has_door = layout.hops[run.hop].parent is not none
-  (failure, was_short, _) = tasks.race(
+  (failure, was_short, waited) = tasks.race(
     () => try_dial(run, to, timeout, extra: layout.timing.busy_timeout),
     () => wait_for_shortage(if has_door { timeout / looks_per_probe } else { forever }),
-    () => lag.wait_out(run.hop, layout),
+    () => lag.wait_out(run.hop, layout, silences),
   )
+
+  // An answer has come through each hop on the way, so it ends their silences.
+  for hop in layout.way_to(run.hop) { silences.swap_remove(hop) }
+  if failure is some(:no_answer) { silences = waited }
 
   if failure is not none and was_short { :local_fault } else { failure }
 }

@@ -27,18 +27,23 @@ pub fn serve_destination(listener: net.Conn, destination: Size, layout: Plan) {
 
 // Serves a hop's door, by which its helper reaches its host through the hop before it.
 pub fn serve_door(listener: net.Conn, hop: HopId, layout: Plan) {
-  // This outlasts the helper's time to start, so that a silent host is reported as one.
-  timeout = layout.timing.start_timeout + layout.timing.probe_timeout
-  serve(
-    listener,
-    layout.timing,
-    () => tasks.limit_waits(timeout, () => dial_host(hop, layout, timeout)),
-  )
+  parent = layout.hops[hop].parent else panic("a first hop has no door")
+  serve(listener, layout.timing, () => {
+    tasks.cancel_when(
+      () => dial_host(hop, parent, layout),
+      () => {
+        // This outlasts the helper's time to start, so that a silent host is reported as one.
+        _ = tasks.sleep(layout.timing.start_timeout)
+        _ = lag.wait_out(parent, layout)
+      },
+    )
+  })
 }
 
 // Waits out a shortage of open files, since the helper would take a reset for its host's failure.
-fn dial_host(hop: HopId, layout: Plan, timeout: Duration) -> Far? {
-  parent = layout.hops[hop].parent else panic("a first hop has no door")
+fn dial_host(hop: HopId, parent: HopId, layout: Plan) -> Far? {
+  timing = layout.timing
+  timeout = timing.start_timeout + timing.probe_timeout + timing.busy_timeout
   loop {
     helper = try Switchboard.helper_of_hop(parent)
     connection = socks.dial(helper.listens_at, layout.hops[hop].host.endpoint(), timeout) catch e {
@@ -77,7 +82,7 @@ fn dial_by_route(destination: Size, layout: Plan) -> Far? {
     helper = try Switchboard.helper_of_route(destination)
     connection = tasks.cancel_when(
       () => socks.dial(helper.listens_at, target, timing.probe_timeout, extra: timing.busy_timeout),
-      () => lag.wait_out(helper.run.hop, layout),
+      () => { _ = lag.wait_out(helper.run.hop, layout) },
     ) catch _ {
       if Clock.monotonic() + timing.first_delay > deadline { return none }
       if tasks.sleep(timing.first_delay) is not :woke { return none }
@@ -94,19 +99,22 @@ type BrokenOff {}
 fn carry_both_ways(client: net.Conn, far: Far, timing: Timing) {
   // An end that stops reading for a while, as a pager does, keeps its connection.
   tasks.idle_write_timeout(forever, () => {
-    _ = tasks.all(() => carry_out(client, far), () => carry_back(far, client, timing)) catch _ {
+    _ = tasks.all(
+      () => carry_out(client, far, timing),
+      () => carry_back(far, client, timing),
+    ) catch _ {
       return
     }
   })
 }
 
-fn carry_out(client: net.Conn, far: Far) {
-  carry(client, far.connection, () => {})
+fn carry_out(client: net.Conn, far: Far, timing: Timing) {
+  carry(client, far.connection, bytes => lag.note_sent(far.run.hop, bytes, timing))
   Net.shutdown(far.connection)
 }
 
 fn carry_back(far: Far, client: net.Conn, timing: Timing) {
-  carry(far.connection, client, () => Switchboard.note_data(far.way, Clock.monotonic()))
+  carry(far.connection, client, _ => Switchboard.note_data(far.way, Clock.monotonic()))
 
   // A helper that exits ends its connections just as cleanly as a service that has finished.
   if not is_still_running(far.run, timing) { fail BrokenOff {} }
@@ -134,12 +142,12 @@ fn is_still_running(run: Run, timing: Timing) -> Bool {
 }
 
 // Returns at the end of the data.
-fn carry(from: net.Conn, to: net.Conn, on_data: fn()) {
+fn carry(from: net.Conn, to: net.Conn, on_data: fn(Size)) {
   var chunk = List<u8>()
   loop {
     chunk.clear()
     match Net.read(from, edit chunk, chunk_bytes) {
-      :ok(_) => on_data()
+      :ok(_) => on_data(chunk.size)
       :closed => return
       :timed_out | :canceled | :malformed => fail BrokenOff {}
     }

@@ -1,5 +1,5 @@
 // What the runner shares with the tasks that probe and relay: where each helper listens, which
-// helper each destination's connections go to, and when each hop last carried data.
+// helper each destination's connections go to, and what data each hop is carrying.
 import net
 import tasks
 import ./keeper { Run }
@@ -17,6 +17,8 @@ pub shared port Switchboard = Lines {
   helper_of_route,
   note_data,
   last_data,
+  set_sent_by,
+  sent_by,
 }
 
 pub data Helper { run: Run, listens_at: net.Port }
@@ -25,6 +27,7 @@ pub type Lines {
   helpers: Map<HopId, Helper>,
   routes: Map<Size, Run>,
   data_times: Map<HopId, MonotonicTime>,
+  upload_ends: Map<HopId, MonotonicTime> = Map(),
 }
 
 pub fn Lines.new() -> Lines { Lines { helpers: Map(), routes: Map(), data_times: Map() } }
@@ -33,7 +36,10 @@ fn Lines.plug(edit self, run: Run, listens_at: net.Port) {
   @helpers[run.hop] = Helper { run, listens_at }
 }
 
-fn Lines.unplug(edit self, hop: HopId) { @helpers.swap_remove(hop) }
+fn Lines.unplug(edit self, hop: HopId) {
+  @helpers.swap_remove(hop)
+  @upload_ends.swap_remove(hop)
+}
 
 fn Lines.is_taken(self, number: net.Port) -> Bool {
   @helpers.any((_, helper) => helper.listens_at == number)
@@ -68,3 +74,10 @@ fn Lines.note_data(edit self, way: [HopId], now: MonotonicTime) {
 }
 
 fn Lines.last_data(self, hop: HopId) -> MonotonicTime? { @data_times.get(hop) }
+
+fn Lines.set_sent_by(edit self, hop: HopId, time: MonotonicTime) { @upload_ends[hop] = time }
+
+// When all that the hop's helper has been given is reckoned to have reached its host.
+fn Lines.sent_by(self, hop: HopId) -> MonotonicTime {
+  @upload_ends.get(hop) else MonotonicTime.distant_past()
+}
