@@ -19,9 +19,9 @@ def write(name, text, mode=0o600):
     os.chmod(name, mode)
 
 
-def trust(keys):
+def trust(keys, file="known_hosts"):
     lines = [f"{name} ssh-ed25519 {base64.b64encode(key_blob(key)).decode()}\n" for name, key in keys]
-    write("known_hosts", "".join(lines))
+    write(file, "".join(lines))
 
 
 def write_ssh_config(text):
