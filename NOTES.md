@@ -14,9 +14,9 @@
 - **Should a hop be restarted if it refuses even its probe?** A refusal counts as an answer, since
   many hosts forbid that address. So a `command` that loses its host, keeps running and refuses
   everything is never restarted, and the destination is blamed.
-- **Should a later host's `HostName`, `Port` and `HostKeyAlias` come from my ssh config?** They come
-  from tunnels.json, so an alias that works as a first hop fails behind another. Asking `ssh -G` would
-  mend that, but would change where some existing configs connect.
+- **Should `CanonicalizeHostname yes` complete a later hop's name?** ssh only does that for a host
+  that it reaches directly, so such a name is left as it is, as under `ssh -J`. That falls short of
+  rule 10. `always` works in both places.
 - **Should `ForkAfterAuthentication` and a first hop's `AddressFamily inet6` be overridden?** With
   either, a healthy hop never comes up. But ssh before 8.7 refuses the first as an option, and
   overriding the second would let ssh use IPv4.
@@ -35,6 +35,7 @@
 8. A hop's key is checked as strictly as my ssh config asks for that host, wherever it is in a chain.
 9. A transfer that keeps moving, in either direction, never gets a working hop restarted. README.md
    gives the limit, which is `busy_timeout`.
+10. A host's name in my ssh config means the same host and key, wherever it is in a chain.
 
 ## Other rules
 - A hop is a host together with the way to it. One host that's reached in two ways is two hops.
@@ -54,6 +55,8 @@
 - A connection that's open is reset when one of its hops breaks or closes, so that a part of an
   answer can't pass for the whole. It isn't resumed.
 - Local ports are on 127.0.0.1 only. If one is taken, nothing is launched.
+- If ssh refuses my ssh config, that launch fails with ssh's message. If it's slow to read it, that
+  counts against the launch's `start_timeout`.
 - A helper that can't open its own port is a failed hop, and is retried with a newly picked port.
   `check` only reports that after the third port.
 - A helper that's being stopped gets SIGTERM, and SIGKILL two seconds later. No helper outlives the

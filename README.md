@@ -44,9 +44,12 @@ needs a key or an agent, and the host's key in known_hosts. Your ssh config appl
 `address`. ssh has to stay in the foreground, so don't set `ForkAfterAuthentication` for these hosts.
 A first hop can't have `AddressFamily inet6` either, since its port is on 127.0.0.1.
 
-A host behind another is reached at the address and port in tunnels.json, and its key is looked up
-under those. So its `HostName`, `Port`, `HostKeyAlias`, `AddressFamily` and any proxy in your ssh
-config don't decide that, and its `LocalCommand` isn't run.
+A host behind another is reached at the `HostName` and `Port` that your ssh config gives it, and a
+`port` in tunnels.json wins, as for a first hop. Its key is looked up as your own ssh would, under any
+`HostKeyAlias`. The keeper asks `ssh -G` at each launch, so an edit applies from the next one, and a
+`Match exec` runs for both. The host is always reached through the hop before it, so its
+`AddressFamily` and any proxy don't apply, and its `LocalCommand` isn't run. As under `ssh -J`,
+`CanonicalizeHostname` only applies to it if that's `always`.
 
 A hop opens none of the forwardings in your ssh config: no `LocalForward`, `DynamicForward` or
 `RemoteForward`, and no `Tunnel` device, which ssh counts as one. They're left to your own sessions.
@@ -155,7 +158,8 @@ The rest is only tested:
   a few times during each probe, so a shortage that comes and goes could be missed.
 - That check of a helper's port, by asking ssh or reading /proc. It's made once for each launch, so
   it misses a helper that later gives up its port and keeps running.
-- That your ssh config applies to each hop, and that its forwardings are left out.
+- That your ssh config applies to each hop, that a later hop is sought where it says, and that its
+  forwardings are left out.
 - Telling when a new helper is up, passing probes and their results between tasks, and really waking
   at the time that the keeper asked for.
 - Starting and ending real processes, each with its own host's command line. That a hop never gets a
@@ -179,6 +183,7 @@ The rest is only tested:
 | test/dump.py | The real ssh client, with a 10 MB upload at 2 Mbit/s and the default timing |
 | test/queries.py | The real ssh client, with a host that goes silent under a few queries |
 | test/ssh_settings.py | The real ssh client, to see that each hop gets its own host's settings |
+| test/aliases.py | The real ssh client, to see that an alias means the same host and key in any place in a chain |
 | test/forwardings.py | The real ssh client, with every kind of forwarding in its config |
 | test/strangers.py | The real ssh client and other helpers, while another program takes their ports. It needs Linux 5.14 |
 

@@ -19,7 +19,7 @@ resource.setrlimit(resource.RLIMIT_NOFILE, (most_files, most_files))
 
 servers = {"east": Host("ann", user_key, ["127.0.0.1", "inner"]), "inner": Host("ann", user_key, ["127.0.0.1"])}
 ports = {name: listen(server.serve) for name, server in servers.items()}
-write_ssh_config("HostName 127.0.0.1")
+write_ssh_config("Host east\nHostName 127.0.0.1")
 trust([(f"[127.0.0.1]:{ports['east']}", servers["east"].key), (f"[inner]:{ports['inner']}", servers["inner"].key)])
 hosts = {name: {"address": name, "port": port, "user": "ann"} for name, port in ports.items()}
 service = echo_service()

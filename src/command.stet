@@ -23,24 +23,36 @@ fn fill_in(word: Str, host: Host, listen: Int, door: Int?) -> Text {
 // were given the door's address, it would choose the entries of the user's config by that.
 pub fn ssh_words(host: Host, control: Str, is_behind: Bool) -> List<Text> {
   var words: List<Text> = ["ssh", "-N", "-S", control]
-  var options: List<Text> = [
+  options: List<Text> = [
     "BatchMode=yes",
     "ClearAllForwardings=yes",
     "ControlMaster=yes",
     "ControlPersist=no",  // Otherwise the hop could live in a process that isn't ours.
   ]
 
+  for option in options { words += ["-o", option] }
+  words + host_words(host, is_behind)
+}
+
+// This prints the settings of a later hop's ssh, and so where its door has to lead.
+pub fn settings_words(host: Host) -> List<Text> {
+  request: List<Text> = ["ssh", "-G"]
+  request + host_words(host, is_behind: true)
+}
+
+const later_hop_options: List<Text> = [
+  "ProxyCommand=-",
+  "ProxyUseFdpass=no",
+  "PermitLocalCommand=no",  // What it printed would be sent to the host.
+  "AddressFamily=any",      // This only affects the helper's own port here.
+]
+
+fn host_words(host: Host, is_behind: Bool) -> List<Text> {
+  var words = List<Text>()
   if is_behind {
-    options += [
-      "ProxyCommand=-",
-      "ProxyUseFdpass=no",
-      "HostKeyAlias={known_hosts_name(host)}",  // This is where the door leads.
-      "PermitLocalCommand=no",                  // What it printed would be sent to the host.
-      "AddressFamily=any",                      // This only affects the helper's own port here.
-    ]
+    for option in later_hop_options { words += ["-o", option] }
   }
 
-  for option in options { words += ["-o", option] }
   if host.port is some(port) { words += ["-p", "{port}"] }
   if host.user is some(user) { words += ["-l", user] }
   words + ["--", host.address]
@@ -51,9 +63,4 @@ pub fn ssh_words(host: Host, control: Str, is_behind: Bool) -> List<Text> {
 pub fn open_port_words(host: Host, control: Str, listen: Int) -> List<Text> {
   request: List<Text> = ["ssh", "-F", "/dev/null", "-S", control, "-O", "forward"]
   request + ["-D", "127.0.0.1:{listen}", "--", host.address]
-}
-
-fn known_hosts_name(host: Host) -> Text {
-  port = host.endpoint().port
-  if port == config.ssh_port { host.address } else { "[{host.address}]:{port}" }
 }

@@ -9,11 +9,11 @@ test "a first hop is reached by its own address" {
     == "{common} -p 2222 -l ann -- east"
 }
 
-test "a later hop is reached by its input and output, and its key is checked under its own name" {
+test "a later hop is reached by its input and output, and ssh chooses the name of its key" {
   expect line(Host { address: "inner" }, true)
-    == "{common} -o ProxyCommand=- -o ProxyUseFdpass=no -o HostKeyAlias=inner"
+    == "{common} -o ProxyCommand=- -o ProxyUseFdpass=no"
       + " -o PermitLocalCommand=no -o AddressFamily=any -- inner"
-  expect line(Host { address: "inner", port: 2222 }, true).contains("HostKeyAlias=[inner]:2222 ")
+  expect line(Host { address: "inner", port: 2222 }, true).ends_with(" -p 2222 -- inner")
 }
 
 test "a host's own command has its ports filled in" {

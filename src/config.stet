@@ -45,9 +45,9 @@ pub data Host {
   probe: Endpoint? = none,  // What the host is asked to connect to, to show that it's alive.
 }
 
-pub const ssh_port = 22
+const ssh_port = 22
 
-// Where the hop before this host connects to it.
+// Where this host is, unless an ssh config says otherwise.
 pub fn Host.endpoint(self) -> Endpoint { Endpoint { address: @address, port: @port else ssh_port } }
 
 // By default a host is asked to connect to itself, which depends on nothing beyond it.

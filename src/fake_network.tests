@@ -201,12 +201,17 @@ pub InputAsExtraFd is Exec {
 // it came from the greeting, and exits when that connection ends or its host goes down.
 pub fn ssh() -> u8 {
   words = Env.args().map(word => "{word}")
+  host = words[words.size - 1]
+  if words.has("-G") {
+    Console.print("host {host}\nhostname {host}\nport 22")
+    return 0
+  }
+
   control = system.any_path(word_after("-S", words))
   if words.has("-O") {
     return ask_for_port(control, word_after("-D", words)) catch _ { 255 }
   }
 
-  host = words[words.size - 1]
   var path = copy host, uplink: net.Conn? = none
   if words.has("ProxyCommand=-") {
     :stream(door) = Sockets.inherited(0) else panic("a later hop is given its way in")

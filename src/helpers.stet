@@ -12,6 +12,7 @@ import ./command
 import ./config { Host }
 import ./keeper { Run }
 import ./plan { HopId }
+import ./socks { Target }
 import ./switchboard { Switchboard }
 
 // How long a helper has between SIGTERM and SIGKILL.
@@ -116,6 +117,24 @@ pub fn Control.open_port(self, host: Host, listen: net.Port, timeout: Duration) 
   // stay ours, since ssh removes whatever is at this path when it exits.
   io.remove(@socket(), durable: false) catch _ {}
   if asked.status is :exited(0) { :open } else { :unavailable }
+}
+
+// Where the hop before this host has to connect to it. For ssh, that's up to the user's ssh config
+// as it is now, which can take any time to read. Returns none if ssh doesn't say.
+pub fn locate(host: Host) -> Target? {
+  if host.command is not none { return Target.of(host.endpoint()) }
+  words = command.settings_words(host)
+  options = exec.Start { error: :discard }  // The helper itself says what's wrong with the config.
+  asked = exec.run(exec.any_program(words[0], words[1..]), options) catch _ { return none }
+  settings = (try asked.output_if_ok()).utf8_lossy()
+  Target {
+    name: try socks.Name.of(try setting("hostname", settings)),
+    port: try config.PortNumber.of(try (try setting("port", settings)).to_int()),
+  }
+}
+
+fn setting(name: Str, settings: Str) -> Text? {
+  settings.lines().filter_map(line => "{try line.strip_prefix("{name} ")}").first()
 }
 
 // The system may offer a port that a new helper hasn't bound yet. Two helpers with one port would

@@ -3,6 +3,7 @@
 import net
 import tasks
 import ./config { Timing }
+import ./helpers
 import ./keeper { Run }
 import ./lag
 import ./plan { Chain, HopId, Plan }
@@ -43,10 +44,13 @@ pub fn serve_door(listener: net.Conn, hop: HopId, layout: Plan) {
 // Waits out a shortage of open files, since the helper would take a reset for its host's failure.
 fn dial_host(hop: HopId, parent: HopId, layout: Plan) -> Far? {
   timing = layout.timing
-  timeout = timing.start_timeout + timing.probe_timeout + timing.busy_timeout
+  timeout = timing.start_timeout + timing.probe_timeout
+  target = try helpers.locate(layout.hops[hop].host)
   loop {
     helper = try Switchboard.helper_of_hop(parent)
-    connection = socks.dial(helper.listens_at, layout.hops[hop].host.endpoint(), timeout) catch e {
+    connection = socks.dial_target(
+      helper.listens_at, target, timeout, timing.busy_timeout,
+    ) catch e {
       if e is not :local_fault or tasks.sleep(call_again) is not :woke { return none }
       continue
     }

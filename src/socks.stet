@@ -8,6 +8,12 @@ pub type DialError =
   | no_answer    // The helper isn't there, is silent, or says that it has failed itself.
   | local_fault  // This machine couldn't make the call, which says nothing about the hop.
 
+// An address as SOCKS5 can carry it. An ssh config may name one that tunnels.json can't.
+pub type Name = Text where it.size <= config.max_address_bytes
+pub data Target { name: Name, port: config.PortNumber }
+
+pub fn Target.of(to: Endpoint) -> Target { Target { name: to.address, port: to.port } }
+
 const version: u8 = 5
 const no_authentication: u8 = 0
 const connect_command: u8 = 1
@@ -21,6 +27,12 @@ const ipv6_address: u8 = 4
 // the `extra` time, since the helper's own greeting doesn't wait for the network.
 pub fn dial(helper: net.Port, to: Endpoint, timeout: Duration, extra: Duration = 0s) -> net.Conn {
   // A shortage of open files is never mistaken for a silent hop.
+  claim if Net.connect returned :too_many { fails DialError.local_fault }
+
+  dial_target(helper, Target.of(to), timeout, extra)
+}
+
+pub fn dial_target(helper: net.Port, to: Target, timeout: Duration, extra: Duration) -> net.Conn {
   claim if Net.connect returned :too_many { fails DialError.local_fault }
 
   tasks.limit_waits(timeout + extra, () => {
@@ -49,9 +61,9 @@ pub fn greet(helper: net.Port, timeout: Duration) -> net.Conn {
 }
 
 // The address goes as a name, so that it's looked up at the far end.
-fn request(to: Endpoint) -> List<u8> {
-  var bytes: List<u8> = [version, connect_command, 0, named_address, u8(to.address.size)]
-  bytes.extend(to.address)
+fn request(to: Target) -> List<u8> {
+  var bytes: List<u8> = [version, connect_command, 0, named_address, u8(to.name.size)]
+  bytes.extend(to.name)
   bytes.put_be16(u16(to.port))
   bytes
 }

@@ -29,7 +29,7 @@ WORKS = (0, [f"db: {first} > inner > db.test:{service}: works" for first in ["ea
 
 
 def configure(name, *lines):
-    write_ssh_config("\n".join([f"Host {name}.test", *lines, "Host *", "HostName 127.0.0.1"]))
+    write_ssh_config("\n".join([f"Host {name}.test", *lines, "Host east.test west.test", "HostName 127.0.0.1"]))
 
 
 # The tunnel that the user used to open by hand wants db's own port.
@@ -88,12 +88,13 @@ SETTINGS = list(itertools.product(
 cases = list(itertools.product([[], ["east"]], SETTINGS))  # First in its chain, or behind east.
 names = [f"case{n}" for n in range(len(cases))]
 chains = [before + [name] for name, (before, _) in zip(names, cases)]
+first_hops = " ".join(chain[0] for chain in chains if len(chain) == 1)
 hosts["east"].names += names
 trust(keys + [(f"[{name}]:{ports['inner']}", hosts["inner"].key) for name in names + ["127.0.0.1"]])
 failures = []
 for forwarding in FORWARDINGS + ["\n".join(FORWARDINGS), "ClearAllForwardings yes"]:
     entries = ["\n".join([f"Host {name}", forwarding, *lines, ""]) for name, (_, lines) in zip(names, cases)]
-    write_ssh_config("".join(entries) + "Host *\nHostName 127.0.0.1")
+    write_ssh_config("".join(entries) + f"Host east.test {first_hops}\nHostName 127.0.0.1")
     code, lines = check({
         "hosts": config["hosts"] | {name: config["hosts"]["inner"] | {"address": name} for name in names},
         "destinations": {"db": config["destinations"]["db"] | {"chains": chains}},

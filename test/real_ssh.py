@@ -32,7 +32,6 @@ Host east.test
   Port {east_port}
   User ann
 Host inner.test
-  HostName 127.0.0.2
   Port 1
   ProxyJump east.test
 Host *

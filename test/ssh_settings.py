@@ -12,13 +12,11 @@ OWN_ARGUMENTS = ["-N", "-o", "BatchMode=yes", "inner.test"]
 
 # Everything else that a hop may change.
 ANY_HOP = {"clearallforwardings", "controlmaster", "controlpath", "controlpersist"}
-LATER_HOP = ANY_HOP | {
-    "addressfamily", "hostkeyalias", "permitlocalcommand", "proxycommand", "proxyjump", "proxyusefdpass",
-}
+LATER_HOP = ANY_HOP | {"addressfamily", "permitlocalcommand", "proxycommand", "proxyjump", "proxyusefdpass"}
 
 hosts = {"east": host("east"), "inner": {"address": "inner.test"}}
 os.rename("path/ssh", "path/real_ssh")
-write("path/ssh", """#!/bin/sh\nprintf '%s\\n' "$@" > arguments\n""", 0o700)
+write("path/ssh", """#!/bin/sh\n[ "$1" = -G ] || printf '%s\\n' "$@" > arguments\n""", 0o700)
 
 
 def arguments_for(chain):
