@@ -1,13 +1,6 @@
 # Notes
 
 ## Open questions
-- **May another program hold the port for a host's own `command`?** Rule 5 says no, but a helper
-  that's run by Docker or sudo has worked that way, and "is run as before". So the hop fails if the
-  keeper can see that the port is another program's, and the port is trusted where it can't see.
-  README.md lists those cases. ssh's port is never taken on trust.
-- **Should that port be checked again while the hop runs?** A `command` that gives up its port and
-  keeps running, as a retry loop does, lets another program take over the route, against rule 5.
-  Checking at each test would end that within `test_every`, but may read all of /proc each time.
 - **Should a hop that's starting get extra time behind a transfer?** Each of ssh's nine or so round
   trips waits behind the data, so on a full link it fails with `didn't come up in time` until the
   transfer ends. The transfer isn't harmed. More time would also hide a host that's really silent.
@@ -29,7 +22,10 @@
 3. A shared hop runs as exactly one process.
 4. A hop closes only when no destination needs it, unless it broke or a hop before it did.
 5. The route that's printed is the one that my connections take, and it passed a test from end to
-   end. That holds even if another program holds the port that a helper was given.
+   end. That holds even if another program holds the port that a helper was given, with two limits.
+   A port whose holder can't be seen is trusted, as with Docker or sudo, though ssh's never is. And a
+   port that a host's own `command` gives up can go unnoticed until the next test through it ends,
+   which takes up to `test_every` and that test's own time.
 6. A hop that keeps failing is tried again after longer and longer delays, and never given up on.
 7. A healthy hop comes up, whatever forwardings my ssh config lists.
 8. A hop's key is checked as strictly as my ssh config asks for that host, wherever it is in a chain.
@@ -59,6 +55,8 @@
   counts against the launch's `start_timeout`.
 - A helper that can't open its own port is a failed hop, and is retried with a newly picked port.
   `check` only reports that after the third port.
+- `check` reports a lost port at once. A port that nobody holds isn't called lost: the hop has
+  `stopped answering` if a test needs it then.
 - A helper that's being stopped gets SIGTERM, and SIGKILL two seconds later. No helper outlives the
   keeper.
 - A helper may have as many open files as the keeper, which takes the hard limit, up to 131,072.

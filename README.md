@@ -65,9 +65,16 @@ connection, the keeper greets it and hangs up, to see that the end wasn't its ow
 
 Another program could take a helper's port first. So a hop isn't up until ssh has said that it has
 the port, or /proc shows that your own helper has. If it hasn't, the hop fails with `couldn't open
-its local port`, and is retried. Your own helper's port is taken on trust where the keeper can't see
-who holds it: without Linux 5.14 or later, if the helper's open files are hidden, as under sudo, or
-if the port is root's and the keeper isn't, as with Docker.
+its local port`, and is retried.
+
+Your own helper may close its port and open it again, itself or by a process that it started. So the
+port is checked again after each test of a chain through it. If another program has it, the hop fails
+with `lost its local port`, and is retried. Until that test ends, new connections can reach the other
+program: for up to `test_every` and the time that the test takes.
+
+Your own helper's port is taken on trust where the keeper can't see who holds it: without Linux 5.14
+or later, if the helper's open files are hidden, as under sudo, or if the port is root's and the keeper
+isn't, as with Docker.
 
 A hop is probed by asking its host to connect to its own port on 127.0.0.1. Even a refusal shows that
 the hop is alive, but silence and SOCKS5's "general failure" don't. To ask for another address, give
@@ -135,6 +142,8 @@ These are proved of a chain's test, given what each connection through a helper 
 - The hop that it blames didn't answer its probe, and every nearer hop did. A probe that gets no
   answer always leads to blame, and the destination is only called unreachable if every hop answered.
 - If a connection couldn't be made for lack of open files, the test decides nothing.
+- Given which ports were then found to be lost, its verdict stands just if none was on its way.
+  Otherwise it decides nothing, and a hop on its way that lost its port is reported.
 
 These are proved of the event loop:
 
@@ -156,8 +165,8 @@ The rest is only tested:
 - How long a probe waits, and that a hop which is busy isn't taken for a silent one.
 - Noticing that a hop only seems silent because the keeper is out of open files. That's looked for
   a few times during each probe, so a shortage that comes and goes could be missed.
-- That check of a helper's port, by asking ssh or reading /proc. It's made once for each launch, so
-  it misses a helper that later gives up its port and keeps running.
+- Those checks of a helper's port, by asking ssh or reading /proc, and that one follows each test
+  through a host's own helper.
 - That your ssh config applies to each hop, that a later hop is sought where it says, and that its
   forwardings are left out.
 - Telling when a new helper is up, passing probes and their results between tasks, and really waking
@@ -177,6 +186,7 @@ The rest is only tested:
 | test/files.py | The built program with no open files to spare. It's skipped except on Linux |
 | test/crowds.py | The real ssh client, with more clients than the limit on open files allows |
 | test/own_commands.py | The `check` command, with hosts that have a `command` of their own |
+| test/lost_ports.py | Hosts' own helpers that give up or reopen their ports. It needs Linux 5.14 |
 | test/real_ssh.py | The real ssh client through two hops, with keys, host keys and an ssh config |
 | test/cuts.py | The real ssh client, with a hop that breaks under a download |
 | test/slow_link.py | The real ssh client, with transfers that fill a slow link, through each kind of chain |

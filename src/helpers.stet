@@ -64,7 +64,9 @@ pub fn Helpers.launch(edit self, run: Run, host: Host, door: Int?) -> Launched {
 
   if @controls.get(run.hop) is some(control) { return :ssh(control) }
   process = Exec.pid(@running.child(run.hop) else return :gone)
-  if process == 0 { :gone } else { :own(process) }
+  if process == 0 { return :gone }
+  Switchboard.set_process(run.hop, process)
+  :own(process)
 }
 
 // An `uplink` becomes the helper's input and output.

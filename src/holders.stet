@@ -2,6 +2,9 @@
 import io
 import net
 import unix
+import ./keeper { Run }
+import ./plan { HopId }
+import ./switchboard { OwnHelper }
 
 pub type Holder =
   | helper    // The helper, or a process that it started.
@@ -9,7 +12,12 @@ pub type Holder =
   | nobody
   | hidden  // The system doesn't show enough to tell.
 
-type Listener { inode: Int, user: Int }
+type Listener { number: Int, inode: Int, user: Int }
+
+// How much of a table of sockets to read. Linux lists the listeners first, and a busy keeper's own
+// connections add megabytes below them. A system that imitates Linux may mix them, so only the look
+// that's repeated for each test stops early.
+type Extent = top | whole
 
 // The addresses that take a call to 127.0.0.1, as /proc spells them: itself and "any", by IPv4 and
 // by IPv6.
@@ -26,8 +34,50 @@ const root_user = 0
 
 // Fails if it couldn't look just now, as when it's out of open files.
 pub fn holder_of(number: net.Port, helper: Int) -> Holder {
-  ipv4 = read_if_shown("/proc/net/tcp") else return :hidden
-  var unclaimed = listeners_in(ipv4 + (read_if_shown("/proc/net/tcp6") else ""), number)
+  sockets = read_listeners(:whole) else return :hidden
+  confirmed_holder(on_port(sockets, number), number, helper)
+}
+
+// Checks the ports of running helpers again and again.
+pub type Watch {
+  // The sockets that each hop's helper was last found to hold. Finding that costs the most.
+  known: Map<HopId, List<Listener>>,
+}
+
+pub fn Watch.new() -> Watch { Watch { known: Map() } }
+
+// Returns the runs whose ports another program holds. It fails as `holder_of` does.
+pub fn Watch.lost(edit self, helpers: [OwnHelper]) -> List<Run> {
+  sockets = read_listeners(:top) else return []
+  var lost = List<Run>()
+  for helper in helpers {
+    current = on_port(sockets, helper.listens_at)
+    if @known.get(helper.run.hop) == current { continue }
+    match confirmed_holder(current, helper.listens_at, helper.process) {
+      :helper => @known[helper.run.hop] = current
+      :stranger => lost.push(helper.run)
+      :nobody | :hidden => {}
+    }
+  }
+
+  lost
+}
+
+// A helper may close its socket, or pass it to a child, while it's being looked for. So it's only a
+// stranger's if it's still there, and a second search doesn't find it either.
+fn confirmed_holder(sockets: List<Listener>, number: net.Port, helper: Int) -> Holder {
+  holder = holder_among(sockets, helper)
+  if holder is not :stranger { return holder }
+  second = holder_among(sockets, helper)
+  if on_port(read_listeners(:whole) else return :hidden, number) == sockets {
+    second
+  } else {
+    :nobody
+  }
+}
+
+fn holder_among(take sockets: List<Listener>, helper: Int) -> Holder {
+  var unclaimed = sockets
   if unclaimed.is_empty() { return :nobody }
 
   // Most helpers hold the port themselves, which saves reading about every process.
@@ -50,13 +100,41 @@ fn read_if_shown(file: Path) -> Text? {
   bytes.utf8_lossy()
 }
 
-fn listeners_in(sockets: Str, number: net.Port) -> List<Listener> {
-  wanted = local_addresses.map(address => "{address}:{number.number().hex(4).upper_ascii()}")
-  sockets.lines().filter_map(line => {
-    [_, local, _, state, _, _, _, user, _, inode, ..] = line.words().list() else return none
-    if state != listening or not wanted.has(local) { return none }
-    Listener { inode: try inode.to_int(), user: try user.to_int() }
-  })
+// Returns none if they aren't shown.
+fn read_listeners(extent: Extent) -> List<Listener>? {
+  ipv4 = try listeners_in("/proc/net/tcp", extent)
+  ipv4 + (listeners_in("/proc/net/tcp6", extent) else [])
+}
+
+fn listeners_in(file: Path, extent: Extent) -> List<Listener>? {
+  var rows = io.reader(file) catch io.Error { reason: :missing | :denied, .. } { return none }
+  var found = List<Listener>()
+  while rows.read_line() is some(bytes) {
+    row = bytes.utf8_lossy()
+    [_, local, _, state, _, _, _, user, _, inode, ..] = row.words().list() else continue
+    if state == listening {
+      found.push(parse_listener(local, user, inode) else continue)
+    } else if extent is :top and state != "st" {  // That's the heading.
+      break
+    }
+  }
+
+  found
+}
+
+// Returns none if it doesn't take calls to 127.0.0.1.
+fn parse_listener(local: Str, user: Str, inode: Str) -> Listener? {
+  (address, some(number)) = local.cut(':') else return none
+  if not local_addresses.has(address) { return none }
+  Listener {
+    number: try number.parse_digits(16),
+    inode: try inode.to_int(),
+    user: try user.to_int(),
+  }
+}
+
+fn on_port(sockets: [Listener], number: net.Port) -> List<Listener> {
+  sockets.filter(socket => socket.number == number.number())
 }
 
 // Removes the sockets that the process has open. Returns false if it's alive and they're hidden.

@@ -7,6 +7,7 @@ with Fs, Disk, FileInfo, FileControl = FakeDisk.new(), Process = FakeProcess { o
 const ann = 1000
 const bob = 1001
 const helper = 21
+const heading = "sl local_address rem_address st tx_queue rx_queue tr tm->when uid\n"
 
 fn add_process(process: Int, parent: Int, state: Str = "S") {
   io.make_folders("/proc/{process}/fdinfo")
@@ -21,7 +22,7 @@ fn add_file(process: Int, number: Int, inode: Int) {
 // The keeper is 10. It has two helpers, 21 and 31, each under a tracker.
 fn add_processes() {
   io.make_folders("/proc/net")
-  io.save("/proc/net/tcp", "sl local_address rem_address st tx_queue rx_queue tr tm->when uid\n")
+  io.save("/proc/net/tcp", heading)
   for (process, parent) in [(1, 0), (10, 1), (20, 10), (21, 20), (30, 10), (31, 30), (40, 1)] {
     add_process(process, parent)
   }
@@ -92,4 +93,45 @@ test "a shortage of open files is no answer" {
   add_socket(40)
   Fs.read.answer_next(:failed(:too_many))
   expect holder_of(4000, helper) fails io.Error { reason: :too_many, .. }
+}
+
+const east = OwnHelper { run: Run { hop: 0, number: 1 }, listens_at: 4000, process: helper }
+const west = OwnHelper { run: Run { hop: 1, number: 1 }, listens_at: 4001, process: 31 }
+
+fn close_sockets() { io.save("/proc/net/tcp", heading) }
+
+test "a port that changes hands is lost just if it goes outside the helper's family" {
+  add_processes()
+  add_socket(helper)
+  add_socket(31, "0100007F:0FA1")
+  var watch = Watch.new()
+  expect watch.lost([east, west]) == []
+
+  close_sockets()
+  expect watch.lost([east, west]) == []
+  process = each(22, 5, 23, 1, 10, 40)
+  add_socket(process)
+  for _ in 0..2 {
+    expect watch.lost([east, west]) == if process is 22 | 5 | 23 { [] } else { [east.run] }
+  }
+}
+
+test "a port is trusted only for as long as its holder can't be seen" {
+  var watch = Watch.new()
+  expect watch.lost([east]) == []
+  add_processes()
+  add_socket(40)
+  hide_files(22)
+  expect watch.lost([east]) == []
+  file_details.chmod("/proc/22/fdinfo", 0o700)
+  expect watch.lost([east]) == [east.run]
+}
+
+test "a socket that the helper closes while it's being looked for isn't a stranger's" {
+  add_processes()
+  add_socket(helper)
+  seen = on_port(read_listeners(:top) else panic("they're shown"), 4000)
+  close_sockets()
+  io.remove("/proc/{helper}/fdinfo/3")
+  expect confirmed_holder(seen, 4000, helper) == :nobody
 }

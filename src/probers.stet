@@ -1,10 +1,11 @@
 // The tasks that probe hops and test chains, so that the runner never waits for the network.
 import net
 import queue
+import system
 import tasks
 import ./config { Endpoint, Host }
 import ./helpers { Launched, PortState }
-import ./holders
+import ./holders { Watch }
 import ./keeper { Run, Test, Verdict }
 import ./lag { Silences }
 import ./plan { Plan }
@@ -13,15 +14,29 @@ import ./socks { DialError }
 import ./switchboard { Switchboard }
 
 pub type Job = await_start(Run, Launched) | examine(Test)
-pub type Finding = answered(Run) | never_answered(Run) | has_no_port(Run) | tested(Test, Verdict)
+
+pub type Finding =
+  | answered(Run)
+  | never_answered(Run)
+  | has_no_port(Run)
+  | lost_port(Run)
+  | tested(Test, Verdict)
+
+// A test through a host's own helper, whose port hasn't been checked since.
+data Unchecked { done: Test, verdict: Verdict }
 
 pub shared port Jobs = queue.Queue<Job> { handle }
 pub shared port Findings = queue.Queue<Finding> { handle }
+shared port Checks = queue.Queue<Unchecked> { handle }
 
 fn jobs(take request: queue.Request<Job>) -> queue.Response<Job> { Jobs.handle(request) }
 
 fn findings(take request: queue.Request<Finding>) -> queue.Response<Finding> {
   Findings.handle(request)
+}
+
+fn checks(take request: queue.Request<Unchecked>) -> queue.Response<Unchecked> {
+  Checks.handle(request)
 }
 
 // How often a new helper is asked whether it's listening yet.
@@ -33,6 +48,11 @@ const job_spacing = 1ms
 // How many times a probe that gets no answer looks for a shortage of open files.
 const looks_per_probe = 8
 
+// After checking ports, the keeper rests for this many times as long as that took. The limit is for
+// a check that only seemed long, as when the keeper was suspended.
+const rest_per_check = 3
+const longest_rest = 1s
+
 pub fn submit(take job: Job) { _ = queue.put(jobs, job) }
 
 // Waits until there's a finding to take, or the task is canceled.
@@ -42,7 +62,59 @@ pub fn take_findings() -> List<Finding> { queue.drain(findings) }
 
 // Does the jobs that are submitted, until the task is canceled.
 pub fn serve(layout: Plan) {
-  tasks.workers(next_job, job => { _ = queue.put(findings, carry_out(job, layout)) })
+  with Checks = queue.Queue<Unchecked>.new(system.no_limit) {
+    _ = tasks.all(
+      () => tasks.workers(next_job, job => report(carry_out(job, layout))),
+      () => check_ports(),
+    )
+  }
+}
+
+fn report(take finding: Finding) {
+  if finding is :tested(done, verdict)
+      and done.runs.any(run => Switchboard.own_helper(run) is not none) {
+    _ = queue.put(checks, Unchecked { done, verdict })
+  } else {
+    _ = queue.put(findings, finding)
+  }
+}
+
+// A host's own helper may give up its port at any time, and then a test may have been answered by
+// a stranger. Reading who listens is slow, so one look serves all the tests that ended before it.
+fn check_ports() {
+  var watch = Watch.new()
+  while queue.wait_for_item(checks) {
+    began = Clock.monotonic()
+    waiting = queue.drain(checks)
+    runs = Set.of(waiting.flat_map(each => each.done.runs))
+    lost: List<Run>? = watch.lost(runs.filter_map(run => Switchboard.own_helper(run))) catch _ {
+      none
+    }
+
+    for each in waiting {
+      for finding in screen(each.done, each.verdict, lost) { _ = queue.put(findings, finding) }
+    }
+
+    _ = tasks.sleep(min((Clock.monotonic() - began) * rest_per_check, longest_rest))
+  }
+}
+
+// What a test has found, given the runs that have lost their ports. `lost` is none if the keeper
+// couldn't look.
+fn screen(done: Test, verdict: Verdict, lost: List<Run>?) -> List<Finding> {
+  // A verdict stands just if no hop on the way has lost its port. Otherwise it decides nothing.
+  spec is_clear = lost is some(found) and every run in done.runs { not found.has(run) }
+  claim result.last() == :tested(done, if is_clear { verdict } else { :undecided })
+
+  // A hop that has lost its port is blamed for it, and no other is.
+  claim result.size == if is_clear or lost is none { 1 } else { 2 }
+  claim if result.size == 2 {
+    result[0] is :lost_port(run) and done.runs.has(run) and lost is some(found) and found.has(run)
+  }
+
+  runs = lost else return [:tested(done, :undecided)]
+  nearest = done.runs.first_where(run => runs.has(run)) else return [:tested(done, verdict)]
+  [:lost_port(nearest), :tested(done, :undecided)]
 }
 
 fn next_job() -> tasks.Next<Job> {

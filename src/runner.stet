@@ -122,6 +122,9 @@ fn Runner.take_events(edit self, now: MonotonicTime) {
       :has_no_port(run) => {
         if @keeper.went_silent(run, now) { @note_failure(run.hop, no_port) }
       }
+      :lost_port(run) => {
+        if @keeper.went_silent(run, now) { @note_failure(run.hop, "lost its local port") }
+      }
       :tested(done, verdict) => match @keeper.tested(done, verdict, now) {
         :broken(run) => @note_failure(run.hop, "stopped answering")
         :unreachable => {

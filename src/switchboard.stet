@@ -13,6 +13,8 @@ pub shared port Switchboard = Lines {
   is_taken,
   helper_of_hop,
   port_of_run,
+  set_process,
+  own_helper,
   set_route,
   helper_of_route,
   note_data,
@@ -23,8 +25,12 @@ pub shared port Switchboard = Lines {
 
 pub data Helper { run: Run, listens_at: net.Port }
 
+// A helper that runs its host's own `command`.
+pub data OwnHelper { run: Run, listens_at: net.Port, process: Int }
+
 pub type Lines {
   helpers: Map<HopId, Helper>,
+  processes: Map<HopId, Int> = Map(),
   routes: Map<Size, Run>,
   data_times: Map<HopId, MonotonicTime>,
   upload_ends: Map<HopId, MonotonicTime> = Map(),
@@ -38,6 +44,7 @@ fn Lines.plug(edit self, run: Run, listens_at: net.Port) {
 
 fn Lines.unplug(edit self, hop: HopId) {
   @helpers.swap_remove(hop)
+  @processes.swap_remove(hop)
   @upload_ends.swap_remove(hop)
 }
 
@@ -51,6 +58,13 @@ fn Lines.helper_of_hop(self, hop: HopId) -> Helper? { @helpers.get(hop) }
 fn Lines.port_of_run(self, run: Run) -> net.Port? {
   helper = try @helpers.get(run.hop)
   if helper.run == run { helper.listens_at } else { none }
+}
+
+fn Lines.set_process(edit self, hop: HopId, process: Int) { @processes[hop] = process }
+
+// Returns none for ssh, and once that run's helper has exited.
+fn Lines.own_helper(self, run: Run) -> OwnHelper? {
+  OwnHelper { run, listens_at: try @port_of_run(run), process: try @processes.get(run.hop) }
 }
 
 // `last` is the last hop of the chain that the destination uses.
