@@ -4,17 +4,9 @@
 - **Should a hop that's starting get extra time behind a transfer?** Each of ssh's nine or so round
   trips waits behind the data, so on a full link it fails with `didn't come up in time` until the
   transfer ends. The transfer isn't harmed. More time would also hide a host that's really silent.
-- **Should a hop be restarted if it refuses even its probe?** A refusal counts as an answer, since
-  many hosts forbid that address. So a `command` that loses its host, keeps running and refuses
-  everything is never restarted, and the destination is blamed.
 - **Should `CanonicalizeHostname yes` complete a later hop's name?** ssh only does that for a host
   that it reaches directly, so such a name is left as it is, as under `ssh -J`. That falls short of
   rule 10. `always` works in both places.
-- **Should `ForkAfterAuthentication` and a first hop's `AddressFamily inet6` be overridden?** With
-  either, a healthy hop never comes up. But ssh before 8.7 refuses the first as an option, and
-  overriding the second would let ssh use IPv4.
-- **Is the machine shared?** Its other users can reach anything that my hosts can, through a helper's
-  port. Closing that takes helpers that don't listen on TCP, which `ssh -D` has to.
 
 ## Rules that must always hold
 1. My destination keeps the same local port through every reconnection.

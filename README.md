@@ -42,7 +42,8 @@ that's taken, and 3 if the output couldn't be written.
 Each hop is one `ssh -N` process, which offers SOCKS5 on a local port. It can't ask questions, so it
 needs a key or an agent, and the host's key in known_hosts. Your ssh config applies, under the host's
 `address`. ssh has to stay in the foreground, so don't set `ForkAfterAuthentication` for these hosts.
-A first hop can't have `AddressFamily inet6` either, since its port is on 127.0.0.1.
+A first hop can't have `AddressFamily inet6` either, since its port is on 127.0.0.1. The keeper doesn't
+override either setting.
 
 A host behind another is reached at the `HostName` and `Port` that your ssh config gives it, and a
 `port` in tunnels.json wins, as for a first hop. Its key is looked up as your own ssh would, under any
@@ -78,10 +79,11 @@ isn't, as with Docker.
 
 A hop is probed by asking its host to connect to its own port on 127.0.0.1. Even a refusal shows that
 the hop is alive, but silence and SOCKS5's "general failure" don't. To ask for another address, give
-the host `"probe": {"address": "10.0.0.1", "port": 53}`.
+the host `"probe": {"address": "10.0.0.1", "port": 53}`. A `command` that loses its host has to exit,
+fall silent or report a general failure. One that just refuses everything is never restarted.
 
-As with any `ssh -D`, other users of this machine can connect to a helper's port, and so reach
-whatever its host can.
+The keeper is meant for one engineer's machine. As with any `ssh -D`, other users of it could connect
+to a helper's port, and so reach whatever its host can.
 
 ## Timing
 
