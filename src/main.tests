@@ -423,6 +423,41 @@ test "a silent hop behind a slow upload is found while that goes on, and doesn't
   })
 }
 
+// Has inner's helper exit and be launched again, while calls through east lag.
+fn check_start_behind(keeper: HostProcess, lag: Duration) {
+  Network.set_lag("east", lag)
+  Network.set("inner", :down)
+  wait(500ms)
+  Network.set("inner", :fine)
+  wait(2m)
+  expect said(keeper, "hop east > inner")
+    == ["up", "exited with code 255 (Connection closed), retry in 1s", "up"]
+}
+
+test "a hop that starts behind a transfer has the time to come up" {
+  set_time_limit(120s)
+  lag = each(5s, 16s, 40s)
+  with_archive("east", keeper => {
+    if each(true, false) {
+      expect upload(10_000_000)
+      check_start_behind(keeper, lag)
+    } else {
+      while_in_use(web, () => check_start_behind(keeper, lag))
+    }
+  })
+}
+
+test "a transfer that holds nothing up gives a silent hop no more time to start" {
+  with_archive("east", keeper => while_in_use(web, () => {
+    expect upload(10_000_000)
+    Network.set("inner", :down)
+    wait(500ms)
+    Network.set("inner", :frozen)
+    wait(21s)
+    expect said(keeper, "hop east > inner").last() == "didn't come up in time, retry in 2s"
+  }))
+}
+
 test "an upload doesn't put off finding a silent hop that it doesn't go through" {
   (chain, victim, label) = each(("east", "inner", "east > inner"), ("west", "east", "east"))
   with_archive(chain, keeper => {
