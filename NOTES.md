@@ -1,9 +1,6 @@
 # Notes
 
 ## Open questions
-- **Should a hop that's starting get extra time behind a transfer?** Each of ssh's nine or so round
-  trips waits behind the data, so on a full link it fails with `didn't come up in time` until the
-  transfer ends. The transfer isn't harmed. More time would also hide a host that's really silent.
 - **Should `CanonicalizeHostname yes` complete a later hop's name?** ssh only does that for a host
   that it reaches directly, so such a name is left as it is, as under `ssh -J`. That falls short of
   rule 10. `always` works in both places.
@@ -33,7 +30,7 @@
   stand by. `check` tests every chain once, including those.
 - Tests begin at least a millisecond apart, so with thousands of destinations they can run late.
 - A call to a host's own `command` may wait four turns at each busy hop before it, since such a helper
-  may call its host anew for each request.
+  may call its host anew for each request. A helper that's starting may wait sixteen.
 - A destination stays on a chain that works, even once an earlier chain of its own is mended.
 - A destination needs the hops of the chain that it uses. While it has no route, it needs those of
   every chain that it has tried since, and takes the first that passes.

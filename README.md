@@ -100,7 +100,7 @@ The config may have a `"timing"` object, with any of these, in seconds:
 | `move_after` | 10 | How long a destination without a route waits before it also tries its next chain |
 | `hold_clients` | 30 | How long a new connection waits for a route before it's reset |
 
-On a slow link, probes and new connections wait behind a transfer. That isn't held against a hop while
+On a slow link, probes, logins and new connections wait behind a transfer. That isn't held against a hop while
 data keeps coming back through it. The keeper can't see an upload move, so it has a rule for those:
 **a hop has the time to answer that what it was sent would take at 0.5 Mbit/s,** up to `busy_timeout`
 more than usual.
@@ -111,7 +111,8 @@ more than usual.
 - What would take under half of `probe_timeout`, or 156 KB by default, earns no extra time.
 - The limit is `busy_timeout`: a hop is restarted if one probe waits longer. By default that takes
   15 MB queued ahead of it at 1 Mbit/s, and ssh queues about 2 MB for each connection.
-- A helper that's starting behind a full link still has only `start_timeout`, and is then retried.
+- A helper that's starting behind a busy hop gets up to `busy_timeout` more too. Logging in takes about
+  nine turns in the queue, so on the slowest links it may have to be retried.
 
 ## What's proved
 

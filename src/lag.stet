@@ -15,6 +15,9 @@ const time_per_byte = 16us
 // A host's own helper may call its host anew for each request, and so cross the link this often.
 const own_helper_crossings = 4
 
+// ssh takes nine round trips to log in and be probed, and one more for each key that's refused.
+const start_crossings = 16
+
 // How long each hop has been waited for under an upload, without answering.
 pub type Silences = Map<HopId, Duration>
 
@@ -47,10 +50,23 @@ pub fn wait_out(last: HopId, layout: Plan, earlier: Silences = Map()) -> Silence
     tasks.map(way, hop => (hop, wait_for_upload(hop, way, earlier.get(hop) else 0s, layout)))
   _ = tasks.sleep(layout.timing.probe_timeout - head_start)
   for hop in way {
-    _ = wait_behind(hop, way, layout, () => until_quiet(hop, layout))
+    _ = wait_behind(hop, crossings(hop, way, layout), layout, () => until_quiet(hop, layout))
   }
 
   Map.of_pairs(silences)
+}
+
+// Returns once a helper for this hop that's launched now has had its time to come up.
+pub fn wait_out_start(hop: HopId, layout: Plan) {
+  timing = layout.timing
+  _ = tasks.sleep(timing.start_timeout / 2)
+  for earlier in layout.way_to(hop).filter(other => other != hop) {
+    _ = wait_behind(earlier, start_crossings, layout, () => {
+      max(until_sent(earlier, timing), until_quiet(earlier, layout))
+    })
+  }
+
+  _ = tasks.sleep(timing.start_timeout / 2)
 }
 
 // Returns how long the hop had been silent by the end.
@@ -58,18 +74,22 @@ fn wait_for_upload(hop: HopId, way: [HopId], silent_before: Duration, layout: Pl
   timing = layout.timing
   began = Clock.monotonic()
   deadline = began + timing.busy_timeout - silent_before
-  answered = wait_behind(hop, way, layout, () => until_sent(hop, deadline, timing))
+  answered = wait_behind(hop, crossings(hop, way, layout), layout, () => {
+    min(until_sent(hop, timing), deadline - Clock.monotonic())
+  })
 
   // A call got through after a long wait, so the link is still full, and the buffers may be too.
-  if Clock.monotonic() - began > short_wait(timing) and until_sent(hop, deadline, timing) > 0s {
+  ended = Clock.monotonic()
+  if began + short_wait(timing) < ended < deadline and until_sent(hop, timing) > 0s {
     Switchboard.set_sent_by(hop, horizon(timing))
   }
 
-  Clock.monotonic() - (answered else began)
+  ended - (answered else began)
 }
 
-fn until_sent(hop: HopId, deadline: MonotonicTime, timing: Timing) -> Duration {
-  min(Switchboard.sent_by(hop) - short_wait(timing), deadline) - Clock.monotonic()
+// How soon the hop's upload is reckoned to be down to a short wait.
+fn until_sent(hop: HopId, timing: Timing) -> Duration {
+  Switchboard.sent_by(hop) - short_wait(timing) - Clock.monotonic()
 }
 
 // How soon the hop will have gone a probe's time without data.
@@ -78,15 +98,11 @@ fn until_quiet(hop: HopId, layout: Plan) -> Duration {
   last_data + layout.timing.probe_timeout - Clock.monotonic()
 }
 
-// Waits while a busy hop may be holding up a call along this way. Returns when it last answered.
-fn wait_behind(
-  hop: HopId,
-  way: [HopId],
-  layout: Plan,
-  busy_for: fn() -> Duration,
-) -> MonotonicTime? {
+// Waits while a busy hop may be holding up a call that takes this many turns in its queue. Returns
+// the time of the hop's last answer.
+fn wait_behind(hop: HopId, turns: Int, layout: Plan, busy_for: fn() -> Duration) -> MonotonicTime? {
   var answered: MonotonicTime? = none
-  for _ in 0..crossings(hop, way, layout) {
+  for _ in 0..turns {
     if busy_for() <= 0s or tasks.is_canceled() { break }
 
     // Calls keep their order, so if a later one is answered first, this hop isn't holding it up.

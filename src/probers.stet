@@ -131,7 +131,10 @@ fn carry_out(job: Job, layout: Plan) -> Finding {
   claim if result is :answered(_) { await_start returned result }
 
   match job {
-    :await_start(run, helper) => await_start(run, helper, layout)
+    :await_start(run, helper) => tasks.cancel_when(
+      () => await_start(run, helper, layout),
+      () => lag.wait_out_start(run.hop, layout),
+    )
     :examine(chain) => {
       var silences: Silences = Map()
       verdict =
@@ -183,7 +186,7 @@ fn await_start(run: Run, helper: Launched, layout: Plan) -> Finding {
   claim result is not :tested(_, _)
 
   host = layout.hops[run.hop].host
-  deadline = Clock.monotonic() + layout.timing.start_timeout
+  deadline = Clock.monotonic() + layout.timing.start_timeout + layout.timing.busy_timeout
   var state = PortState.pending
   while Switchboard.port_of_run(run) is some(listen) and Clock.monotonic() < deadline {
     if state is :pending { state = secure_port(run, helper, host, listen, deadline) }
