@@ -100,10 +100,10 @@ The config may have a `"timing"` object, with any of these, in seconds:
 | `move_after` | 10 | How long a destination without a route waits before it also tries its next chain |
 | `hold_clients` | 30 | How long a new connection waits for a route before it's reset |
 
-On a slow link, probes, logins and new connections wait behind a transfer. That isn't held against a hop while
-data keeps coming back through it. The keeper can't see an upload move, so it has a rule for those:
-**a hop has the time to answer that what it was sent would take at 0.5 Mbit/s,** up to `busy_timeout`
-more than usual.
+On a slow link, probes, logins and new connections wait behind a transfer. That isn't held against a
+hop while data keeps coming back through it. The keeper can't see an upload move, so it has a rule for
+those: **a hop gets as much longer to answer as its upload would take at 0.5 Mbit/s, up to
+`busy_timeout`.**
 
 - A host that dies under a large upload is found up to `busy_timeout` later. So is one that dies soon
   after, until the hop has gone `test_every` and `busy_timeout` without being sent more or keeping a
@@ -145,8 +145,8 @@ These are proved of a chain's test, given what each connection through a helper 
 - The hop that it blames didn't answer its probe, and every nearer hop did. A probe that gets no
   answer always leads to blame, and the destination is only called unreachable if every hop answered.
 - If a connection couldn't be made for lack of open files, the test decides nothing.
-- Given which ports were then found to be lost, its verdict stands just if none was on its way.
-  Otherwise it decides nothing, and a hop on its way that lost its port is reported.
+- Given what a check of the helpers' ports then found, its verdict stands just if that check could be
+  made and no hop on its way had lost its port. If any had, one of those is reported.
 
 These are proved of the event loop:
 

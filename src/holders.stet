@@ -76,8 +76,7 @@ fn confirmed_holder(sockets: List<Listener>, number: net.Port, helper: Int) -> H
   }
 }
 
-fn holder_among(take sockets: List<Listener>, helper: Int) -> Holder {
-  var unclaimed = sockets
+fn holder_among(take unclaimed: List<Listener>, helper: Int) -> Holder {
   if unclaimed.is_empty() { return :nobody }
 
   // Most helpers hold the port themselves, which saves reading about every process.

@@ -186,6 +186,8 @@ fn await_start(run: Run, helper: Launched, layout: Plan) -> Finding {
   claim result is not :tested(_, _)
 
   host = layout.hops[run.hop].host
+
+  // This is the latest. Unless a transfer holds the helper up, the task is canceled sooner.
   deadline = Clock.monotonic() + layout.timing.start_timeout + layout.timing.busy_timeout
   var state = PortState.pending
   while Switchboard.port_of_run(run) is some(listen) and Clock.monotonic() < deadline {
