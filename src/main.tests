@@ -387,6 +387,10 @@ test "uploads arrive even if the helper's buffers hold more than `busy_timeout` 
   check_uploads("east", 1, List.filled(3, Upload { after: 0, tenths_of_megabytes: 100 }), 0)
 }
 
+test "a small upload doesn't use up the time of a destination that's slow to accept" {
+  check_uploads("east", 1, [Upload { after: 3, tenths_of_megabytes: 2 }], 4)
+}
+
 // The time between tests, and then two calls that get no answer.
 const time_to_find = 5s + 2 * 5s + 100ms
 
