@@ -108,7 +108,8 @@ those: **a hop gets as much longer to answer as its upload would take at 0.5 Mbi
 - A host that dies under a large upload is found up to `busy_timeout` later. So is one that dies soon
   after, until the hop has gone `test_every` and `busy_timeout` without being sent more or keeping a
   probe waiting.
-- What would take under half of `probe_timeout`, or 156 KB by default, earns no extra time.
+- What would take under half of `probe_timeout`, or 156 KB by default, doesn't put off finding a host
+  that's silent.
 - The limit is `busy_timeout`: a hop is restarted if one probe waits longer. By default that takes
   15 MB queued ahead of it at 1 Mbit/s, and ssh queues about 2 MB for each connection.
 - A helper that's starting behind a busy hop gets up to `busy_timeout` more too. Logging in takes about

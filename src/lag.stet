@@ -33,7 +33,6 @@ fn horizon(timing: Timing) -> MonotonicTime {
   Clock.monotonic() + timing.test_every + timing.busy_timeout
 }
 
-// A call's own time covers a wait this short.
 fn short_wait(timing: Timing) -> Duration { timing.probe_timeout / 2 }
 
 // Returns once a call through this hop that begins now has had its time. Run it beside the call.
@@ -42,13 +41,19 @@ fn short_wait(timing: Timing) -> Duration { timing.probe_timeout / 2 }
 pub fn wait_out(last: HopId, layout: Plan, earlier: Silences = Map()) -> Silences {
   // Most calls are answered by now. The rest of the time comes after any upload, since a call only
   // reaches its host once the bytes ahead of it have.
-  head_start = layout.timing.probe_timeout / 10
+  timing = layout.timing
+  head_start = timing.probe_timeout / 10
   if tasks.sleep(head_start) is not :woke { return Map() }
 
   way = layout.way_to(last)
-  silences =
-    tasks.map(way, hop => (hop, wait_for_upload(hop, way, earlier.get(hop) else 0s, layout)))
-  _ = tasks.sleep(layout.timing.probe_timeout - head_start)
+  silences = tasks.map(way, hop => {
+    silence = wait_for_upload(hop, way, earlier.get(hop) else 0s, layout)
+
+    // A short wait only earns time if the hop answered, so a few queries don't hide a dead host.
+    _ = tasks.sleep(timing.probe_timeout - head_start - min(silence, short_wait(timing)))
+    (hop, silence)
+  })
+
   for hop in way {
     _ = wait_behind(hop, crossings(hop, way, layout), layout, () => until_quiet(hop, layout))
   }
@@ -62,7 +67,7 @@ pub fn wait_out_start(hop: HopId, layout: Plan) {
   _ = tasks.sleep(timing.start_timeout / 2)
   for earlier in layout.way_to(hop).filter(other => other != hop) {
     _ = wait_behind(earlier, start_crossings, layout, () => {
-      max(until_sent(earlier, timing), until_quiet(earlier, layout))
+      max(until_sent(earlier), until_quiet(earlier, layout))
     })
   }
 
@@ -75,22 +80,19 @@ fn wait_for_upload(hop: HopId, way: [HopId], silent_before: Duration, layout: Pl
   began = Clock.monotonic()
   deadline = began + timing.busy_timeout - silent_before
   answered = wait_behind(hop, crossings(hop, way, layout), layout, () => {
-    min(until_sent(hop, timing), deadline - Clock.monotonic())
+    min(until_sent(hop), deadline - Clock.monotonic())
   })
 
   // A call got through after a long wait, so the link is still full, and the buffers may be too.
   ended = Clock.monotonic()
-  if began + short_wait(timing) < ended < deadline and until_sent(hop, timing) > 0s {
+  if began + short_wait(timing) < ended < deadline and until_sent(hop) > 0s {
     Switchboard.set_sent_by(hop, horizon(timing))
   }
 
   ended - (answered else began)
 }
 
-// How soon the hop's upload is reckoned to be down to a short wait.
-fn until_sent(hop: HopId, timing: Timing) -> Duration {
-  Switchboard.sent_by(hop) - short_wait(timing) - Clock.monotonic()
-}
+fn until_sent(hop: HopId) -> Duration { Switchboard.sent_by(hop) - Clock.monotonic() }
 
 // How soon the hop will have gone a probe's time without data.
 fn until_quiet(hop: HopId, layout: Plan) -> Duration {
