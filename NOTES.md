@@ -1,26 +1,28 @@
 # Notes
 
 ## Open questions
-- **Should `CanonicalizeHostname yes` complete a later hop's name?** ssh only does that for a host
-  that it reaches directly, so such a name is left as it is, as under `ssh -J`. That falls short of
-  rule 10. `always` works in both places.
+None.
 
 ## Rules that must always hold
-1. My destination keeps the same local port through every reconnection.
+1. My destination keeps the same local port through every reconnection. Only my own reload moves it.
 2. A working hop is never restarted because one beyond it failed.
-3. A shared hop runs as exactly one process.
-4. A hop closes only when no destination needs it, unless it broke or a hop before it did.
+3. A shared hop runs as exactly one process, through any reload too.
+4. A hop closes only when no destination needs it, unless it or a hop before it broke, or was changed
+   by a reload.
 5. The route that's printed is the one that my connections take, and it passed a test from end to
-   end. That holds even if another program holds the port that a helper was given, with two limits.
-   A port whose holder can't be seen is trusted, as with Docker or sudo, though ssh's never is. And a
-   port that a host's own `command` gives up can go unnoticed until the next test through it ends,
-   which takes up to `test_every` and that test's own time.
+   end. That holds through any reload, and even if another program holds the port that a helper was
+   given, with two limits. A port whose holder can't be seen is trusted, as with Docker or sudo, though
+   ssh's never is. And a port that a host's own `command` gives up can go unnoticed until the next test
+   through it ends, which takes up to `test_every` and that test's own time.
 6. A hop that keeps failing is tried again after longer and longer delays, and never given up on.
 7. A healthy hop comes up, whatever forwardings my ssh config lists.
 8. A hop's key is checked as strictly as my ssh config asks for that host, wherever it is in a chain.
 9. A transfer that keeps moving, in either direction, never gets a working hop restarted. README.md
    gives the limit, which is `busy_timeout`.
-10. A host's name in my ssh config means the same host and key, wherever it is in a chain.
+10. A host's name in my ssh config means the same host and key, wherever it is in a chain, with one
+    limit. As under `ssh -J`, `CanonicalizeHostname yes` doesn't complete a later hop's name.
+11. A reload disturbs only what my edit changed, and a refused one disturbs nothing.
+12. Only the keeper's own user can reload it.
 
 ## Other rules
 - A hop is a host together with the way to it. One host that's reached in two ways is two hops.
@@ -52,5 +54,19 @@
 - Running out of open files isn't held against a hop that's up, or against a route. Until there
   are files to spare, tests decide nothing, so a hop that goes silent then is found later.
 - If nobody reads the output, the tunnels carry on, and the newest 100,000 lines are kept.
-- The config is read once, at the start. Unknown names in it are refused, and so is a chain that
-  names a host twice or repeats another of the same destination.
+- The config is read at the start, and at each `reload`. Unknown names in it are refused, and so is a
+  chain that names a host twice or repeats another of the same destination.
+- A reload matches destinations by name. One has changed if its own settings have, or those of a host
+  in any of its chains. It then starts over, unless it keeps its `address`, its `port` and the chain in
+  use, with none of that chain's hosts changed. So a changed one that has no route always starts over.
+- Starting over resets a destination's open connections. Those that wait for a route are only reset if
+  it's removed or gets a new `address` or `port`. They stay with it, even if its local port doesn't.
+- A local port that's in both configs is never closed, even if it passes to another destination.
+- A hop has changed if its host or any before it has. It's closed, and its replacement starts once the
+  old process is gone, with no delay carried over. Any other hop keeps its process and its delay.
+- New `timing` applies to each wait that begins after the reload.
+- A setting that's written out differs from one that's left out, so `"port": 22` changes a host.
+- A destination that keeps its route on a new local port has that route printed again.
+- A keeper's file is the one that its path led to at the start, or whichever it leads to now. A second
+  `run` of that file by the same user exits with 2.
+- A reload that gave up waiting isn't taken up later, unless the keeper had already begun on it.
