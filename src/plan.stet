@@ -4,7 +4,7 @@
 // alike, and one host that's reached in two ways is two hops.
 import ./config { Config, Endpoint, Host, Timing }
 
-// A hop's position in its Plan.
+// A hop's position in its Plan, and in every revision of that Plan.
 pub type HopId = Size
 
 pub data Hop {
@@ -14,6 +14,10 @@ pub data Hop {
 }
 
 pub fn Hop.label(self) -> Text { @path.join(" > ") }
+
+fn Hop.name(self) -> Str {
+  @path.last() else panic("a hop's path ends with its own name")
+}
 
 // The hops of one chain, starting with the nearest.
 pub type Chain = List<HopId>
@@ -28,9 +32,10 @@ pub data Destination {
 pub type Plan {
   pub readonly hops: List<Hop>,
   pub readonly destinations: List<Destination>,
+  pub readonly hosts: Map<config.Name, Host>,
   pub readonly timing: Timing,
 }
-  claim are_distinct(@hops) and come_after_parents(@hops)
+  claim is_tree(@hops)
   claim every destination in @destinations { all_linked(destination.chains, @hops) }
 
 // No two hops lead through the same hosts.
@@ -110,8 +115,45 @@ pub fn Plan.new(settings: Config) -> Plan {
   claim every planned in result.destinations { is_as_listed(planned, settings, result.hops) }
   claim result.destinations.size == settings.destinations.size
   claim every hop in result.hops { has_own_host(hop, settings.hosts) }
+  claim result.hosts == settings.hosts
 
-  var hops = List<Hop>(), destinations = List<Destination>()
+  build_on([], settings)
+}
+
+// The plan for an edited config. It keeps every hop of this one, even those that no chain has any
+// more, so that a hop's process is still known by the same id until it's gone.
+pub fn Plan.revised(self, settings: Config) -> Plan {
+  claim every planned in result.destinations { is_as_listed(planned, settings, result.hops) }
+  claim result.destinations.size == settings.destinations.size
+  claim every hop in result.hops {
+    has_own_host(hop, settings.hosts) or is_gone(hop, settings.hosts)
+  }
+
+  claim result.hosts == settings.hosts and result.timing == settings.timing
+  claim keeps_ids(@hops, result.hops)
+
+  known = @hops.map(hop => Hop { ..hop, host: settings.hosts.get(hop.name()) else hop.host })
+  build_on(known, settings)
+}
+
+spec fn is_gone(hop: Hop, hosts: Map<config.Name, Host>) -> Bool {
+  hop.path.last() is some(name) and not hosts.has(name)
+}
+
+// Each id still stands for the hop that leads through the same hosts.
+pub spec fn keeps_ids(before: [Hop], after: [Hop]) -> Bool {
+  before.size <= after.size and every id in 0..before.size { after[id].path == before[id].path }
+}
+
+fn build_on(known: [Hop], settings: Config) -> Plan {
+  proved require is_tree(known)
+  claim every planned in result.destinations { is_as_listed(planned, settings, result.hops) }
+  claim result.destinations.size == settings.destinations.size
+  claim only_grew(known, result.hops)
+  claim every id in known.size..result.hops.size { has_own_host(result.hops[id], settings.hosts) }
+  claim result.hosts == settings.hosts and result.timing == settings.timing
+
+  var hops = copy known, destinations = List<Destination>()
   for name, destination in settings.destinations {
     var chains = List<Chain>()
     for names in destination.chains { chains.push(add_chain(edit hops, names, settings.hosts)) }
@@ -124,7 +166,7 @@ pub fn Plan.new(settings: Config) -> Plan {
     })
   }
 
-  Plan { hops, destinations, timing: settings.timing }
+  Plan { hops, destinations, hosts: settings.hosts, timing: settings.timing }
 }
 
 // Returns a chain's hops, and adds those that no earlier chain had.
@@ -167,6 +209,10 @@ pub fn Plan.with_each_chain_alone(self) -> Plan {
   }
 
   Plan { ..self, destinations }
+}
+
+pub fn Plan.position_of(self, name: Str) -> Size? {
+  @destinations.find_where(destination => destination.name == name)
 }
 
 // The hops that lead to this one, starting with the nearest and ending with itself.

@@ -1,4 +1,4 @@
-import ./samples { sample_plan }
+import ./samples { sample_config, sample_plan }
 
 test "chains share their hops for as long as they begin alike" {
   shared_hops = sample_plan(["db: east inner | west inner", "web: east", "cache: east inner deep"])
@@ -25,4 +25,13 @@ test "every chain goes through the hosts that it lists, in order" (
   }
 
   expect Set.of(made.hops.map(hop => hop.label())).size == made.hops.size
+}
+
+test "a revision keeps each hop's id, and gives it its host's new settings" {
+  var settings = sample_config(["cache: north", "db: east inner"])
+  settings.hosts["inner"].user = "ann"
+  revised = sample_plan(["db: west | east inner"]).revised(settings)
+  expect revised.hops.map(hop => hop.label()) == ["west", "east", "east > inner", "north"]
+  expect revised.destinations.map(each_one => each_one.chains) == [[[3]], [[1, 2]]]
+  expect revised.hops[2].host.user == "ann"
 }

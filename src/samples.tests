@@ -25,3 +25,82 @@ pub fn sample_config(destinations: [Str], timing: Timing = Timing {}) -> Config 
 }
 
 pub fn sample_plan(destinations: [Str]) -> Plan { Plan.new(sample_config(destinations)) }
+
+pub type HostName = east | west | inner
+pub type ServiceName = db | web | cache
+pub type LocalPort = Int where 7000 <= it <= 7003
+
+// The chains that an edit may give a destination.
+pub table Ways | listed: Str {
+  near         | "east"
+  far          | "east inner"
+  east_west    | "east inner | west inner"
+  west_east    | "west inner | east inner"
+  fallback     | "west | east"
+}
+
+// An edit of a config. Those that can't be made leave it as it is, so it's always a good one.
+pub type Edit =
+  | set_chains(ServiceName, Ways)  // This adds the destination if it's missing.
+  | remove(ServiceName)
+  | move_to(ServiceName, LocalPort)  // Whoever has that port gets the old one.
+  | toggle_port(ServiceName)
+  | toggle_user(HostName)
+
+pub fn Edit.apply(self, edit settings: Config) {
+  match self {
+    :set_chains(service, ways) => set_chains(edit settings, service.name, ways)
+    :remove(service) => if settings.destinations.size > 1 {
+      settings.destinations.swap_remove(service.name)
+    }
+    :move_to(service, wanted) => {
+      had = copy settings.destinations.get(service.name)?.local_port else return
+      for _, edit other in settings.destinations {
+        if other.local_port == wanted { other.local_port = had }
+      }
+
+      settings.destinations[service.name].local_port = wanted
+    }
+    :toggle_port(service) => {
+      edit listed = settings.destinations.get(service.name) else return
+      listed.port = if listed.port == 80 { 81 } else { 80 }
+    }
+    :toggle_user(host) => {
+      edit listed = settings.hosts.get(host.name) else return
+      listed.user = if listed.user is none { "ann" } else { none }
+    }
+  }
+}
+
+fn set_chains(edit settings: Config, name: Str, ways: Ways) {
+  alone = sample_config(["{name}: {ways.listed}"])
+  for host_name, host in alone.hosts { _ = settings.hosts.get_or_insert(host_name, host) }
+  var added = alone.destinations[name]
+  while settings.destinations.any((_, other) => other.local_port == added.local_port) {
+    added.local_port += 1
+  }
+
+  settings.destinations.get_or_insert(name, added).chains = alone.destinations[name].chains
+}
+
+// The rest is a plain model of a reload, which works from the two configs alone.
+
+pub fn has_same_hosts(names: [Text], was: Config, now: Config) -> Bool {
+  names.all(name => was.hosts.get(name) == now.hosts.get(name))
+}
+
+pub fn is_unchanged(name: Str, was: Config, now: Config) -> Bool {
+  listed = was.destinations.get(name) else return false
+  now.destinations.get(name) == listed
+    and listed.chains.all(chain => has_same_hosts(chain, was, now))
+}
+
+// What `reload` has to print, before its last line.
+pub fn differences(was: Config, now: Config) -> List<Text> {
+  var names = Set.of(was.destinations.keys())
+  names.extend(now.destinations.keys())
+  names.keys().sorted().filter(name => not is_unchanged(name, was, now)).map(name => {
+    if not was.destinations.has(name) { return "{name}: added" }
+    if now.destinations.has(name) { "{name}: changed" } else { "{name}: removed" }
+  })
+}

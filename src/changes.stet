@@ -1,0 +1,38 @@
+// Works out what an edit of the config has changed. `after` is always a revision of `before`, so
+// their hops have the same ids.
+import json { Json }
+import ./plan { Chain, Destination, HopId, Plan }
+
+pub type Kind = added | changed | removed
+
+pub data Change is Json { name: Text, kind: Kind }
+
+// Whether the hop's host, and every host before it, has the same settings.
+pub fn is_same_hop(id: HopId, before: Plan, after: Plan) -> Bool {
+  after.hops[id].path.all(name => before.hosts.get(name) == after.hosts.get(name))
+}
+
+pub fn has_same_hops(chain: Chain, before: Plan, after: Plan) -> Bool {
+  chain.all(id => is_same_hop(id, before, after))
+}
+
+// Whether it has the same settings, and so has each host of its chains.
+pub fn is_same_destination(was: Destination, now: Destination, before: Plan, after: Plan) -> Bool {
+  was == now and now.chains.all(chain => has_same_hops(chain, before, after))
+}
+
+// The destinations that differ, sorted by name.
+pub fn between(before: Plan, after: Plan) -> List<Change> {
+  var dropped = Map.of(before.destinations, was => (was.name, was)), changes = List<Change>()
+  for now in after.destinations {
+    match dropped.swap_remove(now.name) {
+      none => changes.push(Change { name: now.name, kind: :added })
+      some(was) => if not is_same_destination(was, now, before, after) {
+        changes.push(Change { name: now.name, kind: :changed })
+      }
+    }
+  }
+
+  for name, _ in dropped { changes.push(Change { name, kind: :removed }) }
+  changes.sorted_by(change => change.name[..])
+}
