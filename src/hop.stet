@@ -2,12 +2,13 @@
 import ./config { Timing }
 import ./delays { next_delay }
 
-pub table Phase | has_process: Bool | is_live: Bool {
-  stopped       | false             | false
-  starting      | true              | true  // It's been launched, and hasn't answered a probe yet.
-  up            | true              | true
-  broken        | true              | false  // It didn't answer a probe, and has to be stopped.
-  stopping      | true              | false  // It's been told to stop, and hasn't exited yet.
+pub table Phase | has_process: Bool | is_live: Bool | has_to_stop: Bool {
+  stopped       | false             | false         | false
+  starting      | true              | true          | false  // It hasn't answered a probe yet.
+  up            | true              | true          | false
+  broken        | true              | false         | true   // It didn't answer a probe.
+  outdated      | true              | false         | true   // A reload has changed its hop.
+  stopping      | true              | false         | false  // It's been told to stop.
 }
 
 pub type Order = launch | stop
@@ -37,7 +38,7 @@ pub fn HopState.step(edit self, is_wanted: Bool, now: MonotonicTime, timing: Tim
   claim (result == :launch) == (is_wanted and not (old @phase).has_process and now >= old @retry_at)
   claim @phase.has_process == ((old @phase).has_process or result == :launch)
 
-  claim (result == :stop) == (old @phase is :broken or ((old @phase).is_live and not is_wanted))
+  claim (result == :stop) == ((old @phase).has_to_stop or ((old @phase).is_live and not is_wanted))
   claim match result {
     none => self == old self
     some(:launch) => @phase is :starting
@@ -53,7 +54,7 @@ pub fn HopState.step(edit self, is_wanted: Bool, now: MonotonicTime, timing: Tim
     return :launch
   }
 
-  if @phase is :broken or (@phase.is_live and not is_wanted) {
+  if @phase.has_to_stop or (@phase.is_live and not is_wanted) {
     @forgive_if_steady(now, timing)
     @phase = :stopping
     return :stop
@@ -95,6 +96,23 @@ pub fn HopState.exited(edit self, now: MonotonicTime, timing: Timing) -> Bool {
   is_failure
 }
 
+// Notes that a reload has changed this hop.
+pub fn HopState.outdate(edit self) {
+  claim was_outdated(old self, self)
+
+  if @phase.is_live { @phase = :outdated }
+  @delay = 0s
+  @retry_at = MonotonicTime.distant_past()
+}
+
+// A helper with the old settings has to stop, and the next one has only that to wait for.
+pub spec fn was_outdated(before: HopState, after: HopState) -> Bool {
+  after.phase == (if before.phase.is_live { Phase.outdated } else { before.phase })
+    and after.run == before.run
+    and after.delay == 0s
+    and after.retry_at == MonotonicTime.distant_past()
+}
+
 // All that `step` does, in one term for the keeper's loop over the hops.
 pub spec fn stepped(
   before: HopState,
@@ -107,7 +125,7 @@ pub spec fn stepped(
   keeps_delay(before, after, now, timing)
     and if is_wanted and not before.phase.has_process and now >= before.retry_at {
       order == :launch and after.phase is :starting and after.run > before.run
-    } else if before.phase is :broken or (before.phase.is_live and not is_wanted) {
+    } else if before.phase.has_to_stop or (before.phase.is_live and not is_wanted) {
       order == :stop and after.phase is :stopping and after.run == before.run
     } else {
       order is none and after == before

@@ -1,10 +1,11 @@
 // All the keeper's decisions. It's told what happened and what time it is, and answers with what to
 // do. It knows nothing about processes or sockets.
-part keeper_rules
+part keeper_reload, keeper_rules
 
+import ./changes
 import ./config { Timing }
 import ./hop { HopState, Order }
-import ./plan { Chain, HopId, Plan }
+import ./plan { Chain, Destination, HopId, Plan }
 import ./route { Outcome, Route }
 
 // One launch of a hop's helper.
@@ -12,7 +13,13 @@ pub data Run { hop: HopId, number: Int }
 
 // A test of one chain. `runs` has its hops as far as they're up, starting with the nearest. Even a
 // part of a chain is probed, since a hop that has gone silent may be why the next can't start.
-pub data Test { destination: Size, chain: Size, runs: List<Run> }
+pub data Test { destination: Size, chain: Size, runs: List<Run>, begun_as: Version }
+
+// Counts the reloads.
+pub type Edition = Int
+
+// A destination as it was in one edition of the config. Unlike a position, this outlasts a reload.
+pub data Version { name: Text, edition: Edition }
 
 // Whether the test reaches its chain's last hop, and so can try the destination.
 pub fn Test.is_whole(self, layout: Plan) -> Bool {
@@ -35,35 +42,42 @@ pub type Keeper {
   pub readonly plan: Plan,
   pub readonly hops: List<HopState>,
   pub readonly routes: List<Route>,
+  pub readonly edition: Edition,
+  pub readonly histories: List<History>,  // One for each destination.
 }
+  claim @histories.size == @plan.destinations.size
+  claim every history in @histories { history.is_in_order(@edition) }
   claim @hops.size == @plan.hops.size
   claim every way in @routes { plan.all_linked(way.chains, @plan.hops) }
   claim @routes.size == @plan.destinations.size
     and every at in 0..@routes.size { @routes[at].chains == @plan.destinations[at].chains }
 
-  claim every method { @plan == old @plan }
+  // `reload` has claims of its own, in place of each of these.
+  claim every method except [reload] {
+    @plan == old @plan and @edition == old @edition and @histories == old @histories
+  }
 
   // The keeper never forgets a helper's process, until it's told that it has exited.
-  claim every method except [exited] {
+  claim every method except [exited, reload] {
     @hops.size == old @hops.size and every id in 0..@hops.size {
       if (old @hops)[id].phase.has_process { @hops[id].phase.has_process }
     }
   }
 
   // A run that has gone down is never up again, so a pass from before a restart never counts.
-  claim every method {
+  claim every method except [reload] {
     @hops.size == old @hops.size
       and every id in 0..@hops.size { hop.revives_no_run((old @hops)[id], @hops[id]) }
   }
 
   // Only the end of a test sets a later time for the next.
-  claim every method except [tested] {
+  claim every method except [tested, reload] {
     @routes.size == old @routes.size
       and every at in 0..@routes.size { route.keeps_test_times((old @routes)[at], @routes[at]) }
   }
 
   // Only the end of a test can give a destination a route or close one of its chains.
-  claim every method except [tested] {
+  claim every method except [tested, reload] {
     @routes.size == old @routes.size
       and every at in 0..@routes.size { keeps_its_chains((old @routes)[at], @routes[at]) }
   }
@@ -83,7 +97,8 @@ pub fn Keeper.new(take wanted: Plan) -> Keeper {
 
   hops = List.filled(wanted.hops.size, HopState.new())
   routes = wanted.destinations.map(destination => Route.new(destination.chains))
-  Keeper { plan: wanted, hops, routes }
+  histories = List.filled(routes.size, History.new(0))
+  Keeper { plan: wanted, hops, routes, edition: 0, histories }
 }
 
 pub fn Keeper.run_of(self, id: HopId) -> Run { Run { hop: id, number: @hops[id].run } }
@@ -99,14 +114,18 @@ pub fn Keeper.advance(edit self, now: MonotonicTime) -> Work {
     }
   }
 
-  // A hop is only stopped if it broke, if the hop before it is down, or if nobody needs it.
+  // A hop is only stopped if it broke or was changed, if the hop before it is down, or if nobody
+  // needs it.
   claim every id in 0..@hops.size {
     if result.orders[id] == :stop {
-      (old @hops)[id].phase is :broken or is_cut_off(@plan, @hops, id) or not is_needed(@routes, id)
+      (old @hops)[id].phase.has_to_stop
+        or is_cut_off(@plan, @hops, id)
+        or not is_needed(@routes, id)
     }
   }
 
-  // A hop that broke or was cut off is always stopped, so that it can be launched again.
+  // A hop that broke, was changed or was cut off is always stopped, so that it can be launched
+  // again.
   claim stops_broken_hops(@plan, old @hops, @hops, result.orders)
 
   // The hops that are needed are launched when they're due, and the others are stopped.
@@ -126,6 +145,7 @@ pub fn Keeper.advance(edit self, now: MonotonicTime) -> Work {
 
   // A test goes through the hops of its own chain, as far as they're up.
   claim every begun in result.tests { follows_its_chain(begun, @routes, @hops) }
+  claim every begun in result.tests { is_of_edition(begun, @plan, @edition) }
 
   // Every test that's due is begun, and no chain waits for a test that wasn't handed out.
   claim every way in @routes { has_no_test_due(way, @hops, now) }
@@ -173,7 +193,9 @@ fn Keeper.step_hops(edit self, now: MonotonicTime) -> List<Order?> {
   claim result.size == @hops.size == old @hops.size
   claim every id in 0..@hops.size {
     if result[id] == :stop {
-      (old @hops)[id].phase is :broken or is_cut_off(@plan, @hops, id) or not is_needed(@routes, id)
+      (old @hops)[id].phase.has_to_stop
+        or is_cut_off(@plan, @hops, id)
+        or not is_needed(@routes, id)
     }
   }
 
@@ -256,13 +278,15 @@ fn needed_hops(routes: [Route]) -> Set<HopId> {
 fn Keeper.start_tests(edit self, now: MonotonicTime) -> List<Test> {
   claim same_chains_open(old @routes, @routes)
   claim every begun in result { follows_its_chain(begun, @routes, @hops) }
+  claim every begun in result { is_of_edition(begun, @plan, @edition) }
   claim every way in @routes { has_no_test_due(way, @hops, now) }
   claim hands_out_tests(old @routes, @routes, result)
   claim if (every way in old @routes { has_no_test_due(way, @hops, now) }) { result.is_empty() }
 
   var tests = List<Test>()
   for destination in 0..@routes.size {
-    tests += start_tests_of(edit @routes[destination], destination, @hops, now)
+    name = @plan.destinations[destination].name
+    tests += start_tests_of(edit @routes[destination], destination, name, @edition, @hops, now)
   }
 
   tests
@@ -271,12 +295,18 @@ fn Keeper.start_tests(edit self, now: MonotonicTime) -> List<Test> {
 fn start_tests_of(
   edit way: Route,
   destination: Size,
+  name: Str,
+  edition: Edition,
   hops: [HopState],
   now: MonotonicTime,
 ) -> List<Test> {
   claim same_choice(old way, way) and route.keeps_test_times(old way, way)
   claim every begun in result {
     begun.destination == destination and is_test_of(begun, way, hops)
+  }
+
+  claim every begun in result {
+    begun.begun_as.name == name and begun.begun_as.edition == edition
   }
 
   claim has_no_test_due(way, hops, now)
@@ -293,7 +323,7 @@ fn start_tests_of(
     last = runs.last() else continue
     is_whole = runs.size == way.chains[chain].size
     if way.start_test(chain, if is_whole { last.number } else { none }, now) {
-      tests.push(Test { destination, chain, runs })
+      tests.push(Test { destination, chain, runs, begun_as: Version { name, edition } })
     }
   }
 

@@ -1,5 +1,6 @@
 // These tests put the keeper in a small model of the world, and check the rules at every order.
-import ./samples { sample_plan }
+import ./config { Config }
+import ./samples { Edit, db_test, sample_config }
 
 type Place = east | west | inner | deep | db | web | cache
 
@@ -9,6 +10,7 @@ type Health = fine | down | frozen
 type Helper { run: Run, is_exiting: Bool = false }
 
 type World {
+  settings: Config,
   keeper: Keeper,
   now: MonotonicTime = MonotonicTime.distant_past(),
   health: Map<Text, Health> = Map(),
@@ -18,13 +20,9 @@ type World {
 }
 
 fn World.new() -> World {
-  World {
-    keeper: Keeper.new(sample_plan([
-      "db: east inner | west inner",
-      "web: east",
-      "cache: east inner deep | west",
-    ])),
-  }
+  settings =
+    sample_config(["db: east inner | west inner", "web: east", "cache: east inner deep | west"])
+  World { settings, keeper: Keeper.new(Plan.new(settings)) }
 }
 
 fn World.health_of(self, name: Str) -> Health { @health.get(name) else :fine }
@@ -63,7 +61,9 @@ fn World.deliver_events(edit self) {
     }
   }
 
-  for (begun, verdict) in replace(edit @verdicts, []) { _ = @keeper.tested(begun, verdict, @now) }
+  for (begun, verdict) in replace(edit @verdicts, []) {
+    _ = @keeper.tested(@keeper.placed(begun) else continue, verdict, @now)
+  }
 }
 
 fn World.tick(edit self) {
@@ -159,7 +159,7 @@ test "a pass from before a restart doesn't count" {
 
 test "a pass from before a restart doesn't count once the chain is up again" {
   var world = settled()
-  begun = Test { destination: 0, chain: 0, runs: [world.keeper.run_of(0), world.keeper.run_of(1)] }
+  begun = db_test(0, [world.keeper.run_of(0), world.keeper.run_of(1)])
   world.health["db"] = :down
   world.health["inner"] = :down
   world.tick()
@@ -175,11 +175,7 @@ test "a pass through part of a chain, or through another chain's hops, gives no 
   world.health["db"] = :down
   world.pass(1m)
   (east, inner) = (world.keeper.run_of(0), world.keeper.run_of(1))
-  done = each(
-    Test { destination: 0, chain: 0, runs: [east] },
-    Test { destination: 0, chain: 1, runs: [east, inner] },
-  )
-
+  done = each(db_test(0, [east]), db_test(1, [east, inner]))
   expect world.keeper.tested(done, :passed, world.now) == :undecided
   expect world.routes()[0] is none
 }
@@ -214,4 +210,122 @@ test "once all is well, every destination has a route, and only the hops on thos
   }
 
   expect Set.of(world.helpers.keys()) == on_routes
+}
+
+fn World.reload(edit self, edits: [Edit]) {
+  for step in edits { step.apply(edit @settings) }
+  @keeper.reload(@keeper.plan.revised(@settings))
+}
+
+test "a changed hop is replaced with those beyond it, once its old process is gone" {
+  var world = settled()
+  world.reload([:toggle_user(:inner)])
+  world.tick()
+  expect world.routes() == [none, 0, none] and world.helpers[1].is_exiting
+  world.pass(9s)
+  expect world.routes() == [0, 0, 0]
+  expect world.running() == ["east #1", "east > inner #2", "east > inner > deep #2"]
+}
+
+test "a failing hop keeps its delay, unless it or a hop before it has changed" {
+  host = each(samples.HostName.all)
+  var world = settled()
+  world.health["inner"] = :down
+  world.pass(2m)
+  failing = copy world.keeper.hops[1]
+  expect failing.delay == 30s
+  world.reload([:toggle_user(host)])
+  state = world.keeper.hops[1]
+  expect if host is :west {
+    state == failing
+  } else {
+    state.delay == 0s and state.retry_at < world.now
+  }
+}
+
+test "a hop that passes from a removed destination to an added one keeps its process" {
+  var world = settled()
+  world.reload([:remove(:db), :remove(:cache)])
+  world.reload([:set_chains(:db, :far)])
+  world.pass(1m)
+  expect world.running() == ["east #1", "east > inner #1"]
+}
+
+test "a test from before a reload counts only for a destination that hasn't changed" {
+  var world = settled()
+  world.deliver_events()
+  [db, web, _] = world.keeper.advance(world.now + 1m).tests else panic("every test is due")
+  world.reload([:remove(:db)])
+  expect world.keeper.placed(db) is none
+  expect world.keeper.placed(web) == Test { ..web, destination: 1 }
+  world.reload([:set_chains(:db, :east_west), :remove(:cache)])
+  expect world.keeper.placed(db) is none
+  expect world.keeper.placed(web) == Test { ..web, destination: 1 }
+  world.reload([:remove(:web)])
+  world.reload([:set_chains(:web, :near), :toggle_port(:db)])
+  expect world.keeper.placed(web) is none
+}
+
+// The hosts of the chain that's in use.
+fn World.route_of(self, name: Str) -> List<Text>? {
+  way = @keeper.routes[try @keeper.plan.position_of(name)]
+  @keeper.plan.hops[try way.chains[try way.in_use].last()].path
+}
+
+type Turn = fail_for(Place, Health, Seconds) | reload(List<Edit>)
+type Turns = List<Turn> where it.size <= 12
+
+test "through any reloads, routes are kept just as the ticket says, and all is repaired" (
+  turns: Turns,
+) {
+  var world = settled()
+  for turn in turns {
+    match turn {
+      :fail_for(place, health, seconds) => {
+        world.health[place.name] = health
+        world.pass(seconds * 1s)
+      }
+      :reload(edits) => {
+        before = copy world
+        world.reload(edits)
+        check_reload(before, world)
+        world.tick()
+      }
+    }
+  }
+
+  world.health.clear()
+  world.pass(2m)
+  var on_routes = Set<HopId>()
+  for way in world.keeper.routes {
+    on_routes.extend(way.chains[way.in_use else panic("no route")])
+  }
+
+  expect Set.of(world.helpers.keys()) == on_routes
+}
+
+fn check_reload(before: World, after: World) {
+  (was, now) = (before.settings, after.settings)
+  for name, listed in now.destinations {
+    used = before.route_of(name)
+    has_same_target = was.destinations.get(name).map(each => each.endpoint()) == listed.endpoint()
+    carries_on = samples.is_unchanged(name, was, now)
+      or (has_same_target
+        and used is some(names)
+        and listed.chains.any(chain => chain == names)
+        and samples.has_same_hosts(names, was, now))
+    expect after.route_of(name) == if carries_on { used } else { none }
+
+    history = after.keeper.histories[after.keeper.plan.position_of(name) else panic("it's listed")]
+    expect history.keeps_open(before.keeper.edition) == carries_on
+    expect history.keeps_waiting(before.keeper.edition) == has_same_target
+  }
+
+  for id, state in before.keeper.hops {
+    if samples.has_same_hosts(before.keeper.plan.hops[id].path, was, now) {
+      expect after.keeper.hops[id] == state
+    } else {
+      expect not after.keeper.hops[id].phase.is_live
+    }
+  }
 }

@@ -59,6 +59,12 @@ spec fn follows_its_chain(begun: Test, routes: [Route], hops: [HopState]) -> Boo
   begun.destination < routes.size and is_test_of(begun, routes[begun.destination], hops)
 }
 
+spec fn is_of_edition(begun: Test, layout: Plan, edition: Edition) -> Bool {
+  begun.begun_as.edition == edition
+    and begun.destination < layout.destinations.size
+    and begun.begun_as.name == layout.destinations[begun.destination].name
+}
+
 spec fn is_test_of(begun: Test, way: Route, hops: [HopState]) -> Bool {
   begun.chain < way.chains.size
     and begun.runs.size > 0
@@ -164,7 +170,8 @@ spec fn stops_broken_hops(
   orders: [Order?],
 ) -> Bool {
   before.size == orders.size == layout.hops.size and every id in 0..before.size {
-    if before[id].phase is :broken or (before[id].phase.is_live and is_cut_off(layout, after, id)) {
+    if before[id].phase.has_to_stop
+        or (before[id].phase.is_live and is_cut_off(layout, after, id)) {
       orders[id] == :stop
     }
   }
@@ -254,7 +261,7 @@ spec fn is_at_rest(
   match state.phase {
     :stopped => not is_wanted or now < state.retry_at
     :starting | :up => is_wanted
-    :broken => false
+    :broken | :outdated => false
     :stopping => true
   }
 }
@@ -277,4 +284,52 @@ spec fn is_idle(state: Keeper, now: MonotonicTime) -> Bool {
 
 spec fn Work.is_empty(self) -> Bool {
   @opened.is_empty() and @tests.is_empty() and every order in @orders { order is none }
+}
+
+spec fn has_same_hosts(names: [Text], before: Plan, after: Plan) -> Bool {
+  every name in names { before.hosts.get(name) == after.hosts.get(name) }
+}
+
+spec fn has_same_way(chain: [HopId], before: Plan, after: Plan) -> Bool {
+  every id in chain {
+    id < after.hops.size and has_same_hosts(after.hops[id].path, before, after)
+  }
+}
+
+// It has no route and nothing to wait for, so the next `advance` opens its first chain.
+spec fn starts_over(way: Route) -> Bool {
+  way.in_use is none
+    and way.move_at == MonotonicTime.distant_past()
+    and every chain: Size { not way.open.has(chain) and not way.is_testing(chain) }
+}
+
+// What a reload to `next` leaves of one of its destinations.
+spec fn is_carried_over(
+  before: Keeper,
+  wanted: Destination,
+  next: Plan,
+  way: Route,
+  history: History,
+) -> Bool {
+  is_all_new = starts_over(way)
+    and history.retargeted_in == history.restarted_in == history.changed_in == before.edition + 1
+  at = before.plan.destinations.find_where(each => each.name == wanted.name) else return is_all_new
+  (was, had, earlier) = (before.plan.destinations[at], before.routes[at], before.histories[at])
+  if wanted == was and every chain in was.chains { has_same_way(chain, before.plan, next) } {
+    return identical(way, had) and history == earlier
+  }
+
+  if wanted.target != was.target { return is_all_new }
+  history.changed_in == before.edition + 1
+    and history.retargeted_in == earlier.retargeted_in
+    and if had.in_use is some(used)
+        and wanted.chains.has(had.chains[used])
+        and has_same_way(had.chains[used], before.plan, next) {
+          way.in_use is some(chain)
+            and way.chains[chain] == had.chains[used]
+            and (every any_chain: Size { not way.is_testing(any_chain) })
+            and history.restarted_in == earlier.restarted_in
+        } else {
+          starts_over(way) and history.restarted_in == before.edition + 1
+        }
 }

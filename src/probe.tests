@@ -1,10 +1,10 @@
-import ./samples { sample_config, sample_plan }
+import ./samples { db_test, sample_config, sample_plan }
 
 // Examines a chain of three hops, of which `up` are up. The destination gives the first answer, and
 // the hops give the others. Also returns who was asked, in order.
 fn examine_with(end: DialError?, hops: [DialError?], up: Size = 3) -> (Verdict, Text) {
   runs = List.filled_by(up, hop => Run { hop, number: 1 })
-  chain = Test { destination: 0, chain: 0, runs }
+  chain = db_test(0, runs)
   var asked = List<Text>()
   verdict = examine(chain, sample_plan(["db: a b c"]), (run, to) => {
     is_end = to.label() == "db.internal:80"
@@ -43,7 +43,7 @@ test "a hop is asked for its own port, or for the address that its host names" {
   settings.hosts["c"].probe = Endpoint { address: "10.0.0.1", port: 53 }
   runs = List.filled_by(3, hop => Run { hop, number: 1 })
   var asked = List<Text>()
-  _ = examine(Test { destination: 0, chain: 0, runs }, Plan.new(settings), (_, to) => {
+  _ = examine(db_test(0, runs), Plan.new(settings), (_, to) => {
     asked.push(to.label())
     :refused
   })

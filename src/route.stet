@@ -46,6 +46,19 @@ pub fn Route.new(take chains: List<Chain>) -> Route {
   Route { chains, open: Set(), in_use: none, move_at: MonotonicTime.distant_past(), schedules }
 }
 
+// The same route, once a reload has put the chain in use at this place in a new list. A test that's
+// under way won't count, so it isn't waited for.
+pub fn Route.relisted(self, take chains: List<Chain>, chain: Size) -> Route {
+  require chain < chains.size
+
+  used = @in_use else panic("only a chain that's in use is carried over")
+  var way = Route.new(chains)
+  way.open.add(chain)
+  way.in_use = chain
+  way.schedules[chain] = Schedule { ..@schedules[used], is_testing: false }
+  way
+}
+
 // The claims and the tests say what's needed by this. The keeper works it out for all hops at once.
 pub fn Route.needs(self, hop: HopId) -> Bool {
   any at in 0..@chains.size { @open.has(at) and @chains[at].has(hop) }

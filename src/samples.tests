@@ -1,5 +1,6 @@
 // Builds configs and plans for the tests.
 import ./config { Config, Timing }
+import ./keeper { Run, Test, Version }
 import ./plan { Plan }
 
 // Each destination is written as "db: east inner | west inner". They get the local ports 7000,
@@ -25,6 +26,11 @@ pub fn sample_config(destinations: [Str], timing: Timing = Timing {}) -> Config 
 }
 
 pub fn sample_plan(destinations: [Str]) -> Plan { Plan.new(sample_config(destinations)) }
+
+// A test of the first destination, before any reload.
+pub fn db_test(chain: Size, take runs: List<Run>) -> Test {
+  Test { destination: 0, chain, runs, begun_as: Version { name: "db", edition: 0 } }
+}
 
 pub type HostName = east | west | inner
 pub type ServiceName = db | web | cache
