@@ -47,7 +47,7 @@ pub fn Helpers.new() -> Helpers {
 
 // A program that can't be started is reported by `next_exit`, like one that exits.
 pub fn Helpers.launch(edit self, run: Run, host: Host, door: Int?) -> Launched {
-  listen = free_port()
+  listen = port_of(free_listener())
   started = if host.command is some(own) {
     start(command.own_words(own, host, listen.number(), door), none)
   } else {
@@ -141,12 +141,11 @@ fn setting(name: Str, settings: Str) -> Text? {
 
 // The system may offer a port that a new helper hasn't bound yet. Two helpers with one port would
 // send connections through the wrong host, so such a port is held while another is picked.
-fn free_port() -> net.Port {
+pub fn free_listener() -> net.Conn {
   var held = List<net.Conn>()
   loop {
     listener = net.listen("127.0.0.1", 0)
-    number = port_of(listener)
-    if not Switchboard.is_taken(number) { return number }
+    if not Switchboard.is_taken(port_of(listener)) { return listener }
     held.push(listener)
   }
 }

@@ -1,8 +1,9 @@
 import exec { Script }
 import server/scenarios
+import ./samples { sample_plan }
 import ./switchboard { Lines }
 
-with scenarios, Switchboard = Lines.new()
+with scenarios, Switchboard = Lines.new(keeper.Keeper.new(sample_plan(["db: east"])))
 
 const east = Host { address: "east" }
 

@@ -2,7 +2,6 @@
 // tunnel-keeper check CONFIG
 import cli
 import io
-import net
 import sockets
 import system
 import tasks
@@ -12,6 +11,7 @@ import ./helpers
 import ./messages
 import ./output { Backlog, Output }
 import ./plan { Plan }
+import ./ports
 import ./runner
 import ./survey
 
@@ -37,35 +37,31 @@ fn report_error(exit_code: u8, message: Str) -> u8 {
 }
 
 fn keep_alive(layout: Plan) -> u8 {
-  // Each port is taken once, before any helper starts, and held until the program ends.
-  var listeners = List<net.Conn>()
-  for destination in layout.destinations {
-    listener = net.listen("127.0.0.1", net.Port(destination.local_port)) catch e {
-      return report_error(exit_cannot_start, "{destination.name}: {e}")
-    }
-
-    listeners.push(listener)
+  // Each port is taken before any helper starts.
+  var listeners = ports.Ports.new().open_local(layout) catch e {
+    return report_error(exit_cannot_start, e.message)
   }
 
   with Output = Backlog.new() {
-    (exit_code, lost) = tasks.race(() => run_and_log(layout, listeners), () => output.print_lines())
+    (exit_code, lost) =
+      tasks.race(() => run_and_log(layout, replace(edit listeners, [])), () => output.print_lines())
     if lost is some(e) { report_error(exit_output_lost, "output was lost: {e}") } else { exit_code }
   }
 }
 
-fn run_and_log(layout: Plan, listeners: [net.Conn]) -> u8 {
+fn run_and_log(layout: Plan, take listeners: List<ports.Listener>) -> u8 {
   runner.run(layout, listeners, notice => {
     Output.add("{time.format_ms(Clock.now())} {messages.describe(notice, layout)}")
     true
   }) catch e {
-    return report_error(exit_cannot_start, "{e}")
+    return report_error(exit_cannot_start, e.message)
   }
 
   0
 }
 
 fn check_chains(layout: Plan) -> u8 {
-  found = survey.run(layout) catch e { return report_error(exit_cannot_start, "{e}") }
+  found = survey.run(layout) catch e { return report_error(exit_cannot_start, e.message) }
 
   // After Ctrl-C, the results so far are still worth having.
   as_cleanup(() => io.write_stdout(found.report())) catch e {

@@ -1,6 +1,7 @@
 // These tests run the real main on a simulated machine, whose ssh reaches a fake network.
 import exec
 import json
+import net
 import tasks
 import server/scenarios {
   CommandResult, HostProcess, becomes_true, run_command, start_command, wait, write_file,

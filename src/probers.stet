@@ -15,6 +15,9 @@ import ./switchboard { Switchboard }
 
 pub type Job = await_start(Run, Launched) | examine(Test)
 
+// A job may outlast its plan, so it has the one that it was made under.
+pub type Submitted { job: Job, layout: Frozen<Plan> }
+
 pub type Finding =
   | answered(Run)
   | never_answered(Run)
@@ -25,11 +28,13 @@ pub type Finding =
 // A test through a host's own helper, whose port hasn't been checked since.
 data Unchecked { done: Test, verdict: Verdict }
 
-pub shared port Jobs = queue.Queue<Job> { handle }
+pub shared port Jobs = queue.Queue<Submitted> { handle }
 pub shared port Findings = queue.Queue<Finding> { handle }
 shared port Checks = queue.Queue<Unchecked> { handle }
 
-fn jobs(take request: queue.Request<Job>) -> queue.Response<Job> { Jobs.handle(request) }
+fn jobs(take request: queue.Request<Submitted>) -> queue.Response<Submitted> {
+  Jobs.handle(request)
+}
 
 fn findings(take request: queue.Request<Finding>) -> queue.Response<Finding> {
   Findings.handle(request)
@@ -53,7 +58,9 @@ const looks_per_probe = 8
 const rest_per_check = 3
 const longest_rest = 1s
 
-pub fn submit(take job: Job) { _ = queue.put(jobs, job) }
+pub fn submit(take job: Job) {
+  _ = queue.put(jobs, Submitted { job, layout: Switchboard.layout() })
+}
 
 // Waits until there's a finding to take, or the task is canceled.
 pub fn wait() { _ = queue.wait_for_item(findings) }
@@ -61,10 +68,10 @@ pub fn wait() { _ = queue.wait_for_item(findings) }
 pub fn take_findings() -> List<Finding> { queue.drain(findings) }
 
 // Does the jobs that are submitted, until the task is canceled.
-pub fn serve(layout: Plan) {
+pub fn serve() {
   with Checks = queue.Queue<Unchecked>.new(system.no_limit) {
     _ = tasks.all(
-      () => tasks.workers(next_job, job => report(carry_out(job, layout))),
+      () => tasks.workers(next_job, next => report(carry_out(next.job, next.layout.value))),
       () => check_ports(),
     )
   }
@@ -117,7 +124,7 @@ fn screen(done: Test, verdict: Verdict, lost: List<Run>?) -> List<Finding> {
   [:lost_port(nearest), :tested(done, :undecided)]
 }
 
-fn next_job() -> tasks.Next<Job> {
+fn next_job() -> tasks.Next<Submitted> {
   _ = tasks.sleep(job_spacing)
   queue.pop(jobs)
 }
@@ -137,8 +144,7 @@ fn carry_out(job: Job, layout: Plan) -> Finding {
     )
     :examine(chain) => {
       var silences: Silences = Map()
-      verdict =
-        probe.examine(chain, layout, (run, to) => probe_through(run, to, layout, edit silences))
+      verdict = probe.examine(chain, layout, (run, to) => probe_through(run, to, edit silences))
       :tested(chain, verdict)
     }
   }
@@ -146,18 +152,19 @@ fn carry_out(job: Job, layout: Plan) -> Finding {
 
 // A helper behind another hop may call its host anew for each request. That call comes through the
 // keeper's door, where it waits if the keeper is out of open files, and the hop then seems silent.
-fn probe_through(run: Run, to: Endpoint, layout: Plan, edit silences: Silences) -> DialError? {
+fn probe_through(run: Run, to: Endpoint, edit silences: Silences) -> DialError? {
   // The answer is passed on as it is, unless it's a failure during a shortage.
   claim before try_dial(through, address) { through == run and address == to }
   claim try_dial returned result or (result == :local_fault and wait_for_shortage returned true)
   claim if result is some(:no_answer | :refused) { wait_for_shortage never returned true }
 
+  layout = Switchboard.layout()
   timeout = layout.timing.probe_timeout
   has_door = layout.hops[run.hop].parent is not none
   (failure, was_short, waited) = tasks.race(
     () => try_dial(run, to, timeout, extra: layout.timing.busy_timeout),
     () => wait_for_shortage(if has_door { timeout / looks_per_probe } else { forever }),
-    () => lag.wait_out(run.hop, layout, silences),
+    () => lag.wait_out(run.hop, layout.value, silences),
   )
 
   // An answer has come through each hop on the way, so it ends their silences.

@@ -2,13 +2,13 @@
 // these ports, they stay the same while helpers come and go.
 import net
 import tasks
-import ./config { Timing }
+import ./config { Endpoint, PortNumber, Timing }
 import ./helpers
-import ./keeper { Run }
+import ./keeper { Run, Version }
 import ./lag
 import ./plan { Chain, HopId, Plan }
 import ./socks
-import ./switchboard { Switchboard, route_found }
+import ./switchboard { Helper, Switchboard, reloaded, routes_changed }
 
 const chunk_bytes = 64 << 10
 
@@ -21,23 +21,36 @@ const exit_news = 500ms
 // A connection through a helper, and the hops that are known to work while data comes back on it.
 type Far { connection: net.Conn, run: Run, way: Chain }
 
-// Serves a destination's local port until the task is canceled.
-pub fn serve_destination(listener: net.Conn, destination: Size, layout: Plan) {
-  serve(listener, layout.timing, () => dial_by_route(destination, layout))
+// Serves a local port until it's closed and its connections have ended, or the task is canceled.
+// Each connection stays with the destination that had the port when it came.
+pub fn serve_local_port(listener: net.Conn, number: PortNumber) {
+  serve(listener, client => {
+    (called, target) = Switchboard.destination_at(number) else return
+    (far, reached) = dial_by_route(called, target) else return
+    tasks.cancel_when(() => carry_both_ways(client, far), () => { _ = wait_for_restart(reached) })
+  })
+}
+
+// Returns true once a reload has removed the destination, or made it start over.
+fn wait_for_restart(reached: Version, timeout: Duration = forever) -> Bool {
+  reloaded.wait_until(timeout, () => not Switchboard.keeps_open(reached))
 }
 
 // Serves a hop's door, by which its helper reaches its host through the hop before it.
-pub fn serve_door(listener: net.Conn, hop: HopId, layout: Plan) {
-  parent = layout.hops[hop].parent else panic("a first hop has no door")
-  serve(listener, layout.timing, () => {
-    tasks.cancel_when(
-      () => dial_host(hop, parent, layout),
+pub fn serve_door(listener: net.Conn, hop: HopId) {
+  serve(listener, client => {
+    layout = Switchboard.layout()
+    parent = layout.hops[hop].parent else panic("a first hop has no door")
+    far = tasks.cancel_when(
+      () => dial_host(hop, parent, layout.value),
       () => {
         // This outlasts the helper's time to start, so that a silent host is reported as one.
         _ = tasks.sleep(layout.timing.start_timeout)
-        _ = lag.wait_out(parent, layout)
+        _ = lag.wait_out(parent, layout.value)
       },
     )
+
+    carry_both_ways(client, far else return)
   })
 }
 
@@ -59,77 +72,90 @@ fn dial_host(hop: HopId, parent: HopId, layout: Plan) -> Far? {
   }
 }
 
-fn serve(listener: net.Conn, timing: Timing, dial: concurrent fn() -> Far?) {
+fn serve(listener: net.Conn, connect: concurrent fn(net.Conn)) {
   tasks.workers(
     () => listener.next_client(),
     client => {
       // Unless the far end finishes cleanly, the client sees a reset and not an end of data.
       Net.reset_on_close(client)
-      far = dial() else return
-      Net.reset_on_close(far.connection)
-      carry_both_ways(client, far, timing)
+      connect(client)
     },
   )
 }
 
 // Holds the client while its destination is being repaired. None of its bytes have been sent yet,
-// so it's safe to try again.
-fn dial_by_route(destination: Size, layout: Plan) -> Far? {
-  timing = layout.timing
-  target = layout.destinations[destination].target
-  deadline = Clock.monotonic() + timing.hold_clients
+// so it's safe to try again. Also returns the destination as it was when it was reached.
+fn dial_by_route(called: Version, target: Endpoint) -> (Far, Version)? {
+  deadline = Clock.monotonic() + Switchboard.timing().hold_clients
   loop {
-    _ = route_found.wait_until(
-      deadline - Clock.monotonic(),
-      () => Switchboard.helper_of_route(destination) is not none,
+    helper = try wait_for_route(called, deadline)
+    layout = Switchboard.layout()
+    reached = Version { name: called.name, edition: Switchboard.edition() }
+    (connection, _, _) = tasks.race(
+      () => try_dial(helper, target, layout.timing),
+      () => lag.wait_out(helper.run.hop, layout.value),
+      () => wait_for_restart(reached),
     )
-    helper = try Switchboard.helper_of_route(destination)
-    connection = tasks.cancel_when(
-      () => socks.dial(helper.listens_at, target, timing.probe_timeout, extra: timing.busy_timeout),
-      () => { _ = lag.wait_out(helper.run.hop, layout) },
-    ) catch _ {
-      if Clock.monotonic() + timing.first_delay > deadline { return none }
-      if tasks.sleep(timing.first_delay) is not :woke { return none }
-      continue
+
+    // A call that was under way at a reload may have taken a route that's no longer the one.
+    if not Switchboard.keeps_open(reached) { continue }
+    if take connection is some(made) {
+      return (
+        Far { connection: made, run: helper.run, way: layout.way_to(helper.run.hop) },
+        reached,
+      )
     }
 
-    return Far { connection, run: helper.run, way: layout.way_to(helper.run.hop) }
+    pause = Switchboard.timing().first_delay
+    if Clock.monotonic() + pause > deadline { return none }
+    _ = wait_for_restart(reached, pause)
+    if tasks.is_canceled() { return none }
   }
+}
+
+// Returns none at the deadline, and once the destination is removed or has a new address or port.
+fn wait_for_route(called: Version, deadline: MonotonicTime) -> Helper? {
+  _ = routes_changed.wait_until(deadline - Clock.monotonic(), () => {
+    Switchboard.helper_of_route(called.name) is not none or not Switchboard.keeps_waiting(called)
+  })
+
+  if Switchboard.keeps_waiting(called) { Switchboard.helper_of_route(called.name) } else { none }
+}
+
+fn try_dial(helper: Helper, target: Endpoint, timing: Timing) -> net.Conn? {
+  socks.dial(helper.listens_at, target, timing.probe_timeout, timing.busy_timeout) catch _ { none }
 }
 
 type BrokenOff {}
 
 // Each direction ends by itself, so a client that has finished sending still gets its answer.
-fn carry_both_ways(client: net.Conn, far: Far, timing: Timing) {
+fn carry_both_ways(client: net.Conn, far: Far) {
+  Net.reset_on_close(far.connection)
+
   // An end that stops reading for a while, as a pager does, keeps its connection.
   tasks.idle_write_timeout(forever, () => {
-    _ = tasks.all(
-      () => carry_out(client, far, timing),
-      () => carry_back(far, client, timing),
-    ) catch _ {
-      return
-    }
+    _ = tasks.all(() => carry_out(client, far), () => carry_back(far, client)) catch _ { return }
   })
 }
 
-fn carry_out(client: net.Conn, far: Far, timing: Timing) {
-  carry(client, far.connection, bytes => lag.note_sent(far.run.hop, bytes, timing))
+fn carry_out(client: net.Conn, far: Far) {
+  carry(client, far.connection, bytes => lag.note_sent(far.run.hop, bytes, Switchboard.timing()))
   Net.shutdown(far.connection)
 }
 
-fn carry_back(far: Far, client: net.Conn, timing: Timing) {
+fn carry_back(far: Far, client: net.Conn) {
   carry(far.connection, client, _ => Switchboard.note_data(far.way, Clock.monotonic()))
 
   // A helper that exits ends its connections just as cleanly as a service that has finished.
-  if not is_still_running(far.run, timing) { fail BrokenOff {} }
+  if not is_still_running(far.run) { fail BrokenOff {} }
   Net.shutdown(client)
 }
 
 // A helper's sockets close before its exit is reported, but by then it greets nobody. One that
 // hangs is waited for, until it greets again or the keeper stops it.
-fn is_still_running(run: Run, timing: Timing) -> Bool {
+fn is_still_running(run: Run) -> Bool {
   while Switchboard.port_of_run(run) is some(helper) {
-    _ = socks.greet(helper, timing.probe_timeout) catch e {
+    _ = socks.greet(helper, Switchboard.timing().probe_timeout) catch e {
       // This can't wait for an open file, since it may be holding the ones that are needed.
       if e is :local_fault {
         return tasks.sleep(exit_news) is :woke and Switchboard.port_of_run(run) is not none

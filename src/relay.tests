@@ -1,10 +1,16 @@
 import server/scenarios
 import ./fake_network { FakeNetwork, Network, read_line, serve_socks }
-import ./keeper { Run }
-import ./samples { sample_plan }
+import ./keeper { Keeper, Run }
+import ./samples { Edit, sample_config }
 import ./switchboard { Lines }
 
-with scenarios, Network = FakeNetwork.new(), Switchboard = Lines.new()
+with scenarios, Network = FakeNetwork.new(), Switchboard = Lines.new(Keeper.new(Plan.new(sample())))
+
+fn sample() -> config.Config {
+  var settings = sample_config(["db: east | west", "web: east inner"])
+  settings.hosts["inner"].command = ["helper"]
+  settings
+}
 
 const east = Run { hop: 0, number: 1 }
 const west = Run { hop: 1, number: 1 }
@@ -17,7 +23,7 @@ fn with_relay(scene: fn()) {
     Switchboard.plug(west, 1081)
     tasks.cancel_when(scene, () => {
       _ = tasks.all(
-        () => serve_destination(listeners[0], 0, sample_plan(["db: east | west"])),
+        () => serve_local_port(listeners[0], 7000),
         () => serve_socks(listeners[1], "east"),
         () => serve_socks(listeners[2], "west"),
       )
@@ -78,7 +84,7 @@ test "a route doesn't lead to a new helper that it hasn't tested" {
   Switchboard.plug(east, 1080)
   Switchboard.set_route(0, east)
   Switchboard.plug(Run { ..east, number: 2 }, 1082)
-  expect Switchboard.helper_of_route(0) is none
+  expect Switchboard.helper_of_route("db") is none
 }
 
 test "a client that stops reading for a while loses nothing" {
@@ -120,13 +126,64 @@ test "a later hop's call to its host waits behind an upload through the hop befo
       () => {
         expect read_line(net.connect("127.0.0.1", 7001)) == "east > inner"
       },
-      () => serve_door(door, 1, plan_with_own_inner()),
+      () => serve_door(door, 2),
     )
   })
 }
 
-fn plan_with_own_inner() -> Plan {
-  var settings = samples.sample_config(["db: east inner"])
-  settings.hosts["inner"].command = ["helper"]
-  Plan.new(settings)
+// The keeper here has no route of its own, so any change makes a destination start over.
+fn reload(edits: [Edit]) {
+  var settings = sample(), state = Keeper.new(Plan.new(settings))
+  for step in edits { step.apply(edit settings) }
+  state.reload(state.plan.revised(settings))
+  Switchboard.take_up(state)
+}
+
+test "a reload resets an open connection just if its destination starts over or is removed" {
+  change = each(Edit.toggle_user(:inner), Edit.toggle_user(:west), Edit.remove(:db))
+  with_relay(() => {
+    Switchboard.set_route(0, east)
+    client = call()
+    expect read_line(client) == "east > db.internal"
+    reload([change])
+    if change == :toggle_user(:inner) {
+      client.add("still here\n")
+      expect read_line(client) == "still here" and read_line(call()) == "east > db.internal"
+    } else {
+      expect client.next() fails _
+    }
+  })
+}
+
+// Has a client wait: for a route, for a silent hop, or to try a refused call again.
+fn held_client() -> net.Conn {
+  health = each(fake_network.Health.all)
+  Network.set("db.internal", health)
+  if health is not :fine { Switchboard.set_route(0, east) }
+  client = call()
+  _ = tasks.sleep(100ms)
+  client
+}
+
+test "a waiting client takes its own destination's next route, even if the port has passed on" {
+  with_relay(() => {
+    client = held_client()
+    reload([:move_to(:web, 7000)])
+    Network.set("db.internal", :fine)
+    Switchboard.set_route(1, east)
+    expect read_line(call()) == "east > web.internal"
+    Switchboard.set_route(0, west)
+    expect read_line(client) == "west > db.internal"
+  })
+}
+
+test "a waiting client is reset at once if its destination is removed or gets a new port" {
+  with_relay(() => {
+    client = held_client()
+    began = Clock.monotonic()
+    reload([each(Edit.remove(:db), Edit.toggle_port(:db))])
+    Switchboard.set_route(0, each(west, none))
+    expect client.next() fails _
+    expect Clock.monotonic() - began < 100ms
+  })
 }

@@ -1,7 +1,6 @@
 // The event loop. It tells the keeper what the helpers and the probes did, and carries out its
 // decisions.
 import io
-import net
 import queue
 import system
 import tasks
@@ -9,8 +8,8 @@ import ./helpers { Helpers }
 import ./hop { Order }
 import ./keeper { Keeper, Run, Test, Work }
 import ./plan { HopId, Plan }
-import ./probers { Finding, Findings, Job, Jobs }
-import ./relay
+import ./ports { Listener, NewPorts, Ports }
+import ./probers { Finding, Findings, Jobs, Submitted }
 import ./switchboard { Lines, Switchboard }
 
 // What the user may want to know. A chain is a position in its destination's list.
@@ -29,49 +28,33 @@ pub const no_port = "couldn't open its local port"
 type Runner {
   keeper: Keeper,
   helpers: Helpers,
-  door_ports: Map<HopId, Int>,
+  ports: Ports,
   announced: List<Size?>,  // The chain that each destination was last said to use.
   notices: List<Notice> = [],
 }
 
-type Door { hop: HopId, listener: net.Conn }
-
 // Keeps the plan's routes alive until the task is canceled or `notify` returns false, and then
 // stops every helper. `listeners` has a local port for each destination, or is empty to serve none.
-pub fn run(layout: Plan, listeners: [net.Conn], notify: fn(Notice) -> Bool) {
-  var doors = List<Door>()
-  for hop, described in layout.hops {
-    if described.parent is not none {
-      doors.push(Door { hop, listener: net.listen("127.0.0.1", 0) })
-    }
-  }
-
+pub fn run(layout: Plan, take listeners: List<Listener>, notify: fn(Notice) -> Bool) {
   var runner = Runner {
     keeper: Keeper.new(layout),
     helpers: Helpers.new(),
-    door_ports: Map.of(doors, door => (door.hop, helpers.port_of(door.listener).number())),
+    ports: Ports.new(),
     announced: layout.destinations.map(_ => none),
   }
 
   // The keeper asks for one job for each chain and launch, so the queues need no limit.
-  with Switchboard = Lines.new(),
-      Jobs = queue.Queue<Job>.new(system.no_limit),
+  with Switchboard = Lines.new(runner.keeper),
+      NewPorts = queue.Queue<ports.NewPort>.new(system.no_limit),
+      Jobs = queue.Queue<Submitted>.new(system.no_limit),
       Findings = queue.Queue<Finding>.new(system.no_limit) {
-    tasks.cancel_when(() => runner.keep(notify), () => serve(layout, listeners, doors))
+    listeners.append(runner.ports.open_doors(layout))
+    runner.ports.take_up(layout, listeners)
+    tasks.cancel_when(
+      () => runner.keep(notify),
+      () => { _ = tasks.all(probers.serve, ports.serve) },
+    )
   }
-}
-
-fn serve(layout: Plan, listeners: [net.Conn], doors: [Door]) {
-  _ = tasks.all(
-    () => probers.serve(layout),
-    () => tasks.each_index(
-      listeners.size,
-      at => relay.serve_destination(listeners[at], at, layout),
-    ),
-    () => tasks.each_index(doors.size, at => {
-      relay.serve_door(doors[at].listener, doors[at].hop, layout)
-    }),
-  )
 }
 
 fn Runner.keep(edit self, notify: fn(Notice) -> Bool) {
@@ -198,7 +181,7 @@ fn Runner.launch(edit self, hop: HopId, now: MonotonicTime) {
     or any Helpers.launch returned helper { probers.submit(:await_start(current, helper)) called }
 
   run = @keeper.run_of(hop)
-  helper = @helpers.launch(run, @keeper.plan.hops[hop].host, @door_ports.get(hop)) catch e {
+  helper = @helpers.launch(run, @keeper.plan.hops[hop].host, @ports.door_of(hop)) catch e {
     needed = if e is io.Error(_) { "a folder for ssh's socket" } else { "a local port" }
     return @note_exit(hop, "couldn't get {needed} ({e})", now)
   }

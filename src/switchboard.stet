@@ -1,13 +1,23 @@
-// What the runner shares with the tasks that probe and relay: where each helper listens, which
-// helper each destination's connections go to, and what data each hop is carrying.
+// What the runner shares with the tasks that probe and relay: the plan, where each helper listens,
+// which helper each destination's connections go to, and what data each hop is carrying.
 import net
 import tasks
-import ./keeper { Run }
-import ./plan { HopId }
+import ./config { Endpoint, PortNumber, Timing }
+import ./keeper { Edition, History, Keeper, Run, Version }
+import ./plan { HopId, Plan }
 
-pub const route_found = tasks.Notify.new()
+// A reload wakes both.
+pub const routes_changed = tasks.Notify.new()
+pub const reloaded = tasks.Notify.new()
 
 pub shared port Switchboard = Lines {
+  take_up,
+  layout,
+  timing,
+  edition,
+  destination_at,
+  keeps_waiting,
+  keeps_open,
   plug,
   unplug,
   is_taken,
@@ -29,14 +39,67 @@ pub data Helper { run: Run, listens_at: net.Port }
 pub data OwnHelper { run: Run, listens_at: net.Port, process: Int }
 
 pub type Lines {
+  listing: Listing,
   helpers: Map<HopId, Helper>,
   processes: Map<HopId, Int> = Map(),
-  routes: Map<Size, Run>,
+  routes: Map<Text, Run>,
   data_times: Map<HopId, MonotonicTime>,
   upload_ends: Map<HopId, MonotonicTime> = Map(),
 }
 
-pub fn Lines.new() -> Lines { Lines { helpers: Map(), routes: Map(), data_times: Map() } }
+// One edition of the config.
+type Listing {
+  layout: Frozen<Plan>,
+  edition: Edition,
+  positions: Map<PortNumber, Size>,  // Of the destination at each local port.
+  histories: Map<Text, History>,
+}
+
+fn Listing.of(state: Keeper) -> Listing {
+  var positions = Map<PortNumber, Size>(), histories = Map<Text, History>()
+  for at, destination in state.plan.destinations {
+    positions[destination.local_port] = at
+    histories[destination.name] = state.histories[at]
+  }
+
+  Listing { layout: Frozen.of(state.plan), edition: state.edition, positions, histories }
+}
+
+pub fn Lines.new(state: Keeper) -> Lines {
+  Lines { listing: Listing.of(state), helpers: Map(), routes: Map(), data_times: Map() }
+}
+
+// Follows a reload. The ports and the routes change in one step, so no connection gets a mix.
+fn Lines.take_up(edit self, state: Keeper) {
+  before = replace(edit @listing, Listing.of(state))
+  @routes.retain((name, _) => {
+    @listing.histories.get(name) is some(history) and history.keeps_open(before.edition)
+  })
+
+  routes_changed.wake_all()
+  reloaded.wake_all()
+}
+
+// Ask again for each wait, so that it gets the timing of the latest reload.
+fn Lines.layout(self) -> Frozen<Plan> { @listing.layout }
+
+fn Lines.timing(self) -> Timing { @listing.layout.timing }
+
+fn Lines.edition(self) -> Edition { @listing.edition }
+
+// What a connection that comes to this local port now is for.
+fn Lines.destination_at(self, local_port: PortNumber) -> (Version, Endpoint)? {
+  destination = @listing.layout.destinations[try @listing.positions.get(local_port)]
+  (Version { name: destination.name, edition: @listing.edition }, destination.target)
+}
+
+fn Lines.keeps_waiting(self, called: Version) -> Bool {
+  @listing.histories.get(called.name) is some(history) and history.keeps_waiting(called.edition)
+}
+
+fn Lines.keeps_open(self, reached: Version) -> Bool {
+  @listing.histories.get(reached.name) is some(history) and history.keeps_open(reached.edition)
+}
 
 fn Lines.plug(edit self, run: Run, listens_at: net.Port) {
   @helpers[run.hop] = Helper { run, listens_at }
@@ -69,16 +132,17 @@ fn Lines.own_helper(self, run: Run) -> OwnHelper? {
 
 // `last` is the last hop of the chain that the destination uses.
 fn Lines.set_route(edit self, destination: Size, last: Run?) {
+  name = @listing.layout.destinations[destination].name
   if last is some(run) {
-    @routes[destination] = run
-    route_found.wake_all()
+    @routes[name] = run
+    routes_changed.wake_all()
   } else {
-    @routes.swap_remove(destination)
+    @routes.swap_remove(name)
   }
 }
 
-fn Lines.helper_of_route(self, destination: Size) -> Helper? {
-  run = try @routes.get(destination)
+fn Lines.helper_of_route(self, name: Str) -> Helper? {
+  run = try @routes.get(name)
   Helper { run, listens_at: try @port_of_run(run) }
 }
 

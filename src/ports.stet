@@ -1,0 +1,97 @@
+// The ports that the keeper listens on. Each is held for as long as the plan has a use for it.
+import net
+import queue
+import tasks
+import ./config { PortNumber }
+import ./helpers
+import ./plan { HopId, Plan }
+import ./relay
+
+// A local port is known by its number, so it stays open if it passes to another destination.
+type Purpose = local(PortNumber) | door(HopId)
+
+pub type Listener { purpose: Purpose, socket: net.Conn }
+
+pub type Ports { held: Map<Purpose, net.Conn> }
+
+pub data NotOpened { message: Text }
+
+// A port that's held, and isn't served yet.
+pub type NewPort { purpose: Purpose, socket: net.ConnId }
+
+pub shared port NewPorts = queue.Queue<NewPort> { handle }
+
+fn new_ports(take request: queue.Request<NewPort>) -> queue.Response<NewPort> {
+  NewPorts.handle(request)
+}
+
+pub fn Ports.new() -> Ports { Ports { held: Map() } }
+
+// Opens the plan's local ports that aren't held yet. They close again unless they're taken up.
+pub fn Ports.open_local(self, layout: Plan) -> List<Listener> {
+  var opened = List<Listener>()
+  for destination in layout.destinations {
+    purpose = Purpose.local(destination.local_port)
+    if @held.has(purpose) { continue }
+    socket = net.listen("127.0.0.1", net.Port(destination.local_port)) catch e {
+      fail NotOpened { message: "{destination.name}: {e}" }
+    }
+
+    opened.push(Listener { purpose, socket })
+  }
+
+  opened
+}
+
+// The same, for the doors of its hops.
+pub fn Ports.open_doors(self, layout: Plan) -> List<Listener> {
+  var opened = List<Listener>()
+  for purpose in doors_of(layout) {
+    if @held.has(purpose) { continue }
+    socket = helpers.free_listener() catch e { fail NotOpened { message: "{e}" } }
+    opened.push(Listener { purpose, socket })
+  }
+
+  opened
+}
+
+// Every hop of a chain has one, but for the first.
+fn doors_of(layout: Plan) -> Set<Purpose> {
+  var doors = Set<Purpose>()
+  for destination in layout.destinations {
+    for chain in destination.chains { doors.extend(chain[1..].map(hop => Purpose.door(hop))) }
+  }
+
+  doors
+}
+
+// Serves the ports that were opened for this plan, and closes those that it has no use for. That
+// leaves the connections that came by them as they are.
+pub fn Ports.take_up(edit self, layout: Plan, take opened: List<Listener>) {
+  var wanted = doors_of(layout)
+  wanted.extend(layout.destinations.map(destination => Purpose.local(destination.local_port)))
+  @held.retain((purpose, _) => wanted.has(purpose))
+  for listener in take opened {
+    Listener { purpose, socket } = take listener
+    _ = queue.put(new_ports, NewPort { purpose, socket: socket.id() })
+    @held[purpose] = socket
+  }
+}
+
+pub fn Ports.door_of(self, hop: HopId) -> Int? {
+  helpers.port_of(try @held.get(:door(hop))).number()
+}
+
+// Serves each port that's taken up, until the task is canceled.
+pub fn serve() {
+  tasks.workers(
+    max_tasks: tasks.unlimited,
+    () => queue.pop(new_ports),
+    added => {
+      match added.purpose {
+        :local(number) => relay.serve_local_port(added.socket, number)
+        :door(hop) => relay.serve_door(added.socket, hop)
+      }
+    },
+  )
+}
