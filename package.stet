@@ -4,7 +4,7 @@ stet 55 sha384:26ddffcae810c9e652173bd82c143449b901fbec22662ef3d37be99e9c436ea6b
 limits src/main.stet
   may read args, /proc
   may edit /tmp/tunnel-keeper-*
-  may connect to 127.0.0.1
-  may listen on 127.0.0.1:anything
+  may connect to 127.0.0.1, /tmp
+  may listen on 127.0.0.1:anything, /tmp
   may run anything
   only src/helpers may use programs, exec.any_program, exec.any_input

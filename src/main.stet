@@ -7,6 +7,7 @@ import system
 import tasks
 import time
 import ./config
+import ./control { Desk }
 import ./helpers
 import ./messages
 import ./output { Backlog, Output }
@@ -36,21 +37,34 @@ fn report_error(exit_code: u8, message: Str) -> u8 {
   io.report(exit_code, "tunnel-keeper: {system.unquoted_line(message)}")
 }
 
-fn keep_alive(layout: Plan) -> u8 {
+fn keep_alive(layout: Plan, file: cli.File) -> u8 {
   // Each port is taken before any helper starts.
   var listeners = ports.Ports.new().open_local(layout) catch e {
     return report_error(exit_cannot_start, e.message)
   }
 
+  desk: Desk? = Desk.open(file.path()) catch e {
+    :unavailable(reason) =
+      e else return report_error(exit_cannot_start, "a keeper is already running {file.text()}")
+
+    // The tunnels don't depend on it.
+    _ = report_error(0, "this keeper can't be reloaded: {reason}")
+    none
+  }
+
   with Output = Backlog.new() {
-    (exit_code, lost) =
-      tasks.race(() => run_and_log(layout, replace(edit listeners, [])), () => output.print_lines())
+    (exit_code, lost) = tasks.race(
+      () => run_and_log(layout, replace(edit listeners, []), desk),
+      () => output.print_lines(),
+    )
+
+    if desk is some(open) { open.remove_socket() }
     if lost is some(e) { report_error(exit_output_lost, "output was lost: {e}") } else { exit_code }
   }
 }
 
-fn run_and_log(layout: Plan, take listeners: List<ports.Listener>) -> u8 {
-  runner.run(layout, listeners, notice => {
+fn run_and_log(layout: Plan, take listeners: List<ports.Listener>, desk: Desk?) -> u8 {
+  runner.run(layout, listeners, desk, notice => {
     Output.add("{time.format_ms(Clock.now())} {messages.describe(notice, layout)}")
     true
   }) catch e {
@@ -85,7 +99,7 @@ fn main() -> u8 {
   // A signal cancels the work, which then needs long enough to stop its helpers.
   (exit_code, received) = sockets.until_signal([:int, :term, :hup], helpers.grace * 3, () => {
     match command {
-      :run(_) => keep_alive(Plan.new(settings))
+      :run(_) => keep_alive(Plan.new(settings), file)
       :check(_) => check_chains(Plan.new(settings))
     }
   })

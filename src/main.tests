@@ -77,6 +77,49 @@ test "a second keeper can't have the ports, and launches nothing" {
   })
 }
 
+// A config that shares no port with the usual one.
+fn other_config() -> Text {
+  var settings = sample_config(["cache: west"])
+  settings.destinations["cache"].local_port = 7100
+  json.encode(settings)
+}
+
+test "a second keeper of one file is refused, even once that has other ports" {
+  with_keeper(_ => {
+    write_file("tunnels.json", other_config())
+    path = each("tunnels.json", "/here/../here/tunnels.json")
+    expect run_command("run {path}") == CommandResult {
+      exit_code: 2,
+      stderr: "tunnel-keeper: a keeper is already running {path}\n",
+    }
+
+    expect Network.launches().size == 2 and way(db) == "east > inner > db.internal"
+  })
+}
+
+test "a keeper starts beside another file's, and after its own has ended" {
+  with_keeper(first => {
+    write_file("other.json", other_config())
+    other = start_command("run other.json")
+    first.signal(each(:term, :kill))
+    wait(5s)
+    again = start_command("run tunnels.json")
+    wait(2s)
+    expect way(7100) == "west > cache.internal" and way(web) == "east > web.internal"
+    expect other.stderr() == "" and again.stderr() == ""
+  })
+}
+
+test "a keeper that can't have its socket says so, and keeps the tunnels all the same" {
+  with_config(() => {
+    write_file("/tmp/tunnel-keeper-0", "not a folder")
+    keeper = start_command("run tunnels.json")
+    wait(2s)
+    expect keeper.stderr().starts_with("tunnel-keeper: this keeper can't be reloaded: ")
+    expect way(db) == "east > inner > db.internal"
+  })
+}
+
 test "only the hop that broke is restarted, and the destination comes back on the same port" {
   with_keeper(keeper => {
     bystander = net.connect("127.0.0.1", web)

@@ -4,6 +4,7 @@ import io
 import queue
 import system
 import tasks
+import ./control { Desk }
 import ./helpers { Helpers }
 import ./hop { Order }
 import ./keeper { Keeper, Run, Test, Work }
@@ -35,7 +36,7 @@ type Runner {
 
 // Keeps the plan's routes alive until the task is canceled or `notify` returns false, and then
 // stops every helper. `listeners` has a local port for each destination, or is empty to serve none.
-pub fn run(layout: Plan, take listeners: List<Listener>, notify: fn(Notice) -> Bool) {
+pub fn run(layout: Plan, take listeners: List<Listener>, desk: Desk?, notify: fn(Notice) -> Bool) {
   var runner = Runner {
     keeper: Keeper.new(layout),
     helpers: Helpers.new(),
@@ -52,7 +53,9 @@ pub fn run(layout: Plan, take listeners: List<Listener>, notify: fn(Notice) -> B
     runner.ports.take_up(layout, listeners)
     tasks.cancel_when(
       () => runner.keep(notify),
-      () => { _ = tasks.all(probers.serve, ports.serve) },
+      () => {
+        _ = tasks.all(probers.serve, ports.serve, () => if desk is some(open) { open.serve() })
+      },
     )
   }
 }

@@ -14,7 +14,7 @@ const ports_to_try = 3
 pub fn run(layout: Plan) -> Survey {
   chains = layout.with_each_chain_alone()
   var survey = Survey { layout: chains, results: chains.destinations.map(_ => none) }
-  runner.run(chains, [], notice => {
+  runner.run(chains, [], none, notice => {
     survey.note(notice)
     survey.results.any(outcome => outcome is none)
   })
