@@ -7,6 +7,8 @@ pub type Kind = added | changed | removed
 
 pub data Change is Json { name: Text, kind: Kind }
 
+pub fn Change.line(self) -> Text { "{@name}: {@kind.name}" }
+
 // Whether the hop's host, and every host before it, has the same settings.
 pub fn is_same_hop(id: HopId, before: Plan, after: Plan) -> Bool {
   after.hops[id].path.all(name => before.hosts.get(name) == after.hosts.get(name))

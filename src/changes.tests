@@ -8,7 +8,7 @@ fn after_edit(change: fn(edit Config)) -> List<Text> {
   var settings = sample()
   change(edit settings)
   before = Plan.new(sample())
-  between(before, before.revised(settings)).map(each => "{each.name}: {each.kind.name}")
+  between(before, before.revised(settings)).map(each => each.line())
 }
 
 test "order, timing and hosts that no chain has don't change a destination" {
@@ -49,6 +49,6 @@ test "the changes are those that the two configs show, after any earlier edits" 
 
   var now = copy was
   for step in edits { step.apply(edit now) }
-  expect between(before, before.revised(now)).map(each => "{each.name}: {each.kind.name}")
+  expect between(before, before.revised(now)).map(each => each.line())
     == samples.differences(was, now)
 }

@@ -1,4 +1,4 @@
-// How the keeper of a config file is found by another run of the program.
+// How the keeper of a config file is found, and asked to reload, by another run of the program.
 //
 // Each keeper has a socket in its user's private folder, named after the file's real path, so that
 // it's still found once an editor has replaced the file. A path that doesn't lead to that name,
@@ -13,6 +13,11 @@ import streams
 import system
 import tasks
 import unix
+import ./config
+import ./reloads { Answer }
+
+// How long `reload` waits for its keeper.
+pub const time_to_answer = 10s
 
 // How long a keeper has to say that a file is its own. One that's suspended delays others this
 // much.
@@ -23,7 +28,7 @@ const name_bytes = 16
 
 data FileId { device: Int, inode: Int }
 
-type Request = is_running(FileId)
+type Request = is_running(FileId) | reload(source: List<u8>)
 
 Request is Json
 
@@ -78,7 +83,28 @@ fn Desk.answer(self, caller: net.Conn) {
   if not is_own_user(caller) { return }
   match receive<Request>(caller) else return {
     :is_running(wanted) => send(caller, id_of(@file) == wanted)
+    :reload(source) => {
+      settings = config.parse(source) catch e { return send(caller, Answer.refused(e.message)) }
+
+      // A caller that has hung up has told the user that there was no answer.
+      if Net.peek(caller) is not :quiet { return }
+      send(caller, reloads.ask(settings) else return)
+    }
   }
+}
+
+pub type NoAnswer = no_keeper | too_slow
+
+// Has the keeper that's running this file take up `source`, which was read from it.
+pub fn reload(file: Path, source: [u8]) -> Answer {
+  deadline = Clock.monotonic() + time_to_answer
+  answer = tasks.limit_waits(time_to_answer, () => {
+    keeper = try (call(socket_of(file)) else call(try ask_around(file)))
+    exchange<Answer>(keeper, :reload(source))
+  })
+
+  // A keeper that hangs up without an answer is on its way out.
+  answer else fail if Clock.monotonic() < deadline { NoAnswer.no_keeper } else { NoAnswer.too_slow }
 }
 
 // Returns the socket of a keeper which says that this is its file.
@@ -86,16 +112,19 @@ fn ask_around(file: Path) -> Path? {
   request = Request.is_running(try id_of(file))
   names = io.list_names(folder()) catch _ { return none }
   answers = tasks.limit_waits(time_to_speak_up, () => {
-    tasks.map(names, name => exchange<Bool>("{folder()}/{name}", request))
+    tasks.map(names, name => exchange<Bool>(try call("{folder()}/{name}"), request))
   })
 
   "{folder()}/{names[try answers.find(true)]}"
 }
 
-// Returns none if no keeper of this user's is there, or it doesn't answer.
-fn exchange<T: Json + Owned>(socket: Path, request: Request) -> T? {
+// Returns none if no keeper of this user's is there.
+fn call(socket: Path) -> net.Conn? {
   keeper = net.connect_at(socket) catch _ { return none }
-  if not is_own_user(keeper) { return none }
+  if is_own_user(keeper) { keeper } else { none }
+}
+
+fn exchange<T: Json + Owned>(keeper: net.Conn, request: Request) -> T? {
   send(keeper, request) catch _ { return none }
   receive<T>(keeper)
 }

@@ -1,5 +1,6 @@
 // tunnel-keeper run CONFIG
 // tunnel-keeper check CONFIG
+// tunnel-keeper reload CONFIG
 import cli
 import io
 import sockets
@@ -18,8 +19,9 @@ import ./survey
 
 // Keeps forwarded ports alive through chains of intermediate hosts.
 type Command =
-  | run(config: cli.File)    // keep every destination's port alive until interrupted
-  | check(config: cli.File)  // test every chain once, and say where each is broken
+  | run(config: cli.File)     // keep every destination's port alive until interrupted
+  | check(config: cli.File)   // test every chain once, and say where each is broken
+  | reload(config: cli.File)  // have the keeper that's running this file take up its edits
 
 Command is cli.Cli
 
@@ -29,6 +31,7 @@ claim never uses helpers.Helpers.stop except [runner.Runner.carry_out]
 claim never uses runner.Runner.carry_out except [runner.Runner.advance]
 
 const exit_chain_failed: u8 = 1
+const exit_no_keeper: u8 = 1
 const exit_cannot_start: u8 = 2
 const exit_output_lost: u8 = 3
 
@@ -64,8 +67,8 @@ fn keep_alive(layout: Plan, file: cli.File) -> u8 {
 }
 
 fn run_and_log(layout: Plan, take listeners: List<ports.Listener>, desk: Desk?) -> u8 {
-  runner.run(layout, listeners, desk, notice => {
-    Output.add("{time.format_ms(Clock.now())} {messages.describe(notice, layout)}")
+  runner.run(layout, listeners, desk, (notice, current) => {
+    Output.add("{time.format_ms(Clock.now())} {messages.describe(notice, current)}")
     true
   }) catch e {
     return report_error(exit_cannot_start, e.message)
@@ -85,10 +88,32 @@ fn check_chains(layout: Plan) -> u8 {
   if found.all_work() { 0 } else { exit_chain_failed }
 }
 
+fn reload(file: cli.File, source: [u8]) -> u8 {
+  answer = control.reload(file.path(), source) catch e {
+    return report_error(exit_no_keeper, match e {
+      :no_keeper => "no keeper is running {file.text()}"
+      :too_slow =>
+        "the keeper that's running {file.text()} hasn't answered in {control.time_to_answer}"
+    })
+  }
+
+  differences = match answer {
+    :reloaded(listed) => listed
+    :refused(message) => return report_error(exit_cannot_start, message)
+  }
+
+  lines = differences.map(change => "{change.line()}\n").join("")
+  io.write_stdout("{lines}{messages.reloaded}\n") catch e {
+    return report_error(exit_output_lost, "output was lost: {e}")
+  }
+
+  0
+}
+
 fn main() -> u8 {
   command = cli.read<Command>("tunnel-keeper") catch e { return cli.report(e) }
   file = match command {
-    :run(named) | :check(named) => named
+    :run(named) | :check(named) | :reload(named) => named
   }
 
   source = io.read(file.path()) catch e { return report_error(exit_cannot_start, "{e}") }
@@ -101,6 +126,7 @@ fn main() -> u8 {
     match command {
       :run(_) => keep_alive(Plan.new(settings), file)
       :check(_) => check_chains(Plan.new(settings))
+      :reload(_) => reload(file, source)
     }
   })
 

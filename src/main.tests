@@ -6,16 +6,19 @@ import tasks
 import server/scenarios {
   CommandResult, HostProcess, becomes_true, run_command, start_command, wait, write_file,
 }
+import ./config { Config }
 import ./fake_network { FakeNetwork, Health, Network, read_line }
-import ./samples { sample_config }
+import ./samples { Edit, sample_config }
 
 with scenarios, Network = FakeNetwork.new()
 
 const db: net.Port = 7000
 const web: net.Port = 7001
 
+fn usual_config() -> Config { sample_config(["db: east inner | west inner", "web: east"]) }
+
 fn with_config(scene: fn()) {
-  source = json.encode(sample_config(["db: east inner | west inner", "web: east"]))
+  source = json.encode(usual_config())
   scenarios.run(
     () => with Exec = fake_network.InputAsExtraFd {} { main() },
     autostart: false,
@@ -607,5 +610,159 @@ test "an interrupted check prints what it has" {
     expect checking.wait_for_exit(5s) == 130
     expect checking.stdout().lines().map(line => "{line.cut_last(':').1 else ""}")
       == [" works", " not tested", " works"]
+  })
+}
+
+fn reload_to(settings: Config) -> CommandResult {
+  write_file("tunnels.json", json.encode(settings))
+  run_command("reload tunnels.json")
+}
+
+fn edited(edits: [Edit]) -> Config {
+  var settings = usual_config()
+  for step in edits { step.apply(edit settings) }
+  settings
+}
+
+fn printing(lines: [Text]) -> CommandResult {
+  CommandResult { stdout: lines.map(line => "{line}\n").join("") + "reloaded\n" }
+}
+
+fn open_client(local_port: net.Port) -> net.Conn {
+  client = net.connect("127.0.0.1", local_port)
+  expect read_line(client) is not none
+  client
+}
+
+fn goes_on(client: net.Conn) -> Bool {
+  Net.write(client, "more\n") is :sent and read_line(client) == "more"
+}
+
+fn is_reset(client: net.Conn) -> Bool {
+  var bytes = List<u8>()
+  tasks.limit_waits(100ms, () => Net.read(client, edit bytes, 1)) is :malformed
+}
+
+// The lines that the keeper has printed since it had printed `earlier`, without the times.
+fn news(keeper: HostProcess, earlier: Str) -> List<Text> {
+  keeper.stdout()[earlier.size..].lines().filter_map(line => "{try line.cut(' ').1}")
+}
+
+test "a reload that adds a destination and swaps another's chains disturbs nothing" {
+  with_keeper(keeper => {
+    (clients, earlier) = ([open_client(db), open_client(web)], copy keeper.stdout())
+    settings = edited([:set_chains(:cache, :far), :set_chains(:db, :west_east)])
+    write_file("tunnels.json", json.encode(settings))
+    wait(1m)
+    expect keeper.stdout() == earlier  // Editing alone changes nothing.
+
+    expect reload_to(settings) == printing(["cache: added", "db: changed"])
+    expect way(7002) == "east > inner > cache.internal"
+    expect reload_to(settings) == printing([])
+    wait(1m)
+    expect clients.all(goes_on) and way(db) == "east > inner > db.internal"
+    expect Network.launches() == ["east", "east > inner"]
+    expect news(keeper, earlier) == [
+      "cache: added",
+      "db: changed",
+      "reloaded",
+      "cache on port 7002: trying east > inner > cache.internal:80",
+      "cache on port 7002: using east > inner > cache.internal:80",
+      "reloaded",
+    ]
+  })
+}
+
+test "a reload that changes a host replaces its hop alone" {
+  with_keeper(keeper => {
+    (to_db, to_web, earlier) = (open_client(db), open_client(web), copy keeper.stdout())
+    expect reload_to(edited([:toggle_user(:inner)])) == printing(["db: changed"])
+    expect is_reset(to_db) and way(db) == "east > inner > db.internal" and goes_on(to_web)
+    wait(1m)
+    expect Network.launches() == ["east", "east > inner", "east > inner"] and Network.rivals() == []
+    expect news(keeper, earlier) == [
+      "db: changed",
+      "reloaded",
+      "db on port 7000: no route",
+      "db on port 7000: trying east > inner > db.internal:80",
+      "hop east > inner: closed",
+      "hop east > inner: up",
+      "db on port 7000: using east > inner > db.internal:80",
+    ]
+  })
+}
+
+test "a reload that renames a destination and swaps the ports keeps every hop and port" {
+  with_keeper(keeper => {
+    (to_db, to_web) = (open_client(db), open_client(web))
+    var settings = edited([:move_to(:web, 7000)])
+    settings.destinations["pg"] = settings.destinations.swap_remove("db") else panic("it's there")
+    reloaded = tasks.cancel_when(
+      () => reload_to(settings),
+      () => while tasks.sleep(1ms) is :woke {
+        expect fake_network.is_held(db) and fake_network.is_held(web)
+      },
+    )
+
+    expect reloaded == printing(["db: removed", "pg: added", "web: changed"])
+    expect is_reset(to_db) and goes_on(to_web)
+    expect way(7000) == "east > web.internal" and way(7001) == "east > inner > db.internal"
+    expect said(keeper, "web on port 7000") == ["using east > web.internal:80"]
+    expect Network.launches() == ["east", "east > inner"]
+  })
+}
+
+test "a reload with a port that's taken is refused whole, and a later one closes what's dropped" {
+  with_keeper(keeper => {
+    (to_db, to_web, earlier) = (open_client(db), open_client(web), copy keeper.stdout())
+    _stranger = net.listen("127.0.0.1", 7002)
+    expect reload_to(edited([:set_chains(:cache, :near), :remove(:db), :move_to(:web, 7003)]))
+      == CommandResult {
+        exit_code: 2,
+        stderr: "tunnel-keeper: cache: can't listen on port 7002: the address is already in use\n",
+      }
+
+    expect goes_on(to_db) and goes_on(to_web) and way(db) == "east > inner > db.internal"
+    expect keeper.stdout() == earlier and not fake_network.is_held(7003)
+
+    expect reload_to(edited([:remove(:db)])) == printing(["db: removed"])
+    expect net.connect("127.0.0.1", db) fails _
+    wait(1s)
+    expect is_reset(to_db) and goes_on(to_web) and fake_network.running() == Set.of(["east"])
+
+    keeper.signal(:kill)
+    expect reload_to(usual_config()) == CommandResult {
+      exit_code: 1,
+      stderr: "tunnel-keeper: no keeper is running tunnels.json\n",
+    }
+  })
+}
+
+test "reload refuses a bad config as run does, with or without a keeper" {
+  (has_keeper, source) = (each(true, false), json.encode(usual_config()))
+  (path, broken, mistake) = each(
+    ("tunnels.json", source.replace(`["east"]`, `["north"]`), "among"),
+    ("tunnels.json", source.replace("7001", "7000"), "both have local port 7000"),
+    ("missing.json", source, "missing.json"),
+  )
+
+  with_config(() => {
+    keeper = if has_keeper { start_command("run tunnels.json") } else { none }
+    wait(2s)
+    earlier = keeper.map(running => running.stdout())
+    write_file("tunnels.json", broken)
+    refused = run_command("reload {path}")
+    expect refused == run_command("run {path}")
+    expect refused.exit_code == 2 and refused.stdout == "" and refused.stderr.contains(mistake)
+    expect keeper.map(running => running.stdout()) == earlier
+  })
+}
+
+test "a file that no keeper is running reloads no other's" {
+  with_keeper(keeper => {
+    write_file("other.json", other_config())
+    expect run_command("reload other.json")
+      == CommandResult { exit_code: 1, stderr: "tunnel-keeper: no keeper is running other.json\n" }
+    expect not keeper.stdout().contains("reloaded")
   })
 }

@@ -2,6 +2,9 @@
 import ./plan { Plan }
 import ./runner { Notice }
 
+// The last line about a reload.
+pub const reloaded = "reloaded"
+
 pub fn describe(notice: Notice, layout: Plan) -> Text {
   match notice {
     :hop_up(hop) => "hop {layout.hops[hop].label()}: up"
@@ -16,6 +19,8 @@ pub fn describe(notice: Notice, layout: Plan) -> Text {
     :routed(destination, chain) =>
       "{subject(destination, layout)}: using {layout.chain_label(destination, chain)}"
     :route_lost(destination) => "{subject(destination, layout)}: no route"
+    :changed(change) => change.line()
+    :reloaded => reloaded
   }
 }
 

@@ -4,13 +4,16 @@ import io
 import queue
 import system
 import tasks
+import ./changes { Change }
+import ./config { Config }
 import ./control { Desk }
 import ./helpers { Helpers }
 import ./hop { Order }
-import ./keeper { Keeper, Run, Test, Work }
+import ./keeper { Keeper, Run, Test, Verdict, Work }
 import ./plan { HopId, Plan }
 import ./ports { Listener, NewPorts, Ports }
 import ./probers { Finding, Findings, Jobs, Submitted }
+import ./reloads { Inbox, Reloads }
 import ./switchboard { Lines, Switchboard }
 
 // What the user may want to know. A chain is a position in its destination's list.
@@ -22,6 +25,8 @@ pub type Notice =
   | unreachable(destination: Size, chain: Size, retry_in: Duration)
   | routed(destination: Size, chain: Size)
   | route_lost(destination: Size)
+  | changed(Change)
+  | reloaded
 
 // The reason that's given for a hop whose helper didn't get its port.
 pub const no_port = "couldn't open its local port"
@@ -36,7 +41,13 @@ type Runner {
 
 // Keeps the plan's routes alive until the task is canceled or `notify` returns false, and then
 // stops every helper. `listeners` has a local port for each destination, or is empty to serve none.
-pub fn run(layout: Plan, take listeners: List<Listener>, desk: Desk?, notify: fn(Notice) -> Bool) {
+// Reloads come by the `desk`, so each notice is given with the plan that it's about.
+pub fn run(
+  layout: Plan,
+  take listeners: List<Listener>,
+  desk: Desk?,
+  notify: fn(Notice, Plan) -> Bool,
+) {
   var runner = Runner {
     keeper: Keeper.new(layout),
     helpers: Helpers.new(),
@@ -47,6 +58,7 @@ pub fn run(layout: Plan, take listeners: List<Listener>, desk: Desk?, notify: fn
   // The keeper asks for one job for each chain and launch, so the queues need no limit.
   with Switchboard = Lines.new(runner.keeper),
       NewPorts = queue.Queue<ports.NewPort>.new(system.no_limit),
+      Reloads = Inbox.new(),
       Jobs = queue.Queue<Submitted>.new(system.no_limit),
       Findings = queue.Queue<Finding>.new(system.no_limit) {
     listeners.append(runner.ports.open_doors(layout))
@@ -60,16 +72,18 @@ pub fn run(layout: Plan, take listeners: List<Listener>, desk: Desk?, notify: fn
   }
 }
 
-fn Runner.keep(edit self, notify: fn(Notice) -> Bool) {
+fn Runner.keep(edit self, notify: fn(Notice, Plan) -> Bool) {
   // It sleeps only until the keeper's next timer, as of the time that the keeper last acted on.
   claim before Runner.wait(_, timer) { last Keeper.next_timer returned timer }
   claim before Keeper.next_timer(_, now) { last Keeper.advance(_, now) returned _ }
 
   while not tasks.is_canceled() {
+    // This comes first, since a notice that was still to be given would be about the old plan.
+    @take_reload()
     now = Clock.monotonic()
     @take_events(now)
     @advance(now)
-    if not replace(edit @notices, []).all(notice => notify(notice)) { break }
+    if not replace(edit @notices, []).all(notice => notify(notice, @keeper.plan)) { break }
 
     // The timer is as of `now`, so one that fell due during the launches isn't missed.
     @wait(@keeper.next_timer(now))
@@ -78,16 +92,80 @@ fn Runner.keep(edit self, notify: fn(Notice) -> Bool) {
   @helpers.stop_all()
 }
 
-// Waits for a helper, a probe or the timer, whichever is first.
+// Waits for a helper, a probe, a reload or the timer, whichever is first.
 fn Runner.wait(edit self, timer: MonotonicTime?) {
   pause = if timer is some(time) { time - Clock.monotonic() } else { forever }
-  _ = tasks.race(() => @helpers.wait(), () => probers.wait(), () => tasks.sleep(pause))
+  _ = tasks.race(
+    () => @helpers.wait(),
+    () => probers.wait(),
+    () => reloads.wait(),
+    () => tasks.sleep(pause),
+  )
+}
+
+fn Runner.take_reload(edit self) {
+  asked = Reloads.next() else return
+  differences = @reload(asked.settings) catch e {
+    return Reloads.settle(asked.number, :refused(e.message))
+  }
+
+  Reloads.settle(asked.number, :reloaded(differences))
+}
+
+// It never waits, so no other task sees a part of a reload.
+fn Runner.reload(edit self, settings: Config) -> List<Change> {
+  // A reload that's refused changes no decision, route or port, and prints nothing.
+  claim if fails {
+    identical(@keeper, old @keeper)
+      and @notices == old @notices
+      and Switchboard.take_up never called
+      and Ports.take_up never called
+  }
+
+  next = @keeper.plan.revised(settings)
+  var opened = @ports.open_local(next)
+  opened.append(@ports.open_doors(next))
+
+  differences = changes.between(@keeper.plan, next)
+  for change in differences { @notices.push(:changed(change)) }
+  @notices.push(:reloaded)
+
+  routed_ports = @routed_ports()
+  @keeper.reload(next)
+  Switchboard.take_up(@keeper)
+  @ports.take_up(@keeper.plan, opened)
+  @announce_reloaded_routes(routed_ports)
+  differences
+}
+
+// The local port of each destination that has a route.
+fn Runner.routed_ports(self) -> Map<Text, Int> {
+  var found = Map<Text, Int>()
+  for at, destination in @keeper.plan.destinations {
+    if @announced[at] is not none { found[destination.name] = destination.local_port }
+  }
+
+  found
+}
+
+// What was last printed is out of date if the route has been lost, or is on another local port.
+fn Runner.announce_reloaded_routes(edit self, routed_ports: Map<Text, Int>) {
+  @announced = @keeper.routes.map(way => way.in_use)
+  for at, destination in @keeper.plan.destinations {
+    printed_port = routed_ports.get(destination.name) else continue
+    match @announced[at] {
+      none => @notices.push(:route_lost(at))
+      some(chain) => if destination.local_port != printed_port { @notices.push(:routed(at, chain)) }
+    }
+  }
 }
 
 fn Runner.take_events(edit self, now: MonotonicTime) {
   // The keeper hears of a test, a start or an exit just as it was reported.
   claim before Keeper.tested(_, done, verdict) {
-    any probers.take_findings returned findings { findings.has(:tested(done, verdict)) }
+    any Keeper.placed(_, reported) returned some(done) {
+      any probers.take_findings returned findings { findings.has(:tested(reported, verdict)) }
+    }
   }
 
   claim before Keeper.answered(_, run) {
@@ -111,15 +189,19 @@ fn Runner.take_events(edit self, now: MonotonicTime) {
       :lost_port(run) => {
         if @keeper.went_silent(run, now) { @note_failure(run.hop, "lost its local port") }
       }
-      :tested(done, verdict) => match @keeper.tested(done, verdict, now) {
-        :broken(run) => @note_failure(run.hop, "stopped answering")
-        :unreachable => {
-          delay = @keeper.routes[done.destination].delay(done.chain)
-          @notices.push(:unreachable(done.destination, done.chain, delay))
-        }
-        :passed | :undecided => {}
-      }
+      :tested(reported, verdict) => @note_test(@keeper.placed(reported) else continue, verdict, now)
     }
+  }
+}
+
+fn Runner.note_test(edit self, done: Test, verdict: Verdict, now: MonotonicTime) {
+  match @keeper.tested(done, verdict, now) {
+    :broken(run) => @note_failure(run.hop, "stopped answering")
+    :unreachable => {
+      delay = @keeper.routes[done.destination].delay(done.chain)
+      @notices.push(:unreachable(done.destination, done.chain, delay))
+    }
+    :passed | :undecided => {}
   }
 }
 
@@ -135,16 +217,17 @@ fn Runner.advance(edit self, now: MonotonicTime) {
   claim before Runner.carry_out(_, work) { last Keeper.advance returned work }
   claim Keeper.advance.calls.size == 1 and Runner.carry_out.calls.size == 1
 
-  was_live = @keeper.hops.map(state => state.phase.is_live)
+  // A hop that's stopped after a failure has had its notice.
+  was_sound = @keeper.hops.map(state => state.phase.is_live or state.phase is :outdated)
   work = @keeper.advance(now)
 
   // Connections go to a new route before the old one's helpers are stopped.
   @publish_routes()
   for (destination, chain) in work.opened { @notices.push(:trying(destination, chain)) }
-  @carry_out(work, was_live, now)
+  @carry_out(work, was_sound, now)
 }
 
-fn Runner.carry_out(edit self, work: Work, was_live: [Bool], now: MonotonicTime) {
+fn Runner.carry_out(edit self, work: Work, was_sound: [Bool], now: MonotonicTime) {
   // A helper is launched or stopped only on the keeper's order, and no order or test is left out.
   claim before Helpers.launch(_, run) { work.orders.get(run.hop) is some(some(:launch)) }
   claim before Helpers.stop(_, hop) { work.orders.get(hop) is some(some(:stop)) }
@@ -157,7 +240,7 @@ fn Runner.carry_out(edit self, work: Work, was_live: [Bool], now: MonotonicTime)
       :launch => @launch(hop, now)
       :stop => {
         @helpers.stop(hop)
-        if was_live[hop] { @notices.push(:hop_closed(hop)) }
+        if was_sound[hop] { @notices.push(:hop_closed(hop)) }
       }
     }
   }

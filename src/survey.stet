@@ -14,7 +14,7 @@ const ports_to_try = 3
 pub fn run(layout: Plan) -> Survey {
   chains = layout.with_each_chain_alone()
   var survey = Survey { layout: chains, results: chains.destinations.map(_ => none) }
-  runner.run(chains, [], none, notice => {
+  runner.run(chains, [], none, (notice, _) => {
     survey.note(notice)
     survey.results.any(outcome => outcome is none)
   })
@@ -37,7 +37,7 @@ fn Survey.note(edit self, notice: Notice) {
         if @layout.destinations[at].chains[0].has(hop) { @settle(at, :broken(hop, reason)) }
       }
     }
-    :hop_up(_) | :hop_closed(_) | :trying(_, _) | :route_lost(_) => {}
+    :hop_up(_) | :hop_closed(_) | :trying(_, _) | :route_lost(_) | :changed(_) | :reloaded => {}
   }
 }
 
