@@ -49,6 +49,12 @@ with keeper(config) as process:
     assert all(echoes(client) for n, client in enumerate(clients) if n % INNER_HOSTS != 0)
     assert len(launches()) == 2 + INNER_HOSTS
 
+    # A reload moves every destination to its neighbor's port, and cuts nothing.
+    for n in range(DESTINATIONS):
+        config["destinations"][f"d{n}"]["local_port"] = ports[n - 1]
+    assert reload(config) == [f"{name}: changed" for name in sorted(config["destinations"])]
+    assert all(echoes(client) for n, client in enumerate(clients) if n % INNER_HOSTS != 0)
+
     # A client may stop reading for longer than a write's usual limit of 30 s.
     bulk = connect(ports[0])
     threading.Thread(target=send_blocks, args=[bulk], daemon=True).start()

@@ -115,6 +115,27 @@ def check(config):
     return checked.returncode, checked.stdout.decode().splitlines()
 
 
+def save(config, path="tunnels.json"):
+    """Replaces the file, as an editor does."""
+    with open("draft", "w") as file:
+        json.dump(config, file)
+    os.replace("draft", path)
+
+
+def command(*words, **options):
+    """Runs the program to its end, and returns its exit code, its lines and its standard error."""
+    ended = subprocess.run([os.environ["PROGRAM"], *words], capture_output=True, timeout=60, **options)
+    return ended.returncode, ended.stdout.decode().splitlines(), ended.stderr.decode(errors="replace")
+
+
+def reload(config):
+    """Returns the lines of a reload that has to succeed, without the last."""
+    save(config)
+    code, lines, error = command("reload", "tunnels.json")
+    assert (code, lines[-1:], error) == (0, ["reloaded"], ""), (code, lines, error)
+    return lines[:-1]
+
+
 @contextlib.contextmanager
 def keeper(config, wrapper=()):
     prepare(config)
