@@ -121,13 +121,12 @@ fn main() -> u8 {
     return report_error(exit_cannot_start, "{file.text()}: {e.message}")
   }
 
+  if command is :reload(_) { return reload(file, source) }
+
   // A signal cancels the work, which then needs long enough to stop its helpers.
   (exit_code, received) = sockets.until_signal([:int, :term, :hup], helpers.grace * 3, () => {
-    match command {
-      :run(_) => keep_alive(Plan.new(settings), file)
-      :check(_) => check_chains(Plan.new(settings))
-      :reload(_) => reload(file, source)
-    }
+    layout = Plan.new(settings)
+    if command is :run(_) { keep_alive(layout, file) } else { check_chains(layout) }
   })
 
   if received is some(signal) { Signals.exit_with_signal(signal) }

@@ -85,7 +85,13 @@ with running_on(PORTS[0], "first.json") as first:
     assert (code, lines) == (1, []) and "hasn't answered in 10s" in error
     assert 10 <= time.monotonic() - began < 20
 
-    # The reload that gave up isn't taken up afterward.
+    # One that's interrupted doesn't say that there's no keeper.
+    asking = subprocess.Popen([os.environ["PROGRAM"], "reload", "first.json"], stderr=subprocess.PIPE)
+    time.sleep(0.5)
+    asking.terminate()
+    assert asking.communicate(timeout=10)[1] == b"" and asking.returncode == -signal.SIGTERM
+
+    # Neither of those is taken up afterward.
     first.send_signal(signal.SIGCONT)
     assert echoes(connect(PORTS[0]))
     assert command("reload", "first.json") == (0, ["db: changed", "reloaded"], "")
