@@ -80,6 +80,11 @@ pub fn Desk.serve(self) {
 }
 
 fn Desk.answer(self, caller: net.Conn) {
+  // Only the keeper's own user gets a reload, and only of a config that was found good.
+  claim before reloads.ask(settings) {
+    is_own_user(caller) returned true and config.parse returned settings
+  }
+
   if not is_own_user(caller) { return }
   match receive<Request>(caller) else return {
     :is_running(wanted) => send(caller, id_of(@file) == wanted)
@@ -131,6 +136,10 @@ fn exchange<T: Json + Owned>(keeper: net.Conn, request: Request) -> T? {
 
 // Both ends check this, since the folder doesn't keep root out, and another user may have made it.
 fn is_own_user(other_end: net.Conn) -> Bool {
+  claim if result {
+    any Sockets.peer_credentials returned :known(peer) { Process.user returned peer.user }
+  }
+
   Sockets.peer_credentials(other_end) is :known(peer) and peer.user == Process.user()
 }
 

@@ -10,10 +10,12 @@ import time
 import ./config
 import ./control { Desk }
 import ./helpers
+import ./keeper
 import ./messages
 import ./output { Backlog, Output }
 import ./plan { Plan }
 import ./ports
+import ./reloads
 import ./runner
 import ./survey
 
@@ -29,6 +31,10 @@ Command is cli.Cli
 claim never uses helpers.Helpers.launch except [runner.Runner.carry_out]
 claim never uses helpers.Helpers.stop except [runner.Runner.carry_out]
 claim never uses runner.Runner.carry_out except [runner.Runner.advance]
+
+// Nothing gets round the checks that a reload has to pass.
+claim never uses reloads.ask except [control.Desk.answer]
+claim never uses keeper.Keeper.reload except [runner.Runner.reload]
 
 const exit_chain_failed: u8 = 1
 const exit_no_keeper: u8 = 1

@@ -212,6 +212,11 @@ pub fn Plan.with_each_chain_alone(self) -> Plan {
 }
 
 pub fn Plan.position_of(self, name: Str) -> Size? {
+  claim match result {
+    some(at) => at < @destinations.size and @destinations[at].name == name
+    none => every destination in @destinations { destination.name != name }
+  }
+
   @destinations.find_where(destination => destination.name == name)
 }
 
