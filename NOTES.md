@@ -56,17 +56,11 @@ None.
 - If nobody reads the output, the tunnels carry on, and the newest 100,000 lines are kept.
 - The config is read at the start, and at each `reload`. Unknown names in it are refused, and so is a
   chain that names a host twice or repeats another of the same destination.
-- A reload matches destinations by name. One has changed if its own settings have, or those of a host
-  in any of its chains. It then starts over, unless it keeps its `address`, its `port` and the chain in
-  use, with none of that chain's hosts changed. So a changed one that has no route always starts over.
-- Starting over resets a destination's open connections. Those that wait for a route are only reset if
-  it's removed or gets a new `address` or `port`. They stay with it, even if its local port doesn't.
-- A local port that's in both configs is never closed, even if it passes to another destination.
-- A hop has changed if its host or any before it has. It's closed, and its replacement starts once the
-  old process is gone, with no delay carried over. Any other hop keeps its process and its delay.
-- New `timing` applies to each wait that begins after the reload.
+- A changed destination that has no route always starts over, even if only its `local_port` changed.
+- A connection that's waiting for a route stays with its destination, even if its port doesn't.
 - A setting that's written out differs from one that's left out, so `"port": 22` changes a host.
 - A destination that keeps its route on a new local port has that route printed again.
 - A keeper's file is the one that its path led to at the start, or whichever it leads to now. A second
   `run` of that file by the same user exits with 2.
+- A hop whose host was taken out of the config has no delay if it's put back.
 - A reload that gave up waiting isn't taken up later, unless the keeper had already begun on it.

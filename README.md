@@ -2,7 +2,8 @@
 
 Keeps forwarded ports alive through chains of intermediate hosts. It launches shared hops once, tests
 each chain from end to end, and when a test fails it probes inward and repairs only the hop that
-broke. If a chain stays broken it moves to another. A destination's local port never changes.
+broke. If a chain stays broken it moves to another. A destination keeps its local port throughout,
+and a reload takes up your edits without cutting the other tunnels.
 
 ## Running it
 
@@ -25,6 +26,7 @@ Build it with `stet release -o out/tunnel-keeper`. List your hosts and destinati
 
     out/tunnel-keeper check tunnels.json    # tests every chain once, and says where each is broken
     out/tunnel-keeper run tunnels.json      # keeps 127.0.0.1:15432 and :18080 alive until Ctrl-C
+    out/tunnel-keeper reload tunnels.json   # has that keeper take up your edits
 
 `run` prints each change, after the time. Here east goes down and db moves:
 
@@ -34,8 +36,49 @@ Build it with `stet release -o out/tunnel-keeper`. List your hosts and destinati
     db on port 15432: trying west > inner > db.internal:5432
     db on port 15432: using west > inner > db.internal:5432
 
-The exit code is 1 if `check` found a chain that doesn't work, 2 for a bad config or a local port
-that's taken, and 3 if the output couldn't be written.
+The exit code is 1 if `check` found a chain that doesn't work or `reload` got no answer from a keeper,
+2 for a bad config, a local port that's taken or a second `run` of one file, and 3 if the output
+couldn't be written.
+
+## Reloading
+
+Editing the file changes nothing until you run `reload`. It prints each destination that differs, and
+so does the keeper:
+
+    cache: added
+    db: changed
+    reloaded
+
+By then the new ports are open and the dropped ones closed, but new routes may still be on their way.
+A bad config, or a new local port that's taken, is refused and changes nothing. `reload` waits 10 s for
+the keeper to answer.
+
+Destinations are matched by name. One has changed if its own settings have, or those of a host in any
+of its chains.
+
+| The destination | Its route and open connections | Those waiting for a route |
+|-|-|-|
+| Is unchanged | Carry on | Keep waiting |
+| Has changed, but not its `address`, its `port` or the chain in use and that chain's hosts | Carry on | Keep waiting |
+| Has a new `address` or `port`, or is removed | Are lost | Are reset |
+| Has any other change | Are lost | Keep waiting |
+
+A connection that's lost is reset, and a destination that loses its route starts from its first chain.
+The chain in use may move to any position, and a new `local_port` cuts nothing. A local port that's in
+both configs stays open, even if it passes to another destination.
+
+A hop keeps its process and its delay if it's still needed, and its host and those before it have the
+same names and settings. A changed one is closed, and its replacement starts once the old process is
+gone. New `timing` applies to each wait that begins after the reload.
+
+`reload` takes any path to the file, even after an editor has replaced it. It finds the keeper by a
+socket in `/tmp/tunnel-keeper-UID`, a private folder that's left there, so it only finds your own.
+
+- If that folder can't be used, as when /tmp is read-only or another user has made it, `run` says so
+  and carries on. That keeper can't be reloaded, and only its ports keep out a second `run`.
+- Some paths don't resolve to the one that the keeper started with, such as a hard link, or a symbolic
+  link that has been replaced since. A keeper has a second to say that such a file is its own, so one
+  that's suspended isn't found that way. It also delays the start of another keeper by that second.
 
 ## Helpers
 
@@ -122,23 +165,26 @@ These are proved of the keeper's decisions, for any config and any order of even
 
 - Each destination's chains lead through the hosts that its config lists, each with its own settings.
   Chains that begin with the same hosts never get separate hops for them. A hop isn't launched again
-  until its last process has been reported gone.
+  until its last process has been reported gone, even if a reload has changed it.
 - While a chain that a destination needs is up as far as some hop, that hop isn't stopped. A failure
   is held only against the hop that was reported, an unreachable destination against none, and
   neither makes a destination give up a chain.
-- A hop is stopped only if it was found broken, the hop before it is down, or no destination needs
-  it. In each of those cases it's told to stop.
+- A hop is stopped only if it was found broken, a reload changed it, the hop before it is down, or no
+  destination needs it. In each of those cases it's told to stop.
 - A destination starts with no route, and only gets the chain whose test has just passed. A pass
   counts only if it went through every hop of that chain, and none of them has gone down since. The
-  route is lost when one of those hops is down or its test finds the destination unreachable, and
-  not otherwise. A destination that has a route is never called unreachable.
+  route is lost when one of those hops is down, its test finds the destination unreachable or a reload
+  makes it start over, and not otherwise. A destination that has a route is never called unreachable.
 - A hop that has failed waits twice as long as last time, up to `max_delay`, or `first_delay` if it
-  had stayed up. Nothing cuts that wait short. Then it's launched again, if it's needed and the hop
-  before it is up.
+  had stayed up. Only a reload that changes the hop cuts that wait short. Then it's launched again, if
+  it's needed and the hop before it is up.
 - A destination without a route opens one more chain after each `move_after`, until all are open.
-  Each open chain whose first hop is up is tested when it's due, and the end of a test sets a time
-  for the next.
+  Each open chain whose first hop is up is tested when it's due, and the end of a test that
+  counts sets a time for the next.
 - No launch, test or move falls due before the time at which the keeper asks to be woken.
+- A reload leaves an unchanged hop and an unchanged destination just as they were. A changed hop is no
+  longer up, and has no delay. A changed destination keeps its route, or starts over, just as the table
+  above says. A test that began before its destination was changed or removed decides nothing.
 
 These are proved of a chain's test, given what each connection through a helper reported:
 
@@ -157,8 +203,11 @@ These are proved of the event loop:
   the news that a helper is up.
 - A new helper is only reported up after a check of its port has passed, or found that the system
   doesn't show who holds it.
-- Whenever a destination's connections are switched, it's to the last hop of the chain in use, or to
-  nowhere if it has none.
+- Whenever a destination's connections are switched, other than by a reload, it's to the last hop of
+  the chain in use, or to nowhere if it has none.
+- A reload only reaches the loop from a caller whom the system names as the keeper's own user. One
+  that's refused leaves the keeper's decisions as they were, and neither the ports nor the connections
+  are told of it.
 
 ### Where the proofs stop
 
@@ -179,13 +228,17 @@ The rest is only tested:
   second process is also checked at each launch.
 - Keeping the local ports, relaying, resetting a connection whose hop has gone, and that the route
   that's printed is the one connections take.
+- Finding the keeper of a file, and the list of changes that `reload` prints. Also what a reload does to
+  the ports, the connections and the timing of waits, and that a refused one closes the ports it opened.
 - Reading the config, the `check` command, and all else that's printed.
 
 | Test | What it runs |
 |-|-|
-| src/main.tests | The whole program on a simulated network, through set and generated failures |
+| src/main.tests | The whole program on a simulated network, through set and generated failures and reloads |
 | test/repair.py | The built program, while its helpers are killed and frozen |
-| test/load.py | 1,000 destinations, and a large transfer to a slow reader |
+| test/reloads.py | The built program, while it's reloaded under open connections |
+| test/finding.py | `reload` and a second `run` by every kind of path, and beside a suspended keeper |
+| test/load.py | 1,000 destinations, a reload of them all, and a large transfer to a slow reader |
 | slow/destinations.py | 3,000 destinations behind the real ssh client. It's run by hand |
 | test/files.py | The built program with no open files to spare. It's skipped except on Linux |
 | test/crowds.py | The real ssh client, with more clients than the limit on open files allows |
@@ -203,17 +256,18 @@ The rest is only tested:
 
 The scripts need Python 3. Those with the real client are skipped without `ssh` or Python's
 cryptography package. They have a small SSH server of their own, so nothing is tested against a real
-sshd. The other tests use a stand-in for ssh.
+sshd. The other tests use a stand-in for ssh. A caller who's another user is only simulated.
 
 ## The source
 
 | Files in src/ | What they have |
 |-|-|
-| config, plan | The config file, and which hops are shared |
-| keeper, hop, route, delays | The decisions, with no processes or sockets |
+| config, plan, changes | The config file, which hops are shared, and what an edit has changed |
+| keeper, keeper_reload, hop, route, delays | The decisions, with no processes or sockets |
 | keeper_rules | The terms that the keeper's claims use |
 | probe, probers, socks, lag | Testing a chain and locating a break |
 | helpers, command, holders | The helper processes, and who holds their ports |
-| relay, switchboard | Carrying connections into the helpers |
+| ports, relay, switchboard | Holding the local ports, and carrying connections into the helpers |
+| control, reloads | Finding a running keeper, and passing a reload to its event loop |
 | runner | The event loop |
-| main, survey, messages, output | The two commands, and what they print |
+| main, survey, messages, output | The three commands, and what they print |
