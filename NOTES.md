@@ -1,10 +1,15 @@
 # Notes
 
 ## Open questions
-None.
+- Should a reload move a picked port to make way for a `local_port` that I write for another
+  destination? For now that port counts as taken, and the reload is refused, since moving it would send
+  the first destination's clients to the second, against rule 11. A new `run` takes the same file.
+- Should a destination get a new pick when a reload changes its `port`? For now it keeps the one it has,
+  as it would keep a written one.
 
 ## Rules that must always hold
-1. My destination keeps the same local port through every reconnection. Only my own reload moves it.
+1. My destination keeps the same local port through every reconnection, whether I wrote it or it was
+   picked. Only my own reload moves it.
 2. A working hop is never restarted because one beyond it failed.
 3. A shared hop runs as exactly one process, through any reload too.
 4. A hop closes only when no destination needs it, unless it or a hop before it broke, or was changed
@@ -23,6 +28,9 @@ None.
     limit. As under `ssh -J`, `CanonicalizeHostname yes` doesn't complete a later hop's name.
 11. A reload disturbs only what my edit changed, and a refused one disturbs nothing.
 12. Only the keeper's own user can reload it.
+13. A `local_port` that I write is never swapped for another. If it's taken, that's refused.
+14. No two destinations share a local port, and the port that's printed for a destination is the one
+    that reaches it.
 
 ## Other rules
 - A hop is a host together with the way to it. One host that's reached in two ways is two hops.
@@ -41,7 +49,11 @@ None.
 - A test passes if the destination accepts a TCP connection. Nothing is sent on it.
 - A connection that's open is reset when one of its hops breaks or closes, so that a part of an
   answer can't pass for the whole. It isn't resumed.
-- Local ports are on 127.0.0.1 only. If one is taken, nothing is launched.
+- Local ports are on 127.0.0.1 only. If a written one is taken, or none is free to pick, nothing is
+  launched.
+- A port that a reload takes from one destination is free to be picked for another in that reload.
+- A port that a helper has been given isn't picked, even if the helper hasn't opened it yet.
+- If the keeper runs out of open files while it picks, it says so, and doesn't try further ports.
 - If ssh refuses my ssh config, that launch fails with ssh's message. If it's slow to read it, that
   counts against the launch's `start_timeout`.
 - A helper that can't open its own port is a failed hop, and is retried with a newly picked port.
@@ -58,7 +70,8 @@ None.
   chain that names a host twice or repeats another of the same destination.
 - A changed destination that has no route always starts over, even if only its `local_port` changed.
 - A connection that's waiting for a route stays with its destination, even if its port doesn't.
-- A setting that's written out differs from one that's left out, so `"port": 22` changes a host.
+- A setting that's written out differs from one that's left out, so `"port": 22` changes a host, and
+  writing in the port that was picked changes a destination.
 - A destination that keeps its route on a new local port has that route printed again.
 - A keeper's file is the one that its path led to at the start, or whichever it leads to now. A second
   `run` of that file by the same user exits with 2.
