@@ -55,7 +55,12 @@ pub fn Host.probe_endpoint(self) -> Endpoint {
   @probe else Endpoint { address: "127.0.0.1", port: @endpoint().port }
 }
 
-pub data Destination { local_port: PortNumber, address: Address, port: PortNumber, chains: Chains }
+pub data Destination {
+  local_port: PortNumber? = none,  // Without one, the keeper picks it.
+  address: Address,
+  port: PortNumber,
+  chains: Chains,
+}
 
 pub fn Destination.endpoint(self) -> Endpoint { Endpoint { address: @address, port: @port } }
 
@@ -86,11 +91,14 @@ pub fn parse(source: [u8]) -> Config {
 
   var owners = Map<Int, Text>()
   for name, destination in config.destinations {
-    if owners.get(destination.local_port) is some(other) {
-      fail Mistake { message: "{other} and {name} both have local port {destination.local_port}" }
+    if destination.local_port is some(number) {
+      if owners.get(number) is some(other) {
+        fail Mistake { message: "{other} and {name} both have local port {number}" }
+      }
+
+      owners[number] = name
     }
 
-    owners[destination.local_port] = name
     if chain_problem(destination.chains, config.hosts) is some(problem) {
       fail Mistake { message: "{name} {problem}" }
     }

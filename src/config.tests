@@ -24,6 +24,12 @@ test "a config is read, with defaults for what it leaves out" {
   expect config.timing == Timing { test_every: 500ms }
 }
 
+test "any number of destinations may leave out their local ports, or give them as null" {
+  left_out = each("", `"local_port": null,`)
+  config = parse(valid.replace(`"local_port": 15432,`, left_out).replace("18080", "null"))
+  expect config.destinations.all((_, listed) => listed.local_port is none)
+}
+
 test "destinations that can't work are refused" {
   expect mistake("18080", "15432") == "db and web both have local port 15432"
   expect mistake(`[["east"]]`, `[["west"]]`) == "web goes through west, which isn't among the hosts"
@@ -38,7 +44,7 @@ test "destinations that can't work are refused" {
 }
 
 test "a bad value is refused, and its place is named" {
-  expect mistake("18080", each("0", "65536")).contains("local_port")
+  expect mistake("18080", each("0", "65536", `"auto"`)).contains("local_port")
   expect mistake("0.5", each("0", "-1", "1e300")).contains("test_every")
   expect mistake(`"test_every": 0.5`, `"first_delay": 31`).contains("above max_delay")
   expect mistake("test_every", "test_evry").contains("test_evry")

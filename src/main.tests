@@ -571,6 +571,44 @@ test "check tests the chains that stand by too, and can run beside a keeper" {
   })
 }
 
+// Each destination is a name, a `port` and any `local_port`, and is reached through east.
+fn config_of(listed: [(Str, config.PortNumber, config.PortNumber?)]) -> Config {
+  var settings = sample_config(["db: east"])
+  settings.destinations.clear()
+  for (name, number, local_port) in listed {
+    settings.destinations[name] = config.Destination {
+      local_port,
+      address: "{name}.internal",
+      port: number,
+      chains: [["east"]],
+    }
+  }
+
+  settings
+}
+
+test "check takes destinations that have no local port, and picks none" {
+  with_config(() => {
+    settings = config_of([("db", 5432, none), ("pg", 65_535, none), ("web", 8080, 15_432)])
+    write_file("tunnels.json", json.encode(settings))
+    checked = tasks.cancel_when(
+      () => run_command("check tunnels.json"),
+      () => while tasks.sleep(1ms) is :woke {
+        expect not fake_network.is_held(15_433) and not fake_network.is_held(10_000)
+      },
+    )
+
+    expect checked == CommandResult {
+      stdout: """
+        db: east > db.internal:5432: works
+        pg: east > pg.internal:65535: works
+        web: east > web.internal:8080: works
+
+        """,
+    }
+  })
+}
+
 test "check says where each chain is broken" {
   with_config(() => {
     for address in ["west", "web.internal"] { Network.set(address, :down) }
@@ -884,12 +922,16 @@ type Tenth = Int where 0 <= it <= 30
 type Event = reload(FewEdits, pause: Tenth) | change(Place, Health, Seconds)
 type Events = List<Event> where it.size <= 6
 
+fn written_port(listed: config.Destination) -> net.Port {
+  net.Port(listed.local_port else panic("no edit leaves it out"))
+}
+
 // Every new connection takes the route that was last printed for its port.
 fn check_printed_routes(keeper: HostProcess, settings: Config) {
   for name, listed in settings.destinations {
-    taken = way(net.Port(listed.local_port)) else continue
+    taken = way(written_port(listed)) else continue
     wait(10ms)
-    expect printed_route(keeper, "{name} on port {listed.local_port}") == "{taken}:{listed.port}"
+    expect printed_route(keeper, "{name} on port {written_port(listed)}") == "{taken}:{listed.port}"
   }
 }
 
@@ -923,7 +965,7 @@ test "the rules hold through any story of reloads and failures" (events: Events)
     check_printed_routes(keeper, settings)
     var needed = Set<Text>()
     for name, listed in settings.destinations {
-      taken = way(net.Port(listed.local_port)) else panic("{name} has no route")
+      taken = way(written_port(listed)) else panic("{name} has no route")
       needed.extend(every_hop.filter(path => taken.starts_with(path)))
     }
 
@@ -941,7 +983,7 @@ test "a reload cuts just the connections and helpers that its edit changed" (rou
       (was, launched) = (copy settings, Network.launches().size)
       were_running = fake_network.running()
       clients = was.destinations.map((name, listed) => {
-        client = net.connect("127.0.0.1", net.Port(listed.local_port))
+        client = net.connect("127.0.0.1", written_port(listed))
         greeting = read_line(client) else panic("{name} has a route")
         hops = greeting.split_text(" > ").map(part => "{part}")
         (name, copy hops[..hops.size - 1], client)

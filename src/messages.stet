@@ -26,5 +26,6 @@ pub fn describe(notice: Notice, layout: Plan) -> Text {
 
 fn subject(destination: Size, layout: Plan) -> Text {
   chosen = layout.destinations[destination]
-  "{chosen.name} on port {chosen.local_port}"
+  number = layout.local_port_of(chosen) else panic("`run` gives each destination a local port")
+  "{chosen.name} on port {number}"
 }

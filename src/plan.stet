@@ -2,7 +2,7 @@
 //
 // A hop is a host together with the way to it. So chains share their hops for as long as they begin
 // alike, and one host that's reached in two ways is two hops.
-import ./config { Config, Endpoint, Host, Timing }
+import ./config { Config, Endpoint, Host, PortNumber, Timing }
 
 // A hop's position in its Plan, and in every revision of that Plan.
 pub type HopId = Size
@@ -24,16 +24,20 @@ pub type Chain = List<HopId>
 
 pub data Destination {
   name: Text,
-  local_port: config.PortNumber,
+  written_port: PortNumber?,  // The config's `local_port`. The one in use is `Plan.local_port_of`.
   target: Endpoint,
   chains: List<Chain>,
 }
+
+// The local ports that were picked for destinations whose config has none, by name.
+pub type Picks = Map<config.Name, PortNumber>
 
 pub type Plan {
   pub readonly hops: List<Hop>,
   pub readonly destinations: List<Destination>,
   pub readonly hosts: Map<config.Name, Host>,
   pub readonly timing: Timing,
+  pub readonly picks: Picks = Map(),
 }
   claim is_tree(@hops)
   claim every destination in @destinations { all_linked(destination.chains, @hops) }
@@ -101,7 +105,7 @@ spec fn has_own_host(hop: Hop, hosts: Map<config.Name, Host>) -> Bool {
 
 spec fn is_as_listed(planned: Destination, settings: Config, hops: [Hop]) -> Bool {
   listed = settings.destinations.get(planned.name) else return false
-  planned.local_port == listed.local_port
+  planned.written_port == listed.local_port
     and planned.target.address == listed.address
     and planned.target.port == listed.port
     and planned.chains.size == listed.chains.size
@@ -160,7 +164,7 @@ fn build_on(known: [Hop], settings: Config) -> Plan {
 
     destinations.push(Destination {
       name,
-      local_port: destination.local_port,
+      written_port: destination.local_port,
       target: destination.endpoint(),
       chains,
     })
@@ -197,6 +201,13 @@ fn add_hop(edit hops: List<Hop>, take hop: Hop) -> HopId {
   if hops.find_where(known => known.path == hop.path) is some(id) { return id }
   hops.push(hop)
   hops.size - 1
+}
+
+pub fn Plan.with_picks(take self, take picks: Picks) -> Plan { Plan { ..self, picks } }
+
+// Returns none if the config leaves it out and nothing has been picked, as under `check`.
+pub fn Plan.local_port_of(self, destination: Destination) -> PortNumber? {
+  destination.written_port else @picks.get(destination.name)
 }
 
 // The same hops, with a destination for each chain.

@@ -27,13 +27,17 @@ fn new_ports(take request: queue.Request<NewPort>) -> queue.Response<NewPort> {
 
 pub fn Ports.new() -> Ports { Ports { held: Map() } }
 
-// Opens the plan's local ports that aren't held yet. They close again unless they're taken up.
+// Opens the plan's written ports that aren't held yet. They close again unless they're taken up.
 pub fn Ports.open_local(self, layout: Plan) -> List<Listener> {
   var opened = List<Listener>()
   for destination in layout.destinations {
-    purpose = Purpose.local(destination.local_port)
+    number = destination.written_port else fail NotOpened {
+      message: "{destination.name}: picking a local port isn't supported yet",
+    }
+
+    purpose = Purpose.local(number)
     if @held.has(purpose) { continue }
-    socket = net.listen("127.0.0.1", net.Port(destination.local_port)) catch e {
+    socket = net.listen("127.0.0.1", net.Port(number)) catch e {
       fail NotOpened { message: "{destination.name}: {e}" }
     }
 
@@ -69,7 +73,10 @@ fn doors_of(layout: Plan) -> Set<Purpose> {
 // leaves the connections that came by them as they are.
 pub fn Ports.take_up(edit self, layout: Plan, take opened: List<Listener>) {
   var wanted = doors_of(layout)
-  wanted.extend(layout.destinations.map(destination => Purpose.local(destination.local_port)))
+  for destination in layout.destinations {
+    if layout.local_port_of(destination) is some(number) { wanted.add(:local(number)) }
+  }
+
   @held.retain((purpose, _) => wanted.has(purpose))
   for listener in take opened {
     Listener { purpose, socket } = take listener

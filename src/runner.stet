@@ -5,7 +5,7 @@ import queue
 import system
 import tasks
 import ./changes { Change }
-import ./config { Config }
+import ./config { Config, PortNumber }
 import ./control { Desk }
 import ./helpers { Helpers }
 import ./hop { Order }
@@ -139,23 +139,27 @@ fn Runner.reload(edit self, settings: Config) -> List<Change> {
 }
 
 // The local port of each destination that has a route.
-fn Runner.routed_ports(self) -> Map<Text, Int> {
-  var found = Map<Text, Int>()
+fn Runner.routed_ports(self) -> Map<Text, PortNumber> {
+  var found = Map<Text, PortNumber>()
   for at, destination in @keeper.plan.destinations {
-    if @announced[at] is not none { found[destination.name] = destination.local_port }
+    if @announced[at] is not none and @keeper.plan.local_port_of(destination) is some(number) {
+      found[destination.name] = number
+    }
   }
 
   found
 }
 
 // What was last printed is out of date if the route has been lost, or is on another local port.
-fn Runner.announce_reloaded_routes(edit self, routed_ports: Map<Text, Int>) {
+fn Runner.announce_reloaded_routes(edit self, routed_ports: Map<Text, PortNumber>) {
   @announced = @keeper.routes.map(way => way.in_use)
   for at, destination in @keeper.plan.destinations {
     printed_port = routed_ports.get(destination.name) else continue
     match @announced[at] {
       none => @notices.push(:route_lost(at))
-      some(chain) => if destination.local_port != printed_port { @notices.push(:routed(at, chain)) }
+      some(chain) => if @keeper.plan.local_port_of(destination) != printed_port {
+        @notices.push(:routed(at, chain))
+      }
     }
   }
 }

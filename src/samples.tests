@@ -60,7 +60,7 @@ pub fn Edit.apply(self, edit settings: Config) {
       settings.destinations.swap_remove(service.name)
     }
     :move_to(service, wanted) => {
-      had = copy settings.destinations.get(service.name)?.local_port else return
+      had = copy (settings.destinations.get(service.name) else return).local_port
       for _, edit other in settings.destinations {
         if other.local_port == wanted { other.local_port = had }
       }
@@ -83,7 +83,7 @@ fn set_chains(edit settings: Config, name: Str, ways: Ways) {
   for host_name, host in alone.hosts { _ = settings.hosts.get_or_insert(host_name, host) }
   var added = alone.destinations[name]
   while settings.destinations.any((_, other) => other.local_port == added.local_port) {
-    added.local_port += 1
+    added.local_port = added.local_port.map(number => number + 1)
   }
 
   settings.destinations.get_or_insert(name, added).chains = alone.destinations[name].chains

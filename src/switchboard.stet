@@ -58,7 +58,7 @@ type Listing {
 fn Listing.of(state: Keeper) -> Listing {
   var positions = Map<PortNumber, Size>(), histories = Map<Text, History>()
   for at, destination in state.plan.destinations {
-    positions[destination.local_port] = at
+    if state.plan.local_port_of(destination) is some(number) { positions[number] = at }
     histories[destination.name] = state.histories[at]
   }
 
