@@ -8,7 +8,7 @@ import server/scenarios {
 }
 import ./config { Config }
 import ./fake_network { FakeNetwork, Health, Network, read_line }
-import ./samples { Edit, sample_config }
+import ./samples { Edit, config_of, sample_config }
 
 with scenarios, Network = FakeNetwork.new()
 
@@ -569,22 +569,6 @@ test "check tests the chains that stand by too, and can run beside a keeper" {
 
     expect Network.launches()[2..].sorted() == ["east", "east > inner", "west", "west > inner"]
   })
-}
-
-// Each destination is a name, a `port` and any `local_port`, and is reached through east.
-fn config_of(listed: [(Str, config.PortNumber, config.PortNumber?)]) -> Config {
-  var settings = sample_config(["db: east"])
-  settings.destinations.clear()
-  for (name, number, local_port) in listed {
-    settings.destinations[name] = config.Destination {
-      local_port,
-      address: "{name}.internal",
-      port: number,
-      chains: [["east"]],
-    }
-  }
-
-  settings
 }
 
 test "check takes destinations that have no local port, and picks none" {

@@ -25,6 +25,22 @@ pub fn sample_config(destinations: [Str], timing: Timing = Timing {}) -> Config 
   settings
 }
 
+// Each destination is a name, a `port` and any `local_port`, and is reached through east.
+pub fn config_of(listed: [(Str, config.PortNumber, config.PortNumber?)]) -> Config {
+  var settings = sample_config(["db: east"])
+  settings.destinations.clear()
+  for (name, number, local_port) in listed {
+    settings.destinations[name] = config.Destination {
+      local_port,
+      address: "{name}.internal",
+      port: number,
+      chains: [["east"]],
+    }
+  }
+
+  settings
+}
+
 pub fn sample_plan(destinations: [Str]) -> Plan { Plan.new(sample_config(destinations)) }
 
 // A test of the first destination, before any reload.
