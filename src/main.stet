@@ -7,7 +7,7 @@ import sockets
 import system
 import tasks
 import time
-import ./config
+import ./config { Config }
 import ./control { Desk }
 import ./helpers
 import ./keeper
@@ -46,12 +46,13 @@ fn report_error(exit_code: u8, message: Str) -> u8 {
   io.report(exit_code, "tunnel-keeper: {system.unquoted_line(message)}")
 }
 
-fn keep_alive(layout: Plan, file: cli.File) -> u8 {
+fn keep_alive(settings: Config, file: cli.File) -> u8 {
   // Each port is taken before any helper starts.
-  var listeners = ports.Ports.new().open_local(layout) catch e {
+  var (listeners, picks) = ports.Ports.new().open_local(settings, Map(), _ => false) catch e {
     return report_error(exit_cannot_start, e.message)
   }
 
+  layout = Plan.new(settings).with_picks(picks)
   desk: Desk? = Desk.open(file.path()) catch e {
     :unavailable(reason) =
       e else return report_error(exit_cannot_start, "a keeper is already running {file.text()}")
@@ -131,8 +132,7 @@ fn main() -> u8 {
 
   // A signal cancels the work, which then needs long enough to stop its helpers.
   (exit_code, received) = sockets.until_signal([:int, :term, :hup], helpers.grace * 3, () => {
-    layout = Plan.new(settings)
-    if command is :run(_) { keep_alive(layout, file) } else { check_chains(layout) }
+    if command is :run(_) { keep_alive(settings, file) } else { check_chains(Plan.new(settings)) }
   })
 
   if received is some(signal) { Signals.exit_with_signal(signal) }

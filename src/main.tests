@@ -991,3 +991,105 @@ test "a reload cuts just the connections and helpers that its edit changed" (rou
     }
   })
 }
+
+fn with_keeper_of(settings: Config, scene: fn(HostProcess)) {
+  with_config(() => {
+    write_file("tunnels.json", json.encode(settings))
+    keeper = start_command("run tunnels.json")
+    wait(2s)
+    scene(keeper)
+  })
+}
+
+// Whether the port leads to this destination, and the keeper has said so.
+fn reaches(keeper: HostProcess, local_port: net.Port, name: Str) -> Bool {
+  taken = way(local_port) else return false
+  wait(10ms)
+  taken == "east > {name}.internal"
+    and printed_route(keeper, "{name} on port {local_port.number()}") is some(route)
+    and route.starts_with(taken)
+}
+
+test "run picks the ports that are left out, and prints those first" {
+  with_config(() => {
+    source = json.encode(config_of([
+      ("web", 8080, none),
+      ("pg", 5432, none),
+      ("db", 5432, none),
+      ("old", 1, 15_433),
+    ]))
+
+    write_file("tunnels.json", source)
+    _stranger = net.listen("127.0.0.1", 18_080)
+    keeper = start_command("run tunnels.json")
+    wait(2s)
+    expect news(keeper, "")[..3]
+      == ["db: picked port 15432", "pg: picked port 15434", "web: picked port 18081"]
+    expect keeper.stdout().count("picked") == 3
+    expect reaches(keeper, 15_432, "db") and reaches(keeper, 15_433, "old")
+    expect reaches(keeper, 15_434, "pg") and reaches(keeper, 18_081, "web")
+    expect scenarios.read_file("tunnels.json") == source
+  })
+}
+
+test "run picks the last port, and then those from 10000" {
+  settings = config_of([("a", 55_535, none), ("b", 55_535, none), ("c", 60_000, none)])
+  with_keeper_of(settings, keeper => {
+    expect news(keeper, "")[..3]
+      == ["a: picked port 65535", "b: picked port 10000", "c: picked port 10001"]
+    expect reaches(keeper, 65_535, "a") and reaches(keeper, 10_000, "b")
+    expect reaches(keeper, 10_001, "c")
+  })
+}
+
+test "a reload picks ports for the destinations that it adds" {
+  var settings = config_of([("db", 5432, 15_432), ("web", 8080, 18_080)])
+  added = config_of([("pg", 5432, none), ("cache", 6379, none)])
+  with_keeper_of(copy settings, keeper => {
+    earlier = copy keeper.stdout()
+    for name, listed in added.destinations { settings.destinations[name] = listed }
+    lines: List<Text> = [
+      "cache: added",
+      "cache: picked port 16379",
+      "pg: added",
+      "pg: picked port 15433",
+    ]
+    expect reload_to(settings) == printing(lines)
+    expect reaches(keeper, 16_379, "cache") and reaches(keeper, 15_433, "pg")
+    expect news(keeper, earlier)[..5] == lines + ["reloaded"]
+  })
+}
+
+test "a written port is refused as ever beside those that are left out" {
+  (local_port, mistake) = each(
+    ("15432", "db and pg both have local port 15432"),
+    ("15433", "pg: can't listen on port 15433: the address is already in use"),
+    ("0", "local_port"),
+    (`"auto"`, "local_port"),
+  )
+
+  settings = config_of([("cache", 6379, none), ("db", 5432, 15_432), ("pg", 5432, 7777)])
+  with_config(() => {
+    _stranger = net.listen("127.0.0.1", 15_433)
+    write_file("tunnels.json", json.encode(settings).replace("7777", local_port))
+    refused = run_command("run tunnels.json")
+    expect refused.exit_code == 2 and refused.stdout == "" and refused.stderr.contains(mistake)
+    expect Network.launches() == []
+  })
+}
+
+test "a config with no local ports needs a keeper to reload, and has only one" {
+  settings = config_of([("db", 5432, none), ("pg", 5432, none)])
+  with_keeper_of(settings, keeper => {
+    expect run_command("run tunnels.json") == CommandResult {
+      exit_code: 2,
+      stderr: "tunnel-keeper: a keeper is already running tunnels.json\n",
+    }
+
+    keeper.signal(:kill)
+    expect reload_to(settings) == CommandResult {
+      exit_code: 1,
+      stderr: "tunnel-keeper: no keeper is running tunnels.json\n",
+    }
+  })
+}

@@ -2,9 +2,10 @@
 import net
 import queue
 import tasks
-import ./config { PortNumber }
+import ./config { Config, PortNumber }
 import ./helpers
-import ./plan { HopId, Plan }
+import ./picks
+import ./plan { HopId, Picks, Plan }
 import ./relay
 
 // A local port is known by its number, so it stays open if it passes to another destination.
@@ -27,27 +28,54 @@ fn new_ports(take request: queue.Request<NewPort>) -> queue.Response<NewPort> {
 
 pub fn Ports.new() -> Ports { Ports { held: Map() } }
 
-// Opens the plan's written ports that aren't held yet. They close again unless they're taken up.
-pub fn Ports.open_local(self, layout: Plan) -> List<Listener> {
+// Opens the config's local ports that aren't held yet, and picks those that it leaves out. They
+// close again unless they're taken up. A helper may have been given a port that it hasn't opened
+// yet.
+pub fn Ports.open_local(
+  self,
+  settings: Config,
+  earlier: Picks,
+  is_for_helper: fn(net.Port) -> Bool,
+) -> (List<Listener>, Picks) {
   var opened = List<Listener>()
-  for destination in layout.destinations {
-    number = destination.written_port else fail NotOpened {
-      message: "{destination.name}: picking a local port isn't supported yet",
-    }
-
-    purpose = Purpose.local(number)
-    if @held.has(purpose) { continue }
-    socket = net.listen("127.0.0.1", net.Port(number)) catch e {
-      fail NotOpened { message: "{destination.name}: {e}" }
-    }
-
-    opened.push(Listener { purpose, socket })
+  for name, destination in settings.destinations {
+    number = destination.local_port else continue
+    if @reserve(number, edit opened) is some(cause) { fail not_opened(name, number, cause) }
   }
 
-  opened
+  chosen = picks.choose(settings, earlier, (name, number) => {
+    if is_for_helper(net.Port(number)) { return false }
+    match @reserve(number, edit opened) {
+      none => true
+      some(:in_use | :denied) => false
+
+      // The next port would fare no better.
+      some(cause) => fail not_opened(name, number, cause)
+    }
+  }) catch picks.Refusal(refusal) {
+    fail NotOpened { message: refusal.message() }
+  }
+
+  (opened, chosen)
 }
 
-// The same, for the doors of its hops.
+// Returns none if the port was held already, or has been added to `opened`.
+fn Ports.reserve(self, number: PortNumber, edit opened: List<Listener>) -> net.ListenError? {
+  purpose = Purpose.local(number)
+  if @held.has(purpose) { return none }
+  match Net.listen("127.0.0.1", net.Port(number)) {
+    :ok(socket) => opened.push(Listener { purpose, socket })
+    :failed(cause) => return cause
+  }
+
+  none
+}
+
+fn not_opened(name: Str, number: PortNumber, cause: net.ListenError) -> NotOpened {
+  NotOpened { message: "{name}: {cause.error("127.0.0.1", net.Port(number))}" }
+}
+
+// Opens the doors of the plan's hops in the same way.
 pub fn Ports.open_doors(self, layout: Plan) -> List<Listener> {
   var opened = List<Listener>()
   for purpose in doors_of(layout) {

@@ -36,7 +36,7 @@ type Runner {
   helpers: Helpers,
   ports: Ports,
   announced: List<Size?>,  // The chain that each destination was last said to use.
-  notices: List<Notice> = [],
+  notices: List<Notice>,
 }
 
 // Keeps the plan's routes alive until the task is canceled or `notify` returns false, and then
@@ -53,6 +53,7 @@ pub fn run(
     helpers: Helpers.new(),
     ports: Ports.new(),
     announced: layout.destinations.map(_ => none),
+    notices: changes.new_picks(Map(), layout.picks).map(pick => :changed(pick)),
   }
 
   // The keeper asks for one job for each chain and launch, so the queues need no limit.
@@ -122,8 +123,9 @@ fn Runner.reload(edit self, settings: Config) -> List<Change> {
       and Ports.take_up never called
   }
 
-  next = @keeper.plan.revised(settings)
-  var opened = @ports.open_local(next)
+  var (opened, picks) =
+    @ports.open_local(settings, @keeper.plan.picks, number => Switchboard.is_taken(number))
+  next = @keeper.plan.revised(settings).with_picks(picks)
   opened.append(@ports.open_doors(next))
 
   differences = changes.between(@keeper.plan, next)
