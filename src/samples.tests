@@ -126,3 +126,26 @@ pub fn differences(was: Config, now: Config) -> List<Text> {
     if now.destinations.has(name) { "{name}: changed" } else { "{name}: removed" }
   })
 }
+
+// Each destination's local port, or none if the config is refused. `picked` has the ports that were
+// picked before, and another program holds `busy`.
+pub fn local_ports(settings: Config, picked: Map<Text, Int>, busy: Int) -> Map<Text, Int>? {
+  var ports = Map<Text, Int>()
+  for name, listed in settings.destinations {
+    number: Int = listed.local_port else (picked.get(name) else continue)
+    if number == busy or ports.values().has(number) { return none }
+    ports[name] = number
+  }
+
+  for name in settings.destinations.keys().sorted() {
+    if ports.has(name) { continue }
+    var number: Int = settings.destinations[name].port + 10_000
+    while number > 65_535 or number == busy or ports.values().has(number) {
+      number = if number > 65_535 { 10_000 } else { number + 1 }
+    }
+
+    ports[name] = number
+  }
+
+  ports
+}
