@@ -1,0 +1,44 @@
+#!/usr/bin/env python3
+"""Takes every port that the built keeper could pick, and sees it refuse `run` and `reload`.
+
+Nothing else that needs a port can run meanwhile. Run it in an empty folder, with the built program's
+path in PROGRAM.
+"""
+import os
+import sys
+
+sys.path.insert(0, os.path.join(os.path.dirname(os.path.abspath(__file__)), "..", "test"))
+from world import *
+
+WRITTEN = 9100
+PORTS_EACH = 1000  # One process may not be allowed enough open files.
+HOLD = """
+import contextlib, socket, sys
+held = []
+for port in range(int(sys.argv[1]), min(int(sys.argv[2]), 65536)):
+    with contextlib.suppress(OSError):
+        held.append(socket.create_server(("127.0.0.1", port)))
+print(flush=True)
+sys.stdin.read()
+"""
+
+listed = {"web": destination(WRITTEN, echo_service(), ["east"])}
+config = {"hosts": {"east": host("east")}, "destinations": listed, "timing": {"test_every": 600}}
+refused = (2, [], "tunnel-keeper: db: no local port from 10000 to 65535 is free\n")
+
+with keeper(config), contextlib.ExitStack() as holders:
+    eventually("web has a route", lambda: ": using " in printed())
+    client = connect(WRITTEN)
+    assert echoes(client)
+    for first in range(10000, 65536, PORTS_EACH):
+        words = [sys.executable, "-c", HOLD, str(first), str(first + PORTS_EACH)]
+        holder = holders.enter_context(subprocess.Popen(words, stdin=subprocess.PIPE, stdout=subprocess.PIPE))
+        holder.stdout.readline()
+
+    listed["db"] = destination(None, 5432, ["east"])
+    save(config)
+    assert command("reload", "tunnels.json") == refused and echoes(client)
+
+    del listed["web"]
+    save(config, "other.json")
+    assert command("run", "other.json") == refused
