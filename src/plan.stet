@@ -207,6 +207,9 @@ pub fn Plan.with_picks(take self, take picks: Picks) -> Plan { Plan { ..self, pi
 
 // Returns none if the config leaves it out and nothing has been picked, as under `check`.
 pub fn Plan.local_port_of(self, destination: Destination) -> PortNumber? {
+  // A port that's written is never swapped for another.
+  claim if destination.written_port is not none { result == destination.written_port }
+
   destination.written_port else @picks.get(destination.name)
 }
 
