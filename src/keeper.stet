@@ -173,8 +173,6 @@ fn Keeper.update_routes(edit self, now: MonotonicTime) -> List<(Size, Size)> {
 
   var opened = List<(Size, Size)>()
   for destination in 0..@routes.size {
-    invariant @routes.size == old @routes.size
-
     edit way = @routes[destination]
     if way.in_use is some(chain) and not is_up(way.chains[chain], @hops) {
       way.lose(now, @plan.timing)

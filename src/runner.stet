@@ -240,6 +240,7 @@ fn Runner.carry_out(edit self, work: Work, was_sound: [Bool], now: MonotonicTime
   claim were_carried_out(work.orders) and were_submitted(work.tests)
 
   for hop, order in work.orders {
+    // No earlier hop's order has been skipped.
     invariant were_carried_out(work.orders[..hop])
 
     match order else continue {
