@@ -77,3 +77,14 @@ with keeper(config):
     listed["web"] = left_out("web", door, ["east", "inner"])
     picked = picks(reload(config)[1:])["web"]
     assert picked != door and reaches(picked, "web") and reaches(FIRST, "db")
+
+# Nor is the port that a helper has been given, and has yet to open.
+hosts = {"east": {"address": "east", "command": ["sh", "-c", "echo $0 > draft; mv draft given; sleep 60", "{listen}"]}}
+listed = {"db": left_out("db", FIRST)}
+config = {"hosts": hosts, "destinations": listed}
+with keeper(config):
+    eventually("east is launched", lambda: os.path.exists("given"))
+    with open("given") as file:
+        given = int(file.read())
+    listed["web"] = left_out("web", given)
+    assert picks(reload(config)[1:])["web"] != given
