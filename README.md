@@ -37,8 +37,26 @@ Build it with `stet release -o out/tunnel-keeper`. List your hosts and destinati
     db on port 15432: using west > inner > db.internal:5432
 
 The exit code is 1 if `check` found a chain that doesn't work or `reload` got no answer from a keeper,
-2 for a bad config, a local port that's taken or a second `run` of one file, and 3 if the output
-couldn't be written.
+2 for a bad config, a local port that's taken, no free port to pick or a second `run` of one file, and
+3 if the output couldn't be written.
+
+## Leaving out a local port
+
+If a destination has no `local_port`, or it's `null`, the keeper picks the first free port from its
+`port` + 10000 upward. Past 65535 the search goes on from 10000. A port is free if no destination has it
+written or picked, and the keeper can listen on it. Destinations get theirs in order of name, and `run`
+prints them first:
+
+    db: picked port 15432
+    pg: picked port 15433
+
+**Nothing is written to your file, so the next `run` may pick differently.** If other programs depend
+on a port, write it in. One that you write is never swapped for another. `check` picks nothing.
+
+A reload picks for each destination that's new or has lost its `local_port`, and prints the pick after
+its `added` or `changed` line. The others keep their picks, even if their `port` has changed. So a
+reload that writes one destination's pick as another's `local_port` is refused, unless it also removes
+the first or writes a different port for it.
 
 ## Reloading
 
@@ -75,7 +93,8 @@ gone. New `timing` applies to each wait that begins after the reload.
 socket in `/tmp/tunnel-keeper-UID`, a private folder that's left there, so it only finds your own.
 
 - If that folder can't be used, as when /tmp is read-only or another user has made it, `run` says so
-  and carries on. That keeper can't be reloaded, and only its ports keep out a second `run`.
+  and carries on. That keeper can't be reloaded, and only its written ports keep out a second
+  `run`.
 - Some paths don't resolve to the one that the keeper started with, such as a hard link, or a symbolic
   link that has been replaced since. A keeper has a second to say that such a file is its own, so one
   that's suspended isn't found that way. It also delays the start of another keeper by that second.
@@ -186,6 +205,13 @@ These are proved of the keeper's decisions, for any config and any order of even
   longer up, and has no delay. A changed destination keeps its route, or starts over, just as the table
   above says. A test that began before its destination was changed or removed decides nothing.
 
+These are proved of picking ports, whenever it isn't refused:
+
+- Just the destinations with no `local_port` get a pick. No two picks are the same, and none is a port
+  that the config has written.
+- A destination that still has no `local_port` keeps the earlier pick that it's given.
+- Looking up a destination's local port gives the written one, if it has one.
+
 These are proved of a chain's test, given what each connection through a helper reported:
 
 - It passes just if the destination took a connection through the chain's last hop.
@@ -228,6 +254,8 @@ The rest is only tested:
   second process is also checked at each launch.
 - Keeping the local ports, relaying, resetting a connection whose hop has gone, and that the route
   that's printed is the one connections take.
+- That a pick is the first free port, in order of name, and when picking is refused. Also opening the
+  picked ports, and handing the picks to the keeper and from one reload to the next.
 - Finding the keeper of a file, and the list of changes that `reload` prints. Also what a reload does to
   the ports, the connections and the timing of waits, and that a refused one closes the ports it opened.
 - Reading the config, the `check` command, and all else that's printed.
@@ -237,6 +265,8 @@ The rest is only tested:
 | src/main.tests | The whole program on a simulated network, through set and generated failures and reloads |
 | test/repair.py | The built program, while its helpers are killed and frozen |
 | test/reloads.py | The built program, while it's reloaded under open connections |
+| test/picks.py | The built program, while it picks ports among other programs' and its helpers' |
+| slow/no_free_port.py | The built program with every port from 10000 taken. It's run by hand |
 | test/finding.py | `reload` and a second `run` by every kind of path, and beside a suspended keeper |
 | test/load.py | 1,000 destinations, a reload of them all, and a large transfer to a slow reader |
 | slow/destinations.py | 3,000 destinations behind the real ssh client. It's run by hand |
@@ -263,6 +293,7 @@ sshd. The other tests use a stand-in for ssh. A caller who's another user is onl
 | Files in src/ | What they have |
 |-|-|
 | config, plan, changes | The config file, which hops are shared, and what an edit has changed |
+| picks | Choosing the local ports that the config leaves out |
 | keeper, keeper_reload, hop, route, delays | The decisions, with no processes or sockets |
 | keeper_rules | The terms that the keeper's claims use |
 | probe, probers, socks, lag | Testing a chain and locating a break |
