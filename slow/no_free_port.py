@@ -22,6 +22,15 @@ print(flush=True)
 sys.stdin.read()
 """
 
+
+def has_lingering_ports():
+    with open("/proc/net/tcp") as sockets:
+        return any(line.split()[3] == "06" for line in sockets)
+
+
+# A port in TIME_WAIT can't be taken here, and could come free just in time for the keeper.
+eventually("earlier connections are gone", lambda: not has_lingering_ports(), 120)
+
 listed = {"web": destination(WRITTEN, echo_service(), ["east"])}
 config = {"hosts": {"east": host("east")}, "destinations": listed, "timing": {"test_every": 600}}
 refused = (2, [], "tunnel-keeper: db: no local port from 10000 to 65535 is free\n")
