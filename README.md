@@ -180,37 +180,41 @@ those: **a hop gets as much longer to answer as its upload would take at 0.5 Mbi
 ## What's proved
 
 These are proved of the keeper's decisions, for any config and any order of events. A hop is "up" or
-"broken" here as the keeper was last told:
+"broken" here as the keeper was last told. A destination "needs" the chain that it uses or, while it has
+no route, each chain that it's trying.
 
 - Each destination's chains lead through the hosts that its config lists, each with its own settings.
   Chains that begin with the same hosts never get separate hops for them. A hop isn't launched again
   until its last process has been reported gone, even if a reload has changed it.
-- While a chain that a destination needs is up as far as some hop, that hop isn't stopped. A failure
-  is held only against the hop that was reported, an unreachable destination against none, and
-  neither makes a destination give up a chain.
+- While a chain that a destination needs is up as far as some hop, that hop isn't stopped. A hop's
+  failure counts against no other hop, and an unreachable destination counts against none. After
+  either, the destination goes on trying that chain.
 - A hop is stopped only if it was found broken, a reload changed it, the hop before it is down, or no
   destination needs it. In each of those cases it's told to stop.
 - A destination starts with no route, and only gets the chain whose test has just passed. A pass
   counts only if it went through every hop of that chain, and none of them has gone down since. The
   route is lost when one of those hops is down, its test finds the destination unreachable or a reload
-  makes it start over, and not otherwise. A destination that has a route is never called unreachable.
-- A hop that has failed waits twice as long as last time, up to `max_delay`, or `first_delay` if it
-  had stayed up. Only a reload that changes the hop cuts that wait short. Then it's launched again, if
-  it's needed and the hop before it is up.
-- A destination without a route opens one more chain after each `move_after`, until all are open.
-  Each open chain whose first hop is up is tested when it's due, and the end of a test that
-  counts sets a time for the next.
+  makes it start over, and not otherwise.
+- A hop that has failed waits twice as long as last time, from `first_delay` up to `max_delay`. If it had
+  stayed up for `max_delay`, it waits `first_delay`. Only a reload that changes the hop cuts that wait
+  short. After the wait it's launched again, if it's needed and the hop before it is up.
+- A destination without a route tries one more chain after each `move_after`, until it's trying them
+  all. Each chain that it needs is tested when that's due, if its first hop is up. Unless a reload has
+  changed the destination meanwhile, the next test is due within `test_every` of the last one's end, or
+  within `max_delay` if the destination was unreachable.
 - No launch, test or move falls due before the time at which the keeper asks to be woken.
 - A reload leaves an unchanged hop and an unchanged destination just as they were. A changed hop is no
-  longer up, and has no delay. A changed destination keeps its route, or starts over, just as the table
-  above says. A test that began before its destination was changed or removed decides nothing.
+  longer up, and has no delay. A test that began before its destination was changed or removed decides
+  nothing.
+- A changed destination keeps its route if it still has the same `address` and `port`, and the chain in
+  use with the same hosts. Otherwise it starts over. So does one that had no route, whatever the change.
 
-These are proved of picking ports, whenever it isn't refused:
+These are proved of the ports that are picked, unless the `run` or the reload is refused:
 
-- Just the destinations with no `local_port` get a pick. No two picks are the same, and none is a port
-  that the config has written.
-- A destination that still has no `local_port` keeps the earlier pick that it's given.
-- Looking up a destination's local port gives the written one, if it has one.
+- Each destination with no `local_port` gets a pick, and one that has a `local_port` gets none.
+- No two picks are the same, and none is a port that the config has written.
+- Picking again leaves a destination's earlier pick as it is, while it still has no `local_port`.
+- A written port always wins over a pick.
 
 These are proved of a chain's test, given what each connection through a helper reported:
 
@@ -218,22 +222,21 @@ These are proved of a chain's test, given what each connection through a helper 
 - The hop that it blames didn't answer its probe, and every nearer hop did. A probe that gets no
   answer always leads to blame, and the destination is only called unreachable if every hop answered.
 - If a connection couldn't be made for lack of open files, the test decides nothing.
-- Given what a check of the helpers' ports then found, its verdict stands just if that check could be
-  made and no hop on its way had lost its port. If any had, one of those is reported.
+- If the check after the test finds that a host's own helper on the way has lost its port, such a hop
+  is reported and the test decides nothing. Nor does it if that check fails, as for lack of open files.
+  Otherwise the test's result stands.
 
-These are proved of the event loop:
+These are proved of the code that carries out the decisions:
 
-- Until the program ends, a helper is launched or stopped only on the keeper's order. Every order is
-  passed on, and so is every test.
-- A verdict that reaches the keeper is the one that the probers' queue held for that test, and so is
-  the news that a helper is up.
+- Until the program ends, a helper is launched or stopped only when the keeper has decided so. No launch,
+  stop or test that it decides on is left out.
+- A test's result, or the news that a helper is up, isn't altered as it's handed to the keeper.
 - A new helper is only reported up after a check of its port has passed, or found that the system
   doesn't show who holds it.
-- Whenever a destination's connections are switched, other than by a reload, it's to the last hop of
-  the chain in use, or to nowhere if it has none.
-- A reload only reaches the loop from a caller whom the system names as the keeper's own user. One
-  that's refused leaves the keeper's decisions as they were, and neither the ports nor the connections
-  are told of it.
+- When a destination's new connections are switched, other than by a reload, it's to the last hop of the
+  chain in use, or to nowhere if it has none.
+- A reload is only taken from a caller whom the system names as the keeper's own user. One that's
+  refused leaves the keeper's decisions as they were, and isn't applied to the ports or the connections.
 
 ### Where the proofs stop
 
@@ -248,14 +251,15 @@ The rest is only tested:
   through a host's own helper.
 - That your ssh config applies to each hop, that a later hop is sought where it says, and that its
   forwardings are left out.
-- Telling when a new helper is up, passing probes and their results between tasks, and really waking
-  at the time that the keeper asked for.
+- Telling when a new helper is up or has failed to start, and that the keeper hears of every exit and
+  every test's result. Also really waking at the time that the keeper asked for.
+- That an unreachable destination is tested again after growing delays.
 - Starting and ending real processes, each with its own host's command line. That a hop never gets a
   second process is also checked at each launch.
-- Keeping the local ports, relaying, resetting a connection whose hop has gone, and that the route
-  that's printed is the one connections take.
-- That a pick is the first free port, in order of name, and when picking is refused. Also opening the
-  picked ports, and handing the picks to the keeper and from one reload to the next.
+- Keeping the local ports, relaying, and resetting a connection whose hop has gone.
+- That the port that's printed for a destination reaches it, and by the route that's printed.
+- That a pick is the first free port, in order of name, and when picking is refused. Also that the
+  keeper opens the ports that were picked, and remembers them from one reload to the next.
 - Finding the keeper of a file, and the list of changes that `reload` prints. Also what a reload does to
   the ports, the connections and the timing of waits, and that a refused one closes the ports it opened.
 - Reading the config, the `check` command, and all else that's printed.
