@@ -76,3 +76,77 @@ README.md, NOTES.md or the ticket allows each of these. I tried each, and each c
 8. **Some broken hops are hard to make out.** If a `command` refuses everything once its host is gone,
    `check` says `every hop works`. With `ForkAfterAuthentication yes`, a healthy host never comes up, and
    all that's said is `exited with code 0`.
+
+## 2027-01-07, second review, at 03237cc
+
+The code is the same as above, so I looked elsewhere and didn't repeat those bugs. I ran the built
+program with the real ssh client and the test scripts' hosts. There was no real sshd.
+
+These held up:
+- Two keepers of different files begun together, 300 times, wanting one port that's picked or written.
+- Reloads with odd users, addresses and commands, and with huge timings, beside an open connection.
+- 3,000 clients waiting for one repair, bursts of 4,000, and an upload after the service's half-close.
+- 240 kills of a chain's hops under open connections. Each connection was reset, and memory and open
+  files stayed level.
+- Output held by Ctrl-S, the program's file deleted while it runs, and killing the process that tracks
+  a helper.
+
+### Bugs, worst first
+
+**1. On a slow link, a download that's read slowly, paused or canceled gets a working hop restarted.**
+
+- Input: dump and db both have the chain `["east"]`, which is ssh, and the timing is the default. The link
+  to east is `slow_link(port, 125_000)` of test/links.py, or 1 Mbit/s. db has an idle connection open.
+  As soon as both have routes, a client asks dump for 20 MB, and does one of these:
+  - It reads steadily at 20 KB/s.
+  - It reads at full speed for 8 s, and then closes its connection, as Ctrl-C does.
+  - It reads at full speed for 8 s, and then pauses, as a pager does. Here the link was 2 Mbit/s.
+- Right answer: east stays up, db's connection carries on, and a download that's still wanted arrives
+  whole. Rule 9 says that a transfer that keeps moving never gets a working hop restarted, and rule 4 that
+  a needed hop closes only if it broke. east was sending throughout, and the 2 MB that ssh queues take
+  16 s at 1 Mbit/s, far below `busy_timeout`. Through a plain `ssh -L` on that link, a client that read at
+  20 KB/s for its first 100 s got all 20 MB.
+- It did: `hop east: stopped answering`, 16 to 30 s after the download began, 5 times in 5 for each of
+  the three. db's connection was reset every time. The steady reader was reset after 1.7 MB, and the
+  paused one after 6.2 MB. So canceling one download cuts every other tunnel through that hop.
+- These did no harm, in one try each: reading at full speed or at 50 KB/s at 1 Mbit/s, canceling at
+  2 Mbit/s, and pausing at 4 Mbit/s.
+
+**2. Closing one hop cuts another, and my own ssh session, if they share a jump host by `ControlMaster`.**
+
+- Input: a has the chain `["east"]`, and this is the ssh config:
+
+      Host east west
+        ProxyJump gate
+      Host *
+        ControlMaster auto
+        ControlPath ~/.ssh/cm-%h
+        ControlPersist 10m
+
+  Start the keeper with no connection to gate open. Once a has a route, add b with the chain `["west"]`,
+  and reload. Connect to b, and start an ssh of your own to gate (I used `ssh -W`). Remove a, and reload.
+- Right answer: only east closes. b is unchanged, so README.md says that its route and connections carry
+  on, and rule 11 that a reload disturbs only what my edit changed. README.md says that my ssh config
+  applies, and doesn't warn of these settings.
+- It did: `reload` printed only `a: removed` and `reloaded`. The keeper printed `hop east: closed`, and
+  then `hop west: exited with code 255` and `b on port 9401: no route`. b's connection was reset, and my
+  own ssh ended too, 5 times in 5. Without the three `Control` lines, both carried on.
+- It needs no reload. Give db the chains `[["east"], ["west"]]`, where only west reaches it. The keeper
+  prints `using west` and closes east, and west exits 4 ms later and has to be launched again. That
+  happens without `ControlPersist` too.
+
+### For the owner to decide
+
+README.md or NOTES.md allows each of these. I tried each, and each could hurt.
+
+1. **A request is still delivered after its client has given up.** While east was down, three clients in
+   turn sent a request, waited a second and hung up, the last with a reset. The service got all three
+   once the route was back, 5 to 7 s later. A client that retries a payment would make it several times.
+2. **An upload on a link below 0.5 Mbit/s is cut while it's moving.** At 256 kbit/s, 1 MB needs 31 s, and
+   east was restarted after 23 s. README.md gives that rate, but rule 9 names only `busy_timeout` as its
+   limit, and no setting changes the rate.
+3. **A test uses up a service that takes just one connection,** as `nc -l` does. The keeper's first test
+   took it, and the keeper printed `using`, and 5 s later `can't reach`. No client ever got it.
+4. **A healthy helper never comes up if it reports every refusal as a general failure,** when its host
+   doesn't listen on its own 127.0.0.1. All that `check` says is `didn't come up in time`. A `probe`
+   mends it, but nothing points to that.
