@@ -1,11 +1,7 @@
 # Notes
 
 ## Open questions
-- Should a reload move a picked port to make way for a `local_port` that I write for another
-  destination? For now that port counts as taken, and the reload is refused, since moving it would send
-  the first destination's clients to the second, against rule 11. A new `run` takes the same file.
-- Should a destination get a new pick when a reload changes its `port`? For now it keeps the one it has,
-  as it would keep a written one.
+None.
 
 ## Rules that must always hold
 1. My destination keeps the same local port through every reconnection, whether I wrote it or it was
