@@ -1,7 +1,8 @@
 // Hosts and services for the scenario tests, and a stand-in for ssh that reaches them.
 //
 // Every address greets its caller with the way that the call took, as in "east > inner > db", and
-// then echoes what it's sent, except that `archive` takes an upload and answers with its size.
+// then echoes what it's sent, except that `archive` takes an upload and answers with its size, and
+// `dump` sends as many bytes as it's asked for.
 import exec
 import io
 import net
@@ -38,7 +39,7 @@ pub type FakeNetwork {
   doubled: List<Text> = [],
 }
 
-// The way out to a host, which carries one thing at a time.
+// The link to a host, which carries one thing at a time.
 type Link { bytes_per_second: Int, free_at: MonotonicTime = MonotonicTime.distant_past() }
 
 pub fn FakeNetwork.new() -> FakeNetwork { FakeNetwork {} }
@@ -141,7 +142,13 @@ pub fn serve_socks(listener: net.Conn, path: Str) {
       if not wait_while_frozen(way) or Network.health_of(address) is :down { return }
       _ = Net.write(client, concat([[5, 0, 0, 1, 0, 0, 0, 0, 0, 0], "{way}\n"]))
       tasks.idle_write_timeout(1h, () => {
-        if address == archive { take_upload(client, path) } else { echo(client) }
+        if address == archive {
+          take_upload(client, path)
+        } else if address == dump {
+          send_dump(client, path)
+        } else {
+          echo(client)
+        }
       }) catch _ {}
     },
   )
@@ -164,6 +171,29 @@ fn take_upload(client: net.Conn, path: Str) {
   while client.next() is some(bytes) { size += bytes.size }
   for sent in 0..size by window { send_along(path, min(window, size - sent)) }
   if wait_while_frozen(path) { client.add("{size}\n") }
+}
+
+pub const dump = "dump.internal"
+
+const packet = 32 << 10
+
+// The host keeps a window of it on the way, which takes up the link whether or not it's read.
+fn send_dump(client: net.Conn, path: Str) {
+  var unsent = (read_line(client) else return).to_int() else panic("it's asked for a size")
+  var on_the_way = Deque<(Int, MonotonicTime)>()
+  first = path.cut(' ').0
+  loop {
+    while unsent > 0 and on_the_way.size < window / packet {
+      (size, now) = (min(unsent, packet), Clock.monotonic())
+      on_the_way.push_back((size, now + Network.cross(first, size, now)))
+      unsent -= size
+    }
+
+    (size, arrival) = on_the_way.pop_front() else return
+    _ = tasks.sleep(arrival - Clock.monotonic())
+    if not wait_while_frozen(path) { return }
+    client.add(List.filled(size, u8(7)))
+  }
 }
 
 fn echo(client: net.Conn) {

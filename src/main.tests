@@ -532,6 +532,144 @@ test "a hop is found silent as soon as ever after a small upload, or long after 
   })
 }
 
+const dump: net.Port = 7002
+
+fn dump_config(chain: Str) -> Config {
+  sample_config(["db: east inner", "web: east", "dump: {chain}"])
+}
+
+fn ask_for_dump(size: Int) -> net.Conn {
+  client = open_client(dump)
+  client.add("{size}\n")
+  client
+}
+
+// Returns how much it read before the time was up or the data ended. It rests after each 10 KB.
+fn read_for(client: net.Conn, time: Duration, rest: Duration = 0s) -> Int {
+  tasks.limit_waits(time, () => {
+    var size = 0, bytes = List<u8>()
+    while Net.read(client, edit bytes, 10_000) is :ok(count) {
+      size += count
+      bytes.clear()
+      if rest > 0s { _ = tasks.sleep(rest) }
+    }
+
+    size
+  })
+}
+
+type Spell = Int where 0 <= it <= 40
+type Pace = full_speed | slowly | paused
+type Paces = List<(Pace, Spell)> where it.size <= 3
+type Download { after: Seconds, tenths_of_megabytes: Tenths, paces: Paces, is_canceled: Bool }
+type Downloads = List<Download> where 1 <= it.size <= 2
+
+fn Download.run(self) {
+  _ = tasks.sleep(@after * 1s)
+  size = @tenths_of_megabytes * 100_000
+  client = ask_for_dump(size)
+  var got = 0
+  for (pace, seconds) in @paces {
+    match pace {
+      :full_speed => got += read_for(client, seconds * 1s)
+      :slowly => got += read_for(client, seconds * 1s, rest: 500ms)
+      :paused => _ = tasks.sleep(seconds * 1s)
+    }
+  }
+
+  if @is_canceled { return net.reset(client) }
+  expect got + read_for(client, 1h) == size and client.next() is none
+}
+
+fn check_downloads(chain: Str, speed: Megabits, downloads: Downloads) {
+  with_keeper_of(dump_config(chain), keeper => {
+    (idle, settled) = (open_client(web), copy keeper.stdout())
+    Network.set_speed("east", speed * 125_000)
+    tasks.each_index(downloads.size, at => downloads[at].run())
+    wait(1m)
+    expect keeper.stdout() == settled and goes_on(idle)
+  })
+}
+
+test "however downloads are read or canceled, the rest arrive whole and no route is lost" (
+  is_two_hops: Bool,
+  speed: Megabits,
+  downloads: Downloads,
+) {
+  set_time_limit(120s)
+  check_downloads(if is_two_hops { "east inner" } else { "east" }, speed, downloads)
+}
+
+test "a download may be given up at any point in a test" {
+  set_time_limit(120s)
+  paces: Paces = [(:full_speed, 3 * each(0..=7))]
+  check_downloads("east", 1, [
+    Download { after: 0, tenths_of_megabytes: 100, paces, is_canceled: true },
+  ])
+}
+
+test "removing a destination under a download cuts no other" {
+  chain = each("east", "east inner")
+  with_keeper_of(dump_config(chain), keeper => {
+    Network.set_speed("east", 125_000)
+    (idle, client) = (open_client(web), ask_for_dump(10_000_000))
+    _ = read_for(client, 8s)
+    earlier = copy keeper.stdout()
+    expect reload_to(sample_config(["db: east inner", "web: east"])) == printing(["dump: removed"])
+    wait(1m)
+    expect news(keeper, earlier) == ["dump: removed", "reloaded"] and goes_on(idle)
+  })
+}
+
+test "a host that dies under a download that isn't read is found at most `busy_timeout` later" {
+  set_time_limit(120s)
+  (chain, victim) = each(("east", "east"), ("east inner", "east"), ("east inner", "inner"))
+  with_keeper_of(dump_config(chain), keeper => {
+    Network.set_speed("east", 500_000)
+    client = ask_for_dump(10_000_000)
+    wait(each(3s, 6s))
+    if each(true, false) { net.reset(client) }
+    wait(1s)
+    Network.set(victim, :frozen)
+    wait(time_to_find + 2m)
+    blamed = keeper.stdout().lines().filter(line => line.contains("stopped answering"))
+    expect blamed.size == 1 and blamed[0].contains("{victim}: stopped answering")
+  })
+}
+
+test "a hop is found silent as soon as ever after small answers were given up" {
+  (count, size) = each((30, 2000), (3, 100_000))
+  with_keeper_of(dump_config("east"), keeper => {
+    Network.set_speed("east", 125_000)
+    wait(each(0s, 3s))
+    for _ in 0..count {
+      client = ask_for_dump(size)
+      expect client.next() is not none
+      net.reset(client)
+    }
+
+    // This one gives up because the host is silent.
+    waiting = open_client(web)
+    Network.set("east", :frozen)
+    net.reset(waiting)
+    wait(time_to_find)
+    expect said(keeper, "hop east")[1..].first() == "stopped answering, retry in 1s"
+  })
+}
+
+test "a hop is found silent as soon as ever once a download is over" {
+  with_keeper_of(dump_config("east"), keeper => {
+    Network.set_speed("east", 500_000)
+    client = ask_for_dump(5_000_000)
+    wait(20s)
+    if each(true, false) { net.reset(client) } else { _ = read_for(client, 1h) }
+    wait(15s)
+    Network.set("east", :frozen)
+    wait(time_to_find)
+    expect said(keeper, "hop east")[1..].first() == "stopped answering, retry in 1s"
+  })
+}
+
 test "a helper never gets more calls at once than ssh lets wait, whatever the tests find" {
   set_time_limit(120s)
   destinations = List.filled_by(200, at => "d{at}: east")
