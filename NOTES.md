@@ -18,8 +18,8 @@ None.
 6. A hop that keeps failing is tried again after longer and longer delays, and never given up on.
 7. A healthy hop comes up, whatever forwardings my ssh config lists.
 8. A hop's key is checked as strictly as my ssh config asks for that host, wherever it is in a chain.
-9. A transfer that keeps moving, in either direction, never gets a working hop restarted. README.md
-   gives the limit, which is `busy_timeout`.
+9. A transfer that keeps moving, in either direction, never gets a working hop restarted. Nor does a
+   download that I read slowly, pause or cancel. README.md gives the limit, which is `busy_timeout`.
 10. A host's name in my ssh config means the same host and key, wherever it is in a chain, with one
     limit. As under `ssh -J`, `CanonicalizeHostname yes` doesn't complete a later hop's name.
 11. A reload disturbs only what my edit changed, and a refused one disturbs nothing.
@@ -45,6 +45,7 @@ None.
 - A test passes if the destination accepts a TCP connection. Nothing is sent on it.
 - A connection that's open is reset when one of its hops breaks or closes, so that a part of an
   answer can't pass for the whole. It isn't resumed.
+- Connections through one hop that end together share their probe of it.
 - Local ports are on 127.0.0.1 only. If a written one is taken, or none is free to pick, nothing is
   launched.
 - A port that a reload takes from one destination is free to be picked for another in that reload.

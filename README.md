@@ -177,6 +177,17 @@ those: **a hop gets as much longer to answer as its upload would take at 0.5 Mbi
 - A helper that's starting behind a busy hop gets up to `busy_timeout` more too. Logging in takes about
   nine turns in the queue, so on the slowest links it may have to be retried.
 
+Nor can the keeper see a download move while its client isn't taking it. So **a hop gets up to
+`busy_timeout` longer to answer while a client keeps a download waiting, and until the rest of a
+canceled one has arrived.**
+
+- A host that dies meanwhile is found up to `busy_timeout` later. The limit on one probe's wait is the
+  same as above.
+- When a connection is broken off, by its client or a reload, the keeper probes the hop, and discards
+  what comes back until that's answered. Only then is the service's end closed. If 156 KB comes first,
+  as above, it's closed at once, and counts as a canceled download until the next probe is answered.
+  Less than that doesn't put off finding a host that's silent.
+
 ## What's proved
 
 These are proved of the keeper's decisions, for any config and any order of events. A hop is "up" or
@@ -281,6 +292,9 @@ The rest is only tested:
 | test/real_ssh.py | The real ssh client through two hops, with keys, host keys and an ssh config |
 | test/cuts.py | The real ssh client, with a hop that breaks under a download |
 | test/slow_link.py | The real ssh client, with transfers that fill a slow link, through each kind of chain |
+| test/downloads.py | The real ssh client, with downloads on a slow link that are read slowly, paused or canceled |
+| slow/downloads.py | The same with 20 MB at 1 Mbit/s and the default timing. It's run by hand |
+| test/hang_ups.py | The real ssh client, with a host that goes silent after small answers were given up |
 | test/dump.py | The real ssh client, with a 10 MB upload at 2 Mbit/s and the default timing |
 | test/queries.py | The real ssh client, with a host that goes silent under a few queries |
 | test/ssh_settings.py | The real ssh client, to see that each hop gets its own host's settings |
@@ -302,7 +316,7 @@ sshd. The other tests use a stand-in for ssh. A caller who's another user is onl
 | keeper_rules | The terms that the keeper's claims use |
 | probe, probers, socks, lag | Testing a chain and locating a break |
 | helpers, command, holders | The helper processes, and who holds their ports |
-| ports, relay, switchboard | Holding the local ports, and carrying connections into the helpers |
+| ports, relay, checkups, switchboard | Holding the local ports, and carrying connections into the helpers |
 | control, reloads | Finding a running keeper, and passing a reload to its event loop |
 | runner | The event loop |
 | main, survey, messages, output | The three commands, and what they print |

@@ -1,8 +1,9 @@
 // Decides how long a call through a hop has to be answered.
 //
 // A hop is one connection, so on a slow link a call waits behind the data that's on its way. That
-// time isn't held against the hop or the destination. Data that comes back can be seen to move. An
-// upload can't, since the helper's buffers swallow megabytes of it, so its time is reckoned.
+// time isn't held against the hop or the destination. Data that comes back can be seen to move, if
+// its client is reading it, and is otherwise taken to be moving. An upload can't be seen, since the
+// helper's buffers swallow megabytes of it, so its time is reckoned.
 import tasks
 import ./config { Timing }
 import ./plan { HopId, Plan }
@@ -18,7 +19,7 @@ const own_helper_crossings = 4
 // ssh takes nine round trips to log in and be probed, and one more for each key that's refused.
 const start_crossings = 16
 
-// How long each hop has been waited for under an upload, without answering.
+// How long each hop has been waited for under a transfer, without answering.
 pub type Silences = Map<HopId, Duration>
 
 // Notes that bytes have been handed to this hop's helper.
@@ -35,27 +36,31 @@ fn horizon(timing: Timing) -> MonotonicTime {
 
 fn short_wait(timing: Timing) -> Duration { timing.probe_timeout / 2 }
 
+fn head_start(timing: Timing) -> Duration { timing.probe_timeout / 10 }
+
+// Whether this much data is too little to put off finding a silent host.
+pub fn is_small(bytes: Int, timing: Timing) -> Bool { time_per_byte * bytes < short_wait(timing) }
+
 // Returns once a call through this hop that begins now has had its time. Run it beside the call.
-// The calls of one test share each hop's `busy_timeout` for an upload, so if this one gets no
-// answer, pass the result to the next as `earlier`.
+// The calls of one test share each hop's `busy_timeout` for data that can't be seen, so if this one
+// gets no answer, pass the result to the next as `earlier`.
 pub fn wait_out(last: HopId, layout: Plan, earlier: Silences = Map()) -> Silences {
   // Most calls are answered by now. The rest of the time comes after any upload, since a call only
   // reaches its host once the bytes ahead of it have.
   timing = layout.timing
-  head_start = timing.probe_timeout / 10
-  if tasks.sleep(head_start) is not :woke { return Map() }
+  if tasks.sleep(head_start(timing)) is not :woke { return Map() }
 
   way = layout.way_to(last)
-  silences = tasks.map(way, hop => {
+  var silences = tasks.map(way, hop => {
     silence = wait_for_upload(hop, way, earlier.get(hop) else 0s, layout)
 
     // A short wait only earns time if the hop answered, so a few queries don't hide a dead host.
-    _ = tasks.sleep(timing.probe_timeout - head_start - min(silence, short_wait(timing)))
+    _ = tasks.sleep(timing.probe_timeout - head_start(timing) - min(silence, short_wait(timing)))
     (hop, silence)
   })
 
-  for hop in way {
-    _ = wait_behind(hop, crossings(hop, way, layout), layout, () => until_quiet(hop, layout))
+  for edit (hop, silence) in silences {
+    silence += wait_for_download(hop, way, silence + (earlier.get(hop) else 0s), layout)
   }
 
   Map.of_pairs(silences)
@@ -67,7 +72,7 @@ pub fn wait_out_start(hop: HopId, layout: Plan) {
   _ = tasks.sleep(timing.start_timeout / 2)
   for earlier in layout.way_to(hop).filter(other => other != hop) {
     _ = wait_behind(earlier, start_crossings, layout, () => {
-      max(until_sent(earlier), until_quiet(earlier, layout))
+      max(until_sent(earlier), until_quiet(earlier, layout, unseen_for: forever))
     })
   }
 
@@ -92,12 +97,28 @@ fn wait_for_upload(hop: HopId, way: [HopId], silent_before: Duration, layout: Pl
   ended - (answered else began)
 }
 
+// Returns how long the hop had been silent by the end.
+fn wait_for_download(hop: HopId, way: [HopId], silent_before: Duration, layout: Plan) -> Duration {
+  began = Clock.monotonic()
+  deadline = began + layout.timing.busy_timeout - silent_before
+  answered = wait_behind(hop, crossings(hop, way, layout), layout, () => {
+    until_quiet(hop, layout, unseen_for: deadline - Clock.monotonic())
+  }) else return Clock.monotonic() - began
+
+  // At the end of a download, the answers that queued behind it arrive together.
+  _ = tasks.sleep(min(answered - began, head_start(layout.timing)))
+  Clock.monotonic() - answered
+}
+
 fn until_sent(hop: HopId) -> Duration { Switchboard.sent_by(hop) - Clock.monotonic() }
 
-// How soon the hop will have gone a probe's time without data.
-fn until_quiet(hop: HopId, layout: Plan) -> Duration {
-  last_data = Switchboard.last_data(hop) else return 0s
-  last_data + layout.timing.probe_timeout - Clock.monotonic()
+// How soon the hop will have gone a probe's time without data. Data that can't be seen counts for
+// no longer than `unseen_for`.
+fn until_quiet(hop: HopId, layout: Plan, unseen_for: Duration) -> Duration {
+  timeout = layout.timing.probe_timeout
+  unseen = if Switchboard.has_unseen(hop) { min(timeout, unseen_for) } else { 0s }
+  last_data = Switchboard.last_data(hop) else return unseen
+  max(unseen, last_data + timeout - Clock.monotonic())
 }
 
 // Waits while a busy hop may be holding up a call that takes this many turns in its queue. Returns

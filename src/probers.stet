@@ -150,8 +150,6 @@ fn carry_out(job: Job, layout: Plan) -> Finding {
   }
 }
 
-// A helper behind another hop may call its host anew for each request. That call comes through the
-// keeper's door, where it waits if the keeper is out of open files, and the hop then seems silent.
 fn probe_through(run: Run, to: Endpoint, edit silences: Silences) -> DialError? {
   // The answer is passed on as it is, unless it's a failure during a shortage.
   claim before try_dial(through, address) { through == run and address == to }
@@ -159,11 +157,9 @@ fn probe_through(run: Run, to: Endpoint, edit silences: Silences) -> DialError? 
   claim if result is some(:no_answer | :refused) { wait_for_shortage never returned true }
 
   layout = Switchboard.layout()
-  timeout = layout.timing.probe_timeout
-  has_door = layout.hops[run.hop].parent is not none
   (failure, was_short, waited) = tasks.race(
-    () => try_dial(run, to, timeout, extra: layout.timing.busy_timeout),
-    () => wait_for_shortage(if has_door { timeout / looks_per_probe } else { forever }),
+    () => try_dial(run, to, layout.timing.probe_timeout, extra: layout.timing.busy_timeout),
+    () => wait_for_shortage(run, layout.value),
     () => lag.wait_out(run.hop, layout.value, silences),
   )
 
@@ -174,8 +170,12 @@ fn probe_through(run: Run, to: Endpoint, edit silences: Silences) -> DialError? 
   if failure is not none and was_short { :local_fault } else { failure }
 }
 
-// Returns true once there's no file to spare, or false if the task is canceled first.
-fn wait_for_shortage(interval: Duration) -> Bool {
+// A helper behind another hop may call its host anew for each request. That call comes through the
+// keeper's door, where it waits if the keeper is out of open files, and the hop then seems silent.
+// So for such a hop this returns true once there's no file to spare, unless it's canceled first.
+pub fn wait_for_shortage(run: Run, layout: Plan) -> Bool {
+  has_door = layout.hops[run.hop].parent is not none
+  interval = if has_door { layout.timing.probe_timeout / looks_per_probe } else { forever }
   while tasks.sleep(interval) is :woke {
     _ = net.listen("127.0.0.1", 0) catch _ { return true }
   }
@@ -240,7 +240,7 @@ fn answers(run: Run, host: Host, deadline: MonotonicTime) -> Bool {
 }
 
 // Returns none if it connected.
-fn try_dial(run: Run, to: Endpoint, timeout: Duration, extra: Duration = 0s) -> DialError? {
+pub fn try_dial(run: Run, to: Endpoint, timeout: Duration, extra: Duration = 0s) -> DialError? {
   // The call goes through that run's own helper, and its answer is passed on as it is.
   claim before socks.dial(helper, address) {
     address == to and Switchboard.port_of_run(run) returned some(helper)

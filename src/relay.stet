@@ -2,6 +2,7 @@
 // these ports, they stay the same while helpers come and go.
 import net
 import tasks
+import ./checkups
 import ./config { Endpoint, PortNumber, Timing }
 import ./helpers
 import ./keeper { Run, Version }
@@ -27,7 +28,12 @@ pub fn serve_local_port(listener: net.Conn, number: PortNumber) {
   serve(listener, client => {
     (called, target) = Switchboard.destination_at(number) else return
     (far, reached) = dial_by_route(called, target) else return
-    tasks.cancel_when(() => carry_both_ways(client, far), () => { _ = wait_for_restart(reached) })
+    tasks.cancel_when(
+      () => carry_both_ways(client, far),
+      () => { _ = wait_for_restart(reached) },
+    ) catch _ {
+      give_up(client, far)
+    }
   })
 }
 
@@ -50,7 +56,8 @@ pub fn serve_door(listener: net.Conn, hop: HopId) {
       },
     )
 
-    carry_both_ways(client, far else return)
+    reached = far else return
+    carry_both_ways(client, reached) catch _ { give_up(client, reached) }
   })
 }
 
@@ -134,21 +141,59 @@ fn carry_both_ways(client: net.Conn, far: Far) {
 
   // An end that stops reading for a while, as a pager does, keeps its connection.
   tasks.idle_write_timeout(forever, () => {
-    _ = tasks.all(() => carry_out(client, far), () => carry_back(far, client)) catch _ { return }
+    _ = tasks.all(() => carry_out(client, far), () => carry_back(far, client))
   })
 }
 
 fn carry_out(client: net.Conn, far: Far) {
-  carry(client, far.connection, bytes => lag.note_sent(far.run.hop, bytes, Switchboard.timing()))
+  each_chunk(client, chunk => {
+    lag.note_sent(far.run.hop, chunk.size, Switchboard.timing())
+    if Net.write(far.connection, chunk) is not :sent { fail BrokenOff {} }
+  })
+
   Net.shutdown(far.connection)
 }
 
 fn carry_back(far: Far, client: net.Conn) {
-  carry(far.connection, client, _ => Switchboard.note_data(far.way, Clock.monotonic()))
+  each_chunk(far.connection, chunk => {
+    Switchboard.note_data(far.way, Clock.monotonic())
+    if not far.while_unseen(() => Net.write(client, chunk) is :sent) { fail BrokenOff {} }
+  })
 
   // A helper that exits ends its connections just as cleanly as a service that has finished.
   if not is_still_running(far.run) { fail BrokenOff {} }
   Net.shutdown(client)
+}
+
+// While the keeper waits for something else, the helper's buffers go on taking in what comes back.
+fn Far.while_unseen<R>(self, wait: fn() -> R) -> R {
+  Switchboard.begin_unseen(@run)
+  outcome = wait()
+  Switchboard.end_unseen(@run)
+  Switchboard.note_data(@way, Clock.monotonic())
+  outcome
+}
+
+// Resets both ends. What the host has sent already still has to cross the link. Calls keep their
+// order, so it's all in once a probe is answered.
+fn give_up(client: net.Conn, far: Far) {
+  Net.close(client)
+  is_download = tasks.cancel_when(() => has_much_left(far), () => { _ = checkups.probe(far.run) })
+  Net.close(far.connection)
+  if is_download { _ = far.while_unseen(() => checkups.probe(far.run)) }
+}
+
+// Discards what comes back, until that's more than a small answer, or it ends.
+fn has_much_left(far: Far) -> Bool {
+  var chunk = List<u8>(), size = 0
+  while lag.is_small(size, Switchboard.timing()) {
+    chunk.clear()
+    if Net.read(far.connection, edit chunk, chunk_bytes) is not :ok(_) { return false }
+    Switchboard.note_data(far.way, Clock.monotonic())
+    size += chunk.size
+  }
+
+  true
 }
 
 // A helper's sockets close before its exit is reported, but by then it greets nobody. One that
@@ -172,16 +217,14 @@ fn is_still_running(run: Run) -> Bool {
 }
 
 // Returns at the end of the data.
-fn carry(from: net.Conn, to: net.Conn, on_data: fn(Size)) {
+fn each_chunk(from: net.Conn, pass_on: fn([u8]) fails BrokenOff) {
   var chunk = List<u8>()
   loop {
     chunk.clear()
     match Net.read(from, edit chunk, chunk_bytes) {
-      :ok(_) => on_data(chunk.size)
+      :ok(_) => pass_on(chunk)
       :closed => return
       :timed_out | :canceled | :malformed => fail BrokenOff {}
     }
-
-    if Net.write(to, chunk) is not :sent { fail BrokenOff {} }
   }
 }

@@ -1,10 +1,14 @@
 import server/scenarios
+import ./checkups { Checkups, Register }
 import ./fake_network { FakeNetwork, Network, read_line, serve_socks }
 import ./keeper { Keeper, Run }
 import ./samples { Edit, sample_config }
 import ./switchboard { Lines }
 
-with scenarios, Network = FakeNetwork.new(), Switchboard = Lines.new(Keeper.new(Plan.new(sample())))
+with scenarios,
+  Network = FakeNetwork.new(),
+  Checkups = Register.new(),
+  Switchboard = Lines.new(Keeper.new(Plan.new(sample())))
 
 fn sample() -> config.Config {
   var settings = sample_config(["db: east | west", "web: east inner"])
@@ -104,6 +108,18 @@ test "a client that stops reading for a while loses nothing" {
         Net.shutdown(client)
       },
     )
+  })
+}
+
+test "a crowd of clients that hang up at once share their probes" {
+  with_relay(() => {
+    Switchboard.set_route(0, east)
+    clients = tasks.map_index(100, _ => call())
+    expect clients.all(client => read_line(client) is not none)
+    Network.set_lag("east", 1s)
+    for client in clients { net.reset(client) }
+    _ = tasks.sleep(1m)
+    expect 100 < Network.call_times("east").size <= 102
   })
 }
 

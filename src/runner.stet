@@ -5,6 +5,7 @@ import queue
 import system
 import tasks
 import ./changes { Change }
+import ./checkups { Checkups, Register }
 import ./config { Config, PortNumber }
 import ./control { Desk }
 import ./helpers { Helpers }
@@ -58,6 +59,7 @@ pub fn run(
 
   // The keeper asks for one job for each chain and launch, so the queues need no limit.
   with Switchboard = Lines.new(runner.keeper),
+      Checkups = Register.new(),
       NewPorts = queue.Queue<ports.NewPort>.new(system.no_limit),
       Reloads = Inbox.new(),
       Jobs = queue.Queue<Submitted>.new(system.no_limit),

@@ -29,6 +29,9 @@ pub shared port Switchboard = Lines {
   helper_of_route,
   note_data,
   last_data,
+  begin_unseen,
+  end_unseen,
+  has_unseen,
   set_sent_by,
   sent_by,
 }
@@ -44,6 +47,7 @@ pub type Lines {
   processes: Map<HopId, Int> = Map(),
   routes: Map<Text, Run>,
   data_times: Map<HopId, MonotonicTime>,
+  unseen: Map<Run, Int> = Map(),  // How many downloads each helper may be taking in unseen.
   upload_ends: Map<HopId, MonotonicTime> = Map(),
 }
 
@@ -152,6 +156,20 @@ fn Lines.note_data(edit self, way: [HopId], now: MonotonicTime) {
 }
 
 fn Lines.last_data(self, hop: HopId) -> MonotonicTime? { @data_times.get(hop) }
+
+fn Lines.begin_unseen(edit self, run: Run) { @unseen.increment(run) }
+
+fn Lines.end_unseen(edit self, run: Run) {
+  @unseen[run] -= 1
+  if @unseen[run] == 0 { @unseen.swap_remove(run) }
+}
+
+// Whether data may be coming back through this hop that the keeper can't see.
+fn Lines.has_unseen(self, hop: HopId) -> Bool {
+  @unseen.any(
+    (run, _) => @port_of_run(run) is not none and @listing.layout.way_to(run.hop).has(hop)
+  )
+}
 
 fn Lines.set_sent_by(edit self, hop: HopId, time: MonotonicTime) { @upload_ends[hop] = time }
 

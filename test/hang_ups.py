@@ -1,0 +1,27 @@
+#!/usr/bin/env python3
+"""Has clients give up small answers on a slow link, and sees that a silent host is found as soon as ever."""
+import os
+
+from links import *
+
+DB = int(os.environ["PORT"])
+
+east = Host("ann", user_key, ["127.0.0.1"])
+link_port = slow_link(listen(east.serve), 125_000)
+write_ssh_config("")
+trust([(f"[127.0.0.1]:{link_port}", east.key)])
+config = {
+    "hosts": {"east": {"address": "127.0.0.1", "port": link_port, "user": "ann"}},
+    "destinations": {"db": destination(DB, echo_service(), ["east"])},
+}
+
+with keeper(config) as process:
+    eventually("db has a route", lambda: ": using " in printed())
+    for _ in range(30):
+        with connect(DB) as client:
+            client.sendall(bytes(2000))
+            assert client.recv(10) == bytes(10)
+    east.is_frozen = True
+    eventually("east is found silent", lambda: "hop east: stopped answering" in printed(), seconds=17)
+    process.terminate()
+    process.wait(10)
