@@ -1,0 +1,93 @@
+#!/usr/bin/env python3
+"""Has hops share a jump host with each other and with the user's own ssh, under `ControlMaster auto`."""
+import os
+import subprocess
+import time
+
+from ssh_world import *
+
+A = int(os.environ["PORT"])
+B = A + 1
+service = echo_service()
+servers = {name: Host("ann", user_key, ["127.0.0.1"]) for name in ["east", "west", "gate", "outer"]}
+servers["west"].names.append("db.test")
+ports = {name: listen(server.serve) for name, server in servers.items()}
+trust([(f"[127.0.0.1]:{ports[name]}", server.key) for name, server in servers.items()])
+hosts = {name: {"address": name} for name in ["east", "west"]}
+
+
+def configure(way, persist="no"):
+    write_ssh_config("\n".join([
+        f"Host east west\n{way}",
+        *(f"Host {name}\nPort {port}" for name, port in ports.items()),
+        f"Host *\nHostName 127.0.0.1\nUser ann\nControlMaster auto\nControlPath cm-%p\nControlPersist {persist}",
+    ]))
+
+
+@contextlib.contextmanager
+def own_ssh(name):
+    """Yields a check that the user's own session through this host still works."""
+    words = ["ssh", "-W", f"127.0.0.1:{service}", name]
+    session = subprocess.Popen(words, stdin=subprocess.PIPE, stdout=subprocess.PIPE, stderr=subprocess.DEVNULL, bufsize=0)
+
+    def carries_on():
+        session.stdin.write(b"!")
+        return session.stdout.read(1) == b"!"
+
+    try:
+        assert carries_on()
+        yield carries_on
+    finally:
+        subprocess.run(["ssh", "-O", "exit", name], capture_output=True)
+        session.kill()
+        session.wait()
+        eventually("its socket is gone", lambda: not os.path.exists(f"cm-{ports[name]}"))
+
+
+def stop(process):
+    process.terminate()
+    process.wait(10)
+
+
+def hop_lines():
+    return [line.split(" ", 1)[1] for line in printed().splitlines() if " hop " in line]
+
+
+for way, persist in itertools.product(["ProxyJump gate", "ProxyCommand ssh -W %h:%p gate"], ["no", "20"]):
+    configure(way, persist)
+
+    # Removing a destination closes only its own hop.
+    config = {"hosts": hosts, "destinations": {"a": destination(A, service, ["east"])}}
+    with keeper(config) as process:
+        eventually("a has a route", lambda: ": using " in printed())
+        config["destinations"]["b"] = destination(B, service, ["west"])
+        assert reload(config) == ["b: added"]
+        to_b = connect(B)
+        assert echoes(to_b)
+        with own_ssh("gate") as carries_on:
+            del config["destinations"]["a"]
+            assert reload(config) == ["a: removed"]
+            eventually("east is gone", lambda: not running("east"))
+            time.sleep(0.5)
+            assert hop_lines() == ["hop east: up", "hop west: up", "hop east: closed"]
+            assert echoes(to_b) and carries_on()
+            stop(process)
+
+    # So does a move to another chain.
+    moving = destination(A, service, ["east"], ["west"]) | {"address": "db.test"}
+    with keeper({"hosts": hosts, "destinations": {"db": moving}, "timing": {"move_after": 2}}) as process:
+        eventually("east is gone", lambda: "hop east: closed" in printed() and not running("east"))
+        time.sleep(0.5)
+        assert "using west" in printed() and len(launches("west")) == 1 and running() == launches("west")
+        assert echoes(connect(A))
+        stop(process)
+
+    # A connection that the user opened first serves the hops, and outlasts them.
+    with own_ssh("gate") as carries_on:
+        servers["gate"].user = None
+        with keeper({"hosts": hosts, "destinations": {"a": destination(A, service, ["east"])}}) as process:
+            eventually("a has a route", lambda: ": using " in printed())
+            assert echoes(connect(A))
+            stop(process)
+        assert carries_on()
+        servers["gate"].user = "ann"
