@@ -1,5 +1,6 @@
 #!/usr/bin/env python3
 """Has hops share a jump host with each other and with the user's own ssh, under `ControlMaster auto`."""
+import glob
 import os
 import subprocess
 import time
@@ -16,9 +17,9 @@ trust([(f"[127.0.0.1]:{ports[name]}", server.key) for name, server in servers.it
 hosts = {name: {"address": name} for name in ["east", "west"]}
 
 
-def configure(way, persist="no"):
+def configure(way, persist="no", jumpers="east west"):
     write_ssh_config("\n".join([
-        f"Host east west\n{way}",
+        f"Host {jumpers}\n{way}",
         *(f"Host {name}\nPort {port}" for name, port in ports.items()),
         f"Host *\nHostName 127.0.0.1\nUser ann\nControlMaster auto\nControlPath cm-%p\nControlPersist {persist}",
     ]))
@@ -91,3 +92,61 @@ for way, persist in itertools.product(["ProxyJump gate", "ProxyCommand ssh -W %h
             stop(process)
         assert carries_on()
         servers["gate"].user = "ann"
+
+# However a hop is reached, it logs in to just the hosts that the user's own ssh would, and offers
+# none of those connections to others. If the user has one open, it goes through that.
+OUTER_BY_PORT = f"ann@127.0.0.1:{ports['outer']}"
+WAYS = [
+    "ProxyJump none",
+    "ProxyJump gate\nProxyUseFdpass yes",
+    "ProxyJump outer,gate",
+    "ProxyJump west,outer,gate",
+    f"ProxyJump {OUTER_BY_PORT}",
+    f"ProxyJump ssh://{OUTER_BY_PORT},ann@gate",
+    f"ProxyJump [::1]:{ports['gate']}",
+    "ProxyJump gate\nHost gate\nProxyJump outer",
+    "ProxyJump gate\nHost gate\nProxyCommand ssh -W %h:%p outer\nHost outer\nProxyJump west",
+    f"ProxyJump %r@via-%n\nHost via-east\nPort {ports['gate']}\nProxyJump outer",
+    "ProxyCommand ssh -q -W '[%h]:%p' gate 2>/dev/null",
+    'ProxyCommand ssh gate -W "%h:%p" -o SetEnv=SHARE=100%%\nHost gate\nProxyJump outer',
+    f"ProxyCommand {SSH} -F ssh_config -W %h:%p gate\nHost gate\nProxyJump outer",
+    "ProxyCommand ssh -W %h:%p $(echo gate)",
+    "ProxyCommand ssh -o ProxyJump=outer -W %h:%p gate",
+    "ProxyCommand ssh -J outer -W %h:%p gate\nHost outer\nControlMaster no",
+    "ProxyCommand sh -c 'ssh -o ControlMaster=no -W %h:%p gate'",
+]
+
+
+def logins_during(action):
+    before = {name: len(server.writers) for name, server in servers.items()}
+    action()
+    return {name: len(server.writers) - before[name] for name, server in servers.items()}
+
+
+def run_own_ssh():
+    with own_ssh("east"):
+        pass
+    eventually("it has left no socket", lambda: set(glob.glob("cm-*")) == sockets)
+
+
+def run_keeper():
+    with keeper({"hosts": hosts, "destinations": {"a": destination(A, service, ["east"])}}) as process:
+        eventually("a has a route", lambda: ": using " in printed())
+        assert echoes(connect(A))
+        if offered := set(glob.glob("cm-*")) - sockets:
+            failures.append(f"{way!r} offers {len(offered)}")
+        stop(process)
+    for name in offered:
+        with contextlib.suppress(FileNotFoundError):
+            os.remove(name)
+
+
+failures = []
+for way, is_open in itertools.product(WAYS, [False, True]):
+    configure("ProxyJump none")
+    with own_ssh("outer") if is_open else contextlib.nullcontext():
+        configure(way, jumpers="east")
+        sockets = set(glob.glob("cm-*"))
+        if (own := logins_during(run_own_ssh)) != (hop := logins_during(run_keeper)):
+            failures.append(f"{way!r} logs in to {hop}, and not {own}")
+assert not failures, f"{len(failures)} failed:\n" + "\n".join(failures)
