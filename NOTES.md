@@ -27,6 +27,8 @@ None.
 13. A `local_port` that I write is never swapped for another. If it's taken, that's refused.
 14. No two destinations share a local port, and the port that's printed for a destination is the one
     that reaches it.
+15. Closing a hop cuts no other hop that works, and no ssh of my own. README.md gives the limit, which is
+    an ssh that the keeper can't find in a command of mine.
 
 ## Other rules
 - A hop is a host together with the way to it. One host that's reached in two ways is two hops.

@@ -114,6 +114,18 @@ A host behind another is reached at the `HostName` and `Port` that your ssh conf
 `AddressFamily` and any proxy don't apply, and its `LocalCommand` isn't run. As under `ssh -J`,
 `CanonicalizeHostname` only applies to it if that's `always`.
 
+A first hop may have a `ProxyJump`, or a `ProxyCommand` that begins with `ssh`. The ssh that this starts
+ends with the hop, so the keeper gives it `ControlMaster=no`, as it does the ssh for any jump host before
+that one. It still goes through a connection that you opened first, which outlasts the keeper. Without
+one, each hop logs in to the jump host for itself. To find them, the keeper asks `ssh -G` about every
+first hop and each of its jump hosts at each launch, so here too a `Match exec` runs twice.
+
+**The keeper can't tell what any other command does,** such as a script as a `ProxyCommand`, or a host's
+own `command`. Nor does it look for further jump hosts behind a `ProxyCommand` that has a `J` or an `F`
+in an option, or any of `` | & ; ( ` ``. If an ssh in there becomes a shared connection, closing that hop
+cuts whatever else uses it. So give that ssh `-o ControlMaster=no`, or set `ControlMaster no` for its
+host. You can still open a connection to share, with `ssh -M`.
+
 A hop opens none of the forwardings in your ssh config: no `LocalForward`, `DynamicForward` or
 `RemoteForward`, and no `Tunnel` device, which ssh counts as one. They're left to your own sessions.
 So ssh starts with no port at all, and once it has connected, a brief `ssh -O forward -D` asks it for
@@ -261,7 +273,7 @@ The rest is only tested:
 - Those checks of a helper's port, by asking ssh or reading /proc, and that one follows each test
   through a host's own helper.
 - That your ssh config applies to each hop, that a later hop is sought where it says, and that its
-  forwardings are left out.
+  forwardings are left out. Also that a hop offers no connection to a jump host for others to share.
 - Telling when a new helper is up or has failed to start, and that the keeper hears of every exit and
   every test's result. Also really waking at the time that the keeper asked for.
 - That an unreachable destination is tested again after growing delays.
@@ -299,6 +311,7 @@ The rest is only tested:
 | test/queries.py | The real ssh client, with a host that goes silent under a few queries |
 | test/ssh_settings.py | The real ssh client, to see that each hop gets its own host's settings |
 | test/aliases.py | The real ssh client, to see that an alias means the same host and key in any place in a chain |
+| test/jumps.py | The real ssh client, with jump hosts that are shared by `ControlMaster` |
 | test/forwardings.py | The real ssh client, with every kind of forwarding in its config |
 | test/strangers.py | The real ssh client and other helpers, while another program takes their ports. It needs Linux 5.14 |
 
@@ -315,7 +328,7 @@ sshd. The other tests use a stand-in for ssh. A caller who's another user is onl
 | keeper, keeper_reload, hop, route, delays | The decisions, with no processes or sockets |
 | keeper_rules | The terms that the keeper's claims use |
 | probe, probers, socks, lag | Testing a chain and locating a break |
-| helpers, command, holders | The helper processes, and who holds their ports |
+| helpers, command, jumps, holders | The helper processes, their jump hosts, and who holds their ports |
 | ports, relay, checkups, switchboard | Holding the local ports, and carrying connections into the helpers |
 | control, reloads | Finding a running keeper, and passing a reload to its event loop |
 | runner | The event loop |

@@ -4,6 +4,7 @@
 // `door`, a local port that leads to its host through the hop before it. `control` is the socket at
 // which ssh takes requests once it has connected.
 import ./config { Host }
+import ./jumps { Jump }
 
 pub fn own_words(words: [Text], host: Host, listen: Int, door: Int?) -> List<Text> {
   words.map(word => fill_in(word, host, listen, door))
@@ -20,8 +21,9 @@ fn fill_in(word: Str, host: Host, listen: Int, door: Int?) -> Text {
 // So it starts with none, and `open_port_words` then asks it for the helper's own.
 //
 // An ssh that `is_behind` another hop has to get a call to its door as its input and output. If it
-// were given the door's address, it would choose the entries of the user's config by that.
-pub fn ssh_words(host: Host, control: Str, is_behind: Bool) -> List<Text> {
+// were given the door's address, it would choose the entries of the user's config by that. A first
+// hop's ssh goes by `way`, the jumps that the user's config gives it.
+pub fn ssh_words(host: Host, control: Str, is_behind: Bool, way: [Jump] = []) -> List<Text> {
   var words: List<Text> = ["ssh", "-N", "-S", control]
   options: List<Text> = [
     "BatchMode=yes",
@@ -30,14 +32,14 @@ pub fn ssh_words(host: Host, control: Str, is_behind: Bool) -> List<Text> {
     "ControlPersist=no",  // Otherwise the hop could live in a process that isn't ours.
   ]
 
-  for option in options { words += ["-o", option] }
+  for option in options + jumps.options(way) { words += ["-o", option] }
   words + host_words(host, is_behind)
 }
 
-// This prints the settings of a later hop's ssh, and so where its door has to lead.
-pub fn settings_words(host: Host) -> List<Text> {
+// This prints the settings of a hop's ssh, and so its first jump, or where its door has to lead.
+pub fn settings_words(host: Host, is_behind: Bool) -> List<Text> {
   request: List<Text> = ["ssh", "-G"]
-  request + host_words(host, is_behind: true)
+  request + host_words(host, is_behind)
 }
 
 const later_hop_options: List<Text> = [

@@ -10,6 +10,7 @@ import streams
 import unix
 import ./command
 import ./config { Host }
+import ./jumps { Jump, setting }
 import ./keeper { Run }
 import ./plan { HopId }
 import ./socks { Target }
@@ -30,7 +31,12 @@ pub type Helpers {
   running: children.Children<HopId>,
   printed: Map<HopId, streams.Tail>,
   controls: Map<HopId, Control>,
+  inquiries: Map<HopId, Inquiry> = Map(),
 }
+
+// A first hop whose ssh has yet to start. Its process for now is an `ssh -G`, which prints the
+// settings of the last jump that's been found, or of the host. That can take any time.
+type Inquiry { host: Host, way: List<Jump> = [], settings: List<u8> = [] }
 
 // A private folder for the socket at which one ssh takes requests.
 pub type Control { folder: Path }
@@ -50,23 +56,45 @@ pub fn Helpers.launch(edit self, run: Run, host: Host, door: Int?) -> Launched {
   listen = port_of(free_listener())
   started = if host.command is some(own) {
     start(command.own_words(own, host, listen.number(), door), none)
+  } else if door is some(number) {
+    uplink = net.connect("127.0.0.1", net.Port(number))
+    @controls[run.hop] = Control.new()
+    start(command.ssh_words(host, @controls[run.hop].socket().display(), is_behind: true), uplink)
   } else {
-    uplink = door.map(number => net.connect("127.0.0.1", net.Port(number)))
-    control = Control.new()
-    @controls[run.hop] = control
-    start(command.ssh_words(host, control.socket().display(), uplink is not none), uplink)
+    @controls[run.hop] = Control.new()
+    @inquiries[run.hop] = Inquiry { host }
+    start(command.settings_words(host, is_behind: false), none)
   }
 
   Switchboard.plug(run, listen)
-  if not @running.add(run.hop, started, stop: exec.StopOptions { grace }) {
-    panic("a hop isn't launched until its last helper has exited")
-  }
-
+  @track(run.hop, started)
   if @controls.get(run.hop) is some(control) { return :ssh(control) }
   process = Exec.pid(@running.child(run.hop) else return :gone)
   if process == 0 { return :gone }
   Switchboard.set_process(run.hop, process)
   :own(process)
+}
+
+fn Helpers.track(edit self, hop: HopId, take started: exec.StartResult) {
+  if not @running.add(hop, started, stop: exec.StopOptions { grace }) {
+    panic("a hop isn't launched until its last helper has exited")
+  }
+}
+
+// Once `ssh -G` has ended, this asks about the next jump, or else starts the hop's ssh. If the
+// config was refused, that ssh says why.
+fn Helpers.follow_up(edit self, hop: HopId, take inquiry: Inquiry) {
+  Inquiry { host, way, settings } = take inquiry
+  said = settings.utf8_lossy()
+  next = if way.last() is some(last) { Jump.of(said, last.program) } else { Jump.of(said) }
+  found = if next is some(jump) { way + [jump] } else { way }
+  if next?.settings_words(said) is some(words) {
+    @inquiries[hop] = Inquiry { host, way: found }
+    return @track(hop, start(words, none))
+  }
+
+  control = @controls[hop].socket().display()
+  @track(hop, start(command.ssh_words(host, control, is_behind: false, way: found), none))
 }
 
 // An `uplink` becomes the helper's input and output.
@@ -125,7 +153,7 @@ pub fn Control.open_port(self, host: Host, listen: net.Port, timeout: Duration) 
 // as it is now, which can take any time to read. Returns none if ssh doesn't say.
 pub fn locate(host: Host) -> Target? {
   if host.command is not none { return Target.of(host.endpoint()) }
-  words = command.settings_words(host)
+  words = command.settings_words(host, is_behind: true)
   options = exec.Start { error: :discard }  // The helper itself says what's wrong with the config.
   asked = exec.run(exec.any_program(words[0], words[1..]), options) catch _ { return none }
   settings = (try asked.output_if_ok()).utf8_lossy()
@@ -133,10 +161,6 @@ pub fn locate(host: Host) -> Target? {
     name: try socks.Name.of(try setting("hostname", settings)),
     port: try config.PortNumber.of(try (try setting("port", settings)).to_int()),
   }
-}
-
-fn setting(name: Str, settings: Str) -> Text? {
-  settings.lines().filter_map(line => "{try line.strip_prefix("{name} ")}").first()
 }
 
 // The system may offer a port that a new helper hasn't bound yet. Two helpers with one port would
@@ -154,7 +178,10 @@ pub fn port_of(listener: net.Conn) -> net.Port {
   net.Port(LocalPort.of_conn(listener) else panic("an open listener has a port"))
 }
 
-pub fn Helpers.stop(edit self, hop: HopId) { @running.stop(hop) }
+pub fn Helpers.stop(edit self, hop: HopId) {
+  @inquiries.swap_remove(hop)
+  @running.stop(hop)
+}
 
 pub fn Helpers.stop_all(edit self) {
   @running.stop_all()
@@ -167,11 +194,17 @@ pub fn Helpers.wait(edit self) { @running.wait() }
 pub fn Helpers.next_exit(edit self) -> Exit? {
   while @running.next() is some(event) {
     match event {
+      :output(hop, bytes) if @inquiries.has(hop) => @inquiries[hop].settings.extend(bytes)
       :output(hop, bytes) | :error(hop, bytes) => {
         @printed.get_or_insert(hop, streams.Tail.new(kept_bytes)).add(bytes)
       }
       :writable(_) => {}
       :exited(hop, ending) => {
+        if @inquiries.swap_remove(hop) is some(inquiry) {
+          @follow_up(hop, inquiry)
+          continue
+        }
+
         Switchboard.unplug(hop)
         if @controls.swap_remove(hop) is some(control) { control.remove() }
         var reason = describe(ending.status)

@@ -16,6 +16,23 @@ fn Helpers.wait_for_exit(edit self) -> Exit {
 
 fn in_scene(scene: fn()) { scenarios.run(() => 0, autostart: false, scene) }
 
+// Launches a first hop, and lets it get as far as starting its ssh.
+fn Helpers.launch_east(edit self, hop: HopId) -> Launched {
+  launched = @launch(Run { hop, number: 1 }, east, none)
+  while @inquiries.has(hop) {
+    @wait()
+    expect @next_exit() is none
+  }
+
+  launched
+}
+
+// Has ssh print no settings when it's asked for them, and otherwise follow the script.
+fn register_ssh(script: Script) {
+  Exec.register("ssh", Script {}, ["-G"])
+  Exec.register("ssh", script, ["-N"])
+}
+
 test "an exit comes with the helper's last line, made safe to print" {
   in_scene(() => {
     Exec.register("ssh", Script {
@@ -43,10 +60,10 @@ test "a helper that's missing is reported as an exit" {
 
 test "ssh's folder is private, and is removed however ssh ends" {
   in_scene(() => {
-    Exec.register("ssh", Script { steps: [:sleep(24h)] })
+    register_ssh(Script { steps: [:sleep(24h)] })
     var all = Helpers.new()
     folders = [0, 1].map(hop => {
-      :ssh(control) = all.launch(Run { hop, number: 1 }, east, none) else panic("it's ssh")
+      :ssh(control) = all.launch_east(hop) else panic("it's ssh")
       control.folder
     })
 
@@ -61,11 +78,26 @@ test "ssh's folder is private, and is removed however ssh ends" {
 
 test "helpers get different ports, and one that ignores SIGTERM is killed alone" {
   in_scene(() => {
-    Exec.register("ssh", Script { steps: [:sleep(24h)], ignores_signals: true })
+    register_ssh(Script { steps: [:sleep(24h)], ignores_signals: true })
     var all = Helpers.new()
-    for hop in 0..2 { _ = all.launch(Run { hop, number: 1 }, east, none) }
+    for hop in 0..2 { _ = all.launch_east(hop) }
     expect Switchboard.helper_of_hop(0)?.listens_at != Switchboard.helper_of_hop(1)?.listens_at
     all.stop(1)
     expect all.wait_for_exit().hop == 1 and all.running.has(0)
+  })
+}
+
+test "a hop that's stopped while ssh reads its config is never started, and holds up no other" {
+  in_scene(() => {
+    Exec.register("ssh", Script { steps: [:sleep(24h)] }, ["-G", "west"])
+    Exec.register("ssh", Script {}, ["-G", "east"])
+    Exec.register("ssh", Script { steps: [:sleep(24h)] }, ["-N"])
+    var all = Helpers.new()
+    _ = all.launch(Run { hop: 0, number: 1 }, Host { address: "west" }, none)
+    _ = all.launch_east(1)
+    all.stop(0)
+    expect all.wait_for_exit().hop == 0 and not all.running.has(0)
+    expect Exec.calls.filter(words => words.has("-N")).map(words => words[words.size - 1])
+      == ["east"]
   })
 }

@@ -109,7 +109,8 @@ WAYS = [
     f"ProxyJump %r@via-%n\nHost via-east\nPort {ports['gate']}\nProxyJump outer",
     "ProxyCommand ssh -q -W '[%h]:%p' gate 2>/dev/null",
     'ProxyCommand ssh gate -W "%h:%p" -o SetEnv=SHARE=100%%\nHost gate\nProxyJump outer',
-    f"ProxyCommand {SSH} -F ssh_config -W %h:%p gate\nHost gate\nProxyJump outer",
+    f"ProxyCommand {os.path.abspath('path/ssh')} -W %h:%p gate\nHost gate\nProxyJump outer",
+    f"ProxyCommand {SSH} -F ssh_config -W %h:%p gate\nHost gate\nProxyJump outer\nHost outer\nControlMaster no",
     "ProxyCommand ssh -W %h:%p $(echo gate)",
     "ProxyCommand ssh -o ProxyJump=outer -W %h:%p gate",
     "ProxyCommand ssh -J outer -W %h:%p gate\nHost outer\nControlMaster no",
