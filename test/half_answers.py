@@ -2,6 +2,8 @@
 """Breaks a chain of plain proxies and ssh under an answer, and sees that the client can tell."""
 import os
 import signal
+import time
+from concurrent.futures import ThreadPoolExecutor
 
 from links import *
 
@@ -14,14 +16,17 @@ class ProxyHost:
     """A host of world.py that can die, and come back at the same port."""
 
     def __init__(self, name, port):
-        self.port, self.writers = port, []
+        self.port, self.writers, self.refuses = port, [], False
         command = [sys.executable, "-B", PROXY, name, "{listen}", "{host}", "{port}"]
         self.entry = {"address": "127.0.0.1", "port": self.port, "command": command}
         self.start()
 
     async def serve(self, reader, writer):
         self.writers.append(writer)
-        await serve_host(reader, writer)
+        if self.refuses:
+            await reader.readline()
+        else:
+            await serve_host(reader, writer)
 
     def start(self):
         starting = asyncio.start_server(handler(self.serve), "127.0.0.1", self.port)
@@ -53,10 +58,11 @@ hosts["east"] = {"address": "east", "port": east_port, "user": "ann"}
 
 
 @contextlib.contextmanager
-def keeper_of(*chains, **timing):
+def keeper_of(*chains, others={}, **timing):
     timing = {"test_every": 0.1, "first_delay": 0.001, "max_delay": 0.05} | timing
-    with keeper({"hosts": hosts, "destinations": {"db": destination(DB, service, *chains)}, "timing": timing}) as process:
-        eventually("db has a route", lambda: ": using " in printed())
+    destinations = {"db": destination(DB, service, *chains)} | others
+    with keeper({"hosts": hosts, "destinations": destinations, "timing": timing}) as process:
+        eventually("all have routes", lambda: printed().count(": using ") == len(destinations))
         yield
         process.terminate()
         process.wait(10)
@@ -106,3 +112,40 @@ for chain, event, victim in [(["east", "inner"], kill, "east"), (["inner"], lose
         assert [ending(finish) for _ in range(100)] == ["whole"] * 100
         endings = [ending_after(event, victim) for _ in range(20)]
         assert endings == ["reset"] * 20, (chain, endings)
+
+# A client sees a clean end just if the service sent one, whichever hop of any chain breaks, and however.
+failures = []
+for chain in [*itertools.permutations(hosts, 2), ["near", "east", "inner"], ["east", "near", "inner"]]:
+    with keeper_of(chain):
+        assert ending(finish) == "whole"
+        for victim, event in itertools.product(chain, [kill, lose_host]):
+            if (ended := ending_after(event, victim)) != "reset":
+                failures.append(f"{event.__name__} {victim} in {chain}: {ended}")
+
+
+def move(_client):
+    proxies["inner"].refuses = True
+
+
+# The keeper may close a hop itself, and its helper still answers as it goes.
+with keeper_of(["inner"], ["near"], move_after=0.1):
+    if (ended := ending(move)) != "reset":
+        failures.append(f"a move: {ended}")
+proxies["inner"].refuses = False
+assert not failures, f"{len(failures)} failed:\n" + "\n".join(failures)
+
+# A whole answer ends cleanly, even if the link is so full that each call takes twice a probe's time.
+DUMP = os.urandom(6_000_000)
+hosts["east"]["port"] = link_port = slow_link(east_port, 500_000)
+trust([(f"[127.0.0.1]:{link_port}", east.key)])
+dumps = {"dump": destination(DB + 1, sending_service(DUMP), ["east", "inner"])}
+with keeper_of(["east", "inner"], others=dumps, probe_timeout=2), ThreadPoolExecutor() as pool:
+    downloads = []
+
+    def finish_beside_dump(client):
+        downloads.append(pool.submit(exchange, DB + 1, b"!"))
+        time.sleep(1)
+        finish(client)
+
+    assert ending(finish_beside_dump) == "whole"
+    assert downloads[0].result() == DUMP and "no route" not in printed()
