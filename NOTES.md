@@ -1,7 +1,10 @@
 # Notes
 
 ## Open questions
-None.
+- What should a client see if its answer ends behind a host's own `command`, and the keeper has no open
+  file with which to probe that hop? For now it waits `probe_timeout` for one, and then ends cleanly if
+  the helpers are still running, as a whole answer has to. That's a limit of rule 16. A reset would close
+  it, but would spoil whole answers for as long as the shortage lasted.
 
 ## Rules that must always hold
 1. My destination keeps the same local port through every reconnection, whether I wrote it or it was
@@ -29,6 +32,8 @@ None.
     that reaches it.
 15. Closing a hop cuts no other hop that works, and no ssh of my own. README.md gives the limit, which is
     an ssh that the keeper can't find in a command of mine.
+16. An answer that a broken hop cut short never ends cleanly, and a whole one does. README.md gives the
+    limits.
 
 ## Other rules
 - A hop is a host together with the way to it. One host that's reached in two ways is two hops.

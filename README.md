@@ -135,8 +135,17 @@ the empty folder goes when the hop ends, unless the keeper is killed.
 To use another helper, give the host a `command`, such as
 `["my-helper", "--socks", "127.0.0.1:{listen}", "{host}", "{port}"]`. It has to stay in the
 foreground, reach its host at `{host}` and `{port}`, and offer SOCKS5 without a password on
-`{listen}`. It, or a process that it starts, has to open that port itself. Whenever it ends a
-connection, the keeper greets it and hangs up, to see that the end wasn't its own exit.
+`{listen}`. It, or a process that it starts, has to open that port itself.
+
+An answer that a broken hop cuts short ends in a reset. So whenever a helper ends a connection, the keeper
+greets it and hangs up, to see that the end wasn't its own exit. Your own helper may outlive its host, so
+its hop is probed too, and the hops before it are checked in the same way. The client gets all the data
+at once, but only sees the end after that, which on a full link can take as long as a new connection.
+
+- **If a helper cuts one connection while every hop still works, the keeper can't tell,** and the client
+  sees a clean end. That includes a host that's back by the time it's probed.
+- If the keeper is out of open files for all of `probe_timeout`, it can't probe. The end is then clean so
+  long as no helper on the way has exited or been stopped.
 
 Another program could take a helper's port first. So a hop isn't up until ssh has said that it has
 the port, or /proc shows that your own helper has. If it hasn't, the hop fails with `couldn't open
@@ -279,7 +288,7 @@ The rest is only tested:
 - That an unreachable destination is tested again after growing delays.
 - Starting and ending real processes, each with its own host's command line. That a hop never gets a
   second process is also checked at each launch.
-- Keeping the local ports, relaying, and resetting a connection whose hop has gone.
+- Keeping the local ports, relaying, and resetting a connection whose hop has broken or closed.
 - That the port that's printed for a destination reaches it, and by the route that's printed.
 - That a pick is the first free port, in order of name, and when picking is refused. Also that the
   keeper opens the ports that were picked, and remembers them from one reload to the next.
@@ -303,6 +312,7 @@ The rest is only tested:
 | test/lost_ports.py | Hosts' own helpers that give up or reopen their ports. It needs Linux 5.14 |
 | test/real_ssh.py | The real ssh client through two hops, with keys, host keys and an ssh config |
 | test/cuts.py | The real ssh client, with a hop that breaks under a download |
+| test/half_answers.py | Plain SOCKS5 proxies and the real ssh client, with each hop broken under an answer |
 | test/slow_link.py | The real ssh client, with transfers that fill a slow link, through each kind of chain |
 | test/downloads.py | The real ssh client, with downloads on a slow link that are read slowly, paused or canceled |
 | slow/downloads.py | The same with 20 MB at 1 Mbit/s and the default timing. It's run by hand |

@@ -180,6 +180,7 @@ pub fn port_of(listener: net.Conn) -> net.Port {
 
 pub fn Helpers.stop(edit self, hop: HopId) {
   @inquiries.swap_remove(hop)
+  Switchboard.note_stop(hop)
   @running.stop(hop)
 }
 

@@ -29,7 +29,7 @@ pub fn serve_local_port(listener: net.Conn, number: PortNumber) {
     (called, target) = Switchboard.destination_at(number) else return
     (far, reached) = dial_by_route(called, target) else return
     tasks.cancel_when(
-      () => carry_both_ways(client, far),
+      () => carry_both_ways(client, far, still_works),
       () => { _ = wait_for_restart(reached) },
     ) catch _ {
       give_up(client, far)
@@ -56,8 +56,9 @@ pub fn serve_door(listener: net.Conn, hop: HopId) {
       },
     )
 
+    // The later hop's own connections are checked when they end, and that covers this hop's host.
     reached = far else return
-    carry_both_ways(client, reached) catch _ { give_up(client, reached) }
+    carry_both_ways(client, reached, is_still_running) catch _ { give_up(client, reached) }
   })
 }
 
@@ -135,13 +136,14 @@ fn try_dial(helper: Helper, target: Endpoint, timing: Timing) -> net.Conn? {
 
 type BrokenOff {}
 
-// Each direction ends by itself, so a client that has finished sending still gets its answer.
-fn carry_both_ways(client: net.Conn, far: Far) {
+// Each direction ends by itself, so a client that has finished sending still gets its answer. A hop
+// that breaks can end that just as cleanly as a service that has finished, so `has_held` is asked.
+fn carry_both_ways(client: net.Conn, far: Far, has_held: concurrent fn(Run) -> Bool) {
   Net.reset_on_close(far.connection)
 
   // An end that stops reading for a while, as a pager does, keeps its connection.
   tasks.idle_write_timeout(forever, () => {
-    _ = tasks.all(() => carry_out(client, far), () => carry_back(far, client))
+    _ = tasks.all(() => carry_out(client, far), () => carry_back(far, client, has_held))
   })
 }
 
@@ -154,14 +156,13 @@ fn carry_out(client: net.Conn, far: Far) {
   Net.shutdown(far.connection)
 }
 
-fn carry_back(far: Far, client: net.Conn) {
+fn carry_back(far: Far, client: net.Conn, has_held: fn(Run) -> Bool) {
   each_chunk(far.connection, chunk => {
     Switchboard.note_data(far.way, Clock.monotonic())
     if not far.while_unseen(() => Net.write(client, chunk) is :sent) { fail BrokenOff {} }
   })
 
-  // A helper that exits ends its connections just as cleanly as a service that has finished.
-  if not is_still_running(far.run) { fail BrokenOff {} }
+  if not has_held(far.run) { fail BrokenOff {} }
   Net.shutdown(client)
 }
 
@@ -196,24 +197,55 @@ fn has_much_left(far: Far) -> Bool {
   true
 }
 
+// Whether this hop works, and so do those before it. ssh exits when it loses its host or its way
+// there, but a host's own helper may carry on.
+fn still_works(run: Run) -> Bool {
+  hop = Switchboard.layout().hops[run.hop]
+  if not is_still_running(run) { return false }
+  if hop.host.command is none { return true }
+  if probe_when_able(run) is some(:no_answer) { return false }
+  if hop.parent is some(parent) {
+    earlier = Switchboard.helper_of_hop(parent) else return false
+    if not still_works(earlier.run) { return false }
+  }
+
+  // A helper that exits during its probe seems to have refused it.
+  is_still_running(run)
+}
+
+// This can't wait long for an open file, since it may be holding the ones that are needed.
+fn probe_when_able(run: Run) -> socks.DialError? {
+  deadline = Clock.monotonic() + Switchboard.timing().probe_timeout
+  loop {
+    failure = checkups.probe(run)
+    if failure != :local_fault or Clock.monotonic() >= deadline { return failure }
+    if tasks.sleep(call_again) is not :woke { return :no_answer }
+  }
+}
+
 // A helper's sockets close before its exit is reported, but by then it greets nobody. One that
 // hangs is waited for, until it greets again or the keeper stops it.
 fn is_still_running(run: Run) -> Bool {
-  while Switchboard.port_of_run(run) is some(helper) {
+  while port_unless_stopped(run) is some(helper) {
     _ = socks.greet(helper, Switchboard.timing().probe_timeout) catch e {
       // This can't wait for an open file, since it may be holding the ones that are needed.
       if e is :local_fault {
-        return tasks.sleep(exit_news) is :woke and Switchboard.port_of_run(run) is not none
+        return tasks.sleep(exit_news) is :woke and port_unless_stopped(run) is not none
       }
 
       if tasks.sleep(call_again) is :woke { continue }
       return false
     }
 
-    return true
+    return port_unless_stopped(run) is not none
   }
 
   false
+}
+
+// A helper that has been told to stop may end its connections, and still answer for a while.
+fn port_unless_stopped(run: Run) -> net.Port? {
+  if Switchboard.is_stopping(run.hop) { none } else { Switchboard.port_of_run(run) }
 }
 
 // Returns at the end of the data.

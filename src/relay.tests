@@ -123,6 +123,44 @@ test "a crowd of clients that hang up at once share their probes" {
   })
 }
 
+const inner = Run { hop: 2, number: 1 }
+
+type Mishap = nothing | lag | silence | stop | earlier_stop | earlier_exit
+
+test "an answer through a host's own helper ends cleanly just if every hop then works" {
+  mishap = each(Mishap.all)
+  with_relay(() => {
+    (local, helper) = (net.listen("127.0.0.1", 7001), net.listen("127.0.0.1", 1082))
+    Switchboard.plug(inner, 1082)
+    Switchboard.set_route(1, inner)
+    tasks.cancel_when(
+      () => {
+        client = net.connect("127.0.0.1", 7001)
+        expect read_line(client) == "east > inner > web.internal"
+        match mishap {
+          :nothing => {}
+          :lag => Network.set_lag("east", 1m)
+          :silence => Network.set("inner", :frozen)
+          :stop => Switchboard.note_stop(inner.hop)
+          :earlier_stop => Switchboard.note_stop(east.hop)
+          :earlier_exit => Switchboard.unplug(east.hop)
+        }
+
+        Net.shutdown(client)  // The service then finishes too.
+        var bytes = List<u8>()
+        expect Net.read(client, edit bytes, 1)
+          == if mishap is :nothing | :lag { :closed } else { :malformed }
+      },
+      () => {
+        _ = tasks.all(
+          () => serve_local_port(local, 7001),
+          () => serve_socks(helper, "east > inner"),
+        )
+      },
+    )
+  })
+}
+
 test "a later hop's call to its host waits behind an upload through the hop before it" {
   with_relay(() => {
     door = net.listen("127.0.0.1", 7001)

@@ -19,6 +19,8 @@ pub shared port Switchboard = Lines {
   keeps_waiting,
   keeps_open,
   plug,
+  note_stop,
+  is_stopping,
   unplug,
   is_taken,
   helper_of_hop,
@@ -45,6 +47,7 @@ pub type Lines {
   listing: Listing,
   helpers: Map<HopId, Helper>,
   processes: Map<HopId, Int> = Map(),
+  stopping: Set<HopId> = Set(),
   routes: Map<Text, Run>,
   data_times: Map<HopId, MonotonicTime>,
   unseen: Map<Run, Int> = Map(),  // How many downloads each helper may be taking in unseen.
@@ -109,7 +112,13 @@ fn Lines.plug(edit self, run: Run, listens_at: net.Port) {
   @helpers[run.hop] = Helper { run, listens_at }
 }
 
+fn Lines.note_stop(edit self, hop: HopId) { @stopping.add(hop) }
+
+// Whether the hop's helper has been told to stop, and has yet to exit.
+fn Lines.is_stopping(self, hop: HopId) -> Bool { @stopping.has(hop) }
+
 fn Lines.unplug(edit self, hop: HopId) {
+  @stopping.swap_remove(hop)
   @helpers.swap_remove(hop)
   @processes.swap_remove(hop)
   @upload_ends.swap_remove(hop)
