@@ -1,0 +1,54 @@
+#!/usr/bin/env python3
+"""Has other servers try to open the ports that the keeper holds."""
+import errno
+import os
+import socket
+
+from world import *
+
+WRITTEN, ADDED, PICKED = free_ports(12700, 3)
+
+
+async def serve_names(reader, writer):
+    """A host from which every name is a service that says that name, and then echoes."""
+    words = (await reader.readline()).split()
+    writer.write(b"+" if words == [b"session"] else b"+" + b"".join(words[:1]))
+    await carry(reader, writer)
+
+
+def entry(name, local_port):
+    return {"local_port": local_port, "address": name, "port": PICKED - 10000, "chains": [["east", "inner"]]}
+
+
+def is_refused(port, address="127.0.0.1", **options):
+    try:
+        socket.create_server((address, port), **options).close()
+    except OSError as error:
+        return error.errno == errno.EADDRINUSE
+    return False
+
+
+def reaches(port, name):
+    with connect(port) as connection:
+        return connection.recv(100) == name.encode()
+
+
+hosts = {"east": host("east"), "inner": {**host("inner"), "port": listen(serve_names)}}
+config = {"hosts": hosts, "destinations": {"written": entry("written", WRITTEN), "picked": entry("picked", None)}}
+with keeper(config) as process:
+    eventually("both have routes", lambda: printed().count(": using ") == 2)
+    config["destinations"]["added"] = entry("added", ADDED)
+    assert reload(config) == ["added: added"]
+    for name, port in [("written", WRITTEN), ("picked", PICKED), ("added", ADDED)]:
+        assert is_refused(port, reuse_port=True), f"another server has opened the {name} port"
+        assert all(reaches(port, name) for _ in range(200))
+
+    client = connect(WRITTEN)
+    assert client.recv(100) == b"written"
+    process.terminate()
+    process.wait(10)
+
+# A connection that lingers doesn't keep the next keeper from its ports.
+with keeper(config):
+    eventually("all have routes", lambda: printed().count(": using ") == 3)
+    assert reaches(WRITTEN, "written") and reaches(PICKED, "picked")
