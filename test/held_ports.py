@@ -28,6 +28,16 @@ def is_refused(port, address="127.0.0.1", **options):
     return False
 
 
+def listening_ports(pid):
+    files = set()
+    for name in os.listdir(f"/proc/{pid}/fd"):
+        with contextlib.suppress(FileNotFoundError):
+            files.add(os.readlink(f"/proc/{pid}/fd/{name}"))
+    with open("/proc/net/tcp") as table:
+        rows = [row.split() for row in table]
+    return {int(row[1].split(":")[1], 16) for row in rows if row[3] == "0A" and f"socket:[{row[9]}]" in files}
+
+
 def reaches(port, name):
     with connect(port) as connection:
         return connection.recv(100) == name.encode()
@@ -42,6 +52,19 @@ with keeper(config) as process:
     for name, port in [("written", WRITTEN), ("picked", PICKED), ("added", ADDED)]:
         assert is_refused(port, reuse_port=True), f"another server has opened the {name} port"
         assert all(reaches(port, name) for _ in range(200))
+
+    # No port that the keeper listens on can be had, by any address that takes the same calls.
+    ports = listening_ports(process.pid)
+    assert len(ports) == 4  # The other is inner's door.
+    addresses = [("127.0.0.1", {}), ("0.0.0.0", {})]
+    if socket.has_dualstack_ipv6():
+        addresses.append(("::", {"family": socket.AF_INET6, "dualstack_ipv6": True}))
+    shared = [
+        (port, address, reuse_port)
+        for port, (address, options), reuse_port in itertools.product(ports, addresses, [False, True])
+        if not is_refused(port, address, reuse_port=reuse_port, **options)
+    ]
+    assert not shared, f"{len(shared)} were opened: {shared}"
 
     client = connect(WRITTEN)
     assert client.recv(100) == b"written"
