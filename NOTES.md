@@ -29,7 +29,7 @@
 12. Only the keeper's own user can reload it.
 13. A `local_port` that I write is never swapped for another. If it's taken, that's refused.
 14. No two destinations share a local port, and the port that's printed for a destination is the one
-    that reaches it.
+    that reaches it. While the keeper holds it, no other program can open it, even by `SO_REUSEPORT`.
 15. Closing a hop cuts no other hop that works, and no ssh of my own. README.md gives the limit, which is
     an ssh that the keeper can't find in a command of mine.
 16. An answer that a broken hop cut short never ends cleanly, and a whole one does. README.md gives the

@@ -288,7 +288,8 @@ The rest is only tested:
 - That an unreachable destination is tested again after growing delays.
 - Starting and ending real processes, each with its own host's command line. That a hop never gets a
   second process is also checked at each launch.
-- Keeping the local ports, relaying, and resetting a connection whose hop has broken or closed.
+- Keeping the local ports, and other programs off them.
+- Relaying, and resetting a connection whose hop has broken or closed.
 - That the port that's printed for a destination reaches it, and by the route that's printed.
 - That a pick is the first free port, in order of name, and when picking is refused. Also that the
   keeper opens the ports that were picked, and remembers them from one reload to the next.
@@ -302,6 +303,7 @@ The rest is only tested:
 | test/repair.py | The built program, while its helpers are killed and frozen |
 | test/reloads.py | The built program, while it's reloaded under open connections |
 | test/picks.py | The built program, while it picks ports among other programs' and its helpers' |
+| test/held_ports.py | The built program, while other servers try to share its ports |
 | slow/no_free_port.py | The built program with every port from 10000 taken. It's run by hand |
 | test/finding.py | `reload` and a second `run` by every kind of path, and beside a suspended keeper |
 | test/load.py | 1,000 destinations, a reload of them all, and a large transfer to a slow reader |
@@ -339,7 +341,7 @@ sshd. The other tests use a stand-in for ssh. A caller who's another user is onl
 | keeper_rules | The terms that the keeper's claims use |
 | probe, probers, socks, lag | Testing a chain and locating a break |
 | helpers, command, jumps, holders | The helper processes, their jump hosts, and who holds their ports |
-| ports, relay, checkups, switchboard | Holding the local ports, and carrying connections into the helpers |
+| ports, listeners, relay, checkups, switchboard | Holding the local ports, and carrying connections into the helpers |
 | control, reloads | Finding a running keeper, and passing a reload to its event loop |
 | runner | The event loop |
 | main, survey, messages, output | The three commands, and what they print |

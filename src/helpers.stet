@@ -12,6 +12,7 @@ import ./command
 import ./config { Host }
 import ./jumps { Jump, setting }
 import ./keeper { Run }
+import ./listeners
 import ./plan { HopId }
 import ./socks { Target }
 import ./switchboard { Switchboard }
@@ -168,7 +169,7 @@ pub fn locate(host: Host) -> Target? {
 pub fn free_listener() -> net.Conn {
   var held = List<net.Conn>()
   loop {
-    listener = net.listen("127.0.0.1", 0)
+    listener = listeners.open(0) catch cause { fail cause.error("127.0.0.1", 0) }
     if not Switchboard.is_taken(port_of(listener)) { return listener }
     held.push(listener)
   }

@@ -4,6 +4,7 @@ import queue
 import tasks
 import ./config { Config, PortNumber }
 import ./helpers
+import ./listeners
 import ./picks
 import ./plan { HopId, Picks, Plan }
 import ./relay
@@ -63,11 +64,8 @@ pub fn Ports.open_local(
 fn Ports.reserve(self, number: PortNumber, edit opened: List<Listener>) -> net.ListenError? {
   purpose = Purpose.local(number)
   if @held.has(purpose) { return none }
-  match Net.listen("127.0.0.1", net.Port(number)) {
-    :ok(socket) => opened.push(Listener { purpose, socket })
-    :failed(cause) => return cause
-  }
-
+  socket = listeners.open(net.Port(number)) catch cause { return cause }
+  opened.push(Listener { purpose, socket })
   none
 }
 

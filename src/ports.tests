@@ -11,14 +11,14 @@ fn open_for_db(helper_port: net.Port = 0) -> Picks {
 test "a port that a helper has yet to open isn't picked, and nor is one that's forbidden" {
   scenarios.run(() => 0, autostart: false, () => {
     expect open_for_db(15_432)["db"] == 15_433
-    Net.listen.answer_next(:failed(:denied))
+    Sockets.bind.answer_next(:failed(:denied))
     expect open_for_db()["db"] == 15_433
   })
 }
 
 test "running out of open files ends the search, and is given as the reason" {
   scenarios.run(() => 0, autostart: false, () => {
-    Net.listen.answer_next(:failed(:too_many))
+    Sockets.open.answer_next(:failed(:too_many))
     expect open_for_db() fails NotOpened {
       message: "db: can't listen on port 15432: {net.ListenError.too_many}",
     }
@@ -27,7 +27,7 @@ test "running out of open files ends the search, and is given as the reason" {
 
 test "a destination is refused if every port is in use" {
   scenarios.run(() => 0, autostart: false, () => {
-    for _ in 10_000..=65_535 { Net.listen.answer_next(:failed(:in_use)) }
+    for _ in 10_000..=65_535 { Sockets.bind.answer_next(:failed(:in_use)) }
     expect open_for_db() fails NotOpened {
       message: "db: no local port from 10000 to 65535 is free",
     }
