@@ -166,6 +166,27 @@ test "a destination moves to its other chain, and the shared hop is still retrie
   })
 }
 
+fn with_two_chains(timing: config.Timing, scene: fn(HostProcess)) {
+  with_keeper_of(sample_config(["db: east | west"], timing), scene)
+}
+
+test "a new connection waits for the next route, whatever `first_delay` is" {
+  (first_delay, west) = (each(1s, 20s, 30s), each(Health.fine, Health.down))
+  with_two_chains(config.Timing { first_delay, move_after: 2s }, keeper => {
+    Network.set("east", :frozen)
+    Network.set("west", west)
+    began = Clock.monotonic()
+    client = net.connect("127.0.0.1", db)
+    if west is :fine {
+      expect becomes_true(20s, () => keeper.stdout().contains("using west"))
+      expect tasks.limit_waits(1s, () => read_line(client)) == "west > db.internal"
+    } else {
+      expect client.next() fails _
+      expect 30s <= Clock.monotonic() - began <= 31s
+    }
+  })
+}
+
 test "a service that's down or silent restarts no hop, and the spare hops close when it's back" {
   with_keeper(keeper => {
     Network.set("db.internal", each(Health.down, Health.frozen))
