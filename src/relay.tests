@@ -185,6 +185,62 @@ test "a later hop's call to its host waits behind an upload through the hop befo
   })
 }
 
+type Seconds = Int where 1 <= it <= 60
+type Percent = Int where 0 <= it <= 99
+type Holdup = no_route | silent_hop | refusal
+type Relief = another_route | same_route_again | service_is_back
+
+test "under any timing, a client gets through when it can, and is otherwise held for its full time" (
+  first_delay: Seconds,
+  probe_timeout: Seconds,
+  hold_clients: Seconds,
+  holdup: Holdup,
+  relief: (Relief, Percent)?,
+) {
+  var settings = sample()
+  settings.timing = Timing {
+    first_delay: first_delay * 1s,
+    max_delay: 1m,
+    probe_timeout: probe_timeout * 1s,
+    hold_clients: hold_clients * 1s,
+  }
+
+  timing = settings.timing
+  with_relay(() => {
+    Switchboard.take_up(Keeper.new(Plan.new(settings)))
+    if holdup is not :no_route { Switchboard.set_route(0, east) }
+    if holdup is :silent_hop { Network.set("east", :frozen) }
+    if holdup is :refusal { Network.set("db.internal", :down) }
+    (began, client) = (Clock.monotonic(), call())
+    (how, percent) = relief else {
+      expect client.next() fails _
+
+      // A call that's under way gets its time.
+      late = Clock.monotonic() - began - timing.hold_clients
+      expect 0s <= late <= 100ms + if holdup is :silent_hop { timing.probe_timeout } else { 0s }
+      return
+    }
+
+    _ = tasks.sleep(timing.hold_clients * percent / 100)
+    Network.set("db.internal", :fine)
+    if how is not :another_route { Network.set("east", :fine) }
+    if how is :service_is_back and holdup is not :no_route {
+      // With no news of a route, it calls again at least as often as the tests do.
+      if Clock.monotonic() + timing.test_every < began + timing.hold_clients {
+        expect tasks.limit_waits(timing.test_every + 100ms, () => read_line(client)) is not none
+      }
+
+      return
+    }
+
+    Switchboard.set_route(0, none)
+    _ = tasks.sleep(1ms)
+    Switchboard.set_route(0, if how is :another_route { west } else { east })
+    expect tasks.limit_waits(100ms, () => read_line(client))
+      == if how is :another_route { "west > db.internal" } else { "east > db.internal" }
+  })
+}
+
 // The keeper here has no route of its own, so any change makes a destination start over.
 fn reload(edits: [Edit]) {
   var settings = sample(), state = Keeper.new(Plan.new(settings))
