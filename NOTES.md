@@ -73,6 +73,9 @@
 - The config is read at the start, and at each `reload`. Unknown names in it are refused, and so is a
   chain that names a host twice or repeats another of the same destination.
 - A changed destination that has no route always starts over, even if only its `local_port` changed.
+- A new connection whose call fails waits out `hold_clients`, and takes a new route at once. Meanwhile
+  it calls again after each `first_delay` or `test_every`, whichever is shorter. A call that's under way
+  when the time is up gets its own time.
 - A connection that's waiting for a route stays with its destination, even if its port doesn't.
 - A setting that's written out differs from one that's left out, so `"port": 22` changes a host, and
   writing in the port that was picked changes a destination.

@@ -289,7 +289,8 @@ The rest is only tested:
 - Starting and ending real processes, each with its own host's command line. That a hop never gets a
   second process is also checked at each launch.
 - Keeping the local ports, and other programs off them.
-- Relaying, and resetting a connection whose hop has broken or closed.
+- Holding a new connection until there's a route, relaying, and resetting a connection whose hop has
+  broken or closed.
 - That the port that's printed for a destination reaches it, and by the route that's printed.
 - That a pick is the first free port, in order of name, and when picking is refused. Also that the
   keeper opens the ports that were picked, and remembers them from one reload to the next.

@@ -30,16 +30,16 @@ pub fn serve_local_port(listener: net.Conn, number: PortNumber) {
     (far, reached) = dial_by_route(called, target) else return
     tasks.cancel_when(
       () => carry_both_ways(client, far, still_works),
-      () => { _ = wait_for_restart(reached) },
+      () => wait_for_restart(reached),
     ) catch _ {
       give_up(client, far)
     }
   })
 }
 
-// Returns true once a reload has removed the destination, or made it start over.
-fn wait_for_restart(reached: Version, timeout: Duration = forever) -> Bool {
-  reloaded.wait_until(timeout, () => not Switchboard.keeps_open(reached))
+// Returns once a reload has removed the destination, or made it start over.
+fn wait_for_restart(reached: Version) {
+  _ = reloaded.wait_until(() => not Switchboard.keeps_open(reached))
 }
 
 // Serves a hop's door, by which its helper reaches its host through the hop before it.
@@ -102,7 +102,7 @@ fn dial_by_route(called: Version, target: Endpoint) -> (Far, Version)? {
     (connection, _, _) = tasks.race(
       () => try_dial(helper, target, layout.timing),
       () => lag.wait_out(helper.run.hop, layout.value),
-      () => wait_for_restart(reached),
+      () => wait_for_change(reached, helper, forever),
     )
 
     // A call that was under way at a reload may have taken a route that's no longer the one.
@@ -114,11 +114,19 @@ fn dial_by_route(called: Version, target: Endpoint) -> (Far, Version)? {
       )
     }
 
-    pause = Switchboard.timing().first_delay
-    if Clock.monotonic() + pause > deadline { return none }
-    _ = wait_for_restart(reached, pause)
-    if tasks.is_canceled() { return none }
+    // A short outage can pass between two tests, and then no new route says that it's over.
+    timing = Switchboard.timing()
+    pause = min(timing.first_delay, timing.test_every)
+    wait_for_change(reached, helper, min(pause, deadline - Clock.monotonic()))
+    if Clock.monotonic() >= deadline or tasks.is_canceled() { return none }
   }
+}
+
+// Returns once the destination's route is no longer the one by this helper.
+fn wait_for_change(reached: Version, helper: Helper, timeout: Duration) {
+  _ = routes_changed.wait_until(timeout, () => {
+    Switchboard.helper_of_route(reached.name) != helper or not Switchboard.keeps_open(reached)
+  })
 }
 
 // Returns none at the deadline, and once the destination is removed or has a new address or port.

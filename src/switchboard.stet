@@ -146,12 +146,9 @@ fn Lines.own_helper(self, run: Run) -> OwnHelper? {
 // `last` is the last hop of the chain that the destination uses.
 fn Lines.set_route(edit self, destination: Size, last: Run?) {
   name = @listing.layout.destinations[destination].name
-  if last is some(run) {
-    @routes[name] = run
-    routes_changed.wake_all()
-  } else {
-    @routes.swap_remove(name)
-  }
+  if last is some(run) { @routes[name] = run } else { @routes.swap_remove(name) }
+
+  routes_changed.wake_all()
 }
 
 fn Lines.helper_of_route(self, name: Str) -> Helper? {
