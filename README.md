@@ -315,7 +315,8 @@ The rest is only tested:
 | test/lost_ports.py | Hosts' own helpers that give up or reopen their ports. It needs Linux 5.14 |
 | test/real_ssh.py | The real ssh client through two hops, with keys, host keys and an ssh config |
 | test/cuts.py | The real ssh client, with a hop that breaks under a download |
-| test/half_answers.py | Plain SOCKS5 proxies and the real ssh client, with each hop broken under an answer |
+| test/half_answers.py | A plain SOCKS5 proxy, with answers that are cut short, and whole ones on a full link |
+| test/proxy_chains.py | Plain proxies and the real ssh client, with each hop broken under an answer |
 | test/slow_link.py | The real ssh client, with transfers that fill a slow link, through each kind of chain |
 | test/downloads.py | The real ssh client, with downloads on a slow link that are read slowly, paused or canceled |
 | slow/downloads.py | The same with 20 MB at 1 Mbit/s and the default timing. It's run by hand |

@@ -1,138 +1,15 @@
 #!/usr/bin/env python3
-"""Breaks a chain of plain proxies and ssh under an answer, and sees that the client can tell."""
-import os
-import signal
+"""Ends answers behind a plain proxy again and again, and sees that the client can tell half from whole."""
 import time
 from concurrent.futures import ThreadPoolExecutor
 
-from links import *
-
-DB = int(os.environ["PORT"])
-PROXY = os.path.join(os.path.dirname(HELPER), "plain_proxy.py")
-HALF = os.urandom(50_000)
-
-
-class ProxyHost:
-    """A host of world.py that can die, and come back at the same port."""
-
-    def __init__(self, name, port):
-        self.port, self.writers, self.refuses = port, [], False
-        command = [sys.executable, "-B", PROXY, name, "{listen}", "{host}", "{port}"]
-        self.entry = {"address": "127.0.0.1", "port": self.port, "command": command}
-        self.start()
-
-    async def serve(self, reader, writer):
-        self.writers.append(writer)
-        if self.refuses:
-            await reader.readline()
-        else:
-            await serve_host(reader, writer)
-
-    def start(self):
-        starting = asyncio.start_server(handler(self.serve), "127.0.0.1", self.port)
-        self.server = asyncio.run_coroutine_threadsafe(starting, loop).result()
-
-    def die(self):
-        async def close_all():
-            self.server.close()
-            for writer in self.writers:
-                writer.close()
-        asyncio.run_coroutine_threadsafe(close_all(), loop).result()
-
-
-async def send_halves(reader, writer):
-    """Each half is sent when it's asked for. Only the end of the connection marks the end of the answer."""
-    for _ in range(2):
-        await reader.readexactly(1)
-        writer.write(HALF)
-
-
-service = listen(send_halves)
-east = Host("ann", user_key, ["127.0.0.1"])
-east_port = listen(east.serve)
-write_ssh_config("Host east\nHostName 127.0.0.1")
-trust([(f"[127.0.0.1]:{east_port}", east.key)])
-proxies = {name: ProxyHost(name, port) for name, port in zip(["near", "inner"], free_ports(9700, 2))}
-hosts = {name: each.entry for name, each in proxies.items()}
-hosts["east"] = {"address": "east", "port": east_port, "user": "ann"}
-
-
-@contextlib.contextmanager
-def keeper_of(*chains, others={}, **timing):
-    timing = {"test_every": 0.1, "first_delay": 0.001, "max_delay": 0.05} | timing
-    destinations = {"db": destination(DB, service, *chains)} | others
-    with keeper({"hosts": hosts, "destinations": destinations, "timing": timing}) as process:
-        eventually("all have routes", lambda: printed().count(": using ") == len(destinations))
-        yield
-        process.terminate()
-        process.wait(10)
-
-
-def ending(interrupt):
-    """Does this after the first half, and returns how the answer ended."""
-    with connect(DB) as client, client.makefile("rb") as answer:
-        client.sendall(b"!")
-        assert answer.read(len(HALF)) == HALF
-        interrupt(client)
-        try:
-            return "whole" if answer.read() == HALF else "short"
-        except ConnectionResetError:
-            return "reset"
-
-
-def finish(client):
-    client.sendall(b"!")
-
-
-def ending_after(event, name):
-    """Returns once the chain has been repaired."""
-    routes = printed().count(": using ")
-    ended = ending(lambda _: event(name))
-    eventually("the route is lost", lambda: printed().count(": no route") == routes)
-    if name in proxies and not proxies[name].server.is_serving():
-        proxies[name].start()
-    eventually("db is back", lambda: printed().count(": using ") > routes)
-    return ended
-
-
-def kill(name):
-    os.kill(launches(name)[-1], signal.SIGKILL)
-
-
-def lose_host(name):
-    if name in proxies:
-        proxies[name].die()
-    else:
-        for writer in east.writers:
-            loop.call_soon_threadsafe(writer.close)
-
+from proxies import *
 
 for chain, event, victim in [(["east", "inner"], kill, "east"), (["inner"], lose_host, "inner")]:
     with keeper_of(chain):
         assert [ending(finish) for _ in range(100)] == ["whole"] * 100
         endings = [ending_after(event, victim) for _ in range(20)]
         assert endings == ["reset"] * 20, (chain, endings)
-
-# A client sees a clean end just if the service sent one, whichever hop of any chain breaks, and however.
-failures = []
-for chain in [*itertools.permutations(hosts, 2), ["near", "east", "inner"], ["east", "near", "inner"]]:
-    with keeper_of(chain):
-        assert ending(finish) == "whole"
-        for victim, event in itertools.product(chain, [kill, lose_host]):
-            if (ended := ending_after(event, victim)) != "reset":
-                failures.append(f"{event.__name__} {victim} in {chain}: {ended}")
-
-
-def move(_client):
-    proxies["inner"].refuses = True
-
-
-# The keeper may close a hop itself, and its helper still answers as it goes.
-with keeper_of(["inner"], ["near"], move_after=0.1):
-    if (ended := ending(move)) != "reset":
-        failures.append(f"a move: {ended}")
-proxies["inner"].refuses = False
-assert not failures, f"{len(failures)} failed:\n" + "\n".join(failures)
 
 # A whole answer ends cleanly, even if the link is so full that each call takes twice a probe's time.
 DUMP = os.urandom(6_000_000)
