@@ -64,28 +64,36 @@ pub fn Jump.settings_words(self, settings: Str) -> List<Text>? {
 }
 
 fn fill_in(arguments: Str, settings: Str) -> Text? {
-  (before, some(after)) = arguments.cut('%') else return "{arguments}"
-  value: Text? = match try after.get(0) {
-    '%' => "%"
-    'h' => setting("hostname", settings)
-    'k' => setting("hostkeyalias", settings) else setting("host", settings)
-    'n' => setting("host", settings)
-    'p' => setting("port", settings)
-    'r' => setting("user", settings)
-    else => none
+  var filled = "", rest = arguments
+  while rest.cut('%') is (before, some(after)) {
+    value: Text? = match try after.get(0) {
+      '%' => "%"
+      'h' => setting("hostname", settings)
+      'k' => setting("hostkeyalias", settings) else setting("host", settings)
+      'n' => setting("host", settings)
+      'p' => setting("port", settings)
+      'r' => setting("user", settings)
+      else => none
+    }
+
+    filled.add("{before}{try value}")
+    rest = after[1..]
   }
 
-  "{before}{try value}{try fill_in(after[1..], settings)}"
+  filled + rest
 }
 
 // The options for an ssh that starts the first of these jumps, which starts the next, and so on.
 pub fn options(jumps: [Jump]) -> List<Text> {
-  first = jumps.first() else return []
+  var so_far = List<Text>()
+  for jump in reverse jumps {
+    // The later jumps' tokens aren't for this jump's starter to fill in.
+    passed_on = so_far.map(option => "-o {shlex.quote(option).replace("%", "%%")} ").join("")
+    so_far = [
+      "ProxyUseFdpass=no",
+      "ProxyCommand={jump.program} -o ControlMaster=no {passed_on}{jump.arguments}",
+    ]
+  }
 
-  // The later jumps' tokens aren't for this ssh to fill in.
-  passed_on = options(jumps[1..]).map(option => "-o {shlex.quote(option).replace("%", "%%")} ")
-  [
-    "ProxyUseFdpass=no",
-    "ProxyCommand={first.program} -o ControlMaster=no {passed_on.join("")}{first.arguments}",
-  ]
+  so_far
 }

@@ -207,18 +207,20 @@ fn has_much_left(far: Far) -> Bool {
 
 // Whether this hop works, and so do those before it. ssh exits when it loses its host or its way
 // there, but a host's own helper may carry on.
-fn still_works(run: Run) -> Bool {
-  hop = Switchboard.layout().hops[run.hop]
-  if not is_still_running(run) { return false }
-  if hop.host.command is none { return true }
-  if probe_when_able(run) is some(:no_answer) { return false }
-  if hop.parent is some(parent) {
-    earlier = Switchboard.helper_of_hop(parent) else return false
-    if not still_works(earlier.run) { return false }
+fn still_works(last: Run) -> Bool {
+  var run = last, probed = List<Run>()
+  loop {
+    hop = Switchboard.layout().hops[run.hop]
+    if not is_still_running(run) { return false }
+    if hop.host.command is none { break }
+    if probe_when_able(run) is some(:no_answer) { return false }
+    probed.insert(0, run)
+    earlier = Switchboard.helper_of_hop(hop.parent else break) else return false
+    run = earlier.run
   }
 
   // A helper that exits during its probe seems to have refused it.
-  is_still_running(run)
+  probed.all(is_still_running)
 }
 
 // This can't wait long for an open file, since it may be holding the ones that are needed.
