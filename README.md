@@ -139,8 +139,8 @@ foreground, reach its host at `{host}` and `{port}`, and offer SOCKS5 without a 
 
 An answer that a broken hop cuts short ends in a reset. So whenever a helper ends a connection, the keeper
 greets it and hangs up, to see that the end wasn't its own exit. Your own helper may outlive its host, so
-its hop is probed too, and the hops before it are checked in the same way. The client gets all the data
-at once, but only sees the end after that, which on a full link can take as long as a new connection.
+its hop is probed too, and the hops before it are checked in the same way. No data waits for this, but
+the client only sees the end afterward. On a full link, that takes as long as a new connection or two.
 
 - **If a helper cuts one connection while every hop still works, the keeper can't tell,** and the client
   sees a clean end. That includes a host that's back by the time it's probed.
@@ -287,7 +287,8 @@ The rest is only tested:
   every test's result. Also really waking at the time that the keeper asked for.
 - That an unreachable destination is tested again after growing delays.
 - Starting and ending real processes, each with its own host's command line. That a hop never gets a
-  second process is also checked at each launch.
+  second process is also checked at each launch. A first hop's launch begins with `ssh -G`, and it's
+  only tested that its ssh follows, unless the hop has been stopped by then.
 - Keeping the local ports, and other programs off them.
 - Holding a new connection until there's a route, relaying, and resetting a connection whose hop has
   broken or closed.
