@@ -117,8 +117,8 @@ A host behind another is reached at the `HostName` and `Port` that your ssh conf
 A first hop may have a `ProxyJump`, or a `ProxyCommand` that begins with `ssh`. The ssh that this starts
 ends with the hop, so the keeper gives it `ControlMaster=no`, as it does the ssh for any jump host before
 that one. It still goes through a connection that you opened first, which outlasts the keeper. Without
-one, each hop logs in to the jump host for itself. To find them, the keeper asks `ssh -G` about every
-first hop and each of its jump hosts at each launch, so here too a `Match exec` runs twice.
+one, each hop logs in to the jump host for itself. The keeper asks `ssh -G` about every
+first hop and its jump hosts at each launch, so here too a `Match exec` runs twice.
 
 **The keeper can't tell what any other command does,** such as a script as a `ProxyCommand`, or a host's
 own `command`. Nor does it look for further jump hosts behind a `ProxyCommand` that has a `J` or an `F`

@@ -8,3 +8,4 @@ limits src/main.stet
   may listen on 127.0.0.1:anything, /tmp
   may run anything
   only src/helpers may use programs, exec.any_program, exec.any_input
+  only src/listeners may use Sockets.set_option
