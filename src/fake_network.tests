@@ -182,6 +182,7 @@ fn send_dump(client: net.Conn, path: Str) {
   var unsent = (read_line(client) else return).to_int() else panic("it's asked for a size")
   var on_the_way = Deque<(Int, MonotonicTime)>()
   first = path.cut(' ').0
+  _ = tasks.sleep(10ms)  // A call that's made just after the request gets ahead of the answer.
   loop {
     while unsent > 0 and on_the_way.size < window / packet {
       (size, now) = (min(unsent, packet), Clock.monotonic())

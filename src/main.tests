@@ -629,6 +629,17 @@ test "a download may be given up at any point in a test" {
   ])
 }
 
+test "a download may be given up before its first byte" {
+  with_keeper_of(dump_config("east"), keeper => {
+    Network.set_speed("east", 125_000)
+    (settled, client) = (copy keeper.stdout(), ask_for_dump(each(1_100_000, 10_000_000)))
+    _ = tasks.sleep(2ms)  // A reset would overtake the request.
+    net.reset(client)
+    wait(1m)
+    expect keeper.stdout() == settled
+  })
+}
+
 test "removing a destination under a download cuts no other" {
   chain = each("east", "east inner")
   with_keeper_of(dump_config(chain), keeper => {
