@@ -204,10 +204,12 @@ canceled one has arrived.**
 
 - A host that dies meanwhile is found up to `busy_timeout` later. The limit on one probe's wait is the
   same as above.
-- When a connection is broken off, by its client or a reload, the keeper probes the hop, and discards
-  what comes back until that's answered. Only then is the service's end closed. If 156 KB comes first,
-  as above, it's closed at once, and counts as a canceled download until the next probe is answered.
+- When a connection is broken off, by its client or a reload, the keeper discards what comes back for half
+  a second, and then until the hop has answered a probe. Only then is the service's end closed. If 156 KB
+  comes first, it's closed at once, and counts as a canceled download until the next probe is answered.
   Less than that doesn't put off finding a host that's silent.
+- A download that only begins in the round trip that such a close takes isn't allowed for. Nor is one that
+  a service sends unasked to each of the keeper's tests.
 
 ## What's proved
 

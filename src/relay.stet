@@ -19,6 +19,9 @@ const call_again = 20ms
 // How long it may take the runner to hear that a helper has exited.
 const exit_news = 500ms
 
+// How long an answer has to begin, if its client gave up as soon as it had asked.
+const time_to_begin = 500ms
+
 // A connection through a helper, and the hops that are known to work while data comes back on it.
 type Far { connection: net.Conn, run: Run, way: Chain }
 
@@ -187,7 +190,11 @@ fn Far.while_unseen<R>(self, wait: fn() -> R) -> R {
 // order, so it's all in once a probe is answered.
 fn give_up(client: net.Conn, far: Far) {
   Net.close(client)
-  is_download = tasks.cancel_when(() => has_much_left(far), () => { _ = checkups.probe(far.run) })
+  is_download = tasks.cancel_when(
+    () => has_much_left(far),
+    () => if tasks.sleep(time_to_begin) is :woke { _ = checkups.probe(far.run) },
+  )
+
   Net.close(far.connection)
   if is_download { _ = far.while_unseen(() => checkups.probe(far.run)) }
 }
