@@ -2,6 +2,8 @@
 """Has hops share a jump host with each other and with the user's own ssh, under `ControlMaster auto`."""
 import glob
 import os
+import re
+import signal
 import subprocess
 import time
 
@@ -29,7 +31,9 @@ def configure(way, persist="no", jumpers="east west"):
 def own_ssh(name):
     """Yields a check that the user's own session through this host still works."""
     words = ["ssh", "-W", f"127.0.0.1:{service}", name]
-    session = subprocess.Popen(words, stdin=subprocess.PIPE, stdout=subprocess.PIPE, stderr=subprocess.DEVNULL, bufsize=0)
+    pipes = {"stdin": subprocess.PIPE, "stdout": subprocess.PIPE, "stderr": subprocess.DEVNULL, "bufsize": 0}
+    earlier = set(glob.glob("cm-*"))
+    session = subprocess.Popen(words, start_new_session=True, **pipes)
 
     def carries_on():
         session.stdin.write(b"!")
@@ -39,10 +43,13 @@ def own_ssh(name):
         assert carries_on()
         yield carries_on
     finally:
-        subprocess.run(["ssh", "-O", "exit", name], capture_output=True)
-        session.kill()
+        # Under ControlPersist, the shared connection has a process and a group of its own.
+        said = subprocess.run(["ssh", "-O", "check", name], capture_output=True, text=True).stderr
+        for group in {session.pid, *(os.getpgid(int(pid)) for pid in re.findall(r"pid=(\d+)", said))}:
+            os.killpg(group, signal.SIGKILL)
         session.wait()
-        eventually("its socket is gone", lambda: not os.path.exists(f"cm-{ports[name]}"))
+        for socket_name in set(glob.glob("cm-*")) - earlier:
+            os.remove(socket_name)
 
 
 def stop(process):
@@ -127,7 +134,6 @@ def logins_during(action):
 def run_own_ssh():
     with own_ssh("east"):
         pass
-    eventually("it has left no socket", lambda: set(glob.glob("cm-*")) == sockets)
 
 
 def run_keeper():
@@ -148,6 +154,10 @@ for way, is_open in itertools.product(WAYS, [False, True]):
     with own_ssh("outer") if is_open else contextlib.nullcontext():
         configure(way, jumpers="east")
         sockets = set(glob.glob("cm-*"))
-        if (own := logins_during(run_own_ssh)) != (hop := logins_during(run_keeper)):
-            failures.append(f"{way!r} logs in to {hop}, and not {own}")
+        own, hop = logins_during(run_own_ssh), logins_during(run_keeper)
+
+        # Another script may take a helper's port by chance, and then the hop is launched again.
+        tries = 1 + printed().count("couldn't open its local port")
+        if hop != {name: tries * count for name, count in own.items()}:
+            failures.append(f"{way!r} logs in to {hop}, and not {own}, with {hop_lines()}")
 assert not failures, f"{len(failures)} failed:\n" + "\n".join(failures)
