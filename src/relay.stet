@@ -4,6 +4,7 @@ import net
 import tasks
 import ./checkups
 import ./config { Endpoint, PortNumber, Timing }
+import ./endings
 import ./helpers
 import ./keeper { Run, Version }
 import ./lag
@@ -12,12 +13,6 @@ import ./socks
 import ./switchboard { Helper, Switchboard, reloaded, routes_changed }
 
 const chunk_bytes = 64 << 10
-
-// How soon a helper is called again, if there was no file for the call or it may be exiting.
-const call_again = 20ms
-
-// How long it may take the runner to hear that a helper has exited.
-const exit_news = 500ms
 
 // How long an answer has to begin, if its client gave up as soon as it had asked.
 const time_to_begin = 500ms
@@ -32,7 +27,7 @@ pub fn serve_local_port(listener: net.Conn, number: PortNumber) {
     (called, target) = Switchboard.destination_at(number) else return
     (far, reached) = dial_by_route(called, target) else return
     tasks.cancel_when(
-      () => carry_both_ways(client, far, still_works),
+      () => carry_both_ways(client, far, endings.chain_has_held),
       () => wait_for_restart(reached),
     ) catch _ {
       give_up(client, far)
@@ -61,7 +56,7 @@ pub fn serve_door(listener: net.Conn, hop: HopId) {
 
     // The later hop's own connections are checked when they end, and that covers this hop's host.
     reached = far else return
-    carry_both_ways(client, reached, is_still_running) catch _ { give_up(client, reached) }
+    carry_both_ways(client, reached, endings.helper_has_held) catch _ { give_up(client, reached) }
   })
 }
 
@@ -75,7 +70,7 @@ fn dial_host(hop: HopId, parent: HopId, layout: Plan) -> Far? {
     connection = socks.dial_target(
       helper.listens_at, target, timeout, timing.busy_timeout,
     ) catch e {
-      if e is not :local_fault or tasks.sleep(call_again) is not :woke { return none }
+      if e is not :local_fault or tasks.sleep(socks.call_again) is not :woke { return none }
       continue
     }
 
@@ -210,59 +205,6 @@ fn has_much_left(far: Far) -> Bool {
   }
 
   true
-}
-
-// Whether this hop works, and so do those before it. ssh exits when it loses its host or its way
-// there, but a host's own helper may carry on.
-fn still_works(last: Run) -> Bool {
-  var run = last, probed = List<Run>()
-  loop {
-    hop = Switchboard.layout().hops[run.hop]
-    if not is_still_running(run) { return false }
-    if hop.host.command is none { break }
-    if probe_when_able(run) is some(:no_answer) { return false }
-    probed.insert(0, run)
-    earlier = Switchboard.helper_of_hop(hop.parent else break) else return false
-    run = earlier.run
-  }
-
-  // A helper that exits during its probe seems to have refused it.
-  probed.all(is_still_running)
-}
-
-// This can't wait long for an open file, since it may be holding the ones that are needed.
-fn probe_when_able(run: Run) -> socks.DialError? {
-  deadline = Clock.monotonic() + Switchboard.timing().probe_timeout
-  loop {
-    failure = checkups.probe(run)
-    if failure != :local_fault or Clock.monotonic() >= deadline { return failure }
-    if tasks.sleep(call_again) is not :woke { return :no_answer }
-  }
-}
-
-// A helper's sockets close before its exit is reported, but by then it greets nobody. One that
-// hangs is waited for, until it greets again or the keeper stops it.
-fn is_still_running(run: Run) -> Bool {
-  while port_unless_stopped(run) is some(helper) {
-    _ = socks.greet(helper, Switchboard.timing().probe_timeout) catch e {
-      // This can't wait for an open file, since it may be holding the ones that are needed.
-      if e is :local_fault {
-        return tasks.sleep(exit_news) is :woke and port_unless_stopped(run) is not none
-      }
-
-      if tasks.sleep(call_again) is :woke { continue }
-      return false
-    }
-
-    return port_unless_stopped(run) is not none
-  }
-
-  false
-}
-
-// A helper that has been told to stop may end its connections, and still answer for a while.
-fn port_unless_stopped(run: Run) -> net.Port? {
-  if Switchboard.is_stopping(run.hop) { none } else { Switchboard.port_of_run(run) }
 }
 
 // Returns at the end of the data.

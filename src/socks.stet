@@ -14,6 +14,9 @@ pub data Target { name: Name, port: config.PortNumber }
 
 pub fn Target.of(to: Endpoint) -> Target { Target { name: to.address, port: to.port } }
 
+// How soon a helper is called again, if there was no file for the call or it may be exiting.
+pub const call_again = 20ms
+
 const version: u8 = 5
 const no_authentication: u8 = 0
 const connect_command: u8 = 1

@@ -20,7 +20,7 @@ pub shared port Switchboard = Lines {
   keeps_open,
   plug,
   note_stop,
-  is_stopping,
+  port_in_service,
   unplug,
   is_taken,
   helper_of_hop,
@@ -114,8 +114,10 @@ fn Lines.plug(edit self, run: Run, listens_at: net.Port) {
 
 fn Lines.note_stop(edit self, hop: HopId) { @stopping.add(hop) }
 
-// Whether the hop's helper has been told to stop, and has yet to exit.
-fn Lines.is_stopping(self, hop: HopId) -> Bool { @stopping.has(hop) }
+// Returns none once that run's helper has been told to stop, though it may answer for a while yet.
+fn Lines.port_in_service(self, run: Run) -> net.Port? {
+  if @stopping.has(run.hop) { none } else { @port_of_run(run) }
+}
 
 fn Lines.unplug(edit self, hop: HopId) {
   @stopping.swap_remove(hop)
