@@ -2,12 +2,13 @@
 import net
 import queue
 import tasks
+import ./clients
 import ./config { Config, PortNumber }
+import ./doors
 import ./helpers
 import ./listeners
 import ./picks
 import ./plan { HopId, Picks, Plan }
-import ./relay
 
 // A local port is known by its number, so it stays open if it passes to another destination.
 type Purpose = local(PortNumber) | door(HopId)
@@ -87,12 +88,12 @@ pub fn Ports.open_doors(self, layout: Plan) -> List<Listener> {
 
 // Every hop of a chain has one, but for the first.
 fn doors_of(layout: Plan) -> Set<Purpose> {
-  var doors = Set<Purpose>()
+  var wanted = Set<Purpose>()
   for destination in layout.destinations {
-    for chain in destination.chains { doors.extend(chain[1..].map(hop => Purpose.door(hop))) }
+    for chain in destination.chains { wanted.extend(chain[1..].map(hop => Purpose.door(hop))) }
   }
 
-  doors
+  wanted
 }
 
 // Serves the ports that were opened for this plan, and closes those that it has no use for. That
@@ -122,8 +123,8 @@ pub fn serve() {
     () => queue.pop(new_ports),
     added => {
       match added.purpose {
-        :local(number) => relay.serve_local_port(added.socket, number)
-        :door(hop) => relay.serve_door(added.socket, hop)
+        :local(number) => clients.serve(added.socket, number)
+        :door(hop) => doors.serve(added.socket, hop)
       }
     },
   )

@@ -1,7 +1,12 @@
+// These tests put connections through the local ports and the doors, with no runner behind them.
 import server/scenarios
 import ./checkups { Checkups, Register }
+import ./clients
+import ./config { Timing }
+import ./doors
 import ./fake_network { FakeNetwork, Network, read_line, serve_socks }
 import ./keeper { Keeper, Run }
+import ./plan { Plan }
 import ./samples { Edit, sample_config }
 import ./switchboard { Lines }
 
@@ -27,7 +32,7 @@ fn with_relay(scene: fn()) {
     Switchboard.plug(west, 1081)
     tasks.cancel_when(scene, () => {
       _ = tasks.all(
-        () => serve_local_port(listeners[0], 7000),
+        () => clients.serve(listeners[0], 7000),
         () => serve_socks(listeners[1], "east"),
         () => serve_socks(listeners[2], "west"),
       )
@@ -114,10 +119,10 @@ test "a client that stops reading for a while loses nothing" {
 test "a crowd of clients that hang up at once share their probes" {
   with_relay(() => {
     Switchboard.set_route(0, east)
-    clients = tasks.map_index(100, _ => call())
-    expect clients.all(client => read_line(client) is not none)
+    crowd = tasks.map_index(100, _ => call())
+    expect crowd.all(client => read_line(client) is not none)
     Network.set_lag("east", 1s)
-    for client in clients { net.reset(client) }
+    for client in crowd { net.reset(client) }
     _ = tasks.sleep(1m)
     expect 100 < Network.call_times("east").size <= 102
   })
@@ -152,10 +157,7 @@ test "an answer through a host's own helper ends cleanly just if every hop then 
           == if mishap is :nothing | :lag { :closed } else { :malformed }
       },
       () => {
-        _ = tasks.all(
-          () => serve_local_port(local, 7001),
-          () => serve_socks(helper, "east > inner"),
-        )
+        _ = tasks.all(() => clients.serve(local, 7001), () => serve_socks(helper, "east > inner"))
       },
     )
   })
@@ -180,7 +182,7 @@ test "a later hop's call to its host waits behind an upload through the hop befo
       () => {
         expect read_line(net.connect("127.0.0.1", 7001)) == "east > inner"
       },
-      () => serve_door(door, 2),
+      () => doors.serve(door, 2),
     )
   })
 }
