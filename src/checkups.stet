@@ -64,11 +64,6 @@ pub fn probe(run: Run) -> DialError? {
 // It waits as long as any probe may. If the hop is silent, a test has its helper stopped sooner.
 fn ask(run: Run) -> DialError? {
   layout = Switchboard.layout()
-  (to, timing) = (layout.hops[run.hop].host.probe_endpoint(), layout.timing)
-  (failure, was_short) = tasks.race(
-    () => probers.try_dial(run, to, timing.probe_timeout, extra: timing.busy_timeout),
-    () => probers.wait_for_shortage(run, layout.value),
-  )
-
-  if failure is not none and was_short { :local_fault } else { failure }
+  to = layout.hops[run.hop].host.probe_endpoint()
+  probers.probe_until(run, to, layout.value, () => tasks.sleep(forever)).0
 }

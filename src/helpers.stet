@@ -54,7 +54,7 @@ pub fn Helpers.new() -> Helpers {
 
 // A program that can't be started is reported by `next_exit`, like one that exits.
 pub fn Helpers.launch(edit self, run: Run, host: Host, door: Int?) -> Launched {
-  listen = port_of(free_listener())
+  listen = listeners.port_of(listeners.open_free())
   started = if host.command is some(own) {
     start(command.own_words(own, host, listen.number(), door), none)
   } else if door is some(number) {
@@ -162,21 +162,6 @@ pub fn locate(host: Host) -> Target? {
     name: try socks.Name.of(try setting("hostname", settings)),
     port: try config.PortNumber.of(try (try setting("port", settings)).to_int()),
   }
-}
-
-// The system may offer a port that a new helper hasn't bound yet. Two helpers with one port would
-// send connections through the wrong host, so such a port is held while another is picked.
-pub fn free_listener() -> net.Conn {
-  var held = List<net.Conn>()
-  loop {
-    listener = listeners.open(0) catch cause { fail cause.error("127.0.0.1", 0) }
-    if not Switchboard.is_taken(port_of(listener)) { return listener }
-    held.push(listener)
-  }
-}
-
-pub fn port_of(listener: net.Conn) -> net.Port {
-  net.Port(LocalPort.of_conn(listener) else panic("an open listener has a port"))
 }
 
 pub fn Helpers.stop(edit self, hop: HopId) {

@@ -5,7 +5,6 @@ import tasks
 import ./clients
 import ./config { Config, PortNumber }
 import ./doors
-import ./helpers
 import ./listeners
 import ./picks
 import ./plan { HopId, Picks, Plan }
@@ -79,7 +78,7 @@ pub fn Ports.open_doors(self, layout: Plan) -> List<Listener> {
   var opened = List<Listener>()
   for purpose in doors_of(layout) {
     if @held.has(purpose) { continue }
-    socket = helpers.free_listener() catch e { fail NotOpened { message: "{e}" } }
+    socket = listeners.open_free() catch e { fail NotOpened { message: "{e}" } }
     opened.push(Listener { purpose, socket })
   }
 
@@ -113,7 +112,7 @@ pub fn Ports.take_up(edit self, layout: Plan, take opened: List<Listener>) {
 }
 
 pub fn Ports.door_of(self, hop: HopId) -> Int? {
-  helpers.port_of(try @held.get(:door(hop))).number()
+  listeners.port_of(try @held.get(:door(hop))).number()
 }
 
 // Serves each port that's taken up, until the task is canceled.

@@ -8,6 +8,7 @@ import ./helpers { Launched, PortState }
 import ./holders { Watch }
 import ./keeper { Run, Test, Verdict }
 import ./lag { Silences }
+import ./listeners
 import ./plan { Plan }
 import ./probe
 import ./socks { DialError }
@@ -157,27 +158,42 @@ fn probe_through(run: Run, to: Endpoint, edit silences: Silences) -> DialError? 
   claim if result is some(:no_answer | :refused) { wait_for_shortage never returned true }
 
   layout = Switchboard.layout()
-  (failure, was_short, waited) = tasks.race(
-    () => try_dial(run, to, layout.timing.probe_timeout, extra: layout.timing.busy_timeout),
-    () => wait_for_shortage(run, layout.value),
-    () => lag.wait_out(run.hop, layout.value, silences),
-  )
+  (failure, waited) =
+    probe_until(run, to, layout.value, () => lag.wait_out(run.hop, layout.value, silences))
 
   // An answer has come through each hop on the way, so it ends their silences.
   for hop in layout.way_to(run.hop) { silences.swap_remove(hop) }
   if failure is some(:no_answer) { silences = waited }
 
-  if failure is not none and was_short { :local_fault } else { failure }
+  failure
+}
+
+// Tries an address through a hop, for as long as any probe may take, or until `wait_out` returns.
+// Returns none if it connected, and also the result of `wait_out`.
+pub fn probe_until<R: Owned>(
+  run: Run,
+  to: Endpoint,
+  layout: Plan,
+  wait_out: concurrent fn() -> R,
+) -> (DialError?, R) {
+  timing = layout.timing
+  (failure, was_short, waited) = tasks.race(
+    () => try_dial(run, to, timing.probe_timeout, extra: timing.busy_timeout),
+    () => wait_for_shortage(run, layout),
+    wait_out,
+  )
+
+  (if failure is not none and was_short { :local_fault } else { failure }, waited)
 }
 
 // A helper behind another hop may call its host anew for each request. That call comes through the
 // keeper's door, where it waits if the keeper is out of open files, and the hop then seems silent.
 // So for such a hop this returns true once there's no file to spare, unless it's canceled first.
-pub fn wait_for_shortage(run: Run, layout: Plan) -> Bool {
+fn wait_for_shortage(run: Run, layout: Plan) -> Bool {
   has_door = layout.hops[run.hop].parent is not none
   interval = if has_door { layout.timing.probe_timeout / looks_per_probe } else { forever }
   while tasks.sleep(interval) is :woke {
-    _ = net.listen("127.0.0.1", 0) catch _ { return true }
+    if not listeners.could_open() { return true }
   }
 
   false
@@ -240,7 +256,7 @@ fn answers(run: Run, host: Host, deadline: MonotonicTime) -> Bool {
 }
 
 // Returns none if it connected.
-pub fn try_dial(run: Run, to: Endpoint, timeout: Duration, extra: Duration = 0s) -> DialError? {
+fn try_dial(run: Run, to: Endpoint, timeout: Duration, extra: Duration = 0s) -> DialError? {
   // The call goes through that run's own helper, and its answer is passed on as it is.
   claim before socks.dial(helper, address) {
     address == to and Switchboard.port_of_run(run) returned some(helper)
