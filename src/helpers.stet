@@ -16,6 +16,7 @@ import ./listeners
 import ./plan { HopId }
 import ./socks { Target }
 import ./switchboard { Switchboard }
+import ./traffic { Traffic }
 
 // How long a helper has between SIGTERM and SIGKILL.
 pub const grace = 2s
@@ -193,6 +194,7 @@ pub fn Helpers.next_exit(edit self) -> Exit? {
         }
 
         Switchboard.unplug(hop)
+        Traffic.forget_upload(hop)
         if @controls.swap_remove(hop) is some(control) { control.remove() }
         var reason = describe(ending.status)
         if @printed.swap_remove(hop) is some(tail) and last_line(tail.bytes()) is some(line) {

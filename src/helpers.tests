@@ -2,8 +2,11 @@ import exec { Script }
 import server/scenarios
 import ./samples { sample_plan }
 import ./switchboard { Lines }
+import ./traffic { Meters }
 
-with scenarios, Switchboard = Lines.new(keeper.Keeper.new(sample_plan(["db: east"])))
+with scenarios,
+  Traffic = Meters.new(),
+  Switchboard = Lines.new(keeper.Keeper.new(sample_plan(["db: east"])))
 
 const east = Host { address: "east" }
 

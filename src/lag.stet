@@ -9,6 +9,7 @@ import ./config { Timing }
 import ./plan { HopId, Plan }
 import ./socks
 import ./switchboard { Switchboard }
+import ./traffic { Traffic }
 
 // This is 0.5 Mbit/s, which leaves a link of 1 Mbit/s room for ssh's own bytes and other traffic.
 const time_per_byte = 16us
@@ -24,8 +25,8 @@ pub type Silences = Map<HopId, Duration>
 
 // Notes that bytes have been handed to this hop's helper.
 pub fn note_sent(hop: HopId, bytes: Size, timing: Timing) {
-  start = max(Switchboard.sent_by(hop), Clock.monotonic())
-  Switchboard.set_sent_by(hop, min(start + time_per_byte * bytes, horizon(timing)))
+  start = max(Traffic.sent_by(hop), Clock.monotonic())
+  Traffic.set_sent_by(hop, min(start + time_per_byte * bytes, horizon(timing)))
 }
 
 // An upload is reckoned to last no longer than it takes the next test to begin and be waited out.
@@ -91,7 +92,7 @@ fn wait_for_upload(hop: HopId, way: [HopId], silent_before: Duration, layout: Pl
   // A call got through after a long wait, so the link is still full, and the buffers may be too.
   ended = Clock.monotonic()
   if began + short_wait(timing) < ended < deadline and until_sent(hop) > 0s {
-    Switchboard.set_sent_by(hop, horizon(timing))
+    Traffic.set_sent_by(hop, horizon(timing))
   }
 
   ended - (answered else began)
@@ -110,15 +111,22 @@ fn wait_for_download(hop: HopId, way: [HopId], silent_before: Duration, layout: 
   Clock.monotonic() - answered
 }
 
-fn until_sent(hop: HopId) -> Duration { Switchboard.sent_by(hop) - Clock.monotonic() }
+fn until_sent(hop: HopId) -> Duration { Traffic.sent_by(hop) - Clock.monotonic() }
 
 // How soon the hop will have gone a probe's time without data. Data that can't be seen counts for
 // no longer than `unseen_for`.
 fn until_quiet(hop: HopId, layout: Plan, unseen_for: Duration) -> Duration {
   timeout = layout.timing.probe_timeout
-  unseen = if Switchboard.has_unseen(hop) { min(timeout, unseen_for) } else { 0s }
-  last_data = Switchboard.last_data(hop) else return unseen
+  unseen = if has_unseen(hop) { min(timeout, unseen_for) } else { 0s }
+  last_data = Traffic.last_data(hop) else return unseen
   max(unseen, last_data + timeout - Clock.monotonic())
+}
+
+// Whether data may be coming back through this hop that the keeper can't see.
+fn has_unseen(hop: HopId) -> Bool {
+  Traffic.unseen_runs().any(run => {
+    Switchboard.port_of_run(run) is not none and Switchboard.layout().way_to(run.hop).has(hop)
+  })
 }
 
 // Waits while a busy hop may be holding up a call that takes this many turns in its queue. Returns

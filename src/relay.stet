@@ -6,6 +6,7 @@ import ./keeper { Run }
 import ./lag
 import ./plan { Chain }
 import ./switchboard { Switchboard }
+import ./traffic { Traffic }
 
 const chunk_bytes = 64 << 10
 
@@ -51,7 +52,7 @@ fn carry_forth(client: net.Conn, far: Far) {
 
 fn carry_back(far: Far, client: net.Conn, has_held: fn(Run) -> Bool) {
   each_chunk(far.connection, chunk => {
-    Switchboard.note_data(far.way, Clock.monotonic())
+    Traffic.note_data(far.way, Clock.monotonic())
     if not far.while_unseen(() => Net.write(client, chunk) is :sent) { fail BrokenOff {} }
   })
 
@@ -61,10 +62,10 @@ fn carry_back(far: Far, client: net.Conn, has_held: fn(Run) -> Bool) {
 
 // While the keeper waits for something else, the helper's buffers go on taking in what comes back.
 fn Far.while_unseen<R>(self, wait: fn() -> R) -> R {
-  Switchboard.begin_unseen(@run)
+  Traffic.begin_unseen(@run)
   outcome = wait()
-  Switchboard.end_unseen(@run)
-  Switchboard.note_data(@way, Clock.monotonic())
+  Traffic.end_unseen(@run)
+  Traffic.note_data(@way, Clock.monotonic())
   outcome
 }
 
@@ -87,7 +88,7 @@ fn has_much_left(far: Far) -> Bool {
   while lag.is_small(size, Switchboard.timing()) {
     chunk.clear()
     if Net.read(far.connection, edit chunk, chunk_bytes) is not :ok(_) { return false }
-    Switchboard.note_data(far.way, Clock.monotonic())
+    Traffic.note_data(far.way, Clock.monotonic())
     size += chunk.size
   }
 

@@ -9,9 +9,11 @@ import ./keeper { Keeper, Run }
 import ./plan { Plan }
 import ./samples { Edit, sample_config }
 import ./switchboard { Lines }
+import ./traffic { Meters, Traffic }
 
 with scenarios,
   Network = FakeNetwork.new(),
+  Traffic = Meters.new(),
   Checkups = Register.new(),
   Switchboard = Lines.new(Keeper.new(Plan.new(sample())))
 

@@ -16,6 +16,7 @@ import ./ports { Listener, NewPorts, Ports }
 import ./probers { Finding, Findings, Jobs, Submitted }
 import ./reloads { Inbox, Reloads }
 import ./switchboard { Lines, Switchboard }
+import ./traffic { Meters, Traffic }
 
 // What the user may want to know. A chain is a position in its destination's list.
 pub type Notice =
@@ -59,6 +60,7 @@ pub fn run(
 
   // The keeper asks for one job for each chain and launch, so the queues need no limit.
   with Switchboard = Lines.new(runner.keeper),
+      Traffic = Meters.new(),
       Checkups = Register.new(),
       NewPorts = queue.Queue<ports.NewPort>.new(system.no_limit),
       Reloads = Inbox.new(),

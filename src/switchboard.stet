@@ -1,5 +1,5 @@
 // What the runner shares with the tasks that probe and relay: the plan, where each helper listens,
-// which helper each destination's connections go to, and what data each hop is carrying.
+// and which helper each destination's connections go to.
 import net
 import tasks
 import ./config { Endpoint, PortNumber, Timing }
@@ -29,13 +29,6 @@ pub shared port Switchboard = Lines {
   own_helper,
   set_route,
   helper_of_route,
-  note_data,
-  last_data,
-  begin_unseen,
-  end_unseen,
-  has_unseen,
-  set_sent_by,
-  sent_by,
 }
 
 pub data Helper { run: Run, listens_at: net.Port }
@@ -49,9 +42,6 @@ pub type Lines {
   processes: Map<HopId, Int> = Map(),
   stopping: Set<HopId> = Set(),
   routes: Map<Text, Run>,
-  data_times: Map<HopId, MonotonicTime>,
-  unseen: Map<Run, Int> = Map(),  // How many downloads each helper may be taking in unseen.
-  upload_ends: Map<HopId, MonotonicTime> = Map(),
 }
 
 // One edition of the config.
@@ -73,7 +63,7 @@ fn Listing.of(state: Keeper) -> Listing {
 }
 
 pub fn Lines.new(state: Keeper) -> Lines {
-  Lines { listing: Listing.of(state), helpers: Map(), routes: Map(), data_times: Map() }
+  Lines { listing: Listing.of(state), helpers: Map(), routes: Map() }
 }
 
 // Follows a reload. The ports and the routes change in one step, so no connection gets a mix.
@@ -123,7 +113,6 @@ fn Lines.unplug(edit self, hop: HopId) {
   @stopping.swap_remove(hop)
   @helpers.swap_remove(hop)
   @processes.swap_remove(hop)
-  @upload_ends.swap_remove(hop)
 }
 
 fn Lines.is_taken(self, number: net.Port) -> Bool {
@@ -156,32 +145,4 @@ fn Lines.set_route(edit self, destination: Size, last: Run?) {
 fn Lines.helper_of_route(self, name: Str) -> Helper? {
   run = try @routes.get(name)
   Helper { run, listens_at: try @port_of_run(run) }
-}
-
-// Notes that data has come back through these hops.
-fn Lines.note_data(edit self, way: [HopId], now: MonotonicTime) {
-  for hop in way { @data_times[hop] = now }
-}
-
-fn Lines.last_data(self, hop: HopId) -> MonotonicTime? { @data_times.get(hop) }
-
-fn Lines.begin_unseen(edit self, run: Run) { @unseen.increment(run) }
-
-fn Lines.end_unseen(edit self, run: Run) {
-  @unseen[run] -= 1
-  if @unseen[run] == 0 { @unseen.swap_remove(run) }
-}
-
-// Whether data may be coming back through this hop that the keeper can't see.
-fn Lines.has_unseen(self, hop: HopId) -> Bool {
-  @unseen.any(
-    (run, _) => @port_of_run(run) is not none and @listing.layout.way_to(run.hop).has(hop)
-  )
-}
-
-fn Lines.set_sent_by(edit self, hop: HopId, time: MonotonicTime) { @upload_ends[hop] = time }
-
-// When all that the hop's helper has been given is reckoned to have reached its host.
-fn Lines.sent_by(self, hop: HopId) -> MonotonicTime {
-  @upload_ends.get(hop) else MonotonicTime.distant_past()
 }
