@@ -7,8 +7,9 @@ import ./endings
 import ./keeper { Version }
 import ./lag
 import ./relay { Far }
+import ./roster { Helper }
 import ./socks
-import ./switchboard { Helper, Switchboard, reloaded, routes_changed }
+import ./switchboard { Switchboard, helper_of_route, reloaded, routes_changed }
 
 // Serves a local port until it's closed and its connections have ended, or the task is canceled.
 // Each connection stays with the destination that had the port when it came.
@@ -64,17 +65,17 @@ fn dial_by_route(called: Version, target: Endpoint) -> (Far, Version)? {
 // Returns once the destination's route is no longer the one by this helper.
 fn wait_for_change(reached: Version, helper: Helper, timeout: Duration) {
   _ = routes_changed.wait_until(timeout, () => {
-    Switchboard.helper_of_route(reached.name) != helper or not Switchboard.keeps_open(reached)
+    helper_of_route(reached.name) != helper or not Switchboard.keeps_open(reached)
   })
 }
 
 // Returns none at the deadline, and once the destination is removed or has a new address or port.
 fn wait_for_route(called: Version, deadline: MonotonicTime) -> Helper? {
   _ = routes_changed.wait_until(deadline - Clock.monotonic(), () => {
-    Switchboard.helper_of_route(called.name) is not none or not Switchboard.keeps_waiting(called)
+    helper_of_route(called.name) is not none or not Switchboard.keeps_waiting(called)
   })
 
-  if Switchboard.keeps_waiting(called) { Switchboard.helper_of_route(called.name) } else { none }
+  if Switchboard.keeps_waiting(called) { helper_of_route(called.name) } else { none }
 }
 
 fn dial_once(helper: Helper, target: Endpoint, timing: Timing) -> net.Conn? {

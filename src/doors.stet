@@ -7,6 +7,7 @@ import ./helpers
 import ./lag
 import ./plan { HopId, Plan }
 import ./relay { Far }
+import ./roster { Roster }
 import ./socks
 import ./switchboard { Switchboard }
 
@@ -38,7 +39,7 @@ fn dial_host(hop: HopId, parent: HopId, layout: Plan) -> Far? {
   timeout = timing.start_timeout + timing.probe_timeout
   target = try helpers.locate(layout.hops[hop].host)
   loop {
-    helper = try Switchboard.helper_of_hop(parent)
+    helper = try Roster.helper_of_hop(parent)
     connection = socks.dial_target(
       helper.listens_at, target, timeout, timing.busy_timeout,
     ) catch e {

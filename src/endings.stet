@@ -3,6 +3,7 @@
 import tasks
 import ./checkups
 import ./keeper { Run }
+import ./roster { Roster }
 import ./socks { call_again }
 import ./switchboard { Switchboard }
 
@@ -14,13 +15,12 @@ const exit_news = 500ms
 pub fn chain_has_held(last: Run) -> Bool {
   var run = last, probed = List<Run>()
   loop {
-    hop = Switchboard.layout().hops[run.hop]
     if not helper_has_held(run) { return false }
-    if hop.host.command is none { break }
+    if Roster.own_helper(run) is none { break }
     if is_host_silent(run) { return false }
     probed.insert(0, run)
-    earlier = Switchboard.helper_of_hop(hop.parent else break) else return false
-    run = earlier.run
+    parent = Switchboard.layout().hops[run.hop].parent else break
+    run = Roster.helper_of_hop(parent)?.run else return false
   }
 
   // A helper that exits during its probe seems to have refused it.
@@ -31,18 +31,18 @@ pub fn chain_has_held(last: Run) -> Bool {
 // its exit is reported, but by then it greets nobody. One that hangs is waited for, until it greets
 // again or the keeper stops it.
 pub fn helper_has_held(run: Run) -> Bool {
-  while Switchboard.port_in_service(run) is some(helper) {
+  while Roster.port_in_service(run) is some(helper) {
     _ = socks.greet(helper, Switchboard.timing().probe_timeout) catch e {
       // This can't wait for an open file, since it may be holding the ones that are needed.
       if e is :local_fault {
-        return tasks.sleep(exit_news) is :woke and Switchboard.port_in_service(run) is not none
+        return tasks.sleep(exit_news) is :woke and Roster.port_in_service(run) is not none
       }
 
       if tasks.sleep(call_again) is :woke { continue }
       return false
     }
 
-    return Switchboard.port_in_service(run) is not none
+    return Roster.port_in_service(run) is not none
   }
 
   false

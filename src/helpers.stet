@@ -14,8 +14,8 @@ import ./jumps { Jump, setting }
 import ./keeper { Run }
 import ./listeners
 import ./plan { HopId }
+import ./roster { Kind, Roster }
 import ./socks { Target }
-import ./switchboard { Switchboard }
 import ./traffic { Traffic }
 
 // How long a helper has between SIGTERM and SIGKILL.
@@ -32,7 +32,6 @@ pub data Exit { hop: HopId, reason: Text }
 pub type Helpers {
   running: children.Children<HopId>,
   printed: Map<HopId, streams.Tail>,
-  controls: Map<HopId, Control>,
   inquiries: Map<HopId, Inquiry> = Map(),
 }
 
@@ -43,38 +42,41 @@ type Inquiry { host: Host, way: List<Jump> = [], settings: List<u8> = [] }
 // A private folder for the socket at which one ssh takes requests.
 pub type Control { folder: Path }
 
-// What's needed to be sure of a new helper's port.
-pub type Launched = ssh(Control) | own(process: Int) | gone
-
 pub type PortState = pending | open | unavailable
 
 // The helpers aren't sent any input, so they need no room to queue it.
 pub fn Helpers.new() -> Helpers {
-  Helpers { running: children.Children<HopId>.new(0), printed: Map(), controls: Map() }
+  Helpers { running: children.Children<HopId>.new(0), printed: Map() }
 }
 
 // A program that can't be started is reported by `next_exit`, like one that exits.
-pub fn Helpers.launch(edit self, run: Run, host: Host, door: Int?) -> Launched {
+pub fn Helpers.launch(edit self, run: Run, host: Host, door: Int?) -> Kind {
   listen = listeners.port_of(listeners.open_free())
-  started = if host.command is some(own) {
-    start(command.own_words(own, host, listen.number(), door), none)
+  (kind, started): (Kind, exec.StartResult) = if host.command is some(words) {
+    own = start(command.own_words(words, host, listen.number(), door), none)
+    (:own(process_of(own)), own)
   } else if door is some(number) {
     uplink = net.connect("127.0.0.1", net.Port(number))
-    @controls[run.hop] = Control.new()
-    start(command.ssh_words(host, @controls[run.hop].socket().display(), is_behind: true), uplink)
+    control = Control.new()
+    (
+      :ssh(control),
+      start(command.ssh_words(host, control.socket().display(), is_behind: true), uplink),
+    )
   } else {
-    @controls[run.hop] = Control.new()
+    control = Control.new()
     @inquiries[run.hop] = Inquiry { host }
-    start(command.settings_words(host, is_behind: false), none)
+    (:ssh(control), start(command.settings_words(host, is_behind: false), none))
   }
 
-  Switchboard.plug(run, listen)
+  Roster.add(run, listen, kind)
   @track(run.hop, started)
-  if @controls.get(run.hop) is some(control) { return :ssh(control) }
-  process = Exec.pid(@running.child(run.hop) else return :gone)
-  if process == 0 { return :gone }
-  Switchboard.set_process(run.hop, process)
-  :own(process)
+  kind
+}
+
+fn process_of(started: exec.StartResult) -> Int? {
+  :started(child) = started else return none
+  process = Exec.pid(child.id())
+  if process == 0 { none } else { process }
 }
 
 fn Helpers.track(edit self, hop: HopId, take started: exec.StartResult) {
@@ -95,8 +97,11 @@ fn Helpers.follow_up(edit self, hop: HopId, take inquiry: Inquiry) {
     return @track(hop, start(words, none))
   }
 
-  control = @controls[hop].socket().display()
-  @track(hop, start(command.ssh_words(host, control, is_behind: false, way: found), none))
+  :ssh(control) = Roster.kind_of(hop) else panic("only ssh has an inquiry")
+  @track(
+    hop,
+    start(command.ssh_words(host, control.socket().display(), is_behind: false, way: found), none),
+  )
 }
 
 // An `uplink` becomes the helper's input and output.
@@ -167,13 +172,13 @@ pub fn locate(host: Host) -> Target? {
 
 pub fn Helpers.stop(edit self, hop: HopId) {
   @inquiries.swap_remove(hop)
-  Switchboard.note_stop(hop)
+  Roster.note_stop(hop)
   @running.stop(hop)
 }
 
 pub fn Helpers.stop_all(edit self) {
   @running.stop_all()
-  for _, control in @controls { control.remove() }
+  for hop in Roster.hops() { clear_away(hop) }
 }
 
 // Waits until `next_exit` may have something, or the task is canceled.
@@ -193,9 +198,7 @@ pub fn Helpers.next_exit(edit self) -> Exit? {
           continue
         }
 
-        Switchboard.unplug(hop)
-        Traffic.forget_upload(hop)
-        if @controls.swap_remove(hop) is some(control) { control.remove() }
+        clear_away(hop)
         var reason = describe(ending.status)
         if @printed.swap_remove(hop) is some(tail) and last_line(tail.bytes()) is some(line) {
           reason.add(" ({line})")
@@ -207,6 +210,14 @@ pub fn Helpers.next_exit(edit self) -> Exit? {
   }
 
   none
+}
+
+// Forgets a helper that has gone.
+fn clear_away(hop: HopId) {
+  kind = Roster.kind_of(hop)
+  Roster.remove(hop)
+  Traffic.forget_upload(hop)
+  if kind is :ssh(control) { control.remove() }
 }
 
 fn describe(status: exec.ExitStatus) -> Text {

@@ -1,12 +1,9 @@
 import exec { Script }
 import server/scenarios
-import ./samples { sample_plan }
-import ./switchboard { Lines }
+import ./roster { Entries }
 import ./traffic { Meters }
 
-with scenarios,
-  Traffic = Meters.new(),
-  Switchboard = Lines.new(keeper.Keeper.new(sample_plan(["db: east"])))
+with scenarios, Roster = Entries.new(), Traffic = Meters.new()
 
 const east = Host { address: "east" }
 
@@ -17,10 +14,12 @@ fn Helpers.wait_for_exit(edit self) -> Exit {
   }
 }
 
+pub fn sample_control() -> Control { Control { folder: "/tmp/tunnel-keeper-sample" } }
+
 fn in_scene(scene: fn()) { scenarios.run(() => 0, autostart: false, scene) }
 
 // Launches a first hop, and lets it get as far as starting its ssh.
-fn Helpers.launch_east(edit self, hop: HopId) -> Launched {
+fn Helpers.launch_east(edit self, hop: HopId) -> Kind {
   launched = @launch(Run { hop, number: 1 }, east, none)
   while @inquiries.has(hop) {
     @wait()
@@ -45,10 +44,10 @@ test "an exit comes with the helper's last line, made safe to print" {
 
     var all = Helpers.new()
     _ = all.launch(Run { hop: 3, number: 1 }, east, none)
-    expect Switchboard.helper_of_hop(3) is not none
+    expect Roster.helper_of_hop(3) is not none
     expect all.wait_for_exit()
       == Exit { hop: 3, reason: "exited with code 255 (Permission \u{fffd}denied)" }
-    expect Switchboard.helper_of_hop(3) is none
+    expect Roster.helper_of_hop(3) is none
   })
 }
 
@@ -84,7 +83,7 @@ test "helpers get different ports, and one that ignores SIGTERM is killed alone"
     register_ssh(Script { steps: [:sleep(24h)], ignores_signals: true })
     var all = Helpers.new()
     for hop in 0..2 { _ = all.launch_east(hop) }
-    expect Switchboard.helper_of_hop(0)?.listens_at != Switchboard.helper_of_hop(1)?.listens_at
+    expect Roster.helper_of_hop(0)?.listens_at != Roster.helper_of_hop(1)?.listens_at
     all.stop(1)
     expect all.wait_for_exit().hop == 1 and all.running.has(0)
   })

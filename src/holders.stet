@@ -4,7 +4,7 @@ import net
 import unix
 import ./keeper { Run }
 import ./plan { HopId }
-import ./switchboard { OwnHelper }
+import ./roster { OwnHelper }
 
 pub type Holder =
   | helper    // The helper, or a process that it started.

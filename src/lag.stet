@@ -7,6 +7,7 @@
 import tasks
 import ./config { Timing }
 import ./plan { HopId, Plan }
+import ./roster { Roster }
 import ./socks
 import ./switchboard { Switchboard }
 import ./traffic { Traffic }
@@ -125,7 +126,7 @@ fn until_quiet(hop: HopId, layout: Plan, unseen_for: Duration) -> Duration {
 // Whether data may be coming back through this hop that the keeper can't see.
 fn has_unseen(hop: HopId) -> Bool {
   Traffic.unseen_runs().any(run => {
-    Switchboard.port_of_run(run) is not none and Switchboard.layout().way_to(run.hop).has(hop)
+    Roster.port_of_run(run) is not none and Switchboard.layout().way_to(run.hop).has(hop)
   })
 }
 
@@ -158,7 +159,7 @@ fn crossings(hop: HopId, way: [HopId], layout: Plan) -> Int {
 // Returns whether it got one. A probe that fails says nothing about the call, so then this waits to
 // be canceled.
 fn wait_for_answer(hop: HopId, layout: Plan) -> Bool {
-  helper = Switchboard.helper_of_hop(hop) else return false
+  helper = Roster.helper_of_hop(hop) else return false
   _ = socks.dial(helper.listens_at, layout.hops[hop].host.probe_endpoint(), forever) catch e {
     if e is not :refused { _ = tasks.sleep(forever) }
     return e is :refused

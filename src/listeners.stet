@@ -2,7 +2,7 @@
 // it lets any other program of the user's open the same port by SO_REUSEPORT, and share them.
 import net
 import sockets { SocketError }
-import ./switchboard { Switchboard }
+import ./roster { Roster }
 
 // The system lowers this to its own limit.
 const backlog = 65_535
@@ -27,7 +27,7 @@ pub fn open_free() -> net.Conn {
   var held = List<net.Conn>()
   loop {
     listener = open(0) catch cause { fail cause.error("127.0.0.1", 0) }
-    if not Switchboard.is_taken(port_of(listener)) { return listener }
+    if not Roster.is_taken(port_of(listener)) { return listener }
     held.push(listener)
   }
 }

@@ -4,17 +4,18 @@ import queue
 import system
 import tasks
 import ./config { Endpoint, Host }
-import ./helpers { Launched, PortState }
+import ./helpers { PortState }
 import ./holders { Watch }
 import ./keeper { Run, Test, Verdict }
 import ./lag { Silences }
 import ./listeners
 import ./plan { Plan }
 import ./probe
+import ./roster { Kind, Roster }
 import ./socks { DialError }
 import ./switchboard { Switchboard }
 
-pub type Job = await_start(Run, Launched) | examine(Test)
+pub type Job = await_start(Run, Kind) | examine(Test)
 
 // A job may outlast its plan, so it has the one that it was made under.
 pub type Submitted { job: Job, layout: Frozen<Plan> }
@@ -80,7 +81,7 @@ pub fn serve() {
 
 fn report(take finding: Finding) {
   if finding is :tested(done, verdict)
-      and done.runs.any(run => Switchboard.own_helper(run) is not none) {
+      and done.runs.any(run => Roster.own_helper(run) is not none) {
     _ = queue.put(checks, Unchecked { done, verdict })
   } else {
     _ = queue.put(findings, finding)
@@ -95,9 +96,7 @@ fn check_ports() {
     began = Clock.monotonic()
     waiting = queue.drain(checks)
     runs = Set.of(waiting.flat_map(each => each.done.runs))
-    lost: List<Run>? = watch.lost(runs.filter_map(run => Switchboard.own_helper(run))) catch _ {
-      none
-    }
+    lost: List<Run>? = watch.lost(runs.filter_map(run => Roster.own_helper(run))) catch _ { none }
 
     for each in waiting {
       for finding in screen(each.done, each.verdict, lost) { _ = queue.put(findings, finding) }
@@ -199,12 +198,10 @@ fn wait_for_shortage(run: Run, layout: Plan) -> Bool {
   false
 }
 
-fn await_start(run: Run, helper: Launched, layout: Plan) -> Finding {
+fn await_start(run: Run, helper: Kind, layout: Plan) -> Finding {
   // Whatever answers on a helper's port is only taken for the hop once the port is found to be its.
   claim if result is :answered(up) { up == run and secure_port(run, helper) returned :open }
-  claim before secure_port(_, _, _, listen) {
-    last Switchboard.port_of_run(run) returned some(listen)
-  }
+  claim before secure_port(_, _, _, listen) { last Roster.port_of_run(run) returned some(listen) }
 
   claim result is not :tested(_, _)
 
@@ -213,7 +210,7 @@ fn await_start(run: Run, helper: Launched, layout: Plan) -> Finding {
   // This is the latest. Unless a transfer holds the helper up, the task is canceled sooner.
   deadline = Clock.monotonic() + layout.timing.start_timeout + layout.timing.busy_timeout
   var state = PortState.pending
-  while Switchboard.port_of_run(run) is some(listen) and Clock.monotonic() < deadline {
+  while Roster.port_of_run(run) is some(listen) and Clock.monotonic() < deadline {
     if state is :pending { state = secure_port(run, helper, host, listen, deadline) }
     if state is :unavailable { return :has_no_port(run) }
     if state is :open and answers(run, host, deadline) { return :answered(run) }
@@ -226,19 +223,20 @@ fn await_start(run: Run, helper: Launched, layout: Plan) -> Finding {
 // Any program can take a port between the keeper's picking it and the helper's opening it.
 fn secure_port(
   run: Run,
-  helper: Launched,
+  helper: Kind,
   host: Host,
   listen: net.Port,
   deadline: MonotonicTime,
 ) -> PortState {
   claim if result is :open {
     (helper is :ssh(control) and helpers.Control.open_port(control, _, listen) returned :open)
-      or (helper is :own(process) and holders.holder_of(listen, process) returned :helper | :hidden)
+      or (helper is :own(some(process))
+        and holders.holder_of(listen, process) returned :helper | :hidden)
   }
 
   match helper {
     :ssh(control) => control.open_port(host, listen, deadline - Clock.monotonic())
-    :own(process) => {
+    :own(some(process)) => {
       // Looking costs more than a call, so it waits until something is there.
       if not answers(run, host, deadline) { return :pending }
       match holders.holder_of(listen, process) catch _ { return :pending } {
@@ -247,7 +245,7 @@ fn secure_port(
         :nobody => :pending
       }
     }
-    :gone => :pending
+    :own(none) => :pending
   }
 }
 
@@ -259,13 +257,13 @@ fn answers(run: Run, host: Host, deadline: MonotonicTime) -> Bool {
 fn try_dial(run: Run, to: Endpoint, timeout: Duration, extra: Duration = 0s) -> DialError? {
   // The call goes through that run's own helper, and its answer is passed on as it is.
   claim before socks.dial(helper, address) {
-    address == to and Switchboard.port_of_run(run) returned some(helper)
+    address == to and Roster.port_of_run(run) returned some(helper)
   }
 
   claim (result is none) == (socks.dial returned _)
   claim every socks.dial failed reason { result == reason }
 
-  helper = Switchboard.port_of_run(run) else return :no_answer
+  helper = Roster.port_of_run(run) else return :no_answer
   _ = socks.dial(helper, to, timeout, extra) catch e { return e }
   none
 }

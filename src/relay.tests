@@ -5,14 +5,17 @@ import ./clients
 import ./config { Timing }
 import ./doors
 import ./fake_network { FakeNetwork, Network, read_line, serve_socks }
+import ./helpers
 import ./keeper { Keeper, Run }
 import ./plan { Plan }
+import ./roster { Entries, Roster }
 import ./samples { Edit, sample_config }
 import ./switchboard { Lines }
 import ./traffic { Meters, Traffic }
 
 with scenarios,
   Network = FakeNetwork.new(),
+  Roster = Entries.new(),
   Traffic = Meters.new(),
   Checkups = Register.new(),
   Switchboard = Lines.new(Keeper.new(Plan.new(sample())))
@@ -26,12 +29,14 @@ fn sample() -> config.Config {
 const east = Run { hop: 0, number: 1 }
 const west = Run { hop: 1, number: 1 }
 
+fn ssh() -> roster.Kind { :ssh(helpers.sample_control()) }
+
 // Serves db on port 7000, with a helper for each of east and west, and no route yet.
 fn with_relay(scene: fn()) {
   scenarios.run(() => 0, autostart: false, () => {
     listeners = [7000, 1080, 1081].map(number => net.listen("127.0.0.1", net.Port(number)))
-    Switchboard.plug(east, 1080)
-    Switchboard.plug(west, 1081)
+    Roster.add(east, 1080, ssh())
+    Roster.add(west, 1081, ssh())
     tasks.cancel_when(scene, () => {
       _ = tasks.all(
         () => clients.serve(listeners[0], 7000),
@@ -92,10 +97,10 @@ test "a client that has been held too long is reset" {
 }
 
 test "a route doesn't lead to a new helper that it hasn't tested" {
-  Switchboard.plug(east, 1080)
+  Roster.add(east, 1080, ssh())
   Switchboard.set_route(0, east)
-  Switchboard.plug(Run { ..east, number: 2 }, 1082)
-  expect Switchboard.helper_of_route("db") is none
+  Roster.add(Run { ..east, number: 2 }, 1082, ssh())
+  expect switchboard.helper_of_route("db") is none
 }
 
 test "a client that stops reading for a while loses nothing" {
@@ -138,7 +143,7 @@ test "an answer through a host's own helper ends cleanly just if every hop then 
   mishap = each(Mishap.all)
   with_relay(() => {
     (local, helper) = (net.listen("127.0.0.1", 7001), net.listen("127.0.0.1", 1082))
-    Switchboard.plug(inner, 1082)
+    Roster.add(inner, 1082, :own(21))
     Switchboard.set_route(1, inner)
     tasks.cancel_when(
       () => {
@@ -148,9 +153,9 @@ test "an answer through a host's own helper ends cleanly just if every hop then 
           :nothing => {}
           :lag => Network.set_lag("east", 1m)
           :silence => Network.set("inner", :frozen)
-          :stop => Switchboard.note_stop(inner.hop)
-          :earlier_stop => Switchboard.note_stop(east.hop)
-          :earlier_exit => Switchboard.unplug(east.hop)
+          :stop => Roster.note_stop(inner.hop)
+          :earlier_stop => Roster.note_stop(east.hop)
+          :earlier_exit => Roster.remove(east.hop)
         }
 
         Net.shutdown(client)  // The service then finishes too.

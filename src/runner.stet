@@ -15,6 +15,7 @@ import ./plan { HopId, Plan }
 import ./ports { Listener, NewPorts, Ports }
 import ./probers { Finding, Findings, Jobs, Submitted }
 import ./reloads { Inbox, Reloads }
+import ./roster { Entries, Roster }
 import ./switchboard { Lines, Switchboard }
 import ./traffic { Meters, Traffic }
 
@@ -60,6 +61,7 @@ pub fn run(
 
   // The keeper asks for one job for each chain and launch, so the queues need no limit.
   with Switchboard = Lines.new(runner.keeper),
+      Roster = Entries.new(),
       Traffic = Meters.new(),
       Checkups = Register.new(),
       NewPorts = queue.Queue<ports.NewPort>.new(system.no_limit),
@@ -128,7 +130,7 @@ fn Runner.reload(edit self, settings: Config) -> List<Change> {
   }
 
   var (opened, picks) =
-    @ports.open_local(settings, @keeper.plan.picks, number => Switchboard.is_taken(number))
+    @ports.open_local(settings, @keeper.plan.picks, number => Roster.is_taken(number))
   next = @keeper.plan.revised(settings).with_picks(picks)
   opened.append(@ports.open_doors(next))
 
