@@ -1,14 +1,20 @@
 import exec { Script }
+import system
 import server/scenarios
 import ./roster { Entries }
 import ./traffic { Meters }
 
-with scenarios, Roster = Entries.new(), Traffic = Meters.new()
+with scenarios,
+  Roster = Entries.new(),
+  Traffic = Meters.new(),
+  Inquiries = queue.Queue<FirstHop>.new(system.no_limit),
+  Answers = queue.Queue<Answer>.new(system.no_limit)
 
 const east = Host { address: "east" }
 
 fn Helpers.wait_for_exit(edit self) -> Exit {
   loop {
+    @finish_launches()
     if @next_exit() is some(exit) { return exit }
     @wait()
   }
@@ -16,13 +22,16 @@ fn Helpers.wait_for_exit(edit self) -> Exit {
 
 pub fn sample_control() -> Control { Control { folder: "/tmp/tunnel-keeper-sample" } }
 
-fn in_scene(scene: fn()) { scenarios.run(() => 0, autostart: false, scene) }
+fn in_scene(scene: fn()) {
+  scenarios.run(() => 0, autostart: false, () => tasks.cancel_when(scene, serve_inquiries))
+}
 
 // Launches a first hop, and lets it get as far as starting its ssh.
 fn Helpers.launch_east(edit self, hop: HopId) -> Kind {
   launched = @launch(Run { hop, number: 1 }, east, none)
-  while @inquiries.has(hop) {
+  while not @running.has(hop) {
     @wait()
+    @finish_launches()
     expect @next_exit() is none
   }
 

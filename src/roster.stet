@@ -1,9 +1,12 @@
 // The helpers that have been launched and have yet to exit, for the tasks that call them. Each has
 // one entry, which only helpers.stet changes.
 import net
+import tasks
 import ./helpers { Control }
 import ./keeper { Run }
 import ./plan { HopId }
+
+const stop_noted = tasks.Notify.new()
 
 pub shared port Roster = Entries {
   add,
@@ -37,7 +40,10 @@ fn Entries.add(edit self, run: Run, listens_at: net.Port, take kind: Kind) {
   @by_hop[run.hop] = Entry { helper: Helper { run, listens_at }, kind }
 }
 
-fn Entries.note_stop(edit self, hop: HopId) { @by_hop[hop].is_stopping = true }
+fn Entries.note_stop(edit self, hop: HopId) {
+  @by_hop[hop].is_stopping = true
+  stop_noted.wake_all()
+}
 
 fn Entries.remove(edit self, hop: HopId) { @by_hop.swap_remove(hop) }
 
@@ -68,4 +74,9 @@ fn Entries.own_helper(self, run: Run) -> OwnHelper? {
   listens_at = try @port_of_run(run)
   :own(some(process)) = @by_hop[run.hop].kind else return none
   OwnHelper { run, listens_at, process }
+}
+
+// Returns once that run's helper has been told to stop, or the task is canceled.
+pub fn wait_for_stop(run: Run) {
+  _ = stop_noted.wait_until(() => Roster.port_in_service(run) is none)
 }

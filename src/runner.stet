@@ -8,7 +8,7 @@ import ./changes { Change }
 import ./checkups { Checkups, Register }
 import ./config { Config, PortNumber }
 import ./control { Desk }
-import ./helpers { Helpers }
+import ./helpers { Answers, Helpers, Inquiries }
 import ./hop { Order }
 import ./keeper { Keeper, Run, Test, Verdict, Work }
 import ./plan { HopId, Plan }
@@ -65,6 +65,8 @@ pub fn run(
       Traffic = Meters.new(),
       Checkups = Register.new(),
       NewPorts = queue.Queue<ports.NewPort>.new(system.no_limit),
+      Inquiries = queue.Queue<helpers.FirstHop>.new(system.no_limit),
+      Answers = queue.Queue<helpers.Answer>.new(system.no_limit),
       Reloads = Inbox.new(),
       Jobs = queue.Queue<Submitted>.new(system.no_limit),
       Findings = queue.Queue<Finding>.new(system.no_limit) {
@@ -73,7 +75,12 @@ pub fn run(
     tasks.cancel_when(
       () => runner.keep(notify),
       () => {
-        _ = tasks.all(probers.serve, ports.serve, () => if desk is some(open) { open.serve() })
+        _ = tasks.all(
+          helpers.serve_inquiries,
+          probers.serve,
+          ports.serve,
+          () => if desk is some(open) { open.serve() },
+        )
       },
     )
   }
@@ -88,6 +95,7 @@ fn Runner.keep(edit self, notify: fn(Notice, Plan) -> Bool) {
     // This comes first, since a notice that was still to be given would be about the old plan.
     @take_reload()
     now = Clock.monotonic()
+    @helpers.finish_launches()
     @take_events(now)
     @advance(now)
     if not replace(edit @notices, []).all(notice => notify(notice, @keeper.plan)) { break }
