@@ -6,7 +6,7 @@ pub table Phase | has_process: Bool | is_live: Bool | has_to_stop: Bool {
   stopped       | false             | false         | false
   starting      | true              | true          | false  // It hasn't answered a probe yet.
   up            | true              | true          | false
-  broken        | true              | false         | true   // It didn't answer a probe.
+  broken        | true              | false         | true   // It's silent, or lacks its port.
   outdated      | true              | false         | true   // A reload has changed its hop.
   stopping      | true              | false         | false  // It's been told to stop.
 }
@@ -74,8 +74,9 @@ pub fn HopState.answered(edit self, run: Int, now: MonotonicTime) -> Bool {
   true
 }
 
-// Notes that the helper of this run didn't answer a probe. Returns false if that's old news.
-pub fn HopState.went_silent(edit self, run: Int, now: MonotonicTime, timing: Timing) -> Bool {
+// Notes that the helper of this run is of no use, though it hasn't exited. Returns false if that's
+// old news.
+pub fn HopState.failed(edit self, run: Int, now: MonotonicTime, timing: Timing) -> Bool {
   claim result == ((old @phase).is_live and run == old @run)
   claim if result { backed_off(old self, self, now, timing) } else { self == old self }
 

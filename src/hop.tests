@@ -20,7 +20,7 @@ test "a hop runs while it's wanted, and no longer" {
 
 test "a silent helper has to exit before the next is launched" {
   var hop = up_hop()
-  expect hop.went_silent(1, at(5s), timing)
+  expect hop.failed(1, at(5s), timing)
   expect hop.step(true, at(5s), timing) == :stop
   expect hop.step(true, at(1m), timing) is none
   expect not hop.exited(at(1m), timing)
@@ -43,6 +43,6 @@ test "news of an earlier run is ignored" {
   var hop = up_hop()
   _ = hop.exited(at(0s), timing)
   expect hop.step(true, at(1s), timing) == :launch
-  expect not hop.answered(1, at(1s)) and not hop.went_silent(1, at(1s), timing)
+  expect not hop.answered(1, at(1s)) and not hop.failed(1, at(1s), timing)
   expect hop.phase is :starting
 }

@@ -371,8 +371,8 @@ pub fn Keeper.answered(edit self, run: Run, now: MonotonicTime) -> Bool {
   @hops[run.hop].answered(run.number, now)
 }
 
-// Notes that a helper didn't answer. Returns false if that's old news.
-pub fn Keeper.went_silent(edit self, run: Run, now: MonotonicTime) -> Bool {
+// Notes that a running helper is silent, or lacks its port. Returns false if that's old news.
+pub fn Keeper.failed(edit self, run: Run, now: MonotonicTime) -> Bool {
   claim only_changed(old @hops, @hops, run.hop) and identical(@routes, old @routes)
   claim result == is_live_now(run, old @hops)
   claim if result {
@@ -381,7 +381,7 @@ pub fn Keeper.went_silent(edit self, run: Run, now: MonotonicTime) -> Bool {
     @hops == old @hops
   }
 
-  @hops[run.hop].went_silent(run.number, now, @plan.timing)
+  @hops[run.hop].failed(run.number, now, @plan.timing)
 }
 
 // Notes that a helper has exited, or couldn't be started. Returns true if that's a new failure.
@@ -467,7 +467,7 @@ pub fn Keeper.tested(edit self, done: Test, verdict: Verdict, now: MonotonicTime
     and done.runs == runs_while_up(@routes[done.destination].chains[done.chain], @hops)
   accepted: Verdict = match verdict {
     :passed | :unreachable if is_current and done.is_whole(@plan) => verdict
-    :broken(run) => if @went_silent(run, now) { verdict } else { :undecided }
+    :broken(run) => if @failed(run, now) { verdict } else { :undecided }
     else => :undecided
   }
 

@@ -56,7 +56,7 @@ fn World.deliver_events(edit self) {
       _ = if @carries(id) {
         @keeper.answered(helper.run, @now)
       } else {
-        @keeper.went_silent(helper.run, @now)
+        @keeper.failed(helper.run, @now)
       }
     }
   }

@@ -8,8 +8,8 @@ pub const reloaded = "reloaded"
 pub fn describe(notice: Notice, layout: Plan) -> Text {
   match notice {
     :hop_up(hop) => "hop {layout.hops[hop].label()}: up"
-    :hop_failed(hop, reason, retry_in) =>
-      "hop {layout.hops[hop].label()}: {reason}, retry in {retry_in}"
+    :hop_failed(hop, failure, retry_in) =>
+      "hop {layout.hops[hop].label()}: {failure.text()}, retry in {retry_in}"
     :hop_closed(hop) => "hop {layout.hops[hop].label()}: closed"
     :trying(destination, chain) =>
       "{subject(destination, layout)}: trying {layout.chain_label(destination, chain)}"

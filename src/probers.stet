@@ -4,6 +4,7 @@ import queue
 import system
 import tasks
 import ./config { Endpoint, Host }
+import ./failures { Failure }
 import ./helpers { PortState }
 import ./holders { Watch }
 import ./keeper { Run, Test, Verdict }
@@ -20,12 +21,7 @@ pub type Job = await_start(Run, Kind) | examine(Test)
 // A job may outlast its plan, so it has the one that it was made under.
 pub type Submitted { job: Job, layout: Frozen<Plan> }
 
-pub type Finding =
-  | answered(Run)
-  | never_answered(Run)
-  | has_no_port(Run)
-  | lost_port(Run)
-  | tested(Test, Verdict)
+pub type Finding = answered(Run) | failed(Run, Failure) | tested(Test, Verdict)
 
 // A test through a host's own helper, whose port hasn't been checked since.
 data Unchecked { done: Test, verdict: Verdict }
@@ -116,12 +112,15 @@ fn screen(done: Test, verdict: Verdict, lost: List<Run>?) -> List<Finding> {
   // A hop that has lost its port is blamed for it, and no other is.
   claim result.size == if is_clear or lost is none { 1 } else { 2 }
   claim if result.size == 2 {
-    result[0] is :lost_port(run) and done.runs.has(run) and lost is some(found) and found.has(run)
+    result[0] is :failed(run, :port_lost)
+      and done.runs.has(run)
+      and lost is some(found)
+      and found.has(run)
   }
 
   runs = lost else return [:tested(done, :undecided)]
   nearest = done.runs.first_where(run => runs.has(run)) else return [:tested(done, verdict)]
-  [:lost_port(nearest), :tested(done, :undecided)]
+  [:failed(nearest, :port_lost), :tested(done, :undecided)]
 }
 
 fn next_job() -> tasks.Next<Submitted> {
@@ -212,12 +211,12 @@ fn await_start(run: Run, helper: Kind, layout: Plan) -> Finding {
   var state = PortState.pending
   while Roster.port_of_run(run) is some(listen) and Clock.monotonic() < deadline {
     if state is :pending { state = secure_port(run, helper, host, listen, deadline) }
-    if state is :unavailable { return :has_no_port(run) }
+    if state is :unavailable { return :failed(run, :port_not_opened) }
     if state is :open and answers(run, host, deadline) { return :answered(run) }
     if tasks.sleep(start_poll) is not :woke { break }
   }
 
-  :never_answered(run)
+  :failed(run, :never_answered)
 }
 
 // Any program can take a port between the keeper's picking it and the helper's opening it.

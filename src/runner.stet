@@ -8,6 +8,7 @@ import ./changes { Change }
 import ./checkups { Checkups, Register }
 import ./config { Config, PortNumber }
 import ./control { Desk }
+import ./failures { Failure }
 import ./helpers { Answers, Helpers, Inquiries }
 import ./hop { Order }
 import ./keeper { Keeper, Run, Test, Verdict, Work }
@@ -22,7 +23,7 @@ import ./traffic { Meters, Traffic }
 // What the user may want to know. A chain is a position in its destination's list.
 pub type Notice =
   | hop_up(hop: HopId)
-  | hop_failed(hop: HopId, reason: Text, retry_in: Duration)
+  | hop_failed(hop: HopId, failure: Failure, retry_in: Duration)
   | hop_closed(hop: HopId)
   | trying(destination: Size, chain: Size)
   | unreachable(destination: Size, chain: Size, retry_in: Duration)
@@ -30,9 +31,6 @@ pub type Notice =
   | route_lost(destination: Size)
   | changed(Change)
   | reloaded
-
-// The reason that's given for a hop whose helper didn't get its port.
-pub const no_port = "couldn't open its local port"
 
 type Runner {
   keeper: Keeper,
@@ -196,19 +194,11 @@ fn Runner.take_events(edit self, now: MonotonicTime) {
     last Helpers.next_exit returned some(exit) and exit.hop == hop
   }
 
-  while @helpers.next_exit() is some(exit) { @note_exit(exit.hop, exit.reason, now) }
+  while @helpers.next_exit() is some(exit) { @note_exit(exit.hop, :exited(exit.reason), now) }
   for finding in probers.take_findings() {
     match finding {
       :answered(run) => if @keeper.answered(run, now) { @notices.push(:hop_up(run.hop)) }
-      :never_answered(run) => {
-        if @keeper.went_silent(run, now) { @note_failure(run.hop, "didn't come up in time") }
-      }
-      :has_no_port(run) => {
-        if @keeper.went_silent(run, now) { @note_failure(run.hop, no_port) }
-      }
-      :lost_port(run) => {
-        if @keeper.went_silent(run, now) { @note_failure(run.hop, "lost its local port") }
-      }
+      :failed(run, failure) => if @keeper.failed(run, now) { @note_failure(run.hop, failure) }
       :tested(reported, verdict) => @note_test(@keeper.placed(reported) else continue, verdict, now)
     }
   }
@@ -216,7 +206,7 @@ fn Runner.take_events(edit self, now: MonotonicTime) {
 
 fn Runner.note_test(edit self, done: Test, verdict: Verdict, now: MonotonicTime) {
   match @keeper.tested(done, verdict, now) {
-    :broken(run) => @note_failure(run.hop, "stopped answering")
+    :broken(run) => @note_failure(run.hop, :stopped_answering)
     :unreachable => {
       delay = @keeper.routes[done.destination].delay(done.chain)
       @notices.push(:unreachable(done.destination, done.chain, delay))
@@ -225,12 +215,12 @@ fn Runner.note_test(edit self, done: Test, verdict: Verdict, now: MonotonicTime)
   }
 }
 
-fn Runner.note_exit(edit self, hop: HopId, reason: Str, now: MonotonicTime) {
-  if @keeper.exited(hop, now) { @note_failure(hop, reason) }
+fn Runner.note_exit(edit self, hop: HopId, failure: Failure, now: MonotonicTime) {
+  if @keeper.exited(hop, now) { @note_failure(hop, failure) }
 }
 
-fn Runner.note_failure(edit self, hop: HopId, reason: Str) {
-  @notices.push(:hop_failed(hop, reason, @keeper.hops[hop].delay))
+fn Runner.note_failure(edit self, hop: HopId, failure: Failure) {
+  @notices.push(:hop_failed(hop, failure, @keeper.hops[hop].delay))
 }
 
 fn Runner.advance(edit self, now: MonotonicTime) {
@@ -290,7 +280,7 @@ fn Runner.launch(edit self, hop: HopId, now: MonotonicTime) {
   run = @keeper.run_of(hop)
   helper = @helpers.launch(run, @keeper.plan.hops[hop].host, @ports.door_of(hop)) catch e {
     needed = if e is io.Error(_) { "a folder for ssh's socket" } else { "a local port" }
-    return @note_exit(hop, "couldn't get {needed} ({e})", now)
+    return @note_exit(hop, :not_launched("couldn't get {needed} ({e})"), now)
   }
 
   probers.submit(:await_start(run, helper))

@@ -1,11 +1,16 @@
 // The `check` command, which tests every chain once, including those that stand by.
+import ./failures { Failure }
 import ./plan { Plan }
 import ./runner { Notice }
 
-pub type Result = works | broken(hop: plan.HopId, reason: Text) | unreachable
+pub type Result = works | broken(hop: plan.HopId, failure: Failure) | unreachable
 
 // Each chain is a destination of its own here, so that all of them are opened at once.
-pub type Survey { layout: Plan, results: List<Result?>, lost_ports: Map<plan.HopId, Int> = Map() }
+pub type Survey {
+  layout: Plan,
+  results: List<Result?>,
+  unopened_ports: Map<plan.HopId, Int> = Map(),  // How many ports each hop has failed to open.
+}
 
 // Another program can get a helper's port by chance, which says nothing about the hop.
 const ports_to_try = 3
@@ -27,14 +32,14 @@ fn Survey.note(edit self, notice: Notice) {
   match notice {
     :routed(at, _) => @settle(at, :works)
     :unreachable(at, _, _) => @settle(at, :unreachable)
-    :hop_failed(hop, reason, _) => {
-      if reason == runner.no_port {
-        @lost_ports.increment(hop)
-        if @lost_ports[hop] < ports_to_try { return }
+    :hop_failed(hop, failure, _) => {
+      if failure is :port_not_opened {
+        @unopened_ports.increment(hop)
+        if @unopened_ports[hop] < ports_to_try { return }
       }
 
       for at in 0..@results.size {
-        if @layout.destinations[at].chains[0].has(hop) { @settle(at, :broken(hop, reason)) }
+        if @layout.destinations[at].chains[0].has(hop) { @settle(at, :broken(hop, failure)) }
       }
     }
     :hop_up(_) | :hop_closed(_) | :trying(_, _) | :route_lost(_) | :changed(_) | :reloaded => {}
@@ -54,7 +59,7 @@ pub fn Survey.report(self) -> Text {
     verdict: Text = match outcome {
       some(:works) => "works"
       some(:unreachable) => "every hop works, but the destination can't be reached"
-      some(:broken(hop, reason)) => "hop {@layout.hops[hop].label()} {reason}"
+      some(:broken(hop, failure)) => "hop {@layout.hops[hop].label()} {failure.text()}"
       none => "not tested"
     }
 
