@@ -49,7 +49,7 @@ fn dial_by_route(called: Version, target: Endpoint) -> (Far, Version)? {
     if not Switchboard.keeps_open(reached) { continue }
     if take connection is some(made) {
       return (
-        Far { connection: made, run: helper.run, way: layout.way_to(helper.run.hop) },
+        Far { connection: made, run: helper.run, hops: layout.chain_to(helper.run.hop) },
         reached,
       )
     }

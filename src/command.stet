@@ -4,7 +4,7 @@
 // `door`, a local port that leads to its host through the hop before it. `control` is the socket at
 // which ssh takes requests once it has connected.
 import ./config { Host }
-import ./jumps { Jump }
+import ./jumps { Jump, options_for }
 
 pub fn own_words(words: [Text], host: Host, listen: Int, door: Int?) -> List<Text> {
   words.map(word => fill_in(word, host, listen, door))
@@ -22,8 +22,8 @@ fn fill_in(word: Str, host: Host, listen: Int, door: Int?) -> Text {
 //
 // An ssh that `is_behind` another hop has to get a call to its door as its input and output. If it
 // were given the door's address, it would choose the entries of the user's config by that. A first
-// hop's ssh goes by `way`, the jumps that the user's config gives it.
-pub fn ssh_words(host: Host, control: Str, is_behind: Bool, way: [Jump] = []) -> List<Text> {
+// hop's ssh goes by the `jumps` that the user's config gives it.
+pub fn ssh_words(host: Host, control: Str, is_behind: Bool, jumps: [Jump] = []) -> List<Text> {
   var words: List<Text> = ["ssh", "-N", "-S", control]
   options: List<Text> = [
     "BatchMode=yes",
@@ -32,7 +32,7 @@ pub fn ssh_words(host: Host, control: Str, is_behind: Bool, way: [Jump] = []) ->
     "ControlPersist=no",  // Otherwise the hop could live in a process that isn't ours.
   ]
 
-  for option in options + jumps.options(way) { words += ["-o", option] }
+  for option in options + options_for(jumps) { words += ["-o", option] }
   words + host_words(host, is_behind)
 }
 

@@ -47,6 +47,6 @@ fn dial_host(hop: HopId, parent: HopId, layout: Plan) -> Far? {
       continue
     }
 
-    return Far { connection, run: helper.run, way: layout.way_to(hop) }
+    return Far { connection, run: helper.run, hops: layout.chain_to(hop) }
   }
 }

@@ -135,12 +135,12 @@ pub fn serve_socks(listener: net.Conn, path: Str) {
       header = read_exactly(client, 5) else return
       rest = read_exactly(client, Int(header[4]) + 2) else return
       address = rest[..rest.size - 2].utf8_lossy()
-      way = "{path} > {address}"
+      reached = "{path} > {address}"
       for host in path.split_text(" > ") { _ = tasks.sleep(Network.lag_of(host)) }
       send_along(path, bytes: 0)
       _ = tasks.sleep(Network.lag_of(address))
-      if not wait_while_frozen(way) or Network.health_of(address) is :down { return }
-      _ = Net.write(client, concat([[5, 0, 0, 1, 0, 0, 0, 0, 0, 0], "{way}\n"]))
+      if not wait_while_frozen(reached) or Network.health_of(address) is :down { return }
+      _ = Net.write(client, concat([[5, 0, 0, 1, 0, 0, 0, 0, 0, 0], "{reached}\n"]))
       tasks.idle_write_timeout(1h, () => {
         if address == archive {
           take_upload(client, path)

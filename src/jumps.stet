@@ -84,7 +84,7 @@ fn fill_in(arguments: Str, settings: Str) -> Text? {
 }
 
 // The options for an ssh that starts the first of these jumps, which starts the next, and so on.
-pub fn options(jumps: [Jump]) -> List<Text> {
+pub fn options_for(jumps: [Jump]) -> List<Text> {
   var so_far = List<Text>()
   for jump in reverse jumps {
     // The later jumps' tokens aren't for this jump's starter to fill in.

@@ -25,8 +25,11 @@ test "a jump is asked for its settings with its tokens filled in, if nothing els
 }
 
 test "each jump gets the options for the next, whose tokens are kept for it" {
-  expect options([]) == []
-  expect options([jump("proxycommand ssh -W %h:%p gate"), jump("proxycommand ssh -W %h:%p outer")])
+  expect options_for([]) == []
+  expect options_for([
+    jump("proxycommand ssh -W %h:%p gate"),
+    jump("proxycommand ssh -W %h:%p outer"),
+  ])
     == [
       "ProxyUseFdpass=no",
       "ProxyCommand=ssh -o ControlMaster=no -o 'ProxyUseFdpass=no'"

@@ -6,7 +6,7 @@ import ./changes
 import ./config { Timing }
 import ./hop { HopState, Order }
 import ./plan { Chain, Destination, HopId, Plan }
-import ./route { Outcome, Route }
+import ./route { Outcome, Route, keeps_test_times, opened_next }
 
 // One launch of a hop's helper.
 pub data Run { hop: HopId, number: Int }
@@ -48,7 +48,7 @@ pub type Keeper {
   claim @histories.size == @plan.destinations.size
   claim every history in @histories { history.is_in_order(@edition) }
   claim @hops.size == @plan.hops.size
-  claim every way in @routes { plan.all_linked(way.chains, @plan.hops) }
+  claim every route in @routes { plan.all_linked(route.chains, @plan.hops) }
   claim @routes.size == @plan.destinations.size
     and every at in 0..@routes.size { @routes[at].chains == @plan.destinations[at].chains }
 
@@ -73,7 +73,7 @@ pub type Keeper {
   // Only the end of a test sets a later time for the next.
   claim every method except [tested, reload] {
     @routes.size == old @routes.size
-      and every at in 0..@routes.size { route.keeps_test_times((old @routes)[at], @routes[at]) }
+      and every at in 0..@routes.size { keeps_test_times((old @routes)[at], @routes[at]) }
   }
 
   // Only the end of a test can give a destination a route or close one of its chains.
@@ -89,10 +89,10 @@ pub fn Keeper.new(take wanted: Plan) -> Keeper {
     state.phase is :stopped and state.retry_at == MonotonicTime.distant_past()
   }
 
-  claim every way in result.routes {
-    way.in_use is none
-      and way.move_at == MonotonicTime.distant_past()
-      and every chain: Size { not way.is_testing(chain) }
+  claim every route in result.routes {
+    route.in_use is none
+      and route.move_at == MonotonicTime.distant_past()
+      and every chain: Size { not route.is_testing(chain) }
   }
 
   hops = List.filled(wanted.hops.size, HopState.new())
@@ -138,17 +138,17 @@ pub fn Keeper.advance(edit self, now: MonotonicTime) -> Work {
   claim spares_working_hops(old @routes, old @hops, @hops, result.orders)
 
   // No destination is left using a chain with a hop that's down.
-  claim every way in @routes { uses_only_working_hops(way, @hops) }
+  claim every route in @routes { uses_only_working_hops(route, @hops) }
 
   // A route that works is kept. Without one, another chain is opened after each `move_after`.
-  claim move_when_due(old @routes, @routes, old @hops, now, @plan.timing)
+  claim all_move_when_due(old @routes, @routes, old @hops, now, @plan.timing)
 
   // A test goes through the hops of its own chain, as far as they're up.
   claim every begun in result.tests { follows_its_chain(begun, @routes, @hops) }
   claim every begun in result.tests { is_of_edition(begun, @plan, @edition) }
 
   // Every test that's due is begun, and no chain waits for a test that wasn't handed out.
-  claim every way in @routes { has_no_test_due(way, @hops, now) }
+  claim every route in @routes { has_no_test_due(route, @hops, now) }
   claim hands_out_tests(old @routes, @routes, result.tests)
 
   // It leaves nothing that's due undone, and has nothing to do while nothing is due.
@@ -164,19 +164,19 @@ fn Keeper.update_routes(edit self, now: MonotonicTime) -> List<(Size, Size)> {
   claim @routes.size == old @routes.size
   claim every at in 0..@routes.size { keeps_its_chains((old @routes)[at], @routes[at]) }
 
-  claim every way in @routes { uses_only_working_hops(way, @hops) }
-  claim move_when_due(old @routes, @routes, @hops, now, @plan.timing)
+  claim every route in @routes { uses_only_working_hops(route, @hops) }
+  claim all_move_when_due(old @routes, @routes, @hops, now, @plan.timing)
   claim hands_out_tests(old @routes, @routes, [])
-  claim if (every way in old @routes { is_settled(way, @hops, now) }) {
+  claim if (every route in old @routes { is_settled(route, @hops, now) }) {
     result.is_empty() and identical(@routes, old @routes)
   }
 
   var opened = List<(Size, Size)>()
   for destination in 0..@routes.size {
-    edit way = @routes[destination]
-    if way.in_use is some(chain) and not is_up(way.chains[chain], @hops) {
-      way.lose(now, @plan.timing)
-    } else if way.widen(now, @plan.timing) is some(chain) {
+    edit route = @routes[destination]
+    if route.in_use is some(chain) and not is_up(route.chains[chain], @hops) {
+      route.lose(now, @plan.timing)
+    } else if route.widen(now, @plan.timing) is some(chain) {
       opened.push((destination, chain))
     }
   }
@@ -239,16 +239,17 @@ fn Keeper.step_hops(edit self, now: MonotonicTime) -> List<Order?> {
   }
 
   prove keeps_wanted_hops(@plan, @routes, old @hops, @hops, orders)
-  prove every way in @routes {
-    every chain in 0..way.chains.size {
-      every depth in 0..way.chains[chain].size {
-        if way.open.has(chain) and works_as_far_as(way.chains[chain], depth, old @hops) {
-          orders[way.chains[chain][depth]] is none and @hops[way.chains[chain][depth]].phase is :up
+  prove every route in @routes {
+    every chain in 0..route.chains.size {
+      every depth in 0..route.chains[chain].size {
+        if route.open.has(chain) and works_as_far_as(route.chains[chain], depth, old @hops) {
+          orders[route.chains[chain][depth]] is none
+            and @hops[route.chains[chain][depth]].phase is :up
         }
       }
     }
   } by {
-    keeps_working_part(way.chains[chain], depth, @plan, @routes, old @hops, @hops, orders)
+    keeps_working_part(route.chains[chain], depth, @plan, @routes, old @hops, @hops, orders)
   }
 
   orders
@@ -258,15 +259,16 @@ fn needed_hops(routes: [Route]) -> Set<HopId> {
   claim every id: HopId { result.has(id) == is_needed(routes, id) }
 
   var needed = Set<HopId>()
-  for at, way in routes {
-    for chain, ids in way.chains {
+  for at, route in routes {
+    for chain, ids in route.chains {
       invariant every id: HopId {
         needed.has(id)
-          == (is_needed(routes[..at], id)
-            or any earlier in 0..chain { way.open.has(earlier) and way.chains[earlier].has(id) })
+          == (is_needed(routes[..at], id) or any earlier in 0..chain {
+            route.open.has(earlier) and route.chains[earlier].has(id)
+          })
       }
 
-      if way.open.has(chain) { needed.extend(ids) }
+      if route.open.has(chain) { needed.extend(ids) }
     }
   }
 
@@ -277,9 +279,9 @@ fn Keeper.start_tests(edit self, now: MonotonicTime) -> List<Test> {
   claim same_chains_open(old @routes, @routes)
   claim every begun in result { follows_its_chain(begun, @routes, @hops) }
   claim every begun in result { is_of_edition(begun, @plan, @edition) }
-  claim every way in @routes { has_no_test_due(way, @hops, now) }
+  claim every route in @routes { has_no_test_due(route, @hops, now) }
   claim hands_out_tests(old @routes, @routes, result)
-  claim if (every way in old @routes { has_no_test_due(way, @hops, now) }) { result.is_empty() }
+  claim if (every route in old @routes { has_no_test_due(route, @hops, now) }) { result.is_empty() }
 
   var tests = List<Test>()
   for destination in 0..@routes.size {
@@ -291,36 +293,37 @@ fn Keeper.start_tests(edit self, now: MonotonicTime) -> List<Test> {
 }
 
 fn start_tests_of(
-  edit way: Route,
+  edit route: Route,
   destination: Size,
   name: Str,
   edition: Edition,
   hops: [HopState],
   now: MonotonicTime,
 ) -> List<Test> {
-  claim same_choice(old way, way) and route.keeps_test_times(old way, way)
+  claim same_choice(old route, route) and keeps_test_times(old route, route)
   claim every begun in result {
-    begun.destination == destination and is_test_of(begun, way, hops)
+    begun.destination == destination and is_test_of(begun, route, hops)
   }
 
   claim every begun in result {
     begun.begun_as.name == name and begun.begun_as.edition == edition
   }
 
-  claim has_no_test_due(way, hops, now)
-  claim if has_no_test_due(old way, hops, now) { result.is_empty() }
+  claim has_no_test_due(route, hops, now)
+  claim if has_no_test_due(old route, hops, now) { result.is_empty() }
   claim every chain: Size {
-    way.is_testing(chain) == ((old way).is_testing(chain) or has_test(result, destination, chain))
+    route.is_testing(chain)
+      == ((old route).is_testing(chain) or has_test(result, destination, chain))
   }
 
   var tests = List<Test>()
-  for chain in 0..way.chains.size {
-    invariant same_choice(old way, way) and route.keeps_test_times(old way, way)
+  for chain in 0..route.chains.size {
+    invariant same_choice(old route, route) and keeps_test_times(old route, route)
 
-    runs = runs_while_up(way.chains[chain], hops)
+    runs = runs_while_up(route.chains[chain], hops)
     last = runs.last() else continue
-    is_whole = runs.size == way.chains[chain].size
-    if way.start_test(chain, if is_whole { last.number } else { none }, now) {
+    is_whole = runs.size == route.chains[chain].size
+    if route.start_test(chain, if is_whole { last.number } else { none }, now) {
       tests.push(Test { destination, chain, runs, begun_as: Version { name, edition } })
     }
   }
@@ -353,10 +356,10 @@ pub fn Keeper.next_timer(self, now: MonotonicTime) -> MonotonicTime? {
   // The runner does get to sleep.
   claim if result is some(timer) { timer > now }
 
-  timers = @hops.map(state => state.retry_at) + @routes.flat_map(way => way.timers())
+  timers = @hops.map(state => state.retry_at) + @routes.flat_map(route => route.timers())
   next = timers.filter(timer => timer > now).min()
-  prove every way in @routes { timers.has(way.move_at) }
-  prove every way in @routes { way.has_test_times_in(timers) }
+  prove every route in @routes { timers.has(route.move_at) }
+  prove every route in @routes { route.has_test_times_in(timers) }
   next
 }
 
@@ -418,9 +421,9 @@ pub fn Keeper.tested(edit self, done: Test, verdict: Verdict, now: MonotonicTime
   }
 
   // A pass counts just if it went through every hop of an open chain, and those helpers are up.
-  spec way = (old @routes)[done.destination]
+  spec route = (old @routes)[done.destination]
   spec is_valid =
-    way.open.has(done.chain) and are_whole_chain(done.runs, way.chains[done.chain], old @hops)
+    route.open.has(done.chain) and are_whole_chain(done.runs, route.chains[done.chain], old @hops)
   claim (result is :passed) == (verdict is :passed and is_valid)
   claim (result is :unreachable) == (verdict is :unreachable and is_valid)
 
@@ -432,8 +435,8 @@ pub fn Keeper.tested(edit self, done: Test, verdict: Verdict, now: MonotonicTime
   // The route that's taken is the chain that passed, and it's lost only if that same chain fails.
   claim @routes[done.destination].in_use == match result {
     :passed => done.chain
-    :unreachable if way.in_use == done.chain => none
-    else => way.in_use
+    :unreachable if route.in_use == done.chain => none
+    else => route.in_use
   }
 
   // However a test ends, the chain will have another.
@@ -445,10 +448,10 @@ pub fn Keeper.tested(edit self, done: Test, verdict: Verdict, now: MonotonicTime
 
   // A test that fails again doesn't put off the move to another chain.
   claim @routes[done.destination].move_at
-    == if result is :unreachable and way.in_use == done.chain {
+    == if result is :unreachable and route.in_use == done.chain {
       now + @plan.timing.move_after
     } else {
-      way.move_at
+      route.move_at
     }
 
   claim every at in 0..@routes.size {

@@ -92,7 +92,7 @@ fn World.pass(edit self, time: Duration) {
   for _ in 0..time.seconds() { @tick() }
 }
 
-fn World.routes(self) -> List<Size?> { @keeper.routes.map(way => way.in_use) }
+fn World.routes(self) -> List<Size?> { @keeper.routes.map(route => route.in_use) }
 
 // The running hops, each with the number of times that it has been launched.
 fn World.running(self) -> List<Text> {
@@ -205,8 +205,8 @@ test "once all is well, every destination has a route, and only the hops on thos
   world.health.clear()
   world.pass(2m)
   var on_routes = Set<HopId>()
-  for way in world.keeper.routes {
-    on_routes.extend(way.chains[way.in_use else panic("no route")])
+  for route in world.keeper.routes {
+    on_routes.extend(route.chains[route.in_use else panic("no route")])
   }
 
   expect Set.of(world.helpers.keys()) == on_routes
@@ -268,8 +268,8 @@ test "a test from before a reload counts only for a destination that hasn't chan
 
 // The hosts of the chain that's in use.
 fn World.route_of(self, name: Str) -> List<Text>? {
-  way = @keeper.routes[try @keeper.plan.position_of(name)]
-  @keeper.plan.hops[try way.chains[try way.in_use].last()].path
+  route = @keeper.routes[try @keeper.plan.position_of(name)]
+  @keeper.plan.hops[try route.chains[try route.in_use].last()].path
 }
 
 type Turn = fail_for(Place, Health, Seconds) | reload(List<Edit>)
@@ -297,8 +297,8 @@ test "through any reloads, routes are kept just as the ticket says, and all is r
   world.health.clear()
   world.pass(2m)
   var on_routes = Set<HopId>()
-  for way in world.keeper.routes {
-    on_routes.extend(way.chains[way.in_use else panic("no route")])
+  for route in world.keeper.routes {
+    on_routes.extend(route.chains[route.in_use else panic("no route")])
   }
 
   expect Set.of(world.helpers.keys()) == on_routes

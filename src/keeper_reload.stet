@@ -52,8 +52,8 @@ pub fn Keeper.reload(edit self, take next: Plan) {
 
   var routes = List<Route>(), histories = List<History>()
   for wanted in next.destinations {
-    (way, history) = @carry_over(wanted, next)
-    routes.push(way)
+    (route, history) = @carry_over(wanted, next)
+    routes.push(route)
     histories.push(history)
   }
 
@@ -74,15 +74,15 @@ fn Keeper.carry_over(self, wanted: Destination, next: Plan) -> (Route, History) 
 
   edition = @edition + 1
   at = @plan.position_of(wanted.name) else return (Route.new(wanted.chains), History.new(edition))
-  (was, way) = (@plan.destinations[at], @routes[at])
-  if changes.is_same_destination(was, wanted, @plan, next) { return (way, @histories[at]) }
+  (was, route) = (@plan.destinations[at], @routes[at])
+  if changes.is_same_destination(was, wanted, @plan, next) { return (route, @histories[at]) }
   if wanted.target != was.target { return (Route.new(wanted.chains), History.new(edition)) }
 
   history = History { ..@histories[at], changed_in: edition }
-  if way.in_use is some(used)
-      and wanted.chains.find(way.chains[used]) is some(chain)
+  if route.in_use is some(used)
+      and wanted.chains.find(route.chains[used]) is some(chain)
       and changes.has_same_hops(wanted.chains[chain], @plan, next) {
-    return (way.relisted(wanted.chains, chain), history)
+    return (route.relisted(wanted.chains, chain), history)
   }
 
   (Route.new(wanted.chains), History { ..history, restarted_in: edition })

@@ -1,7 +1,7 @@
 // The terms that the keeper's claims use, and a lemma. None of this is built into the program.
 part of keeper
 
-spec fn is_needed(routes: [Route], id: HopId) -> Bool { routes.any(way => way.needs(id)) }
+spec fn is_needed(routes: [Route], id: HopId) -> Bool { routes.any(route => route.needs(id)) }
 
 spec fn is_cut_off(layout: Plan, hops: [HopState], id: HopId) -> Bool {
   layout.hops[id].parent is some(parent) and parent < hops.size and hops[parent].phase is not :up
@@ -19,20 +19,21 @@ spec fn spares_working_hops(
   after: [HopState],
   orders: [Order?],
 ) -> Bool {
-  before.size == after.size == orders.size and every way in routes {
-    every chain in 0..way.chains.size {
-      every depth in 0..way.chains[chain].size {
-        if way.open.has(chain) and works_as_far_as(way.chains[chain], depth, before) {
-          orders[way.chains[chain][depth]] is none and after[way.chains[chain][depth]].phase is :up
+  before.size == after.size == orders.size and every route in routes {
+    every chain in 0..route.chains.size {
+      every depth in 0..route.chains[chain].size {
+        if route.open.has(chain) and works_as_far_as(route.chains[chain], depth, before) {
+          orders[route.chains[chain][depth]] is none
+            and after[route.chains[chain][depth]].phase is :up
         }
       }
     }
   }
 }
 
-spec fn uses_only_working_hops(way: Route, hops: [HopState]) -> Bool {
-  if way.in_use is some(chain) {
-    works_as_far_as(way.chains[chain], way.chains[chain].size - 1, hops)
+spec fn uses_only_working_hops(route: Route, hops: [HopState]) -> Bool {
+  if route.in_use is some(chain) {
+    works_as_far_as(route.chains[chain], route.chains[chain].size - 1, hops)
   }
 }
 
@@ -65,10 +66,10 @@ spec fn is_of_edition(begun: Test, layout: Plan, edition: Edition) -> Bool {
     and begun.begun_as.name == layout.destinations[begun.destination].name
 }
 
-spec fn is_test_of(begun: Test, way: Route, hops: [HopState]) -> Bool {
-  begun.chain < way.chains.size
+spec fn is_test_of(begun: Test, route: Route, hops: [HopState]) -> Bool {
+  begun.chain < route.chains.size
     and begun.runs.size > 0
-    and are_working_part(begun.runs, way.chains[begun.chain], hops)
+    and are_working_part(begun.runs, route.chains[begun.chain], hops)
 }
 
 spec fn follows_need(
@@ -201,7 +202,7 @@ spec fn moves_when_due(
       and after.move_at == now + timing.move_after
   } else if before.is_due_to_move(now) {
     after.move_at == now + timing.move_after
-      and any chain in 0..before.chains.size { route.opened_next(before, after, chain) }
+      and any chain in 0..before.chains.size { opened_next(before, after, chain) }
   } else {
     after.in_use == before.in_use
       and identical(after.open, before.open)
@@ -209,7 +210,7 @@ spec fn moves_when_due(
   }
 }
 
-spec fn move_when_due(
+spec fn all_move_when_due(
   before: [Route],
   after: [Route],
   hops: [HopState],
@@ -221,18 +222,18 @@ spec fn move_when_due(
 }
 
 // A chain can be tested once its first hop is up.
-spec fn is_due_for_test(way: Route, chain: Size, hops: [HopState], now: MonotonicTime) -> Bool {
-  ids = way.chains.get(chain) else return false
+spec fn is_due_for_test(route: Route, chain: Size, hops: [HopState], now: MonotonicTime) -> Bool {
+  ids = route.chains.get(chain) else return false
   last = ids.last() else return false
   if works_as_far_as(ids, ids.size - 1, hops) {
-    way.is_due_for_test(chain, hops[last].run, now)
+    route.is_due_for_test(chain, hops[last].run, now)
   } else {
-    works_as_far_as(ids, 0, hops) and way.is_due_for_test(chain, none, now)
+    works_as_far_as(ids, 0, hops) and route.is_due_for_test(chain, none, now)
   }
 }
 
-spec fn has_no_test_due(way: Route, hops: [HopState], now: MonotonicTime) -> Bool {
-  every chain in 0..way.chains.size { not is_due_for_test(way, chain, hops, now) }
+spec fn has_no_test_due(route: Route, hops: [HopState], now: MonotonicTime) -> Bool {
+  every chain in 0..route.chains.size { not is_due_for_test(route, chain, hops, now) }
 }
 
 // A chain is newly marked as being tested just if its test is among these.
@@ -271,14 +272,14 @@ spec fn are_at_rest(layout: Plan, routes: [Route], hops: [HopState], now: Monoto
 }
 
 // The destination is neither due to lose its route nor due to open another chain.
-spec fn is_settled(way: Route, hops: [HopState], now: MonotonicTime) -> Bool {
-  uses_only_working_hops(way, hops) and not way.is_due_to_move(now)
+spec fn is_settled(route: Route, hops: [HopState], now: MonotonicTime) -> Bool {
+  uses_only_working_hops(route, hops) and not route.is_due_to_move(now)
 }
 
 // No launch, stop, test or move is due.
 spec fn is_idle(state: Keeper, now: MonotonicTime) -> Bool {
-  are_at_rest(state.plan, state.routes, state.hops, now) and every way in state.routes {
-    is_settled(way, state.hops, now) and has_no_test_due(way, state.hops, now)
+  are_at_rest(state.plan, state.routes, state.hops, now) and every route in state.routes {
+    is_settled(route, state.hops, now) and has_no_test_due(route, state.hops, now)
   }
 }
 
@@ -290,17 +291,17 @@ spec fn has_same_hosts(names: [Text], before: Plan, after: Plan) -> Bool {
   every name in names { before.hosts.get(name) == after.hosts.get(name) }
 }
 
-spec fn has_same_way(chain: [HopId], before: Plan, after: Plan) -> Bool {
+spec fn has_same_chain_hosts(chain: [HopId], before: Plan, after: Plan) -> Bool {
   every id in chain {
     id < after.hops.size and has_same_hosts(after.hops[id].path, before, after)
   }
 }
 
 // It has no route and nothing to wait for, so the next `advance` opens its first chain.
-spec fn starts_over(way: Route) -> Bool {
-  way.in_use is none
-    and way.move_at == MonotonicTime.distant_past()
-    and every chain: Size { not way.open.has(chain) and not way.is_testing(chain) }
+spec fn starts_over(route: Route) -> Bool {
+  route.in_use is none
+    and route.move_at == MonotonicTime.distant_past()
+    and every chain: Size { not route.open.has(chain) and not route.is_testing(chain) }
 }
 
 // What a reload to `next` leaves of one of its destinations.
@@ -308,15 +309,16 @@ spec fn is_carried_over(
   before: Keeper,
   wanted: Destination,
   next: Plan,
-  way: Route,
+  route: Route,
   history: History,
 ) -> Bool {
-  is_all_new = starts_over(way)
+  is_all_new = starts_over(route)
     and history.retargeted_in == history.restarted_in == history.changed_in == before.edition + 1
   at = before.plan.destinations.find_where(each => each.name == wanted.name) else return is_all_new
   (was, had, earlier) = (before.plan.destinations[at], before.routes[at], before.histories[at])
-  if wanted == was and every chain in was.chains { has_same_way(chain, before.plan, next) } {
-    return identical(way, had) and history == earlier
+  if wanted == was
+      and every chain in was.chains { has_same_chain_hosts(chain, before.plan, next) } {
+    return identical(route, had) and history == earlier
   }
 
   if wanted.target != was.target { return is_all_new }
@@ -324,12 +326,12 @@ spec fn is_carried_over(
     and history.retargeted_in == earlier.retargeted_in
     and if had.in_use is some(used)
         and wanted.chains.has(had.chains[used])
-        and has_same_way(had.chains[used], before.plan, next) {
-          way.in_use is some(chain)
-            and way.chains[chain] == had.chains[used]
-            and (every any_chain: Size { not way.is_testing(any_chain) })
+        and has_same_chain_hosts(had.chains[used], before.plan, next) {
+          route.in_use is some(chain)
+            and route.chains[chain] == had.chains[used]
+            and (every any_chain: Size { not route.is_testing(any_chain) })
             and history.restarted_in == earlier.restarted_in
         } else {
-          starts_over(way) and history.restarted_in == before.edition + 1
+          starts_over(route) and history.restarted_in == before.edition + 1
         }
 }

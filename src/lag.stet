@@ -52,9 +52,9 @@ pub fn wait_out(last: HopId, layout: Plan, earlier: Silences = Map()) -> Silence
   timing = layout.timing
   if tasks.sleep(head_start(timing)) is not :woke { return Map() }
 
-  way = layout.way_to(last)
-  var silences = tasks.map(way, hop => {
-    silence = wait_for_upload(hop, way, earlier.get(hop) else 0s, layout)
+  chain = layout.chain_to(last)
+  var silences = tasks.map(chain, hop => {
+    silence = wait_for_upload(hop, chain, earlier.get(hop) else 0s, layout)
 
     // A short wait only earns time if the hop answered, so a few queries don't hide a dead host.
     _ = tasks.sleep(timing.probe_timeout - head_start(timing) - min(silence, short_wait(timing)))
@@ -62,7 +62,7 @@ pub fn wait_out(last: HopId, layout: Plan, earlier: Silences = Map()) -> Silence
   })
 
   for edit (hop, silence) in silences {
-    silence += wait_for_download(hop, way, silence + (earlier.get(hop) else 0s), layout)
+    silence += wait_for_download(hop, chain, silence + (earlier.get(hop) else 0s), layout)
   }
 
   Map.of_pairs(silences)
@@ -72,7 +72,7 @@ pub fn wait_out(last: HopId, layout: Plan, earlier: Silences = Map()) -> Silence
 pub fn wait_out_start(hop: HopId, layout: Plan) {
   timing = layout.timing
   _ = tasks.sleep(timing.start_timeout / 2)
-  for earlier in layout.way_to(hop).filter(other => other != hop) {
+  for earlier in layout.chain_to(hop).filter(other => other != hop) {
     _ = wait_behind(earlier, start_crossings, layout, () => {
       max(until_sent(earlier), until_quiet(earlier, layout, unseen_for: forever))
     })
@@ -82,11 +82,11 @@ pub fn wait_out_start(hop: HopId, layout: Plan) {
 }
 
 // Returns how long the hop had been silent by the end.
-fn wait_for_upload(hop: HopId, way: [HopId], silent_before: Duration, layout: Plan) -> Duration {
+fn wait_for_upload(hop: HopId, chain: [HopId], silent_before: Duration, layout: Plan) -> Duration {
   timing = layout.timing
   began = Clock.monotonic()
   deadline = began + timing.busy_timeout - silent_before
-  answered = wait_behind(hop, crossings(hop, way, layout), layout, () => {
+  answered = wait_behind(hop, crossings(hop, chain, layout), layout, () => {
     min(until_sent(hop), deadline - Clock.monotonic())
   })
 
@@ -100,10 +100,15 @@ fn wait_for_upload(hop: HopId, way: [HopId], silent_before: Duration, layout: Pl
 }
 
 // Returns how long the hop had been silent by the end.
-fn wait_for_download(hop: HopId, way: [HopId], silent_before: Duration, layout: Plan) -> Duration {
+fn wait_for_download(
+  hop: HopId,
+  chain: [HopId],
+  silent_before: Duration,
+  layout: Plan,
+) -> Duration {
   began = Clock.monotonic()
   deadline = began + layout.timing.busy_timeout - silent_before
-  answered = wait_behind(hop, crossings(hop, way, layout), layout, () => {
+  answered = wait_behind(hop, crossings(hop, chain, layout), layout, () => {
     until_quiet(hop, layout, unseen_for: deadline - Clock.monotonic())
   }) else return Clock.monotonic() - began
 
@@ -126,7 +131,7 @@ fn until_quiet(hop: HopId, layout: Plan, unseen_for: Duration) -> Duration {
 // Whether data may be coming back through this hop that the keeper can't see.
 fn has_unseen(hop: HopId) -> Bool {
   Traffic.unseen_runs().any(run => {
-    Roster.port_of_run(run) is not none and Switchboard.layout().way_to(run.hop).has(hop)
+    Roster.port_of_run(run) is not none and Switchboard.layout().chain_to(run.hop).has(hop)
   })
 }
 
@@ -149,10 +154,10 @@ fn wait_behind(hop: HopId, turns: Int, layout: Plan, busy_for: fn() -> Duration)
   answered
 }
 
-// How many times a call along this way may have to wait its turn at this hop. The hops beyond it
+// How many times a call along this chain may have to wait its turn at this hop. The hops beyond it
 // come later in the plan.
-fn crossings(hop: HopId, way: [HopId], layout: Plan) -> Int {
-  has_own_helper = way.any(other => other > hop and layout.hops[other].host.command is not none)
+fn crossings(hop: HopId, chain: [HopId], layout: Plan) -> Int {
+  has_own_helper = chain.any(other => other > hop and layout.hops[other].host.command is not none)
   if has_own_helper { own_helper_crossings } else { 1 }
 }
 

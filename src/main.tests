@@ -37,8 +37,8 @@ fn with_keeper(scene: fn(HostProcess)) {
   })
 }
 
-// The way that a new connection to this local port takes.
-fn way(local_port: net.Port) -> Text? { read_line(net.connect("127.0.0.1", local_port)) }
+// The route that a new connection to this local port takes.
+fn route_taken(local_port: net.Port) -> Text? { read_line(net.connect("127.0.0.1", local_port)) }
 
 // What the keeper has printed about something, without the times.
 fn said(keeper: HostProcess, subject: Str) -> List<Text> {
@@ -49,7 +49,8 @@ fn said(keeper: HostProcess, subject: Str) -> List<Text> {
 
 test "a shared hop is launched once, and each destination's route is printed" {
   with_keeper(keeper => {
-    expect way(db) == "east > inner > db.internal" and way(web) == "east > web.internal"
+    expect route_taken(db) == "east > inner > db.internal"
+      and route_taken(web) == "east > web.internal"
     wait(1m)
     expect Network.launches() == ["east", "east > inner"]
     expect said(keeper, "db on port 7000")
@@ -96,7 +97,7 @@ test "a second keeper of one file is refused, even once that has other ports" {
       stderr: "tunnel-keeper: a keeper is already running {path}\n",
     }
 
-    expect Network.launches().size == 2 and way(db) == "east > inner > db.internal"
+    expect Network.launches().size == 2 and route_taken(db) == "east > inner > db.internal"
   })
 }
 
@@ -108,7 +109,8 @@ test "a keeper starts beside another file's, and after its own has ended" {
     wait(5s)
     again = start_command("run tunnels.json")
     wait(2s)
-    expect way(7100) == "west > cache.internal" and way(web) == "east > web.internal"
+    expect route_taken(7100) == "west > cache.internal"
+      and route_taken(web) == "east > web.internal"
     expect other.stderr() == "" and again.stderr() == ""
   })
 }
@@ -119,7 +121,7 @@ test "a keeper that can't have its socket says so, and keeps the tunnels all the
     keeper = start_command("run tunnels.json")
     wait(2s)
     expect keeper.stderr().starts_with("tunnel-keeper: this keeper can't be reloaded: ")
-    expect way(db) == "east > inner > db.internal"
+    expect route_taken(db) == "east > inner > db.internal"
   })
 }
 
@@ -131,7 +133,7 @@ test "only the hop that broke is restarted, and the destination comes back on th
     Network.set("inner", each(Health.down, Health.frozen))
     expect becomes_true(20s, () => said(keeper, "db on port 7000").last() == "no route")
     Network.set("inner", :fine)
-    expect way(db) == "east > inner > db.internal"
+    expect route_taken(db) == "east > inner > db.internal"
     expect Network.launches() == ["east", "east > inner", "east > inner"]
 
     bystander.add("never cut\n")
@@ -153,7 +155,7 @@ test "a destination moves to its other chain, and the shared hop is still retrie
   with_keeper(keeper => {
     Network.set("east", :down)
     wait(40s)
-    expect way(db) == "west > inner > db.internal"
+    expect route_taken(db) == "west > inner > db.internal"
     expect said(keeper, "db on port 7000")[2..]
       == ["no route", "trying west > inner > db.internal:80", "using west > inner > db.internal:80"]
     expect said(keeper, "hop east")[2..] == [2, 4, 8, 16, 30].map(
@@ -161,7 +163,8 @@ test "a destination moves to its other chain, and the shared hop is still retrie
     )
 
     Network.set("east", :fine)
-    expect way(web) == "east > web.internal" and way(db) == "west > inner > db.internal"
+    expect route_taken(web) == "east > web.internal"
+      and route_taken(db) == "west > inner > db.internal"
     expect Network.launches() == ["east", "east > inner", "west", "west > inner", "east"]
   })
 }
@@ -196,7 +199,7 @@ test "a service that's down or silent restarts no hop, and the spare hops close 
 
     Network.set("db.internal", :fine)
     wait(40s)
-    taken = way(db) else panic("db has a route")
+    taken = route_taken(db) else panic("db has a route")
     expect said(keeper, "db on port 7000").last() == "using {taken}:80"
     expect Network.launches() == ["east", "east > inner", "west", "west > inner"]
     spare = if taken.starts_with("east") { "west > inner" } else { "east > inner" }
@@ -227,7 +230,7 @@ test "a helper that never comes up is replaced" {
     wait(22s)
     expect said(keeper, "hop east") == ["didn't come up in time, retry in 1s"]
     Network.set("east", :fine)
-    expect way(web) == "east > web.internal"
+    expect route_taken(web) == "east > web.internal"
   })
 }
 
@@ -240,7 +243,7 @@ test "a helper that can't open its port is a failed hop, and is retried" {
       == [1, 2, 4].map(delay => "couldn't open its local port, retry in {delay}s")
     expect fake_network.running().is_empty()
     Network.set(fake_network.local_ports, :fine)
-    expect way(db) == "east > inner > db.internal" and Network.rivals() == []
+    expect route_taken(db) == "east > inner > db.internal" and Network.rivals() == []
   })
 }
 
@@ -256,14 +259,14 @@ test "a signal stops every helper, and frees the ports" {
 
 test "clients that call while two hops fail at once all get through, in any order of tasks" {
   with_keeper(_ => {
-    ways = simulate(only: [], () => {
+    routes = simulate(only: [], () => {
       for host in ["east", "inner"] { Network.set(host, :down) }
       _ = tasks.sleep(2s)
       for host in ["east", "inner"] { Network.set(host, :fine) }
-      tasks.map([db, web, db, web], local_port => way(local_port))
+      tasks.map([db, web, db, web], local_port => route_taken(local_port))
     })
 
-    for at, taken in ways {
+    for at, taken in routes {
       expect taken is some(line)
         and line.ends_with(if at % 2 == 0 { "inner > db.internal" } else { "east > web.internal" })
     }
@@ -313,7 +316,7 @@ test "the rules hold through any story of failures, and all is repaired afterwar
           wait(seconds * 1s)
         }
         :call => for (local_port, subject) in subjects {
-          taken = way(local_port) else continue
+          taken = route_taken(local_port) else continue
           wait(10ms)  // Each write of the output takes a simulated millisecond or so.
           expect printed_route(keeper, subject) == "{taken}:80"
         }
@@ -327,7 +330,7 @@ test "the rules hold through any story of failures, and all is repaired afterwar
     check_rules(keeper, spoiled)
     var needed = Set<Text>()
     for (local_port, subject) in subjects {
-      taken = way(local_port) else panic("{subject} has no route")
+      taken = route_taken(local_port) else panic("{subject} has no route")
       expect said(keeper, subject).last() == "using {taken}:80"
       needed.extend(every_hop.filter(path => taken.starts_with(path)))
     }
@@ -362,7 +365,8 @@ test "hops that carry data keep their routes and take clients, however calls lag
     while_in_use(if inner_lag is none { web } else { db }, () => {
       Network.set_lag("east", east_lag * 1s)
       Network.set_lag("inner", (inner_lag else 0) * 1s)
-      expect way(db) == "east > inner > db.internal" and way(web) == "east > web.internal"
+      expect route_taken(db) == "east > inner > db.internal"
+        and route_taken(web) == "east > web.internal"
       wait(1m)
       expect keeper.stdout() == settled
     })
@@ -849,10 +853,10 @@ test "a reload that adds a destination and swaps another's chains disturbs nothi
     expect keeper.stdout() == earlier  // Editing alone changes nothing.
 
     expect reload_to(settings) == printing(["cache: added", "db: changed"])
-    expect way(7002) == "east > inner > cache.internal"
+    expect route_taken(7002) == "east > inner > cache.internal"
     expect reload_to(settings) == printing([])
     wait(1m)
-    expect clients.all(goes_on) and way(db) == "east > inner > db.internal"
+    expect clients.all(goes_on) and route_taken(db) == "east > inner > db.internal"
     expect Network.launches() == ["east", "east > inner"]
     expect news(keeper, earlier) == [
       "cache: added",
@@ -869,7 +873,7 @@ test "a reload that changes a host replaces its hop alone" {
   with_keeper(keeper => {
     (to_db, to_web, earlier) = (open_client(db), open_client(web), copy keeper.stdout())
     expect reload_to(edited([:toggle_user(:inner)])) == printing(["db: changed"])
-    expect is_reset(to_db) and way(db) == "east > inner > db.internal" and goes_on(to_web)
+    expect is_reset(to_db) and route_taken(db) == "east > inner > db.internal" and goes_on(to_web)
     wait(1m)
     expect Network.launches() == ["east", "east > inner", "east > inner"] and Network.rivals() == []
     expect news(keeper, earlier) == [
@@ -898,7 +902,8 @@ test "a reload that renames a destination and swaps the ports keeps every hop an
 
     expect reloaded == printing(["db: removed", "pg: added", "web: changed"])
     expect is_reset(to_db) and goes_on(to_web)
-    expect way(7000) == "east > web.internal" and way(7001) == "east > inner > db.internal"
+    expect route_taken(7000) == "east > web.internal"
+      and route_taken(7001) == "east > inner > db.internal"
     expect said(keeper, "web on port 7000") == ["using east > web.internal:80"]
     expect Network.launches() == ["east", "east > inner"]
   })
@@ -914,7 +919,7 @@ test "a reload with a port that's taken is refused whole, and a later one closes
         stderr: "tunnel-keeper: cache: can't listen on port 7002: the address is already in use\n",
       }
 
-    expect goes_on(to_db) and goes_on(to_web) and way(db) == "east > inner > db.internal"
+    expect goes_on(to_db) and goes_on(to_web) and route_taken(db) == "east > inner > db.internal"
     expect keeper.stdout() == earlier and not fake_network.is_held(7003)
 
     expect reload_to(edited([:remove(:db)])) == printing(["db: removed"])
@@ -1005,7 +1010,7 @@ test "a test through a hop that has been replaced decides nothing about the new 
     Network.set("inner", :fine)
     wait(1m)
     expect said(keeper, "hop east > inner") == ["up", "closed", "up"]
-    expect way(db) == "east > inner > db.internal"
+    expect route_taken(db) == "east > inner > db.internal"
   })
 }
 
@@ -1032,7 +1037,7 @@ test "new timing applies to the waits that begin after the reload, and not to ea
     settings.timing = config.Timing { hold_clients: 3s, first_delay: 7s, start_timeout: 2s }
     expect reload_to(settings) == printing([])
     Network.set("east", :frozen)
-    expect way(web) is none and 3s <= Clock.monotonic() - began <= 4s
+    expect route_taken(web) is none and 3s <= Clock.monotonic() - began <= 4s
     expect said(keeper, "hop east").last() == "didn't come up in time, retry in 7s"
     expect read_line(early) is none and 30s <= Clock.monotonic() - began <= 31s
   })
@@ -1055,19 +1060,19 @@ test "a new probe_timeout applies to the next probe of a test that's under way" 
 test "of several reloads at once, one reports the edit, while clients get through" {
   with_keeper(_ => {
     write_file("tunnels.json", json.encode(edited([:toggle_user(:east), :move_to(:web, 7003)])))
-    (results, ways) = simulate(only: [], () => {
+    (results, routes) = simulate(only: [], () => {
       tasks.all(
         () => tasks.map_index(3, _ => run_command("reload tunnels.json")),
         () => tasks.map_index(3, at => {
           _ = tasks.sleep(20ms + at * 2ms)
-          way(db)
+          route_taken(db)
         }),
       )
     })
 
     expect results.count(result => result == printing(["db: changed", "web: changed"])) == 1
     expect results.count(result => result == printing([])) == 2
-    expect ways.all(taken => taken == "east > inner > db.internal") and Network.rivals() == []
+    expect routes.all(taken => taken == "east > inner > db.internal") and Network.rivals() == []
   })
 }
 
@@ -1083,7 +1088,7 @@ fn written_port(listed: config.Destination) -> net.Port {
 // Every new connection takes the route that was last printed for its port.
 fn check_printed_routes(keeper: HostProcess, settings: Config) {
   for name, listed in settings.destinations {
-    taken = way(written_port(listed)) else continue
+    taken = route_taken(written_port(listed)) else continue
     wait(10ms)
     expect printed_route(keeper, "{name} on port {written_port(listed)}") == "{taken}:{listed.port}"
   }
@@ -1119,7 +1124,7 @@ test "the rules hold through any story of reloads and failures" (events: Events)
     check_printed_routes(keeper, settings)
     var needed = Set<Text>()
     for name, listed in settings.destinations {
-      taken = way(written_port(listed)) else panic("{name} has no route")
+      taken = route_taken(written_port(listed)) else panic("{name} has no route")
       needed.extend(every_hop.filter(path => taken.starts_with(path)))
     }
 
@@ -1173,7 +1178,7 @@ fn with_keeper_of(settings: Config, scene: fn(HostProcess)) {
 
 // Whether the port leads to this destination, and the keeper has said so.
 fn reaches(keeper: HostProcess, local_port: net.Port, name: Str) -> Bool {
-  taken = way(local_port) else return false
+  taken = route_taken(local_port) else return false
   wait(10ms)
   taken == "east > {name}.internal"
     and printed_route(keeper, "{name} on port {local_port.number()}") is some(route)

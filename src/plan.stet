@@ -235,10 +235,10 @@ pub fn Plan.position_of(self, name: Str) -> Size? {
 }
 
 // The hops that lead to this one, starting with the nearest and ending with itself.
-pub fn Plan.way_to(self, last: HopId) -> Chain {
-  var way: Chain = [last]
-  while @hops[way[0]].parent is some(parent) { way.insert(0, parent) }
-  way
+pub fn Plan.chain_to(self, last: HopId) -> Chain {
+  var chain: Chain = [last]
+  while @hops[chain[0]].parent is some(parent) { chain.insert(0, parent) }
+  chain
 }
 
 // Such as "east > inner > db.internal:5432".

@@ -69,7 +69,7 @@ pub fn take_findings() -> List<Finding> { queue.drain(findings) }
 pub fn serve() {
   with Checks = queue.Queue<Unchecked>.new(system.no_limit) {
     _ = tasks.all(
-      () => tasks.workers(next_job, next => report(carry_out(next.job, next.layout.value))),
+      () => tasks.workers(next_job, next => report(do_job(next.job, next.layout.value))),
       () => check_ports(),
     )
   }
@@ -128,7 +128,7 @@ fn next_job() -> tasks.Next<Submitted> {
   queue.pop(jobs)
 }
 
-fn carry_out(job: Job, layout: Plan) -> Finding {
+fn do_job(job: Job, layout: Plan) -> Finding {
   // A verdict is reported with the test that it's about.
   claim if result is :tested(done, verdict) {
     job == :examine(done) and probe.examine(done) returned verdict
@@ -160,7 +160,7 @@ fn probe_through(run: Run, to: Endpoint, edit silences: Silences) -> DialError? 
     probe_until(run, to, layout.value, () => lag.wait_out(run.hop, layout.value, silences))
 
   // An answer has come through each hop on the way, so it ends their silences.
-  for hop in layout.way_to(run.hop) { silences.swap_remove(hop) }
+  for hop in layout.chain_to(run.hop) { silences.swap_remove(hop) }
   if failure is some(:no_answer) { silences = waited }
 
   failure

@@ -14,7 +14,7 @@ const chunk_bytes = 64 << 10
 const time_to_begin = 500ms
 
 // A connection through a helper, and the hops that are known to work while data comes back on it.
-pub data Far { connection: net.Conn, run: Run, way: Chain }
+pub data Far { connection: net.Conn, run: Run, hops: Chain }
 
 // Runs `connect` for each caller, side by side.
 pub fn take_calls(listener: net.Conn, connect: concurrent fn(net.Conn)) {
@@ -52,7 +52,7 @@ fn carry_forth(client: net.Conn, far: Far) {
 
 fn carry_back(far: Far, client: net.Conn, has_held: fn(Run) -> Bool) {
   each_chunk(far.connection, chunk => {
-    Traffic.note_data(far.way, Clock.monotonic())
+    Traffic.note_data(far.hops, Clock.monotonic())
     if not far.while_unseen(() => Net.write(client, chunk) is :sent) { fail BrokenOff {} }
   })
 
@@ -65,7 +65,7 @@ fn Far.while_unseen<R>(self, wait: fn() -> R) -> R {
   Traffic.begin_unseen(@run)
   outcome = wait()
   Traffic.end_unseen(@run)
-  Traffic.note_data(@way, Clock.monotonic())
+  Traffic.note_data(@hops, Clock.monotonic())
   outcome
 }
 
@@ -88,7 +88,7 @@ fn has_much_left(far: Far) -> Bool {
   while lag.is_small(size, Switchboard.timing()) {
     chunk.clear()
     if Net.read(far.connection, edit chunk, chunk_bytes) is not :ok(_) { return false }
-    Traffic.note_data(far.way, Clock.monotonic())
+    Traffic.note_data(far.hops, Clock.monotonic())
     size += chunk.size
   }
 

@@ -52,11 +52,11 @@ pub fn Route.relisted(self, take chains: List<Chain>, chain: Size) -> Route {
   require chain < chains.size
 
   used = @in_use else panic("only a chain that's in use is carried over")
-  var way = Route.new(chains)
-  way.open.add(chain)
-  way.in_use = chain
-  way.schedules[chain] = Schedule { ..@schedules[used], is_testing: false }
-  way
+  var route = Route.new(chains)
+  route.open.add(chain)
+  route.in_use = chain
+  route.schedules[chain] = Schedule { ..@schedules[used], is_testing: false }
+  route
 }
 
 // The claims and the tests say what's needed by this. The keeper works it out for all hops at once.

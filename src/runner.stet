@@ -166,7 +166,7 @@ fn Runner.routed_ports(self) -> Map<Text, PortNumber> {
 
 // What was last printed is out of date if the route has been lost, or is on another local port.
 fn Runner.announce_reloaded_routes(edit self, routed_ports: Map<Text, PortNumber>) {
-  @announced = @keeper.routes.map(way => way.in_use)
+  @announced = @keeper.routes.map(route => route.in_use)
   for at, destination in @keeper.plan.destinations {
     printed_port = routed_ports.get(destination.name) else continue
     match @announced[at] {
@@ -295,11 +295,11 @@ fn Runner.publish_routes(edit self) {
 
   claim every at in 0..@keeper.routes.size { @announced[at] == @keeper.routes[at].in_use }
 
-  for destination, way in @keeper.routes {
-    if way.in_use == @announced[destination] { continue }
-    @announced[destination] = way.in_use
-    if way.in_use is some(chain) {
-      last = way.chains[chain].last() else panic("a chain has at least one hop")
+  for destination, route in @keeper.routes {
+    if route.in_use == @announced[destination] { continue }
+    @announced[destination] = route.in_use
+    if route.in_use is some(chain) {
+      last = route.chains[chain].last() else panic("a chain has at least one hop")
       Switchboard.set_route(destination, @keeper.run_of(last))
       @notices.push(:routed(destination, chain))
     } else {
@@ -310,9 +310,9 @@ fn Runner.publish_routes(edit self) {
 }
 
 spec fn is_exit_of(through: Run?, state: Keeper, destination: Size) -> Bool {
-  way = state.routes[destination]
-  chain = way.in_use else return through is none
+  route = state.routes[destination]
+  chain = route.in_use else return through is none
   through is some(run)
-    and run.hop == way.chains[chain].last()
+    and run.hop == route.chains[chain].last()
     and run.number == state.hops[run.hop].run
 }

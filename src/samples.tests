@@ -53,17 +53,17 @@ pub type ServiceName = db | web | cache
 pub type LocalPort = Int where 7000 <= it <= 7003
 
 // The chains that an edit may give a destination.
-pub table Ways | listed: Str {
-  near         | "east"
-  far          | "east inner"
-  east_west    | "east inner | west inner"
-  west_east    | "west inner | east inner"
-  fallback     | "west | east"
+pub table ChainChoice | listed: Str {
+  near                | "east"
+  far                 | "east inner"
+  east_west           | "east inner | west inner"
+  west_east           | "west inner | east inner"
+  fallback            | "west | east"
 }
 
 // An edit of a config. Those that can't be made leave it as it is, so it's always a good one.
 pub type Edit =
-  | set_chains(ServiceName, Ways)  // This adds the destination if it's missing.
+  | set_chains(ServiceName, ChainChoice)  // This adds the destination if it's missing.
   | remove(ServiceName)
   | move_to(ServiceName, LocalPort)  // Whoever has that port gets the old one.
   | toggle_port(ServiceName)
@@ -71,7 +71,7 @@ pub type Edit =
 
 pub fn Edit.apply(self, edit settings: Config) {
   match self {
-    :set_chains(service, ways) => set_chains(edit settings, service.name, ways)
+    :set_chains(service, choice) => set_chains(edit settings, service.name, choice)
     :remove(service) => if settings.destinations.size > 1 {
       settings.destinations.swap_remove(service.name)
     }
@@ -94,8 +94,8 @@ pub fn Edit.apply(self, edit settings: Config) {
   }
 }
 
-fn set_chains(edit settings: Config, name: Str, ways: Ways) {
-  alone = sample_config(["{name}: {ways.listed}"])
+fn set_chains(edit settings: Config, name: Str, choice: ChainChoice) {
+  alone = sample_config(["{name}: {choice.listed}"])
   for host_name, host in alone.hosts { _ = settings.hosts.get_or_insert(host_name, host) }
   var added = alone.destinations[name]
   while settings.destinations.any((_, other) => other.local_port == added.local_port) {
