@@ -9,43 +9,15 @@ import server/scenarios {
 import ./config { Config }
 import ./fake_network { FakeNetwork, Health, Network, read_line }
 import ./samples { Edit, config_of, sample_config }
+import ./scenes {
+  Place, Seconds, db, every_hop, goes_on, is_reset, news, open_client, other_config, printed_route,
+  printing, reload_to, route_taken, said, usual_config, web, with_config, with_keeper,
+}
 
 with scenarios, Network = FakeNetwork.new()
 
-const db: net.Port = 7000
-const web: net.Port = 7001
-
-fn usual_config() -> Config { sample_config(["db: east inner | west inner", "web: east"]) }
-
-fn with_config(scene: fn()) {
-  source = json.encode(usual_config())
-  scenarios.run(
-    () => with Exec = fake_network.InputAsExtraFd {} { main() },
-    autostart: false,
-    files: [("tunnels.json", source)],
-    other_programs: _ => fake_network.ssh(),
-    scene,
-  )
-}
-
-// Starts the keeper, and lets it find its routes.
-fn with_keeper(scene: fn(HostProcess)) {
-  with_config(() => {
-    keeper = start_command("run tunnels.json")
-    wait(2s)
-    scene(keeper)
-  })
-}
-
-// The route that a new connection to this local port takes.
-fn route_taken(local_port: net.Port) -> Text? { read_line(net.connect("127.0.0.1", local_port)) }
-
-// What the keeper has printed about something, without the times.
-fn said(keeper: HostProcess, subject: Str) -> List<Text> {
-  keeper.stdout()
-    .lines()
-    .filter_map(line => "{try (try line.cut(' ').1).strip_prefix("{subject}: ")}")
-}
+// Only this file can call main.
+pub fn run_for_scene() -> u8 { main() }
 
 test "a shared hop is launched once, and each destination's route is printed" {
   with_keeper(keeper => {
@@ -79,13 +51,6 @@ test "a second keeper can't have the ports, and launches nothing" {
     expect second.exit_code == 2 and second.stderr.starts_with("tunnel-keeper: db: ")
     expect Network.launches().size == 2
   })
-}
-
-// A config that shares no port with the usual one.
-fn other_config() -> Text {
-  var settings = sample_config(["cache: west"])
-  settings.destinations["cache"].local_port = 7100
-  json.encode(settings)
 }
 
 test "a second keeper of one file is refused, even once that has other ports" {
@@ -169,13 +134,10 @@ test "a destination moves to its other chain, and the shared hop is still retrie
   })
 }
 
-fn with_two_chains(timing: config.Timing, scene: fn(HostProcess)) {
-  with_keeper_of(sample_config(["db: east | west"], timing), scene)
-}
-
 test "a new connection waits for the next route, whatever `first_delay` is" {
   (first_delay, west) = (each(1s, 20s, 30s), each(Health.fine, Health.down))
-  with_two_chains(config.Timing { first_delay, move_after: 2s }, keeper => {
+  settings = sample_config(["db: east | west"], config.Timing { first_delay, move_after: 2s })
+  with_keeper(settings, keeper => {
     Network.set("east", :frozen)
     Network.set("west", west)
     began = Clock.monotonic()
@@ -273,22 +235,10 @@ test "clients that call while two hops fail at once all get through, in any orde
   })
 }
 
-type Place = east | west | inner | db | web
-
-fn Place.address(self) -> Text {
-  if self is :db | :web { "{@name}.internal" } else { @name }
-}
-
-type Seconds = Int where 0 <= it <= 20
 type Step = change(Place, Health, Seconds) | call
 type Story = List<Step> where it.size <= 10
 
 const subjects: List<(net.Port, Text)> = [(db, "db on port 7000"), (web, "web on port 7001")]
-const every_hop: List<Text> = ["east", "east > inner", "west", "west > inner"]
-
-fn printed_route(keeper: HostProcess, subject: Str) -> Text? {
-  said(keeper, subject).filter_map(line => "{try line.strip_prefix("using ")}").last()
-}
 
 // Checks the rules that hold at every moment. `spoiled` has the addresses that have ever failed.
 fn check_rules(keeper: HostProcess, spoiled: Set<Text>) {
@@ -402,18 +352,12 @@ test "a hop that carries data but takes no new calls is restarted in the end" {
   })
 }
 
-const archive: net.Port = 7002
-
-// Adds a destination that takes uploads, behind the hosts in `chain`.
-fn with_archive(chain: Str, scene: fn(HostProcess)) {
-  with_config(() => {
-    settings = sample_config(["db: east inner", "web: east", "archive: {chain}"])
-    write_file("archive.json", json.encode(settings))
-    keeper = start_command("run archive.json")
-    wait(2s)
-    scene(keeper)
-  })
+// Adds the fake network's archive or dump on port 7002, behind the hosts in `chain`.
+fn transfer_config(name: Str, chain: Str) -> Config {
+  sample_config(["db: east inner", "web: east", "{name}: {chain}"])
 }
+
+const archive: net.Port = 7002
 
 // Returns whether all of it arrived.
 fn upload(size: Int) -> Bool {
@@ -431,7 +375,7 @@ type Uploads = List<Upload> where 1 <= it.size <= 3
 type TimeToAccept = Int where 0 <= it <= 4
 
 fn check_uploads(chain: Str, speed: Megabits, uploads: Uploads, seconds_to_accept: TimeToAccept) {
-  with_archive(chain, keeper => {
+  with_keeper(transfer_config("archive", chain), keeper => {
     settled = copy keeper.stdout()
     Network.set_speed(chain.words().last() else panic("a chain has a hop"), speed * 125_000)
     Network.set_lag("db.internal", seconds_to_accept * 1s)
@@ -469,7 +413,7 @@ const time_to_find = 5s + 2 * 5s + 100ms
 test "a host that dies under an upload is found at most `busy_timeout` later" {
   set_time_limit(120s)
   (chain, victim) = each(("east", "east"), ("east inner", "east"), ("east inner", "inner"))
-  with_archive(chain, keeper => {
+  with_keeper(transfer_config("archive", chain), keeper => {
     client = net.connect("127.0.0.1", archive)
     expect read_line(client) is not none
 
@@ -490,7 +434,7 @@ test "a host that dies under an upload is found at most `busy_timeout` later" {
 }
 
 test "a silent hop behind a slow upload is found while that goes on, and doesn't cut it" {
-  with_archive("east", keeper => {
+  with_keeper(transfer_config("archive", "east"), keeper => {
     Network.set_speed("east", 125_000)
     Network.set("inner", :frozen)
     expect upload(10_000_000)
@@ -513,7 +457,7 @@ fn check_start_behind(keeper: HostProcess, lag: Duration) {
 test "a hop that starts behind a transfer has the time to come up" {
   set_time_limit(120s)
   lag = each(5s, 16s, 40s)
-  with_archive("east", keeper => {
+  with_keeper(transfer_config("archive", "east"), keeper => {
     if each(true, false) {
       expect upload(10_000_000)
       check_start_behind(keeper, lag)
@@ -524,7 +468,7 @@ test "a hop that starts behind a transfer has the time to come up" {
 }
 
 test "a transfer that holds nothing up gives a silent hop no more time to start" {
-  with_archive("east", keeper => while_in_use(web, () => {
+  with_keeper(transfer_config("archive", "east"), keeper => while_in_use(web, () => {
     expect upload(10_000_000)
     Network.set("inner", :down)
     wait(500ms)
@@ -536,7 +480,7 @@ test "a transfer that holds nothing up gives a silent hop no more time to start"
 
 test "an upload doesn't put off finding a silent hop that it doesn't go through" {
   (chain, victim, label) = each(("east", "inner", "east > inner"), ("west", "east", "east"))
-  with_archive(chain, keeper => {
+  with_keeper(transfer_config("archive", chain), keeper => {
     expect upload(10_000_000)
     wait(3s)
     Network.set(victim, :frozen)
@@ -547,7 +491,7 @@ test "an upload doesn't put off finding a silent hop that it doesn't go through"
 
 test "a hop is found silent as soon as ever after a small upload, or long after a large one" {
   (size, pause) = each((100_000, 0s), (10_000_000, 2m))
-  with_archive("east", keeper => {
+  with_keeper(transfer_config("archive", "east"), keeper => {
     wait(each(0s, 3s))
     expect upload(size)
     wait(pause)
@@ -558,10 +502,6 @@ test "a hop is found silent as soon as ever after a small upload, or long after 
 }
 
 const dump: net.Port = 7002
-
-fn dump_config(chain: Str) -> Config {
-  sample_config(["db: east inner", "web: east", "dump: {chain}"])
-}
 
 fn ask_for_dump(size: Int) -> net.Conn {
   client = open_client(dump)
@@ -607,7 +547,7 @@ fn Download.run(self) {
 }
 
 fn check_downloads(chain: Str, speed: Megabits, downloads: Downloads) {
-  with_keeper_of(dump_config(chain), keeper => {
+  with_keeper(transfer_config("dump", chain), keeper => {
     (idle, settled) = (open_client(web), copy keeper.stdout())
     Network.set_speed("east", speed * 125_000)
     tasks.each_index(downloads.size, at => downloads[at].run())
@@ -634,7 +574,7 @@ test "a download may be given up at any point in a test" {
 }
 
 test "a download may be given up before its first byte" {
-  with_keeper_of(dump_config("east"), keeper => {
+  with_keeper(transfer_config("dump", "east"), keeper => {
     Network.set_speed("east", 125_000)
     (settled, client) = (copy keeper.stdout(), ask_for_dump(each(1_100_000, 10_000_000)))
     _ = tasks.sleep(2ms)  // A reset would overtake the request.
@@ -646,7 +586,7 @@ test "a download may be given up before its first byte" {
 
 test "removing a destination under a download cuts no other" {
   chain = each("east", "east inner")
-  with_keeper_of(dump_config(chain), keeper => {
+  with_keeper(transfer_config("dump", chain), keeper => {
     Network.set_speed("east", 125_000)
     (idle, client) = (open_client(web), ask_for_dump(10_000_000))
     _ = read_for(client, 8s)
@@ -660,7 +600,7 @@ test "removing a destination under a download cuts no other" {
 test "a host that dies under a download that isn't read is found at most `busy_timeout` later" {
   set_time_limit(120s)
   (chain, victim) = each(("east", "east"), ("east inner", "east"), ("east inner", "inner"))
-  with_keeper_of(dump_config(chain), keeper => {
+  with_keeper(transfer_config("dump", chain), keeper => {
     Network.set_speed("east", 500_000)
     client = ask_for_dump(10_000_000)
     wait(each(3s, 6s))
@@ -675,7 +615,7 @@ test "a host that dies under a download that isn't read is found at most `busy_t
 
 test "a hop is found silent as soon as ever after small answers were given up" {
   (count, size) = each((30, 2000), (3, 100_000))
-  with_keeper_of(dump_config("east"), keeper => {
+  with_keeper(transfer_config("dump", "east"), keeper => {
     Network.set_speed("east", 125_000)
     wait(each(0s, 3s))
     for _ in 0..count {
@@ -694,7 +634,7 @@ test "a hop is found silent as soon as ever after small answers were given up" {
 }
 
 test "a hop is found silent as soon as ever once a download is over" {
-  with_keeper_of(dump_config("east"), keeper => {
+  with_keeper(transfer_config("dump", "east"), keeper => {
     Network.set_speed("east", 500_000)
     client = ask_for_dump(5_000_000)
     wait(20s)
@@ -809,39 +749,10 @@ test "an interrupted check prints what it has" {
   })
 }
 
-fn reload_to(settings: Config) -> CommandResult {
-  write_file("tunnels.json", json.encode(settings))
-  run_command("reload tunnels.json")
-}
-
 fn edited(edits: [Edit]) -> Config {
   var settings = usual_config()
   for step in edits { step.apply(edit settings) }
   settings
-}
-
-fn printing(lines: [Text]) -> CommandResult {
-  CommandResult { stdout: lines.map(line => "{line}\n").join("") + "reloaded\n" }
-}
-
-fn open_client(local_port: net.Port) -> net.Conn {
-  client = net.connect("127.0.0.1", local_port)
-  expect read_line(client) is not none
-  client
-}
-
-fn goes_on(client: net.Conn) -> Bool {
-  Net.write(client, "more\n") is :sent and read_line(client) == "more"
-}
-
-fn is_reset(client: net.Conn) -> Bool {
-  var bytes = List<u8>()
-  tasks.limit_waits(100ms, () => Net.read(client, edit bytes, 1)) is :malformed
-}
-
-// The lines that the keeper has printed since it had printed `earlier`, without the times.
-fn news(keeper: HostProcess, earlier: Str) -> List<Text> {
-  keeper.stdout()[earlier.size..].lines().filter_map(line => "{try line.cut(' ').1}")
 }
 
 test "a reload that adds a destination and swaps another's chains disturbs nothing" {
@@ -1167,15 +1078,6 @@ test "a reload cuts just the connections and helpers that its edit changed" (rou
   })
 }
 
-fn with_keeper_of(settings: Config, scene: fn(HostProcess)) {
-  with_config(() => {
-    write_file("tunnels.json", json.encode(settings))
-    keeper = start_command("run tunnels.json")
-    wait(2s)
-    scene(keeper)
-  })
-}
-
 // Whether the port leads to this destination, and the keeper has said so.
 fn reaches(keeper: HostProcess, local_port: net.Port, name: Str) -> Bool {
   taken = route_taken(local_port) else return false
@@ -1209,7 +1111,7 @@ test "run picks the ports that are left out, and prints those first" {
 
 test "run picks the last port, and then those from 10000" {
   settings = config_of([("a", 55_535, none), ("b", 55_535, none), ("c", 60_000, none)])
-  with_keeper_of(settings, keeper => {
+  with_keeper(settings, keeper => {
     expect news(keeper, "")[..3]
       == ["a: picked port 65535", "b: picked port 10000", "c: picked port 10001"]
     expect reaches(keeper, 65_535, "a") and reaches(keeper, 10_000, "b")
@@ -1220,7 +1122,7 @@ test "run picks the last port, and then those from 10000" {
 test "a reload picks ports for the destinations that it adds" {
   var settings = config_of([("db", 5432, 15_432), ("web", 8080, 18_080)])
   added = config_of([("pg", 5432, none), ("cache", 6379, none)])
-  with_keeper_of(copy settings, keeper => {
+  with_keeper(copy settings, keeper => {
     earlier = copy keeper.stdout()
     for name, listed in added.destinations { settings.destinations[name] = listed }
     lines: List<Text> = [
@@ -1255,7 +1157,7 @@ test "a written port is refused as ever beside those that are left out" {
 
 test "a config with no local ports needs a keeper to reload, and has only one" {
   settings = config_of([("db", 5432, none), ("pg", 5432, none)])
-  with_keeper_of(settings, keeper => {
+  with_keeper(settings, keeper => {
     expect run_command("run tunnels.json") == CommandResult {
       exit_code: 2,
       stderr: "tunnel-keeper: a keeper is already running tunnels.json\n",
@@ -1271,7 +1173,7 @@ test "a config with no local ports needs a keeper to reload, and has only one" {
 
 test "a picked port stays through failures and edits, though an earlier one has come free" {
   var settings = config_of([("old", 1, 15_432), ("pg", 5432, none)])
-  with_keeper_of(copy settings, keeper => {
+  with_keeper(copy settings, keeper => {
     Network.set("east", :down)
     wait(5s)
     Network.set("east", :fine)
@@ -1289,7 +1191,7 @@ test "a picked port stays through failures and edits, though an earlier one has 
 }
 
 test "writing a port in, or leaving it out, changes a destination and cuts nothing" {
-  with_keeper_of(config_of([("db", 5432, 7000)]), keeper => {
+  with_keeper(config_of([("db", 5432, 7000)]), keeper => {
     client = open_client(7000)
     (left_out, written) = (config_of([("db", 5432, none)]), config_of([("db", 5432, 15_432)]))
     expect reload_to(left_out) == printing(["db: changed", "db: picked port 15432"])
@@ -1301,7 +1203,7 @@ test "writing a port in, or leaving it out, changes a destination and cuts nothi
 }
 
 test "a reload that writes another's picked port is refused, unless that one gives it up" {
-  with_keeper_of(config_of([("db", 5432, none)]), keeper => {
+  with_keeper(config_of([("db", 5432, none)]), keeper => {
     earlier = copy keeper.stdout()
     var settings = config_of([("cache", 6379, none), ("db", 5432, none), ("pg", 5432, 15_432)])
     expect reload_to(settings) == CommandResult {
@@ -1320,7 +1222,7 @@ test "a reload that writes another's picked port is refused, unless that one giv
 }
 
 test "of several reloads at once, one picks the port" {
-  with_keeper_of(config_of([("db", 5432, none)]), keeper => {
+  with_keeper(config_of([("db", 5432, none)]), keeper => {
     write_file("tunnels.json", json.encode(config_of([("a", 5432, none), ("db", 5432, none)])))
     results = simulate(only: [], () => tasks.map_index(3, _ => run_command("reload tunnels.json")))
     expect results.count(result => result == printing(["a: added", "a: picked port 15433"])) == 1
