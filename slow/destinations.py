@@ -9,7 +9,8 @@ import sys
 import time
 
 sys.path.insert(0, os.path.join(os.path.dirname(os.path.abspath(__file__)), "..", "test"))
-from ssh_world import *
+from support.ssh_world import Host, trust, user_key, write_ssh_config
+from support.world import destination, echo_service, keeper, listen, printed
 
 DESTINATIONS = 3000
 FIRST_PORT = 14000  # This is below the ports that the system hands out.

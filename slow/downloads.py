@@ -7,7 +7,7 @@ import os
 import sys
 
 sys.path.insert(0, os.path.join(os.path.dirname(os.path.abspath(__file__)), "..", "test"))
-from readers import *
+from support.readers import check_downloads, hangs_up, pauses, reads_slowly
 
 MEGABIT = 125_000
 READERS = [reads_slowly(20_000, until=60), pauses(after=8, until=60), hangs_up(after=8), hangs_up(after=0)]

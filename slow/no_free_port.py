@@ -4,11 +4,15 @@
 Nothing else that needs a port can run meanwhile. Run it in an empty folder, with the built program's
 path in PROGRAM.
 """
+import contextlib
 import os
+import subprocess
 import sys
 
 sys.path.insert(0, os.path.join(os.path.dirname(os.path.abspath(__file__)), "..", "test"))
-from world import *
+from support.world import (
+    command, connect, destination, echo_service, echoes, eventually, host, keeper, printed, save,
+)
 
 WRITTEN = 9100
 PORTS_EACH = 1000  # One process may not be allowed enough open files.

@@ -5,7 +5,10 @@ import os
 import signal
 import time
 
-from ssh_world import *
+from support.ssh_world import Host, trust, user_key, write_ssh_config
+from support.world import (
+    check, connect, destination, echo_service, echoes, eventually, keeper, launches, listen, printed,
+)
 
 east, inner = Host("ann", user_key, ["10.0.0.5", "web.internal"]), Host("ann", user_key, ["db.internal"])
 east_port, inner_port, service = listen(east.serve), listen(inner.serve), echo_service()

@@ -4,7 +4,8 @@ import itertools
 import os
 import time
 
-from ssh_world import *
+from support.ssh_world import Host, trust, user_key, write_ssh_config
+from support.world import connect, destination, echo_service, echoes, eventually, host, keeper, listen, printed
 
 DB = int(os.environ["PORT"])
 CLIENTS = 100

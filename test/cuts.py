@@ -1,10 +1,10 @@
 #!/usr/bin/env python3
 """Breaks a hop under a download through the real ssh client, and sees that the client can tell."""
-import asyncio
 import os
 import signal
 
-from ssh_world import *
+from support.ssh_world import Host, trust, user_key, write_ssh_config
+from support.world import connect, destination, eventually, keeper, launches, listen, loop, printed
 
 DB = int(os.environ["PORT"])
 servers = {"east": Host("ann", user_key, ["127.0.0.1", "inner"]), "inner": Host("ann", user_key, ["127.0.0.1"])}

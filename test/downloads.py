@@ -1,6 +1,6 @@
 #!/usr/bin/env python3
 """Reads downloads slowly, pauses them and cancels them on slow links, and sees that no hop is blamed."""
-from readers import *
+from support.readers import check_downloads, hangs_up, pauses, reads_slowly
 
 # ssh lets a connection have 2 MB on the way, and a probe waits behind that for 5 s.
 READERS = [reads_slowly(20_000, until=12), pauses(after=2, until=12), hangs_up(after=2), hangs_up(after=0)]

@@ -2,7 +2,9 @@
 """Sends a 10 MB dump through one hop at 2 Mbit/s, with the real ssh client and the default timing."""
 import os
 
-from links import *
+from support.links import exchange, slow_link, taking_service
+from support.ssh_world import Host, trust, user_key, write_ssh_config
+from support.world import destination, eventually, keeper, listen, printed
 
 DB = int(os.environ["PORT"])
 DUMP = os.urandom(10_000_000)

@@ -6,7 +6,9 @@ import signal
 import socket
 import time
 
-from world import *
+from support.world import (
+    connect, destination, echo_service, echoes, eventually, host, keeper, launches, printed, skip,
+)
 
 if not hasattr(resource, "prlimit"):
     skip("it can't change the keeper's limit on open files")

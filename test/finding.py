@@ -1,11 +1,13 @@
 #!/usr/bin/env python3
 """Sees that the built program finds the keeper of a file by any path, and no other keeper."""
+import contextlib
+import json
 import os
 import signal
 import subprocess
 import time
 
-from world import *
+from support.world import command, connect, destination, echo_service, echoes, free_ports, host, save
 
 PORTS = free_ports(12500, 3)
 east, service = host("east"), echo_service()

@@ -4,7 +4,10 @@ import itertools
 import os
 import socket
 
-from ssh_world import *
+from support.ssh_world import GRANTED_PORT, Host, trust, user_key, write_ssh_config
+from support.world import (
+    check, connect, destination, echo_service, echoes, eventually, keeper, launches, listen, printed,
+)
 
 DB = int(os.environ["PORT"])
 FREE, BUSY = DB + 1, DB + 2

@@ -1,9 +1,13 @@
 #!/usr/bin/env python3
 """Ends answers behind a plain proxy again and again, and sees that the client can tell half from whole."""
+import os
 import time
 from concurrent.futures import ThreadPoolExecutor
 
-from proxies import *
+from support.links import exchange, sending_service, slow_link
+from support.proxies import DB, east, east_port, ending, ending_after, finish, hosts, keeper_of, kill, lose_host
+from support.ssh_world import trust
+from support.world import destination, printed
 
 for chain, event, victim in [(["east", "inner"], kill, "east"), (["inner"], lose_host, "inner")]:
     with keeper_of(chain):

@@ -2,7 +2,9 @@
 """Has clients give up small answers on a slow link, and sees that a silent host is found as soon as ever."""
 import os
 
-from links import *
+from support.links import slow_link
+from support.ssh_world import Host, trust, user_key, write_ssh_config
+from support.world import connect, destination, echo_service, eventually, keeper, listen, printed
 
 DB = int(os.environ["PORT"])
 

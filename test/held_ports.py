@@ -1,10 +1,13 @@
 #!/usr/bin/env python3
 """Has other servers try to open the ports that the keeper holds."""
+import contextlib
 import errno
+import itertools
 import os
 import socket
 
-from world import *
+from support.helpers.streams import carry
+from support.world import connect, eventually, free_ports, host, keeper, listen, printed, reload
 
 WRITTEN, ADDED, PICKED = free_ports(12700, 3)
 

@@ -1,13 +1,18 @@
 #!/usr/bin/env python3
 """Has hops share a jump host with each other and with the user's own ssh, under `ControlMaster auto`."""
+import contextlib
 import glob
+import itertools
 import os
 import re
 import signal
 import subprocess
 import time
 
-from ssh_world import *
+from support.ssh_world import Host, SSH, trust, user_key, write_ssh_config
+from support.world import (
+    connect, destination, echo_service, echoes, eventually, keeper, launches, listen, printed, reload, running,
+)
 
 A = int(os.environ["PORT"])
 B = A + 1
@@ -19,9 +24,9 @@ trust([(f"[127.0.0.1]:{ports[name]}", server.key) for name, server in servers.it
 hosts = {name: {"address": name} for name in ["east", "west"]}
 
 
-def configure(way, persist="no", jumpers="east west"):
+def configure(proxy, persist="no", jumpers="east west"):
     write_ssh_config("\n".join([
-        f"Host {jumpers}\n{way}",
+        f"Host {jumpers}\n{proxy}",
         *(f"Host {name}\nPort {port}" for name, port in ports.items()),
         f"Host *\nHostName 127.0.0.1\nUser ann\nControlMaster auto\nControlPath cm-%p\nControlPersist {persist}",
     ]))
@@ -61,8 +66,8 @@ def hop_lines():
     return [line.split(" ", 1)[1] for line in printed().splitlines() if " hop " in line]
 
 
-for way, persist in itertools.product(["ProxyJump gate", "ProxyCommand ssh -W %h:%p gate"], ["no", "20"]):
-    configure(way, persist)
+for proxy, persist in itertools.product(["ProxyJump gate", "ProxyCommand ssh -W %h:%p gate"], ["no", "20"]):
+    configure(proxy, persist)
 
     # Removing a destination closes only its own hop.
     config = {"hosts": hosts, "destinations": {"a": destination(A, service, ["east"])}}
@@ -103,7 +108,7 @@ for way, persist in itertools.product(["ProxyJump gate", "ProxyCommand ssh -W %h
 # However a hop is reached, it logs in to just the hosts that the user's own ssh would, and offers
 # none of those connections to others. If the user has one open, it goes through that.
 OUTER_BY_PORT = f"ann@127.0.0.1:{ports['outer']}"
-WAYS = [
+PROXIES = [
     "ProxyJump none",
     "ProxyJump gate\nProxyUseFdpass yes",
     "ProxyJump outer,gate",
@@ -141,7 +146,7 @@ def run_keeper():
         eventually("a has a route", lambda: ": using " in printed())
         assert echoes(connect(A))
         if offered := set(glob.glob("cm-*")) - sockets:
-            failures.append(f"{way!r} offers {len(offered)}")
+            failures.append(f"{proxy!r} offers {len(offered)}")
         stop(process)
     for name in offered:
         with contextlib.suppress(FileNotFoundError):
@@ -149,15 +154,15 @@ def run_keeper():
 
 
 failures = []
-for way, is_open in itertools.product(WAYS, [False, True]):
+for proxy, is_open in itertools.product(PROXIES, [False, True]):
     configure("ProxyJump none")
     with own_ssh("outer") if is_open else contextlib.nullcontext():
-        configure(way, jumpers="east")
+        configure(proxy, jumpers="east")
         sockets = set(glob.glob("cm-*"))
         own, hop = logins_during(run_own_ssh), logins_during(run_keeper)
 
         # Another script may take a helper's port by chance, and then the hop is launched again.
         tries = 1 + printed().count("couldn't open its local port")
         if hop != {name: tries * count for name, count in own.items()}:
-            failures.append(f"{way!r} logs in to {hop}, and not {own}, with {hop_lines()}")
+            failures.append(f"{proxy!r} logs in to {hop}, and not {own}, with {hop_lines()}")
 assert not failures, f"{len(failures)} failed:\n" + "\n".join(failures)

@@ -7,7 +7,9 @@ import socket
 import threading
 import time
 
-from world import *
+from support.world import (
+    connect, destination, echo_service, echoes, eventually, free_ports, host, keeper, launches, printed, reload,
+)
 
 DESTINATIONS = 1000
 INNER_HOSTS = 10

@@ -8,18 +8,19 @@ import socket
 import sys
 import time
 
-from world import *
+from support.helpers.streams import handler
+from support.world import (
+    check, connect, destination, echoes, eventually, helper_command, keeper, launches, loop, printed, skip,
+)
 
 if not os.path.exists("/proc/net/tcp") or "ino:" not in open("/proc/self/fdinfo/1").read():
     skip("this system doesn't show who holds a port")
-
-ROLES = os.path.join(os.path.dirname(HELPER), "roles.py")
 
 
 def check_roles(roles, *chains, **timing):
     return check({
         "hosts": {
-            name: {"address": name, "command": [sys.executable, ROLES, role, "{listen}", "{host}", "{port}"]}
+            name: {"address": name, "command": helper_command("roles.py", role, "{listen}", "{host}", "{port}")}
             for name, role in roles.items()
         },
         "destinations": {"db": destination(15432, 5432, *chains) | {"address": "db.internal"}},

@@ -2,7 +2,7 @@
 """Checks hosts with a `command` of their own, which is run as it's written and not taken for ssh."""
 import sys
 
-from world import *
+from support.world import check, command, destination, save
 
 COMPLAINT = "Could not request local forwarding."
 with open("noisy.py", "w") as file:

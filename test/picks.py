@@ -1,10 +1,12 @@
 #!/usr/bin/env python3
 """Has the built keeper pick real ports, at the start and in reloads."""
+import json
 import os
 import resource
 import socket
 
-from world import *
+from support.helpers.streams import carry
+from support.world import connect, eventually, free_ports, host, keeper, launches, listen, printed, reload
 
 MANY = 500
 

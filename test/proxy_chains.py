@@ -1,6 +1,8 @@
 #!/usr/bin/env python3
 """Breaks each hop of chains of plain proxies and ssh under an answer, and sees that the client can tell."""
-from proxies import *
+import itertools
+
+from support.proxies import ending, ending_after, finish, hosts, keeper_of, kill, lose_host, proxies
 
 # A client sees a clean end just if the service sent one, whichever hop of any chain breaks, and however.
 failures = []

@@ -1,9 +1,11 @@
 #!/usr/bin/env python3
 """Has a host go silent under a trickle of queries, and sees that they don't put off finding that."""
+import contextlib
 import os
 import time
 
-from ssh_world import *
+from support.ssh_world import Host, trust, user_key, write_ssh_config
+from support.world import connect, destination, echo_service, echoes, eventually, keeper, listen, printed
 
 DB = int(os.environ["PORT"])
 TEST_EVERY = PROBE_TIMEOUT = 5  # These are the defaults.

@@ -3,7 +3,10 @@
 import os
 import signal
 
-from ssh_world import *
+from support.ssh_world import Host, trust, user_key, write_ssh_config
+from support.world import (
+    check, connect, destination, echo_service, echoes, eventually, keeper, launches, listen, printed, running,
+)
 
 DB = int(os.environ["PORT"])
 WEB = DB + 1

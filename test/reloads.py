@@ -1,11 +1,16 @@
 #!/usr/bin/env python3
 """Reloads the built keeper under real connections, and watches what it cuts and restarts."""
+import contextlib
 import os
 import signal
 import socket
 import threading
 
-from world import *
+from support.helpers.streams import carry
+from support.world import (
+    command, connect, destination, echoes, eventually, free_ports, host, keeper, launches, listen, printed, reload,
+    running, save,
+)
 
 DB, WEB, CACHE, TAKEN = free_ports(12000, 4)
 

@@ -4,7 +4,9 @@ import os
 import signal
 import subprocess
 
-from world import *
+from support.world import (
+    connect, destination, echo_service, echoes, eventually, host, keeper, launches, printed, running,
+)
 
 DB = int(os.environ["PORT"])
 WEB = DB + 1

@@ -5,7 +5,9 @@ import os
 import time
 from concurrent.futures import ThreadPoolExecutor
 
-from links import *
+from support.links import exchange, sending_service, slow_link, taking_service
+from support.ssh_world import Host, trust, user_key, write_ssh_config
+from support.world import destination, echo_service, eventually, free_ports, host, keeper, launches, listen, printed
 
 # ssh lets a connection have 2 MB on the way, and a probe waits behind that for twice its time.
 BYTES_PER_SECOND = 500_000

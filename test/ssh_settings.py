@@ -4,7 +4,8 @@ import itertools
 import os
 import subprocess
 
-from ssh_world import *
+from support.ssh_world import Host, trust, user_key, write, write_ssh_config
+from support.world import check, destination, echo_service, host, listen
 
 DB = int(os.environ["PORT"])
 service = echo_service()

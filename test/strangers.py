@@ -5,7 +5,11 @@ import itertools
 import os
 import socket
 
-from ssh_world import *
+from support.helpers.streams import handler
+from support.ssh_world import Host, trust, user_key, write, write_ssh_config
+from support.world import (
+    connect, destination, echo_service, echoes, eventually, host, keeper, listen, loop, printed, skip,
+)
 
 if not os.path.exists("/proc/net/tcp") or "ino:" not in open("/proc/self/fdinfo/1").read():
     skip("this system doesn't show who holds a port")

@@ -2,7 +2,11 @@
 
 `lets_go` and `reopens` close their port when a `takes` or a `waits` starts behind them.
 """
-import os, socket, sys, threading, time
+import os
+import socket
+import sys
+import threading
+import time
 role, port = sys.argv[1], int(sys.argv[2])
 silent = threading.Event()
 

@@ -1,7 +1,7 @@
-"""Adds slow links to ssh_world.py, and services for the transfers that fill them."""
+"""Slow links, and services for the transfers that fill them."""
 import asyncio
 
-from ssh_world import *
+from support.world import connect, listen, loop
 
 
 def slow_link(port, bytes_per_second):

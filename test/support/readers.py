@@ -1,8 +1,13 @@
-"""Adds clients that are slow to read a download, or give it up, to links.py."""
+"""Clients that are slow to read a download, or give it up."""
+import os
 import time
 from concurrent.futures import ThreadPoolExecutor
 
-from links import *
+from support.links import sending_service, slow_link
+from support.ssh_world import Host, trust, user_key, write_ssh_config
+from support.world import (
+    connect, destination, echo_service, echoes, eventually, free_ports, host, keeper, launches, listen, printed,
+)
 
 
 def read_until(client, deadline, bytes_per_second=None):

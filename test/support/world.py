@@ -10,9 +10,9 @@ import sys
 import threading
 import time
 
-from helper import carry, handler, join
+from support.helpers.streams import carry, handler, join
 
-HELPER = os.path.join(os.path.dirname(os.path.abspath(__file__)), "helper.py")
+HELPERS = os.path.join(os.path.dirname(os.path.abspath(__file__)), "helpers")
 
 loop = asyncio.new_event_loop()
 threading.Thread(target=loop.run_forever, daemon=True).start()
@@ -35,10 +35,15 @@ async def serve_host(reader, writer):
         await join((reader, writer), far)
 
 
+def helper_command(program, *arguments):
+    """A host's `command` that runs one of the programs in helpers/."""
+    return [sys.executable, "-B", os.path.join(HELPERS, program), *arguments]
+
+
 def host(name):
     """Starts a host, and returns its entry for the config."""
-    command = [sys.executable, "-B", HELPER, name, "{listen}", "{host}", "{port}"]
-    return {"address": "127.0.0.1", "port": listen(serve_host), "command": command}
+    words = helper_command("like_ssh.py", name, "{listen}", "{host}", "{port}")
+    return {"address": "127.0.0.1", "port": listen(serve_host), "command": words}
 
 
 def echo_service():

@@ -1,14 +1,19 @@
-"""Adds the real ssh client to world.py, with a key and files of its own. Skips the test without it."""
+"""The real ssh client, with a key and files of its own.
+
+Importing this sets those up, or skips the script if it can't. So scripts take ssh_server.py's names
+from here.
+"""
 import base64
 import os
 import shutil
 
-from world import *
+from support.world import skip
 
 SSH = shutil.which("ssh") or skip("there's no ssh client")
 try:
+    from cryptography.hazmat.primitives.asymmetric.ed25519 import Ed25519PrivateKey
     from cryptography.hazmat.primitives.serialization import Encoding, NoEncryption, PrivateFormat
-    from ssh_server import GRANTED_PORT, Ed25519PrivateKey, Host, key_blob
+    from support.ssh_server import GRANTED_PORT, Host, key_blob
 except ImportError:
     skip("Python has no cryptography package")
 

@@ -1,4 +1,4 @@
-"""A stand-in for ssh: helper.py NAME LISTEN HOST PORT.
+"""A stand-in for ssh: like_ssh.py NAME LISTEN HOST PORT.
 
 It offers SOCKS5 on LISTEN, and passes each request to the host of world.py at HOST:PORT. It exits
 when its first connection to that host ends, as ssh does. It notes its start in the file `launches`.
@@ -7,35 +7,7 @@ import asyncio
 import os
 import sys
 
-
-async def carry(reader, writer):
-    while data := await reader.read(1 << 16):
-        writer.write(data)
-        await writer.drain()
-    writer.write_eof()
-
-
-async def join(near, far):
-    try:
-        await asyncio.gather(carry(near[0], far[1]), carry(far[0], near[1]))
-    finally:
-        far[1].close()
-
-
-# asyncio would collect a task that's waiting on a half-closed connection.
-handling = set()
-
-
-def handler(serve):
-    async def handle(reader, writer):
-        handling.add(asyncio.current_task())
-        try:
-            await serve(reader, writer)
-        except (OSError, EOFError):
-            pass
-        writer.close()
-        handling.remove(asyncio.current_task())
-    return handle
+from streams import handler, join
 
 
 async def main(name, listen, host, port):
@@ -61,5 +33,4 @@ async def main(name, listen, host, port):
     os._exit(255)
 
 
-if __name__ == "__main__":
-    asyncio.run(main(*sys.argv[1:]))
+asyncio.run(main(*sys.argv[1:]))

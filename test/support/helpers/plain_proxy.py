@@ -10,7 +10,7 @@ import os
 import signal
 import sys
 
-from helper import carry, handler
+from streams import carry, handler
 
 
 async def main(name, listen, host, port):
@@ -32,12 +32,12 @@ async def main(name, listen, host, port):
         writer.write(bytes([5, reply, 0, 1]) + bytes(6))
         if reply == 0:
             clients.add(writer)
-            sending = asyncio.create_task(carry_out(reader, far_writer))
+            sending = asyncio.create_task(carry_request(reader, far_writer))
             with contextlib.closing(far_writer):
                 await carry(far_reader, writer)
             sending.cancel()
 
-    async def carry_out(reader, writer):
+    async def carry_request(reader, writer):
         with contextlib.suppress(OSError):
             await carry(reader, writer)
 

@@ -1,11 +1,16 @@
-"""Adds plain proxies to links.py, and an answer under which a hop can be broken."""
+"""Hosts behind plain proxies and ssh, and an answer under which a hop can be broken."""
+import asyncio
+import contextlib
 import os
 import signal
 
-from links import *
+from support.helpers.streams import handler
+from support.ssh_world import Host, trust, user_key, write_ssh_config
+from support.world import (
+    connect, destination, eventually, helper_command, keeper, launches, listen, loop, printed, serve_host,
+)
 
 DB = int(os.environ["PORT"])
-PROXY = os.path.join(os.path.dirname(HELPER), "plain_proxy.py")
 HALF = os.urandom(50_000)
 
 
@@ -14,7 +19,7 @@ class ProxyHost:
 
     def __init__(self, name, port):
         self.port, self.writers, self.refuses = port, [], False
-        command = [sys.executable, "-B", PROXY, name, "{listen}", "{host}", "{port}"]
+        command = helper_command("plain_proxy.py", name, "{listen}", "{host}", "{port}")
         self.entry = {"address": "127.0.0.1", "port": self.port, "command": command}
         self.start()
 
