@@ -26,8 +26,6 @@ hosts = {name: {"address": name, "port": port, "user": "ann"} for name, port in 
 service = echo_service()
 destinations = {f"d{n}": destination(FIRST_PORT + n, service, ["east", "inner"]) for n in range(DESTINATIONS)}
 
-with keeper({"hosts": hosts, "destinations": destinations}) as process:
+with keeper({"hosts": hosts, "destinations": destinations}):
     time.sleep(60)
     assert "retry" not in printed() and printed().count(": using ") == DESTINATIONS
-    process.terminate()
-    process.wait(10)

@@ -11,7 +11,7 @@ import sys
 
 sys.path.insert(0, os.path.join(os.path.dirname(os.path.abspath(__file__)), "..", "test"))
 from support.world import (
-    command, connect, destination, echo_service, echoes, eventually, host, keeper, printed, save,
+    command, connect, destination, echo_service, echoes, eventually, host, keeper, save, wait_for_any_route,
 )
 
 WRITTEN = 9100
@@ -40,7 +40,7 @@ config = {"hosts": {"east": host("east")}, "destinations": listed, "timing": {"t
 refused = (2, [], "tunnel-keeper: db: no local port from 10000 to 65535 is free\n")
 
 with keeper(config), contextlib.ExitStack() as holders:
-    eventually("web has a route", lambda: ": using " in printed())
+    wait_for_any_route()
     client = connect(WRITTEN)
     assert echoes(client)
     for first in range(10000, 65536, PORTS_EACH):

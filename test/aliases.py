@@ -7,7 +7,7 @@ import time
 
 from support.ssh_world import Host, trust, user_key, write_ssh_config
 from support.world import (
-    check, connect, destination, echo_service, echoes, eventually, keeper, launches, listen, printed,
+    check, connect, destination, echo_service, echoes, keeper, launches, listen, printed, wait_for_routes,
 )
 
 east, inner = Host("ann", user_key, ["10.0.0.5", "web.internal"]), Host("ann", user_key, ["db.internal"])
@@ -88,8 +88,8 @@ assert verdicts == {"works", "failed.)"}, verdicts
 configure(f"Port {inner_port}")
 config = config_with() | {"timing": {"test_every": 0.2, "start_timeout": 4, "first_delay": 0.1, "max_delay": 0.1}}
 config["destinations"]["web"] = destination(WEB, service, ["east"]) | {"address": "web.internal"}
-with keeper(config) as process:
-    eventually("both have routes", lambda: printed().count(": using ") == 2)
+with keeper(config):
+    wait_for_routes(2)
     for entry, news in [
         (f"Port {other_port}", "exited with code 255 (Host key verification failed.)"),
         ("NoSuchOption yes", "exited with code 255 (ssh_config: terminating, 1 bad configuration options)"),
@@ -105,7 +105,5 @@ with keeper(config) as process:
             assert printed().count("hop east > inner: ") < 100, f"it never said: {news}"
             time.sleep(0.1)
         configure(f"Port {inner_port}")
-        eventually("db is back", lambda: printed().count(": using ") == routes + 1)
+        wait_for_routes(routes + 1)
     assert len(launches("127.0.0.1")) == 1
-    process.terminate()
-    process.wait(10)

@@ -5,7 +5,9 @@ import os
 import time
 
 from support.ssh_world import Host, trust, user_key, write_ssh_config
-from support.world import connect, destination, echo_service, echoes, eventually, host, keeper, listen, printed
+from support.world import (
+    connect, destination, echo_service, echoes, host, keeper, listen, printed, wait_for_any_route,
+)
 
 DB = int(os.environ["PORT"])
 CLIENTS = 100
@@ -26,8 +28,8 @@ def outlasts_crowd(hosts, chain, soft, hard):
         "timing": {"test_every": 0.1, "probe_timeout": PROBE_TIMEOUT},
     }
     limited = ["sh", "-c", f'ulimit -Sn {soft} && ulimit -Hn {hard} && exec "$@"', "sh"]
-    with keeper(config, limited) as process:
-        eventually("db has a route", lambda: ": using " in printed())
+    with keeper(config, limited):
+        wait_for_any_route()
         settled = printed()
         bystander = connect(DB)
         assert echoes(bystander)
@@ -36,8 +38,6 @@ def outlasts_crowd(hosts, chain, soft, hard):
         assert printed() == settled and echoes(bystander)
         if hard > 5 * CLIENTS:
             assert all(echoes(client) for client in crowd)
-        process.terminate()
-        process.wait(10)
 
 
 # Whichever limit is reached, the keeper has to reach it first, since it knows not to blame a hop.

@@ -4,7 +4,7 @@ import os
 import signal
 
 from support.ssh_world import Host, trust, user_key, write_ssh_config
-from support.world import connect, destination, eventually, keeper, launches, listen, loop, printed
+from support.world import connect, destination, keeper, launches, listen, loop, wait_for_any_route
 
 DB = int(os.environ["PORT"])
 servers = {"east": Host("ann", user_key, ["127.0.0.1", "inner"]), "inner": Host("ann", user_key, ["127.0.0.1"])}
@@ -31,8 +31,8 @@ def download(chain, interrupt):
         "destinations": {"db": destination(DB, service, chain)},
         "timing": {"test_every": 0.1, "probe_timeout": 2},
     }
-    with keeper(config) as process:
-        eventually("db has a route", lambda: ": using " in printed())
+    with keeper(config):
+        wait_for_any_route()
         client = connect(DB)
         first = client.recv(1)
         interrupt(client)
@@ -40,9 +40,6 @@ def download(chain, interrupt):
             return first + client.makefile("rb").read()
         except ConnectionResetError:
             return None
-        finally:
-            process.terminate()
-            process.wait(10)
 
 
 def finish(client, _name):

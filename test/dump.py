@@ -4,7 +4,7 @@ import os
 
 from support.links import exchange, slow_link, taking_service
 from support.ssh_world import Host, trust, user_key, write_ssh_config
-from support.world import destination, eventually, keeper, listen, printed
+from support.world import destination, keeper, listen, printed, wait_for_any_route
 
 DB = int(os.environ["PORT"])
 DUMP = os.urandom(10_000_000)
@@ -18,10 +18,8 @@ config = {
     "destinations": {"db": destination(DB, taking_service(DUMP), ["east"])},
 }
 
-with keeper(config) as process:
-    eventually("db has a route", lambda: ": using " in printed())
+with keeper(config):
+    wait_for_any_route()
     settled = printed()
     assert exchange(DB, DUMP) == b"ok", "the upload was cut"
     assert printed() == settled
-    process.terminate()
-    process.wait(10)

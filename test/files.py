@@ -7,7 +7,7 @@ import socket
 import time
 
 from support.world import (
-    connect, destination, echo_service, echoes, eventually, host, keeper, launches, printed, skip,
+    connect, destination, echo_service, echoes, host, keeper, launches, printed, skip, wait_for_routes,
 )
 
 if not hasattr(resource, "prlimit"):
@@ -33,7 +33,7 @@ def files_at_rest(pid):
 
 
 with keeper(config) as process:
-    eventually("all have routes", lambda: printed().count(": using ") == 3)
+    wait_for_routes(3)
     settled = printed()
     bystander = connect(DB)
     assert echoes(bystander)
@@ -68,5 +68,5 @@ with keeper(config) as process:
 
     # With the shortage over, a hop that really hangs is found as usual.
     os.kill(launches("inner")[0], signal.SIGSTOP)
-    eventually("inner is replaced", lambda: printed().count(": using ") == 6)
+    wait_for_routes(6)
     assert len(launches("inner")) == 2 and len(launches("east")) == 1

@@ -7,7 +7,7 @@ import signal
 import subprocess
 import time
 
-from support.world import command, connect, destination, echo_service, echoes, free_ports, host, save
+from support.world import command, connect, destination, echo_service, echoes, free_ports, host, save, stop
 
 PORTS = free_ports(12500, 3)
 east, service = host("east"), echo_service()
@@ -30,8 +30,7 @@ def running_on(port, path, source=b"", **options):
         yield process
     finally:
         process.send_signal(signal.SIGCONT)
-        process.terminate()
-        process.wait(10)
+        stop(process)
 
 
 def is_refused(path):

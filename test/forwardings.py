@@ -7,6 +7,7 @@ import socket
 from support.ssh_world import GRANTED_PORT, Host, trust, user_key, write_ssh_config
 from support.world import (
     check, connect, destination, echo_service, echoes, eventually, keeper, launches, listen, printed,
+    wait_for_any_route,
 )
 
 DB = int(os.environ["PORT"])
@@ -38,12 +39,10 @@ def configure(name, *lines):
 # The tunnel that the user used to open by hand wants db's own port.
 by_hand = f"LocalForward 127.0.0.1:{DB} db.test:{service}"
 configure("inner", by_hand)
-with keeper(config) as process:
+with keeper(config):
     eventually("there's news of db", lambda: ": using " in printed() or "retry" in printed())
     assert f"using east > inner > db.test:{service}" in printed() and "retry" not in printed()
     assert echoes(connect(DB))
-    process.terminate()
-    process.wait(10)
 
 for case in [
     ["inner", f"LocalForward {FREE} db.test:{service}"],
@@ -56,8 +55,8 @@ for case in [
 
 # A hop leaves the forwardings' ports to the user's own sessions, and keeps no way in to its own.
 configure("inner", f"LocalForward 127.0.0.1:{FREE} db.test:{service}")
-with keeper(config) as process:
-    eventually("db has a route", lambda: ": using " in printed())
+with keeper(config):
+    wait_for_any_route()
     socket.create_server(("127.0.0.1", FREE)).close()
     folders = []
     for pid in launches():
@@ -65,9 +64,7 @@ with keeper(config) as process:
             words = file.read().split("\0")
         folders.append(os.path.dirname(words[words.index("-S") + 1]))
     assert [os.listdir(folder) for folder in folders] == [[], []]
-    process.terminate()
-    process.wait(10)
-    assert not any(map(os.path.exists, folders))
+assert not any(map(os.path.exists, folders))
 
 # A hop that fails for another reason still says why.
 configure("inner", by_hand)

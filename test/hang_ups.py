@@ -4,7 +4,9 @@ import os
 
 from support.links import slow_link
 from support.ssh_world import Host, trust, user_key, write_ssh_config
-from support.world import connect, destination, echo_service, eventually, keeper, listen, printed
+from support.world import (
+    connect, destination, echo_service, eventually, keeper, listen, printed, wait_for_any_route,
+)
 
 DB = int(os.environ["PORT"])
 
@@ -17,13 +19,11 @@ config = {
     "destinations": {"db": destination(DB, echo_service(), ["east"])},
 }
 
-with keeper(config) as process:
-    eventually("db has a route", lambda: ": using " in printed())
+with keeper(config):
+    wait_for_any_route()
     for _ in range(30):
         with connect(DB) as client:
             client.sendall(bytes(2000))
             assert client.recv(10) == bytes(10)
     east.is_frozen = True
     eventually("east is found silent", lambda: "hop east: stopped answering" in printed(), seconds=17)
-    process.terminate()
-    process.wait(10)

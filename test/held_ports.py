@@ -7,7 +7,7 @@ import os
 import socket
 
 from support.helpers.streams import carry
-from support.world import connect, eventually, free_ports, host, keeper, listen, printed, reload
+from support.world import connect, free_ports, host, keeper, listen, reload, wait_for_routes
 
 WRITTEN, ADDED, PICKED = free_ports(12700, 3)
 
@@ -49,7 +49,7 @@ def reaches(port, name):
 hosts = {"east": host("east"), "inner": {**host("inner"), "port": listen(serve_names)}}
 config = {"hosts": hosts, "destinations": {"written": entry("written", WRITTEN), "picked": entry("picked", None)}}
 with keeper(config) as process:
-    eventually("both have routes", lambda: printed().count(": using ") == 2)
+    wait_for_routes(2)
     config["destinations"]["added"] = entry("added", ADDED)
     assert reload(config) == ["added: added"]
     for name, port in [("written", WRITTEN), ("picked", PICKED), ("added", ADDED)]:
@@ -71,10 +71,8 @@ with keeper(config) as process:
 
     client = connect(WRITTEN)
     assert client.recv(100) == b"written"
-    process.terminate()
-    process.wait(10)
 
 # A connection that lingers doesn't keep the next keeper from its ports.
 with keeper(config):
-    eventually("all have routes", lambda: printed().count(": using ") == 3)
+    wait_for_routes(3)
     assert reaches(WRITTEN, "written") and reaches(PICKED, "picked")

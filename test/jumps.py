@@ -12,6 +12,7 @@ import time
 from support.ssh_world import Host, SSH, trust, user_key, write_ssh_config
 from support.world import (
     connect, destination, echo_service, echoes, eventually, keeper, launches, listen, printed, reload, running,
+    stop, wait_for_any_route,
 )
 
 A = int(os.environ["PORT"])
@@ -57,11 +58,6 @@ def own_ssh(name):
             os.remove(socket_name)
 
 
-def stop(process):
-    process.terminate()
-    process.wait(10)
-
-
 def hop_lines():
     return [line.split(" ", 1)[1] for line in printed().splitlines() if " hop " in line]
 
@@ -72,7 +68,7 @@ for proxy, persist in itertools.product(["ProxyJump gate", "ProxyCommand ssh -W 
     # Removing a destination closes only its own hop.
     config = {"hosts": hosts, "destinations": {"a": destination(A, service, ["east"])}}
     with keeper(config) as process:
-        eventually("a has a route", lambda: ": using " in printed())
+        wait_for_any_route()
         config["destinations"]["b"] = destination(B, service, ["west"])
         assert reload(config) == ["b: added"]
         to_b = connect(B)
@@ -88,20 +84,18 @@ for proxy, persist in itertools.product(["ProxyJump gate", "ProxyCommand ssh -W 
 
     # So does a move to another chain.
     moving = destination(A, service, ["east"], ["west"]) | {"address": "db.test"}
-    with keeper({"hosts": hosts, "destinations": {"db": moving}, "timing": {"move_after": 2}}) as process:
+    with keeper({"hosts": hosts, "destinations": {"db": moving}, "timing": {"move_after": 2}}):
         eventually("east is gone", lambda: "hop east: closed" in printed() and not running("east"))
         time.sleep(0.5)
         assert "using west" in printed() and len(launches("west")) == 1 and running() == launches("west")
         assert echoes(connect(A))
-        stop(process)
 
     # A connection that the user opened first serves the hops, and outlasts them.
     with own_ssh("gate") as carries_on:
         servers["gate"].user = None
-        with keeper({"hosts": hosts, "destinations": {"a": destination(A, service, ["east"])}}) as process:
-            eventually("a has a route", lambda: ": using " in printed())
+        with keeper({"hosts": hosts, "destinations": {"a": destination(A, service, ["east"])}}):
+            wait_for_any_route()
             assert echoes(connect(A))
-            stop(process)
         assert carries_on()
         servers["gate"].user = "ann"
 
@@ -142,12 +136,11 @@ def run_own_ssh():
 
 
 def run_keeper():
-    with keeper({"hosts": hosts, "destinations": {"a": destination(A, service, ["east"])}}) as process:
-        eventually("a has a route", lambda: ": using " in printed())
+    with keeper({"hosts": hosts, "destinations": {"a": destination(A, service, ["east"])}}):
+        wait_for_any_route()
         assert echoes(connect(A))
         if offered := set(glob.glob("cm-*")) - sockets:
             failures.append(f"{proxy!r} offers {len(offered)}")
-        stop(process)
     for name in offered:
         with contextlib.suppress(FileNotFoundError):
             os.remove(name)

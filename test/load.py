@@ -8,7 +8,7 @@ import threading
 import time
 
 from support.world import (
-    connect, destination, echo_service, echoes, eventually, free_ports, host, keeper, launches, printed, reload,
+    connect, destination, echo_service, echoes, free_ports, host, keeper, launches, reload, wait_for_routes,
 )
 
 DESTINATIONS = 1000
@@ -38,8 +38,8 @@ def send_blocks(connection):
     connection.shutdown(socket.SHUT_WR)
 
 
-with keeper(config) as process:
-    eventually("all have routes", lambda: printed().count(": using ") == DESTINATIONS)
+with keeper(config):
+    wait_for_routes(DESTINATIONS)
     assert len(launches()) == 1 + INNER_HOSTS
     clients = [connect(port) for port in ports[:CLIENTS]]
     assert all(echoes(client) for client in clients)
@@ -47,7 +47,7 @@ with keeper(config) as process:
     # One break costs its own destinations their routes, and the other clients notice nothing.
     os.kill(launches("inner0")[0], signal.SIGKILL)
     repaired = DESTINATIONS + DESTINATIONS // INNER_HOSTS
-    eventually("the break is repaired", lambda: printed().count(": using ") == repaired)
+    wait_for_routes(repaired)
     assert all(echoes(client) for n, client in enumerate(clients) if n % INNER_HOSTS != 0)
     assert len(launches()) == 2 + INNER_HOSTS
 

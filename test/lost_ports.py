@@ -11,6 +11,7 @@ import time
 from support.helpers.streams import handler
 from support.world import (
     check, connect, destination, echoes, eventually, helper_command, keeper, launches, loop, printed, skip,
+    wait_for_any_route, wait_for_routes,
 )
 
 if not os.path.exists("/proc/net/tcp") or "ino:" not in open("/proc/self/fdinfo/1").read():
@@ -121,7 +122,7 @@ def failures_after(victim, order, newcomer):
     hosts = {name: {"address": name, "command": [sys.executable, "fickle.py", name, "{listen}"]} for name in LABELS}
     destinations = {"db": destination(DB, 1, ["east", "inner"])}
     with keeper({"hosts": hosts, "destinations": destinations, "timing": TIMING}) as process:
-        eventually("db has a route", lambda: ": using " in printed())
+        wait_for_any_route()
         [port] = launches(victim)
 
         # The keeper is paused between tests, so that none falls in the moment when nobody has the port.
@@ -137,13 +138,11 @@ def failures_after(victim, order, newcomer):
         process.send_signal(signal.SIGCONT)
 
         if newcomer:
-            eventually("db has a new route", lambda: printed().count(": using ") == 2, seconds=10)
+            wait_for_routes(2, seconds=10)
             loop.call_soon_threadsafe(server.close)
         else:
             time.sleep(4 * TIMING["test_every"])
         assert echoes(connect(DB))
-        process.terminate()
-        process.wait(10)
     return [line.split(" ", 1)[1] for line in printed().splitlines() if "retry in" in line]
 
 

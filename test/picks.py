@@ -6,7 +6,10 @@ import resource
 import socket
 
 from support.helpers.streams import carry
-from support.world import connect, eventually, free_ports, host, keeper, launches, listen, printed, reload
+from support.world import (
+    connect, eventually, free_ports, host, keeper, launches, listen, printed, reload, wait_for_any_route,
+    wait_for_routes,
+)
 
 MANY = 500
 
@@ -46,7 +49,7 @@ listed = {
 config = {"hosts": hosts, "destinations": listed, "timing": {"probe_timeout": 20}}
 
 with socket.create_server(("127.0.0.1", FIRST + 5)), keeper(config):
-    eventually("all have routes", lambda: printed().count(": using ") == 4)
+    wait_for_routes(4)
     ports = picks(line.split(" ", 1)[1] for line in printed().splitlines()[:3])
     assert list(ports.items()) == [("db", FIRST), ("pg", FIRST + 2), ("web", FIRST + 6)]
     assert all(reaches(port, name) for name, port in {**ports, "old": FIRST + 1}.items())
@@ -73,7 +76,7 @@ hosts = {"east": host("east"), "inner": {**host("inner"), "port": listen(serve_n
 listed = {"db": left_out("db", FIRST, ["east", "inner"])}
 config = {"hosts": hosts, "destinations": listed}
 with keeper(config):
-    eventually("db has a route", lambda: ": using " in printed())
+    wait_for_any_route()
     with open(f"/proc/{launches('inner')[0]}/cmdline") as file:
         door = int(file.read().split("\0")[-2])
     listed["web"] = left_out("web", door, ["east", "inner"])

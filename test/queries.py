@@ -5,7 +5,7 @@ import os
 import time
 
 from support.ssh_world import Host, trust, user_key, write_ssh_config
-from support.world import connect, destination, echo_service, echoes, eventually, keeper, listen, printed
+from support.world import connect, destination, echo_service, echoes, keeper, listen, printed, wait_for_any_route
 
 DB = int(os.environ["PORT"])
 TEST_EVERY = PROBE_TIMEOUT = 5  # These are the defaults.
@@ -19,8 +19,8 @@ config = {
     "destinations": {"db": destination(DB, echo_service(), ["east"])},
 }
 
-with keeper(config) as process:
-    eventually("db has a route", lambda: ": using " in printed())
+with keeper(config):
+    wait_for_any_route()
     client = connect(DB)
     assert echoes(client)
     time.sleep(2)  # This leaves some of `test_every` to spare, for a slow machine.
@@ -31,5 +31,3 @@ with keeper(config) as process:
         with contextlib.suppress(ConnectionError):
             client.sendall(bytes(200))
         time.sleep(0.5)
-    process.terminate()
-    process.wait(10)

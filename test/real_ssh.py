@@ -5,7 +5,8 @@ import signal
 
 from support.ssh_world import Host, trust, user_key, write_ssh_config
 from support.world import (
-    check, connect, destination, echo_service, echoes, eventually, keeper, launches, listen, printed, running,
+    check, connect, destination, echo_service, echoes, eventually, keeper, launches, listen, printed, running, stop,
+    wait_for_routes,
 )
 
 DB = int(os.environ["PORT"])
@@ -46,13 +47,8 @@ east_entry = (f"[127.0.0.1]:{east_port}", east.key)
 inner_name = f"[inner.test]:{inner_port}"
 trust([east_entry, (inner_name, inner.key)])
 
-
-def routes_found(count):
-    eventually(f"{count} routes have been printed", lambda: printed().count(": using ") == count)
-
-
 with keeper(config) as process:
-    routes_found(2)
+    wait_for_routes(2)
     bystander = connect(WEB)
     assert echoes(bystander) and echoes(connect(DB))
     assert len(launches()) == 2 and running() == launches()
@@ -61,25 +57,24 @@ with keeper(config) as process:
     inner.names.remove("db.test")
     eventually("db is unreachable", lambda: "can't reach east > inner > db.test" in printed())
     inner.names.append("db.test")
-    routes_found(3)
+    wait_for_routes(3)
     assert len(launches()) == 2
 
     # ssh still greets a caller while its host hangs. That isn't an answer.
     inner.is_frozen = True
     eventually("inner is blamed", lambda: "hop east > inner: stopped answering" in printed())
     inner.is_frozen = False
-    routes_found(4)
+    wait_for_routes(4)
     assert echoes(connect(DB)) and echoes(bystander)
     assert len(launches("east.test")) == 1 and len(running("inner.test")) == 1
 
     # When the shared hop dies, both destinations come back on their ports.
     os.kill(launches("east.test")[0], signal.SIGKILL)
-    routes_found(6)
+    wait_for_routes(6)
     assert echoes(connect(DB)) and echoes(connect(WEB))
     assert len(launches("east.test")) == 2 and len(running()) == 2
 
-    process.terminate()
-    assert process.wait(10) == -signal.SIGTERM and running() == []
+    assert stop(process) == -signal.SIGTERM and running() == []
 
 # Inner is reached through a local port, but it's still refused if its key is unknown or has changed.
 for inner_entries in [[], [(inner_name, east.key)]]:

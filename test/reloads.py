@@ -9,7 +9,7 @@ import threading
 from support.helpers.streams import carry
 from support.world import (
     command, connect, destination, echoes, eventually, free_ports, host, keeper, launches, listen, printed, reload,
-    running, save,
+    running, save, wait_for_routes,
 )
 
 DB, WEB, CACHE, TAKEN = free_ports(12000, 4)
@@ -55,7 +55,7 @@ def usual_keeper():
         },
     }
     with keeper(config) as process:
-        eventually("both have routes", lambda: printed().count(": using ") == 2)
+        wait_for_routes(2)
         yield process, config, call(DB, "db"), call(WEB, "web")
 
 
@@ -120,7 +120,5 @@ with usual_keeper() as (process, config, db, web), socket.create_server(("127.0.
     process.wait()
     assert command("reload", "tunnels.json") == (1, [], "tunnel-keeper: no keeper is running tunnels.json\n")
 
-with usual_keeper() as (process, config, db, web):
+with usual_keeper() as (_, config, _, _):
     assert reload(config) == []
-    process.terminate()
-    process.wait(10)

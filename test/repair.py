@@ -5,7 +5,8 @@ import signal
 import subprocess
 
 from support.world import (
-    connect, destination, echo_service, echoes, eventually, host, keeper, launches, printed, running,
+    connect, destination, echo_service, echoes, eventually, host, keeper, launches, printed, running, stop,
+    wait_for_routes,
 )
 
 DB = int(os.environ["PORT"])
@@ -20,13 +21,8 @@ config = {
     "timing": {"test_every": 0.2, "probe_timeout": 4, "first_delay": 0.1, "move_after": 60},
 }
 
-
-def routes_found(count):
-    eventually(f"{count} routes have been printed", lambda: printed().count(": using ") == count)
-
-
 with keeper(config) as process:
-    routes_found(2)
+    wait_for_routes(2)
     bystander = connect(WEB)
     assert echoes(bystander) and echoes(connect(DB))
     assert len(launches()) == 2
@@ -34,14 +30,13 @@ with keeper(config) as process:
     # The inner hop dies, and then hangs. Only it is replaced, and db keeps its port.
     for count, fault in [(3, signal.SIGKILL), (4, signal.SIGSTOP)]:
         os.kill(launches("inner")[-1], fault)
-        routes_found(count)
+        wait_for_routes(count)
         assert echoes(connect(DB)) and echoes(bystander)
         assert len(running("inner")) == 1 and len(launches("east")) == 1
     assert "hop east > inner: stopped answering" in printed()
 
     # A signal stops every helper.
-    process.terminate()
-    assert process.wait(10) == -signal.SIGTERM and running() == []
+    assert stop(process) == -signal.SIGTERM and running() == []
 
 checked = subprocess.run([os.environ["PROGRAM"], "check", "tunnels.json"], capture_output=True, timeout=60)
 assert checked.returncode == 0 and checked.stdout.count(b": works\n") == 3, checked
@@ -51,7 +46,7 @@ assert running() == []
 config["hosts"]["inner"]["port"] = 1
 config["timing"]["move_after"] = 1
 with keeper(config) as process:
-    routes_found(2)
+    wait_for_routes(2)
     assert f"db on port {DB}: using west > " in printed()
     assert echoes(connect(DB)) and len(launches("east")) == 1 and len(running("east")) == 1
 

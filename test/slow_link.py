@@ -7,7 +7,9 @@ from concurrent.futures import ThreadPoolExecutor
 
 from support.links import exchange, sending_service, slow_link, taking_service
 from support.ssh_world import Host, trust, user_key, write_ssh_config
-from support.world import destination, echo_service, eventually, free_ports, host, keeper, launches, listen, printed
+from support.world import (
+    destination, echo_service, free_ports, host, keeper, launches, listen, printed, wait_for_routes,
+)
 
 # ssh lets a connection have 2 MB on the way, and a probe waits behind that for twice its time.
 BYTES_PER_SECOND = 500_000
@@ -46,13 +48,11 @@ def arrives(n):
 write_ssh_config("")
 trust(keys)
 timing = {"test_every": 0.5, "probe_timeout": PROBE_TIMEOUT}
-with keeper({"hosts": hosts, "destinations": destinations, "timing": timing}) as process:
-    eventually("all have routes", lambda: printed().count(": using ") == len(destinations))
+with keeper({"hosts": hosts, "destinations": destinations, "timing": timing}):
+    wait_for_routes(len(destinations))
     settled, launched = printed(), launches()
     with ThreadPoolExecutor(len(cases)) as pool:
         cut = [case for case, whole in zip(cases, pool.map(arrives, range(len(cases)))) if not whole]
     time.sleep(2 * PROBE_TIMEOUT)  # Some tests are still under way.
     assert not cut, f"these were cut: {cut}"
     assert printed() == settled and launches() == launched
-    process.terminate()
-    process.wait(10)

@@ -9,6 +9,7 @@ from support.helpers.streams import handler
 from support.ssh_world import Host, trust, user_key, write, write_ssh_config
 from support.world import (
     connect, destination, echo_service, echoes, eventually, host, keeper, listen, loop, printed, skip,
+    wait_for_any_route,
 )
 
 if not os.path.exists("/proc/net/tcp") or "ino:" not in open("/proc/self/fdinfo/1").read():
@@ -68,7 +69,7 @@ async def serve_as_stranger(reader, writer):
 def outlasts_stranger(hosts, victim, address):
     write(f"wanted-{victim}", "")
     destinations = {"db": destination(DB, service, ["east", "inner"])}
-    with keeper({"hosts": hosts, "destinations": destinations, "timing": TIMING}) as process:
+    with keeper({"hosts": hosts, "destinations": destinations, "timing": TIMING}):
         eventually("the port is known", lambda: os.path.exists("told"))
         with open("told") as file:
             listener = take_port(address, int(file.read()))
@@ -77,13 +78,11 @@ def outlasts_stranger(hosts, victim, address):
         os.remove("told")
 
         assert echoes(connect(DB)), "the client reached the stranger"
-        eventually("the route is printed", lambda: ": using " in printed())
+        wait_for_any_route()
         label = {"east": "east", "inner": "east > inner"}[victim]
         said = [line.split(" ", 1)[1] for line in printed().splitlines() if f" hop {label}: " in line]
         assert said == [f"hop {label}: couldn't open its local port, retry in 100ms", f"hop {label}: up"]
         loop.call_soon_threadsafe(stranger.close)
-        process.terminate()
-        process.wait(10)
 
 
 # The helper that replaces the victim has to come up, whichever of its processes has the port.

@@ -8,6 +8,7 @@ from support.helpers.streams import handler
 from support.ssh_world import Host, trust, user_key, write_ssh_config
 from support.world import (
     connect, destination, eventually, helper_command, keeper, launches, listen, loop, printed, serve_host,
+    wait_for_routes,
 )
 
 DB = int(os.environ["PORT"])
@@ -63,11 +64,9 @@ hosts["east"] = {"address": "east", "port": east_port, "user": "ann"}
 def keeper_of(*chains, others={}, **timing):
     timing = {"test_every": 0.1, "first_delay": 0.001, "max_delay": 0.05} | timing
     destinations = {"db": destination(DB, service, *chains)} | others
-    with keeper({"hosts": hosts, "destinations": destinations, "timing": timing}) as process:
-        eventually("all have routes", lambda: printed().count(": using ") == len(destinations))
+    with keeper({"hosts": hosts, "destinations": destinations, "timing": timing}):
+        wait_for_routes(len(destinations))
         yield
-        process.terminate()
-        process.wait(10)
 
 
 def ending(interrupt):

@@ -6,7 +6,8 @@ from concurrent.futures import ThreadPoolExecutor
 from support.links import sending_service, slow_link
 from support.ssh_world import Host, trust, user_key, write_ssh_config
 from support.world import (
-    connect, destination, echo_service, echoes, eventually, free_ports, host, keeper, launches, listen, printed,
+    connect, destination, echo_service, echoes, free_ports, host, keeper, launches, listen, printed,
+    wait_for_routes,
 )
 
 
@@ -69,8 +70,8 @@ def check_downloads(cases, size, timing, first_port, seconds_to_settle):
 
     write_ssh_config("")
     trust(keys)
-    with keeper({"hosts": hosts, "destinations": destinations, "timing": timing}) as process:
-        eventually("all have routes", lambda: printed().count(": using ") == len(destinations))
+    with keeper({"hosts": hosts, "destinations": destinations, "timing": timing}):
+        wait_for_routes(len(destinations))
         settled, launched = printed(), launches()
         idle = [connect(destinations[f"db{n}"]["local_port"]) for n in range(len(cases))]
         assert all(map(echoes, idle))
@@ -79,5 +80,3 @@ def check_downloads(cases, size, timing, first_port, seconds_to_settle):
         time.sleep(seconds_to_settle)
         assert not cut, f"these were cut: {cut}"
         assert printed() == settled and launches() == launched and all(map(echoes, idle))
-        process.terminate()
-        process.wait(10)

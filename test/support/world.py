@@ -98,6 +98,15 @@ def printed():
         return file.read()
 
 
+def wait_for_routes(count, seconds=30):
+    """Waits until the keeper has printed just this many routes, since it started."""
+    eventually(f"{count} routes have been printed", lambda: printed().count(": using ") == count, seconds)
+
+
+def wait_for_any_route():
+    eventually("a route has been printed", lambda: ": using " in printed())
+
+
 def connect(port):
     return socket.create_connection(("127.0.0.1", port), timeout=60)
 
@@ -141,13 +150,21 @@ def reload(config):
     return lines[:-1]
 
 
+def stop(process):
+    """Stops a keeper as its user would, and returns its exit code."""
+    process.terminate()
+    return process.wait(10)
+
+
 @contextlib.contextmanager
 def keeper(config, wrapper=()):
+    """Runs a keeper for the length of the block. It then has to stop when it's asked to."""
     prepare(config)
     with open("log", "w") as log:
         process = subprocess.Popen([*wrapper, os.environ["PROGRAM"], "run", "tunnels.json"], stdout=log)
     try:
         yield process
+        stop(process)
     except BaseException:
         print(printed()[-4000:])
         raise
