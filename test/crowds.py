@@ -4,20 +4,14 @@ import itertools
 import os
 import time
 
-from support.ssh_world import Host, trust, user_key, write_ssh_config
-from support.world import (
-    connect, destination, echo_service, echoes, host, keeper, listen, printed, wait_for_any_route,
-)
+from support.ssh_hops import east_and_inner
+from support.world import connect, destination, echo_service, echoes, host, keeper, printed, wait_for_any_route
 
 DB = int(os.environ["PORT"])
 CLIENTS = 100
 PROBE_TIMEOUT = 2
 
-servers = {"east": Host("ann", user_key, ["127.0.0.1", "inner"]), "inner": Host("ann", user_key, ["127.0.0.1"])}
-ports = {name: listen(server.serve) for name, server in servers.items()}
-write_ssh_config("Host east\nHostName 127.0.0.1")
-trust([(f"[127.0.0.1]:{ports['east']}", servers["east"].key), (f"[inner]:{ports['inner']}", servers["inner"].key)])
-ssh_hosts = {name: {"address": name, "port": port, "user": "ann"} for name, port in ports.items()}
+servers, ssh_hosts = east_and_inner()
 service = echo_service()
 
 

@@ -3,15 +3,11 @@
 import os
 import signal
 
-from support.ssh_world import Host, trust, user_key, write_ssh_config
+from support.ssh_hops import east_and_inner
 from support.world import connect, destination, keeper, launches, listen, loop, wait_for_any_route
 
 DB = int(os.environ["PORT"])
-servers = {"east": Host("ann", user_key, ["127.0.0.1", "inner"]), "inner": Host("ann", user_key, ["127.0.0.1"])}
-ports = {name: listen(server.serve) for name, server in servers.items()}
-write_ssh_config("Host east\nHostName 127.0.0.1")
-trust([(f"[127.0.0.1]:{ports['east']}", servers["east"].key), (f"[inner]:{ports['inner']}", servers["inner"].key)])
-hosts = {name: {"address": name, "port": port, "user": "ann"} for name, port in ports.items()}
+servers, hosts = east_and_inner()
 
 
 async def send_dump(reader, writer):

@@ -6,17 +6,9 @@ import itertools
 import os
 import socket
 
-from support.helpers.streams import carry
-from support.world import connect, free_ports, host, keeper, listen, reload, wait_for_routes
+from support.world import connect, free_ports, host, keeper, listen, reaches, reload, serve_names, wait_for_routes
 
 WRITTEN, ADDED, PICKED = free_ports(12700, 3)
-
-
-async def serve_names(reader, writer):
-    """A host from which every name is a service that says that name, and then echoes."""
-    words = (await reader.readline()).split()
-    writer.write(b"+" if words == [b"session"] else b"+" + b"".join(words[:1]))
-    await carry(reader, writer)
 
 
 def entry(name, local_port):
@@ -39,11 +31,6 @@ def listening_ports(pid):
     with open("/proc/net/tcp") as table:
         rows = [row.split() for row in table]
     return {int(row[1].split(":")[1], 16) for row in rows if row[3] == "0A" and f"socket:[{row[9]}]" in files}
-
-
-def reaches(port, name):
-    with connect(port) as connection:
-        return connection.recv(100) == name.encode()
 
 
 hosts = {"east": host("east"), "inner": {**host("inner"), "port": listen(serve_names)}}

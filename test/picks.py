@@ -5,10 +5,9 @@ import os
 import resource
 import socket
 
-from support.helpers.streams import carry
 from support.world import (
-    connect, eventually, free_ports, host, keeper, launches, listen, printed, reload, wait_for_any_route,
-    wait_for_routes,
+    eventually, free_ports, host, keeper, launches, listen, printed, reaches, reload, serve_names,
+    wait_for_any_route, wait_for_routes,
 )
 
 MANY = 500
@@ -19,20 +18,8 @@ resource.setrlimit(resource.RLIMIT_NOFILE, (most_files, most_files))
 FIRST = next(first for first in range(13000, 30000, 10) if free_ports(first, 10)[-1] == first + 9)
 
 
-async def serve_names(reader, writer):
-    """A host from which every name is a service that says that name, and then echoes."""
-    words = (await reader.readline()).split()
-    writer.write(b"+" if words == [b"session"] else b"+" + b"".join(words[:1]))
-    await carry(reader, writer)
-
-
 def left_out(name, first_pick, chain=("east",)):
     return {"address": name, "port": first_pick - 10000, "chains": [chain]}
-
-
-def reaches(port, name):
-    with connect(port) as connection:
-        return connection.recv(100) == name.encode()
 
 
 def picks(lines):

@@ -4,20 +4,14 @@ import contextlib
 import os
 import time
 
-from support.ssh_world import Host, trust, user_key, write_ssh_config
-from support.world import connect, destination, echo_service, echoes, keeper, listen, printed, wait_for_any_route
+from support.ssh_hops import east_alone
+from support.world import connect, destination, echo_service, echoes, keeper, printed, wait_for_any_route
 
 DB = int(os.environ["PORT"])
 TEST_EVERY = PROBE_TIMEOUT = 5  # These are the defaults.
 
-east = Host("ann", user_key, ["127.0.0.1"])
-east_port = listen(east.serve)
-write_ssh_config("")
-trust([(f"[127.0.0.1]:{east_port}", east.key)])
-config = {
-    "hosts": {"east": {"address": "127.0.0.1", "port": east_port, "user": "ann"}},
-    "destinations": {"db": destination(DB, echo_service(), ["east"])},
-}
+east, hosts = east_alone()
+config = {"hosts": hosts, "destinations": {"db": destination(DB, echo_service(), ["east"])}}
 
 with keeper(config):
     wait_for_any_route()

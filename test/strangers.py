@@ -6,10 +6,10 @@ import os
 import socket
 
 from support.helpers.streams import handler
-from support.ssh_world import Host, trust, user_key, write, write_ssh_config
+from support.ssh_hops import east_and_inner
+from support.ssh_world import write
 from support.world import (
-    connect, destination, echo_service, echoes, eventually, host, keeper, listen, loop, printed, skip,
-    wait_for_any_route,
+    connect, destination, echo_service, echoes, eventually, host, keeper, loop, printed, skip, wait_for_any_route,
 )
 
 if not os.path.exists("/proc/net/tcp") or "ino:" not in open("/proc/self/fdinfo/1").read():
@@ -40,14 +40,6 @@ exec untold_ssh "$@"
 def own_helper(name, script):
     entry = host(name)
     return entry | {"command": ["sh", "-c", f"./tell {name} {{listen}} 60; {script}", "sh", *entry["command"]]}
-
-
-def ssh_helpers():
-    servers = {"east": Host("ann", user_key, ["inner"]), "inner": Host("ann", user_key, ["127.0.0.1"])}
-    ports = {name: listen(server.serve) for name, server in servers.items()}
-    write_ssh_config("Host east\nHostName 127.0.0.1")
-    trust([(f"[127.0.0.1]:{ports['east']}", servers["east"].key), (f"[inner]:{ports['inner']}", servers["inner"].key)])
-    return {name: {"address": name, "port": port, "user": "ann"} for name, port in ports.items()}
 
 
 def take_port(address, port):
@@ -89,7 +81,7 @@ def outlasts_stranger(hosts, victim, address):
 kinds = {
     script: {name: own_helper(name, script) for name in ["east", "inner"]}
     for script in ['exec "$@"', '"$@"; exit', 'setsid "$@"; exit', 'setsid -f "$@"; sleep 60']
-} | {"ssh": ssh_helpers()}
+} | {"ssh": east_and_inner(east_reaches=["inner"])[1]}
 addresses = ["127.0.0.1"] + ["::ffff:127.0.0.1"] * socket.has_dualstack_ipv6()
 failures = []
 for kind, victim, address in itertools.product(kinds, ["east", "inner"], addresses):

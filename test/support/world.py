@@ -46,6 +46,13 @@ def host(name):
     return {"address": "127.0.0.1", "port": listen(serve_host), "command": words}
 
 
+async def serve_names(reader, writer):
+    """A host from which every name is a service that says that name, and then echoes."""
+    words = (await reader.readline()).split()
+    writer.write(b"+" if words == [b"session"] else b"+" + b"".join(words[:1]))
+    await carry(reader, writer)
+
+
 def echo_service():
     return listen(carry)
 
@@ -114,6 +121,11 @@ def connect(port):
 def echoes(connection):
     connection.sendall(b"!")
     return connection.recv(1) == b"!"
+
+
+def reaches(port, name):
+    with connect(port) as connection:
+        return connection.recv(100) == name.encode()
 
 
 def prepare(config):
