@@ -1,21 +1,18 @@
 #!/usr/bin/env python3
 """Has a host's own helper give up its port and keep running, and sees that no stranger gets the route."""
-import asyncio
 import itertools
 import os
 import signal
 import socket
-import sys
 import time
 
-from support.helpers.streams import handler
+from support.helpers.socks import GRANTED, REFUSED, reply, take_request
 from support.world import (
-    check, connect, destination, echoes, eventually, helper_command, keeper, launches, loop, printed, skip,
-    wait_for_any_route, wait_for_routes,
+    check, connect, destination, echoes, eventually, helper_command, keeper, launches, loop, printed, serve_on,
+    skip_unless_holders_show, wait_for_any_route, wait_for_routes,
 )
 
-if not os.path.exists("/proc/net/tcp") or "ino:" not in open("/proc/self/fdinfo/1").read():
-    skip("this system doesn't show who holds a port")
+skip_unless_holders_show()
 
 
 def check_roles(roles, *chains, **timing):
@@ -47,79 +44,30 @@ assert check_roles({"east": "tells", "inner": "asks"}, ["east", "inner"]) == (
     1, [BY_INNER + "hop east > inner exited with code 3 (inner:22)"]
 )
 
-# While `run` has a route, this helper does with its port whatever the file `order-PORT` says.
-with open("fickle.py", "w") as file:
-    file.write("""
-import os, socket, sys, threading, time
-name, port = sys.argv[1], int(sys.argv[2])
-
-def answer(client):
-    with client, client.makefile("rb") as asked:
-        try:
-            asked.read(3)
-            client.sendall(bytes([5, 0]))
-            asked.read(asked.read(5)[4] + 2)
-            client.sendall(bytes([5, 0, 0, 1, 0, 0, 0, 0, 0, 0]))
-            client.sendall(asked.read(1))
-        except (OSError, IndexError):
-            pass
-
-def listen():
-    server = socket.create_server(("127.0.0.1", port), reuse_port=True)
-    def serve():
-        try:
-            while True:
-                threading.Thread(target=answer, args=[server.accept()[0]]).start()
-        except OSError:
-            pass
-    threading.Thread(target=serve).start()
-    return server
-
-server = listen()
-with open("launches", "a") as file:
-    file.write(f"{name} {port}\\n")
-while not os.path.exists(f"order-{port}"):
-    time.sleep(0.02)
-order = open(f"order-{port}").read()
-if order != "share":
-    server.shutdown(socket.SHUT_RDWR)
-if order != "share" and order != "shut":
-    server.close()
-if order in ("child", "orphan") and os.fork() != 0:
-    time.sleep(60)
-if order == "orphan" and os.fork() != 0:
-    os._exit(0)
-if order in ("reopen", "child", "orphan"):
-    server = listen()
-os.remove(f"order-{port}")
-time.sleep(60)
-""")
-
+# While `run` has a route, fickle.py gives up its port in each way that it can.
 DB = int(os.environ["PORT"])
 TIMING = {"test_every": 0.5, "probe_timeout": 1, "first_delay": 0.1}
 LABELS = {"east": "east", "inner": "east > inner"}
 
 
-def stranger(reply):
+def stranger(answer):
     async def serve(reader, writer):
-        await reader.readexactly(3)
-        writer.write(b"\5\0")
-        await reader.readexactly((await reader.readexactly(5))[4] + 2)
-        writer.write(reply)
+        await take_request(reader, writer)
+        writer.write(answer)
         await reader.read()
     return serve
 
 
 STRANGERS = {
-    "grants": stranger(b"\5\0\0\1" + bytes(6) + b"?"),
-    "refuses": stranger(b"\5\5\0\1" + bytes(6)),
+    "grants": stranger(reply(GRANTED) + b"?"),
+    "refuses": stranger(reply(REFUSED)),
     "is silent": stranger(b""),
 }
 
 
 def failures_after(victim, order, newcomer):
     """Returns the hops' failures, once db works again."""
-    hosts = {name: {"address": name, "command": [sys.executable, "fickle.py", name, "{listen}"]} for name in LABELS}
+    hosts = {name: {"address": name, "command": helper_command("fickle.py", name, "{listen}")} for name in LABELS}
     destinations = {"db": destination(DB, 1, ["east", "inner"])}
     with keeper({"hosts": hosts, "destinations": destinations, "timing": TIMING}) as process:
         wait_for_any_route()
@@ -133,8 +81,7 @@ def failures_after(victim, order, newcomer):
         eventually("the order is carried out", lambda: not os.path.exists(f"order-{port}"))
         if newcomer:
             listener = socket.create_server(("127.0.0.1", port), reuse_port=True)
-            starting = asyncio.start_server(handler(STRANGERS[newcomer]), sock=listener)
-            server = asyncio.run_coroutine_threadsafe(starting, loop).result()
+            server = serve_on(listener, STRANGERS[newcomer])
         process.send_signal(signal.SIGCONT)
 
         if newcomer:

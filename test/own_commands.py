@@ -1,24 +1,12 @@
 #!/usr/bin/env python3
 """Checks hosts with a `command` of their own, which is run as it's written and not taken for ssh."""
-import sys
+import json
 
-from support.world import check, command, destination, save
+from support.helpers.socks import GENERAL_FAILURE, REFUSED
+from support.world import check, command, destination, helper_command, save
 
 COMPLAINT = "Could not request local forwarding."
-with open("noisy.py", "w") as file:
-    file.write(f"""
-import socket, sys
-print("{COMPLAINT}", file=sys.stderr, flush=True)
-server = socket.create_server(("127.0.0.1", int(sys.argv[1])))
-while True:
-    client, _ = server.accept()
-    with client, client.makefile("rb") as asked:
-        asked.read(3)
-        client.sendall(bytes([5, 0]))
-        asked.read(asked.read(5)[4] + 2)
-        client.sendall(bytes([5, 0, 0, 1, 0, 0, 0, 0, 0, 0]))
-""")
-NOISY = [sys.executable, "noisy.py", "{listen}"]
+NOISY = helper_command("brief.py", "{listen}", "--complain", COMPLAINT)
 
 
 def check_with(east, *chains, **timing):
@@ -46,27 +34,9 @@ assert check_with(["sh", "-c", 'echo "$# $*"; exit 3', "helper", "{host}", "{por
     1, ["db: east > db.internal:5432: hop east exited with code 3 (2 east.example.com 22)"]
 )
 
-# A helper that hangs up after each reply works in each of these ways, and under a long `first_delay`.
-with open("brief.py", "w") as file:
-    file.write("""
-import os, signal, socket, sys, threading
-listen, shares_port, reply_for_db, other_reply = map(int, sys.argv[1:])
-signal.signal(signal.SIGTERM, lambda *_: threading.Timer(0.2, os._exit, [0]).start())
-server = socket.create_server(("127.0.0.1", listen), reuse_port=bool(shares_port))
-while True:
-    client, _ = server.accept()
-    with client, client.makefile("rb") as asked:
-        if not asked.read(3): continue
-        client.sendall(bytes([5, 0]))
-        start = asked.read(5)
-        if not start: continue
-        name = asked.read(start[4] + 2)[:-2]
-        client.sendall(bytes([5, reply_for_db if name == b"db.internal" else other_reply, 0, 1, 0, 0, 0, 0, 0, 0]))
-""")
 
-
-def brief_config(*chains, shares_port=0, replies=(0, 0), **timing):
-    words = [sys.executable, "brief.py", "{listen}", *map(str, [shares_port, *replies])]
+def brief_config(*chains, options=(), **timing):
+    words = helper_command("brief.py", "{listen}", "--linger", *options)
     return {
         "hosts": {name: {"address": f"{name}.example.com", "command": words} for chain in chains for name in chain},
         "destinations": {"db": destination(15432, 5432, *chains) | {"address": "db.internal"}},
@@ -74,12 +44,14 @@ def brief_config(*chains, shares_port=0, replies=(0, 0), **timing):
     }
 
 
+# A helper that hangs up after each reply works in each of these ways, and under a long `first_delay`.
+FAILS_FOR_DB = ["--replies", json.dumps({"db.internal:5432": GENERAL_FAILURE}), "--otherwise", str(REFUSED)]
 WORKS = [f"db: {first} > db.internal:5432: works" for first in ["east", "west"]]
 assert check(brief_config(["east", "inner"])) == (0, [by_east + "works"])
-assert check(brief_config(["east"], replies=(1, 5))) == (
+assert check(brief_config(["east"], options=FAILS_FOR_DB)) == (
     1, ["db: east > db.internal:5432: every hop works, but the destination can't be reached"]
 )
-assert check(brief_config(["east"], shares_port=1)) == (0, WORKS[:1])
+assert check(brief_config(["east"], options=["--share-port"])) == (0, WORKS[:1])
 assert check(brief_config(["east"], ["west"], first_delay=30, move_after=2, hold_clients=10)) == (0, WORKS)
 save(brief_config(["east"], first_delay=31))
 code, lines, error = command("run", "tunnels.json")

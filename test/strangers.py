@@ -1,19 +1,18 @@
 #!/usr/bin/env python3
 """Has another program take the port that a helper was given, and sees that no client reaches it."""
-import asyncio
 import itertools
 import os
 import socket
 
-from support.helpers.streams import handler
+from support.helpers.socks import GRANTED, reply, take_request
 from support.ssh_hops import east_and_inner
 from support.ssh_world import write
 from support.world import (
-    connect, destination, echo_service, echoes, eventually, host, keeper, loop, printed, skip, wait_for_any_route,
+    connect, destination, echo_service, echoes, eventually, host, keeper, loop, printed, serve_on,
+    skip_unless_holders_show, wait_for_any_route,
 )
 
-if not os.path.exists("/proc/net/tcp") or "ino:" not in open("/proc/self/fdinfo/1").read():
-    skip("this system doesn't show who holds a port")
+skip_unless_holders_show()
 
 DB = int(os.environ["PORT"])
 service = echo_service()
@@ -50,10 +49,8 @@ def take_port(address, port):
 
 async def serve_as_stranger(reader, writer):
     """Grants every request, and answers it itself."""
-    await reader.readexactly(3)
-    writer.write(b"\5\0")
-    await reader.readexactly((await reader.readexactly(5))[4] + 2)
-    writer.write(b"\5\0\0\1" + bytes(6) + b"?")
+    await take_request(reader, writer)
+    writer.write(reply(GRANTED) + b"?")
     while await reader.read(1 << 16):
         writer.write(b"?")
 
@@ -65,8 +62,7 @@ def outlasts_stranger(hosts, victim, address):
         eventually("the port is known", lambda: os.path.exists("told"))
         with open("told") as file:
             listener = take_port(address, int(file.read()))
-        starting = asyncio.start_server(handler(serve_as_stranger), sock=listener)
-        stranger = asyncio.run_coroutine_threadsafe(starting, loop).result()
+        stranger = serve_on(listener, serve_as_stranger)
         os.remove("told")
 
         assert echoes(connect(DB)), "the client reached the stranger"

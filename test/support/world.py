@@ -24,6 +24,12 @@ def listen(serve):
     return server.sockets[0].getsockname()[1]
 
 
+def serve_on(listener, serve):
+    """Returns the server, which has to be closed in the loop's own thread."""
+    starting = asyncio.start_server(handler(serve), sock=listener)
+    return asyncio.run_coroutine_threadsafe(starting, loop).result()
+
+
 async def serve_host(reader, writer):
     words = (await reader.readline()).decode().split()
     if words == ["session"]:
@@ -81,6 +87,11 @@ def skip(reason):
     with open(os.environ["SKIP_FILE"], "w") as file:
         file.write(reason)
     sys.exit(0)
+
+
+def skip_unless_holders_show():
+    if not os.path.exists("/proc/net/tcp") or "ino:" not in open("/proc/self/fdinfo/1").read():
+        skip("this system doesn't show who holds a port")
 
 
 def eventually(what, holds, seconds=30):

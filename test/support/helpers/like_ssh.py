@@ -7,6 +7,7 @@ import asyncio
 import os
 import sys
 
+from socks import GRANTED, reply, take_request
 from streams import handler, join
 
 
@@ -15,14 +16,11 @@ async def main(name, listen, host, port):
         launches.write(f"{name} {os.getpid()}\n")
 
     async def serve(reader, writer):
-        await reader.readexactly(3)
-        writer.write(b"\5\0")
-        address = await reader.readexactly((await reader.readexactly(5))[4])
-        target_port = int.from_bytes(await reader.readexactly(2), "big")
+        address, target_port = await take_request(reader, writer)
         far = await asyncio.open_connection(host, port)
-        far[1].write(b"%s %d\n" % (address, target_port))
+        far[1].write(f"{address} {target_port}\n".encode())
         await far[0].readexactly(1)
-        writer.write(b"\5\0\0\1" + bytes(6))
+        writer.write(reply(GRANTED))
         await join((reader, writer), far)
 
     uplink, request = await asyncio.open_connection(host, port)

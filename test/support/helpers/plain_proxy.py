@@ -10,6 +10,7 @@ import os
 import signal
 import sys
 
+from socks import GENERAL_FAILURE, GRANTED, REFUSED, reply, take_request
 from streams import carry, handler
 
 
@@ -19,18 +20,15 @@ async def main(name, listen, host, port):
     loop, clients = asyncio.get_running_loop(), set()
 
     async def serve(reader, writer):
-        await reader.readexactly(3)
-        writer.write(b"\5\0")
-        address = await reader.readexactly((await reader.readexactly(5))[4])
-        target_port = int.from_bytes(await reader.readexactly(2), "big")
+        address, target_port = await take_request(reader, writer)
         try:
             far_reader, far_writer = await asyncio.open_connection(host, port)
-            far_writer.write(b"%s %d\n" % (address, target_port))
-            reply = 0 if await far_reader.read(1) else 5
+            far_writer.write(f"{address} {target_port}\n".encode())
+            code = GRANTED if await far_reader.read(1) else REFUSED
         except OSError:
-            reply = 1
-        writer.write(bytes([5, reply, 0, 1]) + bytes(6))
-        if reply == 0:
+            code = GENERAL_FAILURE
+        writer.write(reply(code))
+        if code == GRANTED:
             clients.add(writer)
             sending = asyncio.create_task(carry_request(reader, far_writer))
             with contextlib.closing(far_writer):

@@ -2,47 +2,50 @@
 
 `lets_go` and `reopens` close their port when a `takes` or a `waits` starts behind them.
 """
+import asyncio
 import os
 import socket
 import sys
 import threading
 import time
+
+from socks import GRANTED, REFUSED, reply, take_request
+from streams import serve_one
+
 role, port = sys.argv[1], int(sys.argv[2])
 silent = threading.Event()
 
-def answer(client):
-    try:
-        with client, client.makefile("rb") as asked:
-            asked.read(3)
-            client.sendall(bytes([5, 0]))
-            address = asked.read(asked.read(5)[4])
-            number = int.from_bytes(asked.read(2), "big")
-            if role == "falls_silent" and address == b"db.internal":
-                silent.set()
-            if silent.is_set():
-                time.sleep(20)
-            client.sendall(bytes([5, 5 if role == "refuses" else 0, 0, 1, 0, 0, 0, 0, 0, 0]))
-            if role == "tells":
-                client.sendall(b"%s:%d\n" % (address, number))
-            asked.read()
-    except (OSError, IndexError):
-        pass
+
+async def answer(reader, writer):
+    address, number = await take_request(reader, writer)
+    if role == "falls_silent" and address == "db.internal":
+        silent.set()
+    if silent.is_set():
+        await asyncio.sleep(20)
+    writer.write(reply(REFUSED if role == "refuses" else GRANTED))
+    if role == "tells":
+        writer.write(f"{address}:{number}\n".encode())
+    await reader.read()
+
 
 def serve(server, until=lambda: False):
     server.settimeout(0.02)
     with server:
         while not until():
             try:
-                threading.Thread(target=answer, args=[server.accept()[0]], daemon=True).start()
+                threading.Thread(target=serve_one, args=[answer, server.accept()[0]], daemon=True).start()
             except socket.timeout:
                 pass
+
 
 def listen(number):
     return socket.create_server(("127.0.0.1", number))
 
+
 def note(name, text=""):
     with open(name, "w") as file:
         file.write(text)
+
 
 if role in ("lets_go", "reopens"):
     note("port", str(port))

@@ -30,3 +30,10 @@ def handler(serve):
         writer.close()
         handling.remove(asyncio.current_task())
     return handle
+
+
+def serve_one(serve, client):
+    """Serves a socket to its end, for a helper that has no event loop because it forks or takes turns."""
+    async def run():
+        await handler(serve)(*await asyncio.open_connection(sock=client))
+    asyncio.run(run())
