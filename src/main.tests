@@ -1,9 +1,10 @@
 // How the keeper starts and ends. Each main_*.tests file has another subject, and scenes.tests has
 // what they share.
+import json
 import net
 import server/scenarios { CommandResult, run_command, start_command, wait, write_file }
 import ./fake_network { FakeNetwork, Network }
-import ./scenes { db, other_config, route_taken, web, with_config, with_keeper }
+import ./scenes { db, other_config, route_taken, usual_config, web, with_config, with_keeper }
 
 with scenarios, Network = FakeNetwork.new()
 
@@ -21,6 +22,21 @@ test "a config that's missing or wrong ends the program with 2" {
     }
 
     expect run_command("--help").stdout.contains("usage")
+  })
+}
+
+test "a mistake in the config is named, and nothing is launched" {
+  (command, from, to, mistake) = each(
+    ("run", `["east","inner"]`, `["east","inner","east"]`, "twice"),
+    ("check", "probe_timeout", "probe_timeot", "probe_timeot"),
+    ("check", `"address":"east"`, `"address":"-oProxyCommand"`, "address"),
+  )
+
+  with_config(() => {
+    write_file("tunnels.json", json.encode(usual_config()).replace(from, to))
+    refused = run_command("{command} tunnels.json")
+    expect refused.exit_code == 2 and refused.stdout == "" and refused.stderr.contains(mistake)
+    expect Network.launches() == []
   })
 }
 
