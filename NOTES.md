@@ -32,7 +32,6 @@ README.md has the limits that these refer to.
 
 ## Other rules
 ### Hops and helpers
-- A hop is a host together with the way to it. One host that's reached in two ways is two hops.
 - A helper that's being stopped gets SIGTERM, and SIGKILL two seconds later. No helper outlives the
   keeper.
 - A helper may have as many open files as the keeper, which takes the hard limit, up to 131,072.
@@ -44,7 +43,7 @@ README.md has the limits that these refer to.
 
 ### Tests and routes
 - `run` tests each chain before it's used and for as long as it's used, and doesn't test chains that
-  stand by. `check` tests those too.
+  stand by.
 - A test passes if the destination accepts a TCP connection. Nothing is sent on it.
 - Tests begin at least a millisecond apart, so with thousands of destinations they can run late.
 - A call to a host's own `command` may wait four turns at each busy hop before it, since such a helper
@@ -60,8 +59,7 @@ README.md has the limits that these refer to.
   when the time is up gets its own time.
 - A connection that's waiting for a route stays with its destination, even if its port doesn't.
 - Connections through one hop that end together share their probe of it.
-- Local ports are on 127.0.0.1 only. If a written one is taken, or none is free to pick, nothing is
-  launched.
+- If a written local port is taken, or none is free to pick, nothing is launched.
 - A port that a helper has been given isn't picked, even if the helper hasn't opened it yet.
 - If the keeper runs out of open files while it picks, it says so, and doesn't try further ports.
 
@@ -70,7 +68,6 @@ README.md has the limits that these refer to.
   of the same destination.
 - A setting that's written out differs from one that's left out, so `"port": 22` changes a host, and
   writing in the port that was picked changes a destination.
-- A port that a reload takes from one destination is free to be picked for another in that reload.
 - A destination that keeps its route on a new local port has that route printed again.
 - A hop whose host was taken out of the config has no delay if it's put back.
 - A keeper's file is the one that its path led to at the start, or whichever it leads to now.

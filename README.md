@@ -1,13 +1,67 @@
 # Chained Tunnel Keeper
 
-Keeps forwarded ports alive through chains of intermediate hosts. It launches shared hops once, tests
-each chain from end to end, and when a test fails it probes inward and repairs only the hop that
-broke. If a chain stays broken it moves to another. A destination keeps its local port throughout,
-and a reload takes up your edits without cutting the other tunnels.
+Some services can only be reached through other hosts, by ssh tunnels that break from time to time. The
+keeper gives each such service a port on your own machine, and keeps it working. It tests the way there
+from end to end, restarts only the part that broke, and moves to another way if that one stays broken.
+The port stays the same throughout, so your programs only have to connect again.
 
-## Running it
+It uses these words:
 
-Build it with `stet release -o out/tunnel-keeper`. List your hosts and destinations in tunnels.json:
+- A **destination** is a service that you want to reach, such as a database. It gets a **local port** on
+  127.0.0.1.
+- A **chain** is a list of hosts that leads to a destination, such as `east > inner`. A destination may
+  have several.
+- A **hop** is one step of a chain: a host, together with the hosts before it. Chains that begin alike
+  share those hops. `east > inner` and `west > inner` end in different hops.
+- A **helper** is the one process that keeps a hop open. It's `ssh`, unless you name another program.
+- A **route** is the chain that a destination is using now.
+- A **test** connects to a destination through a chain. If that fails, the keeper sends a **probe** to
+  each hop, starting with the nearest, to find the one that broke.
+
+## Trying it
+
+This example needs only Python 3 and curl. A small script pretends to be ssh for three hosts, and a web
+server on your own machine is the destination. Run these from the project's top folder:
+
+```sh
+stet build
+python3 -m http.server 8000 --bind 127.0.0.1 --directory example &
+tmp/main run example/tunnels.json
+```
+
+The keeper prints each change, after the time:
+
+    web on port 18000: trying east > inner > 127.0.0.1:8000
+    hop east: up
+    hop east > inner: up
+    web on port 18000: using east > inner > 127.0.0.1:8000
+
+In a second terminal, in the same folder, use the port, take east down, and use the port again:
+
+```sh
+curl http://127.0.0.1:18000/hello.txt
+touch tmp/east.down
+sleep 1
+curl http://127.0.0.1:18000/hello.txt
+```
+
+Both calls print `Hello from the far end.` The second waits a moment, while the keeper moves to west:
+
+    hop east: exited with code 255, retry in 1s
+    web on port 18000: no route
+    hop east > inner: closed
+    hop east: exited with code 255, retry in 2s
+    web on port 18000: trying west > inner > 127.0.0.1:8000
+    hop west: up
+    hop west > inner: up
+    web on port 18000: using west > inner > 127.0.0.1:8000
+
+To finish, stop the keeper with Ctrl-C, and run `kill %1; rm tmp/east.down` in its terminal.
+
+## Using your own hosts
+
+Build the keeper with `stet release -o out/tunnel-keeper`, and list your hosts and destinations in a file.
+A host's `address` is whatever you would give ssh.
 
 ```json
 {
@@ -19,57 +73,39 @@ Build it with `stet release -o out/tunnel-keeper`. List your hosts and destinati
   "destinations": {
     "db": {"local_port": 15432, "address": "db.internal", "port": 5432,
            "chains": [["east", "inner"], ["west", "inner"]]},
-    "web": {"local_port": 18080, "address": "web.internal", "port": 8080, "chains": [["east"]]}
+    "web": {"address": "web.internal", "port": 8080, "chains": [["east"]]}
   }
 }
 ```
 
-    out/tunnel-keeper check tunnels.json    # tests every chain once, and says where each is broken
-    out/tunnel-keeper run tunnels.json      # keeps 127.0.0.1:15432 and :18080 alive until Ctrl-C
-    out/tunnel-keeper reload tunnels.json   # has that keeper take up your edits
+| Command | What it does |
+|-|-|
+| `tunnel-keeper check FILE` | It tests every chain once, and says where each is broken. |
+| `tunnel-keeper run FILE` | It keeps every destination's port alive until Ctrl-C. |
+| `tunnel-keeper reload FILE` | It has the keeper that's running this file take up your edits. |
 
-`run` prints each change, after the time. Here east goes down and db moves:
+The exit code is 1 if `check` found a chain that doesn't work, or `reload` got no answer from a keeper. It's
+2 for a bad config, a local port that's taken, no free port to pick or a second `run` of one file. It's 3
+if the output couldn't be written.
 
-    db on port 15432: using east > inner > db.internal:5432
-    hop east: exited with code 255, retry in 1s
-    db on port 15432: no route
-    db on port 15432: trying west > inner > db.internal:5432
-    db on port 15432: using west > inner > db.internal:5432
-
-The exit code is 1 if `check` found a chain that doesn't work or `reload` got no answer from a keeper,
-2 for a bad config, a local port that's taken, no free port to pick or a second `run` of one file, and
-3 if the output couldn't be written.
-
-## Leaving out a local port
+### Leaving out a local port
 
 If a destination has no `local_port`, or it's `null`, the keeper picks the first free port from its
 `port` + 10000 upward. Past 65535 the search goes on from 10000. A port is free if no destination has it
 written or picked, and the keeper can listen on it. Destinations get theirs in order of name, and `run`
-prints them first:
+prints them first, as in `web: picked port 18080`. `check` picks nothing.
 
-    db: picked port 15432
-    pg: picked port 15433
+A reload picks for each destination that's new or has lost its `local_port`. The others keep their picks,
+even if their `port` has changed. So a reload that writes one destination's pick as another's `local_port`
+is refused, unless it also removes the first or writes a different port for it.
 
-**Nothing is written to your file, so the next `run` may pick differently.** If other programs depend
-on a port, write it in. One that you write is never swapped for another. `check` picks nothing.
+### Reloading
 
-A reload picks for each destination that's new or has lost its `local_port`, and prints the pick after
-its `added` or `changed` line. The others keep their picks, even if their `port` has changed. So a
-reload that writes one destination's pick as another's `local_port` is refused, unless it also removes
-the first or writes a different port for it.
-
-## Reloading
-
-Editing the file changes nothing until you run `reload`. It prints each destination that differs, and
-so does the keeper:
-
-    cache: added
-    db: changed
-    reloaded
-
-By then the new ports are open and the dropped ones closed, but new routes may still be on their way.
-A bad config, or a new local port that's taken, is refused and changes nothing. `reload` waits 10 s for
-the keeper to answer.
+Editing the file changes nothing until you run `reload`, which takes any path to the file, even after an
+editor has replaced it. Both it and the keeper print each destination that differs, as in `cache: added`,
+followed by any port that was picked for it, and then `reloaded`. By then the new ports are open and the
+dropped ones closed, but new routes may still be on their way. A bad config, or a new local port that's
+taken, is refused and changes nothing.
 
 Destinations are matched by name. One has changed if its own settings have, or those of a host in any
 of its chains.
@@ -77,98 +113,54 @@ of its chains.
 | The destination | Its route and open connections | Those waiting for a route |
 |-|-|-|
 | Is unchanged | Carry on | Keep waiting |
-| Has changed, but not its `address`, its `port` or the chain in use and that chain's hosts | Carry on | Keep waiting |
+| Has a route, and has changed, but not its `address`, its `port` or the chain in use and that chain's hosts | Carry on | Keep waiting |
 | Has a new `address` or `port`, or is removed | Are lost | Are reset |
 | Has any other change | Are lost | Keep waiting |
 
 A connection that's lost is reset, and a destination that loses its route starts from its first chain.
-The chain in use may move to any position, and a new `local_port` cuts nothing. A local port that's in
-both configs stays open, even if it passes to another destination.
+The chain in use may move to any position, and a destination that has a route keeps it on a new
+`local_port`. A local port that's in both configs stays open, even if it passes to another destination.
 
 A hop keeps its process and its delay if it's still needed, and its host and those before it have the
 same names and settings. A changed one is closed, and its replacement starts once the old process is
 gone. New `timing` applies to each wait that begins after the reload.
 
-`reload` takes any path to the file, even after an editor has replaced it. It finds the keeper by a
-socket in `/tmp/tunnel-keeper-UID`, a private folder that's left there, so it only finds your own.
+### ssh and your ssh config
 
-- If that folder can't be used, as when /tmp is read-only or another user has made it, `run` says so
-  and carries on. That keeper can't be reloaded, and only its written ports keep out a second
-  `run`.
-- Some paths don't resolve to the one that the keeper started with, such as a hard link, or a symbolic
-  link that has been replaced since. A keeper has a second to say that such a file is its own, so one
-  that's suspended isn't found that way. It also delays the start of another keeper by that second.
+Each hop's helper is one `ssh -N`, which offers SOCKS5 on a local port. Your ssh config applies, under the
+host's `address`, and the keeper reads it with `ssh -G` at each launch. So an edit applies from the next one.
 
-## Helpers
+- A host behind another is reached at the `HostName` and `Port` that your ssh config gives it. A `port` in
+  the keeper's file wins, as for a first hop. Its key is looked up as your own ssh would, under any
+  `HostKeyAlias`.
+- A first hop may have a `ProxyJump`, or a `ProxyCommand` that begins with `ssh`. Each ssh that this starts
+  ends with the hop, so the keeper gives it `ControlMaster=no`. It still goes through a connection that you
+  opened first, as with `ssh -M`, which outlasts the keeper.
+- A hop opens no `LocalForward`, `DynamicForward`, `RemoteForward` or `Tunnel` device from your ssh config.
+  So ssh starts with no port at all, and a brief `ssh -O forward -D` then asks it for its own. That goes
+  through a socket in a private folder in /tmp, and the socket is removed at once.
 
-Each hop is one `ssh -N` process, which offers SOCKS5 on a local port. It can't ask questions, so it
-needs a key or an agent, and the host's key in known_hosts. Your ssh config applies, under the host's
-`address`. ssh has to stay in the foreground, so don't set `ForkAfterAuthentication` for these hosts.
-A first hop can't have `AddressFamily inet6` either, since its port is on 127.0.0.1. The keeper doesn't
-override either setting.
+### Another helper
 
-A host behind another is reached at the `HostName` and `Port` that your ssh config gives it, and a
-`port` in tunnels.json wins, as for a first hop. Its key is looked up as your own ssh would, under any
-`HostKeyAlias`. The keeper asks `ssh -G` at each launch, so an edit applies from the next one, and a
-`Match exec` runs for both. The host is always reached through the hop before it, so its
-`AddressFamily` and any proxy don't apply, and its `LocalCommand` isn't run. As under `ssh -J`,
-`CanonicalizeHostname` only applies to it if that's `always`.
+To use another program as a host's helper, give the host a `command`, such as
+`["my-helper", "--socks", "127.0.0.1:{listen}", "{host}", "{port}"]`. It has to stay in the foreground,
+reach its host at `{host}` and `{port}`, and offer SOCKS5 without a password on `{listen}`. If it loses its
+host, it has to exit, fall silent or report a general failure.
 
-A first hop may have a `ProxyJump`, or a `ProxyCommand` that begins with `ssh`. The ssh that this starts
-ends with the hop, so the keeper gives it `ControlMaster=no`, as it does the ssh for any jump host before
-that one. It still goes through a connection that you opened first, which outlasts the keeper. Without
-one, each hop logs in to the jump host for itself. The keeper asks `ssh -G` about every
-first hop and its jump hosts at each launch, so here too a `Match exec` runs twice.
+Another program could take a helper's port first. So a hop isn't up until ssh has said that it has the
+port, or /proc shows that your helper, or a process that it started, has. Otherwise the hop fails with
+`couldn't open its local port`. Your helper may close its port and open it again, so that's checked after
+each test too. If another program has it then, the hop fails with `lost its local port`. Both are retried.
 
-**The keeper can't tell what any other command does,** such as a script as a `ProxyCommand`, or a host's
-own `command`. Nor does it look for further jump hosts behind a `ProxyCommand` that has a `J` or an `F`
-in an option, or any of `` | & ; ( ` ``. If an ssh in there becomes a shared connection, closing that hop
-cuts whatever else uses it. So give that ssh `-o ControlMaster=no`, or set `ControlMaster no` for its
-host. You can still open a connection to share, with `ssh -M`.
-
-A hop opens none of the forwardings in your ssh config: no `LocalForward`, `DynamicForward` or
-`RemoteForward`, and no `Tunnel` device, which ssh counts as one. They're left to your own sessions.
-So ssh starts with no port at all, and once it has connected, a brief `ssh -O forward -D` asks it for
-its own. That goes through a socket in a private folder in /tmp. The socket is then removed, and
-the empty folder goes when the hop ends, unless the keeper is killed.
-
-To use another helper, give the host a `command`, such as
-`["my-helper", "--socks", "127.0.0.1:{listen}", "{host}", "{port}"]`. It has to stay in the
-foreground, reach its host at `{host}` and `{port}`, and offer SOCKS5 without a password on
-`{listen}`. It, or a process that it starts, has to open that port itself.
+A probe asks a host to connect to its own port on 127.0.0.1. Even a refusal shows that the hop is alive,
+but silence and SOCKS5's "general failure" don't. To ask for another address, give the host
+`"probe": {"address": "10.0.0.1", "port": 53}`.
 
 An answer that a broken hop cuts short ends in a reset. So whenever a helper ends a connection, the keeper
 greets it and hangs up, to see that the end wasn't its own exit. Your own helper may outlive its host, so
-its hop is probed too, and the hops before it are checked in the same way. No data waits for this, but
-the client only sees the end afterward. On a full link, that takes as long as a new connection or two.
+its hop is probed too, and the hops before it are checked in the same way.
 
-- **If a helper cuts one connection while every hop still works, the keeper can't tell,** and the client
-  sees a clean end. That includes a host that's back by the time it's probed.
-- If the keeper is out of open files for all of `probe_timeout`, it can't probe. The end is then clean so
-  long as no helper on the way has exited or been stopped.
-
-Another program could take a helper's port first. So a hop isn't up until ssh has said that it has
-the port, or /proc shows that your own helper has. If it hasn't, the hop fails with `couldn't open
-its local port`, and is retried.
-
-Your own helper may close its port and open it again, itself or by a process that it started. So the
-port is checked again after each test of a chain through it. If another program has it, the hop fails
-with `lost its local port`, and is retried. Until that test ends, new connections can reach the other
-program: for up to `test_every` and the time that the test takes.
-
-Your own helper's port is taken on trust where the keeper can't see who holds it: without Linux 5.14
-or later, if the helper's open files are hidden, as under sudo, or if the port is root's and the keeper
-isn't, as with Docker.
-
-A hop is probed by asking its host to connect to its own port on 127.0.0.1. Even a refusal shows that
-the hop is alive, but silence and SOCKS5's "general failure" don't. To ask for another address, give
-the host `"probe": {"address": "10.0.0.1", "port": 53}`. A `command` that loses its host has to exit,
-fall silent or report a general failure. One that just refuses everything is never restarted.
-
-The keeper is meant for one engineer's machine. As with any `ssh -D`, other users of it could connect
-to a helper's port, and so reach whatever its host can.
-
-## Timing
+### Timing
 
 The config may have a `"timing"` object, with any of these, in seconds:
 
@@ -183,35 +175,90 @@ The config may have a `"timing"` object, with any of these, in seconds:
 | `move_after` | 10 | How long a destination without a route waits before it also tries its next chain |
 | `hold_clients` | 30 | How long a new connection waits for a route before it's reset |
 
-On a slow link, probes, logins and new connections wait behind a transfer. That isn't held against a
-hop while data keeps coming back through it. The keeper can't see an upload move, so it has a rule for
-those: **a hop gets as much longer to answer as its upload would take at 0.5 Mbit/s, up to
-`busy_timeout`.**
+On a slow link, probes, logins and new connections wait behind a transfer. That isn't held against a hop
+while data keeps coming back through it. The keeper can't see every transfer move, so a hop also gets up
+to `busy_timeout` longer in these cases:
 
-- A host that dies under a large upload is found up to `busy_timeout` later. So is one that dies soon
-  after, until the hop has gone `test_every` and `busy_timeout` without being sent more or keeping a
-  probe waiting.
-- What would take under half of `probe_timeout`, or 156 KB by default, doesn't put off finding a host
-  that's silent.
-- The limit is `busy_timeout`: a hop is restarted if one probe waits longer. By default that takes
+- After an upload, it gets as much longer as that upload would take at 0.5 Mbit/s.
+- It gets longer while a client keeps a download waiting, and until the rest of a canceled one has arrived.
+- A helper that's starting gets longer if a hop before it is busy.
+
+A transfer that would take under half of `probe_timeout` at that rate, or 156 KB by default, doesn't put
+off finding a silent host.
+
+## Limits
+
+### Connections
+- A waiting client's request is still delivered after the client has hung up. So a request that's retried
+  during an outage can run several times.
+- A test is a real connection, so it uses up a service that takes just one, as `nc -l` does.
+- If a helper cuts one connection while every hop still works, the keeper can't tell, and the client sees a
+  clean end. That includes a host that's back by the time it's probed.
+- If the keeper is out of open files for all of `probe_timeout`, it can't probe when an answer ends. The end
+  is then clean so long as no helper on the way has exited or been stopped.
+- The keeper looks for a shortage of open files a few times during each probe. If one comes and goes between
+  those, a hop can be taken for silent.
+- A client only sees the end of an answer once the hops have been checked, though no data waits for that. On
+  a full link, it takes as long as a new connection or two.
+- When a client or a reload breaks off a connection, the service's end isn't closed at once. The keeper
+  discards what comes back for half a second, and then until the hop has answered a probe. If 156 KB comes
+  first, it's closed then, and counts as a canceled download until the next probe is answered.
+
+### Slow links
+- An upload on a link below 0.5 Mbit/s can be cut while it's moving.
+- A hop is restarted if one probe waits longer than `busy_timeout`, however busy it is. By default that takes
   15 MB queued ahead of it at 1 Mbit/s, and ssh queues about 2 MB for each connection.
-- A helper that's starting behind a busy hop gets up to `busy_timeout` more too. Logging in takes about
-  nine turns in the queue, so on the slowest links it may have to be retried.
+- A host that dies under a large upload, or a download that's waiting or canceled, is found up to
+  `busy_timeout` later. So is one that dies soon after an upload, until the hop has gone `test_every` and
+  `busy_timeout` without being sent more or keeping a probe waiting.
+- Logging in takes about nine turns in a busy hop's queue, so on the slowest links it may have to be retried.
+- A download isn't allowed for if it only begins in the round trip that it takes to close its connection. Nor
+  is one that a service sends unasked to each of the keeper's tests.
 
-Nor can the keeper see a download move while its client isn't taking it. So **a hop gets up to
-`busy_timeout` longer to answer while a client keeps a download waiting, and until the rest of a
-canceled one has arrived.**
+### Local ports and reloads
+- A pick isn't written to your file, so the next `run` may pick differently. If other programs depend on a
+  port, write it in.
+- Deleting `local_port`s and reloading picks afresh, so one destination's port can pass to another at once.
+- A changed destination that has no route loses its open connections, even for a new `local_port`.
+- `reload` waits 10 s for the keeper to answer.
+- `reload` finds the keeper by a socket in `/tmp/tunnel-keeper-UID`, a private folder that's left there, so it
+  only finds your own. If that folder can't be used, as when /tmp is read-only or another user has made it,
+  `run` says so and carries on. That keeper can't be reloaded, and only its written ports keep out a second
+  `run`.
+- Some paths don't resolve to the one that the keeper started with, such as a hard link, or a symbolic link
+  that has been replaced since. A keeper has a second to say that such a file is its own, so one that's
+  suspended isn't found that way. It also delays the start of another keeper by that second.
 
-- A host that dies meanwhile is found up to `busy_timeout` later. The limit on one probe's wait is the
-  same as above.
-- When a connection is broken off, by its client or a reload, the keeper discards what comes back for half
-  a second, and then until the hop has answered a probe. Only then is the service's end closed. If 156 KB
-  comes first, it's closed at once, and counts as a canceled download until the next probe is answered.
-  Less than that doesn't put off finding a host that's silent.
-- A download that only begins in the round trip that such a close takes isn't allowed for. Nor is one that
-  a service sends unasked to each of the keeper's tests.
+### ssh
+- ssh can't ask questions, so it needs a key or an agent, and the host's key in known_hosts.
+- Don't set `ForkAfterAuthentication` for these hosts, since ssh has to stay in the foreground. A first hop
+  can't have `AddressFamily inet6`, since its port is on 127.0.0.1. The keeper overrides neither.
+- A later host is always reached through the hop before it, so its `AddressFamily` and any proxy don't apply,
+  and its `LocalCommand` isn't run. As under `ssh -J`, `CanonicalizeHostname` only applies to it if that's
+  `always`.
+- A `Match exec` runs twice at each launch, for a host and for its jump hosts.
+- Unless you have a connection open to a jump host, each hop logs in there for itself.
+- The keeper can't see an ssh inside another command, such as a script as a `ProxyCommand`, or a host's own
+  `command`. Nor does it look for further jump hosts behind a `ProxyCommand` that has a `J` or an `F` in an
+  option, or any of `` | & ; ( ` ``. If such an ssh becomes a shared connection, closing that hop cuts whatever
+  else uses it. So give it `-o ControlMaster=no`, or set `ControlMaster no` for its host.
+- A keeper that's killed leaves a folder in /tmp for each ssh.
+
+### Helpers
+- The keeper is meant for one engineer's machine. As with any `ssh -D`, other users of it could connect to a
+  helper's port, and so reach whatever its host can.
+- A helper that reports every refusal as a general failure may need a `probe` to come up.
+- A helper that just refuses everything once it has lost its host is never restarted.
+- If your own helper gives up its port, new connections can reach a program that takes it, until the next test
+  through that hop ends. That takes up to `test_every` and the test's own time.
+- Your own helper's port is taken on trust where the keeper can't see who holds it. That's so without Linux
+  5.14 or later, if the helper's open files are hidden, as under sudo, or if the port is root's and the keeper
+  isn't, as with Docker.
 
 ## What's proved
+
+In short, the keeper's decisions are proved: which hops to launch and stop, which hop to blame, and which
+route to use. Its work with real processes, sockets and time is only tested.
 
 These are proved of the keeper's decisions, for any config and any order of events. A hop is "up" or
 "broken" here as the keeper was last told. A destination "needs" the chain that it uses or, while it has
@@ -272,15 +319,14 @@ These are proved of the code that carries out the decisions:
 - A reload is only taken from a caller whom the system names as the keeper's own user. One that's
   refused leaves the keeper's decisions as they were, and isn't applied to the ports or the connections.
 
-### Where the proofs stop
+## What's only tested
 
 The proofs are about calls that return, so they don't rule out a crash, or a probe that never ends.
-The rest is only tested:
+These are only tested:
 
 - Reading a helper's reply as an answer, a refusal or silence, and choosing the address to probe.
 - How long a probe waits, and that a hop which is busy isn't taken for a silent one.
-- Noticing that a hop only seems silent because the keeper is out of open files. That's looked for
-  a few times during each probe, so a shortage that comes and goes could be missed.
+- Noticing that a hop only seems silent because the keeper is out of open files.
 - Those checks of a helper's port, by asking ssh or reading /proc, and that one follows each test
   through a host's own helper.
 - That your ssh config applies to each hop, that a later hop is sought where it says, and that its
@@ -301,52 +347,31 @@ The rest is only tested:
   the ports, the connections and the timing of waits, and that a refused one closes the ports it opened.
 - Reading the config, the `check` command, and all else that's printed.
 
-| Test | What it runs |
-|-|-|
-| src/main.tests | The whole program on a simulated network, through set and generated failures and reloads |
-| test/repair.py | The built program, while its helpers are killed and frozen |
-| test/reloads.py | The built program, while it's reloaded under open connections |
-| test/picks.py | The built program, while it picks ports among other programs' and its helpers' |
-| test/held_ports.py | The built program, while other servers try to share its ports |
-| slow/no_free_port.py | The built program with every port from 10000 taken. It's run by hand |
-| test/finding.py | `reload` and a second `run` by every kind of path, and beside a suspended keeper |
-| test/load.py | 1,000 destinations, a reload of them all, and a large transfer to a slow reader |
-| slow/destinations.py | 3,000 destinations behind the real ssh client. It's run by hand |
-| test/files.py | The built program with no open files to spare. It's skipped except on Linux |
-| test/crowds.py | The real ssh client, with more clients than the limit on open files allows |
-| test/own_commands.py | The `check` command, with hosts that have a `command` of their own |
-| test/lost_ports.py | Hosts' own helpers that give up or reopen their ports. It needs Linux 5.14 |
-| test/real_ssh.py | The real ssh client through two hops, with keys, host keys and an ssh config |
-| test/cuts.py | The real ssh client, with a hop that breaks under a download |
-| test/half_answers.py | A plain SOCKS5 proxy, with answers that are cut short, and whole ones on a full link |
-| test/proxy_chains.py | Plain proxies and the real ssh client, with each hop broken under an answer |
-| test/slow_link.py | The real ssh client, with transfers that fill a slow link, through each kind of chain |
-| test/downloads.py | The real ssh client, with downloads on a slow link that are read slowly, paused or canceled |
-| slow/downloads.py | The same with 20 MB at 1 Mbit/s and the default timing. It's run by hand |
-| test/hang_ups.py | The real ssh client, with a host that goes silent after small answers were given up |
-| test/dump.py | The real ssh client, with a 10 MB upload at 2 Mbit/s and the default timing |
-| test/queries.py | The real ssh client, with a host that goes silent under a few queries |
-| test/ssh_settings.py | The real ssh client, to see that each hop gets its own host's settings |
-| test/aliases.py | The real ssh client, to see that an alias means the same host and key in any place in a chain |
-| test/jumps.py | The real ssh client, with jump hosts that are shared by `ControlMaster` |
-| test/forwardings.py | The real ssh client, with every kind of forwarding in its config |
-| test/strangers.py | The real ssh client and other helpers, while another program takes their ports. It needs Linux 5.14 |
+The files src/main*.tests run the whole program on a simulated network, through set and generated failures
+and reloads. The scripts in test/ run the built program, and each begins by saying what it checks. They
+share the code in test/support. The scripts in slow/ take minutes or need an idle machine, so they're run by
+hand.
 
-The scripts need Python 3. Those with the real client are skipped without `ssh` or Python's
-cryptography package. They have a small SSH server of their own, so nothing is tested against a real
-sshd. The other tests use a stand-in for ssh. A caller who's another user is only simulated.
+The scripts need Python 3. Those with the real ssh client are skipped without `ssh` or Python's cryptography
+package, and a few need Linux 5.14. They have a small SSH server of their own, so nothing is tested against a
+real sshd. A caller who's another user is only simulated.
 
 ## The source
+
+Check a change with `stet prove --thorough`, and then `stet test --thorough --scripts`. NOTES.md has the rules
+that must always hold.
 
 | Files in src/ | What they have |
 |-|-|
 | config, plan, changes | The config file, which hops are shared, and what an edit has changed |
-| picks | Choosing the local ports that the config leaves out |
 | keeper, keeper_reload, hop, route, delays | The decisions, with no processes or sockets |
 | keeper_rules | The terms that the keeper's claims use |
-| probe, probers, socks, lag | Testing a chain and locating a break |
-| helpers, command, jumps, holders | The helper processes, their jump hosts, and who holds their ports |
-| ports, listeners, relay, checkups, switchboard | Holding the local ports, and carrying connections into the helpers |
+| runner | The event loop, which carries out the decisions |
+| switchboard, roster, traffic | What the tasks share: the plan and the routes, the helpers, and what each hop is carrying |
+| helpers, helpers_ssh, command, jumps, holders | The helper processes, their jump hosts, and who holds their ports |
+| probe, probers, checkups, socks, lag | Testing a chain, probing a hop, and how long to wait for either |
+| ports, listeners, picks | Opening and holding the keeper's own ports, and choosing those that the config leaves out |
+| clients, doors | Taking connections at a local port, and those by which a later hop reaches its host |
+| relay, endings | Carrying a connection's bytes, and judging whether its end was clean |
 | control, reloads | Finding a running keeper, and passing a reload to its event loop |
-| runner | The event loop |
-| main, survey, messages, output | The three commands, and what they print |
+| main, survey, failures, messages, output | The three commands, and what they print |
