@@ -35,6 +35,8 @@ README.md has the limits that these refer to.
 - A helper that's being stopped gets SIGTERM, and SIGKILL two seconds later. No helper outlives the
   keeper.
 - A helper may have as many open files as the keeper, which takes the hard limit, up to 131,072.
+- ssh starts with no port at all, and a brief `ssh -O forward -D` then asks it for its own. That goes through
+  a socket in a private folder in /tmp. The socket is removed at once, and the folder when the hop ends.
 - If ssh refuses my ssh config, that launch fails with ssh's message. If it's slow to read it, that
   counts against the launch's `start_timeout`.
 - A helper that couldn't open its port is retried with a newly picked one. `check` only reports that
@@ -58,7 +60,9 @@ README.md has the limits that these refer to.
   it calls again after each `first_delay` or `test_every`, whichever is shorter. A call that's under way
   when the time is up gets its own time.
 - A connection that's waiting for a route stays with its destination, even if its port doesn't.
-- Connections through one hop that end together share their probe of it.
+- Whenever a helper ends a connection, the keeper greets it and hangs up, to see that the end wasn't its
+  own exit. A host's own helper may outlive its host, so its hop is probed too, and the hops before it are
+  checked in the same way. Connections through one hop that end together share their probe of it.
 - If a written local port is taken, or none is free to pick, nothing is launched.
 - A port that a helper has been given isn't picked, even if the helper hasn't opened it yet.
 - If the keeper runs out of open files while it picks, it says so, and doesn't try further ports.
@@ -69,6 +73,10 @@ README.md has the limits that these refer to.
 - A setting that's written out differs from one that's left out, so `"port": 22` changes a host, and
   writing in the port that was picked changes a destination.
 - A destination that keeps its route on a new local port has that route printed again.
+- A hop keeps its process and its delay through a reload if it's still needed, and its host and those
+  before it have the same names and settings. A changed one is closed, and its replacement starts once the
+  old process is gone.
+- New `timing` applies to each wait that begins after the reload.
 - A hop whose host was taken out of the config has no delay if it's put back.
 - A keeper's file is the one that its path led to at the start, or whichever it leads to now.
 - A reload that gave up waiting isn't taken up later, unless the keeper had already begun on it.

@@ -88,6 +88,9 @@ The exit code is 1 if `check` found a chain that doesn't work, or `reload` got n
 2 for a bad config, a local port that's taken, no free port to pick or a second `run` of one file. It's 3
 if the output couldn't be written.
 
+A new connection waits while its destination is being repaired. One that's open when a hop breaks is reset, so
+that a part of an answer can't pass for the whole.
+
 ### Leaving out a local port
 
 If a destination has no `local_port`, or it's `null`, the keeper picks the first free port from its
@@ -121,10 +124,6 @@ A connection that's lost is reset, and a destination that loses its route starts
 The chain in use may move to any position, and a destination that has a route keeps it on a new
 `local_port`. A local port that's in both configs stays open, even if it passes to another destination.
 
-A hop keeps its process and its delay if it's still needed, and its host and those before it have the
-same names and settings. A changed one is closed, and its replacement starts once the old process is
-gone. New `timing` applies to each wait that begins after the reload.
-
 ### ssh and your ssh config
 
 Each hop's helper is one `ssh -N`, which offers SOCKS5 on a local port. Your ssh config applies, under the
@@ -137,8 +136,6 @@ host's `address`, and the keeper reads it with `ssh -G` at each launch. So an ed
   ends with the hop, so the keeper gives it `ControlMaster=no`. It still goes through a connection that you
   opened first, as with `ssh -M`, which outlasts the keeper.
 - A hop opens no `LocalForward`, `DynamicForward`, `RemoteForward` or `Tunnel` device from your ssh config.
-  So ssh starts with no port at all, and a brief `ssh -O forward -D` then asks it for its own. That goes
-  through a socket in a private folder in /tmp, and the socket is removed at once.
 
 ### Another helper
 
@@ -155,10 +152,6 @@ each test too. If another program has it then, the hop fails with `lost its loca
 A probe asks a host to connect to its own port on 127.0.0.1. Even a refusal shows that the hop is alive,
 but silence and SOCKS5's "general failure" don't. To ask for another address, give the host
 `"probe": {"address": "10.0.0.1", "port": 53}`.
-
-An answer that a broken hop cuts short ends in a reset. So whenever a helper ends a connection, the keeper
-greets it and hangs up, to see that the end wasn't its own exit. Your own helper may outlive its host, so
-its hop is probed too, and the hops before it are checked in the same way.
 
 ### Timing
 
@@ -198,8 +191,8 @@ off finding a silent host.
   is then clean so long as no helper on the way has exited or been stopped.
 - The keeper looks for a shortage of open files a few times during each probe. If one comes and goes between
   those, a hop can be taken for silent.
-- A client only sees the end of an answer once the hops have been checked, though no data waits for that. On
-  a full link, it takes as long as a new connection or two.
+- A client only sees the end of an answer once the keeper has checked that the hops held, though no data
+  waits for that. On a full link, it takes as long as a new connection or two.
 - When a client or a reload breaks off a connection, the service's end isn't closed at once. The keeper
   discards what comes back for half a second, and then until the hop has answered a probe. If 156 KB comes
   first, it's closed then, and counts as a canceled download until the next probe is answered.
