@@ -15,10 +15,12 @@ for chain in [*itertools.permutations(hosts, 2), ["near", "east", "inner"], ["ea
 
 
 def move(_client):
-    proxies["inner"].refuses = True
+    proxies["inner"].refuses, proxies["near"].refuses = True, False
 
 
-# The keeper may close a hop itself, and its helper still answers as it goes.
+# The keeper may close a hop itself, and its helper still answers as it goes. Near refuses until
+# the move, or it could get the first route if inner were slow to start.
+proxies["near"].refuses = True
 with keeper_of(["inner"], ["near"], move_after=0.1):
     if (ended := ending(move)) != "reset":
         failures.append(f"a move: {ended}")
